@@ -1,0 +1,19 @@
+# Notes
+
+## Open questions about the spec
+- **What if fewer vehicles are free than there are required posts?** No plan can keep both rules, so
+  the request is refused. The caller can ask again with fewer required posts.
+- **What does "out of reach" mean?** Here it's an area whose nearest open post is further than a
+  response time that the caller gives, or has no route to it. Reach is only reported. The search
+  lowers weighted travel time, and may leave a quiet area out of reach to do so.
+- **What does an area with no route cost?** Each of its calls counts as the longest time, 65,535.
+  That keeps the cost one integer, and favors a plan that reaches the area without insisting on it.
+- **Can two vehicles share a post?** No, so asking for more vehicles than there are posts is refused.
+
+## Rules that must always hold
+1. Every post that I require is in the plan.
+2. I get exactly as many posts as I asked for, and they're all different, real candidates.
+3. Every swap that the search accepts strictly lowers the cost.
+4. When the search finishes, no single swap of a post that isn't required can lower the cost.
+5. I get the same plan on any number of threads.
+6. The times, the cost and the areas out of reach are the true ones for the posts that I was given.

@@ -1,0 +1,3 @@
+# standby
+
+A Stet package that chooses where free ambulances should wait. SPEC.md describes it.
