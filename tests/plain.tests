@@ -1,0 +1,33 @@
+// A slow and obvious version of the package, written from the spec. It calls none of its code.
+
+import standby { District, Service }
+
+pub data Town { times: List<List<u16>>, calls: List<u32> }
+
+pub fn Town.all_posts(self) -> List<Int> { List.filled_by(@times.size, post => post) }
+
+fn Town.time(self, posts: [Int], area: Int) -> u16 {
+  var time: u16 = 65_535
+  for post in posts { time = min(time, @times[post][area]) }
+  time
+}
+
+pub fn Town.cost(self, posts: [Int]) -> Int {
+  var cost = 0
+  for area, calls in @calls { cost += Int(calls) * Int(@time(posts, area)) }
+  cost
+}
+
+pub fn Town.service(self, posts: [Int], reach: u16) -> Service {
+  times = List.filled_by(@calls.size, area => @time(posts, area))
+  var districts = posts.sorted().map(post => District { post }), out_of_reach = List<Int>()
+  for area, time in times {
+    if time == 65_535 or time > reach { out_of_reach.push(area) }
+    if time != 65_535 and districts.find_where(d => @times[d.post][area] == time) is some(at) {
+      districts[at].calls += @calls[area]
+      districts[at].weighted_time += Int(@calls[area]) * Int(time)
+    }
+  }
+
+  Service { cost: @cost(posts), times, districts, out_of_reach }
+}

@@ -1,0 +1,50 @@
+import standby { District, Problem, Region, Service, no_route }
+import ./towns { Recipe }
+
+fn valley() -> Region {
+  Region.new([[60, 300, 481, no_route], [500, 300, 490, no_route], [0, 0, 0, 0]], [2, 10, 0, 1])
+}
+
+test "each area is served by its nearest post, and a tie goes to the lowest" {
+  expect valley().assess([1, 0], 480) == Service {
+    cost: 2 * 60 + 10 * 300 + 65_535,
+    times: [60, 300, 481, no_route],
+    districts: [District { post: 0, calls: 12, weighted_time: 3120 }, District { post: 1 }],
+    out_of_reach: [2, 3],
+  }
+}
+
+test "an area at just the reach is in reach, and one with no route never is" {
+  expect valley().assess([0], each(481, 65_535)).out_of_reach == [3]
+}
+
+test "with no posts, every area is out of reach" {
+  expect valley().assess([], 480).out_of_reach == [0, 1, 2, 3]
+}
+
+test "posts that are unknown or repeated are refused" {
+  expect valley().assess([0, 3], 480) fails :unknown_post(3)
+  expect valley().assess([-1], 480) fails :unknown_post(-1)
+  expect valley().assess([1, 0, 1], 480) fails :repeated_post(1)
+}
+
+test "a row of the wrong size is refused" {
+  expect Region.new([[1, 2], [3]], [1, 1]) fails :wrong_row_size(1, 1, 2)
+  expect "{Problem.wrong_row_size(1, 3, 2)}" == "post 1 has 3 times for 2 areas"
+}
+
+test "the most calls fit in a cost, and one more is refused" {
+  var calls = List.filled(32_768, u32(0xffff_ffff))
+  calls.push(u32(standby.max_total_calls - 32_768 * 0xffff_ffff))
+  times = [List.filled(calls.size, no_route)]
+  expect Region.new(times, calls).assess([0], 0).cost == standby.max_total_calls * 65_535
+
+  calls[32_768] += 1
+  expect Region.new(times, calls) fails :too_many_calls
+}
+
+test "an assessment agrees with the plain version" (recipe: Recipe, count: u8, reach: u16) {
+  town = recipe.town()
+  posts = towns.some_posts(town, recipe.seed, count)
+  expect Region.new(town.times, town.calls).assess(posts, reach) == town.service(posts, reach)
+}

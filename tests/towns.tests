@@ -1,0 +1,57 @@
+// Generated towns, of every kind that the fast code might treat differently.
+
+import random { Rng }
+import ./plain { Town }
+
+// `streets` has places on a map, and `islands` cuts its long routes. The others have no geography.
+pub type Terrain = streets | islands | noise | ties | extremes
+pub type Demand = few | busy | huge | mixed
+
+// The sizes go past two bands of posts and three tiles of areas.
+pub data Recipe {
+  seed: u32,
+  terrain: Terrain,
+  demand: Demand,
+  post_count: Int where 0 <= it <= 70,
+  area_count: Int where 0 <= it <= 200,
+}
+
+pub fn Recipe.town(self) -> Town { generate(@seed, @terrain, @demand, @post_count, @area_count) }
+
+pub fn generate(seed: u32, terrain: Terrain, demand: Demand, posts: Size, areas: Size) -> Town {
+  var rng = random.new(seed)
+  places = List.filled_by(areas, _ => (rng.below(1000), rng.below(1000)))
+  times = List.filled_by(posts, _ => {
+    (x, y) = (rng.below(1000), rng.below(1000))
+    places.map(place => travel_time(edit rng, terrain, (place.0 - x).abs() + (place.1 - y).abs()))
+  })
+
+  Town { times, calls: List.filled_by(areas, _ => call_count(edit rng, demand)) }
+}
+
+fn travel_time(edit rng: Rng, terrain: Terrain, distance: Int) -> u16 {
+  u16(match terrain {
+    :streets => distance + rng.below(20)
+    :islands => if distance < 300 { distance } else { 65_535 }
+    :noise => rng.below(65_536)
+    :ties => rng.below(3)
+    :extremes => [0, 1, 32_767, 32_768, 65_534, 65_535, 65_535, 65_535][rng.below(8)]
+  })
+}
+
+fn call_count(edit rng: Rng, demand: Demand) -> u32 {
+  u32(match demand {
+    :few => rng.below(3)
+    :busy => rng.below(2000)
+    :huge => 0xffff_ffff - rng.below(2)
+    :mixed => rng.below(1 << rng.below(33))
+  })
+}
+
+// Up to `count` different posts, in any order.
+pub fn some_posts(town: Town, seed: u32, count: Size) -> List<Int> {
+  var rng = random.new(Int(seed) + 1), posts = town.all_posts()
+  rng.shuffle(edit posts)
+  posts.truncate(count)
+  posts
+}
