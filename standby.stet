@@ -8,10 +8,13 @@ pub module
 import parallel
 import ./engine/cover { Cover }
 import ./engine/matrix { Matrix }
+import ./engine/roster { Roster }
+import ./engine/search as swap_search { Search }
 import ./engine/service
 
 pub type Service = service.Service
 pub type District = service.District
+pub type Step = swap_search.Step
 
 // The time to give where a post can't reach an area. The cost counts it as a trip of 65,535.
 pub const no_route: u16 = matrix.no_route
@@ -24,6 +27,7 @@ pub type Problem =
   | too_many_calls
   | unknown_post(Int)
   | repeated_post(Int)
+  | required_post_missing(Int)
 
 Problem is Shown {
   fn text(self) -> Text {
@@ -32,8 +36,30 @@ Problem is Shown {
       :too_many_calls => "the calls add up to more than {max_total_calls}"
       :unknown_post(post) => "there's no post {post}"
       :repeated_post(post) => "post {post} is listed twice"
+      :required_post_missing(post) => "post {post} is required, but isn't among the starting posts"
     }
   }
+}
+
+pub data Options {
+  // An area is in reach if its travel time is at most this. It doesn't affect the choice of posts.
+  reach: u16,
+
+  // Posts that have to be open.
+  required: List<Int> = [],
+
+  // The search splits the areas into this many shares at most, which the machine's cores work
+  // through. It changes only the speed.
+  threads: Int where it >= 1 = 16,
+}
+
+pub data Plan {
+  // Where the vehicles should wait, in rising order.
+  posts: List<Int>,
+  service: Service,
+
+  // The swaps that led to these posts, in the order they were made.
+  steps: List<Step>,
 }
 
 // Travel times and expected calls, prepared once for any number of searches.
@@ -59,10 +85,38 @@ pub fn Region.post_count(self) -> Size { @matrix.post_count }
 
 // Says how well these posts serve the region. An area is in reach if its time is at most `reach`.
 pub fn Region.assess(self, posts: [Int], reach: u16) -> Service fails Problem {
-  @check_distinct(posts)
-  sorted = posts.sorted()
+  sorted = @distinct(posts).keys().sorted()
   covers = parallel.filled_by(@matrix.tile_count(), tile => Cover.new(@matrix, tile, sorted))
   service.describe(@matrix, covers, sorted, reach)
+}
+
+// Swaps posts, starting from these, until no single swap lowers the cost.
+pub fn Region.improve(self, start: [Int], options: Options) -> Plan fails Problem {
+  claim if succeeds { @is_staffed(result.posts, start.size, options.required) }
+
+  open = @distinct(start)
+  @check_known(options.required)
+  if options.required.first_where(post => not open.has(post)) is some(post) {
+    fail :required_post_missing(post)
+  }
+
+  roster = Roster.new(@post_count(), options.required, open)
+  var search = Search.new(@matrix, roster, options.threads)
+  @finish(edit search, options.reach)
+}
+
+// There's one real post for each vehicle, none is repeated, and the required ones are among them.
+pub spec fn Region.is_staffed(self, posts: [Int], vehicles: Int, required: [Int]) -> Bool {
+  posts.size == vehicles
+    and (every post in posts { 0 <= post < @matrix.post_count })
+    and (every at in 1..posts.size { posts[at - 1] < posts[at] })
+    and (every post in required { posts.has(post) })
+}
+
+fn Region.finish(self, edit search: Search, reach: u16) -> Plan {
+  steps = search.settle(@matrix)
+  posts = search.roster.posts()
+  Plan { posts, service: service.describe(@matrix, search.scores.covers, posts, reach), steps }
 }
 
 fn Region.check_known(self, posts: [Int]) fails Problem {
@@ -71,10 +125,14 @@ fn Region.check_known(self, posts: [Int]) fails Problem {
   }
 }
 
-fn Region.check_distinct(self, posts: [Int]) fails Problem {
+fn Region.distinct(self, posts: [Int]) -> Set<Int> fails Problem {
+  claim if succeeds { result.size == posts.size }
+
   @check_known(posts)
   var seen = Set<Int>()
   for post in posts {
     if not seen.add(post) { fail :repeated_post(post) }
   }
+
+  seen
 }

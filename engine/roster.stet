@@ -12,14 +12,12 @@ pub type Roster {
 // An exchange of one open post for a closed one.
 pub data Swap { close: Int, open: Int }
 
-// Starts with just the required posts open.
-pub fn Roster.new(post_count: Size, required: [Int]) -> Roster {
-  require required.all(post => 0 <= post < post_count)
-  claim result.post_count == post_count
-  claim result.required == Set.of(required) and result.open == result.required
+pub fn Roster.new(post_count: Size, required: [Int], take open: Set<Int>) -> Roster {
+  require open.all(post => 0 <= post < post_count), required.all(post => open.has(post))
+  claim result.post_count == post_count and identical(result.open, old open)
+  claim result.required == Set.of(required)
 
-  posts = Set.of(required)
-  Roster { post_count, required: posts, open: posts }
+  Roster { post_count, required: Set.of(required), open }
 }
 
 pub fn Roster.can_open(self, post: Int) -> Bool { 0 <= post < @post_count and not @open.has(post) }

@@ -134,3 +134,26 @@ inline fn add_each(edit totals: [Int], amounts: [Int]) {
 
 // Frees the row of a post that has closed, which is all zeros by now.
 pub fn Tally.forget(edit self, post: Int) { _ = @closings.swap_remove(post) }
+
+// The lowest post that saves the most in place of `close`, and that saving, if it's over `to_beat`.
+pub simd fn Tally.best_replacement(self, close: Int, to_beat: Int) -> (Int, Int)? {
+  claim if result is some((_, saving)) { saving > to_beat }
+
+  closing = @closings.get(close) else {
+    most = try @gains.max()
+    return if most > to_beat { (try @gains.find(most), most) } else { none }
+  }
+
+  // A refund is at most the loss, so in this order no sum leaves the range of a cost.
+  var most = to_beat
+  for open, gain in @gains {
+    most = max(most, closing.refunds[open] - closing.loss + gain)
+  }
+
+  if most == to_beat { return none }
+  for open, gain in @gains {
+    if closing.refunds[open] - closing.loss + gain == most { return (open, most) }
+  }
+
+  panic("some post gave the largest saving")
+}

@@ -1,6 +1,6 @@
 // A slow and obvious version of the package, written from the spec. It calls none of its code.
 
-import standby { District, Service }
+import standby { District, Options, Plan, Service, Step }
 
 pub data Town { times: List<List<u16>>, calls: List<u32> }
 
@@ -30,4 +30,30 @@ pub fn Town.service(self, posts: [Int], reach: u16) -> Service {
   }
 
   Service { cost: @cost(posts), times, districts, out_of_reach }
+}
+
+pub fn swapped(posts: [Int], close: Int, open: Int) -> List<Int> {
+  (posts.filter(post => post != close) + [open]).sorted()
+}
+
+// Works out the whole cost of every swap, and makes the best, until none helps.
+pub fn Town.improve(self, start: [Int], options: Options) -> Plan {
+  var posts = start.sorted(), steps = List<Step>()
+  loop {
+    cost = @cost(posts)
+    var best = Step { close: 0, open: 0, saving: 0 }
+    for close in posts.filter(post => not options.required.has(post)) {
+      for open in @all_posts().filter(post => not posts.has(post)) {
+        saving = cost - @cost(swapped(posts, close, open))
+        if saving > best.saving { best = Step { close, open, saving } }
+      }
+    }
+
+    if best.saving == 0 {
+      return Plan { posts, service: @service(posts, options.reach), steps }
+    }
+
+    posts = swapped(posts, best.close, best.open)
+    steps.push(best)
+  }
 }

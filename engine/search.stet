@@ -1,0 +1,57 @@
+// The swap search. Ties always go to the lowest posts, so its choices depend only on the totals.
+
+import ./matrix { Matrix }
+import ./roster { Roster, Swap }
+import ./scores { Scores, Threads }
+import ./tally { Tally }
+
+// A swap that the search accepted, and how much it lowered the cost.
+pub data Step { close: Int, open: Int, saving: Int }
+
+pub type Search { pub readonly roster: Roster, pub readonly scores: Scores }
+
+pub fn Search.new(matrix: Matrix, take roster: Roster, threads: Threads) -> Search {
+  claim identical(result.roster, old roster)
+
+  scores = Scores.new(matrix, roster.posts(), threads)
+  Search { roster, scores }
+}
+
+// Makes the best swap until none lowers the cost, and returns those that it made.
+pub fn Search.settle(edit self, matrix: Matrix) -> List<Step> {
+  claim @roster.open.size == old @roster.open.size
+  claim @roster.post_count == old @roster.post_count and @roster.required == old @roster.required
+  claim every step in result { step.saving > 0 }
+
+  var steps = List<Step>()
+  while best_step(@scores.tally, @roster) is some(step) {
+    expected = @scores.tally.cost - step.saving
+    @roster.swap(Swap { close: step.close, open: step.open })
+    @scores.update(matrix, @roster.posts(), step.open, step.close)
+
+    // The cost comes from the areas' new times, and not from the gains and losses that chose the
+    // swap.
+    if @scores.tally.cost != expected { panic("a swap didn't save what it was scored to") }
+    steps.push(step)
+  }
+
+  steps
+}
+
+// The swap that saves the most, if any saves something. An open post has no gain, and its refund is
+// at most the loss, so it's never the one to open.
+fn best_step(tally: Tally, roster: Roster) -> Step? {
+  claim if result is some(step) { step.saving > 0 }
+
+  var best: Step? = none
+  for close in roster.posts() {
+    invariant if best is some(step) { step.saving > 0 }
+
+    if not roster.can_close(close) { continue }
+    if tally.best_replacement(close, best?.saving else 0) is some((open, saving)) {
+      best = Step { close, open, saving }
+    }
+  }
+
+  best
+}

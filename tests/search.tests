@@ -1,0 +1,84 @@
+import standby { Options, Plan, Region, Step }
+import ./plain { Town }
+import ./towns { Recipe }
+
+type Few = Int where 0 <= it <= 6
+
+// Five posts and five areas, a minute apart along one road. Both ends are busy.
+fn road() -> Region {
+  times = List.filled_by(5, post => List.filled_by(5, area => u16(60 * (post - area).abs())))
+  Region.new(times, [10, 1, 1, 1, 9])
+}
+
+test "vehicles move to the busy ends, the best swap first" {
+  plan = road().improve([2, 1], Options { reach: 60 })
+  expect plan.posts == [0, 4]
+  expect plan.steps
+    == [Step { close: 2, open: 4, saving: 1020 }, Step { close: 1, open: 0, saving: 480 }]
+
+  expect plan.service.cost == 240 and plan.service.out_of_reach == [2]
+}
+
+test "a required post stays open, though closing it would help" {
+  expect road().improve([2, 1], Options { reach: 60, required: [2] }).posts == [0, 2]
+}
+
+test "a swap that saves nothing isn't made, and one that saves 1 is" {
+  region = Region.new([[5], [5], [4]], [1])
+  expect region.improve([2, 1], Options { reach: 0 }).steps == []
+  expect region.improve([1, 0], Options { reach: 0 }).steps
+    == [Step { close: 0, open: 2, saving: 1 }]
+}
+
+test "a bad start is refused" {
+  expect road().improve([0, 5], Options { reach: 60 }) fails :unknown_post(5)
+  expect road().improve([1, 1], Options { reach: 60 }) fails :repeated_post(1)
+  expect road().improve([1], Options { reach: 60, required: [9] }) fails :unknown_post(9)
+  expect road().improve([1], Options { reach: 60, required: [2] }) fails :required_post_missing(2)
+}
+
+test "the largest costs don't overflow" {
+  var calls = List.filled(32_768, u32(0xffff_ffff))
+  calls.push(u32(standby.max_total_calls - 32_768 * 0xffff_ffff))
+  region = Region.new([65_535, 1, 0].map(time => List.filled(calls.size, u16(time))), calls)
+  (start, time) = each((0, 65_535), (1, 1))
+  plan = region.improve([start], Options { reach: 0 })
+  expect plan.steps == [Step { close: start, open: 2, saving: standby.max_total_calls * time }]
+}
+
+// The spec's promises, checked by brute force with no thought for how the search goes about them.
+fn expect_promises(town: Town, plan: Plan, vehicles: Int, options: Options) {
+  expect plan.posts.size == vehicles and Set.of(plan.posts).size == vehicles
+  expect options.required.all(post => plan.posts.has(post))
+  expect plan.service == town.service(plan.posts, options.reach)
+  for close in plan.posts.filter(post => not options.required.has(post)) {
+    for open in town.all_posts() {
+      expect town.cost(plain.swapped(plan.posts, close, open)) >= plan.service.cost
+    }
+  }
+
+  var posts = plan.posts
+  for step in reverse plan.steps {
+    earlier = plain.swapped(posts, step.open, step.close)
+    expect step.saving > 0 and town.cost(earlier) == town.cost(posts) + step.saving
+    posts = earlier
+  }
+}
+
+test "improving makes the plain version's swaps, on any number of threads" (
+  recipe: Recipe,
+  count: Few,
+  required: Few,
+  reach: u16,
+) {
+  town = recipe.town()
+  region = Region.new(town.times, town.calls)
+  start = towns.some_posts(town, recipe.seed, count)
+  options = Options { reach, required: start.first_items(required / 2) }
+  expected = town.improve(start, options)
+  for threads in [1, 2, 3, Int.max_value()] {
+    expect region.improve(start, Options { ..options, threads }) == expected
+  }
+
+  expect_promises(town, region.improve(start, options), start.size, options)
+}
