@@ -28,6 +28,8 @@ pub type Problem =
   | unknown_post(Int)
   | repeated_post(Int)
   | required_post_missing(Int)
+  | too_few_vehicles(vehicles: Int, required: Int)
+  | too_many_vehicles(vehicles: Int, posts: Int)
 
 Problem is Shown {
   fn text(self) -> Text {
@@ -37,6 +39,9 @@ Problem is Shown {
       :unknown_post(post) => "there's no post {post}"
       :repeated_post(post) => "post {post} is listed twice"
       :required_post_missing(post) => "post {post} is required, but isn't among the starting posts"
+      :too_few_vehicles(vehicles, required) =>
+        "{vehicles} vehicles can't fill {required} required posts"
+      :too_many_vehicles(vehicles, posts) => "{vehicles} vehicles don't fit in {posts} posts"
     }
   }
 }
@@ -90,6 +95,45 @@ pub fn Region.assess(self, posts: [Int], reach: u16) -> Service fails Problem {
   service.describe(@matrix, covers, sorted, reach)
 }
 
+// Chooses a post for each vehicle. It opens the required posts, adds the most useful one until
+// there are enough, and then swaps until no single swap lowers the cost.
+pub fn Region.plan(self, vehicles: Int, options: Options) -> Plan fails Problem {
+  claim succeeds == @can_staff(vehicles, options.required)
+  claim if succeeds { @is_staffed(result.posts, vehicles, options.required) }
+
+  @check_request(vehicles, options.required)
+  var search = @start_search(vehicles, options)
+  @finish(edit search, options)
+}
+
+// Returns a plan for each number of vehicles from `fewest` to `most`, in that order. Each starts
+// from the one before, so it never costs more than that one, and may differ from what `plan` gives.
+pub fn Region.plan_each(self, fewest: Int, most: Int, options: Options) -> List<Plan>
+    fails Problem {
+  claim succeeds == (@can_staff(fewest, options.required) and @can_staff(most, options.required))
+  claim if succeeds { result.size == max(most - fewest + 1, 0) }
+  claim if succeeds {
+    every at, plan in result { @is_staffed(plan.posts, fewest + at, options.required) }
+  }
+
+  @check_request(fewest, options.required)
+  @check_request(most, options.required)
+  if most < fewest { return [] }
+
+  var search = @start_search(fewest, options)
+  var plans: List<Plan> = [@finish(edit search, options)]
+  for vehicles in fewest..most {
+    invariant search.roster.open.size == vehicles and plans.size == vehicles - fewest + 1
+    invariant @is_set_up(search, options.required)
+    invariant every at, plan in plans { @is_staffed(plan.posts, fewest + at, options.required) }
+
+    search.grow(@matrix)
+    plans.push(@finish(edit search, options))
+  }
+
+  plans
+}
+
 // Swaps posts, starting from these, until no single swap lowers the cost.
 pub fn Region.improve(self, start: [Int], options: Options) -> Plan fails Problem {
   claim if succeeds { @is_staffed(result.posts, start.size, options.required) }
@@ -102,7 +146,13 @@ pub fn Region.improve(self, start: [Int], options: Options) -> Plan fails Proble
 
   roster = Roster.new(@post_count(), options.required, open)
   var search = Search.new(@matrix, roster, options.threads)
-  @finish(edit search, options.reach)
+  @finish(edit search, options)
+}
+
+// The required posts are real, there's a vehicle for each of them, and a post for each vehicle.
+pub spec fn Region.can_staff(self, vehicles: Int, required: [Int]) -> Bool {
+  (every post in required { 0 <= post < @matrix.post_count })
+    and Set.of(required).size <= vehicles <= @matrix.post_count
 }
 
 // There's one real post for each vehicle, none is repeated, and the required ones are among them.
@@ -113,10 +163,43 @@ pub spec fn Region.is_staffed(self, posts: [Int], vehicles: Int, required: [Int]
     and (every post in required { posts.has(post) })
 }
 
-fn Region.finish(self, edit search: Search, reach: u16) -> Plan {
+spec fn Region.is_set_up(self, search: Search, required: [Int]) -> Bool {
+  search.roster.post_count == @matrix.post_count
+    and (every post in required { search.roster.required.has(post) })
+}
+
+fn Region.start_search(self, vehicles: Int, options: Options) -> Search {
+  claim @is_set_up(result, options.required)
+  claim result.roster.open.size == max(vehicles, Set.of(options.required).size)
+
+  roster = Roster.new(@post_count(), options.required, Set.of(options.required))
+  var search = Search.new(@matrix, roster, options.threads)
+  while search.roster.open.size < vehicles { search.grow(@matrix) }
+  search
+}
+
+fn Region.finish(self, edit search: Search, options: Options) -> Plan {
+  proved require @is_set_up(search, options.required)
+  claim @is_set_up(search, options.required)
+  claim search.roster.open.size == old search.roster.open.size
+  claim @is_staffed(result.posts, search.roster.open.size, options.required)
+
   steps = search.settle(@matrix)
   posts = search.roster.posts()
-  Plan { posts, service: service.describe(@matrix, search.scores.covers, posts, reach), steps }
+  Plan {
+    posts,
+    service: service.describe(@matrix, search.scores.covers, posts, options.reach),
+    steps,
+  }
+}
+
+fn Region.check_request(self, vehicles: Int, required: [Int]) fails Problem {
+  claim succeeds == @can_staff(vehicles, required)
+
+  @check_known(required)
+  fewest = Set.of(required).size
+  if vehicles < fewest { fail :too_few_vehicles(vehicles, fewest) }
+  if vehicles > @post_count() { fail :too_many_vehicles(vehicles, @post_count()) }
 }
 
 fn Region.check_known(self, posts: [Int]) fails Problem {

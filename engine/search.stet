@@ -17,10 +17,32 @@ pub fn Search.new(matrix: Matrix, take roster: Roster, threads: Threads) -> Sear
   Search { roster, scores }
 }
 
+// Opens the post that lowers the cost most. If none lowers it, that's the lowest closed post.
+pub fn Search.grow(edit self, matrix: Matrix) {
+  require @roster.open.size < @roster.post_count
+  claim @roster.open.size == old @roster.open.size + 1
+  claim @roster.post_count == old @roster.post_count
+    and identical(@roster.required, old @roster.required)
+
+  post = best_opening(@scores.tally, @roster) else panic("some post is still closed")
+  @roster.add(post)
+  @scores.update(matrix, @roster.posts(), post, none)
+}
+
+fn best_opening(tally: Tally, roster: Roster) -> Int? {
+  var best: Int? = none, most = -1
+  for post, gain in tally.gains {
+    if gain > most and roster.can_open(post) { (best, most) = (post, gain) }
+  }
+
+  best
+}
+
 // Makes the best swap until none lowers the cost, and returns those that it made.
 pub fn Search.settle(edit self, matrix: Matrix) -> List<Step> {
   claim @roster.open.size == old @roster.open.size
-  claim @roster.post_count == old @roster.post_count and @roster.required == old @roster.required
+  claim @roster.post_count == old @roster.post_count
+    and identical(@roster.required, old @roster.required)
   claim every step in result { step.saving > 0 }
 
   var steps = List<Step>()

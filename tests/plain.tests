@@ -57,3 +57,14 @@ pub fn Town.improve(self, start: [Int], options: Options) -> Plan {
     steps.push(best)
   }
 }
+
+// Adds the post that gives the lowest cost, until there are enough.
+pub fn Town.fill(self, start: [Int], vehicles: Int) -> List<Int> {
+  var posts = copy start
+  while posts.size < vehicles {
+    spare = @all_posts().filter(post => not posts.has(post))
+    posts.push(spare.min_by(post => @cost(posts + [post])) else panic("a post is spare"))
+  }
+
+  posts
+}

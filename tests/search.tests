@@ -1,6 +1,6 @@
 import standby { Options, Plan, Region, Step }
 import ./plain { Town }
-import ./towns { Recipe }
+import ./towns { Demand, Recipe, Terrain }
 
 type Few = Int where 0 <= it <= 6
 
@@ -81,4 +81,65 @@ test "improving makes the plain version's swaps, on any number of threads" (
   }
 
   expect_promises(town, region.improve(start, options), start.size, options)
+}
+
+test "there's a plan for every number of vehicles, from none to one at each post" {
+  plans = road().plan_each(0, 5, Options { reach: 60 })
+  expect plans.map(plan => plan.posts)
+    == [[], [1], [0, 4], [0, 1, 4], [0, 1, 2, 4], [0, 1, 2, 3, 4]]
+  expect plans.map(plan => plan.service.cost) == [22 * 65_535, 2400, 240, 120, 60, 0]
+  expect road().plan_each(3, 2, Options { reach: 60 }) == []
+}
+
+test "every vehicle gets a post, even if it's no use there" {
+  expect Region.new([[], [], []], []).plan(2, Options { reach: 0 }).posts == [0, 1]
+  expect Region.new([[7], [0], [0]], [1]).plan(3, Options { reach: 0 }).posts == [0, 1, 2]
+  expect Region.new([], [4]).plan(0, Options { reach: 0 }).service.out_of_reach == [0]
+}
+
+test "a post that's required twice needs one vehicle" {
+  expect road().plan(1, Options { reach: 60, required: [3, 3] }).posts == [3]
+}
+
+test "a request that no plan could meet is refused" {
+  options = Options { reach: 60, required: [1, 2] }
+  expect road().plan(1, options) fails :too_few_vehicles(1, 2)
+  expect road().plan(-1, Options { reach: 60 }) fails :too_few_vehicles(-1, 0)
+  expect road().plan(6, options) fails :too_many_vehicles(6, 5)
+  expect road().plan(2, Options { reach: 60, required: [5] }) fails :unknown_post(5)
+  expect road().plan_each(1, 4, options) fails :too_few_vehicles(1, 2)
+  expect road().plan_each(2, 6, options) fails :too_many_vehicles(6, 5)
+}
+
+test "plans are the plain version's" (recipe: Recipe, count: Few, required: Few, reach: u16) {
+  town = recipe.town()
+  region = Region.new(town.times, town.calls)
+  most = min(count, town.times.size)
+  options = Options {
+    reach,
+    required: towns.some_posts(town, recipe.seed, min(required / 2, most)),
+  }
+
+  plan = region.plan(most, options)
+  expect plan == town.improve(town.fill(options.required, most), options)
+  expect_promises(town, plan, most, options)
+
+  plans = region.plan_each(options.required.size, most, options)
+  expect plans.size == most - options.required.size + 1
+  expect plans == region.plan_each(options.required.size, most, Options { ..options, threads: 1 })
+  var posts = options.required
+  for at, row in plans {
+    expect row == town.improve(town.fill(posts, options.required.size + at), options)
+    expect row.service.cost <= town.cost(posts)
+    posts = row.posts
+  }
+}
+
+test "the promises hold when many posts are open" (seed: u32, terrain: Terrain, demand: Demand) {
+  town = towns.generate(seed, terrain, demand, 36, 130)
+  options = Options { reach: 200, required: [35] }
+  plans = Region.new(town.times, town.calls).plan_each(1, 36, options)
+  for vehicles in [20, 36] {
+    expect_promises(town, plans[vehicles - 1], vehicles, options)
+  }
 }
