@@ -1,0 +1,82 @@
+// Times the package on a made-up city, and checks some of its plans by brute force.
+//
+//     bench [POSTS AREAS VEHICLES]
+//
+// The plans go to standard output, and the timings to standard error.
+
+import parallel
+import standby { Options, Plan, Region }
+import /demo/city { City }
+
+type Usage {}
+data WrongPlan { vehicles: Int }
+
+Usage is Shown {
+  fn text(self) -> Text { "usage: bench [POSTS AREAS VEHICLES]" }
+}
+
+fn main() {
+  (posts, areas, vehicles) = match Env.args().map(arg => arg.to_int() else -1) {
+    [] => (1000, 100_000, 60)
+    [a, b, c] if min(a, min(b, c)) > 0 => (a, b, c)
+    else => fail Usage {}
+  }
+
+  town = City.new(posts, areas)
+  options = Options { reach: 8 * 60, required: [0] }
+
+  var start = Clock.monotonic()
+  region = Region.new(town.times, town.calls)
+  report(edit start, "prepare {posts} posts and {areas} areas")
+  single = region.plan(vehicles, options)
+  report(edit start, "plan for {vehicles} vehicles, in {single.steps.size} swaps")
+  plans = region.plan_each(1, vehicles, options)
+  report(edit start, "plan for 1 to {vehicles}, in {plans.sum(plan => plan.steps.size)} swaps")
+
+  for plan in plans + [single] {
+    Console.print("{plan.posts} {plan.service.cost} {plan.service.out_of_reach.size} {plan.steps}")
+  }
+
+  for plan in [plans[vehicles / 10], plans[vehicles - 1], single] {
+    if not is_settled(town, plan) { fail WrongPlan { vehicles: plan.posts.size } }
+  }
+
+  report(edit start, "check three plans by brute force")
+}
+
+fn report(edit start: MonotonicTime, job: LogLine) {
+  now = Clock.monotonic()
+  Log.line("{job}: {(now - start).ms()} ms")
+  start = now
+}
+
+// The plan's times and cost are right, post 0 is open, and no swap of another post helps.
+fn is_settled(town: City, plan: Plan) -> Bool {
+  times = nearest_times(town, plan.posts)
+  if plan.service.times != times or plan.posts[0] != 0 { return false }
+  if plan.service.cost != cost_of_nearer(times, times, town.calls) { return false }
+
+  lower_counts = parallel.map(plan.posts[1..], close => {
+    rest = nearest_times(town, plan.posts.filter(post => post != close))
+    town.times.count(row => cost_of_nearer(rest, row, town.calls) < plan.service.cost)
+  })
+
+  lower_counts.sum() == 0
+}
+
+fn nearest_times(town: City, posts: [Int]) -> List<u16> {
+  var times = List.filled(town.calls.size, standby.no_route)
+  for post in posts {
+    for area, time in town.times[post] { times[area] = min(times[area], time) }
+  }
+
+  times
+}
+
+simd fn cost_of_nearer(a: [u16], b: [u16], calls: [u32]) -> Int {
+  require a.size == calls.size, b.size == calls.size
+
+  var cost = 0
+  for area, count in calls { cost += Int(count) * Int(min(a[area], b[area])) }
+  cost
+}
