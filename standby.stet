@@ -7,6 +7,7 @@ pub module
 
 import parallel
 import ./engine/cover { Cover }
+import ./engine/locality
 import ./engine/matrix { Matrix }
 import ./engine/roster { Roster }
 import ./engine/search as swap_search { Search }
@@ -83,7 +84,7 @@ pub fn Region.new(times: [List<u16>], calls: [u32]) -> Region fails Problem {
     if total > max_total_calls { fail :too_many_calls }
   }
 
-  Region { matrix: Matrix.new(times, calls, List.filled_by(calls.size, area => area)) }
+  Region { matrix: Matrix.new(times, calls, locality.order_areas(times, calls.size)) }
 }
 
 pub fn Region.post_count(self) -> Size { @matrix.post_count }
@@ -169,12 +170,13 @@ spec fn Region.is_set_up(self, search: Search, required: [Int]) -> Bool {
 }
 
 fn Region.start_search(self, vehicles: Int, options: Options) -> Search {
+  proved require @can_staff(vehicles, options.required)
   claim @is_set_up(result, options.required)
-  claim result.roster.open.size == max(vehicles, Set.of(options.required).size)
+  claim result.roster.open.size == vehicles
 
   roster = Roster.new(@post_count(), options.required, Set.of(options.required))
   var search = Search.new(@matrix, roster, options.threads)
-  while search.roster.open.size < vehicles { search.grow(@matrix) }
+  for _ in search.roster.open.size..vehicles { search.grow(@matrix) }
   search
 }
 
@@ -203,6 +205,8 @@ fn Region.check_request(self, vehicles: Int, required: [Int]) fails Problem {
 }
 
 fn Region.check_known(self, posts: [Int]) fails Problem {
+  claim succeeds == every post in posts { 0 <= post < @matrix.post_count }
+
   for post in posts {
     if not 0 <= post < @post_count() { fail :unknown_post(post) }
   }
@@ -210,10 +214,15 @@ fn Region.check_known(self, posts: [Int]) fails Problem {
 
 fn Region.distinct(self, posts: [Int]) -> Set<Int> fails Problem {
   claim if succeeds { result.size == posts.size }
+  claim if succeeds {
+    every post in result { 0 <= post < @matrix.post_count }
+  }
 
   @check_known(posts)
   var seen = Set<Int>()
   for post in posts {
+    invariant every known in seen { 0 <= known < @matrix.post_count }
+
     if not seen.add(post) { fail :repeated_post(post) }
   }
 

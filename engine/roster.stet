@@ -13,7 +13,8 @@ pub type Roster {
 pub data Swap { close: Int, open: Int }
 
 pub fn Roster.new(post_count: Size, required: [Int], take open: Set<Int>) -> Roster {
-  require open.all(post => 0 <= post < post_count), required.all(post => open.has(post))
+  proved require every post in open { 0 <= post < post_count }
+  proved require every post in required { open.has(post) }
   claim result.post_count == post_count and identical(result.open, old open)
   claim result.required == Set.of(required)
 
