@@ -37,8 +37,14 @@ pub simd fn Tally.replace(edit self, matrix: Matrix, tile: Int, before: Cover, a
   new_nearest = masks.bitmask_x64(lane => before.nearest[lane] != after.nearest[lane])
   changed = new_first | new_second | new_nearest
 
+  // Ask for all the times at once, or each would be a separate wait for memory.
+  matrix.each_post_under(tile, max(before.horizon, after.horizon), (_, times) => {
+    times.prefetch(0)
+    times.prefetch(tile_size / 2)
+  })
+
   weights = Weights.new(matrix.calls[tile])
-  @cost += after.cost(matrix.calls[tile]) - before.cost(matrix.calls[tile])
+  @cost += weights.total(after.first) - weights.total(before.first)
   add_savings(edit @gains, matrix, tile, weights, [0; tile_size], only(new_first, before.first), -1)
   add_savings(edit @gains, matrix, tile, weights, [0; tile_size], only(new_first, after.first), 1)
   @add_closings(matrix, tile, weights, before, changed, -1)
