@@ -137,6 +137,11 @@ pub fn Region.plan_each(self, fewest: Int, most: Int, options: Options) -> List<
 
 // Swaps posts, starting from these, until no single swap lowers the cost.
 pub fn Region.improve(self, start: [Int], options: Options) -> Plan fails Problem {
+  claim fails
+    == ((any post in start { not 0 <= post < @matrix.post_count })
+      or (any at in 0..start.size { start[..at].has(start[at]) })
+      or (any post in options.required { not start.has(post) }))
+
   claim if succeeds { @is_staffed(result.posts, start.size, options.required) }
 
   open = @distinct(start)
@@ -213,15 +218,20 @@ fn Region.check_known(self, posts: [Int]) fails Problem {
 }
 
 fn Region.distinct(self, posts: [Int]) -> Set<Int> fails Problem {
+  claim fails
+    == ((any post in posts { not 0 <= post < @matrix.post_count })
+      or (any at in 0..posts.size { posts[..at].has(posts[at]) }))
+
   claim if succeeds { result.size == posts.size }
   claim if succeeds {
-    every post in result { 0 <= post < @matrix.post_count }
+    every post: Int { result.has(post) == posts.has(post) }
   }
 
   @check_known(posts)
   var seen = Set<Int>()
-  for post in posts {
-    invariant every known in seen { 0 <= known < @matrix.post_count }
+  for at, post in posts {
+    invariant every known: Int { seen.has(known) == posts[..at].has(known) }
+    invariant every earlier in 0..at { not posts[..earlier].has(posts[earlier]) }
 
     if not seen.add(post) { fail :repeated_post(post) }
   }

@@ -47,13 +47,18 @@ pub fn Search.settle(edit self, matrix: Matrix) -> List<Step> {
 
   var steps = List<Step>()
   while best_step(@scores.tally, @roster) is some(step) {
+    decreases @scores.tally.cost
+
     expected = @scores.tally.cost - step.saving
     @roster.swap(Swap { close: step.close, open: step.open })
     @scores.update(matrix, @roster.posts(), step.open, step.close)
 
     // The cost comes from the areas' new times, and not from the gains and losses that chose the
     // swap.
-    if @scores.tally.cost != expected { panic("a swap didn't save what it was scored to") }
+    if expected < 0 or @scores.tally.cost != expected {
+      panic("a swap didn't save what it was scored to")
+    }
+
     steps.push(step)
   }
 

@@ -63,9 +63,11 @@ simd fn Tally.add_closings(
 ) {
   var left = lanes & masks.bitmask_x64(lane => cover.first[lane] < cover.second[lane])
   while left != 0 {
+    decreases left
+
     post = cover.nearest[masks.first_set_bit(left)]
     served = left & masks.bitmask_x64(lane => cover.nearest[lane] == post)
-    left &= ~served
+    left = masks.clear_first_set_bit(left) & ~served
 
     second = only(served, cover.second)
     edit closing = @closings.get_or_insert_by(Int(post), () => {
@@ -146,8 +148,8 @@ pub simd fn Tally.best_replacement(self, close: Int, to_beat: Int) -> (Int, Int)
   claim if result is some((_, saving)) { saving > to_beat }
 
   closing = @closings.get(close) else {
-    most = try @gains.max()
-    return if most > to_beat { (try @gains.find(most), most) } else { none }
+    open = try @gains.find_max_by(gain => gain)
+    return if @gains[open] > to_beat { (open, @gains[open]) } else { none }
   }
 
   // A refund is at most the loss, so in this order no sum leaves the range of a cost.
