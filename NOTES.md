@@ -17,3 +17,17 @@
 4. When the search finishes, no single swap of a post that isn't required can lower the cost.
 5. I get the same plan on any number of threads.
 6. The times, the cost and the areas out of reach are the true ones for the posts that I was given.
+
+## Other rules
+- Of swaps that save the same, the one that closes the lowest post wins, and then the one that opens
+  the lowest. Of posts that are equally useful to add, the lowest wins.
+- An area that's equally near two open posts is in the lower one's district. One with no route from
+  any open post is in no district, but still adds to the cost.
+- An area at exactly the reach is in reach. One with no route never is. An area with no calls can be
+  out of reach like any other.
+- Zero vehicles is a valid request if no post is required, and leaves every area out of reach.
+- A post that's required twice counts once. One that's repeated in `improve` or `assess` is refused.
+- `plan_each` refuses the whole range if either end can't be met. Otherwise a range that runs
+  backward gives no plans. No plan in it costs more than the one before.
+- A region whose calls add up to more than `max_total_calls`, about 1.4e14, is refused, since its
+  cost might not fit in an integer.

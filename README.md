@@ -1,3 +1,82 @@
 # standby
 
-A Stet package that chooses where free ambulances should wait. SPEC.md describes it.
+A Stet package that chooses where free ambulances should wait. Give it the travel times from each
+candidate post to each area, and the calls that each area expects. For any number of vehicles, it
+picks posts, and swaps them until no single swap lowers the *cost*, which is the sum over all areas
+of calls times the travel time from the nearest open post. That's a local optimum: changing several
+posts at once may do better.
+
+## Using it
+Add it to your project with `stet add PATH/TO/THIS/FOLDER ems/standby`.
+
+```stet
+import ems/standby { Options, Region }
+
+fn main() {
+  // A row of seconds for each post, with a column for each area.
+  times: List<List<u16>> = [
+    [60, 300, 700, 900],
+    [320, 90, 400, 650],
+    [720, 380, 80, 500],
+    [standby.no_route, 640, 490, 120],
+  ]
+
+  region = Region.new(times, [30, 10, 25, 5])
+  for plan in region.plan_each(1, 3, Options { reach: 480, required: [1] }) {
+    Console.print("{plan.posts} cost {plan.service.cost}, missing {plan.service.out_of_reach}")
+  }
+}
+```
+```text
+[1] cost 23750, missing [3]
+[1, 2] cost 15000, missing [3]
+[0, 1, 2] cost 7200, missing [3]
+```
+
+| Call | What it does |
+|-|-|
+| `Region.new(times, calls)` | Prepares the data once, in a copy of two bytes for each time. |
+| `region.plan(vehicles, options)` | Adds the most useful post until there are enough, and then swaps. |
+| `region.plan_each(fewest, most, options)` | Makes a plan for each number of vehicles. Each starts from the one before, so it may differ from `plan`'s. |
+| `region.improve(posts, options)` | Swaps, starting from your own posts. |
+| `region.assess(posts, reach)` | Returns the `Service` that some posts give, with no search. |
+
+- A `Plan` has the `posts`, the swaps that were made (`steps`), and a `service`. That has the `cost`,
+  each area's time, each post's calls and weighted time (`districts`), and the areas `out_of_reach`.
+- `Options` has the `reach`, the `required` posts, and `threads`, which caps how many the search uses.
+- Times are whole numbers up to 65,534, or `no_route`, which costs as much as 65,535. Calls are whole
+  numbers too, so scale fractions up, as in calls per hundred years.
+- Bad input fails with a `Problem`, such as fewer vehicles than required posts.
+
+`stet build demo/main.stet -o tmp/demo && tmp/demo` prints plans and a map for a made-up city.
+
+## How it works, and how fast
+Each area's two nearest open posts say what any swap would gain and lose there
+(engine/tally.stet). Threads total that over their own areas, in exact integers. After a swap, they
+redo only the areas that it touched. Neighboring areas are stored in tiles of 64, so vector code
+takes a tile at a time, and skips the posts that are too far from it.
+
+`stet build bench/main.stet -o tmp/bench && tmp/bench` times 1,000 posts and 100,000 areas:
+
+| On a Xeon with AVX-512 | 4 cores | 1 core |
+|-|-:|-:|
+| `Region.new` | 0.08 s | 0.3 s |
+| `plan` for 60 vehicles | 0.08 s | 0.25 s |
+| `plan_each` from 1 to 60 | 0.25 s | 0.7 s |
+
+Random times, with no geography to exploit, take 15 to 30 times as long to search.
+
+## What's proved, checked and tested
+**Proved,** for every call of `plan`, `plan_each` and `improve` that returns:
+- Each plan has exactly as many posts as were asked for, they're all different, real candidates, and
+  the required ones are among them. This rests on a check, at each move, that the move is legal.
+- A request is refused just when it names an unknown post, has fewer vehicles than required posts or
+  more than there are posts, or starts from posts that repeat or leave out a required one.
+
+**Checked on every swap:** the cost, worked out from the areas' new times, fell by just the positive
+amount that the swap was scored at. If this check or the one above failed, the call would panic.
+
+**Only tested:** that no single swap improves a finished plan, that the number of threads changes
+nothing, that the reported times, costs and areas are right, and that nothing panics. Generated
+towns are compared, swap for swap, with a brute-force version (tests/plain.tests). test/full_size.sh
+checks plans for 100,000 areas by brute force, and compares them on 1, 2 and 4 cores.
