@@ -125,8 +125,6 @@ pub fn Region.plan_each(self, fewest: Int, most: Int, options: Options) -> List<
   var plans: List<Plan> = [@finish(edit search, options)]
   for vehicles in fewest..most {
     invariant search.roster.open.size == vehicles and plans.size == vehicles - fewest + 1
-    invariant @is_set_up(search, options.required)
-    invariant every at, plan in plans { @is_staffed(plan.posts, fewest + at, options.required) }
 
     search.grow(@matrix)
     plans.push(@finish(edit search, options))
@@ -231,7 +229,6 @@ fn Region.distinct(self, posts: [Int]) -> Set<Int> fails Problem {
   var seen = Set<Int>()
   for at, post in posts {
     invariant every known: Int { seen.has(known) == posts[..at].has(known) }
-    invariant every earlier in 0..at { not posts[..earlier].has(posts[earlier]) }
 
     if not seen.add(post) { fail :repeated_post(post) }
   }

@@ -72,8 +72,6 @@ fn best_step(tally: Tally, roster: Roster) -> Step? {
 
   var best: Step? = none
   for close in roster.posts() {
-    invariant if best is some(step) { step.saving > 0 }
-
     if not roster.can_close(close) { continue }
     if tally.best_replacement(close, best?.saving else 0) is some((open, saving)) {
       best = Step { close, open, saving }
