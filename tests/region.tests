@@ -48,3 +48,13 @@ test "an assessment agrees with the plain version" (recipe: Recipe, count: u8, r
   posts = towns.some_posts(town, recipe.seed, count)
   expect Region.new(town.times, town.calls).assess(posts, reach) == town.service(posts, reach)
 }
+
+test "each refusal says what's wrong" {
+  expect "{Problem.too_many_calls}" == "the calls add up to more than 140739635871744"
+  expect "{Problem.unknown_post(7)}" == "there's no post 7"
+  expect "{Problem.repeated_post(7)}" == "post 7 is listed twice"
+  expect "{Problem.required_post_missing(7)}"
+    == "post 7 is required, but isn't among the starting posts"
+  expect "{Problem.too_few_vehicles(2, 3)}" == "2 vehicles can't fill 3 required posts"
+  expect "{Problem.too_many_vehicles(6, 5)}" == "6 vehicles don't fit in 5 posts"
+}
