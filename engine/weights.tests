@@ -1,5 +1,3 @@
-import arrays
-
 fn expect_exact(calls: [u32; tile_size], times: Times) {
   var total = 0
   for lane in 0..tile_size { total += Int(calls[lane]) * Int(times[lane]) }
@@ -15,7 +13,9 @@ test "totals are exact on both sides of the switch to wide multiplies" {
 }
 
 test "totals are exact for few calls" (calls: [u8; tile_size], times: Times) {
-  expect_exact(arrays.map(calls, count => u32(count)), times)
+  var wide = [u32(0); tile_size]
+  for lane, count in calls { wide[lane] = count }
+  expect_exact(wide, times)
 }
 
 test "totals are exact for many calls" (calls: [u32; tile_size], times: Times) {
