@@ -5,20 +5,19 @@
 
 pub module
 
-import parallel
-import ./engine/cover { Cover }
 import ./engine/locality
 import ./engine/matrix { Matrix }
 import ./engine/roster { Roster }
 import ./engine/search as swap_search { Search }
 import ./engine/service
+import ./engine/tiles
 
 pub type Service = service.Service
 pub type District = service.District
 pub type Step = swap_search.Step
 
 // The time to give where a post can't reach an area. The cost counts it as a trip of 65,535.
-pub const no_route: u16 = matrix.no_route
+pub const no_route: u16 = tiles.no_route
 
 // The most calls that a region can have in all, about 1.4e14. With more, a cost could overflow.
 pub const max_total_calls: Int = Int.max_value() / Int(no_route)
@@ -84,7 +83,7 @@ pub fn Region.new(times: [List<u16>], calls: [u32]) -> Region fails Problem {
     if total > max_total_calls { fail :too_many_calls }
   }
 
-  Region { matrix: Matrix.new(times, calls, locality.order_areas(times, calls.size)) }
+  Region { matrix: Matrix.new(times, locality.tile_areas(times, calls)) }
 }
 
 pub fn Region.post_count(self) -> Size { @matrix.post_count }
@@ -92,8 +91,7 @@ pub fn Region.post_count(self) -> Size { @matrix.post_count }
 // Says how well these posts serve the region. An area is in reach if its time is at most `reach`.
 pub fn Region.assess(self, posts: [Int], reach: u16) -> Service fails Problem {
   sorted = @distinct(posts).keys().sorted()
-  covers = parallel.filled_by(@matrix.tile_count(), tile => Cover.new(@matrix, tile, sorted))
-  service.describe(@matrix, covers, sorted, reach)
+  service.describe(@matrix, sorted, reach)
 }
 
 // Chooses a post for each vehicle. It opens the required posts, adds the most useful one until
@@ -191,11 +189,7 @@ fn Region.finish(self, edit search: Search, options: Options) -> Plan {
 
   steps = search.settle(@matrix)
   posts = search.roster.posts()
-  Plan {
-    posts,
-    service: service.describe(@matrix, search.scores.covers, posts, options.reach),
-    steps,
-  }
+  Plan { posts, service: service.describe(@matrix, posts, options.reach), steps }
 }
 
 fn Region.check_request(self, vehicles: Int, required: [Int]) fails Problem {

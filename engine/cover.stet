@@ -1,6 +1,7 @@
 // The nearest and second-nearest open posts to the areas of one tile.
 
-import ./matrix { Matrix, Times, no_route, tile_size }
+import ./matrix { Matrix }
+import ./tiles { Times, no_route, tile_size }
 
 pub data Cover {
   // These are no_route where too few open posts have a route.

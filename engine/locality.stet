@@ -1,82 +1,127 @@
-// Orders the areas so that neighbors are close together in the list, using only travel times.
+// Puts neighboring areas in the same tile, using only travel times.
 //
 // A tile of neighbors is near few posts, so a swap changes few tiles, and each of those skips most
-// posts. The order changes only the speed of a search, and never its choices.
+// posts. The tiling changes only the speed of a search, and never its choices.
+//
+// A few posts serve as anchors. Areas are grouped by their nearest anchor, and each group is cut
+// into tiles by its areas' times from the anchors around it.
 
 import parallel
-import ./matrix { no_route, tile_size }
+import ./clusters
+import ./tiles { Areas, Calls, Tiling, no_route, tile_size }
 
-// More anchors would take longer to order than they'd save.
-const max_anchors = 1024
+// Each anchor leaves some tiles part full, and costs a pass over its row.
+const max_anchors = 32
 
-// Finding the nearest anchors reads this many areas' times from each row at once.
-const batch_size = 2048
+// An area's position is its times from this many anchors.
+const axis_count = 8
+type Position = [u16; axis_count]
 
-// An area's two nearest anchors, and its time from the first.
-data Spot { first: u16, second: u16, time: u16 }
+// Those anchors' ranks, from the nearest. Near ones tell neighbors apart best, but at the edge of a
+// region they all lie the same way.
+const axis_ranks = [0, 1, 2, 3, 5, 7, 10, 15]
 
-// Returns each area once. Some of the posts serve as anchors. Areas are grouped by their nearest
-// anchor, and then by their second nearest, and the groups follow a walk through the anchors.
-pub fn order_areas(times: [List<u16>], area_count: Size) -> List<Int> {
-  var areas = List.filled_by(area_count, area => area)
-  count = min(min(times.size, area_count / tile_size), max_anchors)
-  if count < 2 { return areas }
+// Anchors are compared with each other at about this many areas.
+const sample_size = 512
 
+// This many areas' times from every anchor fit in a core's cache.
+const batch_size = 4096
+
+// Areas of different kinds never share a tile, and are stored in this order.
+type Kind = busy | quiet
+
+data Group { areas: List<Int> = [], positions: List<Position> = [] }
+
+pub fn tile_areas(times: [List<u16>], calls: [u32]) -> Tiling {
+  count = min(min(times.size, (calls.size / tile_size).isqrt()), max_anchors)
   anchors = List.filled_by(count, anchor => times[anchor * times.size / count][..])
-  spots = parallel
-    .filled_by(area_count.ceil_div(batch_size), batch => {
-      spots_of(anchors, batch * batch_size, min((batch + 1) * batch_size, area_count))
-    })
-    .flatten()
+  axes = parallel.map(anchors, row => axes_around(anchors, home_of(row)))
+  batches = parallel.filled_by(calls.size.ceil_div(batch_size), batch => {
+    groups_of(anchors, axes, batch * batch_size, calls.chunk_up_to(batch, batch_size))
+  })
 
-  ranks = walk(anchors, spots)
-  keys = spots.map(spot => ranks[spot.first] * count + ranks[spot.second])
-  areas.sort_by_int(area => keys[area])
-  areas
+  cells = max(count, 1)
+  groups = parallel.filled_by(Kind.all.size * cells, group => tiles_of(batches, group))
+  areas = groups.flatten()
+  busy = groups[..Int(Kind.quiet) * cells].sum(group => group.size)
+  Tiling {
+    area_count: calls.size,
+    calls: parallel.map(areas[..busy], tile => calls_of(tile, calls)),
+    areas,
+  }
 }
 
-simd fn spots_of(anchors: [[u16]], start: Size, end: Size) -> List<Spot> {
-  require start <= end <= start + batch_size
+// An area that's near a post. No times between posts are known, so this stands in for the post.
+fn home_of(row: [u16]) -> Int {
+  var home = 0, area = 0
+  while area < row.size {
+    if row[area] < row[home] { home = area }
+    area += row.size.ceil_div(sample_size)
+  }
 
-  var first = [u16(0); batch_size], first_time = [no_route; batch_size]
-  var second = [u16(0); batch_size], second_time = [no_route; batch_size]
-  for number, row in anchors {
-    anchor = u16(number)
-    for at, time in row[start..end] {
-      runner_up = if time < second_time[at] { anchor } else { second[at] }
-      second[at] = if time < first_time[at] { first[at] } else { runner_up }
-      first[at] = if time < first_time[at] { anchor } else { first[at] }
-      second_time[at] = min(second_time[at], max(first_time[at], time))
-      first_time[at] = min(first_time[at], time)
+  home
+}
+
+fn axes_around(anchors: [[u16]], home: Int) -> List<Int> {
+  nearest_first = anchors.sorted_indexes((a, b) => a[home] < b[home])
+  axis_ranks.map(rank => nearest_first[rank % anchors.size])
+}
+
+// Sorts the areas from `start` on into a group for each kind and anchor.
+fn groups_of(anchors: [[u16]], axes: [List<Int>], start: Size, calls: [u32]) -> List<Group> {
+  cells = max(anchors.size, 1)
+  var groups = List.filled(Kind.all.size * cells, Group {})
+  for at, anchor in nearest_anchors(anchors, start, calls.size) {
+    kind: Kind = if calls[at] == 0 { :quiet } else { :busy }
+    groups[Int(kind) * cells + Int(anchor)].areas.push(start + at)
+  }
+
+  for number, edit group in groups {
+    group.positions = List.filled(group.areas.size, [u16(0); axis_count])
+    if anchors.is_empty() { continue }
+
+    for axis, anchor in axes[number % cells] {
+      row = anchors[anchor]
+      for at, area in group.areas { group.positions[at][axis] = row[area] }
     }
   }
 
-  List.filled_by(end - start, at => Spot {
-    first: first[at],
-    second: second[at],
-    time: first_time[at],
+  groups
+}
+
+simd fn nearest_anchors(anchors: [[u16]], start: Size, count: Size) -> List<u16> {
+  var nearest = List.filled(count, u16(0)), shortest = List.filled(count, no_route)
+  for number, row in anchors {
+    anchor = u16(number)
+    for at, time in row[start..][..count] {
+      nearest[at] = if time < shortest[at] { anchor } else { nearest[at] }
+      shortest[at] = min(shortest[at], time)
+    }
+  }
+
+  nearest
+}
+
+fn tiles_of(batches: [List<Group>], number: Int) -> List<Areas> {
+  var group = Group {}
+  for batch in batches {
+    group.areas.extend(batch[number].areas)
+    group.positions.extend(batch[number].positions)
+  }
+
+  clusters.arrange(group.positions, tile_size).chunks(tile_size).map(members => {
+    var areas: Areas = [group.areas[members[0]]; tile_size]
+    for lane, member in members { areas[lane] = group.areas[member] }
+    areas
   })
 }
 
-// Goes from each anchor to the nearest one that's left, and returns each one's place in that walk.
-// No times between posts are known, so an anchor's nearest area stands in for it.
-fn walk(anchors: [[u16]], spots: [Spot]) -> List<Int> {
-  var homes = List<Int?>.filled(anchors.size, none)
-  for area, spot in spots {
-    if homes[spot.first] is some(home) and spots[home].time <= spot.time { continue }
-    homes[spot.first] = area
+// Spare lanes repeat the first one's area.
+fn calls_of(areas: Areas, calls: [u32]) -> Calls {
+  var counts: Calls = [0; tile_size]
+  for lane, area in areas {
+    if lane == 0 or area != areas[0] { counts[lane] = calls[area] }
   }
 
-  // An anchor that's no area's nearest comes last.
-  distances =
-    parallel.map(anchors, row => homes.map(home => home.map(area => row[area]) else no_route))
-  var ranks = List.filled(anchors.size, 0), here = 0
-  var left = List.filled_by(anchors.size - 1, anchor => anchor + 1)
-  for rank in 1..anchors.size {
-    nearest = left.find_min_by(anchor => distances[here][anchor]) else panic("an anchor is left")
-    here = left.swap_remove(nearest)
-    ranks[here] = rank
-  }
-
-  ranks
+  counts
 }

@@ -1,19 +1,31 @@
 import /tests/towns { Demand, Terrain }
 
-test "every area is listed once" (seed: u32, terrain: Terrain, posts: u8, areas: u8) {
-  town = towns.generate(seed, terrain, Demand.few, posts % 12, Int(areas) * 17)
-  expect order_areas(town.times, town.calls.size).sorted()
-    == List.filled_by(town.calls.size, area => area)
+test "every area is in a tile, and its calls are counted once" (
+  seed: u32,
+  terrain: Terrain,
+  demand: Demand,
+  posts: u8,
+  areas: u8,
+) {
+  town = towns.generate(seed, terrain, demand, posts % 12, Int(areas) * 17)
+  tiling = tile_areas(town.times, town.calls)
+  var counted = List<Int?>.filled(town.calls.size, none)
+  for tile, members in tiling.areas {
+    for lane, area in members {
+      calls = tiling.calls.get(tile).map(counts => Int(counts[lane])) else 0
+      counted[area] = (counted[area] else 0) + calls
+    }
+  }
+
+  for area, calls in town.calls { expect counted[area] == Int(calls) }
 }
 
 test "shuffled areas along a road end up in tiles of neighbors" {
-  // Area n is at 7 n mod 2560, and the 40 posts are 64 apart, also out of order.
-  places = List.filled_by(2560, area => area * 7 % 2560)
-  times = List.filled_by(40, post => places.map(place => u16((place - post * 11 % 40 * 64).abs())))
-  for tile in order_areas(times, 2560).chunks(64) {
+  // Area n is at 7 n mod 5120, and the 40 posts are 128 apart, also out of order.
+  places = List.filled_by(5120, area => area * 7 % 5120)
+  times = List.filled_by(40, post => places.map(place => u16((place - post * 11 % 40 * 128).abs())))
+  for tile in tile_areas(times, List.filled(5120, u32(1))).areas {
     spread = tile.map(area => places[area]).sorted()
-
-    // A tile draws on three groups at most. Each spans 32 places, and the one at the far end 95.
-    expect spread[63] - spread[0] < 32 + 32 + 95
+    expect spread[63] - spread[0] < 64
   }
 }

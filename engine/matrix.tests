@@ -4,22 +4,20 @@ fn numbered(post_count: Size, area_count: Size) -> Matrix {
     List.filled_by(area_count, area => u16(post * 200 + area))
   })
 
-  calls = List.filled_by(area_count, area => u32(area + 1))
-  Matrix.new(times, calls, List.filled_by(area_count, at => area_count - 1 - at))
+  // The areas are stored backward.
+  var areas = List.filled(area_count.ceil_div(64), [0; 64])
+  for at in 0..area_count { areas[at / 64][at % 64] = area_count - 1 - at }
+  Matrix.new(times, Tiling { area_count, areas, calls: [] })
 }
 
-test "every time and call count is kept, whatever is left over in the last band and tile" {
+test "every time is kept, whatever is left over in the last band and tile" {
   post_count = each(0, 1, 32, 33)
-  area_count = each(0, 1, 63, 64, 65, 130)
-  matrix = numbered(post_count, area_count)
-  for at, area in matrix.areas {
-    expect matrix.calls[at / 64][at % 64] == area + 1
+  matrix = numbered(post_count, each(0, 1, 63, 64, 65, 130))
+  for tile, areas in matrix.tiling.areas {
     for post in 0..post_count {
-      expect matrix.times(post, at / 64)[at % 64] == post * 200 + area
+      expect matrix.times(post, tile).list() == areas.map(area => u16(post * 200 + area))
     }
   }
-
-  expect matrix.calls.sum(calls => calls.sum(n => Int(n))) == area_count * (area_count + 1) / 2
 }
 
 test "just the posts under a limit are visited" {

@@ -2,8 +2,9 @@
 
 import parallel
 import ./cover { Cover }
-import ./matrix { Matrix, no_route, tile_size }
+import ./matrix { Matrix }
 import ./tally { Tally }
+import ./tiles { no_route, tile_size }
 
 pub type Threads = Int where it >= 1
 
@@ -28,24 +29,24 @@ pub fn Scores.new(matrix: Matrix, posts: [Int], threads: Threads) -> Scores {
 
 // Catches up after one post has opened, and perhaps another has closed, which leaves `posts` open.
 pub fn Scores.update(edit self, matrix: Matrix, posts: [Int], opened: Int, closed: Int?) {
-  var tiles = List<Int>()
+  var touched = List<Int>()
   for tile, cover in @covers {
     var time = matrix.shortest(opened, tile)
     if closed is some(post) { time = min(time, matrix.shortest(post, tile)) }
 
     // A post at just the horizon may be some area's second nearest.
-    if time <= cover.horizon and time != no_route { tiles.push(tile) }
+    if time <= cover.horizon and time != no_route { touched.push(tile) }
   }
 
-  @rescore(matrix, posts, tiles)
+  @rescore(matrix, posts, touched)
   if closed is some(post) { @tally.forget(post) }
 }
 
 // Each thread gets a run of the tiles and a tally of its own, so they share nothing that changes.
-fn Scores.rescore(edit self, matrix: Matrix, posts: [Int], tiles: [Int]) {
-  if tiles.is_empty() { return }
+fn Scores.rescore(edit self, matrix: Matrix, posts: [Int], touched: [Int]) {
+  if touched.is_empty() { return }
 
-  runs = tiles.chunks(tiles.size.ceil_div(@threads)).list()
+  runs = touched.chunks(touched.size.ceil_div(@threads)).list()
   shares = parallel.map(runs, run => {
     covers = run.map(tile => Cover.new(matrix, tile, posts))
     var change = Tally.new(matrix.post_count)

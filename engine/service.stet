@@ -1,7 +1,9 @@
 // How well a set of posts serves each area, in the caller's terms.
 
+import parallel
 import ./cover { Cover }
-import ./matrix { Matrix, no_route, tile_size }
+import ./matrix { Matrix }
+import ./tiles { no_route, tile_size }
 
 pub data Service {
   // The sum, over all areas, of calls times travel time. This is what the search lowers.
@@ -21,14 +23,15 @@ pub data Service {
 // with no route is in no district.
 pub data District { post: Int, calls: Int = 0, weighted_time: Int = 0 }
 
-// `covers` has each tile's cover by `posts`, which are in rising order.
-pub fn describe(matrix: Matrix, covers: [Cover], posts: [Int], reach: u16) -> Service {
+// `posts` are in rising order.
+pub fn describe(matrix: Matrix, posts: [Int], reach: u16) -> Service {
+  covers = parallel.filled_by(matrix.tiling.areas.size, tile => Cover.new(matrix, tile, posts))
   var districts = List.filled_by(matrix.post_count, post => District { post })
-  var times = List.filled(matrix.areas.size, no_route), cost = 0
+  var times = List.filled(matrix.tiling.area_count, no_route), cost = 0
   for tile, cover in covers {
-    calls = matrix.calls[tile]
+    calls = matrix.tiling.calls.get(tile) else [u32(0); tile_size]
     cost += cover.cost(calls)
-    for lane, area in matrix.areas[tile * tile_size..].first_items(tile_size) {
+    for lane, area in matrix.tiling.areas[tile] {
       time = cover.first[lane]
       if time == no_route { continue }
       times[area] = time

@@ -12,7 +12,8 @@
 
 import masks
 import ./cover { Cover }
-import ./matrix { Matrix, Times, tile_size }
+import ./matrix { Matrix }
+import ./tiles { Times, tile_size }
 import ./weights { Weights }
 
 pub type Tally {
@@ -43,7 +44,7 @@ pub simd fn Tally.replace(edit self, matrix: Matrix, tile: Int, before: Cover, a
     times.prefetch(tile_size / 2)
   })
 
-  weights = Weights.new(matrix.calls[tile])
+  weights = Weights.new(matrix.tiling.calls[tile])
   @cost += weights.total(after.first) - weights.total(before.first)
   add_savings(edit @gains, matrix, tile, weights, [0; tile_size], only(new_first, before.first), -1)
   add_savings(edit @gains, matrix, tile, weights, [0; tile_size], only(new_first, after.first), 1)

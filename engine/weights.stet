@@ -1,6 +1,6 @@
 // Multiplies a tile's times by its calls, and adds them up.
 
-import ./matrix { Times, tile_size }
+import ./tiles { Times, tile_size }
 
 // Most tiles have so few calls that 16-bit multiplies and a 32-bit sum are exact, and a vector
 // holds four times as many of those.

@@ -1,0 +1,92 @@
+// Arranges points so that each run of them is a compact cluster, as the leaves of a k-d tree are.
+
+// A split's axis is chosen from about this many points.
+const sample_size = 48
+
+// Returns the position of each point once. Every `run` of them in a row are close together.
+pub fn arrange<n>(points: [[u16; n]], run: Int) -> List<Int> {
+  require run > 0
+
+  var order = List.filled_by(points.size, at => at)
+  var scratch = Scratch { keys: List.filled(points.size, u16(0)), order: copy order }
+  split(points, edit order, run, edit scratch)
+  order
+}
+
+type Scratch { keys: List<u16>, order: List<Int> }
+
+fn split<n>(points: [[u16; n]], edit order: [Int], run: Int, edit scratch: Scratch) {
+  require run > 0
+  decreases order.size
+
+  if order.size <= run { return }
+
+  half = order.size.ceil_div(run) / 2 * run
+  move_lowest_first(points, edit order, widest_axis(points, order), half, edit scratch)
+  split(points, edit order[..half], run, edit scratch)
+  split(points, edit order[half..], run, edit scratch)
+}
+
+// The axis along which a sample of the points varies most.
+simd fn widest_axis<n>(points: [[u16; n]], order: [Int]) -> Int {
+  origin = points[order[0]]
+  var sums = [F32(0); n], squares = [F32(0); n], count = F32(0)
+  var at = 0
+  while at < order.size {
+    point = points[order[at]]
+    for axis in 0..n {
+      offset = F32(i32(point[axis]) - i32(origin[axis]))
+      sums[axis] += offset
+      squares[axis] += offset * offset
+    }
+
+    count += 1.0
+    at += order.size.ceil_div(sample_size)
+  }
+
+  var widest = 0, most = F32(0)
+  for axis in 0..n {
+    spread = squares[axis] * count - sums[axis] * sums[axis]
+    if spread > most { (widest, most) = (axis, spread) }
+  }
+
+  widest
+}
+
+// Moves the `count` points that are lowest on an axis to the front.
+simd fn move_lowest_first<n>(
+  points: [[u16; n]],
+  edit order: [Int],
+  axis: Int,
+  count: Int,
+  edit scratch: Scratch,
+) {
+  require 0 <= axis < n
+
+  edit keys = scratch.keys[..order.size]
+  edit before = scratch.order[..order.size]
+  before.copy_from(order)
+  for at, point in order { keys[at] = points[point][axis] }
+
+  (cut, under) = cut_at(keys, count)
+  var ties = count - under, low = 0, high = count
+  for at, key in keys {
+    // Which side a point goes to can't be predicted, so this has no branch.
+    is_tie = Int(key == cut) & Int(ties > 0)
+    is_low = Int(key < cut) | is_tie
+    order[high + (low - high) * is_low] = before[at]
+    (ties, low, high) = (ties - is_tie, low + is_low, high + 1 - is_low)
+  }
+}
+
+// The highest value that no more than `count` keys are under, and how many are.
+inline fn cut_at(keys: [u16], count: Int) -> (u16, Int) {
+  var cut: u16 = 0, under = 0
+  for bit in reverse 0..16 {
+    trial = cut | (u16(1) << bit)
+    found = keys.count(key => key < trial)
+    if found <= count { (cut, under) = (trial, found) }
+  }
+
+  (cut, under)
+}
