@@ -23,6 +23,8 @@ fn split<n>(points: [[u16; n]], edit order: [Int], run: Int, edit scratch: Scrat
 
   half = order.size.ceil_div(run) / 2 * run
   move_lowest_first(points, edit order, widest_axis(points, order), half, edit scratch)
+
+  // allow(deep-input): each call has half as many runs.
   split(points, edit order[..half], run, edit scratch)
   split(points, edit order[half..], run, edit scratch)
 }

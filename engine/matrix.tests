@@ -26,8 +26,8 @@ test "just the posts under a limit are visited" {
 
   (limit, count) = each((6, 0), (7, 1), (6606, 33), (6607, 34), (65_535, 40))
   var visited = List<Int>()
-  matrix.each_post_under(0, u16(limit), (post, times) => {
-    expect times[0] == post * 200 + 69
+  matrix.each_post_under(0, u16(limit), post => {
+    expect matrix.times(post, 0)[0] == post * 200 + 69
     visited.push(post)
   })
 

@@ -39,9 +39,8 @@ pub simd fn Tally.replace(edit self, matrix: Matrix, tile: Int, before: Cover, a
   changed = new_first | new_second | new_nearest
 
   // Ask for all the times at once, or each would be a separate wait for memory.
-  matrix.each_post_under(tile, max(before.horizon, after.horizon), (_, times) => {
-    times.prefetch(0)
-    times.prefetch(tile_size / 2)
+  matrix.each_post_under(tile, max(before.horizon, after.horizon), post => {
+    matrix.prefetch(post, tile)
   })
 
   weights = Weights.new(matrix.tiling.calls[tile])
@@ -97,7 +96,8 @@ simd fn add_savings(
   for time in high { limit = max(limit, time) }
   if limit == 0 { return }
 
-  matrix.each_post_under(tile, limit, (post, times) => {
+  matrix.each_post_under(tile, limit, post => {
+    times = matrix.times(post, tile)
     var floors: Times = [0; tile_size]
     for lane in 0..tile_size { floors[lane] = max(times[lane], low[lane]) }
     totals[post] += sign * weights.total(gaps(floors, high))
