@@ -109,9 +109,10 @@ pub fn Region.plan(self, vehicles: Int, options: Options) -> Plan fails Problem 
 // from the one before, so it never costs more than that one, and may differ from what `plan` gives.
 pub fn Region.plan_each(self, fewest: Int, most: Int, options: Options) -> List<Plan>
     fails Problem {
-  claim succeeds == (@can_staff(fewest, options.required) and @can_staff(most, options.required))
-  claim if succeeds { result.size == max(most - fewest + 1, 0) }
-  claim if succeeds {
+  tested claim succeeds
+    == (@can_staff(fewest, options.required) and @can_staff(most, options.required))
+  tested claim if succeeds { result.size == max(most - fewest + 1, 0) }
+  tested claim if succeeds {
     every at, plan in result { @is_staffed(plan.posts, fewest + at, options.required) }
   }
 
@@ -120,15 +121,24 @@ pub fn Region.plan_each(self, fewest: Int, most: Int, options: Options) -> List<
   if most < fewest { return [] }
 
   var search = @start_search(fewest, options)
-  var plans: List<Plan> = [@finish(edit search, options)]
+  var steps: List<List<Step>> = [search.settle(@matrix)]
+  var sets: List<List<Int>> = [search.roster.posts()]
   for vehicles in fewest..most {
-    invariant search.roster.open.size == vehicles and plans.size == vehicles - fewest + 1
+    invariant search.roster.open.size == vehicles and sets.size == vehicles - fewest + 1
 
     search.grow(@matrix)
-    plans.push(@finish(edit search, options))
+    steps.push(search.settle(@matrix))
+    sets.push(search.roster.posts())
   }
 
-  plans
+  // Taking each service from the end moves it, and its long lists aren't copied.
+  var services = service.describe_each(@matrix, sets, options.reach)
+  services.reverse()
+  List.filled_by(sets.size, at => Plan {
+    posts: sets[at],
+    service: services.pop() else panic("each set of posts has a service"),
+    steps: steps[at],
+  })
 }
 
 // Swaps posts, starting from these, until no single swap lowers the cost.

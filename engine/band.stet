@@ -9,7 +9,11 @@ import ./tiles { Areas, Times, no_route, tile_size }
 pub const band_size = 32
 pub type Member = Int where 0 <= it < band_size
 
-// The times from each post to the nearest and furthest areas of one tile.
+// Tiles are grouped too.
+pub const strip_size = band_size
+
+// The times from a post to the nearest and furthest areas of a tile, either for each post of a band
+// or for each tile of a strip. Spare posts and tiles have no routes.
 pub data Bounds {
   shortest: [u16; band_size] = [no_route; band_size],
   longest: [u16; band_size] = [no_route; band_size],
@@ -26,7 +30,11 @@ type Block = [Line; quad_size]
 const page_size = 64
 
 pub type Band {
+  // By tile.
   pub readonly bounds: List<Bounds>,
+
+  // The same numbers, by strip and then by post.
+  pub readonly strips: List<[Bounds; band_size]> = [],
 
   // By quad, and then by tile.
   blocks: List<Block> = [],
@@ -53,15 +61,28 @@ pub fn Band.new(rows: [[u16]], areas: [Areas]) -> Band {
     band.add_quad(quad, woven, areas)
   }
 
-  // Spare posts have no routes.
   for member in rows.size..band_size {
     for edit bounds in band.bounds {
       (bounds.shortest[member], bounds.longest[member]) = (no_route, no_route)
     }
   }
 
+  band.strips = band.bounds.chunks(strip_size).list().map(strip => by_post(strip))
   band.layers.shrink_to_fit()
   band
+}
+
+fn by_post(by_tile: [Bounds]) -> [Bounds; band_size] {
+  require by_tile.size <= strip_size
+
+  var posts = [Bounds {}; band_size]
+  for at, bounds in by_tile {
+    for member, edit post in posts {
+      (post.shortest[at], post.longest[at]) = (bounds.shortest[member], bounds.longest[member])
+    }
+  }
+
+  posts
 }
 
 // If there are fewer than four rows, they're repeated.
@@ -179,15 +200,16 @@ pub inline fn Band.prefetch(self, member: Member, tile: Int) {
 }
 
 // The times from one post to the areas of a tile.
-pub inline fn Band.times(self, member: Member, tile: Int) -> Times {
-  shortest = @bounds[tile].shortest[member]
+pub inline fn Band.times(self, member: Member, tile: Size) -> Times {
+  bounds = @strips[tile / strip_size][member]
+  shortest = bounds.shortest[tile % strip_size]
   block = @block_number(member, tile)
   line = copy @blocks[block][member % quad_size]
   var times: Times = [0; tile_size]
   for k in 0..32 { times[k] = line[k] & 0xff }
   for k in 0..32 { times[k + 32] = line[k] >> 8 }
 
-  width = (@bounds[tile].longest[member] - shortest).bit_width()
+  width = (bounds.longest[tile % strip_size] - shortest).bit_width()
   var bit: Int = 8
   while bit < width {
     layer = copy @layers[@page_starts[block / page_size] + @block_starts[block] + (bit - 8) / 2]

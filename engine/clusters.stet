@@ -15,6 +15,7 @@ pub fn arrange<n>(points: [[u16; n]], run: Int) -> List<Int> {
 
 type Scratch { keys: List<u16>, order: List<Int> }
 
+// allow(deep-input): each call has half as many runs as its caller.
 fn split<n>(points: [[u16; n]], edit order: [Int], run: Int, edit scratch: Scratch) {
   require run > 0
   decreases order.size
@@ -23,8 +24,6 @@ fn split<n>(points: [[u16; n]], edit order: [Int], run: Int, edit scratch: Scrat
 
   half = order.size.ceil_div(run) / 2 * run
   move_lowest_first(points, edit order, widest_axis(points, order), half, edit scratch)
-
-  // allow(deep-input): each call has half as many runs.
   split(points, edit order[..half], run, edit scratch)
   split(points, edit order[half..], run, edit scratch)
 }

@@ -5,7 +5,7 @@
 
 import masks
 import parallel
-import ./band { Band, band_size }
+import ./band { Band, Bounds, band_size }
 import ./tiles { Tiling, Times }
 
 pub type Matrix { pub readonly post_count: Size, pub readonly tiling: Tiling, bands: List<Band> }
@@ -30,9 +30,8 @@ pub inline fn Matrix.prefetch(self, post: Size, tile: Int) {
   @bands[post / band_size].prefetch(post % band_size, tile)
 }
 
-// The time from a post to the area of a tile that's nearest to it.
-pub inline fn Matrix.shortest(self, post: Size, tile: Int) -> u16 {
-  @bands[post / band_size].bounds[tile].shortest[post % band_size]
+pub inline fn Matrix.strip_bounds(self, post: Size, strip: Int) -> read Bounds {
+  @bands[post / band_size].strips[strip][post % band_size]
 }
 
 // Visits each post that reaches some area of a tile in less than `limit`.

@@ -22,7 +22,7 @@ test "every time is kept, whatever is left over in the last band and tile" {
 
 test "just the posts under a limit are visited" {
   matrix = numbered(40, 70)  // The first tile has areas 69 down to 6.
-  expect matrix.shortest(33, 0) == 6606 and matrix.shortest(33, 1) == 6600
+  expect matrix.strip_bounds(33, 0).shortest[..3] == [6606, 6600, 65_535]
 
   (limit, count) = each((6, 0), (7, 1), (6606, 33), (6607, 34), (65_535, 40))
   var visited = List<Int>()

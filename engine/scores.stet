@@ -1,14 +1,20 @@
 // Keeps the savings of every swap up to date as posts open and close.
 
 import parallel
-import ./cover { Cover }
+import ./band { strip_size }
+import ./cover { Contenders, Cover, Horizons, tiles_touched }
 import ./matrix { Matrix }
 import ./tally { Tally }
 import ./tiles { no_route, tile_size }
 
 pub type Threads = Int where it >= 1
 
-pub type Scores { pub readonly covers: List<Cover>, pub readonly tally: Tally, threads: Threads }
+pub type Scores {
+  covers: List<Cover>,
+  horizons: List<Horizons>,
+  pub readonly tally: Tally,
+  threads: Threads,
+}
 
 // One thread's answer: the new covers of its tiles, and how they change the totals.
 data Share { covers: List<Cover>, change: Tally }
@@ -19,6 +25,7 @@ pub fn Scores.new(matrix: Matrix, posts: [Int], threads: Threads) -> Scores {
   nothing = Cover { first: [0; tile_size], second: [0; tile_size] }
   var scores = Scores {
     covers: List.filled(matrix.tile_count(), nothing),
+    horizons: List.filled(matrix.tile_count().ceil_div(strip_size), [no_route; strip_size]),
     tally: Tally.new(matrix.post_count),
     threads,
   }
@@ -28,14 +35,17 @@ pub fn Scores.new(matrix: Matrix, posts: [Int], threads: Threads) -> Scores {
 }
 
 // Catches up after one post has opened, and perhaps another has closed, which leaves `posts` open.
-pub fn Scores.update(edit self, matrix: Matrix, posts: [Int], opened: Int, closed: Int?) {
+pub simd fn Scores.update(edit self, matrix: Matrix, posts: [Int], opened: Int, closed: Int?) {
   var touched = List<Int>()
-  for tile, cover in @covers {
-    var time = matrix.shortest(opened, tile)
-    if closed is some(post) { time = min(time, matrix.shortest(post, tile)) }
+  for strip, horizons in @horizons {
+    var near = tiles_touched(matrix.strip_bounds(opened, strip), horizons)
+    if closed is some(post) {
+      near |= tiles_touched(matrix.strip_bounds(post, strip), horizons)
+    }
 
-    // A post at just the horizon may be some area's second nearest.
-    if time <= cover.horizon and time != no_route { touched.push(tile) }
+    tiles.each_bit(near, at => {
+      if strip * strip_size + at < @covers.size { touched.push(strip * strip_size + at) }
+    })
   }
 
   @rescore(matrix, posts, touched)
@@ -48,14 +58,30 @@ fn Scores.rescore(edit self, matrix: Matrix, posts: [Int], touched: [Int]) {
 
   runs = touched.chunks(touched.size.ceil_div(@threads)).list()
   shares = parallel.map(runs, run => {
-    covers = run.map(tile => Cover.new(matrix, tile, posts))
+    covers = covers_of(matrix, posts, run)
     var change = Tally.new(matrix.post_count)
     for at, tile in run { change.replace(matrix, tile, @covers[tile], covers[at]) }
     Share { covers, change }
   })
 
   for number, share in take shares {
-    for at, tile in runs[number] { @covers[tile] = share.covers[at] }
+    for at, tile in runs[number] {
+      @covers[tile] = share.covers[at]
+      @horizons[tile / strip_size][tile % strip_size] = share.covers[at].horizon()
+    }
+
     @tally.merge(share.change)
   }
+}
+
+simd fn covers_of(matrix: Matrix, posts: [Int], run: [Int]) -> List<Cover> {
+  var contenders = Contenders.new(:two_nearest), covers = List<Cover>()
+  for strip in run.chunks_by(tile => tile / strip_size) {
+    var wanted: u32 = 0
+    for tile in strip { wanted |= u32(1) << (tile % strip_size) }
+    contenders.find(matrix, posts, strip[0] / strip_size, wanted)
+    tiles.each_bit(wanted, at => covers.push(contenders.cover(matrix, at)))
+  }
+
+  covers
 }

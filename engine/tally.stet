@@ -39,7 +39,7 @@ pub simd fn Tally.replace(edit self, matrix: Matrix, tile: Int, before: Cover, a
   changed = new_first | new_second | new_nearest
 
   // Ask for all the times at once, or each would be a separate wait for memory.
-  matrix.each_post_under(tile, max(before.horizon, after.horizon), post => {
+  matrix.each_post_under(tile, max(before.horizon(), after.horizon()), post => {
     matrix.prefetch(post, tile)
   })
 

@@ -1,5 +1,7 @@
 // Areas are grouped into tiles, and each area is one lane of its tile.
 
+import masks
+
 pub const tile_size = 64
 
 // This is also the longest time, so a post with no route is never nearer than another.
@@ -19,4 +21,25 @@ pub data Tiling {
 
   // Tiles whose areas have no calls come last, and aren't listed here. The search ignores them.
   calls: List<Calls>,
+}
+
+// Visits the position of each bit that's set, from the lowest.
+pub inline fn each_bit(mask: u32, visit: fn(masks.Lane32)) {
+  var left = mask
+  while left != 0 {
+    decreases left
+
+    visit(left.trailing_zeros())
+    left &= left - 1
+  }
+}
+
+// Keeps the items in some lanes, and puts `other` in the rest.
+pub inline fn only<T: Plain>(lanes: u64, items: [T; tile_size], other: T) -> [T; tile_size] {
+  var kept = [other; tile_size]
+  for lane in 0..tile_size {
+    kept[lane] = if ((lanes >> lane) & 1) != 0 { items[lane] } else { other }
+  }
+
+  kept
 }
