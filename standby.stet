@@ -5,7 +5,6 @@
 
 pub module
 
-import ./engine/locality
 import ./engine/matrix { Matrix }
 import ./engine/roster { Roster }
 import ./engine/search as swap_search { Search }
@@ -83,7 +82,7 @@ pub fn Region.new(times: [List<u16>], calls: [u32]) -> Region fails Problem {
     if total > max_total_calls { fail :too_many_calls }
   }
 
-  Region { matrix: Matrix.new(times, locality.tile_areas(times, calls)) }
+  Region { matrix: Matrix.new(times, calls) }
 }
 
 pub fn Region.post_count(self) -> Size { @matrix.post_count }

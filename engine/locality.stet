@@ -1,4 +1,5 @@
-// Puts neighboring areas in the same tile, using only travel times.
+// Puts neighboring areas in the same tile and neighboring posts in the same band, using only travel
+// times.
 //
 // A tile of neighbors is near few posts, so a swap changes few tiles, and each of those skips most
 // posts. The tiling changes only the speed of a search, and never its choices.
@@ -7,6 +8,7 @@
 // into tiles by its areas' times from the anchors around it.
 
 import parallel
+import ./band { band_size }
 import ./clusters
 import ./tiles { Areas, Calls, Tiling, no_route, tile_size }
 
@@ -20,6 +22,8 @@ type Position = [u16; axis_count]
 // Those anchors' ranks, from the nearest. Near ones tell neighbors apart best, but at the edge of a
 // region they all lie the same way.
 const axis_ranks = [0, 1, 2, 3, 5, 7, 10, 15]
+
+const landmark_count = 16
 
 // Anchors are compared with each other at about this many areas.
 const sample_size = 512
@@ -49,6 +53,28 @@ pub fn tile_areas(times: [List<u16>], calls: [u32]) -> Tiling {
     calls: parallel.map(areas[..busy], tile => calls_of(tile, calls)),
     areas,
   }
+}
+
+// Returns each post once. A post's position is its times to a few areas.
+pub fn order_posts(times: [List<u16>], area_count: Size) -> List<Int> {
+  if times.size <= band_size or area_count == 0 { return List.filled_by(times.size, post => post) }
+
+  columns = parallel.filled_by(landmark_count, landmark => {
+    column = times.map(row => row[landmark * area_count / landmark_count])
+
+    // A missing route would outweigh every real difference between two posts.
+    longest = column.filter(time => time != no_route).max() else 0
+    column.map(time => min(time, longest))
+  })
+
+  var positions = List.filled(times.size, [u16(0); landmark_count])
+  for landmark, column in columns {
+    for post, time in column { positions[post][landmark] = time }
+  }
+
+  clusters.arrange(positions, band_size).chunks(band_size).list().flat_map(members => {
+    clusters.arrange(members.map(post => positions[post]), 4).map(at => members[at])
+  })
 }
 
 // An area that's near a post. No times between posts are known, so this stands in for the post.

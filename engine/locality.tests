@@ -29,3 +29,15 @@ test "shuffled areas along a road end up in tiles of neighbors" {
     expect spread[63] - spread[0] < 64
   }
 }
+
+test "every post is listed once" (seed: u32, terrain: Terrain, posts: u8, areas: u8) {
+  town = towns.generate(seed, terrain, Demand.few, posts, areas % 20)
+  expect order_posts(town.times, town.calls.size).sorted() == town.all_posts()
+}
+
+test "shuffled posts along a road end up in bands of neighbors" {
+  times = List.filled_by(128, post => [u16(post * 11 % 128), no_route].list())
+  for members in order_posts(times, 2).chunks(32) {
+    expect Set.of(members.map(post => times[post][0] / 32)).size == 1
+  }
+}

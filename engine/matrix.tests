@@ -4,10 +4,11 @@ fn numbered(post_count: Size, area_count: Size) -> Matrix {
     List.filled_by(area_count, area => u16(post * 200 + area))
   })
 
-  // The areas are stored backward.
+  // The areas and the posts are stored backward.
   var areas = List.filled(area_count.ceil_div(64), [0; 64])
   for at in 0..area_count { areas[at / 64][at % 64] = area_count - 1 - at }
-  Matrix.new(times, Tiling { area_count, areas, calls: [] })
+  tiling = Tiling { area_count, areas, calls: areas.map(_ => [u32(1); 64]) }
+  Matrix.arranged(times, tiling, List.filled_by(post_count, seat => post_count - 1 - seat))
 }
 
 test "every time is kept, whatever is left over in the last band and tile" {
@@ -31,5 +32,5 @@ test "just the posts under a limit are visited" {
     visited.push(post)
   })
 
-  expect visited == List.filled_by(count, post => post)
+  expect visited.sorted() == List.filled_by(count, post => post)
 }

@@ -1,4 +1,3 @@
-import ./locality
 import /tests/plain { Town }
 import /tests/towns { Recipe }
 
@@ -28,7 +27,7 @@ test "every swap's saving stays exact through any moves, good or bad" (
   moves: Moves,
 ) {
   town = recipe.town()
-  matrix = Matrix.new(town.times, locality.tile_areas(town.times, town.calls))
+  matrix = Matrix.new(town.times, town.calls)
   var posts = towns.some_posts(town, recipe.seed, count).sorted()
   var scores = Scores.new(matrix, posts, threads)
   expect_exact(scores, town, posts)
@@ -50,7 +49,7 @@ test "every swap's saving stays exact through any moves, good or bad" (
 
 test "closing a post at just the horizon is noticed" {
   town = Town { times: [[10], [20], [30]], calls: [1] }
-  matrix = Matrix.new(town.times, locality.tile_areas(town.times, town.calls))
+  matrix = Matrix.new(town.times, town.calls)
   var scores = Scores.new(matrix, [0, 1], 1)
   scores.update(matrix, [0, 2], 2, 1)
   expect_exact(scores, town, [0, 2])

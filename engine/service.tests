@@ -1,10 +1,9 @@
-import ./locality
 import /tests/plain { Town }
 import /tests/towns { Demand, Recipe, Terrain }
 
 // The sets have nothing to do with each other, and there are more than one thread's run of them.
 fn expect_plain(town: Town, seed: u32, reach: u16) {
-  matrix = Matrix.new(town.times, locality.tile_areas(town.times, town.calls))
+  matrix = Matrix.new(town.times, town.calls)
   sets = List.filled_by(run_size + 3, at => {
     towns.some_posts(town, seed ^ u32(at / 2), (Int(seed) + at) % 5).sorted()
   })
