@@ -191,34 +191,40 @@ inline fn unzip(block: Block) -> Block {
   parted
 }
 
-inline fn Band.block_number(self, member: Member, tile: Int) -> Int {
+inline fn Band.block_number(self, member: Member, tile: Size) -> Int {
   member / quad_size * @bounds.size + tile
 }
 
-pub inline fn Band.prefetch(self, member: Member, tile: Int) {
-  @blocks[@block_number(member, tile)].prefetch(member % quad_size)
+// The tile may be past the last.
+pub inline fn Band.prefetch(self, member: Member, tile: Size) {
+  if @blocks.get(@block_number(member, tile)) is some(block) { block.prefetch(member % quad_size) }
 }
 
 // The times from one post to the areas of a tile.
 pub inline fn Band.times(self, member: Member, tile: Size) -> Times {
   bounds = @strips[tile / strip_size][member]
   shortest = bounds.shortest[tile % strip_size]
+  var times = @offsets(member, tile, bounds.longest[tile % strip_size] - shortest)
+  for lane in 0..tile_size { times[lane] += shortest }
+  times
+}
+
+// How much those times are over their shortest. `span` is how much their longest is.
+pub inline fn Band.offsets(self, member: Member, tile: Size, span: u16) -> Times {
   block = @block_number(member, tile)
   line = copy @blocks[block][member % quad_size]
-  var times: Times = [0; tile_size]
-  for k in 0..32 { times[k] = line[k] & 0xff }
-  for k in 0..32 { times[k + 32] = line[k] >> 8 }
+  var offsets: Times = [0; tile_size]
+  for k in 0..32 { offsets[k] = line[k] & 0xff }
+  for k in 0..32 { offsets[k + 32] = line[k] >> 8 }
 
-  width = (bounds.longest[tile % strip_size] - shortest).bit_width()
   var bit: Int = 8
-  while bit < width {
+  while bit < 16 and (span >> bit) != 0 {
     layer = copy @layers[@page_starts[block / page_size] + @block_starts[block] + (bit - 8) / 2]
     shift = 2 * (member % quad_size)
-    for k in 0..32 { times[k] |= ((layer[k] >> shift) & 3) <<% bit }
-    for k in 0..32 { times[k + 32] |= ((layer[k] >> (shift + 8)) & 3) <<% bit }
+    for k in 0..32 { offsets[k] |= ((layer[k] >> shift) & 3) <<% bit }
+    for k in 0..32 { offsets[k + 32] |= ((layer[k] >> (shift + 8)) & 3) <<% bit }
     bit += 2
   }
 
-  for lane in 0..tile_size { times[lane] = times[lane] +% shortest }
-  times
+  offsets
 }

@@ -76,12 +76,3 @@ pub inline fn Matrix.each_band_under(self, tile: Int, limit: u16, visit: fn(Int,
     tiles.each_bit(near, at => visit(group * 32 + at, @bands[group * 32 + at]))
   }
 }
-
-// Visits each post that reaches some area of a tile in less than `limit`.
-pub inline fn Matrix.each_post_under(self, tile: Int, limit: u16, visit: fn(Int)) {
-  @each_band_under(tile, limit, (number, members) => {
-    bounds = members.bounds[tile]
-    near = masks.bitmask_x32(member => bounds.shortest[member] < limit)
-    tiles.each_bit(near, member => visit(@posts[number * band_size + member]))
-  })
-}

@@ -21,16 +21,13 @@ test "every time is kept, whatever is left over in the last band and tile" {
   }
 }
 
-test "just the posts under a limit are visited" {
-  matrix = numbered(40, 70)  // The first tile has areas 69 down to 6.
+test "just the bands under a limit are visited" {
+  // The first tile has areas 69 down to 6, and the first band has posts 39 down to 8.
+  matrix = numbered(40, 70)
   expect matrix.strip_bounds(33, 0).shortest[..3] == [6606, 6600, 65_535]
 
-  (limit, count) = each((6, 0), (7, 1), (6606, 33), (6607, 34), (65_535, 40))
+  (limit, count) = each((6, 0), (7, 1), (1606, 1), (1607, 2), (65_535, 2))
   var visited = List<Int>()
-  matrix.each_post_under(0, u16(limit), post => {
-    expect matrix.times(post, 0)[0] == post * 200 + 69
-    visited.push(post)
-  })
-
-  expect visited.sorted() == List.filled_by(count, post => post)
+  matrix.each_band_under(0, u16(limit), (number, _) => visited.push(number))
+  expect visited == [0, 1].last_items(count)
 }

@@ -1,87 +1,128 @@
 // Keeps the savings of every swap up to date as posts open and close.
 
 import parallel
+import cpu/simd512
 import ./band { strip_size }
 import ./cover { Contenders, Cover, Horizons, tiles_touched }
 import ./matrix { Matrix }
+import ./patch { Patch }
 import ./tally { Tally }
-import ./tiles { no_route, tile_size }
+import ./tiles
 
 pub type Threads = Int where it >= 1
 
+// Fewer tiles than this aren't worth handing to a thread, and merging what it finds.
+const smallest_share = 12
+
 pub type Scores {
+  // The open posts, in rising order.
+  pub readonly posts: List<Int>,
+
+  // The tally's row for each post that could close.
+  pub readonly rows: List<Size?>,
+  pub readonly tally: Tally,
   covers: List<Cover>,
   horizons: List<Horizons>,
-  pub readonly tally: Tally,
   threads: Threads,
 }
 
-// One thread's answer: the new covers of its tiles, and how they change the totals.
-data Share { covers: List<Cover>, change: Tally }
+// One thread's answer: the new horizons of its tiles, and how they change the totals.
+data Share { horizons: List<u16>, patch: Patch }
 
 // `posts` are the open ones, in rising order.
-pub fn Scores.new(matrix: Matrix, posts: [Int], threads: Threads) -> Scores {
-  // Areas that are no time away add nothing, so these covers match an empty tally.
-  nothing = Cover { first: [0; tile_size], second: [0; tile_size] }
+pub fn Scores.new(matrix: Matrix, posts: [Int], required: Set<Int>, threads: Threads) -> Scores {
   var scores = Scores {
-    covers: List.filled(matrix.tile_count(), nothing),
-    horizons: List.filled(matrix.tile_count().ceil_div(strip_size), [no_route; strip_size]),
-    tally: Tally.new(matrix.post_count),
+    posts,
+    rows: List<Size?>.filled(matrix.post_count, none),
+    tally: Tally.new(matrix.bands.size),
+    covers: List.filled(matrix.tile_count(), Cover {}),
+    horizons: List.filled(matrix.tile_count().ceil_div(strip_size), [u16(0); strip_size]),
     threads,
   }
 
-  scores.rescore(matrix, posts, List.filled_by(matrix.tile_count(), tile => tile))
+  for post in posts {
+    if not required.has(post) { scores.rows[post] = scores.tally.add_row() }
+  }
+
+  scores.rescore(matrix, List.filled_by(matrix.tile_count(), tile => tile), are_new: true)
   scores
 }
 
-// Catches up after one post has opened, and perhaps another has closed, which leaves `posts` open.
-pub simd fn Scores.update(edit self, matrix: Matrix, posts: [Int], opened: Int, closed: Int?) {
-  var touched = List<Int>()
-  for strip, horizons in @horizons {
-    var near = tiles_touched(matrix.strip_bounds(opened, strip), horizons)
-    if closed is some(post) {
-      near |= tiles_touched(matrix.strip_bounds(post, strip), horizons)
-    }
+// Catches up after one post has opened, and perhaps another has closed.
+pub fn Scores.update(edit self, matrix: Matrix, opened: Int, closed: Int?) {
+  @posts.retain(post => post != closed)
+  @posts.insert(@posts.partition_point(post => post < opened), opened)
+  @rows[opened] = if closed is some(post) { @rows[post] } else { @tally.add_row() }
+  @rescore(matrix, @tiles_near(matrix, opened, closed else opened), are_new: false)
+  if closed is some(post) { @rows[post] = none }
+}
 
+simd fn Scores.tiles_near(self, matrix: Matrix, post: Int, other: Int) -> List<Int> {
+  simd512.enable()
+  var found = List<Int>()
+  for strip, horizons in @horizons {
+    near = tiles_touched(matrix.strip_bounds(post, strip), horizons)
+      | tiles_touched(matrix.strip_bounds(other, strip), horizons)
     tiles.each_bit(near, at => {
-      if strip * strip_size + at < @covers.size { touched.push(strip * strip_size + at) }
+      if strip * strip_size + at < @covers.size { found.push(strip * strip_size + at) }
     })
   }
 
-  @rescore(matrix, posts, touched)
-  if closed is some(post) { @tally.forget(post) }
+  found
 }
 
-// Each thread gets a run of the tiles and a tally of its own, so they share nothing that changes.
-fn Scores.rescore(edit self, matrix: Matrix, posts: [Int], touched: [Int]) {
+// Each thread gets a run of the tiles and a patch of its own, so they share nothing that changes.
+fn Scores.rescore(edit self, matrix: Matrix, touched: [Int], are_new: Bool) {
   if touched.is_empty() { return }
 
-  runs = touched.chunks(touched.size.ceil_div(@threads)).list()
-  shares = parallel.map(runs, run => {
-    covers = covers_of(matrix, posts, run)
-    var change = Tally.new(matrix.post_count)
-    for at, tile in run { change.replace(matrix, tile, @covers[tile], covers[at]) }
-    Share { covers, change }
+  count = min(@threads, touched.size.ceil_div(smallest_share * 4) * 4)
+  runs = touched.chunks(touched.size.ceil_div(count)).list()
+  starts = runs.map(run => run[0]) + [@covers.size]
+  posts = @posts
+  rows = @rows
+  row_count = @tally.row_count()
+  shares = parallel.map_parts(edit @covers, starts, (number, edit covers) => {
+    score_run(matrix, posts, rows, row_count, runs[number], edit covers, are_new)
   })
 
-  for number, share in take shares {
+  for number, share in shares {
     for at, tile in runs[number] {
-      @covers[tile] = share.covers[at]
-      @horizons[tile / strip_size][tile % strip_size] = share.covers[at].horizon()
+      @horizons[tile / strip_size][tile % strip_size] = share.horizons[at]
     }
 
-    @tally.merge(share.change)
+    share.patch.apply(edit @tally)
   }
 }
 
-simd fn covers_of(matrix: Matrix, posts: [Int], run: [Int]) -> List<Cover> {
-  var contenders = Contenders.new(:two_nearest), covers = List<Cover>()
-  for strip in run.chunks_by(tile => tile / strip_size) {
+// `covers` starts with that of the run's first tile.
+simd fn score_run(
+  matrix: Matrix,
+  posts: [Int],
+  rows: [Size?],
+  row_count: Size,
+  run: [Int],
+  edit covers: [Cover],
+  are_new: Bool,
+) -> Share {
+  simd512.enable()
+  var contenders = Contenders.new(:two_nearest)
+  var share = Share { horizons: [], patch: Patch.new(row_count, matrix.bands.size) }
+  for members in run.chunks_by(tile => tile / strip_size) {
     var wanted: u32 = 0
-    for tile in strip { wanted |= u32(1) << (tile % strip_size) }
-    contenders.find(matrix, posts, strip[0] / strip_size, wanted)
-    tiles.each_bit(wanted, at => covers.push(contenders.cover(matrix, at)))
+    for tile in members { wanted |= u32(1) << (tile % strip_size) }
+    contenders.find(matrix, posts, members[0] / strip_size, wanted)
+    for tile in members {
+      after = contenders.cover(matrix, tile % strip_size)
+      if are_new {
+        share.patch.add_tile(matrix, rows, tile, after)
+      } else {
+        share.patch.change_tile(matrix, rows, tile, covers[tile - run[0]], after)
+      }
+
+      share.horizons.push(after.horizon())
+      covers[tile - run[0]] = after
+    }
   }
 
-  covers
+  share
 }

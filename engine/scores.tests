@@ -2,15 +2,15 @@ import /tests/plain { Town }
 import /tests/towns { Recipe }
 
 // Compares the running totals with the plain cost of every opening and every swap.
-fn expect_exact(scores: Scores, town: Town, posts: [Int]) {
+fn expect_exact(matrix: Matrix, scores: Scores, town: Town, posts: [Int]) {
   cost = town.cost(posts)
-  expect scores.tally.cost == cost
+  expect scores.tally.cost() == cost
   for open in town.all_posts() {
-    gain = scores.tally.gains[open]
+    gain = scores.tally.gain(matrix.seats[open])
     expect gain == cost - town.cost(posts + [open])
     for close in posts {
-      closing = scores.tally.closings.get(close)
-      saving = gain - (closing.map(row => row.loss - row.refunds[open]) else 0)
+      row = scores.rows[close] else panic("no post is required")
+      saving = scores.tally.saving(row, matrix.seats[open])
       expect saving == cost - town.cost(posts.filter(post => post != close) + [open])
     }
   }
@@ -29,8 +29,8 @@ test "every swap's saving stays exact through any moves, good or bad" (
   town = recipe.town()
   matrix = Matrix.new(town.times, town.calls)
   var posts = towns.some_posts(town, recipe.seed, count).sorted()
-  var scores = Scores.new(matrix, posts, threads)
-  expect_exact(scores, town, posts)
+  var scores = Scores.new(matrix, posts, Set(), threads)
+  expect_exact(matrix, scores, town, posts)
   for move in moves {
     spare = town.all_posts().filter(post => not posts.has(post))
     if spare.is_empty() { break }
@@ -42,15 +42,15 @@ test "every swap's saving stays exact through any moves, good or bad" (
     }
 
     posts = (posts + [opened]).sorted()
-    scores.update(matrix, posts, opened, closed)
-    expect_exact(scores, town, posts)
+    scores.update(matrix, opened, closed)
+    expect_exact(matrix, scores, town, posts)
   }
 }
 
 test "closing a post at just the horizon is noticed" {
   town = Town { times: [[10], [20], [30]], calls: [1] }
   matrix = Matrix.new(town.times, town.calls)
-  var scores = Scores.new(matrix, [0, 1], 1)
-  scores.update(matrix, [0, 2], 2, 1)
-  expect_exact(scores, town, [0, 2])
+  var scores = Scores.new(matrix, [0, 1], Set(), 1)
+  scores.update(matrix, 2, 1)
+  expect_exact(matrix, scores, town, [0, 2])
 }

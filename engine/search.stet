@@ -11,27 +11,28 @@ pub data Step { close: Int, open: Int, saving: Int }
 pub type Search { pub readonly roster: Roster, pub readonly scores: Scores }
 
 pub fn Search.new(matrix: Matrix, take roster: Roster, threads: Threads) -> Search {
-  claim identical(result.roster, old roster)
+  tested claim identical(result.roster, old roster)
 
-  scores = Scores.new(matrix, roster.posts(), threads)
+  scores = Scores.new(matrix, roster.posts(), roster.required, threads)
   Search { roster, scores }
 }
 
 // Opens the post that lowers the cost most. If none lowers it, that's the lowest closed post.
 pub fn Search.grow(edit self, matrix: Matrix) {
   require @roster.open.size < @roster.post_count
-  claim @roster.open.size == old @roster.open.size + 1
-  claim @roster.post_count == old @roster.post_count
+  tested claim @roster.open.size == old @roster.open.size + 1
+  tested claim @roster.post_count == old @roster.post_count
     and identical(@roster.required, old @roster.required)
 
-  post = best_opening(@scores.tally, @roster) else panic("some post is still closed")
+  post = best_opening(matrix, @scores.tally, @roster) else panic("some post is still closed")
   @roster.add(post)
-  @scores.update(matrix, @roster.posts(), post, none)
+  @scores.update(matrix, post, none)
 }
 
-fn best_opening(tally: Tally, roster: Roster) -> Int? {
+fn best_opening(matrix: Matrix, tally: Tally, roster: Roster) -> Int? {
   var best: Int? = none, most = -1
-  for post, gain in tally.gains {
+  for post, seat in matrix.seats {
+    gain = tally.gain(seat)
     if gain > most and roster.can_open(post) { (best, most) = (post, gain) }
   }
 
@@ -40,22 +41,22 @@ fn best_opening(tally: Tally, roster: Roster) -> Int? {
 
 // Makes the best swap until none lowers the cost, and returns those that it made.
 pub fn Search.settle(edit self, matrix: Matrix) -> List<Step> {
-  claim @roster.open.size == old @roster.open.size
-  claim @roster.post_count == old @roster.post_count
+  tested claim @roster.open.size == old @roster.open.size
+  tested claim @roster.post_count == old @roster.post_count
     and identical(@roster.required, old @roster.required)
-  claim every step in result { step.saving > 0 }
+  tested claim every step in result { step.saving > 0 }
 
   var steps = List<Step>()
-  while best_step(@scores.tally, @roster) is some(step) {
-    decreases @scores.tally.cost
+  while best_step(matrix, @scores) is some(step) {
+    decreases @scores.tally.cost()
 
-    expected = @scores.tally.cost - step.saving
+    expected = @scores.tally.cost() - step.saving
     @roster.swap(Swap { close: step.close, open: step.open })
-    @scores.update(matrix, @roster.posts(), step.open, step.close)
+    @scores.update(matrix, step.open, step.close)
 
     // The cost comes from the areas' new times, and not from the gains and losses that chose the
     // swap.
-    if expected < 0 or @scores.tally.cost != expected {
+    if expected < 0 or @scores.tally.cost() != expected {
       panic("a swap didn't save what it was scored to")
     }
 
@@ -67,13 +68,14 @@ pub fn Search.settle(edit self, matrix: Matrix) -> List<Step> {
 
 // The swap that saves the most, if any saves something. An open post has no gain, and its refund is
 // at most the loss, so it's never the one to open.
-fn best_step(tally: Tally, roster: Roster) -> Step? {
-  claim if result is some(step) { step.saving > 0 }
+fn best_step(matrix: Matrix, scores: Scores) -> Step? {
+  tested claim if result is some(step) { step.saving > 0 }
 
   var best: Step? = none
-  for close in roster.posts() {
-    if not roster.can_close(close) { continue }
-    if tally.best_replacement(close, best?.saving else 0) is some((open, saving)) {
+  for close in scores.posts {
+    row = scores.rows[close] else continue
+    if scores.tally.best_replacement(row, matrix.posts, best?.saving else 0)
+        is some((open, saving)) {
       best = Step { close, open, saving }
     }
   }

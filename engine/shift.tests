@@ -1,0 +1,50 @@
+fn expect_exact(lanes: u64, from: Times, to: Times, calls: Calls, times: Times) {
+  var change = 0
+  for lane in 0..tile_size {
+    if ((lanes >> lane) & 1) == 0 { continue }
+    time = Int(times[lane])
+    change += Int(calls[lane]) * (max(Int(to[lane]) - time, 0) - max(Int(from[lane]) - time, 0))
+  }
+
+  shift = Shift.new(lanes, from, to, calls)
+  expect shift.change(times) == change
+  if shift.is_small { expect shift.small().change(times, 0) == change }
+  if times.all(time => time <= shift.floor) { expect change == shift.total }
+  if times.all(time => time >= shift.ceiling) { expect change == 0 }
+}
+
+test "changes are exact on both sides of the switch to wide multiplies" {
+  sum = each(0, 1, 32_767, 32_768, 32_769, 65_535, 65_536, 0xffff_ffff)
+  busy_lanes = each(1, 2, 64)
+  var calls = [u32(0); tile_size]
+  for lane in 0..busy_lanes { calls[lane] = u32((sum + lane) / busy_lanes) }
+
+  levels = [0, 1, 32_767, 32_768, 65_535].map(time => [u16(time); tile_size])
+  for from in levels {
+    for to in levels {
+      for times in levels { expect_exact(u64.max_value(), from, to, calls, times) }
+    }
+  }
+}
+
+test "changes are exact for few calls" (
+  lanes: u64,
+  from: Times,
+  to: Times,
+  calls: [u8; tile_size],
+  times: Times,
+) {
+  var wide = [u32(0); tile_size]
+  for lane, count in calls { wide[lane] = count }
+  expect_exact(lanes, from, to, wide, times)
+}
+
+test "changes are exact for many calls" (
+  lanes: u64,
+  from: Times,
+  to: Times,
+  calls: Calls,
+  times: Times,
+) {
+  expect_exact(lanes, from, to, calls, times)
+}
