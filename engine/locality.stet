@@ -8,6 +8,7 @@
 // into tiles by its areas' times from the anchors around it.
 
 import parallel
+import cpu/simd512
 import ./band { band_size }
 import ./clusters
 import ./tiles { Areas, Calls, Tiling, no_route, tile_size }
@@ -31,8 +32,12 @@ const sample_size = 512
 // This many areas' times from every anchor fit in a core's cache.
 const batch_size = 4096
 
-// Areas of different kinds never share a tile, and are stored in this order.
-type Kind = busy | quiet
+// Areas of different kinds never share a tile, and are stored in this order. Most posts have no
+// route to a remote area, and a quiet one has no calls.
+type Kind = remote | busy | quiet
+
+// Remote areas are scored one at a time, unless they're more than one area in this many.
+const remote_share = 16
 
 data Group { areas: List<Int> = [], positions: List<Position> = [] }
 
@@ -45,13 +50,23 @@ pub fn tile_areas(times: [List<u16>], calls: [u32]) -> Tiling {
   })
 
   cells = max(count, 1)
-  groups = parallel.filled_by(Kind.all.size * cells, group => tiles_of(batches, group))
-  areas = groups.flatten()
-  busy = groups[..Int(Kind.quiet) * cells].sum(group => group.size)
+  remote = List.filled_by(cells, cell => batches.flat_map(batch => batch[cell].areas)).flatten()
+  are_few = remote.size <= calls.size / remote_share
+  groups = parallel.filled_by(Kind.all.size * cells, group => {
+    if are_few and group < cells { [] } else { tiles_of(batches, group) }
+  })
+
+  apart = if are_few { remote.chunks(tile_size).map(members => tile_of(members)) } else { [] }
+  var areas = copy apart
+  areas.reserve_exact(groups.sum(group => group.size))
+  for group in groups { areas.extend(group) }
+
+  quiet = groups[Int(Kind.quiet) * cells..].sum(group => group.size)
   Tiling {
     area_count: calls.size,
-    calls: parallel.map(areas[..busy], tile => calls_of(tile, calls)),
+    calls: parallel.map(areas[..areas.size - quiet], tile => calls_of(tile, calls)),
     areas,
+    remote_tiles: apart.size,
   }
 }
 
@@ -97,11 +112,7 @@ fn axes_around(anchors: [[u16]], home: Int) -> List<Int> {
 fn groups_of(anchors: [[u16]], axes: [List<Int>], start: Size, calls: [u32]) -> List<Group> {
   cells = max(anchors.size, 1)
   var groups = List.filled(Kind.all.size * cells, Group {})
-  for at, anchor in nearest_anchors(anchors, start, calls.size) {
-    kind: Kind = if calls[at] == 0 { :quiet } else { :busy }
-    groups[Int(kind) * cells + Int(anchor)].areas.push(start + at)
-  }
-
+  for at, number in classify(anchors, start, calls) { groups[number].areas.push(start + at) }
   for number, edit group in groups {
     group.positions = List.filled(group.areas.size, [u16(0); axis_count])
     if anchors.is_empty() { continue }
@@ -115,17 +126,27 @@ fn groups_of(anchors: [[u16]], axes: [List<Int>], start: Size, calls: [u32]) -> 
   groups
 }
 
-simd fn nearest_anchors(anchors: [[u16]], start: Size, count: Size) -> List<u16> {
-  var nearest = List.filled(count, u16(0)), shortest = List.filled(count, no_route)
+// Returns the number of each area's group.
+simd fn classify(anchors: [[u16]], start: Size, calls: [u32]) -> List<u16> {
+  require anchors.size <= max_anchors, calls.size <= batch_size
+
+  simd512.enable()
+  var nearest = [u16(0); batch_size], shortest = [no_route; batch_size]
+  var missing = [u16(0); batch_size]
   for number, row in anchors {
     anchor = u16(number)
-    for at, time in row[start..][..count] {
+    for at, time in row[start..][..calls.size] {
       nearest[at] = if time < shortest[at] { anchor } else { nearest[at] }
       shortest[at] = min(shortest[at], time)
+      missing[at] += u16(time == no_route)
     }
   }
 
-  nearest
+  List.filled_by(calls.size, at => {
+    with_calls = if Int(missing[at]) * 2 > anchors.size { Int(Kind.remote) } else { Int(Kind.busy) }
+    kind = if calls[at] == 0 { Int(Kind.quiet) } else { with_calls }
+    u16(kind * max(anchors.size, 1)) + nearest[at]
+  })
 }
 
 fn tiles_of(batches: [List<Group>], number: Int) -> List<Areas> {
@@ -135,11 +156,15 @@ fn tiles_of(batches: [List<Group>], number: Int) -> List<Areas> {
     group.positions.extend(batch[number].positions)
   }
 
-  clusters.arrange(group.positions, tile_size).chunks(tile_size).map(members => {
-    var areas: Areas = [group.areas[members[0]]; tile_size]
-    for lane, member in members { areas[lane] = group.areas[member] }
-    areas
-  })
+  clusters.arrange(group.positions, tile_size)
+    .chunks(tile_size)
+    .map(members => { tile_of(members.map(member => group.areas[member])) })
+}
+
+fn tile_of(members: [Int]) -> Areas {
+  var areas: Areas = [members[0]; tile_size]
+  areas[..members.size].copy_from(members)
+  areas
 }
 
 // Spare lanes repeat the first one's area.

@@ -7,7 +7,7 @@ import masks
 import parallel
 import ./band { Band, Bounds, band_size }
 import ./locality
-import ./tiles { Tiling, Times, no_route }
+import ./tiles { Tiling, Times, no_route, tile_size }
 
 pub type Matrix {
   pub readonly post_count: Size,
@@ -18,9 +18,14 @@ pub type Matrix {
   pub readonly posts: List<Int>,
   pub readonly seats: List<Size>,
 
+  // The routes to each area of the remote tiles, from the shortest.
+  pub readonly routes: List<List<Route>>,
+
   // The shortest time from any post of a band to a tile, by each 32 bands and then by tile.
   band_times: List<List<[u16; 32]>>,
 }
+
+pub data Route { seat: u32, time: u16 }
 
 // `times` has a row for each post.
 pub fn Matrix.new(times: [List<u16>], calls: [u32]) -> Matrix {
@@ -39,7 +44,22 @@ fn Matrix.arranged(times: [List<u16>], take tiling: Tiling, take posts: List<Int
     parallel.filled_by(tiling.calls.size, tile => shortest_of_each(group, tile))
   })
 
-  Matrix { post_count: times.size, tiling, bands, posts, seats, band_times }
+  routes = parallel.filled_by(tiling.remote_tiles * tile_size, at => {
+    (tile, lane) = (at / tile_size, at % tile_size)
+    if tiling.calls[tile][lane] == 0 { [] } else { routes_to(rows, tiling.areas[tile][lane]) }
+  })
+
+  Matrix { post_count: times.size, tiling, bands, posts, seats, routes, band_times }
+}
+
+fn routes_to(rows: [[u16]], area: Int) -> List<Route> {
+  var routes = List<Route>()
+  for seat, time in rows.map(row => row[area]) {
+    if time != no_route { routes.push(Route { seat: u32(seat), time }) }
+  }
+
+  routes.sort_by(route => route.time)
+  routes
 }
 
 simd fn shortest_of_each(bands: [Band], tile: Int) -> [u16; 32] {

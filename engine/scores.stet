@@ -6,6 +6,7 @@ import ./band { strip_size }
 import ./cover { Contenders, Cover, Horizons, tiles_touched }
 import ./matrix { Matrix }
 import ./patch { Patch }
+import ./remote { RemoteAreas }
 import ./tally { Tally }
 import ./tiles
 
@@ -23,6 +24,7 @@ pub type Scores {
   pub readonly tally: Tally,
   covers: List<Cover>,
   horizons: List<Horizons>,
+  remote: RemoteAreas,
   threads: Threads,
 }
 
@@ -31,20 +33,23 @@ data Share { horizons: List<u16>, patch: Patch }
 
 // `posts` are the open ones, in rising order.
 pub fn Scores.new(matrix: Matrix, posts: [Int], required: Set<Int>, threads: Threads) -> Scores {
+  var rows = List<Size?>.filled(matrix.post_count, none), totals = Tally.new(matrix.bands.size)
+  for post in posts {
+    if not required.has(post) { rows[post] = totals.add_row() }
+  }
+
   var scores = Scores {
+    remote: RemoteAreas.new(matrix, posts, rows, edit totals),
     posts,
-    rows: List<Size?>.filled(matrix.post_count, none),
-    tally: Tally.new(matrix.bands.size),
+    rows,
+    tally: totals,
     covers: List.filled(matrix.tile_count(), Cover {}),
     horizons: List.filled(matrix.tile_count().ceil_div(strip_size), [u16(0); strip_size]),
     threads,
   }
 
-  for post in posts {
-    if not required.has(post) { scores.rows[post] = scores.tally.add_row() }
-  }
-
-  scores.rescore(matrix, List.filled_by(matrix.tile_count(), tile => tile), are_new: true)
+  all = List.filled_by(matrix.tile_count(), tile => tile)
+  scores.rescore(matrix, all[matrix.tiling.remote_tiles..], are_new: true)
   scores
 }
 
@@ -54,6 +59,7 @@ pub fn Scores.update(edit self, matrix: Matrix, opened: Int, closed: Int?) {
   @posts.insert(@posts.partition_point(post => post < opened), opened)
   @rows[opened] = if closed is some(post) { @rows[post] } else { @tally.add_row() }
   @rescore(matrix, @tiles_near(matrix, opened, closed else opened), are_new: false)
+  @remote.update(matrix, @rows, opened, closed, edit @tally)
   if closed is some(post) { @rows[post] = none }
 }
 
@@ -64,7 +70,8 @@ simd fn Scores.tiles_near(self, matrix: Matrix, post: Int, other: Int) -> List<I
     near = tiles_touched(matrix.strip_bounds(post, strip), horizons)
       | tiles_touched(matrix.strip_bounds(other, strip), horizons)
     tiles.each_bit(near, at => {
-      if strip * strip_size + at < @covers.size { found.push(strip * strip_size + at) }
+      tile = strip * strip_size + at
+      if matrix.tiling.remote_tiles <= tile < @covers.size { found.push(tile) }
     })
   }
 

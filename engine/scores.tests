@@ -1,5 +1,5 @@
 import /tests/plain { Town }
-import /tests/towns { Recipe }
+import /tests/towns { Demand, Recipe, Terrain }
 
 // Compares the running totals with the plain cost of every opening and every swap.
 fn expect_exact(matrix: Matrix, scores: Scores, town: Town, posts: [Int]) {
@@ -27,8 +27,19 @@ test "every swap's saving stays exact through any moves, good or bad" (
   moves: Moves,
 ) {
   town = recipe.town()
+  expect_exact_through(town, towns.some_posts(town, recipe.seed, count), threads, moves)
+}
+
+test "savings stay exact with several tiles of remote areas, and several strips" {
+  town = towns.generate(3, Terrain.backwoods, Demand.busy, 9, 2500)
+  expect Matrix.new(town.times, town.calls).tiling.remote_tiles == 2
+  moves = [Move { open: 1, close: none }, Move { open: 2, close: 0 }, Move { open: 4, close: 1 }]
+  expect_exact_through(town, [0, 5], 3, moves)
+}
+
+fn expect_exact_through(town: Town, start: [Int], threads: Threads, moves: [Move]) {
   matrix = Matrix.new(town.times, town.calls)
-  var posts = towns.some_posts(town, recipe.seed, count).sorted()
+  var posts = start.sorted()
   var scores = Scores.new(matrix, posts, Set(), threads)
   expect_exact(matrix, scores, town, posts)
   for move in moves {

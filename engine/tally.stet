@@ -56,6 +56,13 @@ pub inline fn Tally.add_to_band(edit self, row: Int, number: Int, amounts: Amoun
   @rows[row].peaks[number] = peak
 }
 
+pub inline fn Tally.add_to_seat(edit self, row: Int, seat: Size, amount: Int) {
+  edit totals = @rows[row]
+  edit total = totals.bands[seat / band_size][seat % band_size]
+  total += amount
+  totals.peaks[seat / band_size] = max(totals.peaks[seat / band_size], total)
+}
+
 pub fn Tally.cost(self) -> Int { @rows[gains_row].total }
 
 pub fn Tally.gain(self, seat: Size) -> Int {

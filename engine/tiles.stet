@@ -21,6 +21,9 @@ pub data Tiling {
 
   // Tiles whose areas have no calls come last, and aren't listed here. The search ignores them.
   calls: List<Calls>,
+
+  // This many tiles come first, and have areas that most posts have no route to.
+  remote_tiles: Size = 0,
 }
 
 // Visits the position of each bit that's set, from the lowest.

@@ -3,8 +3,9 @@
 import random { Rng }
 import ./plain { Town }
 
-// `streets` has places on a map, and `islands` cuts its long routes. The others have no geography.
-pub type Terrain = streets | islands | noise | ties | extremes
+// `streets` has places on a map, `islands` cuts its long routes, and `backwoods` cuts most routes
+// to a few areas. The others have no geography.
+pub type Terrain = streets | islands | backwoods | noise | ties | extremes
 pub type Demand = few | busy | huge | mixed
 
 // The sizes go past two bands of posts and three tiles of areas.
@@ -23,7 +24,10 @@ pub fn generate(seed: u32, terrain: Terrain, demand: Demand, posts: Size, areas:
   places = List.filled_by(areas, _ => (rng.below(1000), rng.below(1000)))
   times = List.filled_by(posts, _ => {
     (x, y) = (rng.below(1000), rng.below(1000))
-    places.map(place => travel_time(edit rng, terrain, (place.0 - x).abs() + (place.1 - y).abs()))
+    places.map(place => {
+      if terrain is :backwoods and place.0 % 25 == 0 and rng.below(5) != 0 { return u16(65_535) }
+      travel_time(edit rng, terrain, (place.0 - x).abs() + (place.1 - y).abs())
+    })
   })
 
   Town { times, calls: List.filled_by(areas, _ => call_count(edit rng, demand)) }
@@ -31,7 +35,7 @@ pub fn generate(seed: u32, terrain: Terrain, demand: Demand, posts: Size, areas:
 
 fn travel_time(edit rng: Rng, terrain: Terrain, distance: Int) -> u16 {
   u16(match terrain {
-    :streets => distance + rng.below(20)
+    :streets | :backwoods => distance + rng.below(20)
     :islands => if distance < 300 { distance } else { 65_535 }
     :noise => rng.below(65_536)
     :ties => rng.below(3)
