@@ -185,9 +185,8 @@ fn Region.start_search(self, vehicles: Int, options: Options) -> Search {
   claim result.roster.open.size == vehicles
 
   roster = Roster.new(@post_count(), options.required, Set.of(options.required))
-  var search = Search.new(@matrix, roster, options.threads)
-  for _ in search.roster.open.size..vehicles { search.grow(@matrix) }
-  search
+  filled = swap_search.fill(@matrix, roster, vehicles, options.threads)
+  Search.new(@matrix, filled, options.threads)
 }
 
 fn Region.finish(self, edit search: Search, options: Options) -> Plan {

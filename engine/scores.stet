@@ -3,7 +3,7 @@
 import parallel
 import cpu/simd512
 import ./band { strip_size }
-import ./cover { Contenders, Cover, Horizons, tiles_touched }
+import ./cover { Contenders, Cover, Depth, Horizons, tiles_touched }
 import ./matrix { Matrix }
 import ./patch { Patch }
 import ./remote { RemoteAreas }
@@ -25,17 +25,24 @@ pub type Scores {
   covers: List<Cover>,
   horizons: List<Horizons>,
   remote: RemoteAreas,
+  depth: Depth,
   threads: Threads,
 }
 
 // One thread's answer: the new horizons of its tiles, and how they change the totals.
 data Share { horizons: List<u16>, patch: Patch }
 
-// `posts` are the open ones, in rising order.
-pub fn Scores.new(matrix: Matrix, posts: [Int], required: Set<Int>, threads: Threads) -> Scores {
+// `posts` are the open ones, in rising order. At a depth of one post, only the gains are kept.
+pub fn Scores.new(
+  matrix: Matrix,
+  posts: [Int],
+  required: Set<Int>,
+  depth: Depth,
+  threads: Threads,
+) -> Scores {
   var rows = List<Size?>.filled(matrix.post_count, none), totals = Tally.new(matrix.bands.size)
   for post in posts {
-    if not required.has(post) { rows[post] = totals.add_row() }
+    if depth is :two_nearest and not required.has(post) { rows[post] = totals.add_row() }
   }
 
   var scores = Scores {
@@ -45,6 +52,7 @@ pub fn Scores.new(matrix: Matrix, posts: [Int], required: Set<Int>, threads: Thr
     tally: totals,
     covers: List.filled(matrix.tile_count(), Cover {}),
     horizons: List.filled(matrix.tile_count().ceil_div(strip_size), [u16(0); strip_size]),
+    depth,
     threads,
   }
 
@@ -57,7 +65,10 @@ pub fn Scores.new(matrix: Matrix, posts: [Int], required: Set<Int>, threads: Thr
 pub fn Scores.update(edit self, matrix: Matrix, opened: Int, closed: Int?) {
   @posts.retain(post => post != closed)
   @posts.insert(@posts.partition_point(post => post < opened), opened)
-  @rows[opened] = if closed is some(post) { @rows[post] } else { @tally.add_row() }
+  if @depth is :two_nearest {
+    @rows[opened] = if closed is some(post) { @rows[post] } else { @tally.add_row() }
+  }
+
   @rescore(matrix, @tiles_near(matrix, opened, closed else opened), are_new: false)
   @remote.update(matrix, @rows, opened, closed, edit @tally)
   if closed is some(post) { @rows[post] = none }
@@ -87,9 +98,10 @@ fn Scores.rescore(edit self, matrix: Matrix, touched: [Int], are_new: Bool) {
   starts = runs.map(run => run[0]) + [@covers.size]
   posts = @posts
   rows = @rows
+  depth = @depth
   row_count = @tally.row_count()
   shares = parallel.map_parts(edit @covers, starts, (number, edit covers) => {
-    score_run(matrix, posts, rows, row_count, runs[number], edit covers, are_new)
+    score_run(matrix, posts, rows, row_count, depth, runs[number], edit covers, are_new)
   })
 
   for number, share in shares {
@@ -107,12 +119,13 @@ simd fn score_run(
   posts: [Int],
   rows: [Size?],
   row_count: Size,
+  depth: Depth,
   run: [Int],
   edit covers: [Cover],
   are_new: Bool,
 ) -> Share {
   simd512.enable()
-  var contenders = Contenders.new(:two_nearest)
+  var contenders = Contenders.new(depth)
   var share = Share { horizons: [], patch: Patch.new(row_count, matrix.bands.size) }
   for members in run.chunks_by(tile => tile / strip_size) {
     var wanted: u32 = 0

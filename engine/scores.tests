@@ -40,7 +40,7 @@ test "savings stay exact with several tiles of remote areas, and several strips"
 fn expect_exact_through(town: Town, start: [Int], threads: Threads, moves: [Move]) {
   matrix = Matrix.new(town.times, town.calls)
   var posts = start.sorted()
-  var scores = Scores.new(matrix, posts, Set(), threads)
+  var scores = Scores.new(matrix, posts, Set(), :two_nearest, threads)
   expect_exact(matrix, scores, town, posts)
   for move in moves {
     spare = town.all_posts().filter(post => not posts.has(post))
@@ -61,7 +61,7 @@ fn expect_exact_through(town: Town, start: [Int], threads: Threads, moves: [Move
 test "closing a post at just the horizon is noticed" {
   town = Town { times: [[10], [20], [30]], calls: [1] }
   matrix = Matrix.new(town.times, town.calls)
-  var scores = Scores.new(matrix, [0, 1], Set(), 1)
+  var scores = Scores.new(matrix, [0, 1], Set(), :two_nearest, 1)
   scores.update(matrix, 2, 1)
   expect_exact(matrix, scores, town, [0, 2])
 }

@@ -13,8 +13,24 @@ pub type Search { pub readonly roster: Roster, pub readonly scores: Scores }
 pub fn Search.new(matrix: Matrix, take roster: Roster, threads: Threads) -> Search {
   tested claim identical(result.roster, old roster)
 
-  scores = Scores.new(matrix, roster.posts(), roster.required, threads)
+  scores = Scores.new(matrix, roster.posts(), roster.required, :two_nearest, threads)
   Search { roster, scores }
+}
+
+// Opens the most useful post until there's one for each vehicle. Nothing closes meanwhile, so this
+// totals only the gains, which is far less work.
+pub fn fill(matrix: Matrix, take roster: Roster, vehicles: Int, threads: Threads) -> Roster {
+  require roster.open.size <= vehicles <= roster.post_count
+  tested claim result.open.size == vehicles
+  tested claim result.post_count == old roster.post_count
+    and identical(result.required, old roster.required)
+
+  if roster.open.size == vehicles { return roster }
+
+  scores = Scores.new(matrix, roster.posts(), roster.required, :nearest, threads)
+  var search = Search { roster, scores }
+  for _ in search.roster.open.size..vehicles { search.grow(matrix) }
+  search.roster
 }
 
 // Opens the post that lowers the cost most. If none lowers it, that's the lowest closed post.
