@@ -2,9 +2,9 @@
 
 import masks
 import cpu/simd512
-import ./band { Bounds, strip_size }
+import ./quad { Bounds }
 import ./matrix { Matrix }
-import ./tiles { Calls, Times, no_route, tile_size }
+import ./tiles { Calls, Times, no_route, strip_size, tile_size }
 
 // How many posts to find for each area. With just the nearest, `second` repeats `first`.
 pub type Depth = nearest | two_nearest

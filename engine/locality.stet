@@ -9,7 +9,8 @@
 
 import parallel
 import cpu/simd512
-import ./band { band_size }
+import ./quad { quad_size }
+import ./tally { band_size }
 import ./clusters
 import ./tiles { Areas, Calls, Tiling, no_route, tile_size }
 
@@ -20,10 +21,7 @@ const max_anchors = 32
 const axis_count = 8
 type Position = [u16; axis_count]
 
-// Those anchors' ranks, from the nearest. Near ones tell neighbors apart best, but at the edge of a
-// region they all lie the same way.
-const axis_ranks = [0, 1, 2, 3, 5, 7, 10, 15]
-
+// A post's position is its times to this many areas.
 const landmark_count = 16
 
 // Anchors are compared with each other at about this many areas.
@@ -70,7 +68,7 @@ pub fn tile_areas(times: [List<u16>], calls: [u32]) -> Tiling {
   }
 }
 
-// Returns each post once. A post's position is its times to a few areas.
+// Returns each post once.
 pub fn order_posts(times: [List<u16>], area_count: Size) -> List<Int> {
   if times.size <= band_size or area_count == 0 { return List.filled_by(times.size, post => post) }
 
@@ -88,7 +86,7 @@ pub fn order_posts(times: [List<u16>], area_count: Size) -> List<Int> {
   }
 
   clusters.arrange(positions, band_size).chunks(band_size).list().flat_map(members => {
-    clusters.arrange(members.map(post => positions[post]), 4).map(at => members[at])
+    clusters.arrange(members.map(post => positions[post]), quad_size).map(at => members[at])
   })
 }
 
@@ -105,7 +103,7 @@ fn home_of(row: [u16]) -> Int {
 
 fn axes_around(anchors: [[u16]], home: Int) -> List<Int> {
   nearest_first = anchors.sorted_indexes((a, b) => a[home] < b[home])
-  axis_ranks.map(rank => nearest_first[rank % anchors.size])
+  List.filled_by(axis_count, rank => nearest_first[rank % anchors.size])
 }
 
 // Sorts the areas from `start` on into a group for each kind and anchor.

@@ -1,18 +1,23 @@
 // Travel times and call counts, laid out for vector code.
 //
-// Each post has a seat, and neighbors are seated together, in bands of 32. So few bands are near
-// any tile, and one comparison rules out the posts of a band that are too far from it to matter.
+// Each post has a seat, and neighbors are seated together. One comparison rules out the quads of a
+// whole section that are too far from a tile to matter.
 
-import masks
 import parallel
-import ./band { Band, Bounds, band_size }
+import ./quad { Bounds, Quad, quad_size }
 import ./locality
-import ./tiles { Tiling, Times, no_route, tile_size }
+import ./tiles { Tiling, Times, no_route, strip_size, tile_size }
+
+// The number of seats in a section.
+pub const section_size = 32 * quad_size
+
+// One thread packs this many posts in a row.
+const batch_size = 8 * quad_size
 
 pub type Matrix {
   pub readonly post_count: Size,
   pub readonly tiling: Tiling,
-  pub readonly bands: List<Band>,
+  pub readonly quads: List<Quad>,
 
   // The post in each seat, and the seat of each post.
   pub readonly posts: List<Int>,
@@ -21,8 +26,8 @@ pub type Matrix {
   // The routes to each area of the remote tiles, from the shortest.
   pub readonly routes: List<List<Route>>,
 
-  // The shortest time from any post of a band to a tile, by each 32 bands and then by tile.
-  band_times: List<List<[u16; 32]>>,
+  // The bounds of each quad, by tile and then by section.
+  quad_bounds: List<Bounds>,
 }
 
 pub data Route { seat: u32, time: u16 }
@@ -39,9 +44,14 @@ fn Matrix.arranged(times: [List<u16>], take tiling: Tiling, take posts: List<Int
   for seat, post in posts { seats[post] = seat }
 
   rows = posts.map(post => times[post][..])
-  bands = parallel.map(rows.chunks(band_size).list(), members => Band.new(members, tiling.areas))
-  band_times = bands.chunks(32).map(group => {
-    parallel.filled_by(tiling.calls.size, tile => shortest_of_each(group, tile))
+  var quads = List<Quad>()
+  batches = parallel.map(rows.chunks(batch_size).list(), batch => quad.pack(batch, tiling.areas))
+  for batch in take batches { quads.append(batch) }
+
+  sections = times.size.ceil_div(section_size)
+  var quad_bounds = List.filled(tiling.calls.size * sections, Bounds {})
+  quad_bounds.parallel_chunks(max(sections, 1) * strip_size, (start, edit chunk) => {
+    bound_quads(quads, start / (sections * strip_size), sections, edit chunk)
   })
 
   routes = parallel.filled_by(tiling.remote_tiles * tile_size, at => {
@@ -49,7 +59,7 @@ fn Matrix.arranged(times: [List<u16>], take tiling: Tiling, take posts: List<Int
     if tiling.calls[tile][lane] == 0 { [] } else { routes_to(rows, tiling.areas[tile][lane]) }
   })
 
-  Matrix { post_count: times.size, tiling, bands, posts, seats, routes, band_times }
+  Matrix { post_count: times.size, tiling, quads, posts, seats, routes, quad_bounds }
 }
 
 fn routes_to(rows: [[u16]], area: Int) -> List<Route> {
@@ -62,37 +72,41 @@ fn routes_to(rows: [[u16]], area: Int) -> List<Route> {
   routes
 }
 
-simd fn shortest_of_each(bands: [Band], tile: Int) -> [u16; 32] {
-  var times = [no_route; 32]
-  for number, members in bands {
-    var shortest = no_route
-    for time in members.bounds[tile].shortest { shortest = min(shortest, time) }
-    times[number] = shortest
-  }
+// Fills in the quads' bounds for the tiles of one strip.
+simd fn bound_quads(quads: [Quad], strip: Int, sections: Size, edit by_tile: [Bounds]) {
+  for number, members in quads {
+    var shortest = [no_route; strip_size], longest = [u16(0); strip_size]
+    for post in 0..quad_size {
+      bounds = members.bounds[strip][post]
+      for at in 0..strip_size { shortest[at] = min(shortest[at], bounds.shortest[at]) }
+      for at in 0..strip_size { longest[at] = max(longest[at], bounds.longest[at]) }
+    }
 
-  times
+    for at in 0..by_tile.size / sections {
+      edit bounds = by_tile[at * sections + number / 32]
+      (bounds.shortest[number % 32], bounds.longest[number % 32]) = (shortest[at], longest[at])
+    }
+  }
 }
+
+pub fn Matrix.section_count(self) -> Size { @post_count.ceil_div(section_size) }
 
 // How many tiles have any calls. Those come first.
 pub fn Matrix.tile_count(self) -> Size { @tiling.calls.size }
 
 pub inline fn Matrix.times(self, post: Int, tile: Size) -> Times {
-  @bands[@seats[post] / band_size].times(@seats[post] % band_size, tile)
+  @quads[@seats[post] / quad_size].times(@seats[post] % quad_size, tile)
 }
 
 pub inline fn Matrix.prefetch(self, post: Int, tile: Size) {
-  @bands[@seats[post] / band_size].prefetch(@seats[post] % band_size, tile)
+  @quads[@seats[post] / quad_size].prefetch_times(@seats[post] % quad_size, tile)
 }
 
 pub inline fn Matrix.strip_bounds(self, post: Int, strip: Int) -> read Bounds {
-  @bands[@seats[post] / band_size].strips[strip][@seats[post] % band_size]
+  @quads[@seats[post] / quad_size].bounds[strip][@seats[post] % quad_size]
 }
 
-// Visits each band with a post that reaches some area of a tile in less than `limit`.
-pub inline fn Matrix.each_band_under(self, tile: Int, limit: u16, visit: fn(Int, Band)) {
-  for group, by_tile in @band_times {
-    times = by_tile[tile]
-    near = masks.bitmask_x32(at => times[at] < limit)
-    tiles.each_bit(near, at => visit(group * 32 + at, @bands[group * 32 + at]))
-  }
+// The bounds of each quad for one tile, by section.
+pub inline fn Matrix.tile_bounds(self, tile: Size) -> [Bounds] {
+  @quad_bounds.chunk(tile, @section_count())
 }

@@ -21,13 +21,13 @@ test "every time is kept, whatever is left over in the last band and tile" {
   }
 }
 
-test "just the bands under a limit are visited" {
-  // The first tile has areas 69 down to 6, and the first band has posts 39 down to 8.
-  matrix = numbered(40, 70)
+test "each quad's bounds are those of its posts" {
+  // The first tile has areas 69 down to 6, and the first quad has posts 133 down to 130.
+  matrix = numbered(134, 70)
   expect matrix.strip_bounds(33, 0).shortest[..3] == [6606, 6600, 65_535]
 
-  (limit, count) = each((6, 0), (7, 1), (1606, 1), (1607, 2), (65_535, 2))
-  var visited = List<Int>()
-  matrix.each_band_under(0, u16(limit), (number, _) => visited.push(number))
-  expect visited == [0, 1].last_items(count)
+  [first, second] = matrix.tile_bounds(0) else panic("there are two sections")
+  expect first.shortest[0] == 26_006 and first.longest[0] == 26_669
+  expect second.shortest[..3] == [406, 6, 65_535]
+  expect second.longest[..3] == [1069, 65_535, 65_535]
 }

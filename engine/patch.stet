@@ -2,41 +2,68 @@
 
 import hint
 import masks
+import masks
 import cpu/simd512
-import ./band { Band, Bounds, band_size }
+import ./quad { quad_size }
 import ./cover { Cover }
-import ./matrix { Matrix }
-import ./shift { Shift }
-import ./tally { Amounts, Tally, gains_row }
+import ./matrix { Matrix, section_size }
+import ./shift { Shift, Sums, each_shift }
+import ./tally { Amounts, Tally, band_size, gains_row }
 import ./tiles { Times }
 
-pub type Patch {
-  band_count: Size,
+const bands_per_section = section_size / band_size
+const quads_per_band = band_size / quad_size
 
-  // By row: what to add to its total, and where its bands start in `places`.
+// Blocks are queued, so that each can be prefetched this many turns before it's scored.
+const lookahead = 8
+const queue_size = 512
+
+pub type Patch {
+  section_count: Size,
+
+  // By row: what to add to its total, and where its sections start in `places`.
   totals: List<Int>,
   starts: List<Size?>,
 
-  // Each band's place in the two lists below.
+  // Each section's place in the two lists below.
   places: List<Size?> = [],
-  keys: List<Spot> = [],
-  amounts: List<Amounts> = [],
+  spots: List<Spot> = [],
+  amounts: List<[Amounts; bands_per_section]> = [],
+
+  // The work that's queued.
+  shifts: List<QueuedShift> = [],
+  blocks: List<QueuedBlock> = [],
+  sums: List<Sums> = [],
 }
 
-type Spot { row: Int, band: Int }
+// `quads` has a bit for each one that may have an amount.
+type Spot { row: Int, section: Int, quads: u32 = 0 }
 
-pub fn Patch.new(row_count: Size, band_count: Size) -> Patch {
+// A shift's blocks end at `end`, where the next one's start.
+type QueuedShift { shift: Shift, tile: Size, end: Size }
+
+// The block's changes are added at one place, and may be taken from another.
+type QueuedBlock { quad: Size, tile: Size, credit: Size, debit: Size? }
+
+pub fn Patch.new(row_count: Size, section_count: Size) -> Patch {
   Patch {
-    band_count,
+    section_count,
     totals: List.filled(row_count, 0),
     starts: List<Size?>.filled(row_count, none),
   }
 }
 
 pub simd fn Patch.apply(self, edit totals: Tally) {
+  require @blocks.is_empty()
+
   simd512.enable()
   for row, amount in @totals { totals.add_to_total(row, amount) }
-  for place, key in @keys { totals.add_to_band(key.row, key.band, @amounts[place]) }
+  for place, spot in @spots {
+    for part in 0..bands_per_section {
+      if ((spot.quads >> (part * quads_per_band)) & 0xff) == 0 { continue }
+      totals.add_to_band(spot.row, spot.section * bands_per_section + part, @amounts[place][part])
+    }
+  }
 }
 
 // Counts a tile for the first time. `rows` has the tally's row for each post that could close.
@@ -95,7 +122,6 @@ pub inline fn Patch.change_tile(
 inline fn differing(a: Times, b: Times) -> u64 { masks.bitmask_x64(lane => a[lane] != b[lane]) }
 
 // Moves the levels of some lanes. Each post's change is added to one row and taken from another.
-// Nearly all of a search's time is spent here.
 simd fn Patch.add_shift(
   edit self,
   matrix: Matrix,
@@ -111,66 +137,95 @@ simd fn Patch.add_shift(
   row = credit else return
   if (lanes & differing(from, to)) == 0 { return }
 
-  shift = Shift.new(lanes, from, to, matrix.tiling.calls[tile])
-  if not shift.is_small {
-    @add_changes(matrix, tile, shift, row, debit, (members, member) => {
-      shift.change(members.times(member, tile))
-    })
+  each_shift(lanes, from, to, matrix.tiling.calls[tile], shift => {
+    @totals[row] += shift.total
+    if debit is some(other) { @totals[other] -= shift.total }
+    for section, bounds in matrix.tile_bounds(tile) {
+      near = masks.bitmask_x32(quad => bounds.shortest[quad] < shift.ceiling)
+      if near == 0 { continue }
 
-    return
+      adding = @place_of(row, section, near)
+      taking = debit.map(other => @place_of(other, section, near))
+      inside = masks.bitmask_x32(quad => bounds.longest[quad] <= shift.floor)
+      tiles.each_bit(inside, quad => {
+        transfer(edit @amounts, quad, [shift.total; quad_size], adding, taking)
+      })
+
+      tiles.each_bit(near & ~inside, quad => {
+        matrix.quads[section * 32 + quad].prefetch_label(tile)
+        @blocks.push(QueuedBlock { quad: section * 32 + quad, tile, credit: adding, debit: taking })
+      })
+    }
+
+    @shifts.push(QueuedShift { shift, tile, end: @blocks.size })
+  })
+
+  if @blocks.size >= queue_size { @finish(matrix) }
+}
+
+// Does the work that's queued. Most of a search's time is spent here.
+pub simd fn Patch.finish(edit self, matrix: Matrix) {
+  simd512.enable()
+  for block in @blocks.first_items(lookahead) { prefetch(matrix, block) }
+
+  var start: Size = 0
+  for queued in @shifts {
+    (shift, tile) = (copy queued.shift, queued.tile)
+    @sums.grow_to(queued.end - start, [0; 16])
+    for at in start..queued.end {
+      if @blocks.get(at + lookahead) is some(later) { prefetch(matrix, later) }
+
+      members = matrix.quads[@blocks[at].quad]
+      @sums[at - start] = shift.sums(members.offsets<quad_size>(0, tile), members.shortest(tile))
+    }
+
+    // In one loop, each block's chain of instructions would be too long to overlap the next one's.
+    for at, block in @blocks[start..queued.end] {
+      transfer(edit @amounts, block.quad % 32, shift.changes(@sums[at]), block.credit, block.debit)
+    }
+
+    start = queued.end
   }
 
-  small = shift.small()
-  @add_changes(matrix, tile, shift, row, debit, (members, member) => {
-    bounds = members.bounds[tile]
-    shortest = bounds.shortest[member]
-    members.prefetch(member, tile + 1)
-    small.change(members.offsets(member, tile, bounds.longest[member] - shortest), shortest)
-  })
+  @shifts.clear()
+  @blocks.clear()
 }
 
-inline fn Patch.add_changes(
-  edit self,
-  matrix: Matrix,
-  tile: Size,
-  shift: Shift,
+inline fn prefetch(matrix: Matrix, block: QueuedBlock) {
+  matrix.quads[block.quad].prefetch_block(block.tile)
+}
+
+inline fn transfer(
+  edit amounts: [[Amounts; bands_per_section]],
+  quad: masks.Lane32,
+  changes: [Int; quad_size],
   credit: Size,
   debit: Size?,
-  change_for: fn(Band, band.Member) -> Int,
 ) {
-  @totals[credit] += shift.total
-  if debit is some(row) { @totals[row] -= shift.total }
-  matrix.each_band_under(tile, shift.ceiling, (number, members) => {
-    bounds = members.bounds[tile]
-    near = masks.bitmask_x32(member => bounds.shortest[member] < shift.ceiling)
-    inside = masks.bitmask_x32(member => bounds.longest[member] <= shift.floor)
-    var changes: Amounts = [0; band_size]
-    for member in 0..band_size {
-      changes[member] = if ((inside >> member) & 1) != 0 { shift.total } else { 0 }
-    }
-
-    tiles.each_bit(near & ~inside, member => { changes[member] = change_for(members, member) })
-    place = @place_of(credit, number)
-    tally.add(edit @amounts[place], changes)
-    if debit is some(row) {
-      other = @place_of(row, number)
-      tally.subtract(edit @amounts[other], changes)
-    }
-  })
+  (part, first) = (quad / quads_per_band, quad % quads_per_band * quad_size)
+  edit credited = amounts[credit][part]
+  for post in 0..quad_size { credited[first + post] += changes[post] }
+  if debit is some(place) {
+    edit debited = amounts[place][part]
+    for post in 0..quad_size { debited[first + post] -= changes[post] }
+  }
 }
 
-inline fn Patch.place_of(edit self, row: Int, number: Int) -> Size {
-  if @starts[row] is some(start) and @places[start + number] is some(place) { return place }
-  @add_place(row, number)
+// Finds the place for a row's section, and notes that these quads of it are in use.
+inline fn Patch.place_of(edit self, row: Int, section: Int, quads: u32) -> Size {
+  known = if @starts[row] is some(start) { @places[start + section] } else { none }
+  place = known else @add_place(row, section)
+  @spots[place].quads |= quads
+  place
 }
 
-fn Patch.add_place(edit self, row: Int, number: Int) -> Size {
+fn Patch.add_place(edit self, row: Int, section: Int) -> Size {
   hint.no_inline()
   start = @starts[row] else @places.size
   @starts[row] = start
-  @places.grow_to(start + @band_count, none)
-  @places[start + number] = @keys.size
-  @keys.push(Spot { row, band: number })
-  @amounts.push([0; band_size])
-  @keys.size - 1
+  @places.grow_to(start + @section_count, none)
+  @places[start + section] = @spots.size
+  @spots.push(Spot { row, section })
+  @amounts.push([[0; band_size]; bands_per_section])
+  @spots.size - 1
 }

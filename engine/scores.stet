@@ -2,12 +2,12 @@
 
 import parallel
 import cpu/simd512
-import ./band { strip_size }
 import ./cover { Contenders, Cover, Depth, Horizons, tiles_touched }
 import ./matrix { Matrix }
 import ./patch { Patch }
 import ./remote { RemoteAreas }
 import ./tally { Tally }
+import ./tiles { strip_size }
 import ./tiles
 
 pub type Threads = Int where it >= 1
@@ -40,7 +40,7 @@ pub fn Scores.new(
   depth: Depth,
   threads: Threads,
 ) -> Scores {
-  var rows = List<Size?>.filled(matrix.post_count, none), totals = Tally.new(matrix.bands.size)
+  var rows = List<Size?>.filled(matrix.post_count, none), totals = Tally.new(matrix.post_count)
   for post in posts {
     if depth is :two_nearest and not required.has(post) { rows[post] = totals.add_row() }
   }
@@ -126,7 +126,7 @@ simd fn score_run(
 ) -> Share {
   simd512.enable()
   var contenders = Contenders.new(depth)
-  var share = Share { horizons: [], patch: Patch.new(row_count, matrix.bands.size) }
+  var share = Share { horizons: [], patch: Patch.new(row_count, matrix.section_count()) }
   for members in run.chunks_by(tile => tile / strip_size) {
     var wanted: u32 = 0
     for tile in members { wanted |= u32(1) << (tile % strip_size) }
@@ -144,5 +144,6 @@ simd fn score_run(
     }
   }
 
+  share.patch.finish(matrix)
   share
 }

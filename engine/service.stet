@@ -5,10 +5,9 @@
 import masks
 import parallel
 import cpu/simd512
-import ./band { strip_size }
 import ./cover { Contenders, Cover, tiles_touched }
 import ./matrix { Matrix }
-import ./tiles { Areas, Calls, Times, no_route, tile_size }
+import ./tiles { Areas, Calls, Times, no_route, strip_size, tile_size }
 
 // One thread puts together this many services in a row, each from the one before.
 const run_size = 10

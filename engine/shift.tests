@@ -6,15 +6,19 @@ fn expect_exact(lanes: u64, from: Times, to: Times, calls: Calls, times: Times) 
     change += Int(calls[lane]) * (max(Int(to[lane]) - time, 0) - max(Int(from[lane]) - time, 0))
   }
 
-  shift = Shift.new(lanes, from, to, calls)
-  expect shift.change(times) == change
-  if shift.is_small { expect shift.small().change(times, 0) == change }
-  if times.all(time => time <= shift.floor) { expect change == shift.total }
-  if times.all(time => time >= shift.ceiling) { expect change == 0 }
+  var found = 0
+  each_shift(lanes, from, to, calls, shift => {
+    part = shift.changes(shift.sums([times; 4], [0; 4]))[0]
+    found += part
+    if times.all(time => time <= shift.floor) { expect part == shift.total }
+    if times.all(time => time >= shift.ceiling) { expect part == 0 }
+  })
+
+  expect found == change
 }
 
-test "changes are exact on both sides of the switch to wide multiplies" {
-  sum = each(0, 1, 32_767, 32_768, 32_769, 65_535, 65_536, 0xffff_ffff)
+test "changes are exact on both sides of the switch to digits" {
+  sum = each(0, 1, 511, 512, 513, 32_767, 32_768, 32_769, 65_535, 65_536, 0xffff_ffff)
   busy_lanes = each(1, 2, 64)
   var calls = [u32(0); tile_size]
   for lane in 0..busy_lanes { calls[lane] = u32((sum + lane) / busy_lanes) }

@@ -11,7 +11,9 @@
 // refund, so most posts are never looked at. The totals are exact, and can be added in any order.
 
 import cpu/simd512
-import ./band { band_size }
+
+// Seats are totaled in bands of this many.
+pub const band_size = 32
 
 // An amount for each seat of a band.
 pub type Amounts = [Int; band_size]
@@ -36,7 +38,9 @@ fn Row.new(band_count: Size) -> Row {
   Row { bands: List.filled(band_count, [0; band_size]), peaks: List.filled(band_count, 0) }
 }
 
-pub fn Tally.new(band_count: Size) -> Tally { Tally { rows: [Row.new(band_count)] } }
+pub fn Tally.new(seat_count: Size) -> Tally {
+  Tally { rows: [Row.new(seat_count.ceil_div(band_size))] }
+}
 
 pub fn Tally.row_count(self) -> Size { @rows.size }
 

@@ -4,6 +4,9 @@ import masks
 
 pub const tile_size = 64
 
+// Tiles are grouped into strips, so that one vector can hold a number for each.
+pub const strip_size = 32
+
 // This is also the longest time, so a post with no route is never nearer than another.
 pub const no_route: u16 = 0xffff
 

@@ -1,6 +1,6 @@
 import random
 
-type Posts = Int where 1 <= it <= band_size
+type Posts = Int where 1 <= it <= 9
 
 // Each tile's times lie within a random number of bits of each other.
 fn expect_kept(seed: u32, post_count: Posts, tile_count: Size) {
@@ -15,12 +15,14 @@ fn expect_kept(seed: u32, post_count: Posts, tile_count: Size) {
       .flatten()
   })
 
-  band = Band.new(rows.map(row => row[..]), in_order(tile_count))
+  quads = pack(rows.map(row => row[..]), in_order(tile_count))
   for member, row in rows {
     for tile in 0..tile_count {
-      expect band.times(member, tile).list() == row.chunk(tile, 64)
-      expect band.bounds[tile].shortest[member] == row.chunk(tile, 64).min()
-      expect band.bounds[tile].longest[member] == row.chunk(tile, 64).max()
+      expect quads[member / 4].times(member % 4, tile).list() == row.chunk(tile, 64)
+      expect quads[member / 4].bounds[tile / 32][member % 4].shortest[tile % 32]
+        == row.chunk(tile, 64).min()
+      expect quads[member / 4].bounds[tile / 32][member % 4].longest[tile % 32]
+        == row.chunk(tile, 64).max()
     }
   }
 }
@@ -35,13 +37,13 @@ test "times are kept, however far apart they are" (seed: u32, post_count: Posts)
   expect_kept(seed, post_count, 3)
 }
 
-test "layers are found past the first page" { expect_kept(1, 5, 150) }
+test "layers are found past the first strip" { expect_kept(1, 5, 150) }
 
 test "times are kept on both sides of each new layer" {
   span = each(0, 255, 256, 1023, 1024, 4095, 4096, 16_383, 16_384, 65_535)
   shortest = each(0, 65_535 - span)
   row = List.filled_by(130 * 64, area => u16(shortest + Int(area % 63 == 0) * span))
-  band = Band.new([row[..]], in_order(130))
-  for tile in 0..130 { expect band.times(0, tile).list() == row.chunk(tile, 64) }
-  expect band.bounds[0].shortest[1] == no_route
+  quads = pack([row[..]], in_order(130))
+  for tile in 0..130 { expect quads[0].times(0, tile).list() == row.chunk(tile, 64) }
+  expect quads[0].bounds[0][1].shortest[0] == no_route
 }
