@@ -6,7 +6,7 @@ import ./quad { Bounds }
 import ./matrix { Matrix }
 import ./tiles { Calls, Times, no_route, strip_size, tile_size }
 
-// How many posts to find for each area. With just the nearest, `second` repeats `first`.
+// How many posts to find for each area. With just the nearest, `second` means nothing.
 pub type Depth = nearest | two_nearest
 
 pub data Cover {
@@ -16,13 +16,6 @@ pub data Cover {
 
   // The post that gives the first time, or the lowest such post. It means nothing for no_route.
   nearest: [u32; tile_size] = [0; tile_size],
-}
-
-// A post that's further than this from every area changes nothing here.
-pub inline fn Cover.horizon(self) -> u16 {
-  var horizon: u16 = 0
-  for time in @second { horizon = max(horizon, time) }
-  horizon
 }
 
 // The tile's weighted travel time.
@@ -45,7 +38,7 @@ pub inline fn Cover.each_district(self, lanes: u64, visit: fn(Int, u64)) {
   }
 }
 
-// The horizon of each tile in a strip.
+// For each tile of a strip, a time such that a post that's further from every area changes nothing.
 pub type Horizons = [u16; strip_size]
 
 // The tiles of a strip whose covers may change if a post opens or closes.
@@ -60,12 +53,20 @@ type Contender { post: u32, tiles: u32 }
 
 pub fn Contenders.new(depth: Depth) -> Contenders { Contenders { depth } }
 
-// Gets ready to cover the `wanted` tiles of a strip. `posts` are the open ones, in rising order.
-pub simd fn Contenders.find(edit self, matrix: Matrix, posts: [Int], strip: Size, wanted: u32) {
+// Gets ready to cover the `wanted` tiles of a strip with `posts`, which are in rising order.
+// `other` has times within which one more open post is known to reach each whole tile.
+pub simd fn Contenders.find(
+  edit self,
+  matrix: Matrix,
+  posts: [Int],
+  strip: Size,
+  wanted: u32,
+  other: Horizons = [no_route; strip_size],
+) {
   simd512.enable()
 
   // Some post reaches a whole tile in the first of these times, and another in the second.
-  var first = [no_route; strip_size], second = [no_route; strip_size]
+  var first = copy other, second = [no_route; strip_size]
   for post in posts {
     longest = copy matrix.strip_bounds(post, strip).longest
     for at in 0..strip_size { second[at] = min(second[at], max(first[at], longest[at])) }
@@ -84,23 +85,23 @@ pub simd fn Contenders.find(edit self, matrix: Matrix, posts: [Int], strip: Size
 
 // Covers one of the wanted tiles, by its place in the strip.
 pub inline fn Contenders.cover(self, matrix: Matrix, at: masks.Lane32) -> Cover {
-  var first = [no_route; tile_size], second = [no_route; tile_size], nearest = [u32(0); tile_size]
+  var cover = Cover {}
   for contender in @posts {
     if ((contender.tiles >> at) & 1) == 0 { continue }
-
-    post = contender.post
-    times = matrix.times(post, @strip * strip_size + at)
-    for lane in 0..tile_size {
-      nearest[lane] = if times[lane] < first[lane] { post } else { nearest[lane] }
-    }
-
-    for lane in 0..tile_size {
-      second[lane] = min(second[lane], max(first[lane], times[lane]))
-    }
-
-    for lane in 0..tile_size { first[lane] = min(first[lane], times[lane]) }
+    cover.add(contender.post, matrix.times(contender.post, @strip * strip_size + at))
   }
 
-  if @depth is :nearest { second = first }
-  Cover { first, second, nearest }
+  cover
+}
+
+pub inline fn Cover.add(edit self, post: u32, times: Times) {
+  for lane in 0..tile_size {
+    @nearest[lane] = if times[lane] < @first[lane] { post } else { @nearest[lane] }
+  }
+
+  for lane in 0..tile_size {
+    @second[lane] = min(@second[lane], max(@first[lane], times[lane]))
+  }
+
+  for lane in 0..tile_size { @first[lane] = min(@first[lane], times[lane]) }
 }

@@ -110,3 +110,8 @@ pub inline fn Matrix.strip_bounds(self, post: Int, strip: Int) -> read Bounds {
 pub inline fn Matrix.tile_bounds(self, tile: Size) -> [Bounds] {
   @quad_bounds.chunk(tile, @section_count())
 }
+
+pub inline fn Matrix.prefetch_tile(self, tile: Size) {
+  @tiling.calls.prefetch(tile)
+  for bounds in @tile_bounds(tile) { bounds.shortest.prefetch(0) }
+}

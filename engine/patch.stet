@@ -22,8 +22,8 @@ pub type Patch {
   section_count: Size,
 
   // By row: what to add to its total, and where its sections start in `places`.
-  totals: List<Int>,
-  starts: List<Size?>,
+  totals: List<Int> = [],
+  starts: List<Size?> = [],
 
   // Each section's place in the two lists below.
   places: List<Size?> = [],
@@ -45,12 +45,16 @@ type QueuedShift { shift: Shift, tile: Size, end: Size }
 // The block's changes are added at one place, and may be taken from another.
 type QueuedBlock { quad: Size, tile: Size, credit: Size, debit: Size? }
 
-pub fn Patch.new(row_count: Size, section_count: Size) -> Patch {
-  Patch {
-    section_count,
-    totals: List.filled(row_count, 0),
-    starts: List<Size?>.filled(row_count, none),
-  }
+pub fn Patch.new(section_count: Size) -> Patch { Patch { section_count } }
+
+// Empties the patch, and keeps its memory.
+pub fn Patch.reset(edit self, row_count: Size) {
+  @totals.clear()
+  @totals.grow_to(row_count, 0)
+  @starts.clear()
+  @starts.grow_to(row_count, none)
+  @places.clear()
+  @spots.clear()
 }
 
 pub simd fn Patch.apply(self, edit totals: Tally) {
@@ -219,13 +223,15 @@ inline fn Patch.place_of(edit self, row: Int, section: Int, quads: u32) -> Size 
   place
 }
 
-fn Patch.add_place(edit self, row: Int, section: Int) -> Size {
+simd fn Patch.add_place(edit self, row: Int, section: Int) -> Size {
+  simd512.enable()
   hint.no_inline()
   start = @starts[row] else @places.size
   @starts[row] = start
   @places.grow_to(start + @section_count, none)
   @places[start + section] = @spots.size
   @spots.push(Spot { row, section })
-  @amounts.push([[0; band_size]; bands_per_section])
+  if @amounts.size < @spots.size { @amounts.push([[0; band_size]; bands_per_section]) }
+  for edit amounts in @amounts[@spots.size - 1] { amounts = [0; band_size] }
   @spots.size - 1
 }

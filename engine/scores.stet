@@ -1,13 +1,12 @@
 // Keeps the savings of every swap up to date as posts open and close.
 
-import parallel
 import cpu/simd512
-import ./cover { Contenders, Cover, Depth, Horizons, tiles_touched }
+import ./cover { Depth, Horizons, tiles_touched }
 import ./matrix { Matrix }
-import ./patch { Patch }
 import ./remote { RemoteAreas }
 import ./tally { Tally }
 import ./tiles { strip_size }
+import ./worker { Job, Move, Worker }
 import ./tiles
 
 pub type Threads = Int where it >= 1
@@ -22,15 +21,12 @@ pub type Scores {
   // The tally's row for each post that could close.
   pub readonly rows: List<Size?>,
   pub readonly tally: Tally,
-  covers: List<Cover>,
+  workers: List<Worker> = [],
   horizons: List<Horizons>,
   remote: RemoteAreas,
   depth: Depth,
   threads: Threads,
 }
-
-// One thread's answer: the new horizons of its tiles, and how they change the totals.
-data Share { horizons: List<u16>, patch: Patch }
 
 // `posts` are the open ones, in rising order. At a depth of one post, only the gains are kept.
 pub fn Scores.new(
@@ -50,26 +46,25 @@ pub fn Scores.new(
     posts,
     rows,
     tally: totals,
-    covers: List.filled(matrix.tile_count(), Cover {}),
     horizons: List.filled(matrix.tile_count().ceil_div(strip_size), [u16(0); strip_size]),
     depth,
     threads,
   }
 
   all = List.filled_by(matrix.tile_count(), tile => tile)
-  scores.rescore(matrix, all[matrix.tiling.remote_tiles..], are_new: true)
+  scores.rescore(matrix, all[matrix.tiling.remote_tiles..], none)
   scores
 }
 
 // Catches up after one post has opened, and perhaps another has closed.
 pub fn Scores.update(edit self, matrix: Matrix, opened: Int, closed: Int?) {
   @posts.retain(post => post != closed)
-  @posts.insert(@posts.partition_point(post => post < opened), opened)
   if @depth is :two_nearest {
     @rows[opened] = if closed is some(post) { @rows[post] } else { @tally.add_row() }
   }
 
-  @rescore(matrix, @tiles_near(matrix, opened, closed else opened), are_new: false)
+  @rescore(matrix, @tiles_near(matrix, opened, closed else opened), Move { opened, closed })
+  @posts.insert(@posts.partition_point(post => post < opened), opened)
   @remote.update(matrix, @rows, opened, closed, edit @tally)
   if closed is some(post) { @rows[post] = none }
 }
@@ -82,68 +77,31 @@ simd fn Scores.tiles_near(self, matrix: Matrix, post: Int, other: Int) -> List<I
       | tiles_touched(matrix.strip_bounds(other, strip), horizons)
     tiles.each_bit(near, at => {
       tile = strip * strip_size + at
-      if matrix.tiling.remote_tiles <= tile < @covers.size { found.push(tile) }
+      if matrix.tiling.remote_tiles <= tile < matrix.tile_count() { found.push(tile) }
     })
   }
 
   found
 }
 
-// Each thread gets a run of the tiles and a patch of its own, so they share nothing that changes.
-fn Scores.rescore(edit self, matrix: Matrix, touched: [Int], are_new: Bool) {
+// Each worker gets a run of the tiles and a patch of its own, so they share nothing that changes.
+fn Scores.rescore(edit self, matrix: Matrix, touched: [Int], move: Move?) {
   if touched.is_empty() { return }
 
   count = min(@threads, touched.size.ceil_div(smallest_share * 4) * 4)
   runs = touched.chunks(touched.size.ceil_div(count)).list()
-  starts = runs.map(run => run[0]) + [@covers.size]
-  posts = @posts
-  rows = @rows
-  depth = @depth
-  row_count = @tally.row_count()
-  shares = parallel.map_parts(edit @covers, starts, (number, edit covers) => {
-    score_run(matrix, posts, rows, row_count, depth, runs[number], edit covers, are_new)
-  })
+  while @workers.size < runs.size { @workers.push(Worker.new(matrix, @depth)) }
 
-  for number, share in shares {
-    for at, tile in runs[number] {
-      @horizons[tile / strip_size][tile % strip_size] = share.horizons[at]
+  job = Job { posts: @posts, move, rows: @rows, row_count: @tally.row_count() }
+  @workers[..runs.size].parallel_each(
+    (number, edit worker) => worker.score(matrix, job, runs[number])
+  )
+  for number, run in runs {
+    worker = @workers[number]
+    for at, tile in run {
+      @horizons[tile / strip_size][tile % strip_size] = worker.horizons[at]
     }
 
-    share.patch.apply(edit @tally)
+    worker.patch.apply(edit @tally)
   }
-}
-
-// `covers` starts with that of the run's first tile.
-simd fn score_run(
-  matrix: Matrix,
-  posts: [Int],
-  rows: [Size?],
-  row_count: Size,
-  depth: Depth,
-  run: [Int],
-  edit covers: [Cover],
-  are_new: Bool,
-) -> Share {
-  simd512.enable()
-  var contenders = Contenders.new(depth)
-  var share = Share { horizons: [], patch: Patch.new(row_count, matrix.section_count()) }
-  for members in run.chunks_by(tile => tile / strip_size) {
-    var wanted: u32 = 0
-    for tile in members { wanted |= u32(1) << (tile % strip_size) }
-    contenders.find(matrix, posts, members[0] / strip_size, wanted)
-    for tile in members {
-      after = contenders.cover(matrix, tile % strip_size)
-      if are_new {
-        share.patch.add_tile(matrix, rows, tile, after)
-      } else {
-        share.patch.change_tile(matrix, rows, tile, covers[tile - run[0]], after)
-      }
-
-      share.horizons.push(after.horizon())
-      covers[tile - run[0]] = after
-    }
-  }
-
-  share.patch.finish(matrix)
-  share
 }

@@ -16,8 +16,8 @@ fn expect_exact(matrix: Matrix, scores: Scores, town: Town, posts: [Int]) {
   }
 }
 
-data Move { open: u8, close: u8? }
-type Moves = List<Move> where it.size <= 5
+data Choice { open: u8, close: u8? }
+type Moves = List<Choice> where it.size <= 5
 type Few = Int where 0 <= it <= 4
 
 test "every swap's saving stays exact through any moves, good or bad" (
@@ -33,11 +33,15 @@ test "every swap's saving stays exact through any moves, good or bad" (
 test "savings stay exact with several tiles of remote areas, and several strips" {
   town = towns.generate(3, Terrain.backwoods, Demand.busy, 9, 2500)
   expect Matrix.new(town.times, town.calls).tiling.remote_tiles == 2
-  moves = [Move { open: 1, close: none }, Move { open: 2, close: 0 }, Move { open: 4, close: 1 }]
+  moves = [
+    Choice { open: 1, close: none },
+    Choice { open: 2, close: 0 },
+    Choice { open: 4, close: 1 },
+  ]
   expect_exact_through(town, [0, 5], 3, moves)
 }
 
-fn expect_exact_through(town: Town, start: [Int], threads: Threads, moves: [Move]) {
+fn expect_exact_through(town: Town, start: [Int], threads: Threads, moves: [Choice]) {
   matrix = Matrix.new(town.times, town.calls)
   var posts = start.sorted()
   var scores = Scores.new(matrix, posts, Set(), :two_nearest, threads)

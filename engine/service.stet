@@ -99,7 +99,7 @@ simd fn updates_of(
         add_districts(edit update.districts, after, calls, 1)
       }
 
-      horizons[at] = after.horizon()
+      horizons[at] = tiles.longest(after.first)
       covers[at] = after
     })
   }

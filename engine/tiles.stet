@@ -49,3 +49,9 @@ pub inline fn only<T: Plain>(lanes: u64, items: [T; tile_size], other: T) -> [T;
 
   kept
 }
+
+pub inline fn longest(times: Times) -> u16 {
+  var most: u16 = 0
+  for time in times { most = max(most, time) }
+  most
+}
