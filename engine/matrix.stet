@@ -8,8 +8,10 @@ import ./quad { Bounds, Quad, quad_size }
 import ./locality
 import ./tiles { Tiling, Times, no_route, strip_size, tile_size }
 
-// The number of seats in a section.
-pub const section_size = 32 * quad_size
+pub const quads_per_section = 32
+
+// The shortest time to a tile from each quad of a section.
+pub type QuadTimes = [u16; quads_per_section]
 
 // One thread packs this many posts in a row.
 const batch_size = 8 * quad_size
@@ -26,8 +28,8 @@ pub type Matrix {
   // The routes to each area of the remote tiles, from the shortest.
   pub readonly routes: List<List<Route>>,
 
-  // The bounds of each quad, by tile and then by section.
-  quad_bounds: List<Bounds>,
+  // By tile, and then by section.
+  shortest: List<QuadTimes>,
 }
 
 pub data Route { seat: u32, time: u16 }
@@ -48,10 +50,10 @@ fn Matrix.arranged(times: [List<u16>], take tiling: Tiling, take posts: List<Int
   batches = parallel.map(rows.chunks(batch_size).list(), batch => quad.pack(batch, tiling.areas))
   for batch in take batches { quads.append(batch) }
 
-  sections = times.size.ceil_div(section_size)
-  var quad_bounds = List.filled(tiling.calls.size * sections, Bounds {})
-  quad_bounds.parallel_chunks(max(sections, 1) * strip_size, (start, edit chunk) => {
-    bound_quads(quads, start / (sections * strip_size), sections, edit chunk)
+  sections = quads.size.ceil_div(quads_per_section)
+  var shortest = List.filled(tiling.calls.size * sections, [no_route; quads_per_section])
+  shortest.parallel_chunks(max(sections, 1) * strip_size, (start, edit chunk) => {
+    fill_strip(quads, start / (sections * strip_size), sections, edit chunk)
   })
 
   routes = parallel.filled_by(tiling.remote_tiles * tile_size, at => {
@@ -59,7 +61,7 @@ fn Matrix.arranged(times: [List<u16>], take tiling: Tiling, take posts: List<Int
     if tiling.calls[tile][lane] == 0 { [] } else { routes_to(rows, tiling.areas[tile][lane]) }
   })
 
-  Matrix { post_count: times.size, tiling, quads, posts, seats, routes, quad_bounds }
+  Matrix { post_count: times.size, tiling, quads, posts, seats, routes, shortest }
 }
 
 fn routes_to(rows: [[u16]], area: Int) -> List<Route> {
@@ -72,24 +74,22 @@ fn routes_to(rows: [[u16]], area: Int) -> List<Route> {
   routes
 }
 
-// Fills in the quads' bounds for the tiles of one strip.
-simd fn bound_quads(quads: [Quad], strip: Int, sections: Size, edit by_tile: [Bounds]) {
+simd fn fill_strip(quads: [Quad], strip: Int, sections: Size, edit by_tile: [QuadTimes]) {
   for number, members in quads {
-    var shortest = [no_route; strip_size], longest = [u16(0); strip_size]
-    for post in 0..quad_size {
-      bounds = members.bounds[strip][post]
+    if quads.get(number + 4) is some(later) { later.bounds.prefetch(strip) }
+
+    var shortest = [no_route; strip_size]
+    for bounds in members.bounds[strip] {
       for at in 0..strip_size { shortest[at] = min(shortest[at], bounds.shortest[at]) }
-      for at in 0..strip_size { longest[at] = max(longest[at], bounds.longest[at]) }
     }
 
     for at in 0..by_tile.size / sections {
-      edit bounds = by_tile[at * sections + number / 32]
-      (bounds.shortest[number % 32], bounds.longest[number % 32]) = (shortest[at], longest[at])
+      by_tile[at * sections + number / quads_per_section][number % quads_per_section] = shortest[at]
     }
   }
 }
 
-pub fn Matrix.section_count(self) -> Size { @post_count.ceil_div(section_size) }
+pub fn Matrix.section_count(self) -> Size { @quads.size.ceil_div(quads_per_section) }
 
 // How many tiles have any calls. Those come first.
 pub fn Matrix.tile_count(self) -> Size { @tiling.calls.size }
@@ -106,12 +106,12 @@ pub inline fn Matrix.strip_bounds(self, post: Int, strip: Int) -> read Bounds {
   @quads[@seats[post] / quad_size].bounds[strip][@seats[post] % quad_size]
 }
 
-// The bounds of each quad for one tile, by section.
-pub inline fn Matrix.tile_bounds(self, tile: Size) -> [Bounds] {
-  @quad_bounds.chunk(tile, @section_count())
+// By section.
+pub inline fn Matrix.quad_times(self, tile: Size) -> [QuadTimes] {
+  @shortest.chunk(tile, @section_count())
 }
 
 pub inline fn Matrix.prefetch_tile(self, tile: Size) {
   @tiling.calls.prefetch(tile)
-  for bounds in @tile_bounds(tile) { bounds.shortest.prefetch(0) }
+  for times in @quad_times(tile) { times.prefetch(0) }
 }

@@ -21,13 +21,11 @@ test "every time is kept, whatever is left over in the last band and tile" {
   }
 }
 
-test "each quad's bounds are those of its posts" {
+test "each quad's shortest time is that of its nearest post" {
   // The first tile has areas 69 down to 6, and the first quad has posts 133 down to 130.
   matrix = numbered(134, 70)
   expect matrix.strip_bounds(33, 0).shortest[..3] == [6606, 6600, 65_535]
 
-  [first, second] = matrix.tile_bounds(0) else panic("there are two sections")
-  expect first.shortest[0] == 26_006 and first.longest[0] == 26_669
-  expect second.shortest[..3] == [406, 6, 65_535]
-  expect second.longest[..3] == [1069, 65_535, 65_535]
+  [first, second] = matrix.quad_times(0) else panic("there are two sections")
+  expect first[0] == 26_006 and second[..3] == [406, 6, 65_535]
 }

@@ -1,34 +1,29 @@
-// What one thread's tiles add to the tally. It holds only the rows and bands that they reach.
+// What one thread's tiles add to the tally. It holds only the rows that they reach.
 
 import hint
 import masks
-import masks
 import cpu/simd512
-import ./quad { quad_size }
 import ./cover { Cover }
-import ./matrix { Matrix, section_size }
+import ./matrix { Matrix, quads_per_section }
+import ./quad { Quad, quad_size }
 import ./shift { Shift, Sums, each_shift }
 import ./tally { Amounts, Tally, band_size, gains_row }
 import ./tiles { Times }
 
-const bands_per_section = section_size / band_size
 const quads_per_band = band_size / quad_size
+const bands_per_section = quads_per_section / quads_per_band
 
 // Blocks are queued, so that each can be prefetched this many turns before it's scored.
-const lookahead = 8
-const queue_size = 512
+const lookahead = 16
+const queue_size = 1024
 
 pub type Patch {
   section_count: Size,
 
-  // By row: what to add to its total, and where its sections start in `places`.
-  totals: List<Int> = [],
-  starts: List<Size?> = [],
-
-  // Each section's place in the two lists below.
+  // The place in `rows` of each row of the tally. Those from `used` on are spare, and all zeros.
   places: List<Size?> = [],
-  spots: List<Spot> = [],
-  amounts: List<[Amounts; bands_per_section]> = [],
+  rows: List<Row> = [],
+  used: Size = 0,
 
   // The work that's queued.
   shifts: List<QueuedShift> = [],
@@ -36,37 +31,46 @@ pub type Patch {
   sums: List<Sums> = [],
 }
 
-// `quads` has a bit for each one that may have an amount.
-type Spot { row: Int, section: Int, quads: u32 = 0 }
+// For each section, `reached` has a bit for each quad that may have an amount.
+type Row { number: Size = 0, total: Int = 0, bands: List<Amounts>, reached: List<u32> }
 
-// A shift's blocks end at `end`, where the next one's start.
-type QueuedShift { shift: Shift, tile: Size, end: Size }
-
-// The block's changes are added at one place, and may be taken from another.
-type QueuedBlock { quad: Size, tile: Size, credit: Size, debit: Size? }
+// The changes are added to the row at one place, and may be taken from another. The shift's blocks
+// end at `end`, where the next one's start.
+type QueuedShift { shift: Shift, tile: Size, credit: Size, debit: Size?, end: Size }
+type QueuedBlock { quad: Size, tile: Size }
 
 pub fn Patch.new(section_count: Size) -> Patch { Patch { section_count } }
 
 // Empties the patch, and keeps its memory.
-pub fn Patch.reset(edit self, row_count: Size) {
-  @totals.clear()
-  @totals.grow_to(row_count, 0)
-  @starts.clear()
-  @starts.grow_to(row_count, none)
-  @places.clear()
-  @spots.clear()
+pub simd fn Patch.reset(edit self, row_count: Size) {
+  simd512.enable()
+  for edit row in @rows[..@used] {
+    @places[row.number] = none
+    each_band(row.reached, band => { row.bands[band] = [0; band_size] })
+    row.reached.fill(0)
+    row.total = 0
+  }
+
+  @used = 0
+  @places.grow_to(row_count, none)
 }
 
 pub simd fn Patch.apply(self, edit totals: Tally) {
-  require @blocks.is_empty()
+  require @shifts.is_empty()
 
   simd512.enable()
-  for row, amount in @totals { totals.add_to_total(row, amount) }
-  for place, spot in @spots {
-    for part in 0..bands_per_section {
-      if ((spot.quads >> (part * quads_per_band)) & 0xff) == 0 { continue }
-      totals.add_to_band(spot.row, spot.section * bands_per_section + part, @amounts[place][part])
-    }
+  for row in @rows[..@used] { each_band(row.reached, band => row.bands.prefetch(band)) }
+  for row in @rows[..@used] {
+    totals.add_to_total(row.number, row.total)
+    each_band(row.reached, band => totals.add_to_band(row.number, band, row.bands[band]))
+  }
+}
+
+inline fn each_band(reached: [u32], visit: fn(Int)) {
+  for section, quads in reached {
+    // This leaves one bit for each byte that has any.
+    bands = (quads | ((quads & 0x7f7f_7f7f) + 0x7f7f_7f7f)) & 0x8080_8080
+    tiles.each_bit(bands, bit => visit(section * bands_per_section + bit / quads_per_band))
   }
 }
 
@@ -141,27 +145,22 @@ simd fn Patch.add_shift(
   row = credit else return
   if (lanes & differing(from, to)) == 0 { return }
 
+  (adding, taking) = (@place_of(row), debit.map(other => @place_of(other)))
   each_shift(lanes, from, to, matrix.tiling.calls[tile], shift => {
-    @totals[row] += shift.total
-    if debit is some(other) { @totals[other] -= shift.total }
-    for section, bounds in matrix.tile_bounds(tile) {
-      near = masks.bitmask_x32(quad => bounds.shortest[quad] < shift.ceiling)
-      if near == 0 { continue }
-
-      adding = @place_of(row, section, near)
-      taking = debit.map(other => @place_of(other, section, near))
-      inside = masks.bitmask_x32(quad => bounds.longest[quad] <= shift.floor)
-      tiles.each_bit(inside, quad => {
-        transfer(edit @amounts, quad, [shift.total; quad_size], adding, taking)
-      })
-
-      tiles.each_bit(near & ~inside, quad => {
-        matrix.quads[section * 32 + quad].prefetch_label(tile)
-        @blocks.push(QueuedBlock { quad: section * 32 + quad, tile, credit: adding, debit: taking })
+    @rows[adding].total += shift.total
+    if taking is some(place) { @rows[place].total -= shift.total }
+    for section, shortest in matrix.quad_times(tile) {
+      near = masks.bitmask_x32(quad => shortest[quad] < shift.ceiling)
+      @rows[adding].reached[section] |= near
+      if taking is some(place) { @rows[place].reached[section] |= near }
+      tiles.each_bit(near, at => {
+        quad = section * quads_per_section + at
+        matrix.quads[quad].prefetch_label(tile)
+        @blocks.push(QueuedBlock { quad, tile })
       })
     }
 
-    @shifts.push(QueuedShift { shift, tile, end: @blocks.size })
+    @shifts.push(QueuedShift { shift, tile, credit: adding, debit: taking, end: @blocks.size })
   })
 
   if @blocks.size >= queue_size { @finish(matrix) }
@@ -170,22 +169,21 @@ simd fn Patch.add_shift(
 // Does the work that's queued. Most of a search's time is spent here.
 pub simd fn Patch.finish(edit self, matrix: Matrix) {
   simd512.enable()
-  for block in @blocks.first_items(lookahead) { prefetch(matrix, block) }
+  for block in @blocks.first_items(lookahead) {
+    matrix.quads[block.quad].prefetch_block(block.tile)
+  }
 
   var start: Size = 0
   for queued in @shifts {
-    (shift, tile) = (copy queued.shift, queued.tile)
-    @sums.grow_to(queued.end - start, [0; 16])
-    for at in start..queued.end {
-      if @blocks.get(at + lookahead) is some(later) { prefetch(matrix, later) }
-
-      members = matrix.quads[@blocks[at].quad]
-      @sums[at - start] = shift.sums(members.offsets<quad_size>(0, tile), members.shortest(tile))
-    }
+    count = queued.end - start
+    @sums.grow_to(count, [0; 16])
+    sum_blocks(matrix.quads, queued, @blocks[start..], edit @sums[..count])
 
     // In one loop, each block's chain of instructions would be too long to overlap the next one's.
-    for at, block in @blocks[start..queued.end] {
-      transfer(edit @amounts, block.quad % 32, shift.changes(@sums[at]), block.credit, block.debit)
+    blocks = @blocks[start..queued.end]
+    combine(edit @rows[queued.credit].bands, queued.shift, blocks, @sums[..count], (a, b) => a + b)
+    if queued.debit is some(place) {
+      combine(edit @rows[place].bands, queued.shift, blocks, @sums[..count], (a, b) => a - b)
     }
 
     start = queued.end
@@ -195,43 +193,53 @@ pub simd fn Patch.finish(edit self, matrix: Matrix) {
   @blocks.clear()
 }
 
-inline fn prefetch(matrix: Matrix, block: QueuedBlock) {
-  matrix.quads[block.quad].prefetch_block(block.tile)
-}
+// `blocks` has the shift's own, and then those of later shifts.
+simd fn sum_blocks(quads: [Quad], queued: QueuedShift, blocks: [QueuedBlock], edit sums: [Sums]) {
+  require sums.size <= blocks.size
 
-inline fn transfer(
-  edit amounts: [[Amounts; bands_per_section]],
-  quad: masks.Lane32,
-  changes: [Int; quad_size],
-  credit: Size,
-  debit: Size?,
-) {
-  (part, first) = (quad / quads_per_band, quad % quads_per_band * quad_size)
-  edit credited = amounts[credit][part]
-  for post in 0..quad_size { credited[first + post] += changes[post] }
-  if debit is some(place) {
-    edit debited = amounts[place][part]
-    for post in 0..quad_size { debited[first + post] -= changes[post] }
+  simd512.enable()
+  hint.no_inline()
+  (shift, tile) = (copy queued.shift, queued.tile)
+  for at in 0..sums.size {
+    later = blocks[min(at + lookahead, blocks.size - 1)]
+    quads[later.quad].prefetch_block(later.tile)
+
+    members = quads[blocks[at].quad]
+    sums[at] = shift.sums(members.offsets<quad_size>(0, tile), members.shortest(tile))
   }
 }
 
-// Finds the place for a row's section, and notes that these quads of it are in use.
-inline fn Patch.place_of(edit self, row: Int, section: Int, quads: u32) -> Size {
-  known = if @starts[row] is some(start) { @places[start + section] } else { none }
-  place = known else @add_place(row, section)
-  @spots[place].quads |= quads
-  place
+inline fn combine(
+  edit bands: [Amounts],
+  shift: Shift,
+  blocks: [QueuedBlock],
+  sums: [Sums],
+  operation: fn(Int, Int) -> Int,
+) {
+  require sums.size == blocks.size
+
+  for at, block in blocks {
+    changes = shift.changes(sums[at])
+    edit amounts = bands[block.quad / quads_per_band]
+    first = block.quad % quads_per_band * quad_size
+    for post in 0..quad_size {
+      amounts[first + post] = operation(amounts[first + post], changes[post])
+    }
+  }
 }
 
-simd fn Patch.add_place(edit self, row: Int, section: Int) -> Size {
-  simd512.enable()
+inline fn Patch.place_of(edit self, row: Size) -> Size { @places[row] else @add_row(row) }
+
+fn Patch.add_row(edit self, number: Size) -> Size {
   hint.no_inline()
-  start = @starts[row] else @places.size
-  @starts[row] = start
-  @places.grow_to(start + @section_count, none)
-  @places[start + section] = @spots.size
-  @spots.push(Spot { row, section })
-  if @amounts.size < @spots.size { @amounts.push([[0; band_size]; bands_per_section]) }
-  for edit amounts in @amounts[@spots.size - 1] { amounts = [0; band_size] }
-  @spots.size - 1
+  if @used == @rows.size {
+    @rows.push(Row {
+      bands: List.filled(@section_count * bands_per_section, [0; band_size]),
+      reached: List.filled(@section_count, u32(0)),
+    })
+  }
+
+  (@places[number], @rows[@used].number) = (@used, number)
+  @used += 1
+  @used - 1
 }

@@ -17,8 +17,7 @@ pub type Shift {
   // Nothing changes for a post that's this far from every area.
   pub readonly ceiling: u16,
 
-  // The change is `total` for a post that's this near to every area.
-  pub readonly floor: u16,
+  // The change for a post that's no time away.
   pub readonly total: Int,
 }
 
@@ -65,7 +64,6 @@ pub inline fn each_shift(lanes: u64, from: Times, to: Times, calls: Calls, visit
       at_high,
       scale: i32(scale),
       ceiling,
-      floor,
       total: Int(at_high -% dot(counts, signed(low))) * scale,
     })
 

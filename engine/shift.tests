@@ -10,7 +10,7 @@ fn expect_exact(lanes: u64, from: Times, to: Times, calls: Calls, times: Times) 
   each_shift(lanes, from, to, calls, shift => {
     part = shift.changes(shift.sums([times; 4], [0; 4]))[0]
     found += part
-    if times.all(time => time <= shift.floor) { expect part == shift.total }
+    if times.all(time => time == 0) { expect part == shift.total }
     if times.all(time => time >= shift.ceiling) { expect part == 0 }
   })
 

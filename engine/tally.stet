@@ -18,12 +18,8 @@ pub const band_size = 32
 // An amount for each seat of a band.
 pub type Amounts = [Int; band_size]
 
-pub inline fn add(edit totals: Amounts, amounts: Amounts) {
+inline fn add(edit totals: Amounts, amounts: Amounts) {
   for at in 0..band_size { totals[at] += amounts[at] }
-}
-
-pub inline fn subtract(edit totals: Amounts, amounts: Amounts) {
-  for at in 0..band_size { totals[at] -= amounts[at] }
 }
 
 // This row has the cost and the gains. Each other one has the loss and the refunds of an open post.
@@ -91,14 +87,14 @@ pub simd fn Tally.best_replacement(self, row: Int, posts: [Int], to_beat: Int) -
   for number, peak in closing.peaks {
     if peak - closing.total + gains.peaks[number] < most { continue }
 
-    var top = Int.min_value()
-    for at in 0..band_size {
-      top = max(top, closing.bands[number][at] - closing.total + gains.bands[number][at])
-    }
+    var savings = copy closing.bands[number], top = Int.min_value()
+    add(edit savings, [-closing.total; band_size])
+    add(edit savings, gains.bands[number])
+    for saving in savings { top = max(top, saving) }
 
     if top < most or top <= to_beat { continue }
     for at, post in posts.chunk_up_to(number, band_size) {
-      if @saving(row, number * band_size + at) != top { continue }
+      if savings[at] != top { continue }
       if best is some((lower, saving)) and saving == top and lower < post { continue }
       (best, most) = ((post, top), top)
     }
