@@ -79,7 +79,14 @@ pub simd fn Contenders.find(
   for post in posts {
     near = wanted & tiles_touched(matrix.strip_bounds(post, strip), second)
     if near != 0 { @posts.push(Contender { post: u32(post), tiles: near }) }
-    tiles.each_bit(near, at => matrix.prefetch(post, strip * strip_size + at))
+  }
+
+  for contender in @posts {
+    matrix.start_prefetch(contender.post, strip, contender.tiles)
+  }
+
+  for contender in @posts {
+    matrix.finish_prefetch(contender.post, strip, contender.tiles)
   }
 }
 

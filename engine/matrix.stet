@@ -98,8 +98,20 @@ pub inline fn Matrix.times(self, post: Int, tile: Size) -> Times {
   @quads[@seats[post] / quad_size].times(@seats[post] % quad_size, tile)
 }
 
-pub inline fn Matrix.prefetch(self, post: Int, tile: Size) {
-  @quads[@seats[post] / quad_size].prefetch_times(@seats[post] % quad_size, tile)
+// A post's times to some tiles of a strip are prefetched in two rounds, since the first fetches
+// what the second has to read.
+pub inline fn Matrix.start_prefetch(self, post: Int, strip: Size, wanted: u32) {
+  members = @quads[@seats[post] / quad_size]
+  member = @seats[post] % quad_size
+  tiles.each_bit(wanted, at => members.prefetch_line(member, strip * strip_size + at))
+  wide = wanted & members.bounds[strip][member].wide_tiles()
+  tiles.each_bit(wide, at => members.prefetch_label(strip * strip_size + at))
+}
+
+pub inline fn Matrix.finish_prefetch(self, post: Int, strip: Size, wanted: u32) {
+  members = @quads[@seats[post] / quad_size]
+  wide = wanted & @strip_bounds(post, strip).wide_tiles()
+  tiles.each_bit(wide, at => members.prefetch_layers(strip * strip_size + at))
 }
 
 pub inline fn Matrix.strip_bounds(self, post: Int, strip: Int) -> read Bounds {

@@ -205,7 +205,7 @@ simd fn sum_blocks(quads: [Quad], queued: QueuedShift, blocks: [QueuedBlock], ed
     quads[later.quad].prefetch_block(later.tile)
 
     members = quads[blocks[at].quad]
-    sums[at] = shift.sums(members.offsets<quad_size>(0, tile), members.shortest(tile))
+    sums[at] = shift.sums(members.offsets(tile), members.shortest(tile))
   }
 }
 

@@ -3,6 +3,7 @@
 // A post's times to one tile are close together, so each is stored as an offset from the shortest.
 // The offsets' low bytes fill one cache line. Any higher bits are kept apart, two in each layer.
 
+import masks
 import cpu/simd512
 import ./tiles { Areas, Times, no_route, strip_size, tile_size }
 
@@ -10,8 +11,8 @@ import ./tiles { Areas, Times, no_route, strip_size, tile_size }
 pub const quad_size = 4
 pub type Member = Int where 0 <= it < quad_size
 
-// The times to the nearest and furthest areas of a tile, for 32 tiles or for 32 quads. Spare ones
-// have no routes.
+// A post's times to the nearest and furthest areas of each tile in a strip. Spare tiles have no
+// routes.
 pub data Bounds { shortest: [u16; 32] = [no_route; 32], longest: [u16; 32] = [no_route; 32] }
 
 // A byte for each lane of a tile. Item n has lane n in its low half, and lane n + 32 in its high.
@@ -103,10 +104,11 @@ simd fn Quad.new(woven: [[u16; quad_size]], areas: [Areas], edit layers: List<Li
   Quad { bounds, blocks, labels, layers }
 }
 
+// The areas are taken in the order that leaves each in its own lane after `block_of`.
 inline fn fetch(woven: [[u16; quad_size]], areas: Areas, part: Int) -> Woven {
   var times: Woven = [0; 32]
   for at in 0..8 {
-    quad = woven[areas[part * 8 + at]]
+    quad = woven[areas[part / 4 * 32 + at / 2 * 8 + part % 4 * 2 + at % 2]]
     for post in 0..quad_size { times[at * quad_size + post] = quad[post] }
   }
 
@@ -150,60 +152,71 @@ inline fn block_of(offsets: [Woven; 8], byte_of: fn(u16) -> u16) -> Block {
     }
   }
 
-  unzip(unzip(pairs))
+  riffle(riffle(riffle(pairs)))
 }
 
-// Moves the even items of a block to its first half, and the odd ones to its second.
-inline fn unzip(block: Block) -> Block {
-  var parted: Block = [[0; 32]; quad_size]
+// Interleaves the first half of a block with the second, separately in each eight items of a line.
+inline fn riffle(block: Block) -> Block {
+  var mixed: Block = [[0; 32]; quad_size]
   for line in 0..quad_size {
-    (a, b) = (copy block[line % 2 * 2], copy block[line % 2 * 2 + 1])
+    (a, b) = (copy block[line / 2], copy block[line / 2 + 2])
     for k in 0..32 {
-      from = (2 * k + line / 2) % 32
-      parted[line][k] = if k < 16 { a[from] } else { b[from] }
+      from = k / 8 * 8 + line % 2 * 4 + k % 8 / 2
+      mixed[line][k] = if k % 2 == 0 { a[from] } else { b[from] }
     }
   }
 
-  parted
+  mixed
 }
 
 pub inline fn Quad.prefetch_label(self, tile: Size) { @labels.prefetch(tile) }
 
-pub inline fn Quad.prefetch_block(self, tile: Size) {
-  block = @blocks[tile]
-  for post in 0..quad_size { block[post].prefetch(0) }
+// This reads the label. A block with no layers prefetches the next one's.
+pub inline fn Quad.prefetch_layers(self, tile: Size) { @layers.prefetch(@labels[tile].first_layer) }
 
-  // A block with no layers prefetches the next one's, which costs less than a branch would.
-  @layers.prefetch(@labels[tile].first_layer)
+pub inline fn Quad.prefetch_line(self, post: Member, tile: Size) { @blocks[tile][post].prefetch(0) }
+
+pub inline fn Quad.prefetch_block(self, tile: Size) {
+  for post in 0..quad_size { @prefetch_line(post, tile) }
+  @prefetch_layers(tile)
 }
 
-pub inline fn Quad.prefetch_times(self, post: Member, tile: Size) {
-  @blocks[tile][post].prefetch(0)
-  @prefetch_label(tile)
+// The tiles of a strip where a post's offsets need layers.
+pub inline fn Bounds.wide_tiles(self) -> u32 {
+  masks.bitmask_x32(at => @longest[at].saturating_sub(@shortest[at]) > 0xff)
 }
 
 // The times from one post to the areas of a tile.
 pub inline fn Quad.times(self, post: Member, tile: Size) -> Times {
-  var times = @offsets<1>(post, tile)[0]
-  shortest = @shortest(tile)[post]
-  for lane in 0..tile_size { times[lane] += shortest }
-  times
+  bounds = @bounds[tile / strip_size][post]
+  shortest = bounds.shortest[tile % strip_size]
+  var times = [low_bytes(@blocks[tile][post])]
+  if bounds.longest[tile % strip_size] - shortest > 0xff { @add_high_bits(edit times, post, tile) }
+  for lane in 0..tile_size { times[0][lane] += shortest }
+  times[0]
 }
 
 // Each post's shortest time to a tile.
 pub inline fn Quad.shortest(self, tile: Size) -> [u16; quad_size] { @labels[tile].shortest }
 
-// How far each time to a tile is over the shortest, for `n` posts from the `first`.
-pub inline fn Quad.offsets<n>(self, first: Int, tile: Size) -> [Times; n] {
-  require 0 <= first <= quad_size - n
+// How far each post's times to a tile are over its shortest.
+pub inline fn Quad.offsets(self, tile: Size) -> [Times; quad_size] {
+  var offsets: [Times; quad_size] = [[0; tile_size]; quad_size]
+  for post in 0..quad_size { offsets[post] = low_bytes(@blocks[tile][post]) }
+  @add_high_bits(edit offsets, 0, tile)
+  offsets
+}
 
-  block = @blocks[tile]
-  var offsets: [Times; n] = [[0; tile_size]; n]
-  for post in 0..n {
-    line = copy block[first + post]
-    for k in 0..32 { offsets[post][k] = line[k] & 0xff }
-    for k in 0..32 { offsets[post][k + 32] = line[k] >> 8 }
-  }
+inline fn low_bytes(line: Line) -> Times {
+  var offsets: Times = [0; tile_size]
+  for k in 0..32 { offsets[k] = line[k] & 0xff }
+  for k in 0..32 { offsets[k + 32] = line[k] >> 8 }
+  offsets
+}
+
+// The offsets are those of `n` posts, from the `first`.
+inline fn Quad.add_high_bits<n>(self, edit offsets: [Times; n], first: Member, tile: Size) {
+  require first + n <= quad_size
 
   (start, end) = (@labels[tile].first_layer, @labels[tile + 1].first_layer)
   for number in 0..4 {
@@ -218,6 +231,4 @@ pub inline fn Quad.offsets<n>(self, first: Int, tile: Size) -> [Times; n] {
       }
     }
   }
-
-  offsets
 }

@@ -10,6 +10,7 @@
 // A swap saves gain - loss + refund. Only a post that's nearer than `second` has a gain or a
 // refund, so most posts are never looked at. The totals are exact, and can be added in any order.
 
+import masks
 import cpu/simd512
 
 // Seats are totaled in bands of this many.
@@ -27,11 +28,14 @@ pub const gains_row = 0
 
 pub type Tally { rows: List<Row> }
 
-// No amount in a band is over that band's peak.
-type Row { total: Int = 0, bands: List<Amounts>, peaks: List<Int> }
+// No amount in a band is over that band's peak. Peaks are in groups, so that they fill vectors too.
+type Row { total: Int = 0, bands: List<Amounts>, peaks: List<Amounts> }
 
 fn Row.new(band_count: Size) -> Row {
-  Row { bands: List.filled(band_count, [0; band_size]), peaks: List.filled(band_count, 0) }
+  Row {
+    bands: List.filled(band_count, [0; band_size]),
+    peaks: List.filled(band_count.ceil_div(band_size), [0; band_size]),
+  }
 }
 
 pub fn Tally.new(seat_count: Size) -> Tally {
@@ -51,16 +55,15 @@ pub inline fn Tally.add_to_total(edit self, row: Int, amount: Int) { @rows[row].
 pub inline fn Tally.add_to_band(edit self, row: Int, number: Int, amounts: Amounts) {
   edit totals = @rows[row].bands[number]
   add(edit totals, amounts)
-  var peak = 0
-  for total in totals { peak = max(peak, total) }
-  @rows[row].peaks[number] = peak
+  @rows[row].peaks[number / band_size][number % band_size] = highest(totals)
 }
 
 pub inline fn Tally.add_to_seat(edit self, row: Int, seat: Size, amount: Int) {
   edit totals = @rows[row]
   edit total = totals.bands[seat / band_size][seat % band_size]
   total += amount
-  totals.peaks[seat / band_size] = max(totals.peaks[seat / band_size], total)
+  edit peak = totals.peaks[seat / band_size / band_size][seat / band_size % band_size]
+  peak = max(peak, total)
 }
 
 pub fn Tally.cost(self) -> Int { @rows[gains_row].total }
@@ -71,34 +74,56 @@ pub fn Tally.gain(self, seat: Size) -> Int {
 
 // What a swap of a row's post for the one in a seat saves.
 pub fn Tally.saving(self, row: Int, seat: Size) -> Int {
+  number = seat / band_size
+  savings_of(@rows[row].bands[number], @rows[row].total, @rows[gains_row].bands[number])[seat
+    % band_size]
+}
+
+inline fn savings_of(refunds: Amounts, loss: Int, gains: Amounts) -> Amounts {
   // A refund is at most the loss, so in this order no sum leaves the range of a cost.
-  @rows[row].bands[seat / band_size][seat % band_size] - @rows[row].total + @gain(seat)
+  var savings = copy refunds
+  add(edit savings, [-loss; band_size])
+  add(edit savings, gains)
+  savings
 }
 
 // The lowest post that saves the most in place of a row's, and that saving, if it's over `to_beat`.
 // `posts` has the post in each seat.
 pub simd fn Tally.best_replacement(self, row: Int, posts: [Int], to_beat: Int) -> (Int, Int)? {
+  require to_beat >= 0
   tested claim if result is some((_, saving)) { saving > to_beat }
 
   simd512.enable()
   gains = @rows[gains_row]
   closing = @rows[row]
   var best: (Int, Int)? = none, most = to_beat
-  for number, peak in closing.peaks {
-    if peak - closing.total + gains.peaks[number] < most { continue }
+  for group, peaks in closing.peaks {
+    // Few bands have peaks that make up for the loss.
+    var needed = [closing.total; band_size]
+    for at in 0..band_size { needed[at] -= gains.peaks[group][at] }
+    var hopeful = u64(masks.bitmask_x32(at => peaks[at] > needed[at]))
+    while hopeful != 0 {
+      number = group * band_size + masks.first_set_bit(hopeful)
+      hopeful = masks.clear_first_set_bit(hopeful)
 
-    var savings = copy closing.bands[number], top = Int.min_value()
-    add(edit savings, [-closing.total; band_size])
-    add(edit savings, gains.bands[number])
-    for saving in savings { top = max(top, saving) }
+      savings = savings_of(closing.bands[number], closing.total, gains.bands[number])
+      top = highest(savings)
+      if top < most or top <= to_beat { continue }
 
-    if top < most or top <= to_beat { continue }
-    for at, post in posts.chunk_up_to(number, band_size) {
-      if savings[at] != top { continue }
-      if best is some((lower, saving)) and saving == top and lower < post { continue }
-      (best, most) = ((post, top), top)
+      for at, post in posts.chunk_up_to(number, band_size) {
+        if savings[at] != top { continue }
+        if best is some((lower, saving)) and saving == top and lower < post { continue }
+        (best, most) = ((post, top), top)
+      }
     }
   }
 
   best
+}
+
+// This is 0 if they're all negative.
+inline fn highest(amounts: Amounts) -> Int {
+  var most = 0
+  for amount in amounts { most = max(most, amount) }
+  most
 }

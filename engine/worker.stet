@@ -42,16 +42,12 @@ pub simd fn Worker.score(edit self, matrix: Matrix, job: Job, run: [Int]) {
   for members in run.chunks_by(tile => tile / strip_size) {
     strip = members[0] / strip_size
     var wanted: u32 = 0
-    for tile in members {
-      wanted |= u32(1) << (tile % strip_size)
-      if job.move is some(move) {
-        matrix.prefetch(move.opened, tile)
-        if move.closed is some(post) { matrix.prefetch(post, tile) }
-      }
-    }
+    for tile in members { wanted |= u32(1) << (tile % strip_size) }
 
     matrix.prefetch_tile(members[0])
+    each_moved(job.move, post => matrix.start_prefetch(post, strip, wanted))
     @contenders.find(matrix, job.posts, strip, wanted, reach_of(matrix, job.move, strip))
+    each_moved(job.move, post => matrix.finish_prefetch(post, strip, wanted))
     for at, tile in members {
       if members.get(at + 1) is some(next) { matrix.prefetch_tile(next) }
 
@@ -70,6 +66,12 @@ pub simd fn Worker.score(edit self, matrix: Matrix, job: Job, run: [Int]) {
   }
 
   @patch.finish(matrix)
+}
+
+inline fn each_moved(move: Move?, visit: fn(Int)) {
+  some(Move { opened, closed }) = move else return
+  visit(opened)
+  if closed is some(post) { visit(post) }
 }
 
 // Whichever post of a swap is open, it reaches each whole tile of the strip within these times.
