@@ -7,11 +7,8 @@ import ./cover { Cover }
 import ./matrix { Matrix, quads_per_section }
 import ./quad { Quad, quad_size }
 import ./shift { Shift, Sums, each_shift }
-import ./tally { Amounts, Tally, band_size, gains_row }
+import ./tally { Changes, QuadChange, RowChange, gains_row }
 import ./tiles { Times }
-
-const quads_per_band = band_size / quad_size
-const bands_per_section = quads_per_section / quads_per_band
 
 // Blocks are queued, so that each can be prefetched this many turns before it's scored.
 const lookahead = 16
@@ -32,7 +29,7 @@ pub type Patch {
 }
 
 // For each section, `reached` has a bit for each quad that may have an amount.
-type Row { number: Size = 0, total: Int = 0, bands: List<Amounts>, reached: List<u32> }
+type Row { number: Size = 0, total: Int = 0, quads: List<[Int; quad_size]>, reached: List<u32> }
 
 // The changes are added to the row at one place, and may be taken from another. The shift's blocks
 // end at `end`, where the next one's start.
@@ -41,37 +38,36 @@ type QueuedBlock { quad: Size, tile: Size }
 
 pub fn Patch.new(section_count: Size) -> Patch { Patch { section_count } }
 
-// Empties the patch, and keeps its memory.
-pub simd fn Patch.reset(edit self, row_count: Size) {
+// Gets ready for a tally with this many rows.
+pub fn Patch.start(edit self, row_count: Size) { @places.grow_to(row_count, none) }
+
+// Moves all that the patch holds into a list, which is short and in one piece, since another core
+// will read it.
+pub simd fn Patch.finish(edit self, matrix: Matrix, edit changes: Changes) {
   simd512.enable()
+  @run_queue(matrix)
+  changes.rows.clear()
+  changes.quads.clear()
   for edit row in @rows[..@used] {
+    for section, edit reached in row.reached {
+      tiles.each_bit(replace(edit reached, 0), at => {
+        quad = section * quads_per_section + at
+        amounts = replace(edit row.quads[quad], [0; quad_size])
+        if (amounts[0] | amounts[1] | amounts[2] | amounts[3]) != 0 {
+          changes.quads.push(QuadChange { quad, amounts })
+        }
+      })
+    }
+
     @places[row.number] = none
-    each_band(row.reached, band => { row.bands[band] = [0; band_size] })
-    row.reached.fill(0)
-    row.total = 0
+    changes.rows.push(RowChange {
+      row: row.number,
+      total: replace(edit row.total, 0),
+      end: changes.quads.size,
+    })
   }
 
   @used = 0
-  @places.grow_to(row_count, none)
-}
-
-pub simd fn Patch.apply(self, edit totals: Tally) {
-  require @shifts.is_empty()
-
-  simd512.enable()
-  for row in @rows[..@used] { each_band(row.reached, band => row.bands.prefetch(band)) }
-  for row in @rows[..@used] {
-    totals.add_to_total(row.number, row.total)
-    each_band(row.reached, band => totals.add_to_band(row.number, band, row.bands[band]))
-  }
-}
-
-inline fn each_band(reached: [u32], visit: fn(Int)) {
-  for section, quads in reached {
-    // This leaves one bit for each byte that has any.
-    bands = (quads | ((quads & 0x7f7f_7f7f) + 0x7f7f_7f7f)) & 0x8080_8080
-    tiles.each_bit(bands, bit => visit(section * bands_per_section + bit / quads_per_band))
-  }
 }
 
 // Counts a tile for the first time. `rows` has the tally's row for each post that could close.
@@ -163,11 +159,11 @@ simd fn Patch.add_shift(
     @shifts.push(QueuedShift { shift, tile, credit: adding, debit: taking, end: @blocks.size })
   })
 
-  if @blocks.size >= queue_size { @finish(matrix) }
+  if @blocks.size >= queue_size { @run_queue(matrix) }
 }
 
 // Does the work that's queued. Most of a search's time is spent here.
-pub simd fn Patch.finish(edit self, matrix: Matrix) {
+simd fn Patch.run_queue(edit self, matrix: Matrix) {
   simd512.enable()
   for block in @blocks.first_items(lookahead) {
     matrix.quads[block.quad].prefetch_block(block.tile)
@@ -181,9 +177,9 @@ pub simd fn Patch.finish(edit self, matrix: Matrix) {
 
     // In one loop, each block's chain of instructions would be too long to overlap the next one's.
     blocks = @blocks[start..queued.end]
-    combine(edit @rows[queued.credit].bands, queued.shift, blocks, @sums[..count], (a, b) => a + b)
+    combine(edit @rows[queued.credit].quads, queued.shift, blocks, @sums[..count], (a, b) => a + b)
     if queued.debit is some(place) {
-      combine(edit @rows[place].bands, queued.shift, blocks, @sums[..count], (a, b) => a - b)
+      combine(edit @rows[place].quads, queued.shift, blocks, @sums[..count], (a, b) => a - b)
     }
 
     start = queued.end
@@ -210,7 +206,7 @@ simd fn sum_blocks(quads: [Quad], queued: QueuedShift, blocks: [QueuedBlock], ed
 }
 
 inline fn combine(
-  edit bands: [Amounts],
+  edit quads: [[Int; quad_size]],
   shift: Shift,
   blocks: [QueuedBlock],
   sums: [Sums],
@@ -220,11 +216,8 @@ inline fn combine(
 
   for at, block in blocks {
     changes = shift.changes(sums[at])
-    edit amounts = bands[block.quad / quads_per_band]
-    first = block.quad % quads_per_band * quad_size
-    for post in 0..quad_size {
-      amounts[first + post] = operation(amounts[first + post], changes[post])
-    }
+    edit amounts = quads[block.quad]
+    for post in 0..quad_size { amounts[post] = operation(amounts[post], changes[post]) }
   }
 }
 
@@ -234,7 +227,7 @@ fn Patch.add_row(edit self, number: Size) -> Size {
   hint.no_inline()
   if @used == @rows.size {
     @rows.push(Row {
-      bands: List.filled(@section_count * bands_per_section, [0; band_size]),
+      quads: List.filled(@section_count * quads_per_section, [0; quad_size]),
       reached: List.filled(@section_count, u32(0)),
     })
   }

@@ -11,8 +11,8 @@ import ./tiles
 
 pub type Threads = Int where it >= 1
 
-// Fewer tiles than this aren't worth handing to a thread, and merging what it finds.
-const smallest_share = 12
+// A shorter run isn't worth handing to a thread, and merging what it finds.
+const tiles_per_run = 12
 
 pub type Scores {
   // The open posts, in rising order.
@@ -88,8 +88,7 @@ simd fn Scores.tiles_near(self, matrix: Matrix, post: Int, other: Int) -> List<I
 fn Scores.rescore(edit self, matrix: Matrix, touched: [Int], move: Move?) {
   if touched.is_empty() { return }
 
-  count = min(@threads, touched.size.ceil_div(smallest_share * 4) * 4)
-  runs = touched.chunks(touched.size.ceil_div(count)).list()
+  runs = runs_of(touched, min(@threads, touched.size.ceil_div(tiles_per_run * 4) * 4))
   while @workers.size < runs.size { @workers.push(Worker.new(matrix, @depth)) }
 
   job = Job { posts: @posts, move, rows: @rows, row_count: @tally.row_count() }
@@ -102,6 +101,23 @@ fn Scores.rescore(edit self, matrix: Matrix, touched: [Int], move: Move?) {
       @horizons[tile / strip_size][tile % strip_size] = worker.horizons[at]
     }
 
-    worker.patch.apply(edit @tally)
+    @tally.apply(worker.changes)
   }
+}
+
+// Cuts the tiles into at most `count` runs. A core starts on its own stretch of runs, and then
+// helps the others, so the runs get shorter through each quarter, and the cores finish closer
+// together.
+fn runs_of(touched: [Int], count: Int) -> List<[Int]> {
+  quarter = count.ceil_div(4)
+  weights = List.filled_by(count, run => quarter - run % quarter)
+  total = weights.sum()
+  var runs = List<[Int]>(), done = 0
+  for weight in weights {
+    run = touched[done * touched.size / total..(done + weight) * touched.size / total]
+    if not run.is_empty() { runs.push(run) }
+    done += weight
+  }
+
+  runs
 }

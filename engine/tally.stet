@@ -12,12 +12,14 @@
 
 import masks
 import cpu/simd512
+import ./quad { quad_size }
 
 // Seats are totaled in bands of this many.
 pub const band_size = 32
+const quads_per_band = band_size / quad_size
 
 // An amount for each seat of a band.
-pub type Amounts = [Int; band_size]
+type Amounts = [Int; band_size]
 
 inline fn add(edit totals: Amounts, amounts: Amounts) {
   for at in 0..band_size { totals[at] += amounts[at] }
@@ -52,10 +54,36 @@ pub fn Tally.add_row(edit self) -> Size {
 
 pub inline fn Tally.add_to_total(edit self, row: Int, amount: Int) { @rows[row].total += amount }
 
-pub inline fn Tally.add_to_band(edit self, row: Int, number: Int, amounts: Amounts) {
-  edit totals = @rows[row].bands[number]
-  add(edit totals, amounts)
-  @rows[row].peaks[number / band_size][number % band_size] = highest(totals)
+// Amounts to add to a tally. A row's quads are in rising order, and end where the next row's start.
+pub data Changes { rows: List<RowChange> = [], quads: List<QuadChange> = [] }
+pub data RowChange { row: Size, total: Int, end: Size }
+pub data QuadChange { quad: Size, amounts: [Int; quad_size] }
+
+pub simd fn Tally.apply(edit self, changes: Changes) {
+  simd512.enable()
+  var start: Size = 0
+  for change in changes.rows {
+    edit row = @rows[change.row]
+    row.total += change.total
+    quads = changes.quads[start..change.end]
+    for entry in quads {
+      edit totals = row.bands[entry.quad / quads_per_band]
+      first = entry.quad % quads_per_band * quad_size
+      for post in 0..quad_size { totals[first + post] += entry.amounts[post] }
+    }
+
+    var last = -1
+    for entry in quads {
+      band = entry.quad / quads_per_band
+      if band != last {
+        row.peaks[band / band_size][band % band_size] = highest(row.bands[band])
+      }
+
+      last = band
+    }
+
+    start = change.end
+  }
 }
 
 pub inline fn Tally.add_to_seat(edit self, row: Int, seat: Size, amount: Int) {

@@ -7,6 +7,7 @@ import cpu/simd512
 import ./cover { Contenders, Cover, Depth, Horizons }
 import ./matrix { Matrix }
 import ./patch { Patch }
+import ./tally { Changes }
 import ./tiles { no_route, strip_size }
 
 pub data Move { opened: Int, closed: Int? }
@@ -23,11 +24,11 @@ pub data Job {
 }
 
 pub type Worker {
-  pub readonly patch: Patch,
-
-  // One for each tile of the last run.
+  // What the last run changed, and the horizon of each of its tiles.
+  pub readonly changes: Changes = Changes {},
   pub readonly horizons: List<u16> = [],
   contenders: Contenders,
+  patch: Patch,
 }
 
 pub fn Worker.new(matrix: Matrix, depth: Depth) -> Worker {
@@ -37,7 +38,7 @@ pub fn Worker.new(matrix: Matrix, depth: Depth) -> Worker {
 // `run` has some tiles, in rising order.
 pub simd fn Worker.score(edit self, matrix: Matrix, job: Job, run: [Int]) {
   simd512.enable()
-  @patch.reset(job.row_count)
+  @patch.start(job.row_count)
   @horizons.clear()
   for members in run.chunks_by(tile => tile / strip_size) {
     strip = members[0] / strip_size
@@ -65,7 +66,7 @@ pub simd fn Worker.score(edit self, matrix: Matrix, job: Job, run: [Int]) {
     }
   }
 
-  @patch.finish(matrix)
+  @patch.finish(matrix, edit @changes)
 }
 
 inline fn each_moved(move: Move?, visit: fn(Int)) {
