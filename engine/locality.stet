@@ -14,8 +14,10 @@ import ./tally { band_size }
 import ./clusters
 import ./tiles { Areas, Calls, Tiling, no_route, tile_size }
 
-// Each anchor leaves some tiles part full, and costs a pass over its row.
-const max_anchors = 32
+// A usual area should have routes from about this many anchors. More would leave more tiles part
+// full, and each costs a pass over its row.
+const anchors_wanted = 32
+const max_anchors = 1024
 
 // An area's position is its times from this many anchors.
 const axis_count = 8
@@ -24,14 +26,17 @@ type Position = [u16; axis_count]
 // A post's position is its times to this many areas.
 const landmark_count = 16
 
+// Routes are counted between this many posts and this many areas.
+const survey_size = 48
+
 // Anchors are compared with each other at about this many areas.
 const sample_size = 512
 
 // This many areas' times from every anchor fit in a core's cache.
 const batch_size = 4096
 
-// Areas of different kinds never share a tile, and are stored in this order. Most posts have no
-// route to a remote area, and a quiet one has no calls.
+// Areas of different kinds never share a tile, and are stored in this order. A remote area has
+// under three quarters of the usual number of routes, and a quiet one has no calls.
 type Kind = remote | busy | quiet
 
 // Remote areas are scored one at a time, unless they're more than one area in this many.
@@ -40,11 +45,16 @@ const remote_share = 16
 data Group { areas: List<Int> = [], positions: List<Position> = [] }
 
 pub fn tile_areas(times: [List<u16>], calls: [u32]) -> Tiling {
-  count = min(min(times.size, (calls.size / tile_size).isqrt()), max_anchors)
+  routes = usual_routes(times, calls.size)
+  wanted = min(anchors_wanted, (calls.size / tile_size).isqrt()) * survey_size / max(routes, 1)
+  count = min(min(wanted, max_anchors), min(times.size, calls.size / tile_size))
   anchors = List.filled_by(count, anchor => times[anchor * times.size / count][..])
   axes = parallel.map(anchors, row => axes_around(anchors, home_of(row)))
+  fewest_routes = count * routes * 3 / (survey_size * 4)
   batches = parallel.filled_by(calls.size.ceil_div(batch_size), batch => {
-    groups_of(anchors, axes, batch * batch_size, calls.chunk_up_to(batch, batch_size))
+    start = batch * batch_size
+    numbers = classify(anchors, fewest_routes, start, calls.chunk_up_to(batch, batch_size))
+    groups_of(anchors, axes, start, numbers)
   })
 
   cells = max(count, 1)
@@ -66,6 +76,22 @@ pub fn tile_areas(times: [List<u16>], calls: [u32]) -> Tiling {
     areas,
     remote_tiles: apart.size,
   }
+}
+
+// Of some posts, how many have a route to the median one of some areas.
+fn usual_routes(times: [List<u16>], area_count: Size) -> Int {
+  if times.is_empty() or area_count < tile_size { return survey_size }
+
+  var counts = [0; survey_size]
+  for post in 0..survey_size {
+    row = times[post * times.size / survey_size]
+    for area, edit count in counts {
+      count += Int(row[area * area_count / survey_size] != no_route)
+    }
+  }
+
+  counts.sort()
+  counts[survey_size / 2]
 }
 
 // Returns each post once.
@@ -107,10 +133,10 @@ fn axes_around(anchors: [[u16]], home: Int) -> List<Int> {
 }
 
 // Sorts the areas from `start` on into a group for each kind and anchor.
-fn groups_of(anchors: [[u16]], axes: [List<Int>], start: Size, calls: [u32]) -> List<Group> {
+fn groups_of(anchors: [[u16]], axes: [List<Int>], start: Size, numbers: [u16]) -> List<Group> {
   cells = max(anchors.size, 1)
   var groups = List.filled(Kind.all.size * cells, Group {})
-  for at, number in classify(anchors, start, calls) { groups[number].areas.push(start + at) }
+  for at, number in numbers { groups[number].areas.push(start + at) }
   for number, edit group in groups {
     group.positions = List.filled(group.areas.size, [u16(0); axis_count])
     if anchors.is_empty() { continue }
@@ -125,23 +151,23 @@ fn groups_of(anchors: [[u16]], axes: [List<Int>], start: Size, calls: [u32]) -> 
 }
 
 // Returns the number of each area's group.
-simd fn classify(anchors: [[u16]], start: Size, calls: [u32]) -> List<u16> {
+simd fn classify(anchors: [[u16]], fewest_routes: Int, start: Size, calls: [u32]) -> List<u16> {
   require anchors.size <= max_anchors, calls.size <= batch_size
 
   simd512.enable()
   var nearest = [u16(0); batch_size], shortest = [no_route; batch_size]
-  var missing = [u16(0); batch_size]
+  var routes = [u16(0); batch_size]
   for number, row in anchors {
     anchor = u16(number)
     for at, time in row[start..][..calls.size] {
       nearest[at] = if time < shortest[at] { anchor } else { nearest[at] }
       shortest[at] = min(shortest[at], time)
-      missing[at] += u16(time == no_route)
+      routes[at] += u16(time != no_route)
     }
   }
 
   List.filled_by(calls.size, at => {
-    with_calls = if Int(missing[at]) * 2 > anchors.size { Int(Kind.remote) } else { Int(Kind.busy) }
+    with_calls = if routes[at] < fewest_routes { Int(Kind.remote) } else { Int(Kind.busy) }
     kind = if calls[at] == 0 { Int(Kind.quiet) } else { with_calls }
     u16(kind * max(anchors.size, 1)) + nearest[at]
   })

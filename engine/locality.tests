@@ -41,3 +41,17 @@ test "shuffled posts along a road end up in bands of neighbors" {
     expect Set.of(members.map(post => times[post][0] / 32)).size == 1
   }
 }
+
+test "neighbors are still found where only short trips have routes" {
+  places = List.filled_by(5120, area => area * 7 % 5120)
+  times = List.filled_by(41, post => {
+    places
+      .map(place => (place - post * 128).abs())
+      .map(time => if time < 80 { u16(time) } else { no_route })
+  })
+
+  for tile in tile_areas(times, List.filled(5120, u32(1))).areas {
+    spread = tile.map(area => places[area]).sorted()
+    expect spread[63] - spread[0] <= 128
+  }
+}

@@ -76,7 +76,9 @@ simd fn updates_of(
 ) -> List<Update> {
   simd512.enable()
   count = matrix.tiling.areas.chunk_up_to(strip, strip_size).size
-  var covers = [Cover {}; strip_size], horizons = [no_route; strip_size], costs = [0; strip_size]
+  var covers = List.filled(count, Cover {})
+  var horizons = [no_route; strip_size]
+  var costs = [0; strip_size]
   var contenders = Contenders.new(:nearest), updates = List.filled(sets.size, Update {})
   for number, edit update in updates {
     var touched = if number == 0 { masks.bitmask_x32(at => at < count) } else { 0 }
