@@ -1,4 +1,4 @@
-// Times the package on a made-up city, and checks some of its plans by brute force.
+// Times the package on two made-up cities, and checks some of its plans by brute force.
 //
 //     bench [POSTS AREAS VEHICLES]
 //
@@ -7,6 +7,7 @@
 import parallel
 import standby { Options, Plan, Region }
 import /demo/city { City }
+import ./metropolis { Hour, Metropolis }
 
 type Usage {}
 data WrongPlan { vehicles: Int }
@@ -23,11 +24,16 @@ fn main() {
   }
 
   town = City.new(posts, areas)
+  plan_and_check(Hour { times: town.times, calls: town.calls }, vehicles)
+  plan_and_check(Metropolis.new(posts, areas).at_hour(8), vehicles)
+}
+
+fn plan_and_check(town: Hour, vehicles: Int) {
   options = Options { reach: 8 * 60, required: [0] }
 
   var start = Clock.monotonic()
   region = Region.new(town.times, town.calls)
-  report(edit start, "prepare {posts} posts and {areas} areas")
+  report(edit start, "prepare {town.times.size} posts and {town.calls.size} areas")
   single = region.plan(vehicles, options)
   report(edit start, "plan for {vehicles} vehicles, in {single.steps.size} swaps")
   plans = region.plan_each(1, vehicles, options)
@@ -51,7 +57,7 @@ fn report(edit start: MonotonicTime, job: LogLine) {
 }
 
 // The plan's times and cost are right, post 0 is open, and no swap of another post helps.
-fn is_settled(town: City, plan: Plan) -> Bool {
+fn is_settled(town: Hour, plan: Plan) -> Bool {
   times = nearest_times(town, plan.posts)
   if plan.service.times != times or plan.posts[0] != 0 { return false }
   if plan.service.cost != cost_of_nearer(times, times, town.calls) { return false }
@@ -64,7 +70,7 @@ fn is_settled(town: City, plan: Plan) -> Bool {
   lower_counts.sum() == 0
 }
 
-fn nearest_times(town: City, posts: [Int]) -> List<u16> {
+fn nearest_times(town: Hour, posts: [Int]) -> List<u16> {
   var times = List.filled(town.calls.size, standby.no_route)
   for post in posts {
     for area, time in town.times[post] { times[area] = min(times[area], time) }

@@ -52,17 +52,16 @@ pub simd fn RemoteAreas.update(
   for tile in 0..@covers.size {
     one = matrix.times(opened, tile)
     other = matrix.times(closed else opened, tile)
-    var touched = masks.bitmask_x64(lane => {
+    touched = masks.bitmask_x64(lane => {
       min(one[lane], other[lane]) <= min(@covers[tile].second[lane], no_route - 1)
     })
 
-    while touched != 0 {
-      area = tile * tile_size + masks.first_set_bit(touched)
-      touched = masks.clear_first_set_bit(touched)
+    tiles.each_lane(touched, lane => {
+      area = tile * tile_size + lane
       @count(matrix, rows, area, -1, edit totals)
       @find_nearest(matrix, area)
       @count(matrix, rows, area, 1, edit totals)
-    }
+    })
   }
 }
 

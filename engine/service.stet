@@ -177,10 +177,10 @@ simd fn areas_over(times: [u16], limit: u16) -> List<Int> {
   simd512.enable()
   var areas = List<Int>()
   areas.reserve_exact(times.count(time => time > limit))
-  whole = times.size / 32 * 32
-  for start in 0..whole by 32 {
-    over = masks.bitmask_x32(at => times[start + at] > limit)
-    tiles.each_bit(over, at => areas.push(start + at))
+  whole = times.size / 64 * 64
+  for start in 0..whole by 64 {
+    over = masks.bitmask_x64(at => times[start + at] > limit)
+    tiles.each_lane(over, at => areas.push(start + at))
   }
 
   for area in whole..times.size {

@@ -131,6 +131,8 @@ pub simd fn Tally.best_replacement(self, row: Int, posts: [Int], to_beat: Int) -
     for at in 0..band_size { needed[at] -= gains.peaks[group][at] }
     var hopeful = u64(masks.bitmask_x32(at => peaks[at] > needed[at]))
     while hopeful != 0 {
+      decreases hopeful
+
       number = group * band_size + masks.first_set_bit(hopeful)
       hopeful = masks.clear_first_set_bit(hopeful)
 

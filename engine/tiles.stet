@@ -40,6 +40,17 @@ pub inline fn each_bit(mask: u32, visit: fn(masks.Lane32)) {
   }
 }
 
+// The same, for a bit for each lane.
+pub inline fn each_lane(lanes: u64, visit: fn(masks.Lane64)) {
+  var left = lanes
+  while left != 0 {
+    decreases left
+
+    visit(masks.first_set_bit(left))
+    left = masks.clear_first_set_bit(left)
+  }
+}
+
 // Keeps the items in some lanes, and puts `other` in the rest.
 pub inline fn only<T: Plain>(lanes: u64, items: [T; tile_size], other: T) -> [T; tile_size] {
   var kept = [other; tile_size]

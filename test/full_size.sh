@@ -12,4 +12,4 @@ for cores in 1 2 4; do
   cmp "$work/1" "$work/$cores"
 done
 
-test "$(wc -l < "$work/1")" -eq 21
+test "$(wc -l < "$work/1")" -eq 42

@@ -143,3 +143,18 @@ test "the promises hold when many posts are open" (seed: u32, terrain: Terrain, 
     expect_promises(town, plans[vehicles - 1], vehicles, options)
   }
 }
+
+// These sizes go past one section of posts, one group of peaks and one strip of tiles.
+test "plans are the plain version's in a town of many posts, or of many areas" {
+  set_time_limit(120s)
+  (posts, areas) = each((140, 130), (1030, 9), (12, 2200))
+  town = towns.generate(5, each(Terrain.all), each(Demand.few, Demand.mixed), posts, areas)
+  region = Region.new(town.times, town.calls)
+  options = Options { reach: 300, required: [7] }
+  expect region.plan(4, options) == town.improve(town.fill([7], 4), options)
+
+  expected = town.improve([0, 1, 2, 7], options)
+  for threads in [1, 3, 16] {
+    expect region.improve([0, 1, 2, 7], Options { ..options, threads }) == expected
+  }
+}
