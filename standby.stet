@@ -108,10 +108,9 @@ pub fn Region.plan(self, vehicles: Int, options: Options) -> Plan fails Problem 
 // from the one before, so it never costs more than that one, and may differ from what `plan` gives.
 pub fn Region.plan_each(self, fewest: Int, most: Int, options: Options) -> List<Plan>
     fails Problem {
-  tested claim succeeds
-    == (@can_staff(fewest, options.required) and @can_staff(most, options.required))
-  tested claim if succeeds { result.size == max(most - fewest + 1, 0) }
-  tested claim if succeeds {
+  claim succeeds == (@can_staff(fewest, options.required) and @can_staff(most, options.required))
+  claim if succeeds { result.size == max(most - fewest + 1, 0) }
+  claim if succeeds {
     every at, plan in result { @is_staffed(plan.posts, fewest + at, options.required) }
   }
 
@@ -124,20 +123,26 @@ pub fn Region.plan_each(self, fewest: Int, most: Int, options: Options) -> List<
   var sets: List<List<Int>> = [search.roster.posts()]
   for vehicles in fewest..most {
     invariant search.roster.open.size == vehicles and sets.size == vehicles - fewest + 1
+    invariant @is_set_up(search, options.required)
+    invariant every at, posts in sets { @is_staffed(posts, fewest + at, options.required) }
 
     search.grow(@matrix)
     steps.push(search.settle(@matrix))
     sets.push(search.roster.posts())
   }
 
-  // Taking each service from the end moves it, and its long lists aren't copied.
-  var services = service.describe_each(@matrix, sets, options.reach)
+  // Each service is taken from the end, so that its long lists are moved and not copied.
+  var services = service.describe_each(@matrix, sets, options.reach), plans = List<Plan>()
   services.reverse()
-  List.filled_by(sets.size, at => Plan {
-    posts: sets[at],
-    service: services.pop() else panic("each set of posts has a service"),
-    steps: steps[at],
-  })
+  for at, posts in sets {
+    invariant plans.size == at
+    invariant every earlier, plan in plans { plan.posts == sets[earlier] }
+
+    described = services.pop() else panic("each set of posts has a service")
+    plans.push(Plan { posts, service: described, steps: steps[at] })
+  }
+
+  plans
 }
 
 // Swaps posts, starting from these, until no single swap lowers the cost.

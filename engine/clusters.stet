@@ -9,24 +9,25 @@ pub fn arrange<n>(points: [[u16; n]], run: Int) -> List<Int> {
 
   var order = List.filled_by(points.size, at => at)
   var scratch = Scratch { keys: List.filled(points.size, u16(0)), order: copy order }
-  split(points, edit order, run, edit scratch)
+
+  // Each round halves the number of runs in every part.
+  var parts: List<(Size, Size)> = [(0, points.size)]
+  for _ in 0..u64(points.size / run).bit_width() {
+    for (start, end) in parts.take() {
+      if end - start <= run { continue }
+
+      half = (end - start).ceil_div(run) / 2 * run
+      axis = widest_axis(points, order[start..end])
+      move_lowest_first(points, edit order[start..end], axis, half, edit scratch)
+      parts.push((start, start + half))
+      parts.push((start + half, end))
+    }
+  }
+
   order
 }
 
 type Scratch { keys: List<u16>, order: List<Int> }
-
-// allow(deep-input): each call has half as many runs as its caller.
-fn split<n>(points: [[u16; n]], edit order: [Int], run: Int, edit scratch: Scratch) {
-  require run > 0
-  decreases order.size
-
-  if order.size <= run { return }
-
-  half = order.size.ceil_div(run) / 2 * run
-  move_lowest_first(points, edit order, widest_axis(points, order), half, edit scratch)
-  split(points, edit order[..half], run, edit scratch)
-  split(points, edit order[half..], run, edit scratch)
-}
 
 // The axis along which a sample of the points varies most.
 simd fn widest_axis<n>(points: [[u16; n]], order: [Int]) -> Int {

@@ -2,8 +2,8 @@
 
 import masks
 import cpu/simd512
-import ./quad { Bounds }
 import ./matrix { Matrix }
+import ./quad { Bounds }
 import ./tiles { Calls, Times, no_route, strip_size, tile_size }
 
 // How many posts to find for each area. With just the nearest, `second` means nothing.
@@ -14,7 +14,7 @@ pub data Cover {
   first: Times = [no_route; tile_size],
   second: Times = [no_route; tile_size],
 
-  // The post that gives the first time, or the lowest such post. It means nothing for no_route.
+  // The post that gives the first time, or the earliest added. It means nothing for no_route.
   nearest: [u32; tile_size] = [0; tile_size],
 }
 

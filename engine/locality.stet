@@ -9,9 +9,9 @@
 
 import parallel
 import cpu/simd512
+import ./clusters
 import ./quad { quad_size }
 import ./tally { band_size }
-import ./clusters
 import ./tiles { Areas, Calls, Tiling, no_route, tile_size }
 
 // A usual area should have routes from about this many anchors. More would leave more tiles part
@@ -182,7 +182,7 @@ fn tiles_of(batches: [List<Group>], number: Int) -> List<Areas> {
 
   clusters.arrange(group.positions, tile_size)
     .chunks(tile_size)
-    .map(members => { tile_of(members.map(member => group.areas[member])) })
+    .map(members => tile_of(members.map(member => group.areas[member])))
 }
 
 fn tile_of(members: [Int]) -> Areas {

@@ -4,8 +4,8 @@
 // whole section that are too far from a tile to matter.
 
 import parallel
-import ./quad { Bounds, Quad, quad_size }
 import ./locality
+import ./quad { Bounds, Quad, quad_size }
 import ./tiles { Tiling, Times, no_route, strip_size, tile_size }
 
 pub const quads_per_section = 32

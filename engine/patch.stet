@@ -1,6 +1,5 @@
 // What one thread's tiles add to the tally. It holds only the rows that they reach.
 
-import hint
 import masks
 import cpu/simd512
 import ./cover { Cover }
@@ -8,7 +7,7 @@ import ./matrix { Matrix, quads_per_section }
 import ./quad { Quad, quad_size }
 import ./shift { Shift, Sums, each_shift }
 import ./tally { Changes, QuadChange, RowChange, gains_row }
-import ./tiles { Times }
+import ./tiles { Times, tile_size }
 
 // Blocks are queued, so that each can be prefetched this many turns before it's scored.
 const lookahead = 16
@@ -72,7 +71,7 @@ pub simd fn Patch.finish(edit self, matrix: Matrix, edit changes: Changes) {
 
 // Counts a tile for the first time. `rows` has the tally's row for each post that could close.
 pub inline fn Patch.add_tile(edit self, matrix: Matrix, rows: [Size?], tile: Size, cover: Cover) {
-  @add_shift(matrix, tile, u64.max_value(), [0; 64], cover.first, gains_row, none)
+  @add_shift(matrix, tile, u64.max_value(), [0; tile_size], cover.first, gains_row, none)
   cover.each_district(differing(cover.first, cover.second), (post, lanes) => {
     @add_shift(matrix, tile, lanes, cover.first, cover.second, rows[post], none)
   })
@@ -87,35 +86,35 @@ pub inline fn Patch.change_tile(
   before: Cover,
   after: Cover,
 ) {
-  // The stretch between an area's two first times counts as a gain under one cover, and as a refund
-  // under the other, so one pass over the posts serves both rows.
-  var between: Times = [0; 64]
-  for lane in 0..64 { between[lane] = max(before.first[lane], after.first[lane]) }
-  var nearer = differing(after.first, between), further = differing(before.first, between)
+  var between: Times = [0; tile_size]
+  for lane in 0..tile_size { between[lane] = max(before.first[lane], after.first[lane]) }
+  (nearer, further) = (differing(after.first, between), differing(before.first, between))
   moved = masks.bitmask_x64(lane => before.nearest[lane] != after.nearest[lane])
+  changed = nearer | further | moved | differing(before.second, after.second)
+
+  // An area either stays in its row or leaves it for another. A post takes over the row of the one
+  // that it replaces, often with most of its areas.
   var leaving = moved
+  after.each_district(changed, (post, lanes) => {
+    var staying = lanes & ~moved
+    before.each_district(lanes & moved, (earlier, common) => {
+      if rows[earlier] == rows[post] { staying |= common }
+    })
 
-  after.each_district(
-    nearer | further | moved | differing(before.second, after.second),
-    (post, lanes) => {
-      // A post takes over the row of the one that it replaces, often with most of its areas.
-      var staying = lanes & ~moved
-      before.each_district(lanes & moved, (earlier, common) => {
-        if rows[earlier] == rows[post] { staying |= common }
-      })
+    // The stretch between an area's two first times counts as a gain under one cover, and as a
+    // refund under the other, so one pass over the posts serves both rows.
+    firsts = (lanes & nearer) | (staying & further)
+    @add_shift(matrix, tile, firsts, before.first, after.first, gains_row, rows[post])
 
-      firsts = (lanes & nearer) | (staying & further)
-      @add_shift(matrix, tile, firsts, before.first, after.first, gains_row, rows[post])
+    // The rest of its refund runs from the longer of those to its second time.
+    var from: Times = [0; tile_size]
+    for lane in 0..tile_size {
+      from[lane] = if ((staying >> lane) & 1) != 0 { before.second[lane] } else { between[lane] }
+    }
 
-      var from: Times = [0; 64]
-      for lane in 0..64 {
-        from[lane] = if ((staying >> lane) & 1) != 0 { before.second[lane] } else { between[lane] }
-      }
-
-      @add_shift(matrix, tile, lanes, from, after.second, rows[post], none)
-      leaving &= ~staying
-    },
-  )
+    @add_shift(matrix, tile, lanes, from, after.second, rows[post], none)
+    leaving &= ~staying
+  })
 
   before.each_district(leaving, (post, lanes) => {
     @add_shift(matrix, tile, lanes & further, before.first, after.first, gains_row, rows[post])
@@ -137,7 +136,6 @@ simd fn Patch.add_shift(
   debit: Size?,
 ) {
   simd512.enable()
-  hint.no_inline()
   row = credit else return
   if (lanes & differing(from, to)) == 0 { return }
 
@@ -194,7 +192,6 @@ simd fn sum_blocks(quads: [Quad], queued: QueuedShift, blocks: [QueuedBlock], ed
   require sums.size <= blocks.size
 
   simd512.enable()
-  hint.no_inline()
   (shift, tile) = (copy queued.shift, queued.tile)
   for at in 0..sums.size {
     later = blocks[min(at + lookahead, blocks.size - 1)]
@@ -224,7 +221,6 @@ inline fn combine(
 inline fn Patch.place_of(edit self, row: Size) -> Size { @places[row] else @add_row(row) }
 
 fn Patch.add_row(edit self, number: Size) -> Size {
-  hint.no_inline()
   if @used == @rows.size {
     @rows.push(Row {
       quads: List.filled(@section_count * quads_per_section, [0; quad_size]),

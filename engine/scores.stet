@@ -7,7 +7,6 @@ import ./remote { RemoteAreas }
 import ./tally { Tally }
 import ./tiles { strip_size }
 import ./worker { Job, Move, Worker }
-import ./tiles
 
 pub type Threads = Int where it >= 1
 
@@ -92,9 +91,10 @@ fn Scores.rescore(edit self, matrix: Matrix, touched: [Int], move: Move?) {
   while @workers.size < runs.size { @workers.push(Worker.new(matrix, @depth)) }
 
   job = Job { posts: @posts, move, rows: @rows, row_count: @tally.row_count() }
-  @workers[..runs.size].parallel_each(
-    (number, edit worker) => worker.score(matrix, job, runs[number])
-  )
+  @workers[..runs.size].parallel_each((number, edit worker) => {
+    worker.score(matrix, job, runs[number])
+  })
+
   for number, run in runs {
     worker = @workers[number]
     for at, tile in run {

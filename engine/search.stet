@@ -11,7 +11,7 @@ pub data Step { close: Int, open: Int, saving: Int }
 pub type Search { pub readonly roster: Roster, pub readonly scores: Scores }
 
 pub fn Search.new(matrix: Matrix, take roster: Roster, threads: Threads) -> Search {
-  tested claim identical(result.roster, old roster)
+  claim identical(result.roster, old roster)
 
   scores = Scores.new(matrix, roster.posts(), roster.required, :two_nearest, threads)
   Search { roster, scores }
@@ -21,8 +21,8 @@ pub fn Search.new(matrix: Matrix, take roster: Roster, threads: Threads) -> Sear
 // totals only the gains, which is far less work.
 pub fn fill(matrix: Matrix, take roster: Roster, vehicles: Int, threads: Threads) -> Roster {
   require roster.open.size <= vehicles <= roster.post_count
-  tested claim result.open.size == vehicles
-  tested claim result.post_count == old roster.post_count
+  claim result.open.size == vehicles
+  claim result.post_count == old roster.post_count
     and identical(result.required, old roster.required)
 
   if roster.open.size == vehicles { return roster }
@@ -36,8 +36,8 @@ pub fn fill(matrix: Matrix, take roster: Roster, vehicles: Int, threads: Threads
 // Opens the post that lowers the cost most. If none lowers it, that's the lowest closed post.
 pub fn Search.grow(edit self, matrix: Matrix) {
   require @roster.open.size < @roster.post_count
-  tested claim @roster.open.size == old @roster.open.size + 1
-  tested claim @roster.post_count == old @roster.post_count
+  claim @roster.open.size == old @roster.open.size + 1
+  claim @roster.post_count == old @roster.post_count
     and identical(@roster.required, old @roster.required)
 
   post = best_opening(matrix, @scores.tally, @roster) else panic("some post is still closed")
@@ -57,10 +57,10 @@ fn best_opening(matrix: Matrix, tally: Tally, roster: Roster) -> Int? {
 
 // Makes the best swap until none lowers the cost, and returns those that it made.
 pub fn Search.settle(edit self, matrix: Matrix) -> List<Step> {
-  tested claim @roster.open.size == old @roster.open.size
-  tested claim @roster.post_count == old @roster.post_count
+  claim @roster.open.size == old @roster.open.size
+  claim @roster.post_count == old @roster.post_count
     and identical(@roster.required, old @roster.required)
-  tested claim every step in result { step.saving > 0 }
+  claim every step in result { step.saving > 0 }
 
   var steps = List<Step>()
   while best_step(matrix, @scores) is some(step) {
@@ -85,7 +85,7 @@ pub fn Search.settle(edit self, matrix: Matrix) -> List<Step> {
 // The swap that saves the most, if any saves something. An open post has no gain, and its refund is
 // at most the loss, so it's never the one to open.
 fn best_step(matrix: Matrix, scores: Scores) -> Step? {
-  tested claim if result is some(step) { step.saving > 0 }
+  claim if result is some(step) { step.saving > 0 }
 
   var best: Step? = none
   for close in scores.posts {

@@ -1,4 +1,4 @@
-// What every possible swap would save, totaled over some tiles.
+// What every possible swap would save, totaled over all areas.
 //
 // Take an area whose two nearest open posts are `first` and `second` away, and a closed post that's
 // `time` away. For each of the area's calls:
@@ -103,8 +103,8 @@ pub fn Tally.gain(self, seat: Size) -> Int {
 // What a swap of a row's post for the one in a seat saves.
 pub fn Tally.saving(self, row: Int, seat: Size) -> Int {
   number = seat / band_size
-  savings_of(@rows[row].bands[number], @rows[row].total, @rows[gains_row].bands[number])[seat
-    % band_size]
+  savings = savings_of(@rows[row].bands[number], @rows[row].total, @rows[gains_row].bands[number])
+  savings[seat % band_size]
 }
 
 inline fn savings_of(refunds: Amounts, loss: Int, gains: Amounts) -> Amounts {
@@ -119,7 +119,7 @@ inline fn savings_of(refunds: Amounts, loss: Int, gains: Amounts) -> Amounts {
 // `posts` has the post in each seat.
 pub simd fn Tally.best_replacement(self, row: Int, posts: [Int], to_beat: Int) -> (Int, Int)? {
   require to_beat >= 0
-  tested claim if result is some((_, saving)) { saving > to_beat }
+  claim if result is some((_, saving)) { saving > to_beat }
 
   simd512.enable()
   gains = @rows[gains_row]
