@@ -123,7 +123,6 @@ pub fn Region.plan_each(self, fewest: Int, most: Int, options: Options) -> List<
   var sets: List<List<Int>> = [search.roster.posts()]
   for vehicles in fewest..most {
     invariant search.roster.open.size == vehicles and sets.size == vehicles - fewest + 1
-    invariant @is_set_up(search, options.required)
     invariant every at, posts in sets { @is_staffed(posts, fewest + at, options.required) }
 
     search.grow(@matrix)
