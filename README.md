@@ -35,7 +35,7 @@ fn main() {
 
 | Call | What it does |
 |-|-|
-| `Region.new(times, calls)` | Prepares the data once, in a copy of two bytes for each time. |
+| `Region.new(times, calls)` | Prepares the data once, in a copy of about 1.2 bytes for each time, or 2.2 if neighboring areas have unrelated times. |
 | `region.plan(vehicles, options)` | Adds the most useful post until there are enough, and then swaps. |
 | `region.plan_each(fewest, most, options)` | Makes a plan for each number of vehicles. Each starts from the one before, so it may differ from `plan`'s. |
 | `region.improve(posts, options)` | Swaps, starting from your own posts. |
@@ -53,18 +53,29 @@ fn main() {
 ## How it works, and how fast
 Each area's two nearest open posts say what any swap would gain and lose there
 (engine/tally.stet). Threads total that over their own areas, in exact integers. After a swap, they
-redo only the areas that it touched. Neighboring areas are stored in tiles of 64, so vector code
-takes a tile at a time, and skips the posts that are too far from it.
+redo only the areas that it touched (engine/worker.stet and engine/patch.stet).
 
-`stet build bench/main.stet -o tmp/bench && tmp/bench` times 1,000 posts and 100,000 areas:
+- Neighboring areas are stored in tiles of 64, and neighboring posts in quads of four
+  (engine/locality.stet). Vector code scores a quad against a tile (engine/shift.stet), and skips the
+  quads that are too far away.
+- A time is stored as an offset from the tile's shortest, mostly in one byte (engine/quad.stet).
+- The search leaves out areas with no calls, and scores the few that most posts have no route to one
+  at a time (engine/remote.stet).
+- Services are worked out after the search, each from the one before (engine/service.stet).
 
-| On a Xeon with AVX-512 | 4 cores | 1 core |
+`stet build bench/day.stet -o tmp/day && tmp/day > /dev/null` times a day's rebuild for a large city:
+24 hours, each with its own times and calls for 1,000 posts and 100,000 areas.
+
+| For one hour, on a shared Xeon with AVX-512 | 4 cores | 1 core |
 |-|-:|-:|
-| `Region.new` | 0.08 s | 0.3 s |
-| `plan` for 60 vehicles | 0.08 s | 0.25 s |
-| `plan_each` from 1 to 60 | 0.25 s | 0.7 s |
+| `Region.new` | 14 ms | 44 ms |
+| `plan_each` from 3 to 80, with 3 posts required | 17 ms | 44 ms |
+| `plan` for 60 vehicles | 6 ms | 13 ms |
+| `assess` and `improve` five of the last hour's plans | 12 ms | 29 ms |
+| **All 24 hours** | **1.2 s** | **3.1 s** |
 
-Random times, with no geography to exploit, take 15 to 30 times as long to search.
+Its peak is 420 MB, of which 200 MB is the caller's input. Random times, with no geography to
+exploit, are far slower to search: about 1.5 s for the plans from 1 to 30.
 
 ## What's proved, checked and tested
 **Proved,** for every call of `plan`, `plan_each` and `improve` that returns:
@@ -79,4 +90,5 @@ amount that the swap was scored at. If this check or the one above failed, the c
 **Only tested:** that no single swap improves a finished plan, that the number of threads changes
 nothing, that the reported times, costs and areas are right, and that nothing panics. Generated
 towns are compared, swap for swap, with a brute-force version (tests/plain.tests). test/full_size.sh
-checks plans for 100,000 areas by brute force, and compares them on 1, 2 and 4 cores.
+checks plans for two cities of 100,000 areas by brute force (bench/main.stet), and compares them on
+1, 2 and 4 cores.
