@@ -1,33 +1,63 @@
 import /tests/plain { Town }
 import /tests/towns { Demand, Recipe, Terrain }
 
-// Compares the running totals with the plain cost of every opening and every swap.
-fn expect_exact(matrix: Matrix, scores: Scores, town: Town, posts: [Int]) {
+// The first `required` of the starting posts never close.
+data Setup { required: Few = 0, depth: Depth = :two_nearest, threads: Threads = 1 }
+
+data Choice { open: u8, close: u8? }
+type Moves = List<Choice> where it.size <= 5
+type Few = Int where 0 <= it <= 4
+
+// Compares the running totals with the plain cost of every opening, and of every swap of the
+// `optional` posts. Just those have rows.
+fn expect_exact(matrix: Matrix, scores: Scores, town: Town, posts: [Int], optional: [Int]) {
   cost = town.cost(posts)
   expect scores.tally.cost() == cost
+  expect town.all_posts().filter(post => scores.rows[post] is not none) == optional
   for open in town.all_posts() {
     gain = scores.tally.gain(matrix.seats[open])
     expect gain == cost - town.cost(posts + [open])
-    for close in posts {
-      row = scores.rows[close] else panic("no post is required")
+    for close in optional {
+      row = scores.rows[close] else panic("an optional post has a row")
       saving = scores.tally.saving(row, matrix.seats[open])
       expect saving == cost - town.cost(posts.filter(post => post != close) + [open])
     }
   }
 }
 
-data Choice { open: u8, close: u8? }
-type Moves = List<Choice> where it.size <= 5
-type Few = Int where 0 <= it <= 4
+fn expect_exact_through(town: Town, start: [Int], setup: Setup, moves: [Choice]) {
+  matrix = Matrix.new(town.times, town.calls)
+  required = Set.of(start.first_items(setup.required))
+  has_rows = setup.depth is :two_nearest
+  var posts = start.sorted(), optional = posts.filter(post => not required.has(post))
+  var scores = Scores.new(matrix, posts, required, setup.depth, setup.threads)
+  expect_exact(matrix, scores, town, posts, optional.filter(_ => has_rows))
+  for move in moves {
+    spare = town.all_posts().filter(post => not posts.has(post))
+    if spare.is_empty() { break }
+
+    opened = spare[Int(move.open) % spare.size]
+    var closed: Int? = none
+    if has_rows and move.close is some(at) and not optional.is_empty() {
+      closed = optional[Int(at) % optional.size]
+    }
+
+    posts = (posts.filter(post => post != closed) + [opened]).sorted()
+    optional = posts.filter(post => not required.has(post))
+    scores.update(matrix, opened, closed)
+    expect_exact(matrix, scores, town, posts, optional.filter(_ => has_rows))
+  }
+}
 
 test "every swap's saving stays exact through any moves, good or bad" (
   recipe: Recipe,
   count: Few,
-  threads: Threads,
+  setup: Setup,
   moves: Moves,
 ) {
   town = recipe.town()
-  expect_exact_through(town, towns.some_posts(town, recipe.seed, count), threads, moves)
+  start = towns.some_posts(town, recipe.seed, setup.required + count)
+  expect_exact_through(town, start, setup, moves)
 }
 
 test "savings stay exact with several tiles of remote areas, and several strips" {
@@ -38,28 +68,8 @@ test "savings stay exact with several tiles of remote areas, and several strips"
     Choice { open: 2, close: 0 },
     Choice { open: 4, close: 1 },
   ]
-  expect_exact_through(town, [0, 5], 3, moves)
-}
-
-fn expect_exact_through(town: Town, start: [Int], threads: Threads, moves: [Choice]) {
-  matrix = Matrix.new(town.times, town.calls)
-  var posts = start.sorted()
-  var scores = Scores.new(matrix, posts, Set(), :two_nearest, threads)
-  expect_exact(matrix, scores, town, posts)
-  for move in moves {
-    spare = town.all_posts().filter(post => not posts.has(post))
-    if spare.is_empty() { break }
-
-    opened = spare[Int(move.open) % spare.size]
-    var closed: Int? = none
-    if move.close is some(at) and not posts.is_empty() {
-      closed = posts.remove(Int(at) % posts.size)
-    }
-
-    posts = (posts + [opened]).sorted()
-    scores.update(matrix, opened, closed)
-    expect_exact(matrix, scores, town, posts)
-  }
+  setup = Setup { required: each(0, 1, 2), depth: each(Depth.all), threads: 3 }
+  expect_exact_through(town, [0, 5], setup, moves)
 }
 
 test "closing a post at just the horizon is noticed" {
@@ -67,5 +77,22 @@ test "closing a post at just the horizon is noticed" {
   matrix = Matrix.new(town.times, town.calls)
   var scores = Scores.new(matrix, [0, 1], Set(), :two_nearest, 1)
   scores.update(matrix, 2, 1)
-  expect_exact(matrix, scores, town, [0, 2])
+  expect_exact(matrix, scores, town, [0, 2], [0, 2])
+}
+
+// With one area, every bound and horizon is exact, so each shortcut is tried at its very edge. An
+// area whose nearest post is required ignores the others, until an optional one is nearer still.
+test "savings stay exact for every order of four posts' times, with ties and missing routes" {
+  levels = [0, 1, 65_534, 65_535]
+  setup = Setup { required: each(0, 1), depth: each(Depth.all) }
+  for number in 0..256 {
+    times = List.filled_by(4, post => [u16(levels[(number >> (2 * post)) & 3])].list())
+    moves = [
+      Choice { open: 0, close: none },
+      Choice { open: 0, close: 0 },
+      Choice { open: 1, close: none },
+      Choice { open: 0, close: 1 },
+    ]
+    expect_exact_through(Town { times, calls: [3] }, [0], setup, moves)
+  }
 }
