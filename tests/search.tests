@@ -144,6 +144,24 @@ test "the promises hold when many posts are open" (seed: u32, terrain: Terrain, 
   }
 }
 
+test "plans are the plain version's, swap for swap, for up to 34 vehicles" {
+  set_time_limit(120s)
+  town = towns.generate(11, each(Terrain.all), each(Demand.few, Demand.mixed), 40, 70)
+  region = Region.new(town.times, town.calls)
+  options = Options { reach: 200, required: [39, 4] }
+  var posts = options.required
+  for at, plan in region.plan_each(2, 34, options) {
+    expect plan == town.improve(town.fill(posts, 2 + at), options)
+    posts = plan.posts
+  }
+
+  expect region.plan(15, options) == town.improve(town.fill(options.required, 15), options)
+
+  // A poor start takes many more swaps than a filled one.
+  start = options.required + List.filled_by(18, at => 10 + at)
+  expect region.improve(start, options) == town.improve(start, options)
+}
+
 // These sizes go past one section of posts, one group of peaks and one strip of tiles.
 test "plans are the plain version's in a town of many posts, or of many areas" {
   set_time_limit(120s)
