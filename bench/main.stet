@@ -1,6 +1,6 @@
 // Times the package on two made-up cities, and checks some of its plans by brute force.
 //
-//     bench [POSTS AREAS VEHICLES]
+//     bench [POSTS AREAS VEHICLES THREADS]
 //
 // The plans go to standard output, and the timings to standard error.
 
@@ -13,24 +13,23 @@ type Usage {}
 data WrongPlan { vehicles: Int }
 
 Usage is Shown {
-  fn text(self) -> Text { "usage: bench [POSTS AREAS VEHICLES]" }
+  fn text(self) -> Text { "usage: bench [POSTS AREAS VEHICLES THREADS]" }
 }
 
 fn main() {
-  (posts, areas, vehicles) = match Env.args().map(arg => arg.to_int() else -1) {
-    [] => (1000, 100_000, 60)
-    [a, b, c] if min(a, min(b, c)) > 0 => (a, b, c)
+  (posts, areas, vehicles, threads) = match Env.args().map(arg => arg.to_int() else -1) {
+    [] => (1000, 100_000, 60, 16)
+    [a, b, c, d] if min(min(a, b), min(c, d)) > 0 => (a, b, c, d)
     else => fail Usage {}
   }
 
+  options = Options { reach: 8 * 60, required: [0], threads }
   town = City.new(posts, areas)
-  plan_and_check(Hour { times: town.times, calls: town.calls }, vehicles)
-  plan_and_check(Metropolis.new(posts, areas).at_hour(8), vehicles)
+  plan_and_check(Hour { times: town.times, calls: town.calls }, vehicles, options)
+  plan_and_check(Metropolis.new(posts, areas).at_hour(8), vehicles, options)
 }
 
-fn plan_and_check(town: Hour, vehicles: Int) {
-  options = Options { reach: 8 * 60, required: [0] }
-
+fn plan_and_check(town: Hour, vehicles: Int, options: Options) {
   var start = Clock.monotonic()
   region = Region.new(town.times, town.calls)
   report(edit start, "prepare {town.times.size} posts and {town.calls.size} areas")

@@ -1,15 +1,18 @@
 #!/bin/sh
 # Plans for 100,000 areas on real threads, which the other tests don't get. The benchmark checks
-# its plans by brute force, and every swap has to be the same on any number of cores.
+# its plans by brute force, and every swap has to be the same on any number of cores, however
+# the areas are split. The largest `threads` gives as many runs as the search will make.
 set -e
 
 work=$(mktemp -d)
 trap 'rm -rf "$work"' EXIT
 stet build bench/main.stet -o "$work/bench"
 
-for cores in 1 2 4; do
-  STET_CORES=$cores "$work/bench" 300 100000 20 > "$work/$cores"
-  cmp "$work/1" "$work/$cores"
-done
+STET_CORES=1 "$work/bench" 300 100000 20 1 > "$work/expected"
+test "$(wc -l < "$work/expected")" -eq 42
 
-test "$(wc -l < "$work/1")" -eq 42
+for pair in 1:16 2:16 4:16 2:2 4:3 3:7 4:1000; do
+  cores=${pair%:*} threads=${pair#*:}
+  STET_CORES=$cores "$work/bench" 300 100000 20 "$threads" > "$work/found"
+  cmp "$work/expected" "$work/found"
+done
