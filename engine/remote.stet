@@ -7,7 +7,7 @@ import masks
 import ./cover { Cover }
 import ./matrix { Matrix, Route }
 import ./tally { Tally, gains_row }
-import ./tiles { no_route, tile_size }
+import ./tiles { Sign, no_route, tile_size }
 
 pub type RemoteAreas {
   // By seat.
@@ -87,7 +87,7 @@ fn RemoteAreas.count(
   matrix: Matrix,
   rows: [Size?],
   area: Size,
-  sign: Int,
+  sign: Sign,
   edit totals: Tally,
 ) {
   cover = @covers[area / tile_size]

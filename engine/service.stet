@@ -7,7 +7,7 @@ import parallel
 import cpu/simd512
 import ./cover { Contenders, Cover, tiles_touched }
 import ./matrix { Matrix }
-import ./tiles { Areas, Calls, Times, no_route, strip_size, tile_size }
+import ./tiles { Areas, Calls, Sign, Times, no_route, strip_size, tile_size }
 
 // One thread puts together this many services in a row, each from the one before.
 const run_size = 10
@@ -109,7 +109,7 @@ simd fn updates_of(
   updates
 }
 
-inline fn add_districts(edit districts: List<District>, served: Cover, calls: Calls, sign: Int) {
+inline fn add_districts(edit districts: List<District>, served: Cover, calls: Calls, sign: Sign) {
   served.each_district(masks.bitmask_x64(lane => served.first[lane] != no_route), (post, lanes) => {
     counts = tiles.only(lanes, calls, 0)
     var total = 0

@@ -17,6 +17,9 @@ pub type Calls = [u32; tile_size]
 // The caller's number for each area of a tile.
 pub type Areas = [Int; tile_size]
 
+// Whether areas are being added to some totals, or taken out.
+pub type Sign = Int where -1 <= it <= 1 and it != 0
+
 // Which areas are in each tile. A tile's spare lanes repeat one of its areas, and have no calls.
 pub data Tiling {
   area_count: Size,
