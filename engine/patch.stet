@@ -5,7 +5,7 @@ import cpu/simd512
 import ./cover { Cover }
 import ./matrix { Matrix, quads_per_section }
 import ./quad { Quad, quad_size }
-import ./shift { Shift, Sums, each_shift }
+import ./shift { Shift, Shifts, Sums }
 import ./tally { Changes, QuadChange, RowChange, gains_row }
 import ./tiles { Times, tile_size }
 
@@ -137,10 +137,12 @@ simd fn Patch.add_shift(
 ) {
   simd512.enable()
   row = credit else return
-  if (lanes & differing(from, to)) == 0 { return }
+  moving = lanes & differing(from, to)
+  if moving == 0 { return }
 
   (adding, taking) = (@place_of(row), debit.map(other => @place_of(other)))
-  each_shift(lanes, from, to, matrix.tiling.calls[tile], shift => {
+  var shifts = Shifts.new(tiles.only(moving, matrix.tiling.calls[tile], 0), from, to)
+  while shifts.next() is some(shift) {
     @rows[adding].total += shift.total
     if taking is some(place) { @rows[place].total -= shift.total }
     for section, shortest in matrix.quad_times(tile) {
@@ -155,7 +157,7 @@ simd fn Patch.add_shift(
     }
 
     @shifts.push(QueuedShift { shift, tile, credit: adding, debit: taking, end: @blocks.size })
-  })
+  }
 
   if @blocks.size >= queue_size { @run_queue(matrix) }
 }

@@ -7,12 +7,13 @@ fn expect_exact(lanes: u64, from: Times, to: Times, calls: Calls, times: Times) 
   }
 
   var found = 0
-  each_shift(lanes, from, to, calls, shift => {
+  var shifts = Shifts.new(tiles.only(lanes, calls, 0), from, to)
+  while shifts.next() is some(shift) {
     part = shift.changes(shift.sums([times; 4], [0; 4]))[0]
     found += part
     if times.all(time => time == 0) { expect part == shift.total }
     if times.all(time => time >= shift.ceiling) { expect part == 0 }
-  })
+  }
 
   expect found == change
 }

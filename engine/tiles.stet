@@ -17,6 +17,31 @@ pub type Calls = [u32; tile_size]
 // The caller's number for each area of a tile.
 pub type Areas = [Int; tile_size]
 
+// The lanes of a tile, to add up over.
+pub spec fn all_lanes() -> List<Int> { range_list(0, tile_size) }
+
+// The times that are these offsets over the shortest.
+pub spec fn raised(offsets: Times, shortest: u16) -> Times {
+  opaque
+
+  claim every lane in 0..tile_size { result[lane] == offsets[lane] +% shortest }
+
+  var times = offsets
+  for lane in 0..tile_size { times[lane] = offsets[lane] +% shortest }
+  times
+}
+
+// One post's times to a tile, from its row of times by area.
+pub spec fn gathered(row: [u16], areas: Areas) -> Times {
+  opaque
+
+  claim every lane in 0..tile_size { result[lane] == (row.get(areas[lane]) else no_route) }
+
+  var times = [no_route; tile_size]
+  for lane in 0..tile_size { times[lane] = row.get(areas[lane]) else no_route }
+  times
+}
+
 // Whether areas are being added to some totals, or taken out.
 pub type Sign = Int where -1 <= it <= 1 and it != 0
 
@@ -56,6 +81,10 @@ pub inline fn each_lane(lanes: u64, visit: fn(masks.Lane64)) {
 
 // Keeps the items in some lanes, and puts `other` in the rest.
 pub inline fn only<T: Plain>(lanes: u64, items: [T; tile_size], other: T) -> [T; tile_size] {
+  claim every lane in 0..tile_size {
+    identical(result[lane], if has_bit(lanes, lane) { items[lane] } else { other })
+  }
+
   var kept = [other; tile_size]
   for lane in 0..tile_size {
     kept[lane] = if ((lanes >> lane) & 1) != 0 { items[lane] } else { other }
@@ -65,7 +94,17 @@ pub inline fn only<T: Plain>(lanes: u64, items: [T; tile_size], other: T) -> [T;
 }
 
 pub inline fn longest(times: Times) -> u16 {
+  claim every lane in 0..tile_size { times[lane] <= result }
+
   var most: u16 = 0
   for time in times { most = max(most, time) }
   most
+}
+
+pub inline fn least(times: Times) -> u16 {
+  claim every lane in 0..tile_size { result <= times[lane] }
+
+  var lowest = no_route
+  for time in times { lowest = min(lowest, time) }
+  lowest
 }
