@@ -12,7 +12,8 @@ import cpu/simd512
 import ./clusters
 import ./quad { quad_size }
 import ./tally { band_size }
-import ./tiles { Areas, Calls, Tiling, no_route, tile_size }
+import ./tiles { Areas, Calls, no_route, tile_size }
+import ./tiling { Tiling }
 
 // A usual area should have routes from about this many anchors. More would leave more tiles part
 // full, and each costs a pass over its row.

@@ -6,7 +6,8 @@
 import parallel
 import ./locality
 import ./quad { Bounds, Quad, quad_size }
-import ./tiles { Tiling, Times, no_route, strip_size, tile_size }
+import ./tiles { Times, no_route, strip_size, tile_size }
+import ./tiling { Tiling }
 
 pub const quads_per_section = 32
 
@@ -38,7 +39,12 @@ pub data Route { seat: u32, time: u16 }
 pub fn Matrix.new(times: [List<u16>], calls: [u32]) -> Matrix {
   require times.all(row => row.size == calls.size)
 
-  Matrix.arranged(times, locality.tile_areas(times, calls), locality.order_posts(times, calls.size))
+  tiling = locality.tile_areas(times, calls)
+  if not tiling.check(calls) {
+    panic("the tiles don't hold just the region's areas and calls")
+  }
+
+  Matrix.arranged(times, tiling, locality.order_posts(times, calls.size))
 }
 
 fn Matrix.arranged(times: [List<u16>], take tiling: Tiling, take posts: List<Int>) -> Matrix {

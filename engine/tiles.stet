@@ -45,18 +45,6 @@ pub spec fn gathered(row: [u16], areas: Areas) -> Times {
 // Whether areas are being added to some totals, or taken out.
 pub type Sign = Int where -1 <= it <= 1 and it != 0
 
-// Which areas are in each tile. A tile's spare lanes repeat one of its areas, and have no calls.
-pub data Tiling {
-  area_count: Size,
-  areas: List<Areas>,
-
-  // Tiles whose areas have no calls come last, and aren't listed here. The search ignores them.
-  calls: List<Calls>,
-
-  // This many tiles come first, and have areas that most posts have no route to.
-  remote_tiles: Size = 0,
-}
-
 // Visits the position of each bit that's set, from the lowest.
 pub inline fn each_bit(mask: u32, visit: fn(masks.Lane32)) {
   var left = mask

@@ -1,0 +1,174 @@
+// Which areas are in each tile. The code that chooses a tiling isn't proved, so its choice is
+// checked here, and the other proofs rely only on that.
+
+import ./tiles { Areas, Calls, all_lanes, tile_size }
+
+// A tile's spare lanes repeat one of its areas, and have no calls.
+pub data Tiling {
+  area_count: Size,
+  areas: List<Areas>,
+
+  // Tiles whose areas have no calls come last, and aren't listed here. The search ignores them.
+  calls: List<Calls>,
+
+  // This many tiles come first, and have areas that most posts have no route to.
+  remote_tiles: Size = 0,
+}
+
+pub spec fn Tiling.area(self, tile: Int, lane: Int) -> Int {
+  if 0 <= tile < @areas.size and 0 <= lane < tile_size { @areas[tile][lane] } else { -1 }
+}
+
+pub spec fn Tiling.calls_at(self, tile: Int, lane: Int) -> Int {
+  if 0 <= tile < @calls.size and 0 <= lane < tile_size { @calls[tile][lane] } else { 0 }
+}
+
+// Every area is in some tile, and its lanes have just its calls between them.
+pub spec fn Tiling.is_fair(self, calls: [u32]) -> Bool {
+  @area_count == calls.size
+    and @remote_tiles <= @calls.size <= @areas.size
+    and @has_real_areas(@areas.size)
+    and (every area in 0..calls.size { @is_placed(area, @areas.size) })
+    and (every area in 0..calls.size { @counted(area, @calls.size) == calls[area] })
+}
+
+// These three are about the first `count` tiles.
+pub spec fn Tiling.has_real_areas(self, count: Int) -> Bool {
+  require count <= @areas.size
+
+  every tile in 0..count {
+    every lane in 0..tile_size { 0 <= @areas[tile][lane] < @area_count }
+  }
+}
+
+pub spec fn Tiling.is_placed(self, area: Int, count: Int) -> Bool {
+  require count <= @areas.size
+
+  any tile in 0..count { @areas[tile].has(area) }
+}
+
+spec fn Tiling.counted(self, area: Int, count: Int) -> Int {
+  range_list(0, count).sum(tile => @counted_in(tile, area, tile_size))
+}
+
+spec fn Tiling.counted_in(self, tile: Int, area: Int, lanes: Int) -> Int {
+  range_list(0, lanes)
+    .sum(lane => if @area(tile, lane) == area { @calls_at(tile, lane) } else { 0 })
+}
+
+pub fn Tiling.check(self, calls: [u32]) -> Bool {
+  claim if result { @is_fair(calls) }
+
+  @area_count == calls.size
+    and @remote_tiles <= @calls.size <= @areas.size
+    and @has_every_area()
+    and @has_every_call(calls)
+}
+
+fn Tiling.has_every_area(self) -> Bool {
+  claim if result {
+    @has_real_areas(@areas.size) and every area in 0..@area_count { @is_placed(area, @areas.size) }
+  }
+
+  var is_seen = List.filled(@area_count, false)
+  for tile, areas in @areas {
+    invariant @has_real_areas(tile)
+    invariant every area in 0..@area_count { not is_seen[area] or @is_placed(area, tile) }
+
+    for area in areas {
+      invariant every other in 0..@area_count { not is_seen[other] or @is_placed(other, tile + 1) }
+
+      if not 0 <= area < @area_count { return false }
+      is_seen[area] = true
+    }
+  }
+
+  not is_seen.has(false)
+}
+
+fn Tiling.has_every_call(self, calls: [u32]) -> Bool {
+  proved require @area_count == calls.size, @calls.size <= @areas.size, @has_real_areas(@areas.size)
+  claim if result {
+    every area in 0..calls.size { @counted(area, @calls.size) == calls[area] }
+  }
+
+  var left = copy calls
+  for tile, counts in @calls {
+    invariant every area in 0..calls.size { left[area] == calls[area] - @counted(area, tile) }
+
+    for lane, area in @areas[tile] {
+      invariant every other in 0..calls.size {
+        left[other] == calls[other] - @counted(other, tile) - @counted_in(tile, other, lane)
+      }
+
+      left[area] = left[area].checked_sub(counts[lane]) else return false
+    }
+  }
+
+  left.all(count => count == 0)
+}
+
+// Adds up the calls of each of a tile's areas times its `amount`.
+pub spec fn Tiling.weighted(self, tile: Int, amount: fn(Int) -> Int) -> Int {
+  all_lanes().sum(lane => @calls_at(tile, lane) * amount(@area(tile, lane)))
+}
+
+// A sum over the areas can be taken tile by tile.
+pub proof fn sum_by_tiles(tiling: Tiling, calls: [u32], amount: fn(Int) -> Int) {
+  require tiling.is_fair(calls)
+  claim range_list(0, tiling.calls.size).sum(tile => tiling.weighted(tile, amount))
+    == range_list(0, calls.size).sum(area => Int(calls.get(area) else 0) * amount(area))
+
+  (busy, areas) = (range_list(0, tiling.calls.size), range_list(0, calls.size))
+  prove every tile in busy {
+    tiling.weighted(tile, amount)
+      == areas.sum(area => tiling.counted_in(tile, area, tile_size) * amount(area))
+  } by {
+    sum_by_lanes(tiling, tile, calls.size, tile_size, amount)
+  }
+
+  prove every area in areas {
+    Int(calls.get(area) else 0) * amount(area)
+      == busy.sum(tile => tiling.counted_in(tile, area, tile_size) * amount(area))
+  } by {
+    prove tiling.counted(area, tiling.calls.size) == calls[area]
+    sum_scaled(
+      busy,
+      amount(area),
+      tile => tiling.counted_in(tile, area, tile_size),
+      tile => tiling.counted_in(tile, area, tile_size) * amount(area),
+    )
+  }
+
+  sum_by_rows_or_columns(
+    busy,
+    areas,
+    (tile, area) => tiling.counted_in(tile, area, tile_size) * amount(area),
+    tile => tiling.weighted(tile, amount),
+    area => Int(calls.get(area) else 0) * amount(area),
+  )
+}
+
+proof fn sum_by_lanes(
+  tiling: Tiling,
+  tile: Int,
+  area_count: Int,
+  lanes: Int,
+  amount: fn(Int) -> Int,
+) {
+  require 0 <= lanes <= tile_size,
+    every lane in 0..tile_size { 0 <= tiling.area(tile, lane) < area_count }
+  claim range_list(0, lanes)
+      .sum(lane => tiling.calls_at(tile, lane) * amount(tiling.area(tile, lane)))
+    == range_list(0, area_count).sum(area => tiling.counted_in(tile, area, lanes) * amount(area))
+
+  if lanes > 0 {
+    sum_by_lanes(tiling, tile, area_count, lanes - 1, amount)
+    sum_differs_at(
+      range_list(0, area_count),
+      tiling.area(tile, lanes - 1),
+      area => tiling.counted_in(tile, area, lanes) * amount(area),
+      area => tiling.counted_in(tile, area, lanes - 1) * amount(area),
+    )
+  }
+}
