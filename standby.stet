@@ -6,11 +6,13 @@
 pub module
 
 import ./engine/matrix { Matrix }
+import ./engine/model
 import ./engine/roster { Roster }
 import ./engine/search as swap_search { Search }
 import ./engine/service
 import ./engine/tiles
 
+pub type Input = model.Input
 pub type Service = service.Service
 pub type District = service.District
 pub type Step = swap_search.Step
@@ -69,15 +71,23 @@ pub data Plan {
 // Travel times and expected calls, prepared once for any number of searches.
 pub type Region { matrix: Matrix }
 
+// The times and calls that the region was made from. engine/model.stet has its methods.
+pub spec fn Region.input(self) -> Input { @matrix.input }
+
 // `times[post][area]` is a travel time, in seconds or any other one unit, and `calls[area]` is how
 // many calls are expected there. The region keeps its own copy of both.
 pub fn Region.new(times: [List<u16>], calls: [u32]) -> Region fails Problem {
+  claim fails == (times.any(row => row.size != calls.size) or calls.sum() > max_total_calls)
+  claim if succeeds { result.input() == Input { times, calls } }
+
   if times.find_where(row => row.size != calls.size) is some(post) {
     fail :wrong_row_size(post, times[post].size, calls.size)
   }
 
   var total = 0
-  for count in calls {
+  for area, count in calls {
+    invariant total == calls[..area].sum() and total <= max_total_calls
+
     total += count
     if total > max_total_calls { fail :too_many_calls }
   }

@@ -3,16 +3,24 @@
 // Each post has a seat, and neighbors are seated together. One comparison rules out the quads of a
 // whole section that are too far from a tile to matter.
 
+part proofs/matrix
+
+import masks
 import parallel
 import ./locality
+import ./model { Input }
 import ./quad { Bounds, Quad, quad_size }
-import ./tiles { Times, no_route, strip_size, tile_size }
+import ./tiles { Times, gathered, no_route, strip_size, tile_size }
 import ./tiling { Tiling }
 
 pub const quads_per_section = 32
+pub const section_size = quads_per_section * quad_size
 
 // The shortest time to a tile from each quad of a section.
 pub type QuadTimes = [u16; quads_per_section]
+
+// The same, for each tile of a strip.
+type StripTimes = [QuadTimes; strip_size]
 
 // One thread packs this many posts in a row.
 const batch_size = 8 * quad_size
@@ -26,53 +34,145 @@ pub type Matrix {
   pub readonly posts: List<Int>,
   pub readonly seats: List<Size>,
 
-  // The routes to each area of the remote tiles, from the shortest.
-  pub readonly routes: List<List<Route>>,
+  // The routes to each area of the remote tiles, by tile and lane, from the shortest.
+  pub readonly routes: List<List<List<Route>>>,
 
-  // By tile, and then by section.
-  shortest: List<QuadTimes>,
+  // By strip, and then by section.
+  shortest: List<List<StripTimes>>,
+
+  pub readonly input: ProofOnly<Input>,
 }
+  claim @input.times.size == @post_count and @posts.size == @post_count
+  claim is_seating(@posts, @seats)
+  claim @tiling.is_fair(@input.calls)
+  claim @quads.size == @post_count.ceil_div(quad_size)
+  claim has_every_time(@quads, @input, @posts, @tiling)
+  claim @shortest.size == @tiling.calls.size.ceil_div(strip_size)
+  claim every strip, sections in @shortest { are_shortest(sections, @quads, strip) }
+  claim @routes.size == @tiling.remote_tiles
+  claim every tile, by_lane in @routes { has_every_route(by_lane, @input, @posts, @tiling, tile) }
 
 pub data Route { seat: u32, time: u16 }
+
+// The time that the caller gave from the post in a seat. A spare seat has no routes.
+pub spec fn Matrix.seat_time(self, seat: Int, area: Int) -> u16 {
+  @input.time(@posts.get(seat) else -1, area)
+}
+
+// The times that the caller gave from a post to the areas of a tile.
+pub spec fn Matrix.given(self, post: Int, tile: Int) -> Times {
+  opaque
+
+  claim every lane in 0..tile_size { result[lane] == @input.time(post, @tiling.area(tile, lane)) }
+
+  gathered(@input.times.get(post) else [], @tiling.areas.get(tile) else [-1; tile_size])
+}
 
 // `times` has a row for each post.
 pub fn Matrix.new(times: [List<u16>], calls: [u32]) -> Matrix {
   require times.all(row => row.size == calls.size)
+  claim result.input == Input { times, calls }
 
   tiling = locality.tile_areas(times, calls)
-  if not tiling.check(calls) {
-    panic("the tiles don't hold just the region's areas and calls")
-  }
-
-  Matrix.arranged(times, tiling, locality.order_posts(times, calls.size))
+  Matrix.arranged(times, calls, tiling, locality.order_posts(times, calls.size))
 }
 
-fn Matrix.arranged(times: [List<u16>], take tiling: Tiling, take posts: List<Int>) -> Matrix {
+fn Matrix.arranged(
+  times: [List<u16>],
+  calls: [u32],
+  take tiling: Tiling,
+  take posts: List<Int>,
+) -> Matrix {
+  claim result.input == Input { times, calls }
+
   var seats = List<Size>.filled(posts.size, 0)
   for seat, post in posts { seats[post] = seat }
+  if not (posts.size == times.size and check_seating(posts, seats) and tiling.check(calls)) {
+    panic("a post, an area or a call was lost in arranging them")
+  }
 
+  spec input = Input { times, calls }
   rows = posts.map(post => times[post][..])
+  quads = pack_all(rows, tiling)
+  proof rows_give_every_time(quads, rows, input, posts, tiling)
+
+  shortest =
+    parallel.filled_by(tiling.calls.size.ceil_div(strip_size), strip => shortest_in(quads, strip))
+  routes = parallel.filled_by(tiling.remote_tiles, tile => routes_to_tile(rows, tiling, tile))
+  prove every tile, by_lane in routes { has_every_route(by_lane, input, posts, tiling, tile) } by {
+    rows_give_every_route(by_lane, rows, input, posts, tiling, tile)
+  }
+
+  Matrix {
+    post_count: times.size,
+    tiling,
+    quads,
+    posts,
+    seats,
+    routes,
+    shortest,
+    input: proof_only(input),
+  }
+}
+
+fn check_seating(posts: [Int], seats: [Size]) -> Bool {
+  claim result == is_seating(posts, seats)
+
+  posts.size == seats.size
+    and (every seat, post in posts { seats.get(post) == seat })
+    and (every post, seat in seats { posts.get(seat) == post })
+}
+
+fn pack_all(rows: [[u16]], tiling: Tiling) -> List<Quad> {
+  claim result.size == rows.size.ceil_div(quad_size)
+  claim every number, members in result { members.has_rows(rows, number * quad_size, tiling.areas) }
+
+  batches = parallel.filled_by(rows.size.ceil_div(batch_size), batch => {
+    quad.pack(rows.chunk_up_to(batch, batch_size), tiling.areas)
+  })
+
   var quads = List<Quad>()
-  batches = parallel.map(rows.chunks(batch_size).list(), batch => quad.pack(batch, tiling.areas))
-  for batch in take batches { quads.append(batch) }
+  for at, batch in take batches {
+    invariant quads.size == min(at * batch_size, rows.size).ceil_div(quad_size)
+    invariant every number, members in quads {
+      members.has_rows(rows, number * quad_size, tiling.areas)
+    }
 
-  sections = quads.size.ceil_div(quads_per_section)
-  var shortest = List.filled(tiling.calls.size * sections, [no_route; quads_per_section])
-  shortest.parallel_chunks(max(sections, 1) * strip_size, (start, edit chunk) => {
-    fill_strip(quads, start / (sections * strip_size), sections, edit chunk)
+    prove every number, members in batch {
+      members.has_rows(rows, at * batch_size + number * quad_size, tiling.areas)
+    } by {
+      prove members.has_rows(rows.chunk_up_to(at, batch_size), number * quad_size, tiling.areas)
+    }
+
+    quads.append(batch)
+  }
+
+  quads
+}
+
+fn routes_to_tile(rows: [[u16]], tiling: Tiling, tile: Int) -> List<List<Route>> {
+  claim result.size == tile_size
+  claim every lane, routes in result {
+    tiling.calls_at(tile, lane) == 0 or are_routes(routes, column(rows, tiling.area(tile, lane)))
+  }
+
+  (calls, areas) = (tiling.calls[tile], tiling.areas[tile])
+  parallel.filled_by(tile_size, lane => if calls[lane] == 0 {
+    []
+  } else {
+    routes_to(rows, areas[lane])
   })
-
-  routes = parallel.filled_by(tiling.remote_tiles * tile_size, at => {
-    (tile, lane) = (at / tile_size, at % tile_size)
-    if tiling.calls[tile][lane] == 0 { [] } else { routes_to(rows, tiling.areas[tile][lane]) }
-  })
-
-  Matrix { post_count: times.size, tiling, quads, posts, seats, routes, shortest }
 }
 
 fn routes_to(rows: [[u16]], area: Int) -> List<Route> {
+  claim are_routes(result, column(rows, area))
+
+  times = rows.map(row => row[area])
+  prove times == column(rows, area)
   var routes = List<Route>()
-  for seat, time in rows.map(row => row[area]) {
+  for seat, time in times {
+    invariant lists_each(routes, times[..seat])
+
     if time != no_route { routes.push(Route { seat: u32(seat), time }) }
   }
 
@@ -80,19 +180,48 @@ fn routes_to(rows: [[u16]], area: Int) -> List<Route> {
   routes
 }
 
-simd fn fill_strip(quads: [Quad], strip: Int, sections: Size, edit by_tile: [QuadTimes]) {
+simd fn shortest_in(quads: [Quad], strip: Size) -> List<StripTimes> {
+  claim are_shortest(result, quads, strip)
+
+  var sections =
+    List.filled(quads.size.ceil_div(quads_per_section), [[no_route; quads_per_section]; strip_size])
   for number, members in quads {
+    invariant every done in 0..number { is_shortest(sections, done, quads[done], strip) }
+
     if quads.get(number + 4) is some(later) { later.bounds.prefetch(strip) }
 
-    var shortest = [no_route; strip_size]
-    for bounds in members.bounds[strip] {
-      for at in 0..strip_size { shortest[at] = min(shortest[at], bounds.shortest[at]) }
-    }
-
-    for at in 0..by_tile.size / sections {
-      by_tile[at * sections + number / quads_per_section][number % quads_per_section] = shortest[at]
+    spec before = sections
+    set_shortest(
+      edit sections[number / quads_per_section],
+      number % quads_per_section,
+      members.bounds[strip],
+    )
+    prove every done in 0..number { is_shortest(sections, done, quads[done], strip) } by {
+      prove is_shortest(before, done, quads[done], strip)
     }
   }
+
+  sections
+}
+
+inline fn set_shortest(edit section: StripTimes, place: masks.Lane32, bounds: [Bounds; quad_size]) {
+  claim every at in 0..strip_size {
+    every other in 0..quads_per_section {
+      section[at][other]
+        == if other == place { nearest_of(bounds, at) } else { (old section)[at][other] }
+    }
+  }
+
+  var shortest = [no_route; strip_size]
+  for at in 0..strip_size { shortest[at] = nearest_of(bounds, at) }
+  for at in 0..strip_size { section[at][place] = shortest[at] }
+}
+
+inline fn nearest_of(bounds: [Bounds; quad_size], at: masks.Lane32) -> u16 {
+  min(
+    min(bounds[0].shortest[at], bounds[1].shortest[at]),
+    min(bounds[2].shortest[at], bounds[3].shortest[at]),
+  )
 }
 
 pub fn Matrix.section_count(self) -> Size { @quads.size.ceil_div(quads_per_section) }
@@ -101,7 +230,12 @@ pub fn Matrix.section_count(self) -> Size { @quads.size.ceil_div(quads_per_secti
 pub fn Matrix.tile_count(self) -> Size { @tiling.calls.size }
 
 pub inline fn Matrix.times(self, post: Int, tile: Size) -> Times {
-  @quads[@seats[post] / quad_size].times(@seats[post] % quad_size, tile)
+  claim result == @given(post, tile)
+
+  seat = @seats[post]
+  times = @quads[seat / quad_size].times(seat % quad_size, tile)
+  proof quad_has_times(self, seat, tile)
+  times
 }
 
 // A post's times to some tiles of a strip are prefetched in two rounds, since the first fetches
@@ -121,15 +255,48 @@ pub inline fn Matrix.finish_prefetch(self, post: Int, strip: Size, wanted: u32) 
 }
 
 pub inline fn Matrix.strip_bounds(self, post: Int, strip: Int) -> read Bounds {
-  @quads[@seats[post] / quad_size].bounds[strip][@seats[post] % quad_size]
+  claim every at in 0..strip_size {
+    if strip * strip_size + at < @tiling.areas.size {
+      result.hold(at, @given(post, strip * strip_size + at))
+    }
+  }
+
+  seat = @seats[post]
+  bounds = @quads[seat / quad_size].bounds[strip][seat % quad_size]
+  prove every at in 0..strip_size {
+    if strip * strip_size + at < @tiling.areas.size {
+      bounds.hold(at, @given(post, strip * strip_size + at))
+    }
+  } by {
+    quad_has_times(self, seat, strip * strip_size + at)
+  }
+
+  bounds
 }
 
-// By section.
-pub inline fn Matrix.quad_times(self, tile: Size) -> [QuadTimes] {
-  @shortest.chunk(tile, @section_count())
+pub inline fn Matrix.quad_times(self, tile: Size, section: Size) -> read QuadTimes {
+  proved require tile < @tile_count()
+
+  // No post of a quad is nearer than its time to any area of the tile.
+  claim every seat in section * section_size..(section + 1) * section_size {
+    @is_no_nearer(seat, tile, result[seat / quad_size % quads_per_section])
+  }
+
+  times = @shortest[tile / strip_size][section][tile % strip_size]
+  prove every seat in section * section_size..(section + 1) * section_size {
+    @is_no_nearer(seat, tile, times[seat / quad_size % quads_per_section])
+  } by {
+    quad_time_holds(self, seat, tile)
+  }
+
+  times
+}
+
+pub spec fn Matrix.is_no_nearer(self, seat: Int, tile: Int, time: u16) -> Bool {
+  every lane in 0..tile_size { @seat_time(seat, @tiling.area(tile, lane)) >= time }
 }
 
 pub inline fn Matrix.prefetch_tile(self, tile: Size) {
   @tiling.calls.prefetch(tile)
-  for times in @quad_times(tile) { times.prefetch(0) }
+  for section in @shortest[tile / strip_size] { section.prefetch(tile % strip_size) }
 }

@@ -6,9 +6,18 @@ fn numbered(post_count: Size, area_count: Size) -> Matrix {
 
   // The areas and the posts are stored backward.
   var areas = List.filled(area_count.ceil_div(64), [0; 64])
-  for at in 0..area_count { areas[at / 64][at % 64] = area_count - 1 - at }
-  tiling = Tiling { area_count, areas, calls: areas.map(_ => [u32(1); 64]) }
-  Matrix.arranged(times, tiling, List.filled_by(post_count, seat => post_count - 1 - seat))
+  var calls = List.filled(areas.size, [u32(0); 64])
+  for at in 0..area_count {
+    (areas[at / 64][at % 64], calls[at / 64][at % 64]) = (area_count - 1 - at, 1)
+  }
+
+  posts = List.filled_by(post_count, seat => post_count - 1 - seat)
+  Matrix.arranged(
+    times,
+    List.filled(area_count, u32(1)),
+    Tiling { area_count, areas, calls },
+    posts,
+  )
 }
 
 test "every time is kept, whatever is left over in the last band and tile" {
@@ -26,6 +35,12 @@ test "each quad's shortest time is that of its nearest post" {
   matrix = numbered(134, 70)
   expect matrix.strip_bounds(33, 0).shortest[..3] == [6606, 6600, 65_535]
 
-  [first, second] = matrix.quad_times(0) else panic("there are two sections")
+  expect matrix.section_count() == 2
+  (first, second) = (matrix.quad_times(0, 0), matrix.quad_times(0, 1))
   expect first[0] == 26_006 and second[..3] == [406, 6, 65_535]
+}
+
+test "a seating that repeats a post is caught" {
+  expect check_seating([2, 0, 1], [1, 2, 0])
+  expect not check_seating([2, 0, 0], [2, 0, 0])
 }

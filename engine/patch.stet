@@ -145,7 +145,8 @@ simd fn Patch.add_shift(
   while shifts.next() is some(shift) {
     @rows[adding].total += shift.total
     if taking is some(place) { @rows[place].total -= shift.total }
-    for section, shortest in matrix.quad_times(tile) {
+    for section in 0..@section_count {
+      shortest = matrix.quad_times(tile, section)
       near = masks.bitmask_x32(quad => shortest[quad] < shift.ceiling)
       @rows[adding].reached[section] |= near
       if taking is some(place) { @rows[place].reached[section] |= near }

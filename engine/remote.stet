@@ -30,7 +30,7 @@ pub fn RemoteAreas.new(
   }
 
   for post in posts { remote.is_open[matrix.seats[post]] = true }
-  for area in 0..matrix.routes.size {
+  for area in 0..matrix.routes.size * tile_size {
     remote.find_nearest(matrix, area)
     remote.count(matrix, rows, area, 1, edit totals)
   }
@@ -70,7 +70,7 @@ fn RemoteAreas.find_nearest(edit self, matrix: Matrix, area: Size) {
   edit cover = @covers[area / tile_size]
   lane = area % tile_size
   (cover.first[lane], cover.second[lane]) = (no_route, no_route)
-  for route in matrix.routes[area] {
+  for route in matrix.routes[area / tile_size][lane] {
     if not @is_open[route.seat] { continue }
     if cover.first[lane] != no_route {
       cover.second[lane] = route.time
@@ -93,9 +93,23 @@ fn RemoteAreas.count(
   cover = @covers[area / tile_size]
   lane = area % tile_size
   calls = sign * Int(matrix.tiling.calls[area / tile_size][lane])
-  add_stretch(edit totals, gains_row, matrix.routes[area], calls, 0, cover.first[lane])
+  add_stretch(
+    edit totals,
+    gains_row,
+    matrix.routes[area / tile_size][lane],
+    calls,
+    0,
+    cover.first[lane],
+  )
   if cover.first[lane] < cover.second[lane] and rows[cover.nearest[lane]] is some(row) {
-    add_stretch(edit totals, row, matrix.routes[area], calls, cover.first[lane], cover.second[lane])
+    add_stretch(
+      edit totals,
+      row,
+      matrix.routes[area / tile_size][lane],
+      calls,
+      cover.first[lane],
+      cover.second[lane],
+    )
   }
 }
 

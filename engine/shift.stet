@@ -15,13 +15,8 @@ pub spec fn plain_change(calls: Calls, from: Times, to: Times, times: Times) -> 
   all_lanes().sum(lane => lane_change(calls, from, to, times, lane))
 }
 
-pub spec fn lane_change(
-  calls: Calls,
-  from: Times,
-  to: Times,
-  times: Times,
-  lane: masks.Lane64,
-) -> Int {
+pub spec fn lane_change(calls: Calls, from: Times, to: Times, times: Times, lane: Int) -> Int {
+  if not 0 <= lane < tile_size { return 0 }
   Int(calls[lane]) * (under(to[lane], times[lane]) - under(from[lane], times[lane]))
 }
 

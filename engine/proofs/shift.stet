@@ -12,8 +12,12 @@ spec fn held(time: Int, low: Int, high: Int) -> Int { min(max(time - bias, low),
 
 // The sum of calls times how much of the stretch between each lane's levels is over its time.
 spec fn spans(calls: Signed, low: Signed, high: Signed, times: Times) -> Int {
-  all_lanes()
-    .sum(lane => Int(calls[lane]) * (high[lane] - held(times[lane], low[lane], high[lane])))
+  all_lanes().sum(lane => lane_span(calls, low, high, times, lane))
+}
+
+spec fn lane_span(calls: Signed, low: Signed, high: Signed, times: Times, lane: Int) -> Int {
+  if not 0 <= lane < tile_size { return 0 }
+  Int(calls[lane]) * (high[lane] - held(times[lane], low[lane], high[lane]))
 }
 
 // A product for each lane of this size or less adds up to an i32.
@@ -134,8 +138,7 @@ proof fn digit_splits(before: Shifts, shift: Shift, after: Shifts, times: Times)
   adding.by_parts(
     all_lanes(),
     lane => lane_change(before.left, from, to, times, lane),
-    lane => Int(shift.calls[lane])
-      * (shift.high[lane] - held(times[lane], shift.low[lane], shift.high[lane])),
+    lane => lane_span(shift.calls, shift.low, shift.high, times, lane),
     lane => base * lane_change(after.left, from, to, times, lane),
   )
   prove plain_change(before.left, from, to, times)
