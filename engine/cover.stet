@@ -1,9 +1,11 @@
 // The nearest and second-nearest open posts to the areas of one tile.
 
+part proofs/cover
+
 import masks
 import cpu/simd512
 import ./matrix { Matrix }
-import ./quad { Bounds }
+import ./model { Input, is_rising }
 import ./tiles { Calls, Times, no_route, strip_size, tile_size }
 
 // How many posts to find for each area. With just the nearest, `second` means nothing.
@@ -16,6 +18,42 @@ pub data Cover {
 
   // The post that gives the first time, or the earliest added. It means nothing for no_route.
   nearest: [u32; tile_size] = [0; tile_size],
+}
+
+// What a cover says of one area.
+pub spec data Nearest { first: u16, second: u16, post: Int }
+
+pub spec fn Cover.at(self, lane: Int) -> Nearest {
+  if not 0 <= lane < tile_size {
+    return Nearest { first: no_route, second: no_route, post: 0 }
+  }
+
+  Nearest { first: @first[lane], second: @second[lane], post: @nearest[lane] }
+}
+
+// The times come from two different open posts, and no other that's within the limit is nearer.
+pub spec fn Nearest.holds_within(self, input: Input, posts: [Int], area: Int, limit: u16) -> Bool {
+  opaque
+
+  @first <= @second
+    and (@first == no_route or (posts.has(@post) and input.time(@post, area) == @first))
+    and (@second == no_route
+      or any post in posts { post != @post and input.time(post, area) == @second })
+    and every post in posts {
+      time = input.time(post, area)
+      time > limit or time >= if post == @post { @first } else { @second }
+    }
+}
+
+// These are the area's true nearest posts, to that depth.
+pub spec fn Nearest.is_true(self, input: Input, posts: [Int], area: Int, depth: Depth) -> Bool {
+  @holds_within(input, posts, area, if depth is :nearest { @first } else { @second })
+}
+
+pub spec fn Cover.is_true(self, matrix: Matrix, posts: [Int], tile: Int, depth: Depth) -> Bool {
+  every lane in 0..tile_size {
+    @at(lane).is_true(matrix.input, posts, matrix.tiling.area(tile, lane), depth)
+  }
 }
 
 // The tile's weighted travel time.
@@ -42,13 +80,31 @@ pub inline fn Cover.each_district(self, lanes: u64, visit: fn(Int, u64)) {
 pub type Horizons = [u16; strip_size]
 
 // The tiles of a strip whose covers may change if a post opens or closes.
-pub inline fn tiles_touched(bounds: Bounds, horizons: Horizons) -> u32 {
+pub inline fn tiles_touched(matrix: Matrix, post: Int, strip: Size, horizons: Horizons) -> u32 {
+  claim every at in 0..strip_size {
+    tile = strip * strip_size + at
+    has_bit(result, at)
+      or tile >= matrix.tiling.areas.size
+      or matrix.is_beyond(post, tile, horizons[at])
+  }
+
   // A post at just the horizon may be some area's second nearest, or win a tie.
+  bounds = matrix.strip_bounds(post, strip)
   masks.bitmask_x32(at => bounds.shortest[at] <= min(horizons[at], no_route - 1))
 }
 
 // The open posts that may be among the nearest in some tiles of one strip.
-pub type Contenders { depth: Depth, strip: Size = 0, posts: List<Contender> = [] }
+pub type Contenders {
+  pub readonly depth: Depth,
+  pub readonly strip: Size = 0,
+  posts: List<Contender> = [],
+
+  // What `find` was last given, and the times past which it left posts out.
+  pub readonly open: ProofOnly<List<Int>> = proof_only([]),
+  pub readonly other: ProofOnly<Horizons> = proof_only([no_route; strip_size]),
+  limits: ProofOnly<Horizons> = proof_only([no_route; strip_size]),
+}
+
 type Contender { post: u32, tiles: u32 }
 
 pub fn Contenders.new(depth: Depth) -> Contenders { Contenders { depth } }
@@ -63,24 +119,20 @@ pub simd fn Contenders.find(
   wanted: u32,
   other: Horizons = [no_route; strip_size],
 ) {
+  claim @depth == old @depth and @strip == strip and @open == posts and @other == other
+  claim every at in 0..strip_size {
+    if is_rising(posts)
+        and has_bit(wanted, at)
+        and strip * strip_size + at < matrix.tiling.areas.size {
+      @is_ready(matrix, at)
+    }
+  }
+
   simd512.enable()
-
-  // Some post reaches a whole tile in the first of these times, and another in the second.
-  var first = copy other, second = [no_route; strip_size]
-  for post in posts {
-    longest = copy matrix.strip_bounds(post, strip).longest
-    for at in 0..strip_size { second[at] = min(second[at], max(first[at], longest[at])) }
-    for at in 0..strip_size { first[at] = min(first[at], longest[at]) }
-  }
-
-  if @depth is :nearest { second = first }
+  limits = limits_of(matrix, posts, strip, @depth, other)
+  list_contenders(matrix, posts, strip, wanted, limits, edit @posts)
   @strip = strip
-  @posts.clear()
-  for post in posts {
-    near = wanted & tiles_touched(matrix.strip_bounds(post, strip), second)
-    if near != 0 { @posts.push(Contender { post: u32(post), tiles: near }) }
-  }
-
+  (@open, @other, @limits) = (proof_only(posts), proof_only(other), proof_only(limits))
   for contender in @posts {
     matrix.start_prefetch(contender.post, strip, contender.tiles)
   }
@@ -90,18 +142,117 @@ pub simd fn Contenders.find(
   }
 }
 
-// Covers one of the wanted tiles, by its place in the strip.
-pub inline fn Contenders.cover(self, matrix: Matrix, at: masks.Lane32) -> Cover {
-  var cover = Cover {}
-  for contender in @posts {
-    if ((contender.tiles >> at) & 1) == 0 { continue }
-    cover.add(contender.post, matrix.times(contender.post, @strip * strip_size + at))
+// For each tile of a strip, a time within which enough posts reach all of it.
+inline fn limits_of(
+  matrix: Matrix,
+  posts: [Int],
+  strip: Size,
+  depth: Depth,
+  other: Horizons,
+) -> Horizons {
+  claim are_enough(matrix, posts, strip, depth, other, result)
+
+  // Some post reaches a whole tile in the first of these times, and another in the second.
+  var first = copy other, second = [no_route; strip_size]
+  for done, post in posts {
+    invariant are_enough(matrix, posts[..done], strip, :nearest, other, first)
+    invariant are_enough(matrix, posts[..done], strip, :two_nearest, other, second)
+
+    spec before = (first, second)
+    longest = copy matrix.strip_bounds(post, strip).longest
+    for at in 0..strip_size { second[at] = min(second[at], max(first[at], longest[at])) }
+    for at in 0..strip_size { first[at] = min(first[at], longest[at]) }
+    proof limits_tighten(
+      matrix,
+      posts[..done],
+      post,
+      strip,
+      other,
+      longest,
+      before,
+      (first, second),
+    )
+    prove posts[..done + 1] == posts[..done] + [post]
   }
 
+  if depth is :nearest { first } else { second }
+}
+
+inline fn list_contenders(
+  matrix: Matrix,
+  posts: [Int],
+  strip: Size,
+  wanted: u32,
+  limits: Horizons,
+  edit found: List<Contender>,
+) {
+  claim are_among(found, posts)
+  claim every at in 0..strip_size {
+    tile = strip * strip_size + at
+    if has_bit(wanted, at) and tile < matrix.tiling.areas.size {
+      every post in posts {
+        is_listed(found, post, at) or matrix.is_beyond(post, tile, limits[at])
+      }
+    }
+  }
+
+  found.clear()
+  for done, post in posts {
+    invariant are_among(found, posts[..done])
+    invariant every at in 0..strip_size {
+      tile = strip * strip_size + at
+      if has_bit(wanted, at) and tile < matrix.tiling.areas.size {
+        every earlier in posts[..done] {
+          is_listed(found, earlier, at) or matrix.is_beyond(earlier, tile, limits[at])
+        }
+      }
+    }
+
+    touched = tiles_touched(matrix, post, strip, limits)
+    near = wanted & touched
+    prove every at in 0..strip_size {
+      has_bit(near, at) == (has_bit(wanted, at) and has_bit(touched, at))
+    }
+
+    if near != 0 { found.push(Contender { post: u32(post), tiles: near }) }
+  }
+}
+
+// Covers one of the wanted tiles, by its place in the strip.
+pub inline fn Contenders.cover(self, matrix: Matrix, at: masks.Lane32) -> Cover {
+  spec tile = @strip * strip_size + at
+
+  proved require @is_ready(matrix, at)
+  claim result.lacks_only(matrix, @open, tile, @depth, @other[at])
+  claim if @other[at] == no_route {
+    result.is_true(matrix, @open, tile, @depth) and result.favors_lowest(matrix, @open, tile)
+  }
+
+  var cover = Cover {}
+  spec var added: List<Int> = []
+  for done, contender in @posts {
+    invariant every post: Int { added.has(post) == is_listed(@posts[..done], post, at) }
+    invariant every post in added { 0 <= post and done > 0 and post <= @posts[done - 1].post }
+    invariant cover.is_true(matrix, added, tile, :two_nearest)
+      and cover.favors_lowest(matrix, added, tile)
+
+    if ((contender.tiles >> at) & 1) == 0 { continue }
+    spec before = cover
+    cover.add(contender.post, matrix.times(contender.post, @strip * strip_size + at))
+    proof adding_completes(
+      before, cover, matrix, added, contender.post, tile, :two_nearest, no_route,
+    )
+    proof adding_keeps_ties(before, cover, matrix, added, contender.post, tile)
+    spec added = added + [Int(contender.post)]
+  }
+
+  proof contenders_suffice(self, cover, matrix, added, at)
   cover
 }
 
 pub inline fn Cover.add(edit self, post: u32, times: Times) {
+  claim @is_added(old self, post, times)
+
   for lane in 0..tile_size {
     @nearest[lane] = if times[lane] < @first[lane] { post } else { @nearest[lane] }
   }

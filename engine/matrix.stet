@@ -68,6 +68,13 @@ pub spec fn Matrix.given(self, post: Int, tile: Int) -> Times {
   gathered(@input.times.get(post) else [], @tiling.areas.get(tile) else [-1; tile_size])
 }
 
+// The post has no route to any area of the tile that takes this time or less.
+pub spec fn Matrix.is_beyond(self, post: Int, tile: Int, limit: u16) -> Bool {
+  every lane in 0..tile_size {
+    @input.time(post, @tiling.area(tile, lane)) > min(limit, no_route - 1)
+  }
+}
+
 // `times` has a row for each post.
 pub fn Matrix.new(times: [List<u16>], calls: [u32]) -> Matrix {
   require times.all(row => row.size == calls.size)

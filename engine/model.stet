@@ -10,3 +10,20 @@ const unreached: u16 = 65_535
 pub spec fn Input.time(self, post: Int, area: Int) -> u16 {
   (@times.get(post) else []).get(area) else unreached
 }
+
+pub spec fn is_rising(numbers: [Int]) -> Bool {
+  every later in 0..numbers.size {
+    every at in 0..later { numbers[at] < numbers[later] }
+  }
+}
+
+// An area's time from the nearest of some posts.
+pub spec fn Input.time_from(self, posts: [Int], area: Int) -> u16 {
+  opaque
+
+  claim every post in posts { result <= @time(post, area) }
+  claim result == unreached or any post in posts { result == @time(post, area) }
+
+  last = posts.last() else return unreached
+  min(@time_from(posts[..posts.size - 1], area), @time(last, area))
+}

@@ -72,8 +72,8 @@ simd fn Scores.tiles_near(self, matrix: Matrix, post: Int, other: Int) -> List<I
   simd512.enable()
   var found = List<Int>()
   for strip, horizons in @horizons {
-    near = tiles_touched(matrix.strip_bounds(post, strip), horizons)
-      | tiles_touched(matrix.strip_bounds(other, strip), horizons)
+    near =
+      tiles_touched(matrix, post, strip, horizons) | tiles_touched(matrix, other, strip, horizons)
     tiles.each_bit(near, at => {
       tile = strip * strip_size + at
       if matrix.tiling.remote_tiles <= tile < matrix.tile_count() { found.push(tile) }

@@ -82,9 +82,7 @@ simd fn updates_of(
   var contenders = Contenders.new(:nearest), updates = List.filled(sets.size, Update {})
   for number, edit update in updates {
     var touched = if number == 0 { masks.bitmask_x32(at => at < count) } else { 0 }
-    for post in moved[number] {
-      touched |= tiles_touched(matrix.strip_bounds(post, strip), horizons)
-    }
+    for post in moved[number] { touched |= tiles_touched(matrix, post, strip, horizons) }
 
     if touched == 0 { continue }
 
