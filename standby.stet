@@ -99,8 +99,11 @@ pub fn Region.post_count(self) -> Size { @matrix.post_count }
 
 // Says how well these posts serve the region. An area is in reach if its time is at most `reach`.
 pub fn Region.assess(self, posts: [Int], reach: u16) -> Service fails Problem {
-  sorted = @distinct(posts).keys().sorted()
-  service.describe(@matrix, sorted, reach)
+  claim succeeds == @are_distinct(posts)
+  claim if succeeds { result.is_true(@input(), posts.sorted(), reach) }
+
+  _ = @distinct(posts)
+  service.describe(@matrix, posts.sorted(), reach)
 }
 
 // Chooses a post for each vehicle. It opens the required posts, adds the most useful one until
@@ -108,6 +111,9 @@ pub fn Region.assess(self, posts: [Int], reach: u16) -> Service fails Problem {
 pub fn Region.plan(self, vehicles: Int, options: Options) -> Plan fails Problem {
   claim succeeds == @can_staff(vehicles, options.required)
   claim if succeeds { @is_staffed(result.posts, vehicles, options.required) }
+  claim if succeeds {
+    result.service.is_true(@input(), result.posts, options.reach)
+  }
 
   @check_request(vehicles, options.required)
   var search = @start_search(vehicles, options)
@@ -122,6 +128,10 @@ pub fn Region.plan_each(self, fewest: Int, most: Int, options: Options) -> List<
   claim if succeeds { result.size == max(most - fewest + 1, 0) }
   claim if succeeds {
     every at, plan in result { @is_staffed(plan.posts, fewest + at, options.required) }
+  }
+
+  claim if succeeds {
+    every plan in result { plan.service.is_true(@input(), plan.posts, options.reach) }
   }
 
   @check_request(fewest, options.required)
@@ -140,15 +150,15 @@ pub fn Region.plan_each(self, fewest: Int, most: Int, options: Options) -> List<
     sets.push(search.roster.posts())
   }
 
-  // Each service is taken from the end, so that its long lists are moved and not copied.
-  var services = service.describe_each(@matrix, sets, options.reach), plans = List<Plan>()
-  services.reverse()
-  for at, posts in sets {
+  services = service.describe_each(@matrix, sets, options.reach)
+  var plans = List<Plan>()
+  for at, described in take services {
     invariant plans.size == at
-    invariant every earlier, plan in plans { plan.posts == sets[earlier] }
+    invariant every earlier, plan in plans {
+      plan.posts == sets[earlier] and plan.service.is_true(@input(), plan.posts, options.reach)
+    }
 
-    described = services.pop() else panic("each set of posts has a service")
-    plans.push(Plan { posts, service: described, steps: steps[at] })
+    plans.push(Plan { posts: sets[at], service: described, steps: steps[at] })
   }
 
   plans
@@ -156,12 +166,11 @@ pub fn Region.plan_each(self, fewest: Int, most: Int, options: Options) -> List<
 
 // Swaps posts, starting from these, until no single swap lowers the cost.
 pub fn Region.improve(self, start: [Int], options: Options) -> Plan fails Problem {
-  claim fails
-    == ((any post in start { not 0 <= post < @matrix.post_count })
-      or (any at in 0..start.size { start[..at].has(start[at]) })
-      or (any post in options.required { not start.has(post) }))
-
+  claim succeeds == (@are_distinct(start) and every post in options.required { start.has(post) })
   claim if succeeds { @is_staffed(result.posts, start.size, options.required) }
+  claim if succeeds {
+    result.service.is_true(@input(), result.posts, options.reach)
+  }
 
   open = @distinct(start)
   @check_known(options.required)
@@ -174,6 +183,12 @@ pub fn Region.improve(self, start: [Int], options: Options) -> Plan fails Proble
   @finish(edit search, options)
 }
 
+// The posts are real, and none is repeated.
+pub spec fn Region.are_distinct(self, posts: [Int]) -> Bool {
+  (every post in posts { 0 <= post < @matrix.post_count })
+    and (every at in 0..posts.size { not posts[..at].has(posts[at]) })
+}
+
 // The required posts are real, there's a vehicle for each of them, and a post for each vehicle.
 pub spec fn Region.can_staff(self, vehicles: Int, required: [Int]) -> Bool {
   (every post in required { 0 <= post < @matrix.post_count })
@@ -184,7 +199,7 @@ pub spec fn Region.can_staff(self, vehicles: Int, required: [Int]) -> Bool {
 pub spec fn Region.is_staffed(self, posts: [Int], vehicles: Int, required: [Int]) -> Bool {
   posts.size == vehicles
     and (every post in posts { 0 <= post < @matrix.post_count })
-    and (every at in 1..posts.size { posts[at - 1] < posts[at] })
+    and model.is_rising(posts)
     and (every post in required { posts.has(post) })
 }
 
@@ -208,6 +223,7 @@ fn Region.finish(self, edit search: Search, options: Options) -> Plan {
   claim @is_set_up(search, options.required)
   claim search.roster.open.size == old search.roster.open.size
   claim @is_staffed(result.posts, search.roster.open.size, options.required)
+  claim result.service.is_true(@input(), result.posts, options.reach)
 
   steps = search.settle(@matrix)
   posts = search.roster.posts()
@@ -232,10 +248,7 @@ fn Region.check_known(self, posts: [Int]) fails Problem {
 }
 
 fn Region.distinct(self, posts: [Int]) -> Set<Int> fails Problem {
-  claim fails
-    == ((any post in posts { not 0 <= post < @matrix.post_count })
-      or (any at in 0..posts.size { posts[..at].has(posts[at]) }))
-
+  claim succeeds == @are_distinct(posts)
   claim if succeeds { result.size == posts.size }
   claim if succeeds {
     every post: Int { result.has(post) == posts.has(post) }

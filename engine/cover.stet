@@ -6,7 +6,7 @@ import masks
 import cpu/simd512
 import ./matrix { Matrix }
 import ./model { Input, is_rising }
-import ./tiles { Calls, Times, no_route, strip_size, tile_size }
+import ./tiles { Calls, Times, all_lanes, no_route, strip_size, tile_size }
 
 // How many posts to find for each area. With just the nearest, `second` means nothing.
 pub type Depth = nearest | two_nearest
@@ -58,9 +58,27 @@ pub spec fn Cover.is_true(self, matrix: Matrix, posts: [Int], tile: Int, depth: 
 
 // The tile's weighted travel time.
 pub inline fn Cover.cost(self, calls: Calls) -> Int {
+  claim result == all_lanes().sum(lane => Int(calls[lane]) * @first[lane])
+
   var cost = 0
   for lane in 0..tile_size { cost += Int(calls[lane]) * Int(@first[lane]) }
   cost
+}
+
+// Returns one of the posts that are nearest to the lanes that are left, and takes out its lanes.
+pub inline fn Cover.take_district(self, edit left: u64) -> (Int, u64) {
+  require left != 0
+  claim left < old left
+  claim every lane in 0..tile_size {
+    has_bit(result.1, lane) == (has_bit(old left, lane) and @nearest[lane] == result.0)
+      and has_bit(left, lane) == (has_bit(old left, lane) and @nearest[lane] != result.0)
+  }
+
+  post = @nearest[masks.first_set_bit(left)]
+  own = masks.bitmask_x64(lane => @nearest[lane] == post)
+  served = left & own
+  left = masks.clear_first_set_bit(left) & ~own
+  (Int(post), served)
 }
 
 // Divides some lanes by their nearest post, and visits each post with its lanes.

@@ -27,3 +27,26 @@ pub spec fn Input.time_from(self, posts: [Int], area: Int) -> u16 {
   last = posts.last() else return unreached
   min(@time_from(posts[..posts.size - 1], area), @time(last, area))
 }
+
+pub spec fn Input.areas(self) -> List<Int> { range_list(0, @calls.size) }
+
+// Adds up each area's calls times its `amount`.
+pub spec fn Input.weighted(self, amount: fn(Int) -> Int) -> Int {
+  @areas().sum(area => Int(@calls.get(area) else 0) * amount(area))
+}
+
+pub spec fn Input.cost(self, posts: [Int]) -> Int {
+  claim result >= 0
+
+  @weighted(area => @time_from(posts, area))
+}
+
+// The area is in the post's district: it has a route, and is the lowest of the nearest posts.
+pub spec fn Input.serves(self, posts: [Int], post: Int, area: Int) -> Bool {
+  opaque
+
+  time = @time(post, area)
+  posts.has(post) and time != unreached and every other in posts {
+    time < @time(other, area) or (time == @time(other, area) and post <= other)
+  }
+}

@@ -1,6 +1,8 @@
 // Which posts are open. Every change to that goes through this module, so however the search
 // misjudges a swap, it can't close a required post or change the number of posts.
 
+import ./model { is_rising }
+
 pub type Roster {
   pub readonly post_count: Size,
   pub readonly required: Set<Int>,
@@ -46,7 +48,7 @@ pub fn Roster.swap(edit self, swap: Swap) {
 pub fn Roster.posts(self) -> List<Int> {
   claim result.size == @open.size
   claim every post: Int { result.has(post) == @open.has(post) }
-  claim every at in 1..result.size { result[at - 1] < result[at] }
+  claim is_rising(result)
 
   @open.keys().sorted()
 }

@@ -2,12 +2,17 @@
 //
 // One plan's posts are mostly the last one's, so a series of them is worked out as updates.
 
+part proofs/service
+
 import masks
 import parallel
 import cpu/simd512
-import ./cover { Contenders, Cover, tiles_touched }
+import ./cover { Contenders, Cover, Horizons, Nearest, tiles_touched }
 import ./matrix { Matrix }
-import ./tiles { Areas, Calls, Sign, Times, no_route, strip_size, tile_size }
+import ./model { Input, is_rising }
+import ./proofs/adding
+import ./tiles { Calls, Sign, Times, all_lanes, no_route, strip_size, tile_size }
+import ./tiling { Tiling }
 
 // One thread puts together this many services in a row, each from the one before.
 const run_size = 10
@@ -30,40 +35,86 @@ pub data Service {
 // with no route is in no district.
 pub data District { post: Int, calls: Int = 0, weighted_time: Int = 0 }
 
+// Every part of the service is what the caller's times and calls say for these posts.
+pub spec fn Service.is_true(self, input: Input, posts: [Int], reach: u16) -> Bool {
+  opaque
+
+  @cost == input.cost(posts)
+    and @times == input.areas().map(area => input.time_from(posts, area))
+    and @out_of_reach == input.areas().filter(area => {
+      input.time_from(posts, area) > reach or input.time_from(posts, area) == no_route
+    })
+    and @districts.map(district => district.post) == posts
+    and every district in @districts { district.is_true(input, posts) }
+}
+
+pub spec fn District.is_true(self, input: Input, posts: [Int]) -> Bool {
+  @calls == input.weighted(area => Int(input.serves(posts, @post, area)))
+    and @weighted_time == input.weighted(area => {
+      if input.serves(posts, @post, area) { input.time(@post, area) } else { 0 }
+    })
+}
+
 // How one strip's service differs from what the set of posts before gave it. The cost and the
 // districts are amounts to add, and a post may have several.
 data Update { cost: Int = 0, tiles: List<TileTimes> = [], districts: List<District> = [] }
-data TileTimes { tile: Int, times: Times }
 
-// `posts` are in rising order.
+// A tile's new times, by its place in the strip.
+data TileTimes { at: masks.Lane32, times: Times }
+
+// One tile's service from the latest set of posts.
+data Served { cover: Cover = Cover {}, cost: Int = 0 }
+
+// The sum of some updates. There's a district for each post.
+data Totals { cost: Int = 0, districts: List<District> }
+
 pub fn describe(matrix: Matrix, posts: [Int], reach: u16) -> Service {
+  proved require is_rising(posts)
+  claim result.is_true(matrix.input, posts, reach)
+
   var services = describe_each(matrix, [posts.list()], reach)
   services.remove(0)
 }
 
-// Describes each set of posts. Each is in rising order.
 pub fn describe_each(matrix: Matrix, sets: [List<Int>], reach: u16) -> List<Service> {
+  proved require every posts in sets { is_rising(posts) }
+  claim result.size == sets.size
+  claim every at, found in result { found.is_true(matrix.input, sets[at], reach) }
+
   moved =
     List.filled_by(sets.size, at => if at == 0 { [] } else { differences(sets[at - 1], sets[at]) })
+  prove every at in 1..sets.size { has_differences(moved[at], sets[at - 1], sets[at]) }
   strips = parallel.filled_by(matrix.tiling.areas.size.ceil_div(strip_size), strip => {
     updates_of(matrix, strip, sets, moved)
   })
 
+  prove are_updates(strips, matrix, sets)
   runs = parallel.filled_by(sets.size.ceil_div(run_size), run => {
-    services_from(run * run_size, matrix, sets.first_items((run + 1) * run_size), strips, reach)
+    services_from(run * run_size, min((run + 1) * run_size, sets.size), matrix, sets, strips, reach)
   })
 
   var services = List<Service>()
-  for run in take runs { services.append(run) }
+  for number, run in take runs {
+    invariant services.size == min(number * run_size, sets.size)
+    invariant are_true(services, matrix.input, sets, 0, reach)
+
+    prove are_true(run, matrix.input, sets, number * run_size, reach)
+    services.append(run)
+  }
+
   services
 }
 
 // The posts that are in just one of two sets.
 fn differences(before: [Int], after: [Int]) -> List<Int> {
+  claim has_differences(result, before, after)
+
   before.filter(post => not has(after, post)) + after.filter(post => not has(before, post))
 }
 
 fn has(rising: [Int], post: Int) -> Bool {
+  claim if result { rising.has(post) }
+
   rising.get(rising.partition_point(other => other < post)) == post
 }
 
@@ -74,114 +125,518 @@ simd fn updates_of(
   sets: [List<Int>],
   moved: [List<Int>],
 ) -> List<Update> {
+  proved require moved.size == sets.size, every posts in sets { is_rising(posts) }
+  proved require every at in 1..sets.size { has_differences(moved[at], sets[at - 1], sets[at]) }
+  claim result.size == sets.size
+  claim every number, update in result { update.is_true(matrix, strip, sets, number) }
+
   simd512.enable()
-  count = matrix.tiling.areas.chunk_up_to(strip, strip_size).size
-  var covers = List.filled(count, Cover {})
-  var horizons = [no_route; strip_size]
-  var costs = [0; strip_size]
-  var contenders = Contenders.new(:nearest), updates = List.filled(sets.size, Update {})
-  for number, edit update in updates {
-    var touched = if number == 0 { masks.bitmask_x32(at => at < count) } else { 0 }
-    for post in moved[number] { touched |= tiles_touched(matrix, post, strip, horizons) }
+  real = masks.bitmask_x32(at => strip * strip_size + at < matrix.tiling.areas.size)
+  var served = List.filled(strip_size, Served {}), horizons = [no_route; strip_size]
+  var contenders = Contenders.new(:nearest), updates = List<Update>()
+  proof nothing_is_served(served, matrix, strip)
+  for number, posts in sets {
+    invariant updates.size == number and served.size == strip_size
+    invariant every done, update in updates { update.is_true(matrix, strip, sets, done) }
+    invariant number == 0 or is_current(served, horizons, matrix, strip, sets[number - 1], 0)
+    invariant every total: Total {
+      amount_in(served, matrix.tiling, strip, total)
+        == strip_total(matrix, strip, sets, number - 1, total)
+    }
 
-    if touched == 0 { continue }
+    var touched = real
+    if number > 0 {
+      touched = touched_by(matrix, moved[number], strip, horizons, real)
+      proof untouched_stay_current(
+        served,
+        horizons,
+        matrix,
+        strip,
+        sets[number - 1],
+        posts,
+        moved[number],
+        touched,
+      )
+    }
 
-    contenders.find(matrix, sets[number], strip, touched)
-    update.tiles.reserve_exact(touched.count_ones())
-    tiles.each_bit(touched, at => {
-      tile = strip * strip_size + at
-      after = contenders.cover(matrix, at)
-      update.tiles.push(TileTimes { tile, times: after.first })
-      if matrix.tiling.calls.get(tile) is some(calls) {
-        cost = after.cost(calls)
-        update.cost += cost - replace(edit costs[at], cost)
-        add_districts(edit update.districts, covers[at], calls, -1)
-        add_districts(edit update.districts, after, calls, 1)
-      }
+    update = advance(matrix, posts, strip, touched, edit contenders, edit served, edit horizons)
+    prove every total: Total {
+      amount_in(served, matrix.tiling, strip, total)
+        == strip_total(matrix, strip, sets, number, total)
+    } by {
+      amounts_are_true(served, horizons, matrix, strip, sets, number, total)
+    }
 
-      horizons[at] = tiles.longest(after.first)
-      covers[at] = after
-    })
+    prove update.is_true(matrix, strip, sets, number)
+    updates.push(update)
   }
 
   updates
 }
 
-inline fn add_districts(edit districts: List<District>, served: Cover, calls: Calls, sign: Sign) {
-  served.each_district(masks.bitmask_x64(lane => served.first[lane] != no_route), (post, lanes) => {
-    counts = tiles.only(lanes, calls, 0)
-    var total = 0
-    for lane in 0..tile_size { total += counts[lane] }
-    districts.push(District {
-      post,
-      calls: sign * total,
-      weighted_time: sign * served.cost(counts),
-    })
-  })
+// Those of the `real` tiles whose covers may change if some posts open or close.
+inline fn touched_by(
+  matrix: Matrix,
+  moved: [Int],
+  strip: Size,
+  horizons: Horizons,
+  real: u32,
+) -> u32 {
+  proved require every at in 0..strip_size {
+    has_bit(real, at) == (strip * strip_size + at < matrix.tiling.areas.size)
+  }
+
+  claim are_real(result, matrix, strip) and are_beyond(matrix, moved, strip, horizons, result)
+
+  var touched: u32 = 0
+  for done, post in moved {
+    invariant are_beyond(matrix, moved[..done], strip, horizons, touched)
+
+    near = tiles_touched(matrix, post, strip, horizons)
+    prove every at in 0..strip_size {
+      has_bit(touched | near, at) == (has_bit(touched, at) or has_bit(near, at))
+    }
+
+    touched |= near
+  }
+
+  prove every at in 0..strip_size {
+    has_bit(touched & real, at) == (has_bit(touched, at) and has_bit(real, at))
+  }
+
+  touched & real
 }
 
-// Adds up the strips' updates, and returns the service of each set from number `first` on.
+// Covers the touched tiles of a strip again, and returns what changed.
+inline fn advance(
+  matrix: Matrix,
+  posts: [Int],
+  strip: Size,
+  touched: u32,
+  edit contenders: Contenders,
+  edit served: [Served],
+  edit horizons: Horizons,
+) -> Update {
+  proved require is_rising(posts), served.size == strip_size, are_real(touched, matrix, strip)
+  proved require is_current(served, horizons, matrix, strip, posts, touched)
+  claim is_current(served, horizons, matrix, strip, posts, 0)
+  claim every total: Total {
+    result.amount(total)
+      == amount_in(served, matrix.tiling, strip, total)
+        - amount_in(old served, matrix.tiling, strip, total)
+  }
+
+  claim every change in result.tiles { change.is_true(matrix, strip, posts) }
+  claim every at in 0..strip_size { not has_bit(touched, at) or result.lists(at) }
+
+  var update = Update {}
+  if touched == 0 { return update }
+
+  contenders.find(matrix, posts, strip, touched)
+  update.tiles.reserve_exact(touched.count_ones())
+  spec start = served
+  var left = touched
+  while left != 0 {
+    decreases left
+    invariant every at in 0..strip_size {
+      if has_bit(left, at) {
+        has_bit(touched, at)
+      } else {
+        not has_bit(touched, at) or update.lists(at)
+      }
+    }
+
+    invariant is_current(served, horizons, matrix, strip, posts, left)
+    invariant every total: Total {
+      update.amount(total)
+        == amount_in(served, matrix.tiling, strip, total)
+          - amount_in(start, matrix.tiling, strip, total)
+    }
+
+    invariant every change in update.tiles { change.is_true(matrix, strip, posts) }
+
+    at = tiles.take_bit(edit left)
+    tile = strip * strip_size + at
+    after = contenders.cover(matrix, at)
+    spec before = served
+    served[at].change_to(after, matrix.tiling, tile, edit update)
+    horizons[at] = tiles.longest(after.first)
+    proof cover_is_current(served[at], horizons[at], matrix, tile, posts, contenders.depth)
+    prove every total: Total {
+      update.amount(total)
+        == amount_in(served, matrix.tiling, strip, total)
+          - amount_in(start, matrix.tiling, strip, total)
+    } by {
+      one_tile_changes(before, served, matrix.tiling, strip, at, total)
+    }
+
+    update.tiles.push(TileTimes { at, times: after.first })
+  }
+
+  update
+}
+
+inline fn Served.change_to(
+  edit self,
+  after: Cover,
+  layout: Tiling,
+  tile: Int,
+  edit update: Update,
+) {
+  claim @cover == after and @has_its_cost(layout, tile) and update.tiles == old update.tiles
+  claim every total: Total {
+    update.amount(total)
+      == (old update).amount(total)
+        + @amount(layout, tile, total)
+        - (old self).amount(layout, tile, total)
+  }
+
+  if layout.calls.get(tile) is some(calls) {
+    cost = after.cost(calls)
+    update.cost += cost - replace(edit @cost, cost)
+    add_districts(edit update.districts, @cover, calls, -1)
+    add_districts(edit update.districts, after, calls, 1)
+  }
+
+  @cover = after
+}
+
+inline fn add_districts(edit districts: List<District>, served: Cover, calls: Calls, sign: Sign) {
+  claim every total: Total {
+    listed(districts, total)
+      == listed(old districts, total) + signed(sign, covered(served, calls, u64.max_value(), total))
+  }
+
+  spec start = districts
+  var left = masks.bitmask_x64(lane => served.first[lane] != no_route)
+  prove every total: Total {
+    covered(served, calls, left, total) == covered(served, calls, u64.max_value(), total)
+  }
+
+  while left != 0 {
+    decreases left
+    invariant every lane in 0..tile_size {
+      not has_bit(left, lane) or served.first[lane] != no_route
+    }
+
+    invariant every total: Total {
+      listed(districts, total)
+        == listed(start, total) + signed(
+          sign,
+          covered(served, calls, u64.max_value(), total) - covered(served, calls, left, total),
+        )
+    }
+
+    spec before = left
+    (post, lanes) = served.take_district(edit left)
+    prove every total: Total {
+      covered(served, calls, before, total)
+        == covered(served, calls, lanes, total) + covered(served, calls, left, total)
+    } by {
+      covered_splits(served, calls, before, lanes, left, total)
+    }
+
+    districts.push(district_of(served, calls, post, lanes, sign))
+  }
+
+  prove every total: Total { covered(served, calls, 0, total) == 0 }
+}
+
+inline fn district_of(served: Cover, calls: Calls, post: Int, lanes: u64, sign: Sign) -> District {
+  proved require every lane in 0..tile_size {
+    not has_bit(lanes, lane) or (served.nearest[lane] == post and served.first[lane] != no_route)
+  }
+
+  claim every total: Total {
+    result.amount(total) == signed(sign, covered(served, calls, lanes, total))
+  }
+
+  counts = tiles.only(lanes, calls, 0)
+  var sum = 0
+  for lane in 0..tile_size { sum += counts[lane] }
+  prove sum == all_lanes().sum(lane => Int(counts[lane]))
+  cost = served.cost(counts)
+  prove covered(served, calls, lanes, :calls(post)) == sum
+  prove covered(served, calls, lanes, :weighted_time(post)) == cost
+  prove every total: Total {
+    total == :calls(post)
+      or total == :weighted_time(post)
+      or covered(served, calls, lanes, total) == 0
+  }
+
+  District { post, calls: sign * sum, weighted_time: sign * cost }
+}
+
+// Adds up the strips' updates, and returns the service of each set from `first` up to `end`.
 fn services_from(
   first: Size,
+  end: Size,
   matrix: Matrix,
   sets: [List<Int>],
   strips: [List<Update>],
   reach: u16,
 ) -> List<Service> {
-  areas = matrix.tiling.areas
-  var times = List.filled(matrix.tiling.area_count, u16(0)), is_set = List.filled(areas.size, false)
-  for updates in strips {
-    for update in reverse updates[..first] {
-      for change in update.tiles {
-        if not replace(edit is_set[change.tile], true) {
-          scatter(change.times, areas[change.tile], edit times)
-        }
-      }
-    }
+  proved require first <= end <= sets.size, are_updates(strips, matrix, sets)
+  claim result.size == end - first and are_true(result, matrix.input, sets, first, reach)
+
+  var totals = Totals { districts: List.filled_by(matrix.post_count, post => District { post }) }
+  for number in 0..first {
+    invariant totals.is_true(matrix, sets, number - 1)
+
+    totals.add_set(strips, number, proof_only(matrix), proof_only(sets))
   }
 
-  var districts = List.filled_by(matrix.post_count, post => District { post })
-  var cost = 0, services = List<Service>()
-  for number, posts in sets {
-    for updates in strips {
-      update = updates[number]
-      cost += update.cost
-      for change in update.districts {
-        districts[change.post].calls += change.calls
-        districts[change.post].weighted_time += change.weighted_time
-      }
+  var times = List.filled(matrix.tiling.area_count, u16(0)), services = List<Service>()
+  for number in first..end {
+    invariant totals.is_true(matrix, sets, number - 1)
+    invariant services.size == number - first
+      and are_true(services, matrix.input, sets, first, reach)
+    invariant number == end
+      or (times.size == matrix.tiling.area_count
+        and (number == first or are_times(times, matrix.input, sets[number - 1])))
 
-      if number < first { continue }
-      for change in update.tiles { scatter(change.times, areas[change.tile], edit times) }
+    totals.add_set(strips, number, proof_only(matrix), proof_only(sets))
+    catch_up(
+      edit times,
+      matrix,
+      strips,
+      if number == first { 0 } else { number },
+      number,
+      proof_only(sets),
+    )
+    found = Service {
+      cost: totals.cost,
+      districts: sets[number].map(post => totals.districts[post]),
+      out_of_reach: areas_over(times, min(reach, no_route - 1)),
+      times: if number == end - 1 { times.take() } else { copy times },
     }
 
-    if number < first { continue }
-    services.push(Service {
-      cost,
-      districts: posts.map(post => districts[post]),
-      out_of_reach: areas_over(times, min(reach, no_route - 1)),
-      times: if number == sets.size - 1 { times.take() } else { copy times },
-    })
+    proof parts_make_a_service(found, totals, matrix, sets, number, reach)
+    services.push(found)
   }
 
   services
 }
 
-fn scatter(times: Times, areas: Areas, edit by_area: [u16]) {
-  for lane, area in areas { by_area[area] = times[lane] }
+fn Totals.add_set(
+  edit self,
+  strips: [List<Update>],
+  number: Size,
+  matrix: ProofOnly<Matrix>,
+  sets: ProofOnly<List<List<Int>>>,
+) {
+  proved require number < sets.size,
+    are_updates(strips, matrix, sets),
+    @is_true(matrix, sets, number - 1)
+  claim @is_true(matrix, sets, number)
+
+  spec start = self
+  for strip, updates in strips {
+    invariant @districts.size == matrix.post_count
+      and every post, district in @districts { district.post == post }
+    invariant every total: Total {
+      not total.is_real(matrix.post_count)
+        or @amount(total)
+          == start.amount(total)
+            + total_before(matrix, strip, sets, number, total)
+            - total_before(matrix, strip, sets, number - 1, total)
+    }
+
+    prove updates[number].is_true(matrix, strip, sets, number)
+    @add(updates[number])
+  }
+
+  prove every total: Total {
+    not total.is_real(matrix.post_count)
+      or @amount(total) == true_total(matrix.input, sets, number, total)
+  } by {
+    strips_add_up(matrix, sets, number, total)
+    strips_add_up(matrix, sets, number - 1, total)
+  }
+}
+
+inline fn Totals.add(edit self, update: Update) {
+  claim @districts.size == old @districts.size
+  claim every post, district in @districts { district.post == (old @districts)[post].post }
+  claim every total: Total {
+    not total.is_real(@districts.size)
+      or @amount(total) == (old self).amount(total) + update.amount(total)
+  }
+
+  @cost += update.cost
+  spec start = self
+  for done, change in update.districts {
+    invariant @districts.size == start.districts.size
+      and every post, district in @districts { district.post == start.districts[post].post }
+    invariant every total: Total {
+      not total.is_real(@districts.size)
+        or @amount(total) == start.amount(total) + listed(update.districts[..done], total)
+    }
+
+    @districts[change.post].calls += change.calls
+    @districts[change.post].weighted_time += change.weighted_time
+  }
+}
+
+// Brings the times up to set number `last`, from the one before `first`.
+fn catch_up(
+  edit times: [u16],
+  matrix: Matrix,
+  strips: [List<Update>],
+  first: Size,
+  last: Size,
+  sets: ProofOnly<List<List<Int>>>,
+) {
+  proved require first <= last < sets.size, are_updates(strips, matrix, sets)
+  proved require times.size == matrix.tiling.area_count,
+    first == 0 or are_times(times, matrix.input, sets[first - 1])
+  claim are_times(times, matrix.input, sets[last])
+
+  for strip, updates in strips {
+    invariant first == 0 or has_unchanged(times, matrix.input, sets[first - 1], sets[last])
+    invariant every tile in 0..strip * strip_size { has_tile(times, matrix, sets[last], tile) }
+
+    spec before = times
+    catch_up_strip(edit times, matrix, strip, updates, first, last, sets)
+    prove every tile in 0..(strip + 1) * strip_size {
+      has_tile(times, matrix, sets[last], tile)
+    } by {
+      prove tile >= strip * strip_size or has_tile(before, matrix, sets[last], tile)
+    }
+  }
+
+  proof tiles_give_every_time(times, matrix, sets[last])
+}
+
+// Only the latest times of each tile are written.
+inline fn catch_up_strip(
+  edit times: [u16],
+  matrix: Matrix,
+  strip: Size,
+  updates: [Update],
+  first: Size,
+  last: Size,
+  sets: ProofOnly<List<List<Int>>>,
+) {
+  spec posts = sets[last]
+
+  proved require first <= last < sets.size,
+    updates.size == sets.size,
+    times.size == matrix.tiling.area_count
+  proved require every number, update in updates { update.is_true(matrix, strip, sets, number) }
+  proved require first == 0 or has_unchanged(times, matrix.input, sets[first - 1], posts)
+  claim spoils_none(old times, times, matrix.input, posts)
+  claim every tile in strip * strip_size..(strip + 1) * strip_size {
+    has_tile(times, matrix, posts, tile)
+  }
+
+  spec start = times
+  var is_set = [false; strip_size]
+  for number in reverse first..last + 1 {
+    invariant spoils_none(start, times, matrix.input, posts)
+    invariant every at in 0..strip_size {
+      tile = strip * strip_size + at
+      if is_set[at] {
+        has_tile(times, matrix, posts, tile)
+      } else {
+        is_unchanged(matrix, tile, sets, number - 1, last)
+      }
+    }
+
+    spec was_set = is_set
+    prove updates[number].is_true(matrix, strip, sets, number)
+    for done, change in updates[number].tiles {
+      invariant spoils_none(start, times, matrix.input, posts)
+      invariant every earlier in updates[number].tiles[..done] { is_set[earlier.at] }
+      invariant every at in 0..strip_size {
+        if is_set[at] {
+          has_tile(times, matrix, posts, strip * strip_size + at)
+        } else {
+          not was_set[at]
+        }
+      }
+
+      if replace(edit is_set[change.at], true) { continue }
+      prove change.is_true(matrix, strip, sets[number])
+        and is_unchanged(matrix, strip * strip_size + change.at, sets, number, last)
+      scatter(change.times, matrix, strip * strip_size + change.at, edit times, proof_only(posts))
+    }
+
+    prove every at in 0..strip_size {
+      is_set[at] or is_unchanged(matrix, strip * strip_size + at, sets, number - 1, last)
+    } by {
+      prove is_unchanged(matrix, strip * strip_size + at, sets, number, last)
+      prove is_unchanged(matrix, strip * strip_size + at, sets, number - 1, number)
+    }
+  }
+
+  prove every tile in strip * strip_size..(strip + 1) * strip_size {
+    has_tile(times, matrix, posts, tile)
+  } by {
+    prove is_set[tile - strip * strip_size] or is_unchanged(matrix, tile, sets, first - 1, last)
+  }
+}
+
+fn scatter(
+  times: Times,
+  matrix: Matrix,
+  tile: Int,
+  edit by_area: [u16],
+  posts: ProofOnly<List<Int>>,
+) {
+  proved require every lane in 0..tile_size {
+    times[lane] == matrix.input.time_from(posts, matrix.tiling.area(tile, lane))
+  }
+
+  claim spoils_none(old by_area, by_area, matrix.input, posts)
+  claim every other: Int {
+    if other == tile or has_tile(old by_area, matrix, posts, other) {
+      has_tile(by_area, matrix, posts, other)
+    }
+  }
+
+  spec start = by_area
+  for lane, area in matrix.tiling.areas[tile] {
+    invariant spoils_none(start, by_area, matrix.input, posts)
+    invariant every done in 0..lane {
+      is_right(by_area, matrix.input, posts, matrix.tiling.area(tile, done))
+    }
+
+    by_area[area] = times[lane]
+  }
 }
 
 simd fn areas_over(times: [u16], limit: u16) -> List<Int> {
+  claim result == over_before(times, limit, times.size)
+
   simd512.enable()
   var areas = List<Int>()
   areas.reserve_exact(times.count(time => time > limit))
-  whole = times.size / 64 * 64
-  for start in 0..whole by 64 {
-    over = masks.bitmask_x64(at => times[start + at] > limit)
-    tiles.each_lane(over, at => areas.push(start + at))
+  for block in 0..times.size / 64 {
+    invariant areas == over_before(times, limit, block * 64)
+
+    start = block * 64
+    var over = masks.bitmask_x64(at => times[start + at] > limit)
+    spec var from = 0
+    while over != 0 {
+      decreases over
+      invariant 0 <= from <= 64 and areas == over_before(times, limit, start + from)
+      invariant every at in 0..64 {
+        has_bit(over, at) == (at >= from and times[start + at] > limit)
+      }
+
+      lane = tiles.take_lane(edit over)
+      proof none_are_over(times, limit, start, from, lane)
+      areas.push(start + lane)
+      spec from = lane + 1
+    }
+
+    proof none_are_over(times, limit, start, from, 64)
   }
 
-  for area in whole..times.size {
+  for area in times.size / 64 * 64..times.size {
+    invariant areas == over_before(times, limit, area)
+
     if times[area] > limit { areas.push(area) }
   }
 

@@ -67,6 +67,31 @@ pub inline fn each_lane(lanes: u64, visit: fn(masks.Lane64)) {
   }
 }
 
+// Clears the lowest bit that's set, and returns its position.
+pub inline fn take_bit(edit left: u32) -> masks.Lane32 {
+  require left != 0
+  claim left < old left and is_taken(old left, left, result)
+
+  at = left.trailing_zeros()
+  left &= left - 1
+  at
+}
+
+pub inline fn take_lane(edit left: u64) -> masks.Lane64 {
+  require left != 0
+  claim left < old left and is_taken(old left, left, result)
+
+  lane = masks.first_set_bit(left)
+  left = masks.clear_first_set_bit(left)
+  lane
+}
+
+pub spec fn is_taken(before: u64, after: u64, lowest: Int) -> Bool {
+  has_bit(before, lowest)
+    and (every at in 0..lowest { not has_bit(before, at) })
+    and (every at in 0..64 { has_bit(after, at) == (has_bit(before, at) and at != lowest) })
+}
+
 // Keeps the items in some lanes, and puts `other` in the rest.
 pub inline fn only<T: Plain>(lanes: u64, items: [T; tile_size], other: T) -> [T; tile_size] {
   claim every lane in 0..tile_size {
