@@ -48,6 +48,7 @@ pub simd fn Patch.finish(edit self, matrix: Matrix, edit changes: Changes) {
   changes.rows.clear()
   changes.quads.clear()
   for edit row in @rows[..@used] {
+    start = changes.quads.size
     for section, edit reached in row.reached {
       tiles.each_bit(replace(edit reached, 0), at => {
         quad = section * quads_per_section + at
@@ -62,6 +63,7 @@ pub simd fn Patch.finish(edit self, matrix: Matrix, edit changes: Changes) {
     changes.rows.push(RowChange {
       row: row.number,
       total: replace(edit row.total, 0),
+      start,
       end: changes.quads.size,
     })
   }

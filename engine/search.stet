@@ -90,9 +90,8 @@ fn best_step(matrix: Matrix, scores: Scores) -> Step? {
   var best: Step? = none
   for close in scores.posts {
     row = scores.rows[close] else continue
-    if scores.tally.best_replacement(row, matrix.posts, best?.saving else 0)
-        is some((open, saving)) {
-      best = Step { close, open, saving }
+    if scores.tally.best_replacement(row, matrix.posts, best?.saving else 0) is some(offer) {
+      best = Step { close, open: offer.post, saving: offer.saving }
     }
   }
 
