@@ -3,79 +3,455 @@
 import masks
 import cpu/simd512
 import ./cover { Cover }
-import ./matrix { Matrix, quads_per_section }
-import ./quad { Quad, quad_size }
-import ./shift { Shift, Shifts, Sums }
-import ./tally { Changes, QuadChange, RowChange, gains_row }
-import ./tiles { Times, tile_size }
-
-// Blocks are queued, so that each can be prefetched this many turns before it's scored.
-const lookahead = 16
-const queue_size = 1024
+import ./matrix { Matrix, quads_per_section, section_size }
+import ./quad { quad_size }
+import ./queue { Booking, Queue, Subtotals, change_of, is_marked }
+import ./shares { column_time, column_times }
+import ./shift { Shift, Shifts, plain_change, under }
+import ./tally { Cell, Changes, Column, QuadChange, RowChange, amount_for, gains_row }
+import ./tiles { Times, all_lanes, differing, tile_size }
 
 pub type Patch {
-  section_count: Size,
-
-  // The place in `rows` of each row of the tally. Those from `used` on are spare, and all zeros.
+  // The place of each row of the tally, if it has been reached, and the row in each place.
   places: List<Size?> = [],
-  rows: List<Row> = [],
-  used: Size = 0,
+  numbers: List<Size> = [],
 
-  // The work that's queued.
-  shifts: List<QueuedShift> = [],
-  blocks: List<QueuedBlock> = [],
-  sums: List<Sums> = [],
+  // By place. Any past the last row are spare, and all zeros.
+  rows: List<Subtotals> = [],
+
+  // By place and section, a bit for each quad that may have an amount.
+  reached: List<List<u32>> = [],
+  queue: Queue,
+
+  // Scratch space, with a mask for each section.
+  near: List<u32>,
 }
 
-// For each section, `reached` has a bit for each quad that may have an amount.
-type Row { number: Size = 0, total: Int = 0, quads: List<[Int; quad_size]>, reached: List<u32> }
+// What the patch will add to a cell, counting the work that's still queued.
+pub spec fn Patch.amount(self, matrix: Matrix, cell: Cell) -> Int {
+  opaque
 
-// The changes are added to the row at one place, and may be taken from another. The shift's blocks
-// end at `end`, where the next one's start.
-type QueuedShift { shift: Shift, tile: Size, credit: Size, debit: Size?, end: Size }
-type QueuedBlock { quad: Size, tile: Size }
+  some(some(place)) = @places.get(cell.row) else return 0
+  @held(matrix, place, cell.column)
+}
 
-pub fn Patch.new(section_count: Size) -> Patch { Patch { section_count } }
+spec fn Patch.held(self, matrix: Matrix, place: Size, column: Column) -> Int {
+  (if place < @rows.size { @rows[place].amount(column) } else { 0 })
+    + @queue.amount(matrix, place, column)
+}
+
+pub spec fn Patch.is_valid(self, matrix: Matrix) -> Bool {
+  opaque
+
+  @queue.is_valid(matrix)
+    and @numbers.size <= @rows.size
+    and @rows.size == @reached.size
+    and @near.size == matrix.section_count()
+    and (every marks in @reached { marks.size == @near.size })
+    and (every place, number in @numbers { number < @places.size and @places[number] == place })
+    and (every number, found in @places {
+      if found is some(place) { @numbers.get(place) == number }
+    })
+    and (every place: Size {
+      every column: Column {
+        @may_have(place, column) or @held(matrix, place, column) == 0
+      }
+    })
+}
+
+spec fn Patch.may_have(self, place: Size, column: Column) -> Bool {
+  place < @numbers.size
+    and place < @reached.size
+    and if column is :seat(seat) { is_marked(@reached[place], seat) } else { true }
+}
+
+pub spec fn Patch.is_empty(self, matrix: Matrix) -> Bool {
+  @is_valid(matrix) and every cell: Cell { @amount(matrix, cell) == 0 }
+}
+
+pub fn Patch.new(matrix: Matrix) -> Patch {
+  claim result.is_empty(matrix)
+
+  Patch { queue: Queue.new(), near: List.filled(matrix.section_count(), u32(0)) }
+}
 
 // Gets ready for a tally with this many rows.
-pub fn Patch.start(edit self, row_count: Size) { @places.grow_to(row_count, none) }
+pub fn Patch.start(edit self, row_count: Size, matrix: ProofOnly<Matrix>) {
+  proved require @is_empty(matrix)
+  claim @is_empty(matrix)
+
+  @places.grow_to(row_count, none)
+}
+
+// A move of some lanes' levels. Each post's change is added to one row of the tally, and may be
+// taken from another. With no row to add it to, nothing changes.
+pub data Transfer { lanes: u64, from: Times, to: Times, credit: Size?, debit: Size? = none }
+
+// What that adds to a row for each call in a lane, for a post that's this far away.
+pub spec fn Transfer.share(self, lane: Int, row: Int, time: u16) -> Int {
+  credit = @credit else return 0
+  if not has_bit(@lanes, lane) { return 0 }
+  Booking { credit, debit: @debit }.at(row, under(@to[lane], time) - under(@from[lane], time))
+}
+
+pub spec fn Transfer.amount(self, matrix: Matrix, tile: Int, cell: Cell) -> Int {
+  all_lanes().sum(lane => {
+    matrix.tiling.calls_at(tile, lane)
+      * @share(lane, cell.row, column_time(matrix, cell.column, matrix.tiling.area(tile, lane)))
+  })
+}
+
+pub simd fn Patch.add(edit self, matrix: Matrix, tile: Size, transfer: Transfer) {
+  proved require @is_valid(matrix), tile < matrix.tile_count()
+  claim @is_valid(matrix)
+  claim every cell: Cell {
+    @amount(matrix, cell) == (old self).amount(matrix, cell) + transfer.amount(matrix, tile, cell)
+  }
+
+  simd512.enable()
+  moving = transfer.lanes & differing(transfer.from, transfer.to)
+  prove every lane in 0..tile_size {
+    has_bit(moving, lane)
+      == (has_bit(transfer.lanes, lane) and transfer.from[lane] != transfer.to[lane])
+  }
+
+  if moving != 0 and transfer.credit is some(credit) {
+    calls = tiles.only(moving, matrix.tiling.calls[tile], 0)
+    booking = Booking { credit, debit: transfer.debit }
+    prove every cell: Cell {
+      transfer.amount(matrix, tile, cell) == booking.at(
+        cell.row,
+        plain_change(calls, transfer.from, transfer.to, column_times(matrix, cell.column, tile)),
+      )
+    } by {
+      transfer_is_a_shift(transfer, booking, calls, matrix, tile, cell)
+    }
+
+    @add_shifts(matrix, tile, Shifts.new(calls, transfer.from, transfer.to), booking)
+  } else {
+    prove every cell: Cell { transfer.amount(matrix, tile, cell) == 0 }
+  }
+}
+
+proof fn transfer_is_a_shift(
+  transfer: Transfer,
+  booking: Booking,
+  calls: tiles.Calls,
+  matrix: Matrix,
+  tile: Int,
+  cell: Cell,
+) {
+  spec (from, to, times) = (transfer.from, transfer.to, column_times(matrix, cell.column, tile))
+
+  require transfer.credit == booking.credit, transfer.debit == booking.debit
+  require every lane in 0..tile_size {
+    calls[lane]
+      == if has_bit(transfer.lanes, lane) and from[lane] != to[lane] {
+        matrix.tiling.calls_at(tile, lane)
+      } else {
+        0
+      }
+  }
+
+  claim transfer.amount(matrix, tile, cell)
+    == booking.at(cell.row, plain_change(calls, from, to, times))
+
+  sum_scaled(
+    all_lanes(),
+    booking.at(cell.row, 1),
+    lane => shift.lane_change(calls, from, to, times, lane),
+    lane => matrix.tiling.calls_at(tile, lane) * transfer.share(
+      lane,
+      cell.row,
+      column_time(matrix, cell.column, matrix.tiling.area(tile, lane)),
+    ),
+  )
+}
+
+// The booking has rows of the tally.
+inline fn Patch.add_shifts(edit self, matrix: Matrix, tile: Size, all: Shifts, booking: Booking) {
+  proved require @is_valid(matrix), tile < matrix.tile_count()
+  claim @is_valid(matrix)
+  claim every cell: Cell {
+    @amount(matrix, cell)
+      == (old self).amount(matrix, cell)
+        + booking.at(cell.row, all.change(column_times(matrix, cell.column, tile)))
+  }
+
+  var placed = Booking { credit: @place_of(booking.credit, proof_only(matrix)), debit: none }
+  if booking.debit is some(row) { placed.debit = @place_of(row, proof_only(matrix)) }
+
+  spec start = self
+  var shifts = copy all
+  loop {
+    invariant @is_valid(matrix) and @places == start.places and @numbers == start.numbers
+    invariant every place: Size {
+      every column: Column {
+        times = column_times(matrix, column, tile)
+        @held(matrix, place, column)
+          == start.held(matrix, place, column)
+            + placed.at(place, all.change(times) - shifts.change(times))
+      }
+    }
+
+    next = shifts.next() else break
+    @enqueue(matrix, tile, next, placed)
+  }
+
+  prove every number, found in @places {
+    if found is some(place) {
+      (place == placed.credit) == (number == booking.credit)
+        and (placed.debit == place) == (booking.debit == number)
+    }
+  }
+}
+
+inline fn Patch.enqueue(edit self, matrix: Matrix, tile: Size, next: Shift, booking: Booking) {
+  proved require @is_valid(matrix), tile < matrix.tile_count()
+  proved require booking.credit < @numbers.size, (booking.debit else 0) < @numbers.size
+  claim @is_valid(matrix) and @places == old @places and @numbers == old @numbers
+  claim every place: Size {
+    every column: Column {
+      @held(matrix, place, column)
+        == (old self).held(matrix, place, column)
+          + booking.at(place, change_of(next, matrix, tile, column))
+    }
+  }
+
+  spec before = self
+  proof unfold before.is_valid(matrix)
+  @queue.push(matrix, next, tile, booking, edit @near)
+  mark(edit @reached[booking.credit], @near)
+  if booking.debit is some(place) { mark(edit @reached[place], @near) }
+  if @queue.is_full() { @queue.run(matrix, edit @rows) }
+
+  prove every place: Size {
+    every column: Column {
+      @held(matrix, place, column)
+        == before.held(matrix, place, column)
+          + booking.at(place, change_of(next, matrix, tile, column))
+    }
+  }
+
+  prove every place: Size {
+    every column: Column {
+      @may_have(place, column) or @held(matrix, place, column) == 0
+    }
+  } by {
+    prove not before.may_have(place, column)
+  }
+}
+
+inline fn mark(edit reached: [u32], near: [u32]) {
+  require reached.size == near.size
+  claim every seat: Size {
+    is_marked(reached, seat) == (is_marked(old reached, seat) or is_marked(near, seat))
+  }
+
+  spec before = reached
+  for section in 0..near.size { reached[section] |= near[section] }
+  prove every section in 0..near.size {
+    every at in 0..32 {
+      has_bit(reached[section], at) == (has_bit(before[section], at) or has_bit(near[section], at))
+    }
+  }
+}
+
+inline fn Patch.place_of(edit self, number: Size, matrix: ProofOnly<Matrix>) -> Size {
+  proved require @is_valid(matrix)
+  claim @is_valid(matrix)
+    and (old @numbers).is_prefix_of(@numbers)
+    and @numbers.get(result) == number
+  claim every cell: Cell { @amount(matrix, cell) == (old self).amount(matrix, cell) }
+
+  spec before = self
+  proof unfold before.is_valid(matrix)
+  if @places[number] is some(place) { return place }
+  if @numbers.size == @rows.size { @add_spare_row() }
+  @places[number] = @numbers.size
+  @numbers.push(number)
+  prove every place: Size {
+    every column: Column {
+      @held(matrix, place, column) == before.held(matrix, place, column)
+    }
+  }
+
+  prove every place: Size {
+    every column: Column {
+      @may_have(place, column) or @held(matrix, place, column) == 0
+    }
+  } by {
+    prove not before.may_have(place, column)
+  }
+
+  @numbers.size - 1
+}
+
+fn Patch.add_spare_row(edit self) {
+  @rows.push(Subtotals { quads: List.filled(@near.size * quads_per_section, [0; quad_size]) })
+  @reached.push(List.filled(@near.size, u32(0)))
+}
 
 // Moves all that the patch holds into a list, which is short and in one piece, since another core
 // will read it.
 pub simd fn Patch.finish(edit self, matrix: Matrix, edit changes: Changes) {
+  proved require @is_valid(matrix)
+  claim @is_empty(matrix)
+  claim every cell: Cell { changes.amount(cell) == (old self).amount(matrix, cell) }
+
   simd512.enable()
-  @run_queue(matrix)
+  spec before = self
+  proof unfold before.is_valid(matrix)
+  @queue.run(matrix, edit @rows)
   changes.rows.clear()
   changes.quads.clear()
-  for edit row in @rows[..@used] {
-    start = changes.quads.size
-    for section, edit reached in row.reached {
-      tiles.each_bit(replace(edit reached, 0), at => {
-        quad = section * quads_per_section + at
-        amounts = replace(edit row.quads[quad], [0; quad_size])
-        if (amounts[0] | amounts[1] | amounts[2] | amounts[3]) != 0 {
-          changes.quads.push(QuadChange { quad, amounts })
-        }
-      })
+  for place, number in @numbers {
+    invariant every change in changes.rows { change.end <= changes.quads.size }
+    invariant @rows.size == before.rows.size and @reached.size == @rows.size
+    invariant every other, marks in @reached {
+      marks.size == @near.size and (other < place or marks == before.reached[other])
     }
 
-    @places[row.number] = none
-    changes.rows.push(RowChange {
-      row: row.number,
-      total: replace(edit row.total, 0),
-      start,
-      end: changes.quads.size,
-    })
+    invariant every other, row in @rows {
+      every column: Column {
+        row.amount(column) == if other < place { 0 } else { before.held(matrix, other, column) }
+      }
+    }
+
+    invariant every cell: Cell {
+      changes.amount(cell)
+        == if @places.get(cell.row) is some(some(other)) and other < place {
+          before.held(matrix, other, cell.column)
+        } else {
+          0
+        }
+    }
+
+    prove every seat: Size {
+      before.may_have(place, :seat(seat)) or before.held(matrix, place, :seat(seat)) == 0
+    }
+
+    hand_over(edit @rows[place], edit @reached[place], number, edit changes)
   }
 
-  @used = 0
+  for done, number in @numbers {
+    invariant @places.size == before.places.size
+    invariant every other, found in @places {
+      if found is some(place) { place >= done and before.places[other] == place }
+    }
+
+    @places[number] = none
+  }
+
+  prove every found in @places { found is none }
+  @numbers.clear()
+}
+
+inline fn hand_over(edit row: Subtotals, edit reached: [u32], number: Size, edit changes: Changes) {
+  proved require every seat: Size { is_marked(reached, seat) or row.amount(:seat(seat)) == 0 }
+  proved require every change in changes.rows { change.end <= changes.quads.size }
+  claim every change in changes.rows { change.end <= changes.quads.size }
+  claim every column: Column { row.amount(column) == 0 }
+  claim every cell: Cell {
+    changes.amount(cell)
+      == (old changes).amount(cell)
+        + if cell.row == number { (old row).amount(cell.column) } else { 0 }
+  }
+
+  spec (before, earlier) = (row, changes)
+  start = changes.quads.size
+  for section, marks in reached {
+    invariant is_moved(before, row, earlier.quads, changes.quads)
+    invariant every seat: Size {
+      (seat / section_size >= section and is_marked(reached, seat)) or row.amount(:seat(seat)) == 0
+    }
+
+    var left = marks
+    while left != 0 {
+      decreases left
+      invariant is_moved(before, row, earlier.quads, changes.quads)
+      invariant every seat: Size {
+        (seat / section_size > section and is_marked(reached, seat))
+          or (seat / section_size == section
+            and has_bit(left, seat / quad_size % quads_per_section))
+          or row.amount(:seat(seat)) == 0
+      }
+
+      quad = section * quads_per_section + tiles.take_bit(edit left)
+      move_quad(edit row, quad, edit changes.quads)
+    }
+  }
+
+  reached.fill(0)
+  prove every seat: Size {
+    amount_for(changes.quads[start..], seat) == before.amount(:seat(seat))
+  } by {
+    prove changes.quads == earlier.quads + changes.quads[start..]
+  }
+
+  prove every cell: Cell { changes.amount(cell) == earlier.amount(cell) } by {
+    prove every change in changes.rows {
+      change.start > change.end
+        or changes.quads[change.start..change.end] == earlier.quads[change.start..change.end]
+    }
+
+    prove every change in changes.rows {
+      change.amount(changes.quads, cell) == change.amount(earlier.quads, cell)
+    }
+  }
+
+  changes.rows.push(RowChange {
+    row: number,
+    total: replace(edit row.total, 0),
+    start,
+    end: changes.quads.size,
+  })
+}
+
+// Whatever has left the row has been added to the list.
+spec fn is_moved(
+  before: Subtotals,
+  after: Subtotals,
+  earlier: [QuadChange],
+  later: [QuadChange],
+) -> Bool {
+  after.total == before.total and earlier.is_prefix_of(later) and every seat: Size {
+    after.amount(:seat(seat)) + amount_for(later, seat)
+      == before.amount(:seat(seat)) + amount_for(earlier, seat)
+  }
+}
+
+inline fn move_quad(edit row: Subtotals, quad: Size, edit moved: List<QuadChange>) {
+  claim is_moved(old row, row, old moved, moved)
+  claim every seat: Size {
+    row.amount(:seat(seat))
+      == if seat / quad_size == quad { 0 } else { (old row).amount(:seat(seat)) }
+  }
+
+  amounts = replace(edit row.quads[quad], [0; quad_size])
+  if (amounts[0] | amounts[1] | amounts[2] | amounts[3]) != 0 {
+    moved.push(QuadChange { quad, amounts })
+  } else {
+    prove amounts == [0; quad_size]
+  }
 }
 
 // Counts a tile for the first time. `rows` has the tally's row for each post that could close.
 pub inline fn Patch.add_tile(edit self, matrix: Matrix, rows: [Size?], tile: Size, cover: Cover) {
-  @add_shift(matrix, tile, u64.max_value(), [0; tile_size], cover.first, gains_row, none)
+  @add(matrix, tile, Transfer {
+    lanes: u64.max_value(),
+    from: [0; tile_size],
+    to: cover.first,
+    credit: gains_row,
+  })
+
   cover.each_district(differing(cover.first, cover.second), (post, lanes) => {
-    @add_shift(matrix, tile, lanes, cover.first, cover.second, rows[post], none)
+    @add(matrix, tile, Transfer {
+      lanes: lanes,
+      from: cover.first,
+      to: cover.second,
+      credit: rows[post],
+    })
   })
 }
 
@@ -106,7 +482,13 @@ pub inline fn Patch.change_tile(
     // The stretch between an area's two first times counts as a gain under one cover, and as a
     // refund under the other, so one pass over the posts serves both rows.
     firsts = (lanes & nearer) | (staying & further)
-    @add_shift(matrix, tile, firsts, before.first, after.first, gains_row, rows[post])
+    @add(matrix, tile, Transfer {
+      lanes: firsts,
+      from: before.first,
+      to: after.first,
+      credit: gains_row,
+      debit: rows[post],
+    })
 
     // The rest of its refund runs from the longer of those to its second time.
     var from: Times = [0; tile_size]
@@ -114,126 +496,24 @@ pub inline fn Patch.change_tile(
       from[lane] = if ((staying >> lane) & 1) != 0 { before.second[lane] } else { between[lane] }
     }
 
-    @add_shift(matrix, tile, lanes, from, after.second, rows[post], none)
+    @add(matrix, tile, Transfer { lanes: lanes, from: from, to: after.second, credit: rows[post] })
     leaving &= ~staying
   })
 
   before.each_district(leaving, (post, lanes) => {
-    @add_shift(matrix, tile, lanes & further, before.first, after.first, gains_row, rows[post])
-    @add_shift(matrix, tile, lanes, before.second, between, rows[post], none)
-  })
-}
-
-inline fn differing(a: Times, b: Times) -> u64 { masks.bitmask_x64(lane => a[lane] != b[lane]) }
-
-// Moves the levels of some lanes. Each post's change is added to one row and taken from another.
-simd fn Patch.add_shift(
-  edit self,
-  matrix: Matrix,
-  tile: Size,
-  lanes: u64,
-  from: Times,
-  to: Times,
-  credit: Size?,
-  debit: Size?,
-) {
-  simd512.enable()
-  row = credit else return
-  moving = lanes & differing(from, to)
-  if moving == 0 { return }
-
-  (adding, taking) = (@place_of(row), debit.map(other => @place_of(other)))
-  var shifts = Shifts.new(tiles.only(moving, matrix.tiling.calls[tile], 0), from, to)
-  while shifts.next() is some(shift) {
-    @rows[adding].total += shift.total
-    if taking is some(place) { @rows[place].total -= shift.total }
-    for section in 0..@section_count {
-      shortest = matrix.quad_times(tile, section)
-      near = masks.bitmask_x32(quad => shortest[quad] < shift.ceiling)
-      @rows[adding].reached[section] |= near
-      if taking is some(place) { @rows[place].reached[section] |= near }
-      tiles.each_bit(near, at => {
-        quad = section * quads_per_section + at
-        matrix.quads[quad].prefetch_label(tile)
-        @blocks.push(QueuedBlock { quad, tile })
-      })
-    }
-
-    @shifts.push(QueuedShift { shift, tile, credit: adding, debit: taking, end: @blocks.size })
-  }
-
-  if @blocks.size >= queue_size { @run_queue(matrix) }
-}
-
-// Does the work that's queued. Most of a search's time is spent here.
-simd fn Patch.run_queue(edit self, matrix: Matrix) {
-  simd512.enable()
-  for block in @blocks.first_items(lookahead) {
-    matrix.quads[block.quad].prefetch_block(block.tile)
-  }
-
-  var start: Size = 0
-  for queued in @shifts {
-    count = queued.end - start
-    @sums.grow_to(count, [0; 16])
-    sum_blocks(matrix.quads, queued, @blocks[start..], edit @sums[..count])
-
-    // In one loop, each block's chain of instructions would be too long to overlap the next one's.
-    blocks = @blocks[start..queued.end]
-    combine(edit @rows[queued.credit].quads, queued.shift, blocks, @sums[..count], (a, b) => a + b)
-    if queued.debit is some(place) {
-      combine(edit @rows[place].quads, queued.shift, blocks, @sums[..count], (a, b) => a - b)
-    }
-
-    start = queued.end
-  }
-
-  @shifts.clear()
-  @blocks.clear()
-}
-
-// `blocks` has the shift's own, and then those of later shifts.
-simd fn sum_blocks(quads: [Quad], queued: QueuedShift, blocks: [QueuedBlock], edit sums: [Sums]) {
-  require sums.size <= blocks.size
-
-  simd512.enable()
-  (shift, tile) = (copy queued.shift, queued.tile)
-  for at in 0..sums.size {
-    later = blocks[min(at + lookahead, blocks.size - 1)]
-    quads[later.quad].prefetch_block(later.tile)
-
-    members = quads[blocks[at].quad]
-    sums[at] = shift.sums(members.offsets(tile), members.shortest(tile))
-  }
-}
-
-inline fn combine(
-  edit quads: [[Int; quad_size]],
-  shift: Shift,
-  blocks: [QueuedBlock],
-  sums: [Sums],
-  operation: fn(Int, Int) -> Int,
-) {
-  require sums.size == blocks.size
-
-  for at, block in blocks {
-    changes = shift.changes(sums[at])
-    edit amounts = quads[block.quad]
-    for post in 0..quad_size { amounts[post] = operation(amounts[post], changes[post]) }
-  }
-}
-
-inline fn Patch.place_of(edit self, row: Size) -> Size { @places[row] else @add_row(row) }
-
-fn Patch.add_row(edit self, number: Size) -> Size {
-  if @used == @rows.size {
-    @rows.push(Row {
-      quads: List.filled(@section_count * quads_per_section, [0; quad_size]),
-      reached: List.filled(@section_count, u32(0)),
+    @add(matrix, tile, Transfer {
+      lanes: lanes & further,
+      from: before.first,
+      to: after.first,
+      credit: gains_row,
+      debit: rows[post],
     })
-  }
 
-  (@places[number], @rows[@used].number) = (@used, number)
-  @used += 1
-  @used - 1
+    @add(matrix, tile, Transfer {
+      lanes: lanes,
+      from: before.second,
+      to: between,
+      credit: rows[post],
+    })
+  })
 }

@@ -11,7 +11,7 @@ import ./cover { Contenders, Cover, Horizons, Nearest, tiles_touched }
 import ./matrix { Matrix }
 import ./model { Input, is_rising }
 import ./proofs/adding
-import ./tiles { Calls, Sign, Times, all_lanes, no_route, strip_size, tile_size }
+import ./tiles { Calls, Sign, Times, all_lanes, no_route, signed, strip_size, tile_size }
 import ./tiling { Tiling }
 
 // One thread puts together this many services in a row, each from the one before.

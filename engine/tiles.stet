@@ -45,6 +45,10 @@ pub spec fn gathered(row: [u16], areas: Areas) -> Times {
 // Whether areas are being added to some totals, or taken out.
 pub type Sign = Int where -1 <= it <= 1 and it != 0
 
+pub spec fn signed(sign: Sign, amount: Int) -> Int {
+  if sign < 0 { -amount } else { amount }
+}
+
 // Visits the position of each bit that's set, from the lowest.
 pub inline fn each_bit(mask: u32, visit: fn(masks.Lane32)) {
   var left = mask
@@ -90,6 +94,12 @@ pub spec fn is_taken(before: u64, after: u64, lowest: Int) -> Bool {
   has_bit(before, lowest)
     and (every at in 0..lowest { not has_bit(before, at) })
     and (every at in 0..64 { has_bit(after, at) == (has_bit(before, at) and at != lowest) })
+}
+
+pub inline fn differing(a: Times, b: Times) -> u64 {
+  claim every lane in 0..tile_size { has_bit(result, lane) == (a[lane] != b[lane]) }
+
+  masks.bitmask_x64(lane => a[lane] != b[lane])
 }
 
 // Keeps the items in some lanes, and puts `other` in the rest.

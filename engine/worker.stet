@@ -32,13 +32,13 @@ pub type Worker {
 }
 
 pub fn Worker.new(matrix: Matrix, depth: Depth) -> Worker {
-  Worker { patch: Patch.new(matrix.section_count()), contenders: Contenders.new(depth) }
+  Worker { patch: Patch.new(matrix), contenders: Contenders.new(depth) }
 }
 
 // `run` has some tiles, in rising order.
 pub simd fn Worker.score(edit self, matrix: Matrix, job: Job, run: [Int]) {
   simd512.enable()
-  @patch.start(job.row_count)
+  @patch.start(job.row_count, proof_only(matrix))
   @horizons.clear()
   for members in run.chunks_by(tile => tile / strip_size) {
     strip = members[0] / strip_size

@@ -89,10 +89,6 @@ proof fn strips_add_up(matrix: Matrix, sets: [List<Int>], number: Int, total: To
 
 // What the code's records hold of each total.
 
-spec fn signed(sign: Sign, amount: Int) -> Int {
-  if sign < 0 { -amount } else { amount }
-}
-
 spec fn District.amount(self, total: Total) -> Int {
   if total == :calls(@post) {
     @calls
