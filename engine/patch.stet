@@ -1,14 +1,12 @@
 // What one thread's tiles add to the tally. It holds only the rows that they reach.
 
-import masks
 import cpu/simd512
-import ./cover { Cover }
 import ./matrix { Matrix, quads_per_section, section_size }
 import ./quad { quad_size }
 import ./queue { Booking, Queue, Subtotals, change_of, is_marked }
 import ./shares { column_time, column_times }
 import ./shift { Shift, Shifts, plain_change, under }
-import ./tally { Cell, Changes, Column, QuadChange, RowChange, amount_for, gains_row }
+import ./tally { Cell, Changes, Column, QuadChange, RowChange, amount_for }
 import ./tiles { Times, all_lanes, differing, tile_size }
 
 pub type Patch {
@@ -434,86 +432,4 @@ inline fn move_quad(edit row: Subtotals, quad: Size, edit moved: List<QuadChange
   } else {
     prove amounts == [0; quad_size]
   }
-}
-
-// Counts a tile for the first time. `rows` has the tally's row for each post that could close.
-pub inline fn Patch.add_tile(edit self, matrix: Matrix, rows: [Size?], tile: Size, cover: Cover) {
-  @add(matrix, tile, Transfer {
-    lanes: u64.max_value(),
-    from: [0; tile_size],
-    to: cover.first,
-    credit: gains_row,
-  })
-
-  cover.each_district(differing(cover.first, cover.second), (post, lanes) => {
-    @add(matrix, tile, Transfer {
-      lanes: lanes,
-      from: cover.first,
-      to: cover.second,
-      credit: rows[post],
-    })
-  })
-}
-
-// Goes from what a tile added under one cover to what it adds under another.
-pub inline fn Patch.change_tile(
-  edit self,
-  matrix: Matrix,
-  rows: [Size?],
-  tile: Size,
-  before: Cover,
-  after: Cover,
-) {
-  var between: Times = [0; tile_size]
-  for lane in 0..tile_size { between[lane] = max(before.first[lane], after.first[lane]) }
-  (nearer, further) = (differing(after.first, between), differing(before.first, between))
-  moved = masks.bitmask_x64(lane => before.nearest[lane] != after.nearest[lane])
-  changed = nearer | further | moved | differing(before.second, after.second)
-
-  // An area either stays in its row or leaves it for another. A post takes over the row of the one
-  // that it replaces, often with most of its areas.
-  var leaving = moved
-  after.each_district(changed, (post, lanes) => {
-    var staying = lanes & ~moved
-    before.each_district(lanes & moved, (earlier, common) => {
-      if rows[earlier] == rows[post] { staying |= common }
-    })
-
-    // The stretch between an area's two first times counts as a gain under one cover, and as a
-    // refund under the other, so one pass over the posts serves both rows.
-    firsts = (lanes & nearer) | (staying & further)
-    @add(matrix, tile, Transfer {
-      lanes: firsts,
-      from: before.first,
-      to: after.first,
-      credit: gains_row,
-      debit: rows[post],
-    })
-
-    // The rest of its refund runs from the longer of those to its second time.
-    var from: Times = [0; tile_size]
-    for lane in 0..tile_size {
-      from[lane] = if ((staying >> lane) & 1) != 0 { before.second[lane] } else { between[lane] }
-    }
-
-    @add(matrix, tile, Transfer { lanes: lanes, from: from, to: after.second, credit: rows[post] })
-    leaving &= ~staying
-  })
-
-  before.each_district(leaving, (post, lanes) => {
-    @add(matrix, tile, Transfer {
-      lanes: lanes & further,
-      from: before.first,
-      to: after.first,
-      credit: gains_row,
-      debit: rows[post],
-    })
-
-    @add(matrix, tile, Transfer {
-      lanes: lanes,
-      from: before.second,
-      to: between,
-      credit: rows[post],
-    })
-  })
 }

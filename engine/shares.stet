@@ -1,8 +1,10 @@
 // What each area should add to each cell of the tally. None of this runs.
 
+import ./cover { Cover, Nearest }
 import ./matrix { Matrix }
-import ./tally { Column }
-import ./tiles { Times, tile_size }
+import ./shift { under }
+import ./tally { Cell, Column, gains_row }
+import ./tiles { Times, all_lanes, tile_size }
 
 // A row's total is what it would have for a post that's no time away.
 pub spec fn column_time(matrix: Matrix, column: Column, area: Int) -> u16 {
@@ -19,4 +21,49 @@ pub spec fn column_times(matrix: Matrix, column: Column, tile: Int) -> Times {
   } else {
     [0; tile_size]
   }
+}
+
+pub spec fn lane_time(matrix: Matrix, cell: Cell, tile: Int, lane: Int) -> u16 {
+  column_time(matrix, cell.column, matrix.tiling.area(tile, lane))
+}
+
+// `rows` has the tally's row for each post that could close.
+pub spec fn row_of(rows: [Size?], post: Int) -> Size? {
+  if 0 <= post < rows.size { rows[post] } else { none }
+}
+
+pub spec fn owns(rows: [Size?], post: Int, row: Int) -> Bool {
+  row_of(rows, post) is some(own) and own == row
+}
+
+// What one call adds to a row, for a post that's this far away. See the top of tally.stet.
+pub spec fn share(found: Nearest, rows: [Size?], row: Int, time: u16) -> Int {
+  gain = under(found.first, time)
+  refund = under(found.second, time) - gain
+  (if row == gains_row { gain } else { 0 }) + (if owns(rows, found.post, row) { refund } else { 0 })
+}
+
+pub spec fn lane_amount(
+  matrix: Matrix,
+  rows: [Size?],
+  tile: Int,
+  served: Cover,
+  cell: Cell,
+  lane: Int,
+) -> Int {
+  matrix.tiling.calls_at(tile, lane)
+    * share(served.at(lane), rows, cell.row, lane_time(matrix, cell, tile, lane))
+}
+
+// What a tile adds to a cell, going by its cover.
+pub spec fn cover_amount(
+  matrix: Matrix,
+  rows: [Size?],
+  tile: Int,
+  served: Cover,
+  cell: Cell,
+) -> Int {
+  opaque
+
+  all_lanes().sum(lane => lane_amount(matrix, rows, tile, served, cell, lane))
 }

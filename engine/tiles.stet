@@ -96,6 +96,31 @@ pub spec fn is_taken(before: u64, after: u64, lowest: Int) -> Bool {
     and (every at in 0..64 { has_bit(after, at) == (has_bit(before, at) and at != lowest) })
 }
 
+// Sets of lanes.
+pub inline fn both(a: u64, b: u64) -> u64 {
+  claim every lane in 0..tile_size {
+    has_bit(result, lane) == (has_bit(a, lane) and has_bit(b, lane))
+  }
+
+  a & b
+}
+
+pub inline fn either(a: u64, b: u64) -> u64 {
+  claim every lane in 0..tile_size {
+    has_bit(result, lane) == (has_bit(a, lane) or has_bit(b, lane))
+  }
+
+  a | b
+}
+
+pub inline fn without(a: u64, b: u64) -> u64 {
+  claim every lane in 0..tile_size {
+    has_bit(result, lane) == (has_bit(a, lane) and not has_bit(b, lane))
+  }
+
+  a & ~b
+}
+
 pub inline fn differing(a: Times, b: Times) -> u64 {
   claim every lane in 0..tile_size { has_bit(result, lane) == (a[lane] != b[lane]) }
 

@@ -7,6 +7,7 @@ import cpu/simd512
 import ./cover { Contenders, Cover, Depth, Horizons }
 import ./matrix { Matrix }
 import ./patch { Patch }
+import ./recount
 import ./tally { Changes }
 import ./tiles { no_route, strip_size }
 
@@ -57,9 +58,9 @@ pub simd fn Worker.score(edit self, matrix: Matrix, job: Job, run: [Int]) {
         var before = copy after
         if move.closed is some(post) { before.add(u32(post), matrix.times(post, tile)) }
         after.add(u32(move.opened), matrix.times(move.opened, tile))
-        @patch.change_tile(matrix, job.rows, tile, before, after)
+        recount.change_tile(edit @patch, matrix, job.rows, tile, before, after)
       } else {
-        @patch.add_tile(matrix, job.rows, tile, after)
+        recount.add_tile(edit @patch, matrix, job.rows, tile, after)
       }
 
       @horizons.push(horizon_of(after, job.rows))

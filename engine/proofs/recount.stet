@@ -1,0 +1,305 @@
+// Why a tile's transfers add up to the change in its shares. Each loop keeps track of what's still
+// owed for the lanes that it hasn't reached.
+
+part of recount
+
+spec data Count { matrix: Matrix, rows: List<Size?>, tile: Int, served: Cover }
+
+spec fn Count.owed_at(self, left: u64, cell: Cell, lane: Int) -> Int {
+  (found, time) = (@served.at(lane), lane_time(@matrix, cell, @tile, lane))
+  is_owed = has_bit(left, lane) and owns(@rows, found.post, cell.row)
+  @matrix.tiling.calls_at(@tile, lane)
+    * (if is_owed { under(found.second, time) - under(found.first, time) } else { 0 })
+}
+
+spec fn Count.owed(self, left: u64, cell: Cell) -> Int {
+  opaque
+
+  claim left != 0 or result == 0
+
+  all_lanes().sum(lane => @owed_at(left, cell, lane))
+}
+
+spec fn paid_at(transfer: Transfer, matrix: Matrix, tile: Int, cell: Cell, lane: Int) -> Int {
+  matrix.tiling.calls_at(tile, lane)
+    * transfer.share(lane, cell.row, lane_time(matrix, cell, tile, lane))
+}
+
+proof fn gains_leave_refunds(count: Count, gains: Transfer, left: u64) {
+  spec (matrix, tile, served) = (count.matrix, count.tile, count.served)
+
+  require gains == Transfer {
+    lanes: u64.max_value(),
+    from: [0; tile_size],
+    to: served.first,
+    credit: gains_row,
+  }
+
+  require every lane in 0..tile_size {
+    has_bit(left, lane) == (served.first[lane] != served.second[lane])
+  }
+
+  claim every cell: Cell {
+    cover_amount(matrix, count.rows, tile, served, cell)
+      == gains.amount(matrix, tile, cell) + count.owed(left, cell)
+  } by {
+    prove every lane in 0..tile_size { has_bit(gains.lanes, lane) }
+    adding.by_parts(
+      all_lanes(),
+      lane => lane_amount(matrix, count.rows, tile, served, cell, lane),
+      lane => paid_at(gains, matrix, tile, cell, lane),
+      lane => count.owed_at(left, cell, lane),
+    )
+  }
+}
+
+spec fn splits(whole: u64, part: u64, rest: u64) -> Bool {
+  every lane in 0..tile_size {
+    Int(has_bit(whole, lane)) == Int(has_bit(part, lane)) + Int(has_bit(rest, lane))
+  }
+}
+
+// The lanes' nearest posts all have this row.
+spec fn are_in_row(served: Cover, rows: [Size?], lanes: u64, row: Size?) -> Bool {
+  every lane in 0..tile_size {
+    not has_bit(lanes, lane) or row_of(rows, served.nearest[lane]) == row
+  }
+}
+
+proof fn district_is_refunded(count: Count, refunds: Transfer, earlier: u64, left: u64) {
+  require refunds.from == count.served.first,
+    refunds.to == count.served.second,
+    refunds.debit is none
+  require splits(earlier, refunds.lanes, left),
+    are_in_row(count.served, count.rows, refunds.lanes, refunds.credit)
+  claim every cell: Cell {
+    count.owed(earlier, cell)
+      == refunds.amount(count.matrix, count.tile, cell) + count.owed(left, cell)
+  } by {
+    adding.by_parts(
+      all_lanes(),
+      lane => count.owed_at(earlier, cell, lane),
+      lane => paid_at(refunds, count.matrix, count.tile, cell, lane),
+      lane => count.owed_at(left, cell, lane),
+    )
+  }
+}
+
+spec data Recount { matrix: Matrix, rows: List<Size?>, tile: Int, before: Cover, after: Cover }
+
+spec fn Contrast.is_between(self, before: Cover, after: Cover) -> Bool {
+  every lane in 0..tile_size {
+    @between[lane] == max(before.first[lane], after.first[lane])
+      and has_bit(@nearer, lane) == (after.first[lane] < before.first[lane])
+      and has_bit(@further, lane) == (after.first[lane] > before.first[lane])
+      and has_bit(@moved, lane) == (after.nearest[lane] != before.nearest[lane])
+      and has_bit(@changed, lane) == (after.at(lane) != before.at(lane))
+  }
+}
+
+spec fn Recount.stays(self, lane: Int) -> Bool {
+  row_of(@rows, @before.at(lane).post) == row_of(@rows, @after.at(lane).post)
+}
+
+// These three are for one call, and a post that's `time` away.
+spec fn Recount.change(self, lane: Int, row: Int, time: u16) -> Int {
+  share(@after.at(lane), @rows, row, time) - share(@before.at(lane), @rows, row, time)
+}
+
+// The part of the change that's made as an area leaves its old row.
+spec fn Recount.on_leaving(self, lane: Int, row: Int, time: u16) -> Int {
+  if @stays(lane) { return 0 }
+  earlier = @before.at(lane)
+  between = under(max(earlier.first, @after.at(lane).first), time)
+  (if row == gains_row { between - under(earlier.first, time) } else { 0 })
+    - (if owns(@rows, earlier.post, row) {
+      under(earlier.second, time) - under(earlier.first, time)
+    } else {
+      0
+    })
+}
+
+spec fn Recount.owed_for(self, left: (u64, u64), lane: Int, row: Int, time: u16) -> Int {
+  (arriving, leaving) = left
+  (if has_bit(arriving, lane) {
+    @change(lane, row, time) - @on_leaving(lane, row, time)
+  } else {
+    0
+  }) + (if has_bit(leaving, lane) { @on_leaving(lane, row, time) } else { 0 })
+}
+
+spec fn Recount.owed_at(self, left: (u64, u64), cell: Cell, lane: Int) -> Int {
+  @matrix.tiling.calls_at(@tile, lane)
+    * @owed_for(left, lane, cell.row, lane_time(@matrix, cell, @tile, lane))
+}
+
+spec fn Recount.owed(self, left: (u64, u64), cell: Cell) -> Int {
+  opaque
+
+  claim left != (0, 0) or result == 0
+
+  all_lanes().sum(lane => @owed_at(left, cell, lane))
+}
+
+spec fn Recount.whole(self, cell: Cell) -> Int {
+  cover_amount(@matrix, @rows, @tile, @after, cell)
+    - cover_amount(@matrix, @rows, @tile, @before, cell)
+}
+
+spec fn Recount.is_on_track(self, start: Patch, now: Patch, arriving: u64, leaving: u64) -> Bool {
+  every cell: Cell {
+    now.amount(@matrix, cell) + @owed((arriving, leaving), cell)
+      == start.amount(@matrix, cell) + @whole(cell)
+  }
+}
+
+proof fn all_is_owed(recount: Recount, contrast: Contrast) {
+  spec (matrix, rows, tile) = (recount.matrix, recount.rows, recount.tile)
+  spec left = (contrast.changed, contrast.moved)
+
+  require contrast.is_between(recount.before, recount.after)
+
+  claim every cell: Cell { recount.owed(left, cell) == recount.whole(cell) } by {
+    prove every lane in 0..tile_size {
+      time = lane_time(matrix, cell, tile, lane)
+      recount.owed_for(left, lane, cell.row, time) == recount.change(lane, cell.row, time)
+    }
+
+    adding.by_parts(
+      all_lanes(),
+      lane => lane_amount(matrix, rows, tile, recount.after, cell, lane),
+      lane => lane_amount(matrix, rows, tile, recount.before, cell, lane),
+      lane => recount.owed_at(left, cell, lane),
+    )
+  }
+}
+
+// Two transfers make up the difference between what was owed and what's owed now.
+spec fn Recount.is_paid(
+  self,
+  pair: (Transfer, Transfer),
+  earlier: (u64, u64),
+  left: (u64, u64),
+) -> Bool {
+  every cell: Cell {
+    @owed(earlier, cell)
+      == pair.0.amount(@matrix, @tile, cell)
+        + pair.1.amount(@matrix, @tile, cell)
+        + @owed(left, cell)
+  }
+}
+
+spec fn Recount.is_paid_for(
+  self,
+  pair: (Transfer, Transfer),
+  earlier: (u64, u64),
+  left: (u64, u64),
+  cell: Cell,
+  lane: Int,
+) -> Bool {
+  (row, time) = (cell.row, lane_time(@matrix, cell, @tile, lane))
+  @owed_for(earlier, lane, row, time)
+    == pair.0.share(lane, row, time)
+      + pair.1.share(lane, row, time)
+      + @owed_for(left, lane, row, time)
+}
+
+proof fn lanes_are_paid(
+  recount: Recount,
+  pair: (Transfer, Transfer),
+  earlier: (u64, u64),
+  left: (u64, u64),
+) {
+  require every cell: Cell {
+    every lane in 0..tile_size { recount.is_paid_for(pair, earlier, left, cell, lane) }
+  }
+
+  claim recount.is_paid(pair, earlier, left)
+
+  (matrix, tile) = (recount.matrix, recount.tile)
+  prove every cell: Cell {
+    recount.owed(earlier, cell)
+      == pair.0.amount(matrix, tile, cell)
+        + pair.1.amount(matrix, tile, cell)
+        + recount.owed(left, cell)
+  } by {
+    prove every lane in 0..tile_size {
+      recount.owed_at(earlier, cell, lane)
+        == paid_at(pair.0, matrix, tile, cell, lane)
+          + paid_at(pair.1, matrix, tile, cell, lane)
+          + recount.owed_at(left, cell, lane)
+    } by {
+      prove recount.is_paid_for(pair, earlier, left, cell, lane)
+    }
+
+    adding.by_parts(
+      all_lanes(),
+      lane => recount.owed_at(earlier, cell, lane),
+      lane => paid_at(pair.0, matrix, tile, cell, lane) + paid_at(pair.1, matrix, tile, cell, lane),
+      lane => recount.owed_at(left, cell, lane),
+    )
+    adding.by_parts(
+      all_lanes(),
+      lane => paid_at(pair.0, matrix, tile, cell, lane) + paid_at(pair.1, matrix, tile, cell, lane),
+      lane => paid_at(pair.0, matrix, tile, cell, lane),
+      lane => paid_at(pair.1, matrix, tile, cell, lane),
+    )
+  }
+}
+
+proof fn district_arrives(
+  recount: Recount,
+  contrast: Contrast,
+  lanes: u64,
+  staying: u64,
+  row: Size?,
+  earlier: (u64, u64),
+  left: (u64, u64),
+) {
+  spec pair = arrival(contrast, recount.before, recount.after, lanes, staying, row)
+
+  require contrast.is_between(recount.before, recount.after)
+  require splits(earlier.0, lanes, left.0), are_in_row(recount.after, recount.rows, lanes, row)
+  require every lane in 0..tile_size {
+    has_bit(staying, lane) == (has_bit(lanes, lane) and recount.stays(lane))
+  }
+
+  require left.1 == without(earlier.1, staying)
+
+  claim recount.is_paid(pair, earlier, left)
+
+  prove every cell: Cell {
+    every lane in 0..tile_size { recount.is_paid_for(pair, earlier, left, cell, lane) }
+  } by {
+    cases has_bit(lanes, lane), recount.stays(lane)
+  }
+
+  lanes_are_paid(recount, pair, earlier, left)
+}
+
+proof fn district_leaves(
+  recount: Recount,
+  contrast: Contrast,
+  lanes: u64,
+  row: Size?,
+  earlier: u64,
+  left: u64,
+) {
+  spec pair = departure(contrast, recount.before, recount.after, lanes, row)
+
+  require contrast.is_between(recount.before, recount.after)
+  require splits(earlier, lanes, left), are_in_row(recount.before, recount.rows, lanes, row)
+  require every lane in 0..tile_size { not has_bit(lanes, lane) or not recount.stays(lane) }
+
+  claim recount.is_paid(pair, (0, earlier), (0, left))
+
+  prove every cell: Cell {
+    every lane in 0..tile_size {
+      recount.is_paid_for(pair, (0, earlier), (0, left), cell, lane)
+    }
+  } by {
+    cases has_bit(lanes, lane)
+  }
+
+  lanes_are_paid(recount, pair, (0, earlier), (0, left))
+}
