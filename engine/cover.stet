@@ -81,19 +81,6 @@ pub inline fn Cover.take_district(self, edit left: u64) -> (Int, u64) {
   (Int(post), served)
 }
 
-// Divides some lanes by their nearest post, and visits each post with its lanes.
-pub inline fn Cover.each_district(self, lanes: u64, visit: fn(Int, u64)) {
-  var left = lanes
-  while left != 0 {
-    decreases left
-
-    post = @nearest[masks.first_set_bit(left)]
-    served = left & masks.bitmask_x64(lane => @nearest[lane] == post)
-    left = masks.clear_first_set_bit(left) & ~served
-    visit(Int(post), served)
-  }
-}
-
 // For each tile of a strip, a time such that a post that's further from every area changes nothing.
 pub type Horizons = [u16; strip_size]
 

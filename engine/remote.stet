@@ -3,11 +3,18 @@
 // Such areas are scattered and their times are far apart, so as a tile they would rule out no post.
 // Each has a short list of its routes instead.
 
+part proofs/remote
+
 import masks
-import ./cover { Cover }
-import ./matrix { Matrix, Route }
-import ./tally { Tally, gains_row }
-import ./tiles { Sign, no_route, tile_size }
+import ./cover { Cover, Nearest }
+import ./job { Job, Move }
+import ./lineup { cover_gives_amounts }
+import ./matrix { Matrix, Route, are_routes, has_every_route }
+import ./model { Input }
+import ./shares { column_time, cover_amount, lane_amount }
+import ./shift { under }
+import ./tally { Cell, Tally, gains_row }
+import ./tiles { Sign, all_lanes, no_route, signed, tile_size }
 
 pub type RemoteAreas {
   // By seat.
@@ -17,107 +24,300 @@ pub type RemoteAreas {
   covers: List<Cover>,
 }
 
-// Adds the areas to a tally. `rows` has the tally's row for each post that could close.
-pub fn RemoteAreas.new(
-  matrix: Matrix,
-  posts: [Int],
-  rows: [Size?],
-  edit totals: Tally,
-) -> RemoteAreas {
-  var remote = RemoteAreas {
-    is_open: List.filled(matrix.post_count, false),
-    covers: List.filled(matrix.tiling.remote_tiles, Cover {}),
-  }
+// Each area that has calls has its two nearest of these posts.
+pub spec fn RemoteAreas.is_true(self, matrix: Matrix, posts: [Int]) -> Bool {
+  opaque
 
-  for post in posts { remote.is_open[matrix.seats[post]] = true }
-  for area in 0..matrix.routes.size * tile_size {
-    remote.find_nearest(matrix, area)
-    remote.count(matrix, rows, area, 1, edit totals)
-  }
-
-  remote
+  are_open(@is_open, matrix, posts)
+    and @covers.size == matrix.tiling.remote_tiles
+    and every tile, served in @covers { is_current(served, matrix, posts, tile, 0) }
 }
 
-// Catches up after one post has opened, and perhaps another has closed.
+pub spec fn remote_amount(matrix: Matrix, job: Job, tile_count: Int, cell: Cell) -> Int {
+  job.amount(matrix, range_list(0, tile_count), cell)
+}
+
+// Adds the areas to a tally.
+pub fn RemoteAreas.new(matrix: Matrix, job: Job, edit totals: Tally) -> RemoteAreas {
+  proved require job.move is none, job.is_sound()
+  claim result.is_true(matrix, job.posts) and totals.is_shaped_like(old totals)
+  claim every cell: Cell {
+    totals.amount(cell)
+      == (old totals).amount(cell) + remote_amount(matrix, job, matrix.tiling.remote_tiles, cell)
+  }
+
+  spec start = totals
+  is_open = open_seats(matrix, job.posts)
+  var covers = List<Cover>()
+  for tile in 0..matrix.tiling.remote_tiles {
+    invariant covers.size == tile and totals.is_shaped_like(start)
+    invariant every done, earlier in covers { is_current(earlier, matrix, job.posts, done, 0) }
+    invariant every cell: Cell {
+      totals.amount(cell) == start.amount(cell) + remote_amount(matrix, job, tile, cell)
+    }
+
+    served = cover_of(matrix, is_open, tile, proof_only(job.posts))
+    count_tile(matrix, job.rows, tile, served, edit totals)
+    proof cover_gives_amounts(job.after(), served, matrix, tile, :two_nearest)
+    covers.push(served)
+  }
+
+  RemoteAreas { is_open, covers }
+}
+
+fn open_seats(matrix: Matrix, posts: [Int]) -> List<Bool> {
+  claim are_open(result, matrix, posts)
+
+  var is_open = List.filled(matrix.post_count, false)
+  for done, post in posts {
+    invariant are_open(is_open, matrix, posts[..done])
+
+    is_open[matrix.seats[post]] = true
+  }
+
+  is_open
+}
+
+fn cover_of(matrix: Matrix, is_open: [Bool], tile: Size, posts: ProofOnly<List<Int>>) -> Cover {
+  proved require are_open(is_open, matrix, posts), tile < matrix.tiling.remote_tiles
+  claim is_current(result, matrix, posts, tile, 0)
+
+  var served = Cover {}
+  for lane in 0..tile_size {
+    invariant every done in 0..lane { is_found(served.at(done), matrix, posts, tile, done) }
+
+    find_nearest(edit served, matrix, is_open, tile, lane, posts)
+  }
+
+  served
+}
+
+fn count_tile(matrix: Matrix, rows: [Size?], tile: Size, served: Cover, edit totals: Tally) {
+  proved require tile < matrix.tiling.remote_tiles, is_ordered(served, matrix, tile)
+  claim totals.is_shaped_like(old totals)
+  claim every cell: Cell {
+    totals.amount(cell)
+      == (old totals).amount(cell) + cover_amount(matrix, rows, tile, served, cell)
+  }
+
+  spec start = totals
+  for lane in 0..tile_size {
+    invariant totals.is_shaped_like(start)
+    invariant every cell: Cell {
+      totals.amount(cell)
+        == start.amount(cell)
+          + range_list(0, lane).sum(done => lane_amount(matrix, rows, tile, served, cell, done))
+    }
+
+    count(matrix, rows, tile, served, lane, 1, edit totals)
+  }
+}
+
+// Catches up with the job's move.
 pub simd fn RemoteAreas.update(
   edit self,
   matrix: Matrix,
-  rows: [Size?],
-  opened: Int,
-  closed: Int?,
+  job: Job,
+  move: Move,
   edit totals: Tally,
 ) {
-  @is_open[matrix.seats[opened]] = true
-  if closed is some(post) { @is_open[matrix.seats[post]] = false }
-  for tile in 0..@covers.size {
-    one = matrix.times(opened, tile)
-    other = matrix.times(closed else opened, tile)
-    touched = masks.bitmask_x64(lane => {
-      min(one[lane], other[lane]) <= min(@covers[tile].second[lane], no_route - 1)
-    })
+  proved require job.move == move, job.is_sound(), @is_true(matrix, job.before().posts)
+  claim @is_true(matrix, job.after().posts) and totals.is_shaped_like(old totals)
+  claim every cell: Cell {
+    totals.amount(cell)
+      == (old totals).amount(cell) + remote_amount(matrix, job, matrix.tiling.remote_tiles, cell)
+  }
 
-    tiles.each_lane(touched, lane => {
-      area = tile * tile_size + lane
-      @count(matrix, rows, area, -1, edit totals)
-      @find_nearest(matrix, area)
-      @count(matrix, rows, area, 1, edit totals)
-    })
+  spec (start, before, after) = (totals, job.before().posts, job.after().posts)
+  @is_open[matrix.seats[move.opened]] = true
+  if move.closed is some(post) { @is_open[matrix.seats[post]] = false }
+  prove are_open(@is_open, matrix, after)
+  for tile in 0..matrix.tiling.remote_tiles {
+    invariant @covers.size == matrix.tiling.remote_tiles and totals.is_shaped_like(start)
+    invariant every other, served in @covers {
+      is_current(served, matrix, if other < tile { after } else { before }, other, 0)
+    }
+
+    invariant every cell: Cell {
+      totals.amount(cell) == start.amount(cell) + remote_amount(matrix, job, tile, cell)
+    }
+
+    touched = lanes_touched(matrix, move, tile, @covers[tile])
+    proof cover_gives_amounts(job.before(), @covers[tile], matrix, tile, :two_nearest)
+    proof untouched_stay_found(@covers[tile], matrix, before, after, move.posts(), tile, touched)
+    recount(
+      matrix,
+      job.rows,
+      @is_open,
+      tile,
+      touched,
+      edit @covers[tile],
+      edit totals,
+      proof_only(after),
+    )
+    proof cover_gives_amounts(job.after(), @covers[tile], matrix, tile, :two_nearest)
+  }
+}
+
+inline fn lanes_touched(matrix: Matrix, move: Move, tile: Size, served: Cover) -> u64 {
+  claim are_beyond(matrix, move.posts(), tile, served, result)
+
+  one = matrix.times(move.opened, tile)
+  other = matrix.times(move.closed else move.opened, tile)
+  masks.bitmask_x64(lane => min(one[lane], other[lane]) <= min(served.second[lane], no_route - 1))
+}
+
+inline fn recount(
+  matrix: Matrix,
+  rows: [Size?],
+  is_open: [Bool],
+  tile: Size,
+  touched: u64,
+  edit served: Cover,
+  edit totals: Tally,
+  posts: ProofOnly<List<Int>>,
+) {
+  proved require are_open(is_open, matrix, posts), tile < matrix.tiling.remote_tiles
+  proved require is_current(served, matrix, posts, tile, touched), is_ordered(served, matrix, tile)
+  claim is_current(served, matrix, posts, tile, 0) and totals.is_shaped_like(old totals)
+  claim every cell: Cell {
+    totals.amount(cell) - cover_amount(matrix, rows, tile, served, cell)
+      == (old totals).amount(cell) - cover_amount(matrix, rows, tile, old served, cell)
+  }
+
+  spec (start, first) = (totals, served)
+  var left = touched
+  while left != 0 {
+    decreases left
+    invariant is_current(served, matrix, posts, tile, left)
+      and is_ordered(served, matrix, tile)
+      and totals.is_shaped_like(start)
+    invariant every cell: Cell {
+      totals.amount(cell) - cover_amount(matrix, rows, tile, served, cell)
+        == start.amount(cell) - cover_amount(matrix, rows, tile, first, cell)
+    }
+
+    spec earlier = served
+    lane = tiles.take_lane(edit left)
+    count(matrix, rows, tile, served, lane, -1, edit totals)
+    find_nearest(edit served, matrix, is_open, tile, lane, posts)
+    count(matrix, rows, tile, served, lane, 1, edit totals)
+    proof one_lane_changes(matrix, rows, tile, earlier, served, lane)
   }
 }
 
 // Either of two equally near posts may count as the nearest, since neither has a loss here.
-fn RemoteAreas.find_nearest(edit self, matrix: Matrix, area: Size) {
-  edit cover = @covers[area / tile_size]
-  lane = area % tile_size
-  (cover.first[lane], cover.second[lane]) = (no_route, no_route)
-  for route in matrix.routes[area / tile_size][lane] {
-    if not @is_open[route.seat] { continue }
-    if cover.first[lane] != no_route {
-      cover.second[lane] = route.time
-      return
-    }
-
-    (cover.first[lane], cover.nearest[lane]) = (route.time, u32(matrix.posts[route.seat]))
-  }
-}
-
-// Adds an area to the tally, or takes it out.
-fn RemoteAreas.count(
-  self,
+fn find_nearest(
+  edit served: Cover,
   matrix: Matrix,
-  rows: [Size?],
-  area: Size,
-  sign: Sign,
-  edit totals: Tally,
+  is_open: [Bool],
+  tile: Size,
+  lane: masks.Lane64,
+  posts: ProofOnly<List<Int>>,
 ) {
-  cover = @covers[area / tile_size]
-  lane = area % tile_size
-  calls = sign * Int(matrix.tiling.calls[area / tile_size][lane])
-  add_stretch(
-    edit totals,
-    gains_row,
-    matrix.routes[area / tile_size][lane],
-    calls,
-    0,
-    cover.first[lane],
-  )
-  if cover.first[lane] < cover.second[lane] and rows[cover.nearest[lane]] is some(row) {
-    add_stretch(
-      edit totals,
-      row,
-      matrix.routes[area / tile_size][lane],
-      calls,
-      cover.first[lane],
-      cover.second[lane],
+  proved require are_open(is_open, matrix, posts), tile < matrix.tiling.remote_tiles
+  claim is_found(served.at(lane), matrix, posts, tile, lane)
+  claim every other in 0..tile_size { other == lane or served.at(other) == (old served).at(other) }
+
+  routes = matrix.routes[tile][lane]
+  first = next_open(routes, is_open, 0)
+  second = next_open(routes, is_open, first + 1)
+  served.first[lane] = routes.get(first)?.time else no_route
+  served.second[lane] = routes.get(second)?.time else no_route
+  if routes.get(first) is some(route) { served.nearest[lane] = u32(matrix.posts[route.seat]) }
+  proof if matrix.tiling.calls_at(tile, lane) != 0 {
+    prove has_every_route(matrix.routes[tile], matrix.input, matrix.posts, matrix.tiling, tile)
+    routes_give_nearest(
+      served.at(lane),
+      routes,
+      is_open,
+      first,
+      second,
+      matrix,
+      posts,
+      matrix.tiling.area(tile, lane),
     )
   }
 }
 
+// The position of the first route from an open post, from `start` on, or one that's past the end.
+inline fn next_open(routes: [Route], is_open: [Bool], start: Size) -> Size {
+  claim is_next_open(routes, is_open, start, result)
+
+  for at in start..routes.size {
+    if is_open[routes[at].seat] { return at }
+  }
+
+  max(start, routes.size)
+}
+
+// Adds an area to the tally, or takes it out.
+fn count(
+  matrix: Matrix,
+  rows: [Size?],
+  tile: Size,
+  served: Cover,
+  lane: masks.Lane64,
+  sign: Sign,
+  edit totals: Tally,
+) {
+  proved require tile < matrix.tiling.remote_tiles, is_ordered(served, matrix, tile)
+  claim totals.is_shaped_like(old totals)
+  claim every cell: Cell {
+    totals.amount(cell)
+      == (old totals).amount(cell)
+        + signed(sign, lane_amount(matrix, rows, tile, served, cell, lane))
+  }
+
+  calls = sign * Int(matrix.tiling.calls[tile][lane])
+  prove calls == signed(sign, matrix.tiling.calls_at(tile, lane))
+  if calls == 0 { return }
+
+  spec times = times_to(matrix, matrix.tiling.area(tile, lane))
+  prove has_every_route(matrix.routes[tile], matrix.input, matrix.posts, matrix.tiling, tile)
+  prove every cell: Cell {
+    time_in(times, cell) == column_time(matrix, cell.column, matrix.tiling.area(tile, lane))
+  }
+
+  routes = matrix.routes[tile][lane]
+  (first, second) = (served.first[lane], served.second[lane])
+  add_stretch(edit totals, gains_row, routes, calls, 0, first, proof_only(times))
+  if first < second and rows[served.nearest[lane]] is some(row) {
+    add_stretch(edit totals, row, routes, calls, first, second, proof_only(times))
+  }
+}
+
 // Adds how far each post's time is under `high`, counting no further down than `low`.
-fn add_stretch(edit totals: Tally, row: Int, routes: [Route], calls: Int, low: u16, high: u16) {
+fn add_stretch(
+  edit totals: Tally,
+  row: Int,
+  routes: [Route],
+  calls: Int,
+  low: u16,
+  high: u16,
+  times: ProofOnly<List<u16>>,
+) {
+  proved require are_routes(routes, times), low <= high
+  claim totals.is_shaped_like(old totals)
+  claim every cell: Cell {
+    stretch = under(high, time_in(times, cell)) - under(low, time_in(times, cell))
+    totals.amount(cell)
+      == (old totals).amount(cell) + if cell.row == row { calls * stretch } else { 0 }
+  }
+
+  spec start = totals
   totals.add_to_total(row, calls * Int(high - low))
-  for route in routes {
+  for done, route in routes {
+    invariant totals.is_shaped_like(start)
+    invariant every cell: Cell {
+      stretch = under(high, time_in(times, cell)) - under(low, time_in(times, cell))
+      totals.amount(cell)
+        == start.amount(cell)
+          + if cell.row == row and not is_to_come(routes, done, cell) { calls * stretch } else { 0 }
+    }
+
     if route.time >= high { return }
+    proof listed_once(routes, times, done)
     totals.add_to_seat(row, route.seat, calls * Int(high - max(route.time, low)))
   }
 }

@@ -2,11 +2,12 @@
 
 import cpu/simd512
 import ./cover { Depth, Horizons, tiles_touched }
+import ./job { Job, Move }
 import ./matrix { Matrix }
 import ./remote { RemoteAreas }
 import ./tally { Tally }
 import ./tiles { strip_size }
-import ./worker { Job, Move, Worker }
+import ./worker { Worker }
 
 pub type Threads = Int where it >= 1
 
@@ -40,8 +41,9 @@ pub fn Scores.new(
     if depth is :two_nearest and not required.has(post) { rows[post] = totals.add_row() }
   }
 
+  first = Job { posts, move: none, rows, row_count: totals.row_count(), depth }
   var scores = Scores {
-    remote: RemoteAreas.new(matrix, posts, rows, edit totals),
+    remote: RemoteAreas.new(matrix, first, edit totals),
     posts,
     rows,
     tally: totals,
@@ -63,8 +65,10 @@ pub fn Scores.update(edit self, matrix: Matrix, opened: Int, closed: Int?) {
   }
 
   @rescore(matrix, @tiles_near(matrix, opened, closed else opened), Move { opened, closed })
+  move = Move { opened, closed }
+  change = Job { posts: @posts, move, rows: @rows, row_count: @tally.row_count(), depth: @depth }
+  @remote.update(matrix, change, move, edit @tally)
   @posts.insert(@posts.partition_point(post => post < opened), opened)
-  @remote.update(matrix, @rows, opened, closed, edit @tally)
   if closed is some(post) { @rows[post] = none }
 }
 
@@ -90,7 +94,7 @@ fn Scores.rescore(edit self, matrix: Matrix, touched: [Int], move: Move?) {
   runs = runs_of(touched, min(@threads, touched.size.ceil_div(tiles_per_run * 4) * 4))
   while @workers.size < runs.size { @workers.push(Worker.new(matrix, @depth)) }
 
-  job = Job { posts: @posts, move, rows: @rows, row_count: @tally.row_count() }
+  job = Job { posts: @posts, move, rows: @rows, row_count: @tally.row_count(), depth: @depth }
   @workers[..runs.size].parallel_each((number, edit worker) => {
     worker.score(matrix, job, runs[number])
   })

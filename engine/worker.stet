@@ -3,26 +3,17 @@
 // No covers are kept between moves. Working one out again costs less than fetching it from the
 // cache of whichever core had it last.
 
+import masks
 import cpu/simd512
-import ./cover { Contenders, Cover, Depth, Horizons }
+import ./cover { Contenders, Cover, Depth, Horizons, adding_completes }
+import ./job { Job, Move }
+import ./lineup { cover_gives_amounts, cover_gives_horizon, is_horizon }
 import ./matrix { Matrix }
 import ./patch { Patch }
 import ./recount
-import ./tally { Changes }
-import ./tiles { no_route, strip_size }
-
-pub data Move { opened: Int, closed: Int? }
-
-// With no move, the tiles are being counted for the first time.
-pub data Job {
-  // The posts that are open both before and after the move, in rising order.
-  posts: [Int],
-  move: Move?,
-
-  // The tally's row for each post that could close.
-  rows: [Size?],
-  row_count: Size,
-}
+import ./shares { row_of }
+import ./tally { Cell, Changes }
+import ./tiles { no_route, strip_size, tile_size }
 
 pub type Worker {
   // What the last run changed, and the horizon of each of its tiles.
@@ -32,42 +23,146 @@ pub type Worker {
   patch: Patch,
 }
 
+pub spec fn Worker.is_idle(self, matrix: Matrix, depth: Depth) -> Bool {
+  opaque
+
+  @patch.is_empty(matrix) and @contenders.depth == depth
+}
+
+pub spec fn Worker.has_scored(self, matrix: Matrix, job: Job, run: [Int]) -> Bool {
+  are_horizons(@horizons, matrix, job, run)
+    and every cell: Cell { @changes.amount(cell) == job.amount(matrix, run, cell) }
+}
+
+pub spec fn are_horizons(horizons: [u16], matrix: Matrix, job: Job, run: [Int]) -> Bool {
+  horizons.size == run.size
+    and every at, tile in run { job.after().is_within(matrix, tile, horizons[at]) }
+}
+
 pub fn Worker.new(matrix: Matrix, depth: Depth) -> Worker {
+  claim result.is_idle(matrix, depth)
+
   Worker { patch: Patch.new(matrix), contenders: Contenders.new(depth) }
 }
 
 // `run` has some tiles, in rising order.
 pub simd fn Worker.score(edit self, matrix: Matrix, job: Job, run: [Int]) {
+  proved require @is_idle(matrix, job.depth), job.is_sound()
+  proved require every tile in run { 0 <= tile < matrix.tile_count() }
+  claim @is_idle(matrix, job.depth) and @has_scored(matrix, job, run)
+
   simd512.enable()
   @patch.start(job.row_count, proof_only(matrix))
   @horizons.clear()
-  for members in run.chunks_by(tile => tile / strip_size) {
-    strip = members[0] / strip_size
-    var wanted: u32 = 0
-    for tile in members { wanted |= u32(1) << (tile % strip_size) }
+  var done: Size = 0
+  while done < run.size {
+    decreases run.size - done
+    invariant done <= run.size
+      and @contenders.depth == job.depth
+      and @is_up_to(matrix, job, run[..done])
 
-    matrix.prefetch_tile(members[0])
-    each_moved(job.move, post => matrix.start_prefetch(post, strip, wanted))
-    @contenders.find(matrix, job.posts, strip, wanted, reach_of(matrix, job.move, strip))
-    each_moved(job.move, post => matrix.finish_prefetch(post, strip, wanted))
-    for at, tile in members {
-      if members.get(at + 1) is some(next) { matrix.prefetch_tile(next) }
+    (wanted, end) = next_strip(run, done)
+    @find_contenders(matrix, job, run[done], wanted)
+    for at in done..end {
+      invariant @is_up_to(matrix, job, run[..at])
 
-      var after = @contenders.cover(matrix, tile % strip_size)
-      if job.move is some(move) {
-        var before = copy after
-        if move.closed is some(post) { before.add(u32(post), matrix.times(post, tile)) }
-        after.add(u32(move.opened), matrix.times(move.opened, tile))
-        recount.change_tile(edit @patch, matrix, job.rows, tile, before, after)
-      } else {
-        recount.add_tile(edit @patch, matrix, job.rows, tile, after)
-      }
-
-      @horizons.push(horizon_of(after, job.rows))
+      if at + 1 < end { matrix.prefetch_tile(run[at + 1]) }
+      prove has_bit(wanted, run[at] % strip_size)
+      @horizons.push(score_tile(matrix, job, run[at], @contenders, edit @patch))
     }
+
+    done = end
   }
 
   @patch.finish(matrix, edit @changes)
+}
+
+spec fn Worker.is_up_to(self, matrix: Matrix, job: Job, done: [Int]) -> Bool {
+  @patch.is_valid(matrix) and are_horizons(@horizons, matrix, job, done) and every cell: Cell {
+    @patch.amount(matrix, cell) == job.amount(matrix, done, cell)
+  }
+}
+
+// Finds where the tiles from `start` on leave its strip, with a bit for each tile up to there.
+inline fn next_strip(run: [Int], start: Size) -> (u32, Size) {
+  proved require start < run.size, every tile in run { tile >= 0 }
+  claim start < result.1 <= run.size
+  claim every at in start..result.1 {
+    run[at] / strip_size == run[start] / strip_size and has_bit(result.0, run[at] % strip_size)
+  }
+
+  var wanted: u32 = 0, end = start
+  while end < run.size and run[end] / strip_size == run[start] / strip_size {
+    invariant start <= end <= run.size
+    invariant every at in start..end {
+      run[at] / strip_size == run[start] / strip_size and has_bit(wanted, run[at] % strip_size)
+    }
+
+    wanted = with_bit(wanted, run[end] % strip_size)
+    end += 1
+  }
+
+  (wanted, end)
+}
+
+inline fn with_bit(mask: u32, at: masks.Lane32) -> u32 {
+  claim every other in 0..32 {
+    has_bit(result, other) == (has_bit(mask, other) or other == at)
+  }
+
+  mask | (u32(1) << at)
+}
+
+inline fn Worker.find_contenders(edit self, matrix: Matrix, job: Job, first: Size, wanted: u32) {
+  strip = first / strip_size
+  matrix.prefetch_tile(first)
+  each_moved(job.move, post => matrix.start_prefetch(post, strip, wanted))
+  @contenders.find(matrix, job.posts, strip, wanted, reach_of(matrix, job.move, strip))
+  each_moved(job.move, post => matrix.finish_prefetch(post, strip, wanted))
+}
+
+// Adds a tile's change to the patch, and returns its new horizon.
+inline fn score_tile(
+  matrix: Matrix,
+  job: Job,
+  tile: Size,
+  contenders: Contenders,
+  edit changes: Patch,
+) -> u16 {
+  spec depth = contenders.depth
+  spec other = contenders.other[tile % strip_size]
+
+  proved require changes.is_valid(matrix), job.is_sound(), tile < matrix.tile_count()
+  proved require contenders.is_ready(matrix, tile % strip_size),
+    is_reach(matrix, job.move, tile, other)
+  proved require contenders.strip == tile / strip_size, contenders.open == job.posts
+  claim changes.is_valid(matrix) and job.after().is_within(matrix, tile, result)
+  claim every cell: Cell {
+    changes.amount(matrix, cell)
+      == (old changes).amount(matrix, cell) + job.change(matrix, tile, cell)
+  }
+
+  var after = contenders.cover(matrix, tile % strip_size)
+  spec common = after
+  if job.move is some(move) {
+    var before = copy after
+    if move.closed is some(post) {
+      before.add(u32(post), matrix.times(post, tile))
+      proof adding_completes(common, before, matrix, job.posts, post, tile, depth, other)
+    }
+
+    after.add(u32(move.opened), matrix.times(move.opened, tile))
+    proof adding_completes(common, after, matrix, job.posts, move.opened, tile, depth, other)
+    proof cover_gives_amounts(job.before(), before, matrix, tile, depth)
+    recount.change_tile(edit changes, matrix, job.rows, tile, before, after)
+  } else {
+    recount.add_tile(edit changes, matrix, job.rows, tile, after)
+  }
+
+  horizon = horizon_of(after, job.rows)
+  proof cover_gives_amounts(job.after(), after, matrix, tile, depth)
+  proof cover_gives_horizon(job.after(), after, matrix, tile, depth, horizon)
+  horizon
 }
 
 inline fn each_moved(move: Move?, visit: fn(Int)) {
@@ -76,8 +171,20 @@ inline fn each_moved(move: Move?, visit: fn(Int)) {
   if closed is some(post) { visit(post) }
 }
 
-// Whichever post of a swap is open, it reaches each whole tile of the strip within these times.
+// Whichever post of a swap is open, it reaches the whole tile within this time.
+spec fn is_reach(matrix: Matrix, move: Move?, tile: Int, time: u16) -> Bool {
+  some(Move { opened, closed: some(closed) }) = move else return time == no_route
+  every lane in 0..tile_size {
+    max(matrix.given(opened, tile)[lane], matrix.given(closed, tile)[lane]) <= time
+  }
+}
+
 inline fn reach_of(matrix: Matrix, move: Move?, strip: Int) -> Horizons {
+  claim every at in 0..strip_size {
+    tile = strip * strip_size + at
+    tile >= matrix.tiling.areas.size or is_reach(matrix, move, tile, result[at])
+  }
+
   var reach = [no_route; strip_size]
   if move is some(Move { opened, closed: some(closed) }) {
     (one, other) =
@@ -88,12 +195,19 @@ inline fn reach_of(matrix: Matrix, move: Move?, strip: Int) -> Horizons {
   reach
 }
 
-// An area's second time only matters if its nearest post could close.
 inline fn horizon_of(cover: Cover, rows: [Size?]) -> u16 {
-  var at_risk: u64 = 0
-  cover.each_district(u64.max_value(), (post, lanes) => {
-    if rows.get(post) is some(some(_)) { at_risk |= lanes }
-  })
+  claim is_horizon(cover, rows, result)
+
+  var at_risk: u64 = 0, left = u64.max_value()
+  while left != 0 {
+    decreases left
+    invariant every lane in 0..tile_size {
+      has_bit(left, lane) or has_bit(at_risk, lane) or row_of(rows, cover.nearest[lane]) is none
+    }
+
+    (post, lanes) = cover.take_district(edit left)
+    if rows.get(post) is some(some(_)) { at_risk = tiles.either(at_risk, lanes) }
+  }
 
   max(tiles.longest(cover.first), tiles.longest(tiles.only(at_risk, cover.second, 0)))
 }
