@@ -36,6 +36,8 @@ pub spec fn Input.weighted(self, amount: fn(Int) -> Int) -> Int {
 }
 
 pub spec fn Input.cost(self, posts: [Int]) -> Int {
+  opaque
+
   claim result >= 0
 
   @weighted(area => @time_from(posts, area))
@@ -49,4 +51,34 @@ pub spec fn Input.serves(self, posts: [Int], post: Int, area: Int) -> Bool {
   posts.has(post) and time != unreached and every other in posts {
     time < @time(other, area) or (time == @time(other, area) and post <= other)
   }
+}
+
+pub spec fn Input.is_post(self, post: Int) -> Bool { 0 <= post < @times.size }
+
+pub spec fn Input.candidates(self) -> List<Int> {
+  claim every post in 0..@times.size { result.has(post) } by { prove result[post] == post }
+
+  range_list(0, @times.size)
+}
+
+// The posts after one closes and another opens, in rising order.
+pub spec fn Input.swapped(self, posts: [Int], close: Int, open: Int) -> List<Int> {
+  opaque
+
+  claim is_rising(result)
+  claim every post in result {
+    @is_post(post) and (post == open or (posts.has(post) and post != close))
+  }
+
+  claim every post in posts { post == close or not @is_post(post) or result.has(post) }
+  claim not @is_post(open) or result.has(open)
+
+  @candidates().filter(post => post == open or (posts.has(post) and post != close))
+}
+
+pub spec fn Input.added(self, posts: [Int], open: Int) -> List<Int> { @swapped(posts, open, open) }
+
+// How much a swap lowers the cost.
+pub spec fn Input.saving(self, posts: [Int], close: Int, open: Int) -> Int {
+  @cost(posts) - @cost(@swapped(posts, close, open))
 }

@@ -1,18 +1,17 @@
 // Keeps the savings of every swap up to date as posts open and close.
 
-import cpu/simd512
-import ./cover { Depth, Horizons, tiles_touched }
+part proofs/scores
+
+import ./cover { Depth }
+import ./crew { Crew, Threads, crew_amount }
 import ./job { Job, Move }
+import ./lineup { Lineup, far_posts_change_nothing }
 import ./matrix { Matrix }
-import ./remote { RemoteAreas }
-import ./tally { Tally }
-import ./tiles { strip_size }
-import ./worker { Worker }
-
-pub type Threads = Int where it >= 1
-
-// A shorter run isn't worth handing to a thread, and merging what it finds.
-const tiles_per_run = 12
+import ./model { is_rising }
+import ./remote { RemoteAreas, remote_amount }
+import ./shares { row_of }
+import ./tally { Cell, Tally }
+import ./tiles { no_route }
 
 pub type Scores {
   // The open posts, in rising order.
@@ -21,14 +20,26 @@ pub type Scores {
   // The tally's row for each post that could close.
   pub readonly rows: List<Size?>,
   pub readonly tally: Tally,
-  workers: List<Worker> = [],
-  horizons: List<Horizons>,
+  pub readonly depth: Depth,
+  crew: Crew,
   remote: RemoteAreas,
-  depth: Depth,
-  threads: Threads,
 }
 
-// `posts` are the open ones, in rising order. At a depth of one post, only the gains are kept.
+pub spec fn Scores.lineup(self) -> Lineup { Lineup { posts: @posts, rows: @rows } }
+
+pub spec fn Scores.has_row(self, post: Int) -> Bool { row_of(@rows, post) is not none }
+
+// Every cell of the tally has what the caller's times say that it should, for the open posts.
+pub spec fn Scores.is_exact(self, matrix: Matrix) -> Bool {
+  opaque
+
+  is_laid_out(@lineup(), matrix, @tally, @depth)
+    and @crew.is_true(matrix, @lineup(), @depth)
+    and @remote.is_true(matrix, @posts)
+    and every cell: Cell { @tally.amount(cell) == whole_amount(@lineup(), matrix, cell) }
+}
+
+// `posts` are the open ones. At a depth of one post, only the gains are kept.
 pub fn Scores.new(
   matrix: Matrix,
   posts: [Int],
@@ -36,92 +47,89 @@ pub fn Scores.new(
   depth: Depth,
   threads: Threads,
 ) -> Scores {
+  proved require is_rising(posts), every post in posts { matrix.input.is_post(post) }
+  claim result.is_exact(matrix) and result.posts == posts and result.depth == depth
+  claim every post in posts {
+    result.has_row(post) == (depth is :two_nearest and not required.has(post))
+  }
+
   var rows = List<Size?>.filled(matrix.post_count, none), totals = Tally.new(matrix.post_count)
-  for post in posts {
+  for done, post in posts {
+    invariant is_laid_out(Lineup { posts, rows }, matrix, totals, depth)
+    invariant every cell: Cell { totals.amount(cell) == 0 }
+    invariant every at, other in posts {
+      (row_of(rows, other) is not none)
+        == (at < done and depth is :two_nearest and not required.has(other))
+    }
+
     if depth is :two_nearest and not required.has(post) { rows[post] = totals.add_row() }
   }
 
   first = Job { posts, move: none, rows, row_count: totals.row_count(), depth }
-  var scores = Scores {
-    remote: RemoteAreas.new(matrix, first, edit totals),
-    posts,
-    rows,
-    tally: totals,
-    horizons: List.filled(matrix.tile_count().ceil_div(strip_size), [u16(0); strip_size]),
-    depth,
-    threads,
-  }
-
-  all = List.filled_by(matrix.tile_count(), tile => tile)
-  scores.rescore(matrix, all[matrix.tiling.remote_tiles..], none)
-  scores
+  areas = RemoteAreas.new(matrix, first, edit totals)
+  team = Crew.new(matrix, first, threads, edit totals)
+  proof parts_make_the_whole(matrix, first)
+  Scores { posts, rows, tally: totals, depth, crew: team, remote: areas }
 }
 
 // Catches up after one post has opened, and perhaps another has closed.
 pub fn Scores.update(edit self, matrix: Matrix, opened: Int, closed: Int?) {
-  @posts.retain(post => post != closed)
-  if @depth is :two_nearest {
-    @rows[opened] = if closed is some(post) { @rows[post] } else { @tally.add_row() }
+  proved require @is_exact(matrix), matrix.input.is_post(opened), not @posts.has(opened)
+  proved require if closed is some(post) { @posts.has(post) and @has_row(post) }
+  claim @is_exact(matrix) and @depth == old @depth
+  claim @posts == matrix.input.swapped(old @posts, closed else opened, opened)
+  claim every post in @posts {
+    @has_row(post) == if post == opened { @depth is :two_nearest } else { (old self).has_row(post) }
   }
 
-  @rescore(matrix, @tiles_near(matrix, opened, closed else opened), Move { opened, closed })
+  spec (before, start) = (@lineup(), @tally)
+  prove is_laid_out(before, matrix, @tally, @depth)
+  remove(edit @posts, closed)
+  @rows[opened] = match (closed, @depth) {
+    (some(post), _) => @rows[post]
+    (none, :two_nearest) => @tally.add_row()
+    (none, :nearest) => none
+  }
+
   move = Move { opened, closed }
   change = Job { posts: @posts, move, rows: @rows, row_count: @tally.row_count(), depth: @depth }
+  spec (from, to) = (change.before(), change.after())
+  prove before.differs_by(from, [])
+  prove from.is_sound(@depth)
+  prove to.is_sound(@depth)
+  proof order_is_ignored(@crew, @remote, matrix, before, from, @depth)
+  @crew.update(matrix, change, move, edit @tally)
   @remote.update(matrix, change, move, edit @tally)
-  @posts.insert(@posts.partition_point(post => post < opened), opened)
+  proof parts_make_the_whole(matrix, change)
+  prove every cell: Cell { @tally.amount(cell) == whole_amount(to, matrix, cell) } by {
+    prove start.amount(cell) == whole_amount(before, matrix, cell)
+  }
+
+  insert(edit @posts, opened)
   if closed is some(post) { @rows[post] = none }
+  prove to.differs_by(@lineup(), [])
+  proof order_is_ignored(@crew, @remote, matrix, to, @lineup(), @depth)
+  prove is_laid_out(@lineup(), matrix, @tally, @depth)
+  proof same_members_sorted(
+    @posts,
+    matrix.input.swapped(before.posts, closed else opened, opened),
+    (a, b) => a < b,
+  )
 }
 
-simd fn Scores.tiles_near(self, matrix: Matrix, post: Int, other: Int) -> List<Int> {
-  simd512.enable()
-  var found = List<Int>()
-  for strip, horizons in @horizons {
-    near =
-      tiles_touched(matrix, post, strip, horizons) | tiles_touched(matrix, other, strip, horizons)
-    tiles.each_bit(near, at => {
-      tile = strip * strip_size + at
-      if matrix.tiling.remote_tiles <= tile < matrix.tile_count() { found.push(tile) }
-    })
+fn remove(edit posts: List<Int>, closed: Int?) {
+  proved require is_rising(posts)
+  claim is_rising(posts) and every post: Int {
+    posts.has(post) == ((old posts).has(post) and post != closed)
   }
 
-  found
+  posts.retain(post => post != closed)
 }
 
-// Each worker gets a run of the tiles and a patch of its own, so they share nothing that changes.
-fn Scores.rescore(edit self, matrix: Matrix, touched: [Int], move: Move?) {
-  if touched.is_empty() { return }
+fn insert(edit posts: List<Int>, opened: Int) {
+  proved require is_rising(posts), not posts.has(opened)
+  claim is_rising(posts)
+    and every post: Int { posts.has(post) == ((old posts).has(post) or post == opened) }
 
-  runs = runs_of(touched, min(@threads, touched.size.ceil_div(tiles_per_run * 4) * 4))
-  while @workers.size < runs.size { @workers.push(Worker.new(matrix, @depth)) }
-
-  job = Job { posts: @posts, move, rows: @rows, row_count: @tally.row_count(), depth: @depth }
-  @workers[..runs.size].parallel_each((number, edit worker) => {
-    worker.score(matrix, job, runs[number])
-  })
-
-  for number, run in runs {
-    worker = @workers[number]
-    for at, tile in run {
-      @horizons[tile / strip_size][tile % strip_size] = worker.horizons[at]
-    }
-
-    @tally.apply(worker.changes)
-  }
-}
-
-// Cuts the tiles into at most `count` runs. A core starts on its own stretch of runs, and then
-// helps the others, so the runs get shorter through each quarter, and the cores finish closer
-// together.
-fn runs_of(touched: [Int], count: Int) -> List<[Int]> {
-  quarter = count.ceil_div(4)
-  weights = List.filled_by(count, run => quarter - run % quarter)
-  total = weights.sum()
-  var runs = List<[Int]>(), done = 0
-  for weight in weights {
-    run = touched[done * touched.size / total..(done + weight) * touched.size / total]
-    if not run.is_empty() { runs.push(run) }
-    done += weight
-  }
-
-  runs
+  posts.insert(posts.partition_point(post => post < opened), opened)
 }

@@ -1,8 +1,9 @@
 // The swap search. Ties always go to the lowest posts, so its choices depend only on the totals.
 
+import ./crew { Threads }
 import ./matrix { Matrix }
 import ./roster { Roster, Swap }
-import ./scores { Scores, Threads }
+import ./scores { Scores }
 import ./tally { Tally }
 
 // A swap that the search accepted, and how much it lowered the cost.

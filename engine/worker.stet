@@ -129,13 +129,14 @@ inline fn score_tile(
   contenders: Contenders,
   edit changes: Patch,
 ) -> u16 {
-  spec depth = contenders.depth
+  spec depth = job.depth
   spec other = contenders.other[tile % strip_size]
 
   proved require changes.is_valid(matrix), job.is_sound(), tile < matrix.tile_count()
   proved require contenders.is_ready(matrix, tile % strip_size),
     is_reach(matrix, job.move, tile, other)
   proved require contenders.strip == tile / strip_size, contenders.open == job.posts
+  proved require contenders.depth == depth
   claim changes.is_valid(matrix) and job.after().is_within(matrix, tile, result)
   claim every cell: Cell {
     changes.amount(matrix, cell)

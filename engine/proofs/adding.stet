@@ -1,5 +1,7 @@
 // Facts about sums that several proofs use.
 
+import ../model { is_rising }
+
 pub proof fn by_parts(
   xs: [Int],
   whole: fn(Int) -> Int,
@@ -8,4 +10,20 @@ pub proof fn by_parts(
 ) {
   require every x in xs { whole(x) == one(x) + other(x) }
   claim xs.sum(whole) == xs.sum(one) + xs.sum(other)
+}
+
+// A sum over a range can leave out the numbers that add nothing.
+pub proof fn without_zeros(kept: [Int], from: Int, to: Int, amount: fn(Int) -> Int) {
+  require is_rising(kept), every x in kept { from <= x < to }
+  require every x in from..to { kept.has(x) or amount(x) == 0 }
+  decreases to - from
+  claim kept.sum(amount) == range_list(from, to).sum(amount)
+
+  if from < to {
+    if kept.last() == to - 1 {
+      without_zeros(kept[..kept.size - 1], from, to - 1, amount)
+    } else {
+      without_zeros(kept, from, to - 1, amount)
+    }
+  }
 }

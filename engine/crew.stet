@@ -1,0 +1,289 @@
+// Shares out the tiles that a move touches among threads, and adds up what they find. It has all
+// the tiles with calls, but for the remote ones.
+
+import cpu/simd512
+import ./cover { Depth, Horizons, tiles_touched }
+import ./job { Job, Move }
+import ./lineup { Lineup, far_posts_change_nothing }
+import ./matrix { Matrix }
+import ./model { is_rising }
+import ./proofs/adding
+import ./tally { Cell, Tally }
+import ./tiles { strip_size }
+import ./worker { Worker }
+
+pub type Threads = Int where it >= 1
+
+// A shorter run isn't worth handing to a thread, and merging what it finds.
+const tiles_per_run = 12
+
+pub type Crew { workers: List<Worker> = [], horizons: List<Horizons>, threads: Threads }
+
+// The workers have nothing left over, and each tile's horizon holds for these posts.
+pub spec fn Crew.is_true(self, matrix: Matrix, open: Lineup, depth: Depth) -> Bool {
+  @is_idle(matrix, depth) and every tile in matrix.tiling.remote_tiles..matrix.tile_count() {
+    holds(@horizons, matrix, open, tile)
+  }
+}
+
+spec fn Crew.is_idle(self, matrix: Matrix, depth: Depth) -> Bool {
+  @horizons.size == matrix.tile_count().ceil_div(strip_size)
+    and every member in @workers { member.is_idle(matrix, depth) }
+}
+
+spec fn holds(horizons: [Horizons], matrix: Matrix, open: Lineup, tile: Int) -> Bool {
+  0 <= tile < horizons.size * strip_size
+    and open.is_within(matrix, tile, horizons[tile / strip_size][tile % strip_size])
+}
+
+pub spec fn crew_amount(matrix: Matrix, job: Job, cell: Cell) -> Int {
+  job.amount(matrix, range_list(matrix.tiling.remote_tiles, matrix.tile_count()), cell)
+}
+
+spec fn is_own(matrix: Matrix, tile: Int) -> Bool {
+  matrix.tiling.remote_tiles <= tile < matrix.tile_count()
+}
+
+// Adds the tiles to a tally.
+pub fn Crew.new(matrix: Matrix, job: Job, threads: Threads, edit totals: Tally) -> Crew {
+  proved require job.is_sound()
+  claim result.is_true(matrix, job.after(), job.depth) and totals.is_shaped_like(old totals)
+  claim every cell: Cell {
+    totals.amount(cell) == (old totals).amount(cell) + crew_amount(matrix, job, cell)
+  }
+
+  horizons = List.filled(matrix.tile_count().ceil_div(strip_size), [u16(0); strip_size])
+  var crew = Crew { horizons, threads }
+  first = matrix.tiling.remote_tiles
+  all = List.filled_by(matrix.tile_count() - first, at => first + at)
+  prove all == range_list(first, matrix.tile_count())
+  prove every tile in first..matrix.tile_count() { all[tile - first] == tile }
+  crew.rescore(matrix, job, all, edit totals)
+  crew
+}
+
+// Catches up with the job's move.
+pub fn Crew.update(edit self, matrix: Matrix, job: Job, move: Move, edit totals: Tally) {
+  proved require job.move == move, job.is_sound(), @is_true(matrix, job.before(), job.depth)
+  claim @is_true(matrix, job.after(), job.depth) and totals.is_shaped_like(old totals)
+  claim every cell: Cell {
+    totals.amount(cell) == (old totals).amount(cell) + crew_amount(matrix, job, cell)
+  }
+
+  touched = @tiles_near(matrix, move)
+  prove every tile in matrix.tiling.remote_tiles..matrix.tile_count() {
+    touched.has(tile)
+      or (holds(@horizons, matrix, job.after(), tile)
+        and every cell: Cell { job.change(matrix, tile, cell) == 0 })
+  } by {
+    horizon = @horizons[tile / strip_size][tile % strip_size]
+    far_posts_change_nothing(job.before(), job.after(), move.posts(), matrix, tile, horizon)
+  }
+
+  prove every cell: Cell {
+    job.amount(matrix, touched, cell) == crew_amount(matrix, job, cell)
+  } by {
+    adding.without_zeros(
+      touched,
+      matrix.tiling.remote_tiles,
+      matrix.tile_count(),
+      tile => job.change(matrix, tile, cell),
+    )
+  }
+
+  @rescore(matrix, job, touched, edit totals)
+}
+
+spec fn Crew.is_far(self, matrix: Matrix, move: Move, tile: Int) -> Bool {
+  0 <= tile < @horizons.size * strip_size and every post in move.posts() {
+    matrix.is_beyond(post, tile, @horizons[tile / strip_size][tile % strip_size])
+  }
+}
+
+// The list has each tile before `end` that the move may change.
+spec fn Crew.are_near(self, found: [Int], matrix: Matrix, move: Move, end: Int) -> Bool {
+  is_rising(found)
+    and (every tile in found { is_own(matrix, tile) and tile < end })
+    and (every tile in 0..end {
+      not is_own(matrix, tile) or found.has(tile) or @is_far(matrix, move, tile)
+    })
+}
+
+simd fn Crew.tiles_near(self, matrix: Matrix, move: Move) -> List<Int> {
+  claim @are_near(result, matrix, move, @horizons.size * strip_size)
+
+  simd512.enable()
+  var found = List<Int>()
+  for strip, horizons in @horizons {
+    invariant @are_near(found, matrix, move, strip * strip_size)
+
+    var near = tiles.either(
+      tiles_touched(matrix, move.opened, strip, horizons),
+      tiles_touched(matrix, move.closed else move.opened, strip, horizons),
+    )
+    prove every at in strip_size..64 { not has_bit(near, at) }
+    spec var from = 0
+    while near != 0 {
+      decreases near
+      invariant 0 <= from <= strip_size
+        and @are_near(found, matrix, move, strip * strip_size + from)
+      invariant every at in 0..64 { from <= at < strip_size or not has_bit(near, at) }
+      invariant every other in strip * strip_size + from..(strip + 1) * strip_size {
+        has_bit(near, other % strip_size)
+          or not is_own(matrix, other)
+          or @is_far(matrix, move, other)
+      }
+
+      at = tiles.take_lane(edit near)
+      tile = strip * strip_size + at
+      if matrix.tiling.remote_tiles <= tile < matrix.tile_count() { found.push(tile) }
+      spec from = at + 1
+    }
+  }
+
+  found
+}
+
+// Each worker gets a run of the tiles and a patch of its own, so they share nothing that changes.
+fn Crew.rescore(edit self, matrix: Matrix, job: Job, touched: [Int], edit totals: Tally) {
+  proved require @is_idle(matrix, job.depth),
+    job.is_sound(),
+    every tile in touched { is_own(matrix, tile) }
+  claim @is_idle(matrix, job.depth) and totals.is_shaped_like(old totals)
+  claim are_renewed(old @horizons, @horizons, matrix, job.after(), touched)
+
+  // However the tiles are split, the total is the same.
+  claim every cell: Cell {
+    totals.amount(cell) == (old totals).amount(cell) + job.amount(matrix, touched, cell)
+  }
+
+  if touched.is_empty() { return }
+
+  cuts = cuts_of(touched.size, min(@threads, touched.size.ceil_div(tiles_per_run * 4) * 4))
+  runs = List.filled_by(cuts.size - 1, number => touched[cuts[number]..cuts[number + 1]])
+  while @workers.size < runs.size {
+    invariant every member in @workers { member.is_idle(matrix, job.depth) }
+
+    @workers.push(Worker.new(matrix, job.depth))
+  }
+
+  score_runs(edit @workers[..runs.size], matrix, job, runs)
+  spec (start, earlier) = (totals, @horizons)
+  for number, run in runs {
+    invariant totals.is_shaped_like(start)
+      and are_renewed(earlier, @horizons, matrix, job.after(), touched[..cuts[number]])
+    invariant every cell: Cell {
+      totals.amount(cell) == start.amount(cell) + job.amount(matrix, touched[..cuts[number]], cell)
+    }
+
+    member = @workers[number]
+    prove member.has_scored(matrix, job, run)
+    prove touched[..cuts[number + 1]] == touched[..cuts[number]] + run
+    renew(edit @horizons, run, member.horizons, proof_only(matrix), proof_only(job.after()))
+    totals.apply(member.changes)
+  }
+}
+
+fn score_runs(edit workers: [Worker], matrix: Matrix, job: Job, runs: [[Int]]) {
+  proved require workers.size == runs.size, job.is_sound()
+  proved require every member in workers { member.is_idle(matrix, job.depth) }
+  proved require every run in runs {
+    every tile in run { is_own(matrix, tile) }
+  }
+
+  claim every number, member in workers {
+    member.is_idle(matrix, job.depth) and member.has_scored(matrix, job, runs[number])
+  }
+
+  workers.parallel_each((number, edit member) => {
+    invariant every other in 0..workers.size {
+      workers[other].is_idle(matrix, job.depth)
+        and (other >= number or workers[other].has_scored(matrix, job, runs[other]))
+    }
+
+    member.score(matrix, job, runs[number])
+  })
+}
+
+// The horizons hold for the tiles that are `done`, and for any that they held for before.
+spec fn are_renewed(
+  before: [Horizons],
+  after: [Horizons],
+  matrix: Matrix,
+  open: Lineup,
+  done: [Int],
+) -> Bool {
+  after.size == before.size and every tile in 0..matrix.tile_count() {
+    if done.has(tile) or holds(before, matrix, open, tile) { holds(after, matrix, open, tile) }
+  }
+}
+
+inline fn renew(
+  edit horizons: [Horizons],
+  run: [Int],
+  found: [u16],
+  matrix: ProofOnly<Matrix>,
+  open: ProofOnly<Lineup>,
+) {
+  proved require found.size == run.size,
+    every at, tile in run { open.is_within(matrix, tile, found[at]) }
+  claim are_renewed(old horizons, horizons, matrix, open, run)
+
+  spec before = horizons
+  for at, tile in run {
+    invariant are_renewed(before, horizons, matrix, open, run[..at])
+
+    horizons[tile / strip_size][tile % strip_size] = found[at]
+  }
+}
+
+// Where to cut some tiles into at most `count` runs. A core starts on its own stretch of runs, and
+// then helps the others, so the runs get shorter through each quarter, and the cores finish closer
+// together.
+fn cuts_of(size: Size, count: Int) -> List<Int> {
+  proved require size > 0, count > 0
+  claim result.size > 1 and result[0] == 0 and result[result.size - 1] == size
+  claim is_rising(result) and every cut in result { 0 <= cut <= size }
+
+  quarter = count.ceil_div(4)
+  weights = List.filled_by(count, run => quarter - run % quarter)
+  total = weights.sum()
+  var cuts: List<Int> = [0], done = 0
+  for weight in weights {
+    invariant cuts.size > 0
+      and cuts[0] == 0
+      and is_rising(cuts)
+      and every earlier in cuts { 0 <= earlier < size }
+
+    done += weight
+    cut = done * size / total
+    if cuts[cuts.size - 1] < cut < size { cuts.push(cut) }
+  }
+
+  cuts.push(size)
+  cuts
+}
+
+pub proof fn order_is_ignored(
+  crew: Crew,
+  matrix: Matrix,
+  open: Lineup,
+  reordered: Lineup,
+  depth: Depth,
+) {
+  require crew.is_true(matrix, open, depth), open.differs_by(reordered, [])
+  claim crew.is_true(matrix, reordered, depth)
+
+  prove every tile in matrix.tiling.remote_tiles..matrix.tile_count() {
+    holds(crew.horizons, matrix, reordered, tile)
+  } by {
+    far_posts_change_nothing(
+      open,
+      reordered,
+      [],
+      matrix,
+      tile,
+      crew.horizons[tile / strip_size][tile % strip_size],
+    )
+  }
+}
