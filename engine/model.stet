@@ -82,3 +82,19 @@ pub spec fn Input.added(self, posts: [Int], open: Int) -> List<Int> { @swapped(p
 pub spec fn Input.saving(self, posts: [Int], close: Int, open: Int) -> Int {
   @cost(posts) - @cost(@swapped(posts, close, open))
 }
+
+// How much opening one more post lowers the cost.
+pub spec fn Input.gain(self, posts: [Int], open: Int) -> Int {
+  @cost(posts) - @cost(@added(posts, open))
+}
+
+pub spec fn Input.can_open(self, posts: [Int], post: Int) -> Bool {
+  @is_post(post) and not posts.has(post)
+}
+
+pub proof fn more_posts_cost_no_more(input: Input, fewer: [Int], more: [Int]) {
+  require every post in fewer { more.has(post) }
+  claim input.cost(more) <= input.cost(fewer)
+
+  prove every area in input.areas() { input.time_from(more, area) <= input.time_from(fewer, area) }
+}

@@ -8,10 +8,12 @@ import ./job { Job, Move }
 import ./lineup { Lineup, far_posts_change_nothing }
 import ./matrix { Matrix }
 import ./model { is_rising }
+import ./proofs/adding
 import ./remote { RemoteAreas, remote_amount }
-import ./shares { row_of }
-import ./tally { Cell, Tally }
+import ./shares { owns, row_of }
+import ./tally { Cell, Tally, gains_row }
 import ./tiles { no_route }
+import ./tiling
 
 pub type Scores {
   // The open posts, in rising order.

@@ -1,6 +1,6 @@
 // Facts about sums that several proofs use.
 
-import ../model { is_rising }
+import ../model { Input, is_rising }
 
 pub proof fn by_parts(
   xs: [Int],
@@ -26,4 +26,21 @@ pub proof fn without_zeros(kept: [Int], from: Int, to: Int, amount: fn(Int) -> I
       without_zeros(kept, from, to - 1, amount)
     }
   }
+}
+
+pub proof fn by_areas(
+  input: Input,
+  whole: fn(Int) -> Int,
+  one: fn(Int) -> Int,
+  other: fn(Int) -> Int,
+) {
+  require every area in input.areas() { whole(area) == one(area) + other(area) }
+  claim input.weighted(whole) == input.weighted(one) + input.weighted(other)
+
+  by_parts(
+    input.areas(),
+    area => Int(input.calls.get(area) else 0) * whole(area),
+    area => Int(input.calls.get(area) else 0) * one(area),
+    area => Int(input.calls.get(area) else 0) * other(area),
+  )
 }

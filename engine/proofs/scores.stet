@@ -57,3 +57,115 @@ proof fn order_is_ignored(
   crew.order_is_ignored(team, matrix, open, reordered, depth)
   remote.order_is_ignored(areas, matrix, open.posts, reordered.posts)
 }
+
+proof fn cell_is_true(scores: Scores, matrix: Matrix, cell: Cell) {
+  require scores.is_exact(matrix)
+  claim scores.tally.amount(cell)
+    == matrix.input.weighted(area => scores.lineup().share(matrix, cell, area))
+
+  prove scores.tally.amount(cell) == whole_amount(scores.lineup(), matrix, cell)
+
+  tiling.sum_by_tiles(
+    matrix.tiling,
+    matrix.input.calls,
+    area => scores.lineup().share(matrix, cell, area),
+  )
+}
+
+// A swap saves gain - loss + refund. With no row, nothing closes, and it saves the gain.
+proof fn area_saves(open: Lineup, matrix: Matrix, close: Int, row: Int, seat: Size, area: Int) {
+  spec post = matrix.posts.get(seat) else -1
+
+  require row != gains_row
+  require every other in open.posts {
+    matrix.input.is_post(other) and owns(open.rows, other, row) == (other == close)
+  }
+
+  claim matrix.input.time_from(open.posts, area)
+      - matrix.input.time_from(matrix.input.swapped(open.posts, close, post), area)
+    == saved_at(open, matrix, row, seat, area)
+
+  prove matrix.input.time_from(matrix.input.swapped(open.posts, close, post), area)
+    == min(open.level(matrix.input, row, area), matrix.input.time(post, area))
+}
+
+spec fn saved_at(open: Lineup, matrix: Matrix, row: Int, seat: Size, area: Int) -> Int {
+  open.share(matrix, Cell { row: gains_row, column: :seat(seat) }, area)
+    - open.share(matrix, Cell { row, column: :total }, area)
+    + open.share(matrix, Cell { row, column: :seat(seat) }, area)
+}
+
+proof fn row_saves(scores: Scores, matrix: Matrix, close: Int, row: Int, seat: Size) {
+  require scores.is_exact(matrix), row != gains_row
+  require every other in scores.posts { owns(scores.rows, other, row) == (other == close) }
+  claim scores.tally.saved(row, seat)
+    == matrix.input.saving(scores.posts, close, matrix.posts.get(seat) else -1)
+
+  (input, open) = (matrix.input, scores.lineup())
+  after = input.swapped(scores.posts, close, matrix.posts.get(seat) else -1)
+  (gain, loss, refund) = (
+    Cell { row: gains_row, column: :seat(seat) },
+    Cell { row, column: :total },
+    Cell { row, column: :seat(seat) },
+  )
+  cell_is_true(scores, matrix, gain)
+  cell_is_true(scores, matrix, loss)
+  cell_is_true(scores, matrix, refund)
+  prove every area in input.areas() {
+    input.time_from(open.posts, area)
+      == input.time_from(after, area) + saved_at(open, matrix, row, seat, area)
+  } by {
+    area_saves(open, matrix, close, row, seat, area)
+  }
+
+  adding.by_areas(
+    input,
+    area => input.time_from(open.posts, area),
+    area => input.time_from(after, area),
+    area => saved_at(open, matrix, row, seat, area),
+  )
+  adding.by_areas(
+    input,
+    area => open.share(matrix, gain, area) + open.share(matrix, refund, area),
+    area => open.share(matrix, loss, area),
+    area => saved_at(open, matrix, row, seat, area),
+  )
+  adding.by_areas(
+    input,
+    area => open.share(matrix, gain, area) + open.share(matrix, refund, area),
+    area => open.share(matrix, gain, area),
+    area => open.share(matrix, refund, area),
+  )
+}
+
+// The tally has the true saving of each swap. Only a swap for a closed post saves anything.
+pub proof fn saving_is_true(scores: Scores, matrix: Matrix, close: Int, row: Size, seat: Size) {
+  spec post = matrix.posts.get(seat) else -1
+
+  require scores.is_exact(matrix), scores.posts.has(close), row_of(scores.rows, close) == row
+
+  claim scores.tally.saved(row, seat) == matrix.input.saving(scores.posts, close, post)
+  claim matrix.input.can_open(scores.posts, post) or scores.tally.saved(row, seat) <= 0
+
+  prove is_laid_out(scores.lineup(), matrix, scores.tally, scores.depth)
+  row_saves(scores, matrix, close, row, seat)
+  if not matrix.input.can_open(scores.posts, post) {
+    model.more_posts_cost_no_more(
+      matrix.input,
+      matrix.input.swapped(scores.posts, close, post),
+      scores.posts,
+    )
+  }
+}
+
+pub proof fn gain_is_true(scores: Scores, matrix: Matrix, post: Int) {
+  require scores.is_exact(matrix), matrix.input.can_open(scores.posts, post)
+  claim scores.tally.amount(Cell { row: gains_row, column: :seat(matrix.seats[post]) })
+    == matrix.input.gain(scores.posts, post)
+  claim matrix.input.gain(scores.posts, post) >= 0
+
+  prove is_laid_out(scores.lineup(), matrix, scores.tally, scores.depth)
+
+  row_saves(scores, matrix, post, -1, matrix.seats[post])
+  model.more_posts_cost_no_more(matrix.input, scores.posts, matrix.input.added(scores.posts, post))
+}
