@@ -5,17 +5,18 @@
 
 pub module
 
+import ./engine/descent { filled, grown, is_descent }
 import ./engine/matrix { Matrix }
 import ./engine/model
 import ./engine/roster { Roster }
-import ./engine/search as swap_search { Search }
+import ./engine/search { Search }
 import ./engine/service
 import ./engine/tiles
 
 pub type Input = model.Input
 pub type Service = service.Service
 pub type District = service.District
-pub type Step = swap_search.Step
+pub type Step = descent.Step
 
 // The time to give where a post can't reach an area. The cost counts it as a trip of 65,535.
 pub const no_route: u16 = tiles.no_route
@@ -68,6 +69,12 @@ pub data Plan {
   steps: List<Step>,
 }
 
+// The plan is where the best swaps lead from the start, and its service is the true one.
+pub spec fn Plan.is_reached_from(self, start: [Int], input: Input, options: Options) -> Bool {
+  is_descent(input, start, options.required, @steps, @posts)
+    and @service.is_true(input, @posts, options.reach)
+}
+
 // Travel times and expected calls, prepared once for any number of searches.
 pub type Region { matrix: Matrix }
 
@@ -112,18 +119,19 @@ pub fn Region.plan(self, vehicles: Int, options: Options) -> Plan fails Problem 
   claim succeeds == @can_staff(vehicles, options.required)
   claim if succeeds { @is_staffed(result.posts, vehicles, options.required) }
   claim if succeeds {
-    result.service.is_true(@input(), result.posts, options.reach)
+    result.is_reached_from(filled(@input(), options.required, vehicles), @input(), options)
   }
 
   @check_request(vehicles, options.required)
-  var search = @start_search(vehicles, options)
-  @finish(edit search, options)
+  @finish(Search.fill(@matrix, options.required, vehicles, options.threads), options)
 }
 
 // Returns a plan for each number of vehicles from `fewest` to `most`, in that order. Each starts
 // from the one before, so it never costs more than that one, and may differ from what `plan` gives.
 pub fn Region.plan_each(self, fewest: Int, most: Int, options: Options) -> List<Plan>
     fails Problem {
+  spec first = filled(@input(), options.required, fewest)
+
   claim succeeds == (@can_staff(fewest, options.required) and @can_staff(most, options.required))
   claim if succeeds { result.size == max(most - fewest + 1, 0) }
   claim if succeeds {
@@ -131,23 +139,33 @@ pub fn Region.plan_each(self, fewest: Int, most: Int, options: Options) -> List<
   }
 
   claim if succeeds {
-    every plan in result { plan.service.is_true(@input(), plan.posts, options.reach) }
+    every at, plan in result {
+      start = if at == 0 { first } else { grown(@input(), result[at - 1].posts) }
+      plan.is_reached_from(start, @input(), options)
+    }
   }
 
   @check_request(fewest, options.required)
   @check_request(most, options.required)
   if most < fewest { return [] }
 
-  var search = @start_search(fewest, options)
+  var search = Search.fill(@matrix, options.required, fewest, options.threads)
   var steps: List<List<Step>> = [search.settle(@matrix)]
-  var sets: List<List<Int>> = [search.roster.posts()]
+  var sets: List<List<Int>> = [search.posts()]
   for vehicles in fewest..most {
-    invariant search.roster.open.size == vehicles and sets.size == vehicles - fewest + 1
+    invariant search.is_ready(@matrix, options.required) and search.posts().size == vehicles
+    invariant sets.size == vehicles - fewest + 1
+      and steps.size == sets.size
+      and sets.last() == search.posts()
     invariant every at, posts in sets { @is_staffed(posts, fewest + at, options.required) }
+    invariant every at, posts in sets {
+      start = if at == 0 { first } else { grown(@input(), sets[at - 1]) }
+      is_descent(@input(), start, options.required, steps[at], posts)
+    }
 
     search.grow(@matrix)
     steps.push(search.settle(@matrix))
-    sets.push(search.roster.posts())
+    sets.push(search.posts())
   }
 
   services = service.describe_each(@matrix, sets, options.reach)
@@ -155,7 +173,9 @@ pub fn Region.plan_each(self, fewest: Int, most: Int, options: Options) -> List<
   for at, described in take services {
     invariant plans.size == at
     invariant every earlier, plan in plans {
-      plan.posts == sets[earlier] and plan.service.is_true(@input(), plan.posts, options.reach)
+      plan.posts == sets[earlier]
+        and plan.steps == steps[earlier]
+        and plan.service.is_true(@input(), plan.posts, options.reach)
     }
 
     plans.push(Plan { posts: sets[at], service: described, steps: steps[at] })
@@ -168,9 +188,7 @@ pub fn Region.plan_each(self, fewest: Int, most: Int, options: Options) -> List<
 pub fn Region.improve(self, start: [Int], options: Options) -> Plan fails Problem {
   claim succeeds == (@are_distinct(start) and every post in options.required { start.has(post) })
   claim if succeeds { @is_staffed(result.posts, start.size, options.required) }
-  claim if succeeds {
-    result.service.is_true(@input(), result.posts, options.reach)
-  }
+  claim if succeeds { result.is_reached_from(start.sorted(), @input(), options) }
 
   open = @distinct(start)
   @check_known(options.required)
@@ -179,8 +197,9 @@ pub fn Region.improve(self, start: [Int], options: Options) -> Plan fails Proble
   }
 
   roster = Roster.new(@post_count(), options.required, open)
-  var search = Search.new(@matrix, roster, options.threads)
-  @finish(edit search, options)
+  search = Search.new(@matrix, roster, :two_nearest, options.threads)
+  proof model.same_posts(search.posts(), start.sorted())
+  @finish(search, options)
 }
 
 // The posts are real, and none is repeated.
@@ -203,30 +222,13 @@ pub spec fn Region.is_staffed(self, posts: [Int], vehicles: Int, required: [Int]
     and (every post in required { posts.has(post) })
 }
 
-spec fn Region.is_set_up(self, search: Search, required: [Int]) -> Bool {
-  search.roster.post_count == @matrix.post_count
-    and (every post in required { search.roster.required.has(post) })
-}
-
-fn Region.start_search(self, vehicles: Int, options: Options) -> Search {
-  proved require @can_staff(vehicles, options.required)
-  claim @is_set_up(result, options.required)
-  claim result.roster.open.size == vehicles
-
-  roster = Roster.new(@post_count(), options.required, Set.of(options.required))
-  filled = swap_search.fill(@matrix, roster, vehicles, options.threads)
-  Search.new(@matrix, filled, options.threads)
-}
-
-fn Region.finish(self, edit search: Search, options: Options) -> Plan {
-  proved require @is_set_up(search, options.required)
-  claim @is_set_up(search, options.required)
-  claim search.roster.open.size == old search.roster.open.size
-  claim @is_staffed(result.posts, search.roster.open.size, options.required)
-  claim result.service.is_true(@input(), result.posts, options.reach)
+fn Region.finish(self, take search: Search, options: Options) -> Plan {
+  proved require search.is_ready(@matrix, options.required)
+  claim @is_staffed(result.posts, (old search).posts().size, options.required)
+  claim result.is_reached_from((old search).posts(), @input(), options)
 
   steps = search.settle(@matrix)
-  posts = search.roster.posts()
+  posts = search.posts()
   Plan { posts, service: service.describe(@matrix, posts, options.reach), steps }
 }
 

@@ -98,3 +98,13 @@ pub proof fn more_posts_cost_no_more(input: Input, fewer: [Int], more: [Int]) {
 
   prove every area in input.areas() { input.time_from(more, area) <= input.time_from(fewer, area) }
 }
+
+pub proof fn same_posts(a: [Int], b: [Int]) {
+  require is_rising(a),
+    is_rising(b),
+    every post in a { b.has(post) },
+    every post in b { a.has(post) }
+  claim a == b
+
+  same_members_sorted(a, b, (lower, higher) => lower < higher)
+}

@@ -7,20 +7,36 @@ pub type Roster {
   pub readonly post_count: Size,
   pub readonly required: Set<Int>,
   pub readonly open: Set<Int>,
+
+  // The required posts, as the caller listed them.
+  pub readonly requested: ProofOnly<List<Int>>,
 }
+  claim every post: Int { @required.has(post) == @requested.has(post) }
   claim every post in @open { 0 <= post < @post_count }
   claim every post in @required { @open.has(post) }
 
 // An exchange of one open post for a closed one.
 pub data Swap { close: Int, open: Int }
 
+pub spec fn Roster.is_for(self, post_count: Int, required: [Int]) -> Bool {
+  @post_count == post_count and @requested == required
+}
+
+// These are just the open posts, in rising order.
+pub spec fn Roster.is_listed(self, posts: [Int]) -> Bool {
+  posts.size == @open.size
+    and is_rising(posts)
+    and (every post in posts { @open.has(post) })
+    and (every post in @open { posts.has(post) })
+}
+
 pub fn Roster.new(post_count: Size, required: [Int], take open: Set<Int>) -> Roster {
   proved require every post in open { 0 <= post < post_count }
   proved require every post in required { open.has(post) }
   claim result.post_count == post_count and identical(result.open, old open)
-  claim result.required == Set.of(required)
+  claim result.required == Set.of(required) and result.requested == required
 
-  Roster { post_count, required: Set.of(required), open }
+  Roster { post_count, required: Set.of(required), open, requested: proof_only(required) }
 }
 
 pub fn Roster.can_open(self, post: Int) -> Bool { 0 <= post < @post_count and not @open.has(post) }
@@ -28,16 +44,24 @@ pub fn Roster.can_open(self, post: Int) -> Bool { 0 <= post < @post_count and no
 pub fn Roster.can_close(self, post: Int) -> Bool { @open.has(post) and not @required.has(post) }
 
 pub fn Roster.add(edit self, post: Int) {
-  require @can_open(post)
-  claim @open.size == old @open.size + 1 and @open.has(post)
+  proved require @can_open(post)
+  claim @open.size == old @open.size + 1
+  claim every other: Int {
+    @open.has(other) == ((old @open).has(other) or other == post)
+  }
+
   claim identical(self, Roster { ..old self, open: @open })
 
   _ = @open.add(post)
 }
 
 pub fn Roster.swap(edit self, swap: Swap) {
-  require @can_close(swap.close), @can_open(swap.open)
-  claim @open.size == old @open.size and @open.has(swap.open) and not @open.has(swap.close)
+  proved require @can_close(swap.close), @can_open(swap.open)
+  claim @open.size == old @open.size
+  claim every post: Int {
+    @open.has(post) == (post == swap.open or ((old @open).has(post) and post != swap.close))
+  }
+
   claim identical(self, Roster { ..old self, open: @open })
 
   _ = @open.swap_remove(swap.close)
@@ -46,9 +70,7 @@ pub fn Roster.swap(edit self, swap: Swap) {
 
 // The open posts, in rising order.
 pub fn Roster.posts(self) -> List<Int> {
-  claim result.size == @open.size
-  claim every post: Int { result.has(post) == @open.has(post) }
-  claim is_rising(result)
+  claim @is_listed(result)
 
   @open.keys().sorted()
 }

@@ -79,6 +79,7 @@ pub fn Scores.update(edit self, matrix: Matrix, opened: Int, closed: Int?) {
   proved require @is_exact(matrix), matrix.input.is_post(opened), not @posts.has(opened)
   proved require if closed is some(post) { @posts.has(post) and @has_row(post) }
   claim @is_exact(matrix) and @depth == old @depth
+  claim @posts.size == old @posts.size + Int(closed is none)
   claim @posts == matrix.input.swapped(old @posts, closed else opened, opened)
   claim every post in @posts {
     @has_row(post) == if post == opened { @depth is :two_nearest } else { (old self).has_row(post) }
@@ -112,24 +113,22 @@ pub fn Scores.update(edit self, matrix: Matrix, opened: Int, closed: Int?) {
   prove to.differs_by(@lineup(), [])
   proof order_is_ignored(@crew, @remote, matrix, to, @lineup(), @depth)
   prove is_laid_out(@lineup(), matrix, @tally, @depth)
-  proof same_members_sorted(
-    @posts,
-    matrix.input.swapped(before.posts, closed else opened, opened),
-    (a, b) => a < b,
-  )
+  proof model.same_posts(@posts, matrix.input.swapped(before.posts, closed else opened, opened))
 }
 
 fn remove(edit posts: List<Int>, closed: Int?) {
-  proved require is_rising(posts)
+  proved require is_rising(posts), if closed is some(post) { posts.has(post) }
+  claim posts.size == old posts.size - Int(closed is not none)
   claim is_rising(posts) and every post: Int {
     posts.has(post) == ((old posts).has(post) and post != closed)
   }
 
-  posts.retain(post => post != closed)
+  if closed is some(post) and posts.find(post) is some(at) { _ = posts.remove(at) }
 }
 
 fn insert(edit posts: List<Int>, opened: Int) {
   proved require is_rising(posts), not posts.has(opened)
+  claim posts.size == old posts.size + 1
   claim is_rising(posts)
     and every post: Int { posts.has(post) == ((old posts).has(post) or post == opened) }
 

@@ -1,56 +1,113 @@
 // The swap search. Ties always go to the lowest posts, so its choices depend only on the totals.
 
+import ./cover { Depth }
 import ./crew { Threads }
+import ./descent {
+  Step, are_best, filled, grown, is_descent, is_most_useful, is_settled, posts_after,
+}
 import ./matrix { Matrix }
+import ./model { same_posts }
 import ./roster { Roster, Swap }
-import ./scores { Scores }
-import ./tally { Tally }
+import ./scores { Scores, gain_is_true, saving_is_true }
+import ./tally { Offer, beats }
 
-// A swap that the search accepted, and how much it lowered the cost.
-pub data Step { close: Int, open: Int, saving: Int }
+pub type Search { roster: Roster, scores: Scores }
 
-pub type Search { pub readonly roster: Roster, pub readonly scores: Scores }
+// The open posts, in rising order.
+pub fn Search.posts(self) -> [Int] { @scores.posts }
 
-pub fn Search.new(matrix: Matrix, take roster: Roster, threads: Threads) -> Search {
-  claim identical(result.roster, old roster)
+// The scores are exact for the roster's posts, and have a row for each that could close.
+spec fn Search.is_scored(self, matrix: Matrix, required: [Int]) -> Bool {
+  @roster.is_for(matrix.post_count, required)
+    and @roster.is_listed(@scores.posts)
+    and @scores.is_exact(matrix)
+    and every post in @scores.posts {
+      @scores.has_row(post) == (@scores.depth is :two_nearest and not required.has(post))
+    }
+}
 
-  scores = Scores.new(matrix, roster.posts(), roster.required, :two_nearest, threads)
+pub spec fn Search.is_ready(self, matrix: Matrix, required: [Int]) -> Bool {
+  @is_scored(matrix, required) and @scores.depth is :two_nearest
+}
+
+pub fn Search.new(matrix: Matrix, take roster: Roster, depth: Depth, threads: Threads) -> Search {
+  proved require roster.post_count == matrix.post_count
+  claim identical(result.roster, old roster) and result.scores.depth == depth
+  claim result.is_scored(matrix, result.roster.requested)
+
+  scores = Scores.new(matrix, roster.posts(), roster.required, depth, threads)
   Search { roster, scores }
 }
 
 // Opens the most useful post until there's one for each vehicle. Nothing closes meanwhile, so this
 // totals only the gains, which is far less work.
-pub fn fill(matrix: Matrix, take roster: Roster, vehicles: Int, threads: Threads) -> Roster {
-  require roster.open.size <= vehicles <= roster.post_count
-  claim result.open.size == vehicles
-  claim result.post_count == old roster.post_count
-    and identical(result.required, old roster.required)
+pub fn Search.fill(matrix: Matrix, required: [Int], vehicles: Int, threads: Threads) -> Search {
+  proved require every post in required { matrix.input.is_post(post) }
+  proved require Set.of(required).size <= vehicles <= matrix.post_count
+  claim result.is_ready(matrix, required) and result.posts().size == vehicles
+  claim result.posts() == filled(matrix.input, required, vehicles)
 
-  if roster.open.size == vehicles { return roster }
+  var roster = Roster.new(matrix.post_count, required, Set.of(required))
+  fewest = roster.open.size
+  proof same_posts(roster.posts(), matrix.input.candidates().filter(post => required.has(post)))
+  prove roster.is_listed(filled(matrix.input, required, fewest))
+  if fewest < vehicles {
+    var filling = Search.new(matrix, roster, :nearest, threads)
+    proof same_posts(filling.posts(), filled(matrix.input, required, fewest))
+    for count in fewest..vehicles {
+      invariant filling.is_scored(matrix, required) and filling.posts().size == count
+      invariant filling.posts() == filled(matrix.input, required, count)
 
-  scores = Scores.new(matrix, roster.posts(), roster.required, :nearest, threads)
-  var search = Search { roster, scores }
-  for _ in search.roster.open.size..vehicles { search.grow(matrix) }
-  search.roster
+      filling.grow(matrix)
+    }
+
+    roster = filling.roster
+  }
+
+  search = Search.new(matrix, roster, :two_nearest, threads)
+  proof same_posts(search.posts(), filled(matrix.input, required, vehicles))
+  search
 }
 
 // Opens the post that lowers the cost most. If none lowers it, that's the lowest closed post.
 pub fn Search.grow(edit self, matrix: Matrix) {
-  require @roster.open.size < @roster.post_count
-  claim @roster.open.size == old @roster.open.size + 1
-  claim @roster.post_count == old @roster.post_count
-    and identical(@roster.required, old @roster.required)
+  spec required = old @roster.requested
 
-  post = best_opening(matrix, @scores.tally, @roster) else panic("some post is still closed")
+  proved require @is_scored(matrix, required), @posts().size < matrix.post_count
+  claim @is_scored(matrix, required) and @scores.depth == old @scores.depth
+  claim @posts() == grown(matrix.input, (old self).posts())
+    and @posts().size == (old self).posts().size + 1
+
+  post = @best_opening(matrix)
+  proof descent.only_one_is_most_useful(matrix.input, @posts(), post)
   @roster.add(post)
   @scores.update(matrix, post, none)
 }
 
-fn best_opening(matrix: Matrix, tally: Tally, roster: Roster) -> Int? {
-  var best: Int? = none, most = -1
+fn Search.best_opening(self, matrix: Matrix) -> Int {
+  proved require @is_scored(matrix, @roster.requested), @posts().size < matrix.post_count
+  claim is_most_useful(matrix.input, @posts(), result)
+
+  var best = 0, most = -1
   for post, seat in matrix.seats {
-    gain = tally.gain(seat)
-    if gain > most and roster.can_open(post) { (best, most) = (post, gain) }
+    invariant most == -1
+      or (most >= 0
+        and best < post
+        and matrix.input.can_open(@posts(), best)
+        and most == matrix.input.gain(@posts(), best))
+    invariant every other in 0..post {
+      rival = matrix.input.gain(@posts(), other)
+      @posts().has(other) or (most >= 0 and (rival < most or (rival == most and best <= other)))
+    }
+
+    gain = @scores.tally.gain(seat)
+    proof if not @posts().has(post) { gain_is_true(@scores, matrix, post) }
+    if gain > most and @roster.can_open(post) { (best, most) = (post, gain) }
+  }
+
+  // There are fewer open posts than candidates, so some post was closed.
+  proof if most == -1 {
+    pigeonhole(range_list(0, matrix.post_count), post => post, @posts())
   }
 
   best
@@ -58,42 +115,101 @@ fn best_opening(matrix: Matrix, tally: Tally, roster: Roster) -> Int? {
 
 // Makes the best swap until none lowers the cost, and returns those that it made.
 pub fn Search.settle(edit self, matrix: Matrix) -> List<Step> {
-  claim @roster.open.size == old @roster.open.size
-  claim @roster.post_count == old @roster.post_count
-    and identical(@roster.required, old @roster.required)
-  claim every step in result { step.saving > 0 }
+  spec required = old @roster.requested
+  spec start = (old self).posts()
+
+  proved require @is_ready(matrix, required)
+  claim @is_ready(matrix, required) and @posts().size == start.size
+  claim is_descent(matrix.input, start, required, result, @posts())
 
   var steps = List<Step>()
-  while best_step(matrix, @scores) is some(step) {
-    decreases @scores.tally.cost()
+  while @best_step(matrix) is some(step) {
+    decreases matrix.input.cost(@posts())
+    invariant @is_ready(matrix, required) and @posts().size == start.size
+    invariant @posts() == posts_after(matrix.input, start, steps)
+      and are_best(matrix.input, start, required, steps)
 
-    expected = @scores.tally.cost() - step.saving
-    @roster.swap(Swap { close: step.close, open: step.open })
-    @scores.update(matrix, step.open, step.close)
-
-    // The cost comes from the areas' new times, and not from the gains and losses that chose the
-    // swap.
-    if expected < 0 or @scores.tally.cost() != expected {
-      panic("a swap didn't save what it was scored to")
-    }
-
+    @make(matrix, step)
     steps.push(step)
   }
 
   steps
 }
 
-// The swap that saves the most, if any saves something. An open post has no gain, and its refund is
-// at most the loss, so it's never the one to open.
-fn best_step(matrix: Matrix, scores: Scores) -> Step? {
-  claim if result is some(step) { step.saving > 0 }
+fn Search.make(edit self, matrix: Matrix, step: Step) {
+  spec required = old @roster.requested
+
+  proved require @is_ready(matrix, required), step.helps(matrix.input, @posts(), required)
+  claim @is_ready(matrix, required) and @posts().size == (old self).posts().size
+  claim @posts() == matrix.input.swapped((old self).posts(), step.close, step.open)
+
+  @roster.swap(Swap { close: step.close, open: step.open })
+  @scores.update(matrix, step.open, step.close)
+}
+
+// The swap that saves the most, if any saves something.
+fn Search.best_step(self, matrix: Matrix) -> Step? {
+  spec required = @roster.requested
+
+  proved require @is_ready(matrix, required)
+  claim if result is some(step) {
+    step.is_best(matrix.input, @posts(), required)
+  } else {
+    is_settled(matrix.input, @posts(), required)
+  }
 
   var best: Step? = none
-  for close in scores.posts {
-    row = scores.rows[close] else continue
-    if scores.tally.best_replacement(row, matrix.posts, best?.saving else 0) is some(offer) {
+  for done, close in @scores.posts {
+    invariant if best is some(step) {
+      step.helps(matrix.input, @posts(), required) and @posts()[..done].has(step.close)
+    }
+
+    invariant every earlier in @posts()[..done] {
+      required.has(earlier) or every open in 0..matrix.post_count {
+        saving = matrix.input.saving(@posts(), earlier, open)
+        if best is some(step) { step.beats(earlier, open, saving) } else { saving <= 0 }
+      }
+    }
+
+    if best_replacement(matrix, @scores, close, best?.saving else 0) is some(offer) {
       best = Step { close, open: offer.post, saving: offer.saving }
     }
+  }
+
+  best
+}
+
+// The best post to open in place of one, if that could close, and the swap saves over `to_beat`.
+fn best_replacement(matrix: Matrix, scores: Scores, close: Int, to_beat: Int) -> Offer? {
+  proved require scores.is_exact(matrix), scores.posts.has(close), to_beat >= 0
+  claim if result is some(offer) {
+    scores.has_row(close)
+      and matrix.input.can_open(scores.posts, offer.post)
+      and offer.saving > to_beat
+      and offer.saving == matrix.input.saving(scores.posts, close, offer.post)
+  }
+
+  claim if scores.has_row(close) {
+    every open in 0..matrix.post_count {
+      beats(result, to_beat, open, matrix.input.saving(scores.posts, close, open))
+    }
+  }
+
+  row = try scores.rows[close]
+  prove every seat: Size {
+    (post, saved) = (matrix.posts.get(seat) else -1, scores.tally.saved(row, seat))
+    saved == matrix.input.saving(scores.posts, close, post)
+      and (matrix.input.can_open(scores.posts, post) or saved <= 0)
+  } by {
+    saving_is_true(scores, matrix, close, row, seat)
+  }
+
+  best = scores.tally.best_replacement(row, matrix.posts, to_beat)
+  prove every open in 0..matrix.post_count {
+    beats(best, to_beat, open, matrix.input.saving(scores.posts, close, open))
+  } by {
+    seat = matrix.seats[open]
+    prove matrix.posts[seat] == open and beats(best, to_beat, open, scores.tally.saved(row, seat))
   }
 
   best
