@@ -1,0 +1,187 @@
+// The promises that follow from the claims in standby.stet, stated from a caller's side.
+
+import ./engine/descent { filled, grown, posts_after }
+import ./engine/model { Input }
+import ./standby { Options, Plan, Region, Service }
+
+// Whichever vehicle is moved from a post that isn't required, `assess` gives no lower a cost. Every
+// plan that's returned meets the first two `require` lines.
+pub proof fn no_move_improves_a_plan(
+  region: Region,
+  plan: Plan,
+  start: [Int],
+  options: Options,
+  moved: List<Int>,
+  at: Size,
+  post: Int,
+) {
+  require plan.is_reached_from(start, region.input(), options)
+  require model.is_rising(plan.posts)
+  require at < plan.posts.size,
+    not options.required.has(plan.posts[at]),
+    moved == plan.posts.with_item_at(at, post)
+  claim if region.assess(moved, options.reach) returns other { other.cost >= plan.service.cost }
+
+  if region.are_distinct(moved) {
+    input = region.input()
+    prove descent.is_settled(input, plan.posts, options.required) and input.is_post(moved[at])
+    prove input.saving(plan.posts, plan.posts[at], post) <= 0
+    prove every place, kept in moved { input.swapped(plan.posts, plan.posts[at], post).has(kept) }
+    model.more_posts_cost_no_more(
+      input,
+      moved.sorted(),
+      input.swapped(plan.posts, plan.posts[at], post),
+    )
+  }
+}
+
+// Each of a plan's steps is a legal move, and strictly lowers the cost by just its `saving`.
+pub proof fn every_step_lowers_the_cost(
+  input: Input,
+  plan: Plan,
+  start: [Int],
+  options: Options,
+  at: Size,
+) {
+  require plan.is_reached_from(start, input, options), at < plan.steps.size
+
+  spec step = plan.steps[at]
+  spec before = posts_after(input, start, plan.steps[..at])
+  spec after = posts_after(input, start, plan.steps[..at + 1])
+
+  claim input.cost(after) < input.cost(before)
+    and input.cost(before) - input.cost(after) == step.saving
+  claim before.has(step.close) and not options.required.has(step.close)
+  claim input.is_post(step.open) and not before.has(step.open)
+
+  descent.each_step_is_best(input, start, options.required, plan.steps, at)
+  prove plan.steps[..at + 1][..at] == plan.steps[..at]
+}
+
+// The savings of the steps are just what `improve` took off the starting cost, and it never adds
+// any.
+pub proof fn improving_never_hurts(region: Region, start: [Int], options: Options) {
+  claim if region.improve(start, options) returns plan
+      and region.assess(start, options.reach) returns before {
+    plan.service.cost <= before.cost
+      and plan.service.cost == before.cost - plan.steps.sum(step => step.saving)
+  }
+
+  if region.improve(start, options) returns plan {
+    descent.savings_add_up(region.input(), start.sorted(), options.required, plan.steps)
+  }
+}
+
+// In one call of `plan_each`, another vehicle never raises the cost.
+pub proof fn another_vehicle_never_hurts(
+  region: Region,
+  fewest: Int,
+  most: Int,
+  options: Options,
+  at: Size,
+) {
+  claim if region.plan_each(fewest, most, options) returns plans and at + 1 < plans.size {
+    plans[at + 1].service.cost <= plans[at].service.cost
+  }
+
+  if region.plan_each(fewest, most, options) returns plans and at + 1 < plans.size {
+    (input, start) = (region.input(), grown(region.input(), plans[at].posts))
+    prove plans[at + 1].is_reached_from(start, input, options)
+    prove plans[at].service.is_true(input, plans[at].posts, options.reach)
+    descent.growing_costs_no_more(input, plans[at].posts)
+    descent.savings_add_up(input, start, options.required, plans[at + 1].steps)
+  }
+}
+
+// An area is only left off `out_of_reach` if some post really has a route that's within the reach.
+pub proof fn no_area_is_wrongly_called_in_reach(
+  region: Region,
+  posts: [Int],
+  reach: u16,
+  area: Size,
+) {
+  require area < region.input().calls.size
+  claim if region.assess(posts, reach) returns service {
+    service.out_of_reach.has(area)
+      or any post in posts { region.input().time(post, area) <= min(reach, 65_534) }
+  } by {
+    prove region.input().areas()[area] == area
+  }
+}
+
+spec fn differ_in_threads(a: Options, b: Options) -> Bool {
+  a.reach == b.reach and a.required == b.required
+}
+
+pub proof fn threads_never_change_a_plan(region: Region, vehicles: Int, a: Options, b: Options) {
+  require differ_in_threads(a, b)
+  claim if region.plan(vehicles, a) returns one and region.plan(vehicles, b) returns other {
+    one == other
+  }
+
+  if region.plan(vehicles, a) returns one and region.plan(vehicles, b) returns other {
+    plan_is_unique(region.input(), filled(region.input(), a.required, vehicles), a, one, other)
+  }
+}
+
+pub proof fn threads_never_change_an_improvement(
+  region: Region,
+  start: [Int],
+  a: Options,
+  b: Options,
+) {
+  require differ_in_threads(a, b)
+  claim if region.improve(start, a) returns one and region.improve(start, b) returns other {
+    one == other
+  }
+
+  if region.improve(start, a) returns one and region.improve(start, b) returns other {
+    plan_is_unique(region.input(), start.sorted(), a, one, other)
+  }
+}
+
+pub proof fn threads_never_change_a_series(
+  region: Region,
+  fewest: Int,
+  most: Int,
+  a: Options,
+  b: Options,
+) {
+  require differ_in_threads(a, b)
+  claim if region.plan_each(fewest, most, a) returns one
+      and region.plan_each(fewest, most, b) returns other {
+    one == other
+  }
+
+  if region.plan_each(fewest, most, a) returns one
+      and region.plan_each(fewest, most, b) returns other {
+    input = region.input()
+    prove every at in 0..one.size { one[at] == other[at] } by {
+      start = if at == 0 {
+        filled(input, a.required, fewest)
+      } else {
+        grown(input, one[at - 1].posts)
+      }
+
+      plan_is_unique(input, start, a, one[at], other[at])
+    }
+  }
+}
+
+proof fn plan_is_unique(input: Input, start: [Int], options: Options, a: Plan, b: Plan) {
+  require a.is_reached_from(start, input, options), b.is_reached_from(start, input, options)
+  claim a == b
+
+  descent.descent_is_unique(input, start, options.required, a.steps, a.posts, b.steps, b.posts)
+  service_is_unique(input, a.posts, options.reach, a.service, b.service)
+}
+
+proof fn service_is_unique(input: Input, posts: [Int], reach: u16, a: Service, b: Service) {
+  require a.is_true(input, posts, reach), b.is_true(input, posts, reach)
+  claim a == b
+
+  prove a.districts.size == posts.size and b.districts.size == posts.size
+  prove every at in 0..posts.size { a.districts[at] == b.districts[at] } by {
+    prove a.districts[at].post == posts[at] and b.districts[at].post == posts[at]
+  }
+}
