@@ -182,6 +182,7 @@ inline fn Patch.add_shifts(edit self, matrix: Matrix, tile: Size, all: Shifts, b
   spec start = self
   var shifts = copy all
   loop {
+    decreases shifts.calls_left()
     invariant @is_valid(matrix) and @places == start.places and @numbers == start.numbers
     invariant every place: Size {
       every column: Column {

@@ -61,6 +61,8 @@ pub spec fn Shifts.change(self, times: Times) -> Int {
   @scale * plain_change(@left, @from, @to, times)
 }
 
+pub spec fn Shifts.calls_left(self) -> Int { @left.sum() }
+
 pub inline fn Shifts.new(calls: Calls, from: Times, to: Times) -> Shifts {
   claim every times: Times { result.change(times) == plain_change(calls, from, to, times) }
 
@@ -68,6 +70,8 @@ pub inline fn Shifts.new(calls: Calls, from: Times, to: Times) -> Shifts {
 }
 
 pub inline fn Shifts.next(edit self) -> Shift? {
+  claim result is none or @calls_left() < (old self).calls_left()
+
   // For any post, the shifts add up to just the change that was asked for.
   claim if result is some(shift) {
     every times: Times {
@@ -102,6 +106,7 @@ pub inline fn Shifts.next(edit self) -> Shift? {
   scale = @scale
   counts = directed(take_digit(edit @left, is_last), @from, @to)
   @scale *= base
+  proof calls_shrink(before.left, @left, masks.first_set_bit(active))
   prove every lane in 0..tile_size {
     counts[lane] == 0 or (floor <= low[lane] and high[lane] <= ceiling)
   }

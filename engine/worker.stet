@@ -93,6 +93,7 @@ inline fn next_strip(run: [Int], start: Size) -> (u32, Size) {
 
   var wanted: u32 = 0, end = start
   while end < run.size and run[end] / strip_size == run[start] / strip_size {
+    decreases run.size - end
     invariant start <= end <= run.size
     invariant every at in start..end {
       run[at] / strip_size == run[start] / strip_size and has_bit(wanted, run[at] % strip_size)

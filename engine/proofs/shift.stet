@@ -146,6 +146,17 @@ proof fn digit_splits(before: Shifts, shift: Shift, after: Shifts, times: Times)
       + base * plain_change(after.left, from, to, times)
 }
 
+proof fn calls_shrink(before: [u32], after: [u32], busy: Int) {
+  require before.size == after.size, 0 <= busy < before.size, before[busy] > 0
+  require every lane, count in before { base * after[lane] <= count }
+  decreases before.size
+  claim after.sum() < before.sum()
+
+  prove every done in 0..before.size + 1 {
+    after[..done].sum() + Int(done > busy) <= before[..done].sum()
+  }
+}
+
 // This is why a post that's at the ceiling or further from every area can be skipped.
 pub proof fn no_change_past_ceiling(shift: Shift, times: Times) {
   require every lane in 0..tile_size { times[lane] >= shift.ceiling }
