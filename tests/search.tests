@@ -176,3 +176,52 @@ test "plans are the plain version's in a town of many posts, or of many areas" {
     expect region.improve([0, 1, 2, 7], Options { ..options, threads }) == expected
   }
 }
+
+// The proofs are about calls that return, so these last tests look for input that would panic.
+
+test "no sum overflows with the most calls, whatever the times and moves" {
+  set_time_limit(120s)
+  var town = towns.generate(2, each(Terrain.extremes, :backwoods, :islands), Demand.few, 5, 32_769)
+  town.calls.fill(0xffff_ffff)
+  town.calls[0] = u32(standby.max_total_calls - 32_768 * 0xffff_ffff)
+
+  // With these, one move can gain or lose the whole of the largest cost.
+  for time in [65_535, 65_534, 0] { town.times.push(List.filled(32_769, u16(time))) }
+  region = Region.new(town.times, town.calls)
+  options = Options { reach: 300, threads: each(1, 16) }
+  starts: List<List<Int>> = [[5], [6, 5], [0, 6], [7, 1]]
+  for start in starts {
+    expect region.improve(start, options) == town.improve(start, options)
+  }
+
+  for vehicles, plan in region.plan_each(0, 2, options) {
+    expect_promises(town, plan, vehicles, options)
+  }
+}
+
+// These are on both sides of a quad, a band and a section of posts, and of a tile, a strip and a
+// batch of areas.
+test "no size at the edge of a block panics" {
+  set_time_limit(120s)
+  posts = each(0, 1, 3, 4, 5, 31, 32, 33, 127, 128, 129)
+  for at, areas in [0, 1, 63, 64, 65, 2047, 2048, 2049, 4096, 4097] {
+    terrain = Terrain.all[(posts + at) % Terrain.all.size]
+    town = towns.generate(7, terrain, Demand.all[at % Demand.all.size], posts, areas)
+    (vehicles, options) = (min(posts, 2), Options { reach: 300 })
+    plans = Region.new(town.times, town.calls).plan_each(0, vehicles, options)
+    expect_promises(town, plans[vehicles], vehicles, options)
+  }
+}
+
+test "a town with no calls, no routes or all its times alike has a plan for every count" {
+  town = Town {
+    times: List.filled(34, List.filled(300, u16(each(0, 7, 65_535)))),
+    calls: List.filled(300, u32(each(0, 1, 0xffff_ffff))),
+  }
+
+  options = Options { reach: 7 }
+  for vehicles, plan in Region.new(town.times, town.calls).plan_each(0, 34, options) {
+    posts = town.all_posts().first_items(vehicles)
+    expect plan == Plan { posts, service: town.service(posts, 7), steps: [] }
+  }
+}
