@@ -17,6 +17,12 @@ pub spec fn is_rising(numbers: [Int]) -> Bool {
   }
 }
 
+// Only `moved` posts are in one list and not the other.
+pub spec fn differ_by(before: [Int], after: [Int], moved: [Int]) -> Bool {
+  (every post in before { after.has(post) or moved.has(post) })
+    and (every post in after { before.has(post) or moved.has(post) })
+}
+
 // An area's time from the nearest of some posts.
 pub spec fn Input.time_from(self, posts: [Int], area: Int) -> u16 {
   opaque

@@ -1,5 +1,7 @@
 // What one thread's tiles add to the tally. It holds only the rows that they reach.
 
+part proofs/patch
+
 import cpu/simd512
 import ./matrix { Matrix, quads_per_section, section_size }
 import ./quad { quad_size }
@@ -33,11 +35,6 @@ pub spec fn Patch.amount(self, matrix: Matrix, cell: Cell) -> Int {
   @held(matrix, place, cell.column)
 }
 
-spec fn Patch.held(self, matrix: Matrix, place: Size, column: Column) -> Int {
-  (if place < @rows.size { @rows[place].amount(column) } else { 0 })
-    + @queue.amount(matrix, place, column)
-}
-
 pub spec fn Patch.is_valid(self, matrix: Matrix) -> Bool {
   opaque
 
@@ -55,12 +52,6 @@ pub spec fn Patch.is_valid(self, matrix: Matrix) -> Bool {
         @may_have(place, column) or @held(matrix, place, column) == 0
       }
     })
-}
-
-spec fn Patch.may_have(self, place: Size, column: Column) -> Bool {
-  place < @numbers.size
-    and place < @reached.size
-    and if column is :seat(seat) { is_marked(@reached[place], seat) } else { true }
 }
 
 pub spec fn Patch.is_empty(self, matrix: Matrix) -> Bool {
@@ -129,41 +120,6 @@ pub simd fn Patch.add(edit self, matrix: Matrix, tile: Size, transfer: Transfer)
   } else {
     prove every cell: Cell { transfer.amount(matrix, tile, cell) == 0 }
   }
-}
-
-proof fn transfer_is_a_shift(
-  transfer: Transfer,
-  booking: Booking,
-  calls: tiles.Calls,
-  matrix: Matrix,
-  tile: Int,
-  cell: Cell,
-) {
-  spec (from, to, times) = (transfer.from, transfer.to, column_times(matrix, cell.column, tile))
-
-  require transfer.credit == booking.credit, transfer.debit == booking.debit
-  require every lane in 0..tile_size {
-    calls[lane]
-      == if has_bit(transfer.lanes, lane) and from[lane] != to[lane] {
-        matrix.tiling.calls_at(tile, lane)
-      } else {
-        0
-      }
-  }
-
-  claim transfer.amount(matrix, tile, cell)
-    == booking.at(cell.row, plain_change(calls, from, to, times))
-
-  sum_scaled(
-    all_lanes(),
-    booking.at(cell.row, 1),
-    lane => shift.lane_change(calls, from, to, times, lane),
-    lane => matrix.tiling.calls_at(tile, lane) * transfer.share(
-      lane,
-      cell.row,
-      column_time(matrix, cell.column, matrix.tiling.area(tile, lane)),
-    ),
-  )
 }
 
 // The booking has rows of the tally.
@@ -405,19 +361,6 @@ inline fn hand_over(edit row: Subtotals, edit reached: [u32], number: Size, edit
     start,
     end: changes.quads.size,
   })
-}
-
-// Whatever has left the row has been added to the list.
-spec fn is_moved(
-  before: Subtotals,
-  after: Subtotals,
-  earlier: [QuadChange],
-  later: [QuadChange],
-) -> Bool {
-  after.total == before.total and earlier.is_prefix_of(later) and every seat: Size {
-    after.amount(:seat(seat)) + amount_for(later, seat)
-      == before.amount(:seat(seat)) + amount_for(earlier, seat)
-  }
 }
 
 inline fn move_quad(edit row: Subtotals, quad: Size, edit moved: List<QuadChange>) {

@@ -2,6 +2,8 @@
 //
 // Blocks are queued, so that each can be prefetched some turns before it's scored.
 
+part proofs/queue
+
 import masks
 import cpu/simd512
 import ./matrix { Matrix, quad_has_times, quads_per_section, section_size }
@@ -47,10 +49,6 @@ pub spec fn Queue.amount(self, matrix: Matrix, place: Int, column: Column) -> In
   @shifts.sum(queued => queued.amount(matrix, place, column))
 }
 
-spec fn QueuedShift.amount(self, matrix: Matrix, place: Int, column: Column) -> Int {
-  @booking.at(place, change_of(@shift, matrix, @tile, column))
-}
-
 pub spec fn change_of(shift: Shift, matrix: Matrix, tile: Int, column: Column) -> Int {
   opaque
 
@@ -65,18 +63,6 @@ pub spec fn Queue.is_valid(self, matrix: Matrix) -> Bool {
       and queued.start <= queued.end <= @blocks.size
       and are_enough(@blocks[queued.start..queued.end], queued.shift, matrix, queued.tile)
   }
-}
-
-// No quad is listed twice, and those that aren't listed don't change.
-spec fn are_enough(blocks: [QueuedBlock], shift: Shift, matrix: Matrix, tile: Int) -> Bool {
-  every seat: Size {
-    listings(blocks, seat) == 1
-      or (listings(blocks, seat) == 0 and change_of(shift, matrix, tile, :seat(seat)) == 0)
-  }
-}
-
-spec fn listings(blocks: [QueuedBlock], seat: Size) -> Int {
-  blocks.count(block => block.quad == seat / quad_size)
 }
 
 pub fn Queue.new() -> Queue {
@@ -268,13 +254,6 @@ inline fn QueuedShift.score(
   own = blocks[..sums.size]
   @add_to(edit rows[@booking.credit], own, sums, 1, proof_only(matrix))
   if @booking.debit is some(place) { @add_to(edit rows[place], own, sums, -1, proof_only(matrix)) }
-}
-
-spec fn QueuedShift.is_summed(self, matrix: Matrix, quad: Size, sums: Sums) -> Bool {
-  every seat: Size {
-    seat / quad_size != quad
-      or @shift.change_in(sums, seat % quad_size) == change_of(@shift, matrix, @tile, :seat(seat))
-  }
 }
 
 simd fn QueuedShift.sum_blocks(self, matrix: Matrix, blocks: [QueuedBlock], edit sums: [Sums]) {

@@ -10,7 +10,7 @@ import ./cover { Cover, Nearest }
 import ./job { Job, Move }
 import ./lineup { cover_gives_amounts }
 import ./matrix { Matrix, Route, are_routes, has_every_route }
-import ./model { Input }
+import ./model { Input, differ_by }
 import ./shares { column_time, cover_amount, lane_amount }
 import ./shift { under }
 import ./tally { Cell, Tally, gains_row }

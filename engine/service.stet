@@ -9,7 +9,7 @@ import parallel
 import cpu/simd512
 import ./cover { Contenders, Cover, Horizons, Nearest, tiles_touched }
 import ./matrix { Matrix }
-import ./model { Input, is_rising }
+import ./model { Input, differ_by, is_rising }
 import ./proofs/adding
 import ./tiles { Calls, Sign, Times, all_lanes, no_route, signed, strip_size, tile_size }
 import ./tiling { Tiling }
@@ -83,7 +83,7 @@ pub fn describe_each(matrix: Matrix, sets: [List<Int>], reach: u16) -> List<Serv
 
   moved =
     List.filled_by(sets.size, at => if at == 0 { [] } else { differences(sets[at - 1], sets[at]) })
-  prove every at in 1..sets.size { has_differences(moved[at], sets[at - 1], sets[at]) }
+  prove every at in 1..sets.size { differ_by(sets[at - 1], sets[at], moved[at]) }
   strips = parallel.filled_by(matrix.tiling.areas.size.ceil_div(strip_size), strip => {
     updates_of(matrix, strip, sets, moved)
   })
@@ -107,7 +107,7 @@ pub fn describe_each(matrix: Matrix, sets: [List<Int>], reach: u16) -> List<Serv
 
 // The posts that are in just one of two sets.
 fn differences(before: [Int], after: [Int]) -> List<Int> {
-  claim has_differences(result, before, after)
+  claim differ_by(before, after, result)
 
   before.filter(post => not has(after, post)) + after.filter(post => not has(before, post))
 }
@@ -126,7 +126,7 @@ simd fn updates_of(
   moved: [List<Int>],
 ) -> List<Update> {
   proved require moved.size == sets.size, every posts in sets { is_rising(posts) }
-  proved require every at in 1..sets.size { has_differences(moved[at], sets[at - 1], sets[at]) }
+  proved require every at in 1..sets.size { differ_by(sets[at - 1], sets[at], moved[at]) }
   claim result.size == sets.size
   claim every number, update in result { update.is_true(matrix, strip, sets, number) }
 

@@ -60,17 +60,6 @@ pub inline fn each_bit(mask: u32, visit: fn(masks.Lane32)) {
   }
 }
 
-// The same, for a bit for each lane.
-pub inline fn each_lane(lanes: u64, visit: fn(masks.Lane64)) {
-  var left = lanes
-  while left != 0 {
-    decreases left
-
-    visit(masks.first_set_bit(left))
-    left = masks.clear_first_set_bit(left)
-  }
-}
-
 // Clears the lowest bit that's set, and returns its position.
 pub inline fn take_bit(edit left: u32) -> masks.Lane32 {
   require left != 0

@@ -1,6 +1,8 @@
 // Which areas are in each tile. The code that chooses a tiling isn't proved, so its choice is
 // checked here, and the other proofs rely only on that.
 
+part proofs/tiling
+
 import ./tiles { Areas, Calls, all_lanes, tile_size }
 
 // A tile's spare lanes repeat one of its areas, and have no calls.
@@ -111,64 +113,4 @@ fn Tiling.has_every_call(self, calls: [u32]) -> Bool {
 // Adds up the calls of each of a tile's areas times its `amount`.
 pub spec fn Tiling.weighted(self, tile: Int, amount: fn(Int) -> Int) -> Int {
   all_lanes().sum(lane => @calls_at(tile, lane) * amount(@area(tile, lane)))
-}
-
-// A sum over the areas can be taken tile by tile.
-pub proof fn sum_by_tiles(tiling: Tiling, calls: [u32], amount: fn(Int) -> Int) {
-  require tiling.is_fair(calls)
-  claim range_list(0, tiling.calls.size).sum(tile => tiling.weighted(tile, amount))
-    == range_list(0, calls.size).sum(area => Int(calls.get(area) else 0) * amount(area))
-
-  (busy, areas) = (range_list(0, tiling.calls.size), range_list(0, calls.size))
-  prove every tile in busy {
-    tiling.weighted(tile, amount)
-      == areas.sum(area => tiling.counted_in(tile, area, tile_size) * amount(area))
-  } by {
-    sum_by_lanes(tiling, tile, calls.size, tile_size, amount)
-  }
-
-  prove every area in areas {
-    Int(calls.get(area) else 0) * amount(area)
-      == busy.sum(tile => tiling.counted_in(tile, area, tile_size) * amount(area))
-  } by {
-    prove tiling.counted(area, tiling.calls.size) == calls[area]
-    sum_scaled(
-      busy,
-      amount(area),
-      tile => tiling.counted_in(tile, area, tile_size),
-      tile => tiling.counted_in(tile, area, tile_size) * amount(area),
-    )
-  }
-
-  sum_by_rows_or_columns(
-    busy,
-    areas,
-    (tile, area) => tiling.counted_in(tile, area, tile_size) * amount(area),
-    tile => tiling.weighted(tile, amount),
-    area => Int(calls.get(area) else 0) * amount(area),
-  )
-}
-
-proof fn sum_by_lanes(
-  tiling: Tiling,
-  tile: Int,
-  area_count: Int,
-  lanes: Int,
-  amount: fn(Int) -> Int,
-) {
-  require 0 <= lanes <= tile_size,
-    every lane in 0..tile_size { 0 <= tiling.area(tile, lane) < area_count }
-  claim range_list(0, lanes)
-      .sum(lane => tiling.calls_at(tile, lane) * amount(tiling.area(tile, lane)))
-    == range_list(0, area_count).sum(area => tiling.counted_in(tile, area, lanes) * amount(area))
-
-  if lanes > 0 {
-    sum_by_lanes(tiling, tile, area_count, lanes - 1, amount)
-    sum_differs_at(
-      range_list(0, area_count),
-      tiling.area(tile, lanes - 1),
-      area => tiling.counted_in(tile, area, lanes) * amount(area),
-      area => tiling.counted_in(tile, area, lanes - 1) * amount(area),
-    )
-  }
 }

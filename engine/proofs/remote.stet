@@ -34,11 +34,6 @@ spec fn are_beyond(matrix: Matrix, moved: [Int], tile: Int, served: Cover, touch
   }
 }
 
-spec fn differ_by(before: [Int], after: [Int], moved: [Int]) -> Bool {
-  (every post in before { after.has(post) or moved.has(post) })
-    and (every post in after { before.has(post) or moved.has(post) })
-}
-
 proof fn area_stays_found(
   found: Nearest,
   input: Input,

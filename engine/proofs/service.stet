@@ -369,11 +369,6 @@ proof fn amounts_are_true(
 
 // Why the tiles that no moved post is near can be skipped.
 
-spec fn has_differences(moved: [Int], before: [Int], after: [Int]) -> Bool {
-  (every post in before { after.has(post) or moved.has(post) })
-    and (every post in after { before.has(post) or moved.has(post) })
-}
-
 spec fn are_real(touched: u32, matrix: Matrix, strip: Int) -> Bool {
   every at in 0..strip_size {
     not has_bit(touched, at) or strip * strip_size + at < matrix.tiling.areas.size
@@ -424,7 +419,7 @@ proof fn area_stays_served(
   moved: [Int],
   area: Int,
 ) {
-  require is_served(found, horizon, input, before, area), has_differences(moved, before, after)
+  require is_served(found, horizon, input, before, area), differ_by(before, after, moved)
   require every post in moved { input.time(post, area) > min(horizon, no_route - 1) }
   claim is_served(found, horizon, input, after, area)
 
@@ -440,7 +435,7 @@ proof fn tile_stays_current(
   after: [Int],
   moved: [Int],
 ) {
-  require served.is_current(horizon, matrix, tile, before), has_differences(moved, before, after)
+  require served.is_current(horizon, matrix, tile, before), differ_by(before, after, moved)
   require every post in moved { matrix.is_beyond(post, tile, horizon) }
   claim served.is_current(horizon, matrix, tile, after)
     and has_same_times(matrix, tile, before, after)
@@ -472,8 +467,7 @@ proof fn untouched_stay_current(
   moved: [Int],
   touched: u32,
 ) {
-  require is_current(served, horizons, matrix, strip, before, 0),
-    has_differences(moved, before, after)
+  require is_current(served, horizons, matrix, strip, before, 0), differ_by(before, after, moved)
   require are_beyond(matrix, moved, strip, horizons, touched)
   claim every at in 0..strip_size {
     tile = strip * strip_size + at
