@@ -24,9 +24,7 @@ pub proof fn no_move_improves_a_plan(
 
   if region.are_distinct(moved) {
     input = region.input()
-    prove descent.is_settled(input, plan.posts, options.required) and input.is_post(moved[at])
     prove input.saving(plan.posts, plan.posts[at], post) <= 0
-    prove every place, kept in moved { input.swapped(plan.posts, plan.posts[at], post).has(kept) }
     model.more_posts_cost_no_more(
       input,
       moved.sorted(),
@@ -55,7 +53,6 @@ pub proof fn every_step_lowers_the_cost(
   claim input.is_post(step.open) and not before.has(step.open)
 
   descent.each_step_is_best(input, start, options.required, plan.steps, at)
-  prove plan.steps[..at + 1][..at] == plan.steps[..at]
 }
 
 // The savings of the steps are just what `improve` took off the starting cost, and it never adds
@@ -86,8 +83,6 @@ pub proof fn another_vehicle_never_hurts(
 
   if region.plan_each(fewest, most, options) returns plans and at + 1 < plans.size {
     (input, start) = (region.input(), grown(region.input(), plans[at].posts))
-    prove plans[at + 1].is_reached_from(start, input, options)
-    prove plans[at].service.is_true(input, plans[at].posts, options.reach)
     descent.growing_costs_no_more(input, plans[at].posts)
     descent.savings_add_up(input, start, options.required, plans[at + 1].steps)
   }
@@ -109,12 +104,12 @@ pub proof fn no_area_is_wrongly_called_in_reach(
   }
 }
 
-spec fn differ_in_threads(a: Options, b: Options) -> Bool {
+spec fn differ_only_in_threads(a: Options, b: Options) -> Bool {
   a.reach == b.reach and a.required == b.required
 }
 
 pub proof fn threads_never_change_a_plan(region: Region, vehicles: Int, a: Options, b: Options) {
-  require differ_in_threads(a, b)
+  require differ_only_in_threads(a, b)
   claim if region.plan(vehicles, a) returns one and region.plan(vehicles, b) returns other {
     one == other
   }
@@ -130,7 +125,7 @@ pub proof fn threads_never_change_an_improvement(
   a: Options,
   b: Options,
 ) {
-  require differ_in_threads(a, b)
+  require differ_only_in_threads(a, b)
   claim if region.improve(start, a) returns one and region.improve(start, b) returns other {
     one == other
   }
@@ -147,7 +142,7 @@ pub proof fn threads_never_change_a_series(
   a: Options,
   b: Options,
 ) {
-  require differ_in_threads(a, b)
+  require differ_only_in_threads(a, b)
   claim if region.plan_each(fewest, most, a) returns one
       and region.plan_each(fewest, most, b) returns other {
     one == other
@@ -173,15 +168,4 @@ proof fn plan_is_unique(input: Input, start: [Int], options: Options, a: Plan, b
   claim a == b
 
   descent.descent_is_unique(input, start, options.required, a.steps, a.posts, b.steps, b.posts)
-  service_is_unique(input, a.posts, options.reach, a.service, b.service)
-}
-
-proof fn service_is_unique(input: Input, posts: [Int], reach: u16, a: Service, b: Service) {
-  require a.is_true(input, posts, reach), b.is_true(input, posts, reach)
-  claim a == b
-
-  prove a.districts.size == posts.size and b.districts.size == posts.size
-  prove every at in 0..posts.size { a.districts[at] == b.districts[at] } by {
-    prove a.districts[at].post == posts[at] and b.districts[at].post == posts[at]
-  }
 }

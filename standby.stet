@@ -13,10 +13,12 @@ import ./engine/search { Search }
 import ./engine/service
 import ./engine/tiles
 
-pub type Input = model.Input
 pub type Service = service.Service
 pub type District = service.District
 pub type Step = descent.Step
+
+// Only claims use this.
+pub type Input = model.Input
 
 // The time to give where a post can't reach an area. The cost counts it as a trip of 65,535.
 pub const no_route: u16 = tiles.no_route

@@ -163,21 +163,9 @@ inline fn limits_of(
     invariant are_enough(matrix, posts[..done], strip, :nearest, other, first)
     invariant are_enough(matrix, posts[..done], strip, :two_nearest, other, second)
 
-    spec before = (first, second)
     longest = copy matrix.strip_bounds(post, strip).longest
     for at in 0..strip_size { second[at] = min(second[at], max(first[at], longest[at])) }
     for at in 0..strip_size { first[at] = min(first[at], longest[at]) }
-    proof limits_tighten(
-      matrix,
-      posts[..done],
-      post,
-      strip,
-      other,
-      longest,
-      before,
-      (first, second),
-    )
-    prove posts[..done + 1] == posts[..done] + [post]
   }
 
   if depth is :nearest { first } else { second }
@@ -215,9 +203,6 @@ inline fn list_contenders(
 
     touched = tiles_touched(matrix, post, strip, limits)
     near = wanted & touched
-    prove every at in 0..strip_size {
-      has_bit(near, at) == (has_bit(wanted, at) and has_bit(touched, at))
-    }
 
     if near != 0 { found.push(Contender { post: u32(post), tiles: near }) }
   }
@@ -236,10 +221,10 @@ pub inline fn Contenders.cover(self, matrix: Matrix, at: masks.Lane32) -> Cover 
   var cover = Cover {}
   spec var added: List<Int> = []
   for done, contender in @posts {
-    invariant every post: Int { added.has(post) == is_listed(@posts[..done], post, at) }
-    invariant every post in added { 0 <= post and done > 0 and post <= @posts[done - 1].post }
+    // The cover is the true one for the contenders that have been added.
     invariant cover.is_true(matrix, added, tile, :two_nearest)
       and cover.favors_lowest(matrix, added, tile)
+    invariant every post in added { 0 <= post and done > 0 and post <= @posts[done - 1].post }
 
     if ((contender.tiles >> at) & 1) == 0 { continue }
     spec before = cover

@@ -44,7 +44,6 @@ pub fn Crew.new(matrix: Matrix, job: Job, threads: Threads, edit totals: Tally) 
   var crew = Crew { horizons, threads }
   first = matrix.tiling.remote_tiles
   all = List.filled_by(matrix.tile_count() - first, at => first + at)
-  prove all == range_list(first, matrix.tile_count())
   prove every tile in first..matrix.tile_count() { all[tile - first] == tile }
   crew.rescore(matrix, job, all, edit totals)
   crew
@@ -88,13 +87,10 @@ simd fn Crew.tiles_near(self, matrix: Matrix, move: Move) -> List<Int> {
   simd512.enable()
   var found = List<Int>()
   for strip, horizons in @horizons {
-    invariant @are_near(found, matrix, move, strip * strip_size)
-
     var near = tiles.either(
       tiles_touched(matrix, move.opened, strip, horizons),
       tiles_touched(matrix, move.closed else move.opened, strip, horizons),
     )
-    prove every at in strip_size..64 { not has_bit(near, at) }
     spec var from = 0
     while near != 0 {
       decreases near
@@ -152,7 +148,6 @@ fn Crew.rescore(edit self, matrix: Matrix, job: Job, touched: [Int], edit totals
 
     member = @workers[number]
     prove member.has_scored(matrix, job, run)
-    prove touched[..cuts[number + 1]] == touched[..cuts[number]] + run
     renew(edit @horizons, run, member.horizons, proof_only(matrix), proof_only(job.after()))
     totals.apply(member.changes)
   }
@@ -190,12 +185,7 @@ inline fn renew(
     every at, tile in run { open.is_within(matrix, tile, found[at]) }
   claim are_renewed(old horizons, horizons, matrix, open, run)
 
-  spec before = horizons
-  for at, tile in run {
-    invariant are_renewed(before, horizons, matrix, open, run[..at])
-
-    horizons[tile / strip_size][tile % strip_size] = found[at]
-  }
+  for at, tile in run { horizons[tile / strip_size][tile % strip_size] = found[at] }
 }
 
 // Where to cut some tiles into at most `count` runs. A core starts on its own stretch of runs, and
@@ -211,11 +201,6 @@ fn cuts_of(size: Size, count: Int) -> List<Int> {
   total = weights.sum()
   var cuts: List<Int> = [0], done = 0
   for weight in weights {
-    invariant cuts.size > 0
-      and cuts[0] == 0
-      and is_rising(cuts)
-      and every earlier in cuts { 0 <= earlier < size }
-
     done += weight
     cut = done * size / total
     if cuts[cuts.size - 1] < cut < size { cuts.push(cut) }

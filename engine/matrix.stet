@@ -101,7 +101,6 @@ fn Matrix.arranged(
   spec input = Input { times, calls }
   rows = posts.map(post => times[post][..])
   quads = pack_all(rows, tiling)
-  proof rows_give_every_time(quads, rows, input, posts, tiling)
 
   shortest =
     parallel.filled_by(tiling.calls.size.ceil_div(strip_size), strip => shortest_in(quads, strip))
@@ -141,15 +140,6 @@ fn pack_all(rows: [[u16]], tiling: Tiling) -> List<Quad> {
   var quads = List<Quad>()
   for at, batch in take batches {
     invariant quads.size == min(at * batch_size, rows.size).ceil_div(quad_size)
-    invariant every number, members in quads {
-      members.has_rows(rows, number * quad_size, tiling.areas)
-    }
-
-    prove every number, members in batch {
-      members.has_rows(rows, at * batch_size + number * quad_size, tiling.areas)
-    } by {
-      prove members.has_rows(rows.chunk_up_to(at, batch_size), number * quad_size, tiling.areas)
-    }
 
     quads.append(batch)
   }
@@ -175,7 +165,6 @@ fn routes_to(rows: [[u16]], area: Int) -> List<Route> {
   claim are_routes(result, column(rows, area))
 
   times = rows.map(row => row[area])
-  prove times == column(rows, area)
   var routes = List<Route>()
   for seat, time in times {
     invariant lists_each(routes, times[..seat])
@@ -197,15 +186,11 @@ simd fn shortest_in(quads: [Quad], strip: Size) -> List<StripTimes> {
 
     if quads.get(number + 4) is some(later) { later.bounds.prefetch(strip) }
 
-    spec before = sections
     set_shortest(
       edit sections[number / quads_per_section],
       number % quads_per_section,
       members.bounds[strip],
     )
-    prove every done in 0..number { is_shortest(sections, done, quads[done], strip) } by {
-      prove is_shortest(before, done, quads[done], strip)
-    }
   }
 
   sections
@@ -241,7 +226,6 @@ pub inline fn Matrix.times(self, post: Int, tile: Size) -> Times {
 
   seat = @seats[post]
   times = @quads[seat / quad_size].times(seat % quad_size, tile)
-  proof quad_has_times(self, seat, tile)
   times
 }
 

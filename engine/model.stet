@@ -101,8 +101,6 @@ pub spec fn Input.can_open(self, posts: [Int], post: Int) -> Bool {
 pub proof fn more_posts_cost_no_more(input: Input, fewer: [Int], more: [Int]) {
   require every post in fewer { more.has(post) }
   claim input.cost(more) <= input.cost(fewer)
-
-  prove every area in input.areas() { input.time_from(more, area) <= input.time_from(fewer, area) }
 }
 
 pub proof fn same_posts(a: [Int], b: [Int]) {
@@ -111,6 +109,4 @@ pub proof fn same_posts(a: [Int], b: [Int]) {
     every post in a { b.has(post) },
     every post in b { a.has(post) }
   claim a == b
-
-  same_members_sorted(a, b, (lower, higher) => lower < higher)
 }

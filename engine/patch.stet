@@ -99,10 +99,6 @@ pub simd fn Patch.add(edit self, matrix: Matrix, tile: Size, transfer: Transfer)
 
   simd512.enable()
   moving = transfer.lanes & differing(transfer.from, transfer.to)
-  prove every lane in 0..tile_size {
-    has_bit(moving, lane)
-      == (has_bit(transfer.lanes, lane) and transfer.from[lane] != transfer.to[lane])
-  }
 
   if moving != 0 and transfer.credit is some(credit) {
     calls = tiles.only(moving, matrix.tiling.calls[tile], 0)
@@ -139,7 +135,6 @@ inline fn Patch.add_shifts(edit self, matrix: Matrix, tile: Size, all: Shifts, b
   var shifts = copy all
   loop {
     decreases shifts.calls_left()
-    invariant @is_valid(matrix) and @places == start.places and @numbers == start.numbers
     invariant every place: Size {
       every column: Column {
         times = column_times(matrix, column, tile)
@@ -174,7 +169,6 @@ inline fn Patch.enqueue(edit self, matrix: Matrix, tile: Size, next: Shift, book
   }
 
   spec before = self
-  proof unfold before.is_valid(matrix)
   @queue.push(matrix, next, tile, booking, edit @near)
   mark(edit @reached[booking.credit], @near)
   if booking.debit is some(place) { mark(edit @reached[place], @near) }
@@ -187,14 +181,6 @@ inline fn Patch.enqueue(edit self, matrix: Matrix, tile: Size, next: Shift, book
           + booking.at(place, change_of(next, matrix, tile, column))
     }
   }
-
-  prove every place: Size {
-    every column: Column {
-      @may_have(place, column) or @held(matrix, place, column) == 0
-    }
-  } by {
-    prove not before.may_have(place, column)
-  }
 }
 
 inline fn mark(edit reached: [u32], near: [u32]) {
@@ -203,13 +189,7 @@ inline fn mark(edit reached: [u32], near: [u32]) {
     is_marked(reached, seat) == (is_marked(old reached, seat) or is_marked(near, seat))
   }
 
-  spec before = reached
   for section in 0..near.size { reached[section] |= near[section] }
-  prove every section in 0..near.size {
-    every at in 0..32 {
-      has_bit(reached[section], at) == (has_bit(before[section], at) or has_bit(near[section], at))
-    }
-  }
 }
 
 inline fn Patch.place_of(edit self, number: Size, matrix: ProofOnly<Matrix>) -> Size {
@@ -219,25 +199,10 @@ inline fn Patch.place_of(edit self, number: Size, matrix: ProofOnly<Matrix>) -> 
     and @numbers.get(result) == number
   claim every cell: Cell { @amount(matrix, cell) == (old self).amount(matrix, cell) }
 
-  spec before = self
-  proof unfold before.is_valid(matrix)
   if @places[number] is some(place) { return place }
   if @numbers.size == @rows.size { @add_spare_row() }
   @places[number] = @numbers.size
   @numbers.push(number)
-  prove every place: Size {
-    every column: Column {
-      @held(matrix, place, column) == before.held(matrix, place, column)
-    }
-  }
-
-  prove every place: Size {
-    every column: Column {
-      @may_have(place, column) or @held(matrix, place, column) == 0
-    }
-  } by {
-    prove not before.may_have(place, column)
-  }
 
   @numbers.size - 1
 }
@@ -256,12 +221,10 @@ pub simd fn Patch.finish(edit self, matrix: Matrix, edit changes: Changes) {
 
   simd512.enable()
   spec before = self
-  proof unfold before.is_valid(matrix)
   @queue.run(matrix, edit @rows)
   changes.rows.clear()
   changes.quads.clear()
   for place, number in @numbers {
-    invariant every change in changes.rows { change.end <= changes.quads.size }
     invariant @rows.size == before.rows.size and @reached.size == @rows.size
     invariant every other, marks in @reached {
       marks.size == @near.size and (other < place or marks == before.reached[other])
@@ -282,15 +245,10 @@ pub simd fn Patch.finish(edit self, matrix: Matrix, edit changes: Changes) {
         }
     }
 
-    prove every seat: Size {
-      before.may_have(place, :seat(seat)) or before.held(matrix, place, :seat(seat)) == 0
-    }
-
     hand_over(edit @rows[place], edit @reached[place], number, edit changes)
   }
 
   for done, number in @numbers {
-    invariant @places.size == before.places.size
     invariant every other, found in @places {
       if found is some(place) { place >= done and before.places[other] == place }
     }
@@ -324,7 +282,6 @@ inline fn hand_over(edit row: Subtotals, edit reached: [u32], number: Size, edit
     var left = marks
     while left != 0 {
       decreases left
-      invariant is_moved(before, row, earlier.quads, changes.quads)
       invariant every seat: Size {
         (seat / section_size > section and is_marked(reached, seat))
           or (seat / section_size == section
@@ -340,19 +297,6 @@ inline fn hand_over(edit row: Subtotals, edit reached: [u32], number: Size, edit
   reached.fill(0)
   prove every seat: Size {
     amount_for(changes.quads[start..], seat) == before.amount(:seat(seat))
-  } by {
-    prove changes.quads == earlier.quads + changes.quads[start..]
-  }
-
-  prove every cell: Cell { changes.amount(cell) == earlier.amount(cell) } by {
-    prove every change in changes.rows {
-      change.start > change.end
-        or changes.quads[change.start..change.end] == earlier.quads[change.start..change.end]
-    }
-
-    prove every change in changes.rows {
-      change.amount(changes.quads, cell) == change.amount(earlier.quads, cell)
-    }
   }
 
   changes.rows.push(RowChange {
@@ -373,7 +317,5 @@ inline fn move_quad(edit row: Subtotals, quad: Size, edit moved: List<QuadChange
   amounts = replace(edit row.quads[quad], [0; quad_size])
   if (amounts[0] | amounts[1] | amounts[2] | amounts[3]) != 0 {
     moved.push(QuadChange { quad, amounts })
-  } else {
-    prove amounts == [0; quad_size]
   }
 }

@@ -71,7 +71,6 @@ pub fn pack(rows: [[u16]], areas: [Areas]) -> List<Quad> {
   var layers = List<Line>(), quads = List<Quad>()
   for number in 0..rows.size.ceil_div(quad_size) {
     invariant quads.size == number
-    invariant every done, members in quads { members.has_rows(rows, done * quad_size, areas) }
 
     weave(rows.chunk_up_to(number, quad_size), edit woven)
     packed = Quad.new(woven, areas, edit layers)
@@ -97,16 +96,7 @@ simd fn weave(rows: [[u16]], edit woven: [[u16; quad_size]]) {
   simd512.enable()
   if rows.size < quad_size {
     woven.fill([no_route; quad_size])
-    for post, row in rows {
-      invariant every other in 0..woven.size {
-        every member in 0..quad_size {
-          woven[other][member]
-            == if member < post { time_in(rows, member, other) } else { no_route }
-        }
-      }
-
-      weave_one(row, post, edit woven)
-    }
+    for post, row in rows { weave_one(row, post, edit woven) }
 
     return
   }
@@ -144,9 +134,10 @@ simd fn Quad.new(woven: [[u16; quad_size]], areas: [Areas], edit layers: List<Li
   layers.clear()
   for tile, members in areas {
     invariant given.size == tile and blocks.size == tile and labels[tile].first_layer == layers.size
-    invariant every done in 0..tile { is_fetched(given[done], woven, areas[done]) }
-    invariant every done in 0..tile { is_bounded(bounds, labels, done, given[done]) }
+
+    // Packing a tile leaves the bytes and bounds of the earlier ones as they were.
     invariant every done in 0..tile { is_packed(blocks, labels, layers, done, given[done]) }
+    invariant every done in 0..tile { is_bounded(bounds, labels, done, given[done]) }
 
     times = fetch_tile(woven, members)
     shortest = fold_posts(times, (a, b) => min(a, b))
@@ -157,18 +148,11 @@ simd fn Quad.new(woven: [[u16; quad_size]], areas: [Areas], edit layers: List<Li
     blocks.push(pack_tile(times, shortest, longest, edit layers))
     labels[tile + 1].first_layer = layers.size
 
-    prove every done in 0..tile { is_bounded(bounds, labels, done, given[done]) } by {
-      prove is_bounded(old_bounds, old_labels, done, given[done])
-    }
-
     prove every done in 0..tile { is_packed(blocks, labels, layers, done, given[done]) } by {
-      prove is_packed(old_blocks, old_labels, old_layers, done, given[done])
       (start, end) = (labels[done].first_layer, labels[done + 1].first_layer)
       prove layers[start..end] == old_layers[start..end]
     }
 
-    prove is_bounded(bounds, labels, tile, unwoven(times))
-    prove is_packed(blocks, labels, layers, tile, unwoven(times))
     spec given = given + [unwoven(times)]
   }
 
@@ -215,12 +199,6 @@ inline fn pack_tile(
   var widest: u16 = 0
   for post in 0..quad_size { widest = max(widest, longest[post] - shortest[post]) }
   offsets = lowered(times, shortest)
-  prove every post in 0..quad_size {
-    every lane in 0..tile_size {
-      unwoven(offsets)[post][lane] == unwoven(times)[post][lane] - shortest[post]
-        and unwoven(offsets)[post][lane] <= widest
-    }
-  }
 
   if widest > 0xff { add_layers(edit layers, block_of(offsets, 8), widest >> 8) }
   block_of(offsets, 0)
@@ -245,11 +223,7 @@ inline fn fetch_tile(woven: [[u16; quad_size]], areas: Areas) -> [Woven; 8] {
   claim is_fetched(unwoven(result), woven, areas)
 
   var times: [Woven; 8] = [[0; 32]; 8]
-  for part in 0..8 {
-    invariant every done in 0..part { is_part(times[done], woven, areas, done) }
-
-    times[part] = fetch(woven, areas, part)
-  }
+  for part in 0..8 { times[part] = fetch(woven, areas, part) }
 
   proof parts_make_a_tile(times, woven, areas)
   times
@@ -260,8 +234,6 @@ inline fn fetch(woven: [[u16; quad_size]], areas: Areas, part: Eighth) -> Woven 
 
   var times: Woven = [0; 32]
   for at in 0..8 {
-    invariant every done in 0..at { has_area(times, done, woven, areas[lane_of(part, done)]) }
-
     quad = woven[areas[lane_of(part, at)]]
     for post in 0..quad_size { times[at * quad_size + post] = quad[post] }
   }
@@ -296,9 +268,9 @@ inline fn fold_posts(times: [Woven; 8], combine: fn(u16, u16) -> u16) -> Woven {
 
   var halves: Woven = [0; 32], quarters: Woven = [0; 32], folded: Woven = [0; 32]
   for k in 0..32 { halves[k] = combine(total[k], total[k ^ 16]) }
-  prove every k in 0..32 { halves[k] == combine(total[k % 16], total[k % 16 + 16]) } by { cases k }
+  prove every k in 0..32 { halves[k] == combine(total[k % 16], total[k % 16 + 16]) }
   for k in 0..32 { quarters[k] = combine(halves[k], halves[k ^ 8]) }
-  prove every k in 0..32 { quarters[k] == combine(halves[k % 8], halves[k % 8 + 8]) } by { cases k }
+  prove every k in 0..32 { quarters[k] == combine(halves[k % 8], halves[k % 8 + 8]) }
   for k in 0..32 { folded[k] = combine(quarters[k], quarters[k ^ 4]) }
   prove every k in 0..32 { folded[k] == combine(quarters[k % 4], quarters[k % 4 + 4]) } by {
     cases k
@@ -322,12 +294,7 @@ inline fn add_layers(edit layers: List<Line>, high_bytes: Block, highest: u16) {
 
   spec earlier = layers
   count = 1 + Int(highest > 3) + Int(highest > 15) + Int(highest > 63)
-  for number in 0..count {
-    invariant earlier.is_prefix_of(layers) and layers.size == earlier.size + number
-    invariant every done in 0..number { is_layer(layers[earlier.size + done], high_bytes, done) }
-
-    layers.push(layer_of(high_bytes, number))
-  }
+  for number in 0..count { layers.push(layer_of(high_bytes, number)) }
 
   prove every post in 0..quad_size {
     every lane in 0..tile_size {
@@ -354,8 +321,6 @@ inline fn layer_item(items: [u16; quad_size], number: LayerNumber) -> u16 {
   claim every post in 0..quad_size {
     two_bits(result & 0xff, post) == two_bits(items[post] & 0xff, number)
       and two_bits(result >> 8, post) == two_bits(items[post] >> 8, number)
-  } by {
-    cases post
   }
 
   ((items[0] >> (2 * number)) & 0x0303)
@@ -407,8 +372,6 @@ inline fn by_post(pairs: Block) -> Block {
     every k in 0..32 {
       result[post][k] == pairs[part_of(k)][place_of(k) * quad_size + post]
     }
-  } by {
-    cases post, k
   }
 
   riffle(riffle(riffle(pairs)))
@@ -460,7 +423,6 @@ pub inline fn Quad.times(self, post: Member, tile: Size) -> Times {
   shortest = bounds.shortest[tile % strip_size]
   var times = [low_bytes(@blocks[tile][post])]
   if bounds.longest[tile % strip_size] - shortest > 0xff { @add_high_bits(edit times, post, tile) }
-  prove every lane in 0..tile_size { times[0][lane] + shortest == @given[tile][post][lane] }
   for lane in 0..tile_size { times[0][lane] += shortest }
   times[0]
 }
@@ -478,11 +440,6 @@ pub inline fn Quad.offsets(self, tile: Size) -> [Times; quad_size] {
   var offsets: [Times; quad_size] = [[0; tile_size]; quad_size]
   for post in 0..quad_size { offsets[post] = low_bytes(@blocks[tile][post]) }
   @add_high_bits(edit offsets, 0, tile)
-  prove every post in 0..quad_size {
-    every lane in 0..tile_size {
-      offsets[post][lane] + @labels[tile].shortest[post] == @given[tile][post][lane]
-    }
-  }
 
   offsets
 }
@@ -524,16 +481,6 @@ inline fn Quad.add_high_bits<n>(self, edit offsets: [Times; n], first: Member, t
 
     layer = copy @layers[start + number]
     for post in 0..n {
-      invariant every other in 0..n {
-        is_unpacked(
-          offsets[other],
-          @blocks[tile],
-          @layers[start..end],
-          first + other,
-          number + Int(other < post),
-        )
-      }
-
       spec before = offsets[post]
       add_layer(edit offsets[post], layer, first + post, number)
       proof one_more_layer(
@@ -558,8 +505,6 @@ inline fn add_layer(edit offsets: Times, layer: Line, post: Member, number: Laye
   prove every k in 0..32 {
     ((layer[k] <<% (to - from)) & (3 << to)) == two_bits(layer[k] & 0xff, post) <<% to
       and (((layer[k] >> from) <<% (to - 8)) & (3 << to)) == two_bits(layer[k] >> 8, post) <<% to
-  } by {
-    cases post, number
   }
 
   for k in 0..32 { offsets[k] |= (layer[k] <<% (to - from)) & (3 << to) }

@@ -218,7 +218,6 @@ pub simd fn Queue.run(edit self, matrix: Matrix, edit rows: [Subtotals]) {
     }
 
     @sums.grow_to(queued.end - queued.start, [0; 16])
-    prove @blocks[queued.start..][..queued.end - queued.start] == @blocks[queued.start..queued.end]
     queued.score(
       matrix,
       @blocks[queued.start..],
@@ -264,8 +263,6 @@ simd fn QueuedShift.sum_blocks(self, matrix: Matrix, blocks: [QueuedBlock], edit
   simd512.enable()
   (shift, tile, quads) = (copy @shift, @tile, matrix.quads[..])
   for at in 0..sums.size {
-    invariant every done in 0..at { @is_summed(matrix, blocks[done].quad, sums[done]) }
-
     later = blocks[min(at + lookahead, blocks.size - 1)]
     quads[later.quad].prefetch_block(later.tile)
 
@@ -308,7 +305,6 @@ inline fn QueuedShift.add_to(
         == before.amount(:seat(seat)) + if listings(blocks[..at], seat) > 0 { change } else { 0 }
     }
 
-    prove every seat: Size { listings(blocks[..at + 1], seat) <= listings(blocks, seat) }
     add_quad(edit row.quads[block.quad], @shift.changes(sums[at]), sign)
   }
 }

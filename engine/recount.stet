@@ -41,7 +41,6 @@ pub inline fn add_tile(
   proof gains_leave_refunds(count, gains, left)
   while left != 0 {
     decreases left
-    invariant changes.is_valid(matrix)
     invariant every cell: Cell {
       changes.amount(matrix, cell) + count.owed(left, cell)
         == start.amount(matrix, cell) + cover_amount(matrix, rows, tile, served, cell)

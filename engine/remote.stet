@@ -46,16 +46,9 @@ pub fn RemoteAreas.new(matrix: Matrix, job: Job, edit totals: Tally) -> RemoteAr
       == (old totals).amount(cell) + remote_amount(matrix, job, matrix.tiling.remote_tiles, cell)
   }
 
-  spec start = totals
   is_open = open_seats(matrix, job.posts)
   var covers = List<Cover>()
   for tile in 0..matrix.tiling.remote_tiles {
-    invariant covers.size == tile and totals.is_shaped_like(start)
-    invariant every done, earlier in covers { is_current(earlier, matrix, job.posts, done, 0) }
-    invariant every cell: Cell {
-      totals.amount(cell) == start.amount(cell) + remote_amount(matrix, job, tile, cell)
-    }
-
     served = cover_of(matrix, is_open, tile, proof_only(job.posts))
     count_tile(matrix, job.rows, tile, served, edit totals)
     proof cover_gives_amounts(job.after(), served, matrix, tile, :two_nearest)
@@ -69,11 +62,7 @@ fn open_seats(matrix: Matrix, posts: [Int]) -> List<Bool> {
   claim are_open(result, matrix, posts)
 
   var is_open = List.filled(matrix.post_count, false)
-  for done, post in posts {
-    invariant are_open(is_open, matrix, posts[..done])
-
-    is_open[matrix.seats[post]] = true
-  }
+  for post in posts { is_open[matrix.seats[post]] = true }
 
   is_open
 }
@@ -84,8 +73,6 @@ fn cover_of(matrix: Matrix, is_open: [Bool], tile: Size, posts: ProofOnly<List<I
 
   var served = Cover {}
   for lane in 0..tile_size {
-    invariant every done in 0..lane { is_found(served.at(done), matrix, posts, tile, done) }
-
     find_nearest(edit served, matrix, is_open, tile, lane, posts)
   }
 
@@ -103,11 +90,6 @@ fn count_tile(matrix: Matrix, rows: [Size?], tile: Size, served: Cover, edit tot
   spec start = totals
   for lane in 0..tile_size {
     invariant totals.is_shaped_like(start)
-    invariant every cell: Cell {
-      totals.amount(cell)
-        == start.amount(cell)
-          + range_list(0, lane).sum(done => lane_amount(matrix, rows, tile, served, cell, done))
-    }
 
     count(matrix, rows, tile, served, lane, 1, edit totals)
   }
@@ -133,13 +115,8 @@ pub simd fn RemoteAreas.update(
   if move.closed is some(post) { @is_open[matrix.seats[post]] = false }
   prove are_open(@is_open, matrix, after)
   for tile in 0..matrix.tiling.remote_tiles {
-    invariant @covers.size == matrix.tiling.remote_tiles and totals.is_shaped_like(start)
     invariant every other, served in @covers {
       is_current(served, matrix, if other < tile { after } else { before }, other, 0)
-    }
-
-    invariant every cell: Cell {
-      totals.amount(cell) == start.amount(cell) + remote_amount(matrix, job, tile, cell)
     }
 
     touched = lanes_touched(matrix, move, tile, @covers[tile])
@@ -185,17 +162,9 @@ inline fn recount(
       == (old totals).amount(cell) - cover_amount(matrix, rows, tile, old served, cell)
   }
 
-  spec (start, first) = (totals, served)
   var left = touched
   while left != 0 {
     decreases left
-    invariant is_current(served, matrix, posts, tile, left)
-      and is_ordered(served, matrix, tile)
-      and totals.is_shaped_like(start)
-    invariant every cell: Cell {
-      totals.amount(cell) - cover_amount(matrix, rows, tile, served, cell)
-        == start.amount(cell) - cover_amount(matrix, rows, tile, first, cell)
-    }
 
     spec earlier = served
     lane = tiles.take_lane(edit left)
@@ -226,7 +195,6 @@ fn find_nearest(
   served.second[lane] = routes.get(second)?.time else no_route
   if routes.get(first) is some(route) { served.nearest[lane] = u32(matrix.posts[route.seat]) }
   proof if matrix.tiling.calls_at(tile, lane) != 0 {
-    prove has_every_route(matrix.routes[tile], matrix.input, matrix.posts, matrix.tiling, tile)
     routes_give_nearest(
       served.at(lane),
       routes,
@@ -274,7 +242,6 @@ fn count(
   if calls == 0 { return }
 
   spec times = times_to(matrix, matrix.tiling.area(tile, lane))
-  prove has_every_route(matrix.routes[tile], matrix.input, matrix.posts, matrix.tiling, tile)
   prove every cell: Cell {
     time_in(times, cell) == column_time(matrix, cell.column, matrix.tiling.area(tile, lane))
   }
@@ -308,7 +275,6 @@ fn add_stretch(
   spec start = totals
   totals.add_to_total(row, calls * Int(high - low))
   for done, route in routes {
-    invariant totals.is_shaped_like(start)
     invariant every cell: Cell {
       stretch = under(high, time_in(times, cell)) - under(low, time_in(times, cell))
       totals.amount(cell)

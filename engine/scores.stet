@@ -58,7 +58,6 @@ pub fn Scores.new(
   var rows = List<Size?>.filled(matrix.post_count, none), totals = Tally.new(matrix.post_count)
   for done, post in posts {
     invariant is_laid_out(Lineup { posts, rows }, matrix, totals, depth)
-    invariant every cell: Cell { totals.amount(cell) == 0 }
     invariant every at, other in posts {
       (row_of(rows, other) is not none)
         == (at < done and depth is :two_nearest and not required.has(other))
@@ -104,9 +103,6 @@ pub fn Scores.update(edit self, matrix: Matrix, opened: Int, closed: Int?) {
   @crew.update(matrix, change, move, edit @tally)
   @remote.update(matrix, change, move, edit @tally)
   proof parts_make_the_whole(matrix, change)
-  prove every cell: Cell { @tally.amount(cell) == whole_amount(to, matrix, cell) } by {
-    prove start.amount(cell) == whole_amount(before, matrix, cell)
-  }
 
   insert(edit @posts, opened)
   if closed is some(post) { @rows[post] = none }

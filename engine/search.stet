@@ -125,8 +125,10 @@ pub fn Search.settle(edit self, matrix: Matrix) -> List<Step> {
   var steps = List<Step>()
   while @best_step(matrix) is some(step) {
     decreases matrix.input.cost(@posts())
-    invariant @is_ready(matrix, required) and @posts().size == start.size
-    invariant @posts() == posts_after(matrix.input, start, steps)
+
+    // Every swap so far was the best one for the posts at the time.
+    invariant @is_ready(matrix, required)
+      and @posts() == posts_after(matrix.input, start, steps)
       and are_best(matrix.input, start, required, steps)
 
     @make(matrix, step)
@@ -205,12 +207,6 @@ fn best_replacement(matrix: Matrix, scores: Scores, close: Int, to_beat: Int) ->
   }
 
   best = scores.tally.best_replacement(row, matrix.posts, to_beat)
-  prove every open in 0..matrix.post_count {
-    beats(best, to_beat, open, matrix.input.saving(scores.posts, close, open))
-  } by {
-    seat = matrix.seats[open]
-    prove matrix.posts[seat] == open and beats(best, to_beat, open, scores.tally.saved(row, seat))
-  }
 
   best
 }

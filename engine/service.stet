@@ -83,12 +83,10 @@ pub fn describe_each(matrix: Matrix, sets: [List<Int>], reach: u16) -> List<Serv
 
   moved =
     List.filled_by(sets.size, at => if at == 0 { [] } else { differences(sets[at - 1], sets[at]) })
-  prove every at in 1..sets.size { differ_by(sets[at - 1], sets[at], moved[at]) }
   strips = parallel.filled_by(matrix.tiling.areas.size.ceil_div(strip_size), strip => {
     updates_of(matrix, strip, sets, moved)
   })
 
-  prove are_updates(strips, matrix, sets)
   runs = parallel.filled_by(sets.size.ceil_div(run_size), run => {
     services_from(run * run_size, min((run + 1) * run_size, sets.size), matrix, sets, strips, reach)
   })
@@ -96,9 +94,7 @@ pub fn describe_each(matrix: Matrix, sets: [List<Int>], reach: u16) -> List<Serv
   var services = List<Service>()
   for number, run in take runs {
     invariant services.size == min(number * run_size, sets.size)
-    invariant are_true(services, matrix.input, sets, 0, reach)
 
-    prove are_true(run, matrix.input, sets, number * run_size, reach)
     services.append(run)
   }
 
@@ -137,8 +133,10 @@ simd fn updates_of(
   proof nothing_is_served(served, matrix, strip)
   for number, posts in sets {
     invariant updates.size == number and served.size == strip_size
-    invariant every done, update in updates { update.is_true(matrix, strip, sets, done) }
+
+    // Each tile has the last set's service, even if that set's moves skipped it.
     invariant number == 0 or is_current(served, horizons, matrix, strip, sets[number - 1], 0)
+
     invariant every total: Total {
       amount_in(served, matrix.tiling, strip, total)
         == strip_total(matrix, strip, sets, number - 1, total)
@@ -167,7 +165,6 @@ simd fn updates_of(
       amounts_are_true(served, horizons, matrix, strip, sets, number, total)
     }
 
-    prove update.is_true(matrix, strip, sets, number)
     updates.push(update)
   }
 
@@ -189,19 +186,10 @@ inline fn touched_by(
   claim are_real(result, matrix, strip) and are_beyond(matrix, moved, strip, horizons, result)
 
   var touched: u32 = 0
-  for done, post in moved {
-    invariant are_beyond(matrix, moved[..done], strip, horizons, touched)
-
+  for post in moved {
     near = tiles_touched(matrix, post, strip, horizons)
-    prove every at in 0..strip_size {
-      has_bit(touched | near, at) == (has_bit(touched, at) or has_bit(near, at))
-    }
 
     touched |= near
-  }
-
-  prove every at in 0..strip_size {
-    has_bit(touched & real, at) == (has_bit(touched, at) and has_bit(real, at))
   }
 
   touched & real
@@ -245,15 +233,6 @@ inline fn advance(
         not has_bit(touched, at) or update.lists(at)
       }
     }
-
-    invariant is_current(served, horizons, matrix, strip, posts, left)
-    invariant every total: Total {
-      update.amount(total)
-        == amount_in(served, matrix.tiling, strip, total)
-          - amount_in(start, matrix.tiling, strip, total)
-    }
-
-    invariant every change in update.tiles { change.is_true(matrix, strip, posts) }
 
     at = tiles.take_bit(edit left)
     tile = strip * strip_size + at
@@ -309,9 +288,6 @@ inline fn add_districts(edit districts: List<District>, served: Cover, calls: Ca
 
   spec start = districts
   var left = masks.bitmask_x64(lane => served.first[lane] != no_route)
-  prove every total: Total {
-    covered(served, calls, left, total) == covered(served, calls, u64.max_value(), total)
-  }
 
   while left != 0 {
     decreases left
@@ -358,11 +334,6 @@ inline fn district_of(served: Cover, calls: Calls, post: Int, lanes: u64, sign: 
   cost = served.cost(counts)
   prove covered(served, calls, lanes, :calls(post)) == sum
   prove covered(served, calls, lanes, :weighted_time(post)) == cost
-  prove every total: Total {
-    total == :calls(post)
-      or total == :weighted_time(post)
-      or covered(served, calls, lanes, total) == 0
-  }
 
   District { post, calls: sign * sum, weighted_time: sign * cost }
 }
@@ -381,16 +352,11 @@ fn services_from(
 
   var totals = Totals { districts: List.filled_by(matrix.post_count, post => District { post }) }
   for number in 0..first {
-    invariant totals.is_true(matrix, sets, number - 1)
-
     totals.add_set(strips, number, proof_only(matrix), proof_only(sets))
   }
 
   var times = List.filled(matrix.tiling.area_count, u16(0)), services = List<Service>()
   for number in first..end {
-    invariant totals.is_true(matrix, sets, number - 1)
-    invariant services.size == number - first
-      and are_true(services, matrix.input, sets, first, reach)
     invariant number == end
       or (times.size == matrix.tiling.area_count
         and (number == first or are_times(times, matrix.input, sets[number - 1])))
@@ -432,8 +398,6 @@ fn Totals.add_set(
 
   spec start = self
   for strip, updates in strips {
-    invariant @districts.size == matrix.post_count
-      and every post, district in @districts { district.post == post }
     invariant every total: Total {
       not total.is_real(matrix.post_count)
         or @amount(total)
@@ -450,7 +414,6 @@ fn Totals.add_set(
     not total.is_real(matrix.post_count)
       or @amount(total) == true_total(matrix.input, sets, number, total)
   } by {
-    strips_add_up(matrix, sets, number, total)
     strips_add_up(matrix, sets, number - 1, total)
   }
 }
@@ -464,15 +427,7 @@ inline fn Totals.add(edit self, update: Update) {
   }
 
   @cost += update.cost
-  spec start = self
-  for done, change in update.districts {
-    invariant @districts.size == start.districts.size
-      and every post, district in @districts { district.post == start.districts[post].post }
-    invariant every total: Total {
-      not total.is_real(@districts.size)
-        or @amount(total) == start.amount(total) + listed(update.districts[..done], total)
-    }
-
+  for change in update.districts {
     @districts[change.post].calls += change.calls
     @districts[change.post].weighted_time += change.weighted_time
   }
@@ -493,16 +448,9 @@ fn catch_up(
   claim are_times(times, matrix.input, sets[last])
 
   for strip, updates in strips {
-    invariant first == 0 or has_unchanged(times, matrix.input, sets[first - 1], sets[last])
     invariant every tile in 0..strip * strip_size { has_tile(times, matrix, sets[last], tile) }
 
-    spec before = times
     catch_up_strip(edit times, matrix, strip, updates, first, last, sets)
-    prove every tile in 0..(strip + 1) * strip_size {
-      has_tile(times, matrix, sets[last], tile)
-    } by {
-      prove tile >= strip * strip_size or has_tile(before, matrix, sets[last], tile)
-    }
   }
 
   proof tiles_give_every_time(times, matrix, sets[last])
@@ -530,10 +478,8 @@ inline fn catch_up_strip(
     has_tile(times, matrix, posts, tile)
   }
 
-  spec start = times
   var is_set = [false; strip_size]
   for number in reverse first..last + 1 {
-    invariant spoils_none(start, times, matrix.input, posts)
     invariant every at in 0..strip_size {
       tile = strip * strip_size + at
       if is_set[at] {
@@ -544,9 +490,7 @@ inline fn catch_up_strip(
     }
 
     spec was_set = is_set
-    prove updates[number].is_true(matrix, strip, sets, number)
     for done, change in updates[number].tiles {
-      invariant spoils_none(start, times, matrix.input, posts)
       invariant every earlier in updates[number].tiles[..done] { is_set[earlier.at] }
       invariant every at in 0..strip_size {
         if is_set[at] {
@@ -557,23 +501,8 @@ inline fn catch_up_strip(
       }
 
       if replace(edit is_set[change.at], true) { continue }
-      prove change.is_true(matrix, strip, sets[number])
-        and is_unchanged(matrix, strip * strip_size + change.at, sets, number, last)
       scatter(change.times, matrix, strip * strip_size + change.at, edit times, proof_only(posts))
     }
-
-    prove every at in 0..strip_size {
-      is_set[at] or is_unchanged(matrix, strip * strip_size + at, sets, number - 1, last)
-    } by {
-      prove is_unchanged(matrix, strip * strip_size + at, sets, number, last)
-      prove is_unchanged(matrix, strip * strip_size + at, sets, number - 1, number)
-    }
-  }
-
-  prove every tile in strip * strip_size..(strip + 1) * strip_size {
-    has_tile(times, matrix, posts, tile)
-  } by {
-    prove is_set[tile - strip * strip_size] or is_unchanged(matrix, tile, sets, first - 1, last)
   }
 }
 
@@ -595,15 +524,7 @@ fn scatter(
     }
   }
 
-  spec start = by_area
-  for lane, area in matrix.tiling.areas[tile] {
-    invariant spoils_none(start, by_area, matrix.input, posts)
-    invariant every done in 0..lane {
-      is_right(by_area, matrix.input, posts, matrix.tiling.area(tile, done))
-    }
-
-    by_area[area] = times[lane]
-  }
+  for lane, area in matrix.tiling.areas[tile] { by_area[area] = times[lane] }
 }
 
 simd fn areas_over(times: [u16], limit: u16) -> List<Int> {

@@ -85,9 +85,7 @@ pub inline fn Shifts.next(edit self) -> Shift? {
 
   active = masks.bitmask_x64(lane => @left[lane] != 0)
   if active == 0 {
-    prove every times: Times { plain_change(@left, @from, @to, times) == 0 } by {
-      no_calls(@left, @from, @to, times)
-    }
+    prove every times: Times { plain_change(@left, @from, @to, times) == 0 }
 
     return none
   }
@@ -106,7 +104,6 @@ pub inline fn Shifts.next(edit self) -> Shift? {
   scale = @scale
   counts = directed(take_digit(edit @left, is_last), @from, @to)
   @scale *= base
-  proof calls_shrink(before.left, @left, masks.first_set_bit(active))
   prove every lane in 0..tile_size {
     counts[lane] == 0 or (floor <= low[lane] and high[lane] <= ceiling)
   }
@@ -114,8 +111,6 @@ pub inline fn Shifts.next(edit self) -> Shift? {
   prove every lane in 0..tile_size { is_small(counts[lane], high[lane] - low[lane]) } by {
     if is_last and counts[lane] != 0 {
       small_within(counts[lane], high[lane] - low[lane], busiest, ceiling - floor)
-    } else {
-      small_within(counts[lane], high[lane] - low[lane], base - 1, no_route)
     }
   }
 
@@ -284,8 +279,6 @@ inline fn partial_sums(calls: Signed, levels: Signed) -> Sums {
   spec products = all_lanes().map(lane => Int(calls[lane]) * levels[lane])
   var sums: Sums = [0; 16]
   for half in 0..2 {
-    invariant every j in 0..16 { sums[j] == wrapped(pairs_of(products, j, half)) }
-
     for k in 0..16 {
       invariant every j in 0..16 { sums[j] == wrapped(pairs_of(products, j, half + Int(j < k))) }
 
@@ -303,8 +296,6 @@ inline fn partial_sums(calls: Signed, levels: Signed) -> Sums {
 inline fn merge(sums: [Sums; quad_size]) -> Sums {
   claim every post in 0..quad_size {
     wrapped(share_of(result, post)) == wrapped(sum_of(sums[post]))
-  } by {
-    cases post
   }
 
   interleave<2>(interleave<1>(sums[0], sums[1]), interleave<1>(sums[2], sums[3]))

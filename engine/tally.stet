@@ -130,17 +130,7 @@ pub simd fn Tally.apply(edit self, changes: Changes) {
   }
 
   simd512.enable()
-  spec start = self
-  for done, change in changes.rows {
-    invariant @is_shaped_like(start)
-    invariant every cell: Cell {
-      @amount(cell)
-        == start.amount(cell)
-          + changes.rows[..done].sum(earlier => earlier.amount(changes.quads, cell))
-    }
-
-    @apply_row(change, changes.quads)
-  }
+  for change in changes.rows { @apply_row(change, changes.quads) }
 }
 
 inline fn Tally.apply_row(edit self, change: RowChange, quads: [QuadChange]) {
@@ -163,14 +153,8 @@ inline fn Row.add_quads(edit self, quads: [QuadChange]) {
 
   spec start = self
   for done, entry in quads {
-    invariant @bands.size == start.bands.size
     invariant every seat: Size {
       @amount(:seat(seat)) == start.amount(:seat(seat)) + amount_for(quads[..done], seat)
-    }
-
-    invariant every band in 0..@bands.size {
-      @bands[band] == start.bands[band]
-        or any at in 0..done { quads[at].quad / quads_per_band == band }
     }
 
     add_quad(edit @bands[entry.quad / quads_per_band], entry)
@@ -294,14 +278,10 @@ pub simd fn Tally.best_replacement(self, row: Int, posts: [Int], to_beat: Int) -
   var best: Offer? = none
   for group in 0..@rows[row].peaks.size {
     invariant @makes(best, row, posts, to_beat)
-    invariant every seat, post in posts {
-      seat / band_size / band_size >= group or beats(best, to_beat, post, @saved(row, seat))
-    }
 
     var hopeful = @hopeful_bands(row, group)
     while hopeful != 0 {
       decreases hopeful
-      invariant @makes(best, row, posts, to_beat)
       invariant every seat, post in posts {
         band = seat / band_size
         is_left = band / band_size > group
@@ -327,9 +307,6 @@ inline fn Tally.hopeful_bands(self, row: Int, group: Size) -> u32 {
   (refunds, gains) = (@rows[row].peaks[group], @rows[gains_row].peaks[group])
   var needed = [@rows[row].total; band_size]
   for at in 0..band_size { needed[at] -= gains[at] }
-  prove every seat in 0..@seat_count {
-    @rows[row].is_under_peak(seat / band_size) and @rows[gains_row].is_under_peak(seat / band_size)
-  }
 
   masks.bitmask_x32(at => refunds[at] > needed[at])
 }
@@ -352,30 +329,20 @@ inline fn Tally.best_in_band(
 
   savings = @savings(row, band)
   top = highest(savings)
-  prove every seat in 0..posts.size {
-    seat / band_size != band or @saved(row, seat) == savings[seat % band_size]
-  }
 
   if top <= to_beat or top < (so_far?.saving else 0) { return so_far }
 
   var best = so_far
   members = posts.chunk_up_to(band, band_size)
-  prove any at in 0..members.size { savings[at] == top }
   for at, post in members {
     invariant @makes(best, row, posts, to_beat) and (best?.saving else 0) <= top
-    invariant if so_far is some(offer) { beats(best, to_beat, offer.post, offer.saving) }
     invariant every done in 0..at {
       savings[done] != top or beats(best, to_beat, members[done], top)
     }
 
     if savings[at] != top { continue }
     if best is some(offer) and offer.saving == top and offer.post < post { continue }
-    prove posts[band * band_size + at] == post
     best = Offer { post, saving: top }
-  }
-
-  prove every seat, post in posts {
-    seat / band_size != band or members[seat % band_size] == post
   }
 
   best

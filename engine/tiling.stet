@@ -78,8 +78,6 @@ fn Tiling.has_every_area(self) -> Bool {
     invariant every area in 0..@area_count { not is_seen[area] or @is_placed(area, tile) }
 
     for area in areas {
-      invariant every other in 0..@area_count { not is_seen[other] or @is_placed(other, tile + 1) }
-
       if not 0 <= area < @area_count { return false }
       is_seen[area] = true
     }

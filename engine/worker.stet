@@ -67,7 +67,6 @@ pub simd fn Worker.score(edit self, matrix: Matrix, job: Job, run: [Int]) {
       invariant @is_up_to(matrix, job, run[..at])
 
       if at + 1 < end { matrix.prefetch_tile(run[at + 1]) }
-      prove has_bit(wanted, run[at] % strip_size)
       @horizons.push(score_tile(matrix, job, run[at], @contenders, edit @patch))
     }
 
@@ -94,10 +93,6 @@ inline fn next_strip(run: [Int], start: Size) -> (u32, Size) {
   var wanted: u32 = 0, end = start
   while end < run.size and run[end] / strip_size == run[start] / strip_size {
     decreases run.size - end
-    invariant start <= end <= run.size
-    invariant every at in start..end {
-      run[at] / strip_size == run[start] / strip_size and has_bit(wanted, run[at] % strip_size)
-    }
 
     wanted = with_bit(wanted, run[end] % strip_size)
     end += 1
@@ -148,10 +143,7 @@ inline fn score_tile(
   spec common = after
   if job.move is some(move) {
     var before = copy after
-    if move.closed is some(post) {
-      before.add(u32(post), matrix.times(post, tile))
-      proof adding_completes(common, before, matrix, job.posts, post, tile, depth, other)
-    }
+    if move.closed is some(post) { before.add(u32(post), matrix.times(post, tile)) }
 
     after.add(u32(move.opened), matrix.times(move.opened, tile))
     proof adding_completes(common, after, matrix, job.posts, move.opened, tile, depth, other)

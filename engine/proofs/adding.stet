@@ -36,11 +36,4 @@ pub proof fn by_areas(
 ) {
   require every area in input.areas() { whole(area) == one(area) + other(area) }
   claim input.weighted(whole) == input.weighted(one) + input.weighted(other)
-
-  by_parts(
-    input.areas(),
-    area => Int(input.calls.get(area) else 0) * whole(area),
-    area => Int(input.calls.get(area) else 0) * one(area),
-    area => Int(input.calls.get(area) else 0) * other(area),
-  )
 }

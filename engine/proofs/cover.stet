@@ -63,35 +63,6 @@ pub proof fn adding_completes(
   require after.is_added(before, post, matrix.given(post, tile))
   require every lane in 0..tile_size { matrix.given(post, tile)[lane] <= other }
   claim after.is_true(matrix, posts + [post], tile, depth)
-
-  prove every lane in 0..tile_size {
-    after.at(lane).is_true(matrix.input, posts + [post], matrix.tiling.area(tile, lane), depth)
-  } by {
-    prove matrix.given(post, tile)[lane] <= other
-    adding_completes_area(
-      before.at(lane),
-      matrix.input,
-      posts,
-      post,
-      matrix.tiling.area(tile, lane),
-      depth,
-      other,
-    )
-  }
-}
-
-proof fn adding_completes_area(
-  found: Nearest,
-  input: Input,
-  posts: [Int],
-  post: Int,
-  area: Int,
-  depth: Depth,
-  other: u16,
-) {
-  require found.holds_within(input, posts, area, found.reach(depth, other))
-  require not posts.has(post), input.time(post, area) <= other
-  claim found.plus(post, input.time(post, area)).is_true(input, posts + [post], area, depth)
 }
 
 proof fn adding_keeps_ties(
@@ -107,18 +78,6 @@ proof fn adding_keeps_ties(
   require after.is_added(before, post, matrix.given(post, tile)),
     every earlier in posts { earlier < post }
   claim after.favors_lowest(matrix, posts + [post], tile)
-
-  prove every lane in 0..tile_size {
-    after.at(lane).favors_lowest(matrix.input, posts + [post], matrix.tiling.area(tile, lane))
-  } by {
-    first_is_nearest(
-      before.at(lane),
-      matrix.input,
-      posts,
-      matrix.tiling.area(tile, lane),
-      :two_nearest,
-    )
-  }
 }
 
 pub proof fn first_is_nearest(found: Nearest, input: Input, posts: [Int], area: Int, depth: Depth) {
@@ -168,80 +127,6 @@ spec fn are_enough(
   }
 }
 
-proof fn limit_tightens(
-  input: Input,
-  posts: [Int],
-  post: Int,
-  area: Int,
-  other: u16,
-  longest: u16,
-  first: u16,
-  second: u16,
-) {
-  require is_enough(input, posts, area, :nearest, other, first)
-  require is_enough(input, posts, area, :two_nearest, other, second)
-  require input.time(post, area) <= longest
-  claim is_enough(input, posts + [post], area, :nearest, other, min(first, longest))
-  claim is_enough(
-    input,
-    posts + [post],
-    area,
-    :two_nearest,
-    other,
-    min(second, max(first, longest)),
-  )
-
-  prove (posts + [post])[posts.size] == post
-  prove every at in 0..posts.size { (posts + [post])[at] == posts[at] }
-}
-
-proof fn limits_tighten(
-  matrix: Matrix,
-  posts: [Int],
-  post: Int,
-  strip: Int,
-  other: Horizons,
-  longest: Horizons,
-  before: (Horizons, Horizons),
-  after: (Horizons, Horizons),
-) {
-  require are_enough(matrix, posts, strip, :nearest, other, before.0)
-  require are_enough(matrix, posts, strip, :two_nearest, other, before.1)
-  require every at in 0..strip_size {
-    tile = strip * strip_size + at
-    after.0[at] == min(before.0[at], longest[at])
-      and after.1[at] == min(before.1[at], max(before.0[at], longest[at]))
-      and (tile >= matrix.tiling.areas.size
-        or every lane in 0..tile_size { matrix.given(post, tile)[lane] <= longest[at] })
-  }
-
-  claim are_enough(matrix, posts + [post], strip, :nearest, other, after.0)
-  claim are_enough(matrix, posts + [post], strip, :two_nearest, other, after.1)
-
-  prove every at in 0..strip_size {
-    every lane in 0..tile_size {
-      if strip * strip_size + at < matrix.tiling.areas.size {
-        area = matrix.tiling.area(strip * strip_size + at, lane)
-        is_enough(matrix.input, posts + [post], area, :nearest, other[at], after.0[at])
-          and is_enough(matrix.input, posts + [post], area, :two_nearest, other[at], after.1[at])
-      }
-    }
-  } by {
-    tile = strip * strip_size + at
-    prove matrix.given(post, tile)[lane] <= longest[at]
-    limit_tightens(
-      matrix.input,
-      posts,
-      post,
-      matrix.tiling.area(tile, lane),
-      other[at],
-      longest[at],
-      before.0[at],
-      before.1[at],
-    )
-  }
-}
-
 spec fn is_listed(found: [Contender], post: Int, at: Int) -> Bool {
   any contender in found { contender.post == post and has_bit(contender.tiles, at) }
 }
@@ -287,45 +172,4 @@ proof fn contenders_suffice(
   claim if other == no_route {
     cover.is_true(matrix, open, tile, depth) and cover.favors_lowest(matrix, open, tile)
   }
-
-  prove every lane in 0..tile_size {
-    (found, area) = (cover.at(lane), matrix.tiling.area(tile, lane))
-    found.holds_within(matrix.input, open, area, found.reach(depth, other))
-      and (other != no_route or found.favors_lowest(matrix.input, open, area))
-  } by {
-    nearer_posts_suffice(
-      cover.at(lane),
-      matrix.input,
-      added,
-      open,
-      matrix.tiling.area(tile, lane),
-      depth,
-      other,
-      contenders.limits[at],
-    )
-  }
-}
-
-proof fn nearer_posts_suffice(
-  found: Nearest,
-  input: Input,
-  added: [Int],
-  open: [Int],
-  area: Int,
-  depth: Depth,
-  other: u16,
-  limit: u16,
-) {
-  require found.is_true(input, added, area, :two_nearest), found.favors_lowest(input, added, area)
-  require is_rising(open), is_enough(input, open, area, depth, other, limit)
-  require every post in added { open.has(post) }
-  require every post in open {
-    added.has(post) or input.time(post, area) > min(limit, no_route - 1)
-  }
-
-  claim found.holds_within(input, open, area, found.reach(depth, other))
-  claim if other == no_route { found.favors_lowest(input, open, area) }
-
-  unfold found.holds_within(input, added, area, found.second)
-  prove found.reach(depth, other) <= limit
 }

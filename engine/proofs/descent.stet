@@ -22,7 +22,6 @@ pub proof fn each_step_is_best(
 
   if at < steps.size - 1 {
     each_step_is_best(input, start, required, steps[..steps.size - 1], at)
-    prove steps[..steps.size - 1][..at] == steps[..at]
   }
 }
 
@@ -40,8 +39,6 @@ pub proof fn savings_add_up(input: Input, start: [Int], required: [Int], steps: 
 pub proof fn growing_costs_no_more(input: Input, posts: [Int]) {
   require every post in posts { input.is_post(post) }
   claim input.cost(grown(input, posts)) <= input.cost(posts)
-
-  model.more_posts_cost_no_more(input, posts, grown(input, posts))
 }
 
 proof fn best_steps_agree(
@@ -61,7 +58,6 @@ proof fn best_steps_agree(
     best_steps_agree(input, start, required, a, b, count - 1)
     each_step_is_best(input, start, required, a, count - 1)
     each_step_is_best(input, start, required, b, count - 1)
-    prove a[count - 1] == b[count - 1]
   }
 }
 
@@ -78,13 +74,7 @@ pub proof fn descent_is_unique(
   claim a == b and a_end == b_end
 
   best_steps_agree(input, start, required, a, b, min(a.size, b.size))
-  if a.size < b.size {
-    each_step_is_best(input, start, required, b, a.size)
-    prove b[..a.size] == a
-  }
+  if a.size < b.size { each_step_is_best(input, start, required, b, a.size) }
 
-  if b.size < a.size {
-    each_step_is_best(input, start, required, a, b.size)
-    prove a[..b.size] == b
-  }
+  if b.size < a.size { each_step_is_best(input, start, required, a, b.size) }
 }

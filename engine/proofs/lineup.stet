@@ -15,8 +15,6 @@ proof fn nearest_gives_level(
   claim input.time_from(lineup.posts, area) == found.first
   claim lineup.level(input, row, area)
     == if owns(lineup.rows, found.post, row) { found.second } else { found.first }
-
-  first_is_nearest(found, input, lineup.posts, area, depth)
 }
 
 pub proof fn cover_gives_amounts(
@@ -49,8 +47,6 @@ pub proof fn cover_gives_amounts(
           matrix.tiling.area(tile, lane),
           depth,
         )
-        prove share(served.at(lane), lineup.rows, cell.row, lane_time(matrix, cell, tile, lane))
-          == lineup.share(matrix, cell, matrix.tiling.area(tile, lane))
       }
     }
   }
@@ -67,16 +63,6 @@ pub proof fn cover_gives_horizon(
   require lineup.is_sound(depth), served.is_true(matrix, lineup.posts, tile, depth)
   require is_horizon(served, lineup.rows, horizon)
   claim lineup.is_within(matrix, tile, horizon)
-
-  prove every lane in 0..tile_size {
-    lineup.is_near(matrix.input, matrix.tiling.area(tile, lane), horizon)
-  } by {
-    area = matrix.tiling.area(tile, lane)
-    first_is_nearest(served.at(lane), matrix.input, lineup.posts, area, depth)
-    prove every row: Size { lineup.level(matrix.input, row, area) <= horizon } by {
-      nearest_gives_level(lineup, served.at(lane), matrix.input, row, area, depth)
-    }
-  }
 }
 
 proof fn far_posts_keep_level(
@@ -93,9 +79,6 @@ proof fn far_posts_keep_level(
   claim input.time_from(after.posts, area) == input.time_from(before.posts, area)
   claim after.level(input, row, area) == before.level(input, row, area)
     and after.level(input, row, area) <= horizon
-
-  prove before.level(input, row, area) <= horizon
-  prove after.level(input, row, area) <= before.level(input, row, area)
 }
 
 // No horizon hides a change: posts that are past it can open and close with no effect on the tile.
@@ -134,8 +117,5 @@ pub proof fn far_posts_change_nothing(
   } by {
     area = matrix.tiling.area(tile, lane)
     far_posts_keep_level(before, after, moved, matrix.input, gains_row, area, horizon)
-    prove every row: Size { after.level(matrix.input, row, area) <= horizon } by {
-      far_posts_keep_level(before, after, moved, matrix.input, row, area, horizon)
-    }
   }
 }

@@ -25,23 +25,6 @@ spec fn are_rows(rows: [[u16]], input: Input, posts: [Int]) -> Bool {
     and every seat, post in posts { rows[seat] == (input.times.get(post) else []) }
 }
 
-proof fn rows_give_every_time(
-  quads: [Quad],
-  rows: [[u16]],
-  input: Input,
-  posts: [Int],
-  tiling: Tiling,
-) {
-  require are_rows(rows, input, posts)
-  require every number, members in quads {
-    members.has_rows(rows, number * quad_size, tiling.areas)
-  }
-
-  claim has_every_time(quads, input, posts, tiling)
-
-  prove rows == posts.map(post => input.times.get(post) else [])
-}
-
 pub proof fn quad_has_times(matrix: Matrix, seat: Int, tile: Int) {
   spec times = matrix.given(matrix.posts.get(seat) else -1, tile)
 
@@ -53,12 +36,6 @@ pub proof fn quad_has_times(matrix: Matrix, seat: Int, tile: Int) {
     tile % strip_size,
     times,
   )
-
-  rows = matrix.posts.map(post => matrix.input.times.get(post) else [])
-  members = matrix.quads[seat / quad_size]
-  prove members.has_rows(rows, seat / quad_size * quad_size, matrix.tiling.areas)
-  prove members.given[tile][seat % quad_size]
-    == gathered(rows.get(seat) else [], matrix.tiling.areas[tile])
 }
 
 spec fn are_shortest(sections: [StripTimes], quads: [Quad], strip: Int) -> Bool {
@@ -91,10 +68,6 @@ proof fn quad_time_holds(matrix: Matrix, seat: Int, tile: Int) {
     (strip, number) = (tile / strip_size, seat / quad_size)
     quad_has_times(matrix, seat, tile)
     prove are_shortest(matrix.shortest[strip], matrix.quads, strip)
-    prove is_shortest(matrix.shortest[strip], number, matrix.quads[number], strip)
-    bounds = matrix.quads[number].bounds[strip]
-    prove nearest_of(bounds, tile % strip_size)
-      <= bounds[seat % quad_size].shortest[tile % strip_size]
   }
 }
 
@@ -148,9 +121,4 @@ proof fn rows_give_every_route(
   }
 
   claim has_every_route(by_lane, input, posts, tiling, tile)
-
-  prove every lane in 0..tile_size {
-    column(rows, tiling.area(tile, lane))
-      == posts.map(post => input.time(post, tiling.area(tile, lane)))
-  }
 }

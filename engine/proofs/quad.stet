@@ -59,10 +59,6 @@ proof fn parts_make_a_tile(times: [Woven; 8], woven: [[u16; quad_size]], areas: 
   require every part in 0..8 { is_part(times[part], woven, areas, part) }
   claim is_fetched(unwoven(times), woven, areas)
 
-  prove every lane in 0..tile_size { lane_of(part_of(lane), place_of(lane)) == lane } by {
-    cases lane
-  }
-
   prove every lane in 0..tile_size {
     has_area(times[part_of(lane)], place_of(lane), woven, areas[lane])
   }
@@ -108,13 +104,6 @@ proof fn layers_make_a_byte(layers: [Line], high_bytes: Block, post: Member, lan
   require every number, layer in layers { is_layer(layer, high_bytes, number) }
 
   claim high_byte(layers, post, lane) == byte
-
-  prove every number in 0..layers.size {
-    two_bits(byte_in(layers[number], lane), post) == two_bits(byte, number)
-  }
-
-  prove byte
-    == two_bits(byte, 0) + 4 * two_bits(byte, 1) + 16 * two_bits(byte, 2) + 64 * two_bits(byte, 3)
 }
 
 // Each time is its post's shortest, plus a low byte from the block and a high one from the layers.
@@ -202,5 +191,5 @@ proof fn or_adds(offset: u16, bits: u16, number: LayerNumber) {
 
   require bits <= 3, offset < weight
 
-  claim (offset | (bits <<% (8 + 2 * number))) == offset + weight * bits by { cases number }
+  claim (offset | (bits <<% (8 + 2 * number))) == offset + weight * bits
 }

@@ -43,7 +43,6 @@ proof fn gains_leave_refunds(count: Count, gains: Transfer, left: u64) {
     cover_amount(matrix, count.rows, tile, served, cell)
       == gains.amount(matrix, tile, cell) + count.owed(left, cell)
   } by {
-    prove every lane in 0..tile_size { has_bit(gains.lanes, lane) }
     adding.by_parts(
       all_lanes(),
       lane => lane_amount(matrix, count.rows, tile, served, cell, lane),
@@ -160,11 +159,6 @@ proof fn all_is_owed(recount: Recount, contrast: Contrast) {
   require contrast.is_between(recount.before, recount.after)
 
   claim every cell: Cell { recount.owed(left, cell) == recount.whole(cell) } by {
-    prove every lane in 0..tile_size {
-      time = lane_time(matrix, cell, tile, lane)
-      recount.owed_for(left, lane, cell.row, time) == recount.change(lane, cell.row, time)
-    }
-
     adding.by_parts(
       all_lanes(),
       lane => lane_amount(matrix, rows, tile, recount.after, cell, lane),
@@ -228,8 +222,6 @@ proof fn lanes_are_paid(
         == paid_at(pair.0, matrix, tile, cell, lane)
           + paid_at(pair.1, matrix, tile, cell, lane)
           + recount.owed_at(left, cell, lane)
-    } by {
-      prove recount.is_paid_for(pair, earlier, left, cell, lane)
     }
 
     adding.by_parts(
@@ -268,12 +260,6 @@ proof fn district_arrives(
 
   claim recount.is_paid(pair, earlier, left)
 
-  prove every cell: Cell {
-    every lane in 0..tile_size { recount.is_paid_for(pair, earlier, left, cell, lane) }
-  } by {
-    cases has_bit(lanes, lane), recount.stays(lane)
-  }
-
   lanes_are_paid(recount, pair, earlier, left)
 }
 
@@ -292,14 +278,6 @@ proof fn district_leaves(
   require every lane in 0..tile_size { not has_bit(lanes, lane) or not recount.stays(lane) }
 
   claim recount.is_paid(pair, (0, earlier), (0, left))
-
-  prove every cell: Cell {
-    every lane in 0..tile_size {
-      recount.is_paid_for(pair, (0, earlier), (0, left), cell, lane)
-    }
-  } by {
-    cases has_bit(lanes, lane)
-  }
 
   lanes_are_paid(recount, pair, (0, earlier), (0, left))
 }

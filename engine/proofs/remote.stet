@@ -34,19 +34,6 @@ spec fn are_beyond(matrix: Matrix, moved: [Int], tile: Int, served: Cover, touch
   }
 }
 
-proof fn area_stays_found(
-  found: Nearest,
-  input: Input,
-  before: [Int],
-  after: [Int],
-  moved: [Int],
-  area: Int,
-) {
-  require found.is_true(input, before, area, :two_nearest), differ_by(before, after, moved)
-  require every post in moved { input.time(post, area) > min(found.second, no_route - 1) }
-  claim found.is_true(input, after, area, :two_nearest)
-}
-
 proof fn untouched_stay_found(
   served: Cover,
   matrix: Matrix,
@@ -62,15 +49,6 @@ proof fn untouched_stay_found(
 
   prove every lane in 0..tile_size {
     has_bit(touched, lane) or is_found(served.at(lane), matrix, after, tile, lane)
-  } by {
-    area_stays_found(
-      served.at(lane),
-      matrix.input,
-      before,
-      after,
-      moved,
-      matrix.tiling.area(tile, lane),
-    )
   }
 }
 
@@ -128,12 +106,7 @@ spec fn is_to_come(routes: [Route], done: Size, cell: Cell) -> Bool {
 
 proof fn listed_once(routes: [Route], times: [u16], at: Size) {
   require are_routes(routes, times), at < routes.size
-  claim every later in at + 1..routes.size { routes[later].seat != routes[at].seat } by {
-    seat = Int(routes[at].seat)
-    prove routes.count(route => route.seat == seat) == 1
-    prove routes[..later].count(route => route.seat == seat) >= 1
-    prove routes[later..].count(route => route.seat == seat) >= 1
-  }
+  claim every later in at + 1..routes.size { routes[later].seat != routes[at].seat }
 }
 
 proof fn routes_give_nearest(
@@ -155,14 +128,6 @@ proof fn routes_give_nearest(
   require if routes.get(first) is some(route) { matrix.posts.get(route.seat) == found.post }
   claim found.is_true(matrix.input, posts, area, :two_nearest)
 
-  if first < routes.size { listed_once(routes, times_to(matrix, area), first) }
-  if second < routes.size {
-    other = matrix.posts[routes[second].seat]
-    prove posts.has(other)
-      and other != found.post
-      and matrix.input.time(other, area) == found.second
-  }
-
   prove every post in posts {
     matrix.input.time(post, area) >= if post == found.post { found.first } else { found.second }
   } by {
@@ -170,7 +135,5 @@ proof fn routes_give_nearest(
     prove matrix.posts[seat] == post
       and times_to(matrix, area)[seat] == matrix.input.time(post, area)
       and is_open[seat]
-    prove routes.count(route => route.seat == seat) == 1
-    prove any at in 0..routes.size { routes[at].seat == seat }
   }
 }

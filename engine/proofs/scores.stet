@@ -28,7 +28,6 @@ proof fn parts_make_the_whole(matrix: Matrix, change: Job) {
     prove remote_amount(matrix, change, matrix.tiling.remote_tiles, cell)
         + crew_amount(matrix, change, cell)
       == change.amount(matrix, range_list(0, matrix.tile_count()), cell)
-    cases change.move is none
   }
 }
 
@@ -84,9 +83,6 @@ proof fn area_saves(open: Lineup, matrix: Matrix, close: Int, row: Int, seat: Si
   claim matrix.input.time_from(open.posts, area)
       - matrix.input.time_from(matrix.input.swapped(open.posts, close, post), area)
     == saved_at(open, matrix, row, seat, area)
-
-  prove matrix.input.time_from(matrix.input.swapped(open.posts, close, post), area)
-    == min(open.level(matrix.input, row, area), matrix.input.time(post, area))
 }
 
 spec fn saved_at(open: Lineup, matrix: Matrix, row: Int, seat: Size, area: Int) -> Int {
@@ -120,21 +116,9 @@ proof fn row_saves(scores: Scores, matrix: Matrix, close: Int, row: Int, seat: S
 
   adding.by_areas(
     input,
-    area => input.time_from(open.posts, area),
-    area => input.time_from(after, area),
-    area => saved_at(open, matrix, row, seat, area),
-  )
-  adding.by_areas(
-    input,
     area => open.share(matrix, gain, area) + open.share(matrix, refund, area),
     area => open.share(matrix, loss, area),
     area => saved_at(open, matrix, row, seat, area),
-  )
-  adding.by_areas(
-    input,
-    area => open.share(matrix, gain, area) + open.share(matrix, refund, area),
-    area => open.share(matrix, gain, area),
-    area => open.share(matrix, refund, area),
   )
 }
 
@@ -147,7 +131,6 @@ pub proof fn saving_is_true(scores: Scores, matrix: Matrix, close: Int, row: Siz
   claim scores.tally.saved(row, seat) == matrix.input.saving(scores.posts, close, post)
   claim matrix.input.can_open(scores.posts, post) or scores.tally.saved(row, seat) <= 0
 
-  prove is_laid_out(scores.lineup(), matrix, scores.tally, scores.depth)
   row_saves(scores, matrix, close, row, seat)
   if not matrix.input.can_open(scores.posts, post) {
     model.more_posts_cost_no_more(
@@ -163,8 +146,6 @@ pub proof fn gain_is_true(scores: Scores, matrix: Matrix, post: Int) {
   claim scores.tally.amount(Cell { row: gains_row, column: :seat(matrix.seats[post]) })
     == matrix.input.gain(scores.posts, post)
   claim matrix.input.gain(scores.posts, post) >= 0
-
-  prove is_laid_out(scores.lineup(), matrix, scores.tally, scores.depth)
 
   row_saves(scores, matrix, post, -1, matrix.seats[post])
   model.more_posts_cost_no_more(matrix.input, scores.posts, matrix.input.added(scores.posts, post))

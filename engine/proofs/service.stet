@@ -80,10 +80,6 @@ proof fn strips_add_up(matrix: Matrix, sets: [List<Int>], number: Int, total: To
       tile_total(matrix, tile, sets, number, total)
         == matrix.tiling.weighted(tile, area => term(matrix.input, posts, total, area))
     }
-
-    prove range_list(0, matrix.tile_count())
-        .sum(tile => tile_total(matrix, tile, sets, number, total))
-      == true_total(matrix.input, sets, number, total)
   }
 }
 
@@ -145,13 +141,6 @@ proof fn covered_splits(
 
   claim covered(served, calls, both, total)
     == covered(served, calls, one, total) + covered(served, calls, other, total)
-
-  adding.by_parts(
-    all_lanes(),
-    lane => covered_lane(served, calls, both, total, lane),
-    lane => covered_lane(served, calls, one, total, lane),
-    lane => covered_lane(served, calls, other, total, lane),
-  )
 }
 
 spec fn Served.amount(self, layout: Tiling, tile: Int, total: Total) -> Int {
@@ -262,26 +251,6 @@ proof fn cover_is_current(
   claim served.is_current(horizon, matrix, tile, posts)
   claim every lane in 0..tile_size {
     served.cover.first[lane] == matrix.input.time_from(posts, matrix.tiling.area(tile, lane))
-  } by {
-    cover.first_is_nearest(
-      served.cover.at(lane),
-      matrix.input,
-      posts,
-      matrix.tiling.area(tile, lane),
-      depth,
-    )
-  }
-
-  prove every lane in 0..tile_size {
-    is_served(served.cover.at(lane), horizon, matrix.input, posts, matrix.tiling.area(tile, lane))
-  } by {
-    cover.first_is_nearest(
-      served.cover.at(lane),
-      matrix.input,
-      posts,
-      matrix.tiling.area(tile, lane),
-      depth,
-    )
   }
 }
 
@@ -316,8 +285,6 @@ proof fn amount_is_true(
       total,
     )
   }
-
-  cases total is :cost
 }
 
 proof fn term_is_true(
@@ -362,9 +329,6 @@ proof fn amounts_are_true(
       amount_is_true(served[at], horizons[at], matrix, tile, sets[number], total)
     }
   }
-
-  prove amount_in(served, matrix.tiling, strip, total)
-    == tiles_of(strip).sum(tile => tile_total(matrix, tile, sets, number, total))
 }
 
 // Why the tiles that no moved post is near can be skipped.
@@ -422,8 +386,6 @@ proof fn area_stays_served(
   require is_served(found, horizon, input, before, area), differ_by(before, after, moved)
   require every post in moved { input.time(post, area) > min(horizon, no_route - 1) }
   claim is_served(found, horizon, input, after, area)
-
-  prove input.time_from(after, area) == found.first
 }
 
 proof fn tile_stays_current(
@@ -566,16 +528,6 @@ proof fn tiles_give_every_time(times: [u16], matrix: Matrix, posts: [Int]) {
   require times.size == matrix.tiling.area_count
   require every tile in 0..matrix.tiling.areas.size { has_tile(times, matrix, posts, tile) }
   claim are_times(times, matrix.input, posts)
-
-  prove every tile, areas in matrix.tiling.areas {
-    every lane, area in areas { is_right(times, matrix.input, posts, area) }
-  } by {
-    prove has_tile(times, matrix, posts, tile) and area == matrix.tiling.area(tile, lane)
-  }
-
-  prove every area, time in times { time == matrix.input.time_from(posts, area) } by {
-    prove matrix.tiling.is_placed(area, matrix.tiling.areas.size)
-  }
 }
 
 spec fn over_before(times: [u16], limit: u16, end: Int) -> List<Int> {

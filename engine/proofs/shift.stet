@@ -73,18 +73,6 @@ proof fn spans_fit(calls: Signed, low: Signed, high: Signed, times: Times, level
   claim spans(calls, low, high, times) == plain_dot(calls, high) - plain_dot(calls, levels)
   claim -0x7fff_ffff <= spans(calls, low, high, times) <= 0x7fff_ffff
 
-  prove every lane in 0..tile_size { is_small(calls[lane], high[lane] - levels[lane]) } by {
-    small_within(
-      calls[lane],
-      high[lane] - levels[lane],
-      Int(calls[lane]).abs(),
-      high[lane] - low[lane],
-    )
-  }
-
-  prove spans(calls, low, high, times)
-    == all_lanes().sum(lane => Int(calls[lane]) * (high[lane] - levels[lane]))
-
   sum_bounds(
     all_lanes(),
     lane => Int(calls[lane]) * (high[lane] - levels[lane]),
@@ -110,12 +98,6 @@ proof fn change_is_exact(shift: Shift, times: Times, levels: Signed, sum: Int) {
   claim shift.scale * wrapped(shift.at_high - sum) == shift.change(times)
 
   spans_fit(shift.calls, shift.low, shift.high, times, levels)
-  prove wrapped(shift.at_high - sum) == spans(shift.calls, shift.low, shift.high, times)
-}
-
-proof fn no_calls(calls: Calls, from: Times, to: Times, times: Times) {
-  require every lane in 0..tile_size { calls[lane] == 0 }
-  claim plain_change(calls, from, to, times) == 0
 }
 
 // Taking a digit off the calls splits the change between that digit's shift and the later ones.
@@ -144,17 +126,6 @@ proof fn digit_splits(before: Shifts, shift: Shift, after: Shifts, times: Times)
   prove plain_change(before.left, from, to, times)
     == spans(shift.calls, shift.low, shift.high, times)
       + base * plain_change(after.left, from, to, times)
-}
-
-proof fn calls_shrink(before: [u32], after: [u32], busy: Int) {
-  require before.size == after.size, 0 <= busy < before.size, before[busy] > 0
-  require every lane, count in before { base * after[lane] <= count }
-  decreases before.size
-  claim after.sum() < before.sum()
-
-  prove every done in 0..before.size + 1 {
-    after[..done].sum() + Int(done > busy) <= before[..done].sum()
-  }
 }
 
 // This is why a post that's at the ceiling or further from every area can be skipped.

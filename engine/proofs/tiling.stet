@@ -16,19 +16,6 @@ pub proof fn sum_by_tiles(tiling: Tiling, calls: [u32], amount: fn(Int) -> Int) 
     sum_by_lanes(tiling, tile, calls.size, tile_size, amount)
   }
 
-  prove every area in areas {
-    Int(calls.get(area) else 0) * amount(area)
-      == busy.sum(tile => tiling.counted_in(tile, area, tile_size) * amount(area))
-  } by {
-    prove tiling.counted(area, tiling.calls.size) == calls[area]
-    sum_scaled(
-      busy,
-      amount(area),
-      tile => tiling.counted_in(tile, area, tile_size),
-      tile => tiling.counted_in(tile, area, tile_size) * amount(area),
-    )
-  }
-
   sum_by_rows_or_columns(
     busy,
     areas,
