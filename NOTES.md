@@ -16,7 +16,8 @@
 3. Every swap that the search accepts strictly lowers the cost.
 4. When the search finishes, no single swap of a post that isn't required can lower the cost.
 5. I get the same plan on any number of threads.
-6. The times, the cost and the areas out of reach are the true ones for the posts that I was given.
+6. The times, the cost, the districts and the areas out of reach are the true ones for the posts that
+   I was given.
 
 ## Other rules
 - Of swaps that save the same, the one that closes the lowest post wins, and then the one that opens

@@ -53,7 +53,7 @@ fn main() {
 ## How it works, and how fast
 Each area's two nearest open posts say what any swap would gain and lose there
 (engine/tally.stet). Threads total that over their own areas, in exact integers. After a swap, they
-redo only the areas that it touched (engine/worker.stet and engine/patch.stet).
+redo only the areas that it touched (engine/crew.stet and engine/worker.stet).
 
 - Neighboring areas are stored in tiles of 64, and neighboring posts in quads of four
   (engine/locality.stet). Vector code scores a quad against a tile (engine/shift.stet), and skips the
@@ -78,17 +78,37 @@ Its peak is 420 MB, of which 200 MB is the caller's input. Random times, with no
 exploit, are far slower to search: about 1.5 s for the plans from 1 to 30.
 
 ## What's proved, checked and tested
-**Proved,** for every call of `plan`, `plan_each` and `improve` that returns:
+**Proved,** for every call that doesn't panic, from the times and calls that you gave to the answer
+that you get. That includes the packing, the vector code, the threads and every shortcut.
 - Each plan has exactly as many posts as were asked for, they're all different, real candidates, and
-  the required ones are among them. This rests on a check, at each move, that the move is legal.
-- A request is refused just when it names an unknown post, has fewer vehicles than required posts or
-  more than there are posts, or starts from posts that repeat or leave out a required one.
+  the required ones are among them.
+- Each of its `steps` is a legal swap, is the best that there was, and strictly lowers the cost by
+  just its `saving`. The steps lead from the start to the plan's posts.
+- The search stops only when no single swap of a post that isn't required lowers the cost.
+- Each post that's added to a plan is the most useful one. Ties go as NOTES.md says.
+- `threads` changes nothing in a plan: not its posts, its steps or its service.
+- The cost, times, districts and areas out of reach are the true ones, in a plan and from `assess`.
+- `improve` never raises the cost, and nor does one more vehicle in a call of `plan_each`.
+- A region is refused just when a row has the wrong size, or its calls are over `max_total_calls`. A
+  request is refused just when it names an unknown post, has fewer vehicles than required posts or
+  more than there are posts, or gives posts that repeat or leave out a required one.
 
-**Checked on every swap:** the cost, worked out from the areas' new times, fell by just the positive
-amount that the swap was scored at. If this check or the one above failed, the call would panic.
+To see just what's claimed, read the claims in standby.stet and proved.stet. Their words are defined
+in engine/model.stet, engine/descent.stet and the top of engine/service.stet. The engine's other
+claims, and engine/proofs/, are only steps on the way.
 
-**Only tested:** that no single swap improves a finished plan, that the number of threads changes
-nothing, that the reported times, costs and areas are right, and that nothing panics. Generated
-towns are compared, swap for swap, with a brute-force version (tests/plain.tests). test/full_size.sh
-checks plans for two cities of 100,000 areas by brute force (bench/main.stet), and compares them on
-1, 2 and 4 cores.
+**Checked as each region is made:** that its tiles and seats hold every area, each post once and each
+call once. The code that chooses them (engine/locality.stet and engine/clusters.stet) isn't proved.
+If it got that wrong, `Region.new` would panic, which is the package's one call of `panic`.
+
+**Only tested:**
+- That nothing panics. About 175 guards on indexes, sums and conversions stay in the code, so a slip
+  there would panic, and wouldn't give a wrong answer. The tests try the largest costs, sizes on both
+  sides of the engine's blocks, and towns with no calls or no routes.
+- That a whole call ends. `stet add` counts two loops that may not, since it doesn't read claims,
+  and both are proved to. Nothing limits how many swaps a search takes.
+- Which `Problem` a refusal gives, and its wording.
+- That the built program does what the source says. Generated towns are compared, swap for swap, with
+  a brute-force version (tests/plain.tests), for up to 34 vehicles. test/full_size.sh checks plans
+  for two cities of 100,000 areas by brute force (bench/main.stet), and compares them on 1 to 4 cores
+  with `threads` from 1 to 1,000.
