@@ -14,7 +14,7 @@
 1. Every post that I require is in the plan.
 2. I get exactly as many posts as I asked for, and they're all different, real candidates.
 3. Every swap that the search accepts strictly lowers the cost.
-4. When the search finishes, no single swap of a post that isn't required can lower the cost.
+4. The search finishes, and then no single swap of a post that isn't required can lower the cost.
 5. I get the same plan on any number of threads.
 6. The times, the cost, the districts and the areas out of reach are the true ones for the posts that
    I was given.

@@ -92,6 +92,8 @@ that you get. That includes the packing, the vector code, the threads and every 
 - A region is refused just when a row has the wrong size, or its calls are over `max_total_calls`. A
   request is refused just when it names an unknown post, has fewer vehicles than required posts or
   more than there are posts, or gives posts that repeat or leave out a required one.
+- Every loop ends, so no call hangs. Only the cost limits how many swaps a search takes. `stet add`
+  counts two loops that may not end, since it doesn't read the claims that prove it.
 
 To see just what's claimed, read the claims in standby.stet and proved.stet. Their words are defined
 in engine/model.stet, engine/descent.stet and the top of engine/service.stet. The engine's other
@@ -105,8 +107,6 @@ If it got that wrong, `Region.new` would panic, which is the package's one call 
 - That nothing panics. About 175 guards on indexes, sums and conversions stay in the code, so a slip
   there would panic, and wouldn't give a wrong answer. The tests try the largest costs, sizes on both
   sides of the engine's blocks, and towns with no calls or no routes.
-- That a whole call ends. `stet add` counts two loops that may not, since it doesn't read claims,
-  and both are proved to. Nothing limits how many swaps a search takes.
 - Which `Problem` a refusal gives, and its wording.
 - That the built program does what the source says. Generated towns are compared, swap for swap, with
   a brute-force version (tests/plain.tests), for up to 34 vehicles. test/full_size.sh checks plans

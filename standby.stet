@@ -5,6 +5,9 @@
 
 pub module
 
+// Without this, a `decreases` is only advice, and a loop that never ends keeps every claim.
+must terminate
+
 import ./engine/descent { filled, grown, is_descent }
 import ./engine/matrix { Matrix }
 import ./engine/model
