@@ -26,8 +26,12 @@ pub type Input = model.Input
 // The time to give where a post can't reach an area. The cost counts it as a trip of 65,535.
 pub const no_route: u16 = tiles.no_route
 
+claim no_route == 65_535
+
 // The most calls that a region can have in all, about 1.4e14. With more, a cost could overflow.
 pub const max_total_calls: Int = Int.max_value() / Int(no_route)
+
+claim max_total_calls * 65_535 <= Int.max_value() < (max_total_calls + 1) * 65_535
 
 pub type Problem =
   | wrong_row_size(post: Int, size: Int, areas: Int)
@@ -107,7 +111,11 @@ pub fn Region.new(times: [List<u16>], calls: [u32]) -> Region fails Problem {
   Region { matrix: Matrix.new(times, calls) }
 }
 
-pub fn Region.post_count(self) -> Size { @matrix.post_count }
+pub fn Region.post_count(self) -> Size {
+  claim result == @input().times.size
+
+  @matrix.post_count
+}
 
 // Says how well these posts serve the region. An area is in reach if its time is at most `reach`.
 pub fn Region.assess(self, posts: [Int], reach: u16) -> Service fails Problem {
@@ -209,20 +217,20 @@ pub fn Region.improve(self, start: [Int], options: Options) -> Plan fails Proble
 
 // The posts are real, and none is repeated.
 pub spec fn Region.are_distinct(self, posts: [Int]) -> Bool {
-  (every post in posts { 0 <= post < @matrix.post_count })
+  (every post in posts { @input().is_post(post) })
     and (every at in 0..posts.size { not posts[..at].has(posts[at]) })
 }
 
 // The required posts are real, there's a vehicle for each of them, and a post for each vehicle.
 pub spec fn Region.can_staff(self, vehicles: Int, required: [Int]) -> Bool {
-  (every post in required { 0 <= post < @matrix.post_count })
-    and Set.of(required).size <= vehicles <= @matrix.post_count
+  (every post in required { @input().is_post(post) })
+    and Set.of(required).size <= vehicles <= @input().times.size
 }
 
 // There's one real post for each vehicle, none is repeated, and the required ones are among them.
 pub spec fn Region.is_staffed(self, posts: [Int], vehicles: Int, required: [Int]) -> Bool {
   posts.size == vehicles
-    and (every post in posts { 0 <= post < @matrix.post_count })
+    and (every post in posts { @input().is_post(post) })
     and model.is_rising(posts)
     and (every post in required { posts.has(post) })
 }
@@ -247,7 +255,7 @@ fn Region.check_request(self, vehicles: Int, required: [Int]) fails Problem {
 }
 
 fn Region.check_known(self, posts: [Int]) fails Problem {
-  claim succeeds == every post in posts { 0 <= post < @matrix.post_count }
+  claim succeeds == every post in posts { @input().is_post(post) }
 
   for post in posts {
     if not 0 <= post < @post_count() { fail :unknown_post(post) }
