@@ -92,6 +92,7 @@ that you get. That includes the packing, the vector code, the threads and every 
 - A region is refused just when a row has the wrong size, or its calls are over `max_total_calls`. A
   request is refused just when it names an unknown post, has fewer vehicles than required posts or
   more than there are posts, or gives posts that repeat or leave out a required one.
+- A refusal's `Problem` is one that the call really has, with the true posts and counts in it.
 - Every loop ends, so no call hangs. Only the cost limits how many swaps a search takes. `stet add`
   counts two loops that may not end, since it doesn't read the claims that prove it.
 
@@ -107,7 +108,7 @@ If it got that wrong, `Region.new` would panic, which is the package's one call 
 - That nothing panics. About 175 guards on indexes, sums and conversions stay in the code, so a slip
   there would panic, and wouldn't give a wrong answer. The tests try the largest costs, sizes on both
   sides of the engine's blocks, and towns with no calls or no routes.
-- Which `Problem` a refusal gives, and its wording.
+- How a `Problem` is worded.
 - That the built program does what the source says. Generated towns are compared, swap for swap, with
   a brute-force version (tests/plain.tests), for up to 34 vehicles. test/full_size.sh checks plans
   for two cities of 100,000 areas by brute force (bench/main.stet), and compares them on 1 to 4 cores

@@ -57,6 +57,27 @@ Problem is Shown {
   }
 }
 
+// What a call was given. It has either `posts`, or `counts` of vehicles.
+pub spec data Request { posts: List<Int> = [], required: List<Int> = [], counts: List<Int> = [] }
+
+// The input or the request really has this problem, with just these numbers.
+pub spec fn Problem.is_true(self, input: Input, asked: Request) -> Bool {
+  match self {
+    :wrong_row_size(post, size, areas) =>
+      input.times.get(post)?.size == size and areas == input.calls.size and size != areas
+    :too_many_calls => input.calls.sum() > max_total_calls
+    :unknown_post(post) =>
+      (asked.posts.has(post) or asked.required.has(post)) and not input.is_post(post)
+    :repeated_post(post) => asked.posts.count(other => other == post) > 1
+    :required_post_missing(post) =>
+      asked.required.has(post) and not asked.posts.has(post) and asked.counts.is_empty()
+    :too_few_vehicles(vehicles, required) =>
+      asked.counts.has(vehicles) and required == Set.of(asked.required).size and vehicles < required
+    :too_many_vehicles(vehicles, posts) =>
+      asked.counts.has(vehicles) and posts == input.times.size and vehicles > posts
+  }
+}
+
 pub data Options {
   // An area is in reach if its travel time is at most this. It doesn't affect the choice of posts.
   reach: u16,
@@ -95,6 +116,7 @@ pub spec fn Region.input(self) -> Input { @matrix.input }
 pub fn Region.new(times: [List<u16>], calls: [u32]) -> Region fails Problem {
   claim fails == (times.any(row => row.size != calls.size) or calls.sum() > max_total_calls)
   claim if succeeds { result.input() == Input { times, calls } }
+  claim if fails Problem(problem) { problem.is_true(Input { times, calls }, Request {}) }
 
   if times.find_where(row => row.size != calls.size) is some(post) {
     fail :wrong_row_size(post, times[post].size, calls.size)
@@ -121,6 +143,7 @@ pub fn Region.post_count(self) -> Size {
 pub fn Region.assess(self, posts: [Int], reach: u16) -> Service fails Problem {
   claim succeeds == @are_distinct(posts)
   claim if succeeds { result.is_true(@input(), posts.sorted(), reach) }
+  claim if fails Problem(problem) { problem.is_true(@input(), Request { posts }) }
 
   _ = @distinct(posts)
   service.describe(@matrix, posts.sorted(), reach)
@@ -130,6 +153,10 @@ pub fn Region.assess(self, posts: [Int], reach: u16) -> Service fails Problem {
 // there are enough, and then swaps until no single swap lowers the cost.
 pub fn Region.plan(self, vehicles: Int, options: Options) -> Plan fails Problem {
   claim succeeds == @can_staff(vehicles, options.required)
+  claim if fails Problem(problem) {
+    problem.is_true(@input(), Request { required: options.required, counts: [vehicles] })
+  }
+
   claim if succeeds { @is_staffed(result.posts, vehicles, options.required) }
   claim if succeeds {
     result.is_reached_from(filled(@input(), options.required, vehicles), @input(), options)
@@ -146,6 +173,10 @@ pub fn Region.plan_each(self, fewest: Int, most: Int, options: Options) -> List<
   spec first = filled(@input(), options.required, fewest)
 
   claim succeeds == (@can_staff(fewest, options.required) and @can_staff(most, options.required))
+  claim if fails Problem(problem) {
+    problem.is_true(@input(), Request { required: options.required, counts: [fewest, most] })
+  }
+
   claim if succeeds { result.size == max(most - fewest + 1, 0) }
   claim if succeeds {
     every at, plan in result { @is_staffed(plan.posts, fewest + at, options.required) }
@@ -200,6 +231,10 @@ pub fn Region.plan_each(self, fewest: Int, most: Int, options: Options) -> List<
 // Swaps posts, starting from these, until no single swap lowers the cost.
 pub fn Region.improve(self, start: [Int], options: Options) -> Plan fails Problem {
   claim succeeds == (@are_distinct(start) and every post in options.required { start.has(post) })
+  claim if fails Problem(problem) {
+    problem.is_true(@input(), Request { posts: start, required: options.required })
+  }
+
   claim if succeeds { @is_staffed(result.posts, start.size, options.required) }
   claim if succeeds { result.is_reached_from(start.sorted(), @input(), options) }
 
@@ -247,6 +282,9 @@ fn Region.finish(self, take search: Search, options: Options) -> Plan {
 
 fn Region.check_request(self, vehicles: Int, required: [Int]) fails Problem {
   claim succeeds == @can_staff(vehicles, required)
+  claim if fails Problem(problem) {
+    problem.is_true(@input(), Request { required, counts: [vehicles] })
+  }
 
   @check_known(required)
   fewest = Set.of(required).size
@@ -256,6 +294,7 @@ fn Region.check_request(self, vehicles: Int, required: [Int]) fails Problem {
 
 fn Region.check_known(self, posts: [Int]) fails Problem {
   claim succeeds == every post in posts { @input().is_post(post) }
+  claim succeeds or (fails :unknown_post(post) and posts.has(post) and not @input().is_post(post))
 
   for post in posts {
     if not 0 <= post < @post_count() { fail :unknown_post(post) }
@@ -265,6 +304,7 @@ fn Region.check_known(self, posts: [Int]) fails Problem {
 fn Region.distinct(self, posts: [Int]) -> Set<Int> fails Problem {
   claim succeeds == @are_distinct(posts)
   claim if succeeds { result.size == posts.size }
+  claim if fails Problem(problem) { problem.is_true(@input(), Request { posts }) }
   claim if succeeds {
     every post: Int { result.has(post) == posts.has(post) }
   }
