@@ -18,3 +18,17 @@ test "each service of a series is the plain version's" (recipe: Recipe, reach: u
 test "services are right in a town of several strips" {
   expect_plain(towns.generate(1, each(Terrain.all), Demand.few, 9, 2500), 1, 300)
 }
+
+test "a post that wins one area leaves the rest of its tile's districts out of the update" {
+  // Each area of the one tile has a post of its own, and the last post is nearer to area 0.
+  times = List.filled_by(65, post => {
+    List.filled_by(64, area => u16(if area == post % 64 { 100 - post } else { 500 }))
+  })
+
+  matrix = Matrix.new(times, List.filled(64, u32(1)))
+  sets = [64, 65].map(count => List.filled_by(count, post => post))
+  expect updates_of(matrix, 0, sets, [[], [64]])[1].districts == [
+    District { post: 0, calls: -1, weighted_time: -100 },
+    District { post: 64, calls: 1, weighted_time: 36 },
+  ]
+}
