@@ -32,3 +32,28 @@ test "a post that wins one area leaves the rest of its tile's districts out of t
     District { post: 64, calls: 1, weighted_time: 36 },
   ]
 }
+
+// The lowest of an area's nearest posts, or -1 if it has no route.
+fn serving(town: Town, posts: [Int], area: Int) -> Int {
+  routed = posts.filter(post => town.times[post][area] != no_route)
+  routed.min_by(post => town.times[post][area]) else -1
+}
+
+// A whole series of updates is kept at once, so this is what limits its memory.
+test "an update has at most two district entries for each area that changes posts" (
+  recipe: Recipe,
+  count: u8,
+  is_swap: Bool,
+) {
+  town = recipe.town()
+  matrix = Matrix.new(town.times, town.calls)
+  posts = towns.some_posts(town, recipe.seed, count)
+  before = posts.first_items(max(posts.size - 1, 0)).sorted()
+  after = posts.last_items(max(posts.size - Int(is_swap), 0)).sorted()
+  changed = List
+    .filled_by(town.calls.size, area => area)
+    .count(area => serving(town, before, area) != serving(town, after, area))
+
+  updates = updates_of(matrix, 0, [before, after], [[], differences(before, after)])
+  expect updates[1].districts.size <= 2 * changed
+}
