@@ -273,21 +273,36 @@ inline fn Served.change_to(
   if layout.calls.get(tile) is some(calls) {
     cost = after.cost(calls)
     update.cost += cost - replace(edit @cost, cost)
-    add_districts(edit update.districts, @cover, calls, -1)
-    add_districts(edit update.districts, after, calls, 1)
+
+    // The other lanes would cancel out, and every update of a series is kept until its end.
+    changed = changed_lanes(@cover, after)
+    add_districts(edit update.districts, @cover, calls, changed, -1)
+    add_districts(edit update.districts, after, calls, changed, 1)
+    proof unchanged_lanes_cancel(@cover, after, calls, changed)
   }
 
   @cover = after
 }
 
-inline fn add_districts(edit districts: List<District>, served: Cover, calls: Calls, sign: Sign) {
+inline fn changed_lanes(before: Cover, after: Cover) -> u64 {
+  moved = masks.bitmask_x64(lane => before.nearest[lane] != after.nearest[lane])
+  tiles.either(moved, tiles.differing(before.first, after.first))
+}
+
+inline fn add_districts(
+  edit districts: List<District>,
+  served: Cover,
+  calls: Calls,
+  wanted: u64,
+  sign: Sign,
+) {
   claim every total: Total {
     listed(districts, total)
-      == listed(old districts, total) + signed(sign, covered(served, calls, u64.max_value(), total))
+      == listed(old districts, total) + signed(sign, covered(served, calls, wanted, total))
   }
 
   spec start = districts
-  var left = masks.bitmask_x64(lane => served.first[lane] != no_route)
+  var left = tiles.both(wanted, masks.bitmask_x64(lane => served.first[lane] != no_route))
 
   while left != 0 {
     decreases left
@@ -299,7 +314,7 @@ inline fn add_districts(edit districts: List<District>, served: Cover, calls: Ca
       listed(districts, total)
         == listed(start, total) + signed(
           sign,
-          covered(served, calls, u64.max_value(), total) - covered(served, calls, left, total),
+          covered(served, calls, wanted, total) - covered(served, calls, left, total),
         )
     }
 

@@ -54,6 +54,9 @@ test "an update has at most two district entries for each area that changes post
     .filled_by(town.calls.size, area => area)
     .count(area => serving(town, before, area) != serving(town, after, area))
 
-  updates = updates_of(matrix, 0, [before, after], [[], differences(before, after)])
-  expect updates[1].districts.size <= 2 * changed
+  strips = List.filled_by(matrix.tiling.areas.size.ceil_div(strip_size), strip => {
+    updates_of(matrix, strip, [before, after], [[], differences(before, after)])
+  })
+
+  expect strips.sum(updates => updates[1].districts.size) <= 2 * changed
 }

@@ -143,6 +143,20 @@ proof fn covered_splits(
     == covered(served, calls, one, total) + covered(served, calls, other, total)
 }
 
+proof fn unchanged_lanes_cancel(before: Cover, after: Cover, calls: Calls, changed: u64) {
+  spec all = u64.max_value()
+
+  require every lane in 0..tile_size {
+    has_bit(changed, lane)
+      or (before.first[lane] == after.first[lane] and before.nearest[lane] == after.nearest[lane])
+  }
+
+  claim every total: Total {
+    covered(after, calls, all, total) - covered(before, calls, all, total)
+      == covered(after, calls, changed, total) - covered(before, calls, changed, total)
+  }
+}
+
 spec fn Served.amount(self, layout: Tiling, tile: Int, total: Total) -> Int {
   calls = layout.calls.get(tile) else return 0
   if total is :cost { @cost } else { covered(@cover, calls, u64.max_value(), total) }
