@@ -202,7 +202,7 @@ fn cuts_of(size: Size, count: Int) -> List<Int> {
   var cuts: List<Int> = [0], done = 0
   for weight in weights {
     done += weight
-    cut = done * size / total
+    cut = Int(i128(done) * size / total)
     if cuts[cuts.size - 1] < cut < size { cuts.push(cut) }
   }
 
