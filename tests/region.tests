@@ -58,3 +58,12 @@ test "each refusal says what's wrong" {
   expect "{Problem.too_few_vehicles(2, 3)}" == "2 vehicles can't fill 3 required posts"
   expect "{Problem.too_many_vehicles(6, 5)}" == "6 vehicles don't fit in 5 posts"
 }
+
+test "a refusal's nouns agree with a count of one" {
+  expect "{Problem.wrong_row_size(0, 1, 2)}" == "post 0 has 1 time for 2 areas"
+  expect "{Problem.wrong_row_size(0, 2, 1)}" == "post 0 has 2 times for 1 area"
+  expect "{Problem.too_few_vehicles(1, 2)}" == "1 vehicle can't fill 2 required posts"
+  expect "{Problem.too_few_vehicles(0, 1)}" == "0 vehicles can't fill 1 required post"
+  expect "{Problem.too_many_vehicles(1, 0)}" == "1 vehicle doesn't fit in 0 posts"
+  expect "{Problem.too_many_vehicles(2, 1)}" == "2 vehicles don't fit in 1 post"
+}
