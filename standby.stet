@@ -45,14 +45,18 @@ pub type Problem =
 Problem is Shown {
   fn text(self) -> Text {
     match self {
-      :wrong_row_size(post, size, areas) => "post {post} has {size} times for {areas} areas"
+      :wrong_row_size(post, size, areas) =>
+        "post {post} has {size.with_noun("time")} for {areas.with_noun("area")}"
       :too_many_calls => "the calls add up to more than {max_total_calls}"
       :unknown_post(post) => "there's no post {post}"
       :repeated_post(post) => "post {post} is listed twice"
       :required_post_missing(post) => "post {post} is required, but isn't among the starting posts"
       :too_few_vehicles(vehicles, required) =>
-        "{vehicles} vehicles can't fill {required} required posts"
-      :too_many_vehicles(vehicles, posts) => "{vehicles} vehicles don't fit in {posts} posts"
+        "{vehicles.with_noun("vehicle")} can't fill {required.with_noun("required post")}"
+      :too_many_vehicles(vehicles, posts) => {
+        verb = if vehicles == 1 { "doesn't" } else { "don't" }
+        "{vehicles.with_noun("vehicle")} {verb} fit in {posts.with_noun("post")}"
+      }
     }
   }
 }
