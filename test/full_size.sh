@@ -16,3 +16,8 @@ for pair in 1:16 2:16 4:16 2:2 4:3 3:7 4:1000; do
   STET_CORES=$cores "$work/bench" 300 100000 20 "$threads" > "$work/found"
   cmp "$work/expected" "$work/found"
 done
+
+# A machine without AVX-512 runs other versions of the vector code.
+stet build bench/main.stet --no-avx512 -o "$work/narrow"
+"$work/narrow" 300 100000 20 16 > "$work/found"
+cmp "$work/expected" "$work/found"
