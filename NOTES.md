@@ -5,9 +5,12 @@
   the request is refused. The caller can ask again with fewer required posts.
 - **What does "out of reach" mean?** Here it's an area whose nearest open post is further than a
   response time that the caller gives, or has no route to it. Reach is only reported. The search
-  lowers weighted travel time, and may leave a quiet area out of reach to do so.
+  lowers weighted travel time, and may leave a quiet area out of reach to do so. So one more vehicle
+  can leave more areas out of reach. The alternative is to add a penalty for them to the cost.
 - **What does an area with no route cost?** Each of its calls counts as the longest time, 65,535.
   That keeps the cost one integer, and favors a plan that reaches the area without insisting on it.
+  So a swap will cut off an area with 1 call, to save 100 seconds on each of 1,000 calls elsewhere.
+  The alternative is to rank plans by their calls with no route first.
 - **Can two vehicles share a post?** No, so asking for more vehicles than there are posts is refused.
 
 ## Rules that must always hold

@@ -35,8 +35,8 @@ fn main() {
 
 | Call | What it does |
 |-|-|
-| `Region.new(times, calls)` | Prepares the data once, in a copy of about 1.2 bytes for each time, or 2.2 if neighboring areas have unrelated times. |
-| `region.plan(vehicles, options)` | Adds the most useful post until there are enough, and then swaps. |
+| `Region.new(times, calls)` | Prepares the data once, in a copy of about 1.2 bytes for each time, or 2.2 if many routes are missing or neighboring areas have unrelated times. |
+| `region.plan(vehicles, options)` | Adds the most useful post until there are enough, and then swaps. Each call starts afresh, so one for more vehicles can, rarely, cost more. |
 | `region.plan_each(fewest, most, options)` | Makes a plan for each number of vehicles. Each starts from the one before, so it may differ from `plan`'s. |
 | `region.improve(posts, options)` | Swaps, starting from your own posts. |
 | `region.assess(posts, reach)` | Returns the `Service` that some posts give, with no search. |
@@ -44,6 +44,8 @@ fn main() {
 - A `Plan` has the `posts`, the swaps that were made (`steps`), and a `service`. That has the `cost`,
   each area's time, each post's calls and weighted time (`districts`), and the areas `out_of_reach`.
 - `Options` has the `reach`, the `required` posts, and `threads`, which caps how many the search uses.
+  It has to be 1 or more, or making the `Options` panics. Preparing a region and working out its
+  services use every core, whatever `threads` is.
 - Times are whole numbers up to 65,534, or `no_route`, which costs as much as 65,535. Calls are whole
   numbers too, so scale fractions up, as in calls per hundred years.
 - Bad input fails with a `Problem`, such as fewer vehicles than required posts.
@@ -74,12 +76,15 @@ redo only the areas that it touched (engine/crew.stet and engine/worker.stet).
 | `assess` and `improve` five of the last hour's plans | 12 ms | 29 ms |
 | **All 24 hours** | **1.2 s** | **3.1 s** |
 
-Its peak is 420 MB, of which 200 MB is the caller's input. Random times, with no geography to
-exploit, are far slower to search: about 1.5 s for the plans from 1 to 30.
+Other shared Xeons have taken up to three times as long. The peak is 420 MB, of which 200 MB is the
+caller's input. A search also keeps at least 8 bytes for each pair of a vehicle and a post, which
+matters only with thousands of both. Random times, with no geography to exploit, are far slower to
+search: about 1.5 s for the plans from 1 to 30, and a minute for all 1,000.
 
 ## What's proved, checked and tested
 **Proved,** for every call that doesn't panic, from the times and calls that you gave to the answer
-that you get. That includes the packing, the vector code, the threads and every shortcut.
+that you get. That includes the packing, the vector code, the threads and every shortcut. The proofs
+take it that Stet's parallel loops give a plain loop's result.
 - Each plan has exactly as many posts as were asked for, they're all different, real candidates, and
   the required ones are among them.
 - Each of its `steps` is a legal swap, is the best that there was, and strictly lowers the cost by
@@ -110,6 +115,7 @@ If it got that wrong, `Region.new` would panic, which is the package's one call 
   sides of the engine's blocks, and towns with no calls or no routes.
 - How a `Problem` is worded.
 - That the built program does what the source says. Generated towns are compared, swap for swap, with
-  a brute-force version (tests/plain.tests), for up to 34 vehicles. test/full_size.sh checks plans
-  for two cities of 100,000 areas by brute force (bench/main.stet), and compares them on 1 to 4 cores
-  with `threads` from 1 to 1,000.
+  a brute-force version (tests/plain.tests), for up to 34 vehicles, and test/optimized.sh does that
+  again on real vector instructions. test/full_size.sh checks plans for two cities of 100,000 areas by
+  brute force (bench/main.stet), and compares them on 1 to 4 cores, with `threads` from 1 to 1,000,
+  and without AVX-512.
