@@ -161,6 +161,8 @@ inline fn limits_of(
   var first = copy other, second = [no_route; strip_size]
   for done, post in posts {
     invariant are_enough(matrix, posts[..done], strip, :nearest, other, first)
+
+    // Two different posts are within `second`.
     invariant are_enough(matrix, posts[..done], strip, :two_nearest, other, second)
 
     longest = copy matrix.strip_bounds(post, strip).longest

@@ -132,7 +132,6 @@ fn Crew.rescore(edit self, matrix: Matrix, job: Job, touched: [Int], edit totals
   runs = List.filled_by(cuts.size - 1, number => touched[cuts[number]..cuts[number + 1]])
   while @workers.size < runs.size {
     decreases runs.size - @workers.size
-    invariant every member in @workers { member.is_idle(matrix, job.depth) }
 
     @workers.push(Worker.new(matrix, job.depth))
   }

@@ -66,7 +66,6 @@ proof fn quad_time_holds(matrix: Matrix, seat: Int, tile: Int) {
 
   if seat < matrix.post_count {
     (strip, number) = (tile / strip_size, seat / quad_size)
-    quad_has_times(matrix, seat, tile)
     prove are_shortest(matrix.shortest[strip], matrix.quads, strip)
   }
 }

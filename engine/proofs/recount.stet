@@ -217,6 +217,7 @@ proof fn lanes_are_paid(
         + pair.1.amount(matrix, tile, cell)
         + recount.owed(left, cell)
   } by {
+    // It holds of each lane, and so of their sum.
     prove every lane in 0..tile_size {
       recount.owed_at(earlier, cell, lane)
         == paid_at(pair.0, matrix, tile, cell, lane)
