@@ -27,6 +27,7 @@ const batch_size = 8 * quad_size
 
 pub type Matrix {
   pub readonly post_count: Size,
+  pub readonly total_calls: Int,
   pub readonly tiling: Tiling,
   pub readonly quads: List<Quad>,
 
@@ -43,6 +44,7 @@ pub type Matrix {
   pub readonly input: ProofOnly<Input>,
 }
   claim @input.times.size == @post_count and @posts.size == @post_count
+  claim @total_calls == @input.calls.sum()
   claim is_seating(@posts, @seats)
   claim @tiling.is_fair(@input.calls)
   claim @quads.size == @post_count.ceil_div(quad_size)
@@ -111,6 +113,7 @@ fn Matrix.arranged(
 
   Matrix {
     post_count: times.size,
+    total_calls: calls.sum(count => Int(count)),
     tiling,
     quads,
     posts,

@@ -49,6 +49,13 @@ pub spec fn Input.cost(self, posts: [Int]) -> Int {
   @weighted(area => @time_from(posts, area))
 }
 
+// A call with this travel time is late.
+pub spec fn is_late(time: Int, reach: u16) -> Bool { time > reach or time == unreached }
+
+pub spec fn Input.late_calls(self, posts: [Int], reach: u16) -> Int {
+  @weighted(area => Int(is_late(@time_from(posts, area), reach)))
+}
+
 // The area is in the post's district: it has a route, and is the lowest of the nearest posts.
 pub spec fn Input.serves(self, posts: [Int], post: Int, area: Int) -> Bool {
   opaque

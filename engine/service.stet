@@ -9,17 +9,26 @@ import parallel
 import cpu/simd512
 import ./cover { Contenders, Cover, Horizons, Nearest, tiles_touched }
 import ./matrix { Matrix }
-import ./model { Input, differ_by, is_rising }
+import ./model { Input, differ_by, is_late, is_rising }
 import ./proofs/adding
-import ./tiles { Calls, Sign, Times, all_lanes, no_route, signed, strip_size, tile_size }
+import ./tiles {
+  Calls, Sign, Times, all_lanes, last_in_reach, no_route, signed, strip_size, tile_size,
+}
 import ./tiling { Tiling }
 
 // One thread puts together this many services in a row, each from the one before.
 const run_size = 10
 
 pub data Service {
-  // The sum, over all areas, of calls times travel time. This is what the search lowers.
+  // This is what the search lowers.
   cost: Int,
+
+  // The sum, over all areas, of calls times travel time.
+  travel_cost: Int = 0,
+
+  // The calls of the areas that are out of reach, and of the whole region.
+  late_calls: Int = 0,
+  total_calls: Int = 0,
 
   // Each area's travel time from its nearest open post, or no_route.
   times: List<u16>,
@@ -33,25 +42,29 @@ pub data Service {
 
 // The totals of the areas that are nearest to one post. A tie goes to the lowest post, and an area
 // with no route is in no district.
-pub data District { post: Int, calls: Int = 0, weighted_time: Int = 0 }
+pub data District { post: Int, calls: Int = 0, weighted_time: Int = 0, late_calls: Int = 0 }
 
 // Every part of the service is what the caller's times and calls say for these posts.
 pub spec fn Service.is_true(self, input: Input, posts: [Int], reach: u16) -> Bool {
   opaque
 
   @cost == input.cost(posts)
+    and @travel_cost == input.cost(posts)
+    and @late_calls == input.late_calls(posts, reach)
+    and @total_calls == input.calls.sum()
     and @times == input.areas().map(area => input.time_from(posts, area))
-    and @out_of_reach == input.areas().filter(area => {
-      input.time_from(posts, area) > reach or input.time_from(posts, area) == no_route
-    })
+    and @out_of_reach == input.areas().filter(area => is_late(input.time_from(posts, area), reach))
     and @districts.map(district => district.post) == posts
-    and every district in @districts { district.is_true(input, posts) }
+    and every district in @districts { district.is_true(input, posts, reach) }
 }
 
-pub spec fn District.is_true(self, input: Input, posts: [Int]) -> Bool {
+pub spec fn District.is_true(self, input: Input, posts: [Int], reach: u16) -> Bool {
   @calls == input.weighted(area => Int(input.serves(posts, @post, area)))
     and @weighted_time == input.weighted(area => {
       if input.serves(posts, @post, area) { input.time(@post, area) } else { 0 }
+    })
+    and @late_calls == input.weighted(area => {
+      Int(input.serves(posts, @post, area) and is_late(input.time(@post, area), reach))
     })
 }
 
@@ -66,7 +79,7 @@ data TileTimes { at: masks.Lane32, times: Times }
 data Served { cover: Cover = Cover {}, cost: Int = 0 }
 
 // The sum of some updates. There's a district for each post.
-data Totals { cost: Int = 0, districts: List<District> }
+data Totals { cost: Int = 0, calls_in_reach: Int = 0, districts: List<District> }
 
 pub fn describe(matrix: Matrix, posts: [Int], reach: u16) -> Service {
   proved require is_rising(posts)
@@ -84,7 +97,7 @@ pub fn describe_each(matrix: Matrix, sets: [List<Int>], reach: u16) -> List<Serv
   moved =
     List.filled_by(sets.size, at => if at == 0 { [] } else { differences(sets[at - 1], sets[at]) })
   strips = parallel.filled_by(matrix.tiling.areas.size.ceil_div(strip_size), strip => {
-    updates_of(matrix, strip, sets, moved)
+    updates_of(matrix, strip, sets, moved, reach)
   })
 
   runs = parallel.filled_by(sets.size.ceil_div(run_size), run => {
@@ -120,17 +133,18 @@ simd fn updates_of(
   strip: Size,
   sets: [List<Int>],
   moved: [List<Int>],
+  reach: u16,
 ) -> List<Update> {
   proved require moved.size == sets.size, every posts in sets { is_rising(posts) }
   proved require every at in 1..sets.size { differ_by(sets[at - 1], sets[at], moved[at]) }
   claim result.size == sets.size
-  claim every number, update in result { update.is_true(matrix, strip, sets, number) }
+  claim every number, update in result { update.is_true(matrix, strip, sets, number, reach) }
 
   simd512.enable()
   real = masks.bitmask_x32(at => strip * strip_size + at < matrix.tiling.areas.size)
   var served = List.filled(strip_size, Served {}), horizons = [no_route; strip_size]
   var contenders = Contenders.new(:nearest), updates = List<Update>()
-  proof nothing_is_served(served, matrix, strip)
+  proof nothing_is_served(served, matrix, strip, reach)
   for number, posts in sets {
     invariant updates.size == number and served.size == strip_size
 
@@ -138,8 +152,8 @@ simd fn updates_of(
     invariant number == 0 or is_current(served, horizons, matrix, strip, sets[number - 1], 0)
 
     invariant every total: Total {
-      amount_in(served, matrix.tiling, strip, total)
-        == strip_total(matrix, strip, sets, number - 1, total)
+      amount_in(served, matrix.tiling, strip, reach, total)
+        == strip_total(matrix, strip, sets, number - 1, reach, total)
     }
 
     var touched = real
@@ -157,12 +171,13 @@ simd fn updates_of(
       )
     }
 
-    update = advance(matrix, posts, strip, touched, edit contenders, edit served, edit horizons)
+    update =
+      advance(matrix, posts, reach, strip, touched, edit contenders, edit served, edit horizons)
     prove every total: Total {
-      amount_in(served, matrix.tiling, strip, total)
-        == strip_total(matrix, strip, sets, number, total)
+      amount_in(served, matrix.tiling, strip, reach, total)
+        == strip_total(matrix, strip, sets, number, reach, total)
     } by {
-      amounts_are_true(served, horizons, matrix, strip, sets, number, total)
+      amounts_are_true(served, horizons, matrix, strip, sets, number, reach, total)
     }
 
     updates.push(update)
@@ -199,6 +214,7 @@ inline fn touched_by(
 inline fn advance(
   matrix: Matrix,
   posts: [Int],
+  reach: u16,
   strip: Size,
   touched: u32,
   edit contenders: Contenders,
@@ -210,8 +226,8 @@ inline fn advance(
   claim is_current(served, horizons, matrix, strip, posts, 0)
   claim every total: Total {
     result.amount(total)
-      == amount_in(served, matrix.tiling, strip, total)
-        - amount_in(old served, matrix.tiling, strip, total)
+      == amount_in(served, matrix.tiling, strip, reach, total)
+        - amount_in(old served, matrix.tiling, strip, reach, total)
   }
 
   claim every change in result.tiles { change.is_true(matrix, strip, posts) }
@@ -238,15 +254,15 @@ inline fn advance(
     tile = strip * strip_size + at
     after = contenders.cover(matrix, at)
     spec before = served
-    served[at].change_to(after, matrix.tiling, tile, edit update)
+    served[at].change_to(after, matrix.tiling, tile, reach, edit update)
     horizons[at] = tiles.longest(after.first)
     proof cover_is_current(served[at], horizons[at], matrix, tile, posts, contenders.depth)
     prove every total: Total {
       update.amount(total)
-        == amount_in(served, matrix.tiling, strip, total)
-          - amount_in(start, matrix.tiling, strip, total)
+        == amount_in(served, matrix.tiling, strip, reach, total)
+          - amount_in(start, matrix.tiling, strip, reach, total)
     } by {
-      one_tile_changes(before, served, matrix.tiling, strip, at, total)
+      one_tile_changes(before, served, matrix.tiling, strip, at, reach, total)
     }
 
     update.tiles.push(TileTimes { at, times: after.first })
@@ -260,14 +276,15 @@ inline fn Served.change_to(
   after: Cover,
   layout: Tiling,
   tile: Int,
+  reach: u16,
   edit update: Update,
 ) {
   claim @cover == after and @has_its_cost(layout, tile) and update.tiles == old update.tiles
   claim every total: Total {
     update.amount(total)
       == (old update).amount(total)
-        + @amount(layout, tile, total)
-        - (old self).amount(layout, tile, total)
+        + @amount(layout, tile, reach, total)
+        - (old self).amount(layout, tile, reach, total)
   }
 
   if layout.calls.get(tile) is some(calls) {
@@ -276,9 +293,9 @@ inline fn Served.change_to(
 
     // The other lanes would cancel out, and every update of a series is kept until its end.
     changed = changed_lanes(@cover, after)
-    add_districts(edit update.districts, @cover, calls, changed, -1)
-    add_districts(edit update.districts, after, calls, changed, 1)
-    proof unchanged_lanes_cancel(@cover, after, calls, changed)
+    add_districts(edit update.districts, @cover, calls, changed, reach, -1)
+    add_districts(edit update.districts, after, calls, changed, reach, 1)
+    proof unchanged_lanes_cancel(@cover, after, calls, changed, reach)
   }
 
   @cover = after
@@ -294,11 +311,12 @@ inline fn add_districts(
   served: Cover,
   calls: Calls,
   wanted: u64,
+  reach: u16,
   sign: Sign,
 ) {
   claim every total: Total {
     listed(districts, total)
-      == listed(old districts, total) + signed(sign, covered(served, calls, wanted, total))
+      == listed(old districts, total) + signed(sign, covered(served, calls, wanted, reach, total))
   }
 
   spec start = districts
@@ -314,43 +332,59 @@ inline fn add_districts(
       listed(districts, total)
         == listed(start, total) + signed(
           sign,
-          covered(served, calls, wanted, total) - covered(served, calls, left, total),
+          covered(served, calls, wanted, reach, total) - covered(served, calls, left, reach, total),
         )
     }
 
     spec before = left
     (post, lanes) = served.take_district(edit left)
     prove every total: Total {
-      covered(served, calls, before, total)
-        == covered(served, calls, lanes, total) + covered(served, calls, left, total)
+      covered(served, calls, before, reach, total)
+        == covered(served, calls, lanes, reach, total) + covered(served, calls, left, reach, total)
     } by {
-      covered_splits(served, calls, before, lanes, left, total)
+      covered_splits(served, calls, before, lanes, left, reach, total)
     }
 
-    districts.push(district_of(served, calls, post, lanes, sign))
+    districts.push(district_of(served, calls, post, lanes, reach, sign))
   }
 
-  prove every total: Total { covered(served, calls, 0, total) == 0 }
+  prove every total: Total { covered(served, calls, 0, reach, total) == 0 }
 }
 
-inline fn district_of(served: Cover, calls: Calls, post: Int, lanes: u64, sign: Sign) -> District {
+inline fn district_of(
+  served: Cover,
+  calls: Calls,
+  post: Int,
+  lanes: u64,
+  reach: u16,
+  sign: Sign,
+) -> District {
   proved require every lane in 0..tile_size {
     not has_bit(lanes, lane) or (served.nearest[lane] == post and served.first[lane] != no_route)
   }
 
   claim every total: Total {
-    result.amount(total) == signed(sign, covered(served, calls, lanes, total))
+    result.amount(total) == signed(sign, covered(served, calls, lanes, reach, total))
   }
 
   counts = tiles.only(lanes, calls, 0)
-  var sum = 0
-  for lane in 0..tile_size { sum += counts[lane] }
-  prove sum == all_lanes().sum(lane => Int(counts[lane]))
-  cost = served.cost(counts)
-  prove covered(served, calls, lanes, :calls(post)) == sum
-  prove covered(served, calls, lanes, :weighted_time(post)) == cost
+  (sum, cost) = (total_of(counts), served.cost(counts))
+  over = masks.bitmask_x64(lane => served.first[lane] > last_in_reach(reach))
+  late = total_of(tiles.only(over, counts, 0))
+  prove covered(served, calls, lanes, reach, :calls(post)) == sum
+  prove covered(served, calls, lanes, reach, :weighted_time(post)) == cost
+  prove covered(served, calls, lanes, reach, :late_calls(post)) == late
+  prove covered(served, calls, lanes, reach, :calls_in_reach) == sum - late
 
-  District { post, calls: sign * sum, weighted_time: sign * cost }
+  District { post, calls: sign * sum, weighted_time: sign * cost, late_calls: sign * late }
+}
+
+inline fn total_of(calls: Calls) -> Int {
+  claim result == all_lanes().sum(lane => Int(calls[lane]))
+
+  var sum = 0
+  for lane in 0..tile_size { sum += calls[lane] }
+  sum
 }
 
 // Adds up the strips' updates, and returns the service of each set from `first` up to `end`.
@@ -362,12 +396,12 @@ fn services_from(
   strips: [List<Update>],
   reach: u16,
 ) -> List<Service> {
-  proved require first <= end <= sets.size, are_updates(strips, matrix, sets)
+  proved require first <= end <= sets.size, are_updates(strips, matrix, sets, reach)
   claim result.size == end - first and are_true(result, matrix.input, sets, first, reach)
 
   var totals = Totals { districts: List.filled_by(matrix.post_count, post => District { post }) }
   for number in 0..first {
-    totals.add_set(strips, number, proof_only(matrix), proof_only(sets))
+    totals.add_set(strips, number, proof_only(matrix), proof_only(sets), proof_only(reach))
   }
 
   var times = List.filled(matrix.tiling.area_count, u16(0)), services = List<Service>()
@@ -376,7 +410,7 @@ fn services_from(
       or (times.size == matrix.tiling.area_count
         and (number == first or are_times(times, matrix.input, sets[number - 1])))
 
-    totals.add_set(strips, number, proof_only(matrix), proof_only(sets))
+    totals.add_set(strips, number, proof_only(matrix), proof_only(sets), proof_only(reach))
     catch_up(
       edit times,
       matrix,
@@ -384,11 +418,15 @@ fn services_from(
       if number == first { 0 } else { number },
       number,
       proof_only(sets),
+      proof_only(reach),
     )
     found = Service {
       cost: totals.cost,
+      travel_cost: totals.cost,
+      late_calls: matrix.total_calls - totals.calls_in_reach,
+      total_calls: matrix.total_calls,
       districts: sets[number].map(post => totals.districts[post]),
-      out_of_reach: areas_over(times, min(reach, no_route - 1)),
+      out_of_reach: areas_over(times, last_in_reach(reach)),
       times: if number == end - 1 { times.take() } else { copy times },
     }
 
@@ -405,11 +443,12 @@ fn Totals.add_set(
   number: Size,
   matrix: ProofOnly<Matrix>,
   sets: ProofOnly<List<List<Int>>>,
+  reach: ProofOnly<u16>,
 ) {
   proved require number < sets.size,
-    are_updates(strips, matrix, sets),
-    @is_true(matrix, sets, number - 1)
-  claim @is_true(matrix, sets, number)
+    are_updates(strips, matrix, sets, reach),
+    @is_true(matrix, sets, number - 1, reach)
+  claim @is_true(matrix, sets, number, reach)
 
   spec start = self
   for strip, updates in strips {
@@ -417,19 +456,19 @@ fn Totals.add_set(
       not total.is_real(matrix.post_count)
         or @amount(total)
           == start.amount(total)
-            + total_before(matrix, strip, sets, number, total)
-            - total_before(matrix, strip, sets, number - 1, total)
+            + total_before(matrix, strip, sets, number, reach, total)
+            - total_before(matrix, strip, sets, number - 1, reach, total)
     }
 
-    prove updates[number].is_true(matrix, strip, sets, number)
+    prove updates[number].is_true(matrix, strip, sets, number, reach)
     @add(updates[number])
   }
 
   prove every total: Total {
     not total.is_real(matrix.post_count)
-      or @amount(total) == true_total(matrix.input, sets, number, total)
+      or @amount(total) == true_total(matrix.input, sets, number, reach, total)
   } by {
-    strips_add_up(matrix, sets, number - 1, total)
+    strips_add_up(matrix, sets, number - 1, reach, total)
   }
 }
 
@@ -445,6 +484,10 @@ inline fn Totals.add(edit self, update: Update) {
   for change in update.districts {
     @districts[change.post].calls += change.calls
     @districts[change.post].weighted_time += change.weighted_time
+    @districts[change.post].late_calls += change.late_calls
+
+    // Late calls with no route are in no district, but every call that's in reach is in one.
+    @calls_in_reach += change.calls - change.late_calls
   }
 }
 
@@ -456,8 +499,9 @@ fn catch_up(
   first: Size,
   last: Size,
   sets: ProofOnly<List<List<Int>>>,
+  reach: ProofOnly<u16>,
 ) {
-  proved require first <= last < sets.size, are_updates(strips, matrix, sets)
+  proved require first <= last < sets.size, are_updates(strips, matrix, sets, reach)
   proved require times.size == matrix.tiling.area_count,
     first == 0 or are_times(times, matrix.input, sets[first - 1])
   claim are_times(times, matrix.input, sets[last])
@@ -465,7 +509,7 @@ fn catch_up(
   for strip, updates in strips {
     invariant every tile in 0..strip * strip_size { has_tile(times, matrix, sets[last], tile) }
 
-    catch_up_strip(edit times, matrix, strip, updates, first, last, sets)
+    catch_up_strip(edit times, matrix, strip, updates, first, last, sets, reach)
   }
 
   proof tiles_give_every_time(times, matrix, sets[last])
@@ -480,13 +524,17 @@ inline fn catch_up_strip(
   first: Size,
   last: Size,
   sets: ProofOnly<List<List<Int>>>,
+  reach: ProofOnly<u16>,
 ) {
   spec posts = sets[last]
 
   proved require first <= last < sets.size,
     updates.size == sets.size,
     times.size == matrix.tiling.area_count
-  proved require every number, update in updates { update.is_true(matrix, strip, sets, number) }
+  proved require every number, update in updates {
+    update.is_true(matrix, strip, sets, number, reach)
+  }
+
   proved require first == 0 or has_unchanged(times, matrix.input, sets[first - 1], posts)
   claim spoils_none(old times, times, matrix.input, posts)
   claim every tile in strip * strip_size..(strip + 1) * strip_size {

@@ -27,8 +27,8 @@ test "a post that wins one area leaves the rest of its tile's districts out of t
 
   matrix = Matrix.new(times, List.filled(64, u32(1)))
   sets = [64, 65].map(count => List.filled_by(count, post => post))
-  expect updates_of(matrix, 0, sets, [[], [64]])[1].districts == [
-    District { post: 0, calls: -1, weighted_time: -100 },
+  expect updates_of(matrix, 0, sets, [[], [64]], 60)[1].districts == [
+    District { post: 0, calls: -1, weighted_time: -100, late_calls: -1 },
     District { post: 64, calls: 1, weighted_time: 36 },
   ]
 }
@@ -55,7 +55,7 @@ test "an update has at most two district entries for each area that changes post
     .count(area => serving(town, before, area) != serving(town, after, area))
 
   strips = List.filled_by(matrix.tiling.areas.size.ceil_div(strip_size), strip => {
-    updates_of(matrix, strip, [before, after], [[], differences(before, after)])
+    updates_of(matrix, strip, [before, after], [[], differences(before, after)], 300)
   })
 
   expect strips.sum(updates => updates[1].districts.size) <= 2 * changed

@@ -10,6 +10,9 @@ pub const strip_size = 32
 // This is also the longest time, so a post with no route is never nearer than another.
 pub const no_route: u16 = 0xffff
 
+// The longest time that isn't late. An area with no route is never in reach.
+pub inline fn last_in_reach(reach: u16) -> u16 { min(reach, no_route - 1) }
+
 // A time for each area of a tile.
 pub type Times = [u16; tile_size]
 pub type Calls = [u32; tile_size]

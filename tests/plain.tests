@@ -26,10 +26,19 @@ pub fn Town.service(self, posts: [Int], reach: u16) -> Service {
     if time != 65_535 and districts.find_where(d => @times[d.post][area] == time) is some(at) {
       districts[at].calls += @calls[area]
       districts[at].weighted_time += Int(@calls[area]) * Int(time)
+      if time > reach { districts[at].late_calls += @calls[area] }
     }
   }
 
-  Service { cost: @cost(posts), times, districts, out_of_reach }
+  Service {
+    cost: @cost(posts),
+    travel_cost: @cost(posts),
+    late_calls: out_of_reach.sum(area => Int(@calls[area])),
+    total_calls: @calls.sum(count => Int(count)),
+    times,
+    districts,
+    out_of_reach,
+  }
 }
 
 pub fn swapped(posts: [Int], close: Int, open: Int) -> List<Int> {

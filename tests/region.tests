@@ -8,6 +8,9 @@ fn valley() -> Region {
 test "each area is served by its nearest post, and a tie goes to the lowest" {
   expect valley().assess([1, 0], 480) == Service {
     cost: 2 * 60 + 10 * 300 + 65_535,
+    travel_cost: 2 * 60 + 10 * 300 + 65_535,
+    late_calls: 1,
+    total_calls: 13,
     times: [60, 300, 481, no_route],
     districts: [District { post: 0, calls: 12, weighted_time: 3120 }, District { post: 1 }],
     out_of_reach: [2, 3],

@@ -3,37 +3,47 @@
 part of service
 
 // One of the numbers in a service that's a sum over areas.
-spec type Total = cost | calls(Int) | weighted_time(Int)
+spec type Total = cost | calls_in_reach | calls(Int) | weighted_time(Int) | late_calls(Int)
 
 spec fn Total.is_real(self, post_count: Int) -> Bool {
   match self {
-    :cost => true
-    :calls(post) | :weighted_time(post) => 0 <= post < post_count
+    :cost | :calls_in_reach => true
+    :calls(post) | :weighted_time(post) | :late_calls(post) => 0 <= post < post_count
   }
 }
 
 // What each of an area's calls adds to a total.
-spec fn term(input: Input, posts: [Int], total: Total, area: Int) -> Int {
+spec fn term(input: Input, posts: [Int], reach: u16, total: Total, area: Int) -> Int {
   match total {
     :cost => input.time_from(posts, area)
+    :calls_in_reach => Int(not is_late(input.time_from(posts, area), reach))
     :calls(post) => Int(input.serves(posts, post, area))
     :weighted_time(post) => if input.serves(posts, post, area) { input.time(post, area) } else { 0 }
+    :late_calls(post) =>
+      Int(input.serves(posts, post, area) and is_late(input.time(post, area), reach))
   }
 }
 
 // The true totals of one of the sets. Before the first set, they're all 0.
-spec fn true_total(input: Input, sets: [List<Int>], number: Int, total: Total) -> Int {
+spec fn true_total(input: Input, sets: [List<Int>], number: Int, reach: u16, total: Total) -> Int {
   posts = sets.get(number) else return 0
-  input.weighted(area => term(input, posts, total, area))
+  input.weighted(area => term(input, posts, reach, total, area))
 }
 
-spec fn tile_total(matrix: Matrix, tile: Int, sets: [List<Int>], number: Int, total: Total) -> Int {
+spec fn tile_total(
+  matrix: Matrix,
+  tile: Int,
+  sets: [List<Int>],
+  number: Int,
+  reach: u16,
+  total: Total,
+) -> Int {
   opaque
 
   claim (tile < matrix.tile_count() and number >= 0) or result == 0
 
   posts = sets.get(number) else return 0
-  matrix.tiling.weighted(tile, area => term(matrix.input, posts, total, area))
+  matrix.tiling.weighted(tile, area => term(matrix.input, posts, reach, total, area))
 }
 
 spec fn total_before(
@@ -41,9 +51,11 @@ spec fn total_before(
   strip: Int,
   sets: [List<Int>],
   number: Int,
+  reach: u16,
   total: Total,
 ) -> Int {
-  range_list(0, strip * strip_size).sum(tile => tile_total(matrix, tile, sets, number, total))
+  range_list(0, strip * strip_size)
+    .sum(tile => tile_total(matrix, tile, sets, number, reach, total))
 }
 
 spec fn strip_total(
@@ -51,34 +63,35 @@ spec fn strip_total(
   strip: Int,
   sets: [List<Int>],
   number: Int,
+  reach: u16,
   total: Total,
 ) -> Int {
   claim number >= 0 or result == 0
 
-  total_before(matrix, strip + 1, sets, number, total)
-    - total_before(matrix, strip, sets, number, total)
+  total_before(matrix, strip + 1, sets, number, reach, total)
+    - total_before(matrix, strip, sets, number, reach, total)
 }
 
-proof fn strips_add_up(matrix: Matrix, sets: [List<Int>], number: Int, total: Total) {
+proof fn strips_add_up(matrix: Matrix, sets: [List<Int>], number: Int, reach: u16, total: Total) {
   spec strips = matrix.tiling.areas.size.ceil_div(strip_size)
 
   require number < sets.size
 
-  claim total_before(matrix, strips, sets, number, total)
-    == true_total(matrix.input, sets, number, total)
+  claim total_before(matrix, strips, sets, number, reach, total)
+    == true_total(matrix.input, sets, number, reach, total)
 
   if sets.get(number) is some(posts) {
     tiling.sum_by_tiles(
       matrix.tiling,
       matrix.input.calls,
-      area => term(matrix.input, posts, total, area),
+      area => term(matrix.input, posts, reach, total, area),
     )
     prove range_list(matrix.tile_count(), strips * strip_size)
-        .sum(tile => tile_total(matrix, tile, sets, number, total))
+        .sum(tile => tile_total(matrix, tile, sets, number, reach, total))
       == 0
     prove every tile in 0..matrix.tile_count() {
-      tile_total(matrix, tile, sets, number, total)
-        == matrix.tiling.weighted(tile, area => term(matrix.input, posts, total, area))
+      tile_total(matrix, tile, sets, number, reach, total)
+        == matrix.tiling.weighted(tile, area => term(matrix.input, posts, reach, total, area))
     }
   }
 }
@@ -86,12 +99,12 @@ proof fn strips_add_up(matrix: Matrix, sets: [List<Int>], number: Int, total: To
 // What the code's records hold of each total.
 
 spec fn District.amount(self, total: Total) -> Int {
-  if total == :calls(@post) {
-    @calls
-  } else if total == :weighted_time(@post) {
-    @weighted_time
-  } else {
-    0
+  match total {
+    :calls_in_reach => @calls - @late_calls
+    :calls(post) if post == @post => @calls
+    :weighted_time(post) if post == @post => @weighted_time
+    :late_calls(post) if post == @post => @late_calls
+    else => 0
   }
 }
 
@@ -108,14 +121,29 @@ spec fn Update.amount(self, total: Total) -> Int {
 spec fn Totals.amount(self, total: Total) -> Int {
   match total {
     :cost => @cost
+    :calls_in_reach => @calls_in_reach
     :calls(post) => @districts.get(post)?.calls else 0
     :weighted_time(post) => @districts.get(post)?.weighted_time else 0
+    :late_calls(post) => @districts.get(post)?.late_calls else 0
   }
 }
 
-spec fn covered_lane(served: Cover, calls: Calls, lanes: u64, total: Total, lane: Int) -> Int {
+spec fn covered_lane(
+  served: Cover,
+  calls: Calls,
+  lanes: u64,
+  reach: u16,
+  total: Total,
+  lane: Int,
+) -> Int {
   if not has_bit(lanes, lane) or served.first[lane] == no_route { return 0 }
   if total == :calls(served.nearest[lane]) { return calls[lane] }
+  if is_late(served.first[lane], reach) {
+    if total == :late_calls(served.nearest[lane]) { return calls[lane] }
+  } else if total is :calls_in_reach {
+    return calls[lane]
+  }
+
   if total == :weighted_time(served.nearest[lane]) {
     Int(calls[lane]) * served.first[lane]
   } else {
@@ -123,8 +151,8 @@ spec fn covered_lane(served: Cover, calls: Calls, lanes: u64, total: Total, lane
   }
 }
 
-spec fn covered(served: Cover, calls: Calls, lanes: u64, total: Total) -> Int {
-  all_lanes().sum(lane => covered_lane(served, calls, lanes, total, lane))
+spec fn covered(served: Cover, calls: Calls, lanes: u64, reach: u16, total: Total) -> Int {
+  all_lanes().sum(lane => covered_lane(served, calls, lanes, reach, total, lane))
 }
 
 proof fn covered_splits(
@@ -133,17 +161,24 @@ proof fn covered_splits(
   both: u64,
   one: u64,
   other: u64,
+  reach: u16,
   total: Total,
 ) {
   require every lane in 0..tile_size {
     Int(has_bit(both, lane)) == Int(has_bit(one, lane)) + Int(has_bit(other, lane))
   }
 
-  claim covered(served, calls, both, total)
-    == covered(served, calls, one, total) + covered(served, calls, other, total)
+  claim covered(served, calls, both, reach, total)
+    == covered(served, calls, one, reach, total) + covered(served, calls, other, reach, total)
 }
 
-proof fn unchanged_lanes_cancel(before: Cover, after: Cover, calls: Calls, changed: u64) {
+proof fn unchanged_lanes_cancel(
+  before: Cover,
+  after: Cover,
+  calls: Calls,
+  changed: u64,
+  reach: u16,
+) {
   spec all = u64.max_value()
 
   require every lane in 0..tile_size {
@@ -152,31 +187,39 @@ proof fn unchanged_lanes_cancel(before: Cover, after: Cover, calls: Calls, chang
   }
 
   claim every total: Total {
-    covered(after, calls, all, total) - covered(before, calls, all, total)
-      == covered(after, calls, changed, total) - covered(before, calls, changed, total)
+    covered(after, calls, all, reach, total) - covered(before, calls, all, reach, total)
+      == covered(after, calls, changed, reach, total)
+        - covered(before, calls, changed, reach, total)
   }
 }
 
-spec fn Served.amount(self, layout: Tiling, tile: Int, total: Total) -> Int {
+spec fn Served.amount(self, layout: Tiling, tile: Int, reach: u16, total: Total) -> Int {
   calls = layout.calls.get(tile) else return 0
-  if total is :cost { @cost } else { covered(@cover, calls, u64.max_value(), total) }
+  if total is :cost { @cost } else { covered(@cover, calls, u64.max_value(), reach, total) }
 }
 
-spec fn amount_at(served: [Served], layout: Tiling, strip: Int, tile: Int, total: Total) -> Int {
+spec fn amount_at(
+  served: [Served],
+  layout: Tiling,
+  strip: Int,
+  tile: Int,
+  reach: u16,
+  total: Total,
+) -> Int {
   opaque
 
   found = served.get(tile - strip * strip_size) else return 0
-  found.amount(layout, tile, total)
+  found.amount(layout, tile, reach, total)
 }
 
 spec fn tiles_of(strip: Int) -> List<Int> {
   range_list(strip * strip_size, (strip + 1) * strip_size)
 }
 
-spec fn amount_in(served: [Served], layout: Tiling, strip: Int, total: Total) -> Int {
+spec fn amount_in(served: [Served], layout: Tiling, strip: Int, reach: u16, total: Total) -> Int {
   opaque
 
-  tiles_of(strip).sum(tile => amount_at(served, layout, strip, tile, total))
+  tiles_of(strip).sum(tile => amount_at(served, layout, strip, tile, reach, total))
 }
 
 proof fn one_tile_changes(
@@ -185,6 +228,7 @@ proof fn one_tile_changes(
   layout: Tiling,
   strip: Int,
   at: masks.Lane32,
+  reach: u16,
   total: Total,
 ) {
   spec tile = strip * strip_size + at
@@ -192,22 +236,23 @@ proof fn one_tile_changes(
   require before.size == strip_size, after.size == strip_size
   require every other in 0..strip_size { other == at or before[other] == after[other] }
 
-  claim amount_in(after, layout, strip, total) - amount_in(before, layout, strip, total)
-    == after[at].amount(layout, tile, total) - before[at].amount(layout, tile, total)
+  claim amount_in(after, layout, strip, reach, total)
+      - amount_in(before, layout, strip, reach, total)
+    == after[at].amount(layout, tile, reach, total) - before[at].amount(layout, tile, reach, total)
 
   sum_differs_at(
     tiles_of(strip),
     at,
-    other => amount_at(after, layout, strip, other, total),
-    other => amount_at(before, layout, strip, other, total),
+    other => amount_at(after, layout, strip, other, reach, total),
+    other => amount_at(before, layout, strip, other, reach, total),
   )
 }
 
-proof fn nothing_is_served(served: [Served], matrix: Matrix, strip: Int) {
+proof fn nothing_is_served(served: [Served], matrix: Matrix, strip: Int, reach: u16) {
   require every found in served { found == Served {} }
-  claim every total: Total { amount_in(served, matrix.tiling, strip, total) == 0 } by {
+  claim every total: Total { amount_in(served, matrix.tiling, strip, reach, total) == 0 } by {
     prove every tile in tiles_of(strip) {
-      amount_at(served, matrix.tiling, strip, tile, total) == 0
+      amount_at(served, matrix.tiling, strip, tile, reach, total) == 0
     }
   }
 }
@@ -274,20 +319,21 @@ proof fn amount_is_true(
   matrix: Matrix,
   tile: Int,
   posts: [Int],
+  reach: u16,
   total: Total,
 ) {
   require 0 <= tile < matrix.tile_count(), served.is_current(horizon, matrix, tile, posts)
-  claim served.amount(matrix.tiling, tile, total)
-    == matrix.tiling.weighted(tile, area => term(matrix.input, posts, total, area))
+  claim served.amount(matrix.tiling, tile, reach, total)
+    == matrix.tiling.weighted(tile, area => term(matrix.input, posts, reach, total, area))
 
   calls = matrix.tiling.calls[tile]
   prove every lane in 0..tile_size {
     matrix.tiling.calls_at(tile, lane)
-        * term(matrix.input, posts, total, matrix.tiling.area(tile, lane))
+        * term(matrix.input, posts, reach, total, matrix.tiling.area(tile, lane))
       == if total is :cost {
         Int(calls[lane]) * served.cover.first[lane]
       } else {
-        covered_lane(served.cover, calls, u64.max_value(), total, lane)
+        covered_lane(served.cover, calls, u64.max_value(), reach, total, lane)
       }
   } by {
     term_is_true(
@@ -296,6 +342,7 @@ proof fn amount_is_true(
       matrix.input,
       posts,
       matrix.tiling.area(tile, lane),
+      reach,
       total,
     )
   }
@@ -307,11 +354,14 @@ proof fn term_is_true(
   input: Input,
   posts: [Int],
   area: Int,
+  reach: u16,
   total: Total,
 ) {
   require is_served(found, horizon, input, posts, area)
-  claim term(input, posts, total, area) == match total {
+  claim term(input, posts, reach, total, area) == match total {
     :cost => found.first
+    :calls_in_reach => Int(not is_late(found.first, reach))
+    :late_calls(post) => Int(post == found.post and found.first != no_route and found.first > reach)
     :calls(post) => Int(post == found.post and found.first != no_route)
     :weighted_time(post) => if post == found.post and found.first != no_route {
       found.first
@@ -328,19 +378,20 @@ proof fn amounts_are_true(
   strip: Size,
   sets: [List<Int>],
   number: Size,
+  reach: u16,
   total: Total,
 ) {
   require number < sets.size, is_current(served, horizons, matrix, strip, sets[number], 0)
-  claim amount_in(served, matrix.tiling, strip, total)
-    == strip_total(matrix, strip, sets, number, total)
+  claim amount_in(served, matrix.tiling, strip, reach, total)
+    == strip_total(matrix, strip, sets, number, reach, total)
 
   prove every tile in tiles_of(strip) {
-    amount_at(served, matrix.tiling, strip, tile, total)
-      == tile_total(matrix, tile, sets, number, total)
+    amount_at(served, matrix.tiling, strip, tile, reach, total)
+      == tile_total(matrix, tile, sets, number, reach, total)
   } by {
     at = tile - strip * strip_size
     if tile < matrix.tile_count() {
-      amount_is_true(served[at], horizons[at], matrix, tile, sets[number], total)
+      amount_is_true(served[at], horizons[at], matrix, tile, sets[number], reach, total)
     }
   }
 }
@@ -477,14 +528,21 @@ spec fn Update.lists(self, at: Int) -> Bool {
   any change in @tiles { change.at == at }
 }
 
-spec fn Update.is_true(self, matrix: Matrix, strip: Int, sets: [List<Int>], number: Int) -> Bool {
+spec fn Update.is_true(
+  self,
+  matrix: Matrix,
+  strip: Int,
+  sets: [List<Int>],
+  number: Int,
+  reach: u16,
+) -> Bool {
   opaque
 
   0 <= number < sets.size
     and (every total: Total {
       @amount(total)
-        == strip_total(matrix, strip, sets, number, total)
-          - strip_total(matrix, strip, sets, number - 1, total)
+        == strip_total(matrix, strip, sets, number, reach, total)
+          - strip_total(matrix, strip, sets, number - 1, reach, total)
     })
     and (every change in @tiles { change.is_true(matrix, strip, sets[number]) })
     and (every at in 0..strip_size {
@@ -492,19 +550,19 @@ spec fn Update.is_true(self, matrix: Matrix, strip: Int, sets: [List<Int>], numb
     })
 }
 
-spec fn are_updates(strips: [List<Update>], matrix: Matrix, sets: [List<Int>]) -> Bool {
+spec fn are_updates(strips: [List<Update>], matrix: Matrix, sets: [List<Int>], reach: u16) -> Bool {
   strips.size == matrix.tiling.areas.size.ceil_div(strip_size) and every strip, updates in strips {
     updates.size == sets.size
-      and every number, update in updates { update.is_true(matrix, strip, sets, number) }
+      and every number, update in updates { update.is_true(matrix, strip, sets, number, reach) }
   }
 }
 
-spec fn Totals.is_true(self, matrix: Matrix, sets: [List<Int>], number: Int) -> Bool {
+spec fn Totals.is_true(self, matrix: Matrix, sets: [List<Int>], number: Int, reach: u16) -> Bool {
   @districts.size == matrix.post_count
     and (every post, district in @districts { district.post == post })
     and every total: Total {
       not total.is_real(matrix.post_count)
-        or @amount(total) == true_total(matrix.input, sets, number, total)
+        or @amount(total) == true_total(matrix.input, sets, number, reach, total)
     }
 }
 
@@ -570,6 +628,22 @@ spec fn are_true(
     and every at, found in services { found.is_true(input, sets[first + at], reach) }
 }
 
+proof fn the_rest_are_late(input: Input, posts: [Int], reach: u16) {
+  claim input.late_calls(posts, reach)
+    == input.calls.sum() - input.weighted(area => term(input, posts, reach, :calls_in_reach, area))
+
+  prove every end in 0..input.calls.size + 1 {
+    input.calls[..end].sum() == range_list(0, end).sum(area => Int(input.calls.get(area) else 0))
+  }
+
+  adding.by_areas(
+    input,
+    _ => 1,
+    area => Int(is_late(input.time_from(posts, area), reach)),
+    area => term(input, posts, reach, :calls_in_reach, area),
+  )
+}
+
 proof fn parts_make_a_service(
   found: Service,
   totals: Totals,
@@ -578,20 +652,28 @@ proof fn parts_make_a_service(
   number: Size,
   reach: u16,
 ) {
-  require number < sets.size, totals.is_true(matrix, sets, number), found.cost == totals.cost
+  require number < sets.size, totals.is_true(matrix, sets, number, reach), found.cost == totals.cost
+  require found.travel_cost == totals.cost, found.total_calls == matrix.total_calls
+  require found.late_calls == matrix.total_calls - totals.calls_in_reach
   require found.districts.size == sets[number].size
   require every at, post in sets[number] { totals.districts.get(post) == found.districts[at] }
   require are_times(found.times, matrix.input, sets[number])
-  require found.out_of_reach == over_before(found.times, min(reach, no_route - 1), found.times.size)
+  require found.out_of_reach == over_before(found.times, last_in_reach(reach), found.times.size)
   claim found.is_true(matrix.input, sets[number], reach)
 
   prove totals.amount(:cost) == matrix.input.cost(sets[number])
+  prove totals.amount(:calls_in_reach)
+    == true_total(matrix.input, sets, number, reach, :calls_in_reach)
+
+  the_rest_are_late(matrix.input, sets[number], reach)
   prove every at, district in found.districts {
-    district.post == sets[number][at] and district.is_true(matrix.input, sets[number])
+    district.post == sets[number][at] and district.is_true(matrix.input, sets[number], reach)
   } by {
     post = sets[number][at]
-    prove totals.amount(:calls(post)) == true_total(matrix.input, sets, number, :calls(post))
+    prove totals.amount(:calls(post)) == true_total(matrix.input, sets, number, reach, :calls(post))
+    prove totals.amount(:late_calls(post))
+      == true_total(matrix.input, sets, number, reach, :late_calls(post))
     prove totals.amount(:weighted_time(post))
-      == true_total(matrix.input, sets, number, :weighted_time(post))
+      == true_total(matrix.input, sets, number, reach, :weighted_time(post))
   }
 }
