@@ -15,13 +15,15 @@ import ./engine/roster { Roster }
 import ./engine/search { Search }
 import ./engine/service
 import ./engine/tiles
+import ./engine/lateness
 
 pub type Service = service.Service
 pub type District = service.District
 pub type Step = descent.Step
 
-// Only claims use this.
+// Only claims use these.
 pub type Input = model.Input
+pub type Lateness = lateness.Lateness
 
 // The time to give where a post can't reach an area. The cost counts it as a trip of 65,535.
 pub const no_route: u16 = tiles.no_route
@@ -41,6 +43,7 @@ pub type Problem =
   | required_post_missing(Int)
   | too_few_vehicles(vehicles: Int, required: Int)
   | too_many_vehicles(vehicles: Int, posts: Int)
+  | penalty_too_large(penalty: Int, largest: Int)
 
 Problem is Shown {
   fn text(self) -> Text {
@@ -57,12 +60,19 @@ Problem is Shown {
         verb = if vehicles == 1 { "doesn't" } else { "don't" }
         "{vehicles.with_noun("vehicle")} {verb} fit in {posts.with_noun("post")}"
       }
+      :penalty_too_large(penalty, largest) =>
+        "penalty {penalty.with_commas()} is over this region's largest, {largest.with_commas()}"
     }
   }
 }
 
 // What a call was given. It has either `posts`, or `counts` of vehicles.
-pub spec data Request { posts: List<Int> = [], required: List<Int> = [], counts: List<Int> = [] }
+pub spec data Request {
+  posts: List<Int> = [],
+  required: List<Int> = [],
+  counts: List<Int> = [],
+  penalty: u32 = 0,
+}
 
 // The input or the request really has this problem, with just these numbers.
 pub spec fn Problem.is_true(self, input: Input, asked: Request) -> Bool {
@@ -79,7 +89,16 @@ pub spec fn Problem.is_true(self, input: Input, asked: Request) -> Bool {
       asked.counts.has(vehicles) and required == Set.of(asked.required).size and vehicles < required
     :too_many_vehicles(vehicles, posts) =>
       asked.counts.has(vehicles) and posts == input.times.size and vehicles > posts
+    :penalty_too_large(penalty, largest) => penalty == asked.penalty
+      and penalty > largest
+      and allows(input, largest)
+      and not allows(input, largest + 1)
   }
+}
+
+// With this penalty, even the cost of having no routes at all fits in an Int.
+pub spec fn allows(input: Input, penalty: Int) -> Bool {
+  input.calls.sum() * (65_535 + penalty) <= 9_223_372_036_854_775_807
 }
 
 pub data Options {
@@ -111,6 +130,8 @@ pub spec fn Plan.is_reached_from(self, start: [Int], input: Input, options: Opti
 
 // Travel times and expected calls, prepared once for any number of searches.
 pub type Region { matrix: Matrix }
+  // A request with no penalty is never refused for it.
+  claim allows(@matrix.input, 0)
 
 // The times and calls that the region was made from. engine/model.stet has its methods.
 pub spec fn Region.input(self) -> Input { @matrix.input }
@@ -143,14 +164,20 @@ pub fn Region.post_count(self) -> Size {
   @matrix.post_count
 }
 
-// Says how well these posts serve the region. An area is in reach if its time is at most `reach`.
-pub fn Region.assess(self, posts: [Int], reach: u16) -> Service fails Problem {
-  claim succeeds == @are_distinct(posts)
-  claim if succeeds { result.is_true(@input(), posts.sorted(), reach) }
-  claim if fails Problem(problem) { problem.is_true(@input(), Request { posts }) }
+// Says how well these posts serve the region. An area is in reach if its time is at most `reach`,
+// and each call of any other area adds `penalty` to the cost.
+pub fn Region.assess(self, posts: [Int], reach: u16, penalty: u32 = 0) -> Service fails Problem {
+  claim succeeds == (@are_distinct(posts) and allows(@input(), penalty))
+  claim if succeeds {
+    result.is_true_with(@input(), posts.sorted(), reach, penalty)
+  }
+
+  claim if fails Problem(problem) { problem.is_true(@input(), Request { posts, penalty }) }
+  claim if fails :penalty_too_large(_, _) { @are_distinct(posts) }
 
   _ = @distinct(posts)
-  service.describe(@matrix, posts.sorted(), reach)
+  @check_penalty(penalty)
+  service.describe(@matrix, posts.sorted(), reach, penalty)
 }
 
 // Chooses a post for each vehicle. It opens the required posts, adds the most useful one until
@@ -216,7 +243,7 @@ pub fn Region.plan_each(self, fewest: Int, most: Int, options: Options) -> List<
     sets.push(search.posts())
   }
 
-  services = service.describe_each(@matrix, sets, options.reach)
+  services = service.describe_each(@matrix, sets, options.reach, 0)
   var plans = List<Plan>()
   for at, described in take services {
     invariant plans.size == at
@@ -281,7 +308,7 @@ fn Region.finish(self, take search: Search, options: Options) -> Plan {
 
   steps = search.settle(@matrix)
   posts = search.posts()
-  Plan { posts, service: service.describe(@matrix, posts, options.reach), steps }
+  Plan { posts, service: service.describe(@matrix, posts, options.reach, 0), steps }
 }
 
 fn Region.check_request(self, vehicles: Int, required: [Int]) fails Problem {
@@ -294,6 +321,18 @@ fn Region.check_request(self, vehicles: Int, required: [Int]) fails Problem {
   fewest = Set.of(required).size
   if vehicles < fewest { fail :too_few_vehicles(vehicles, fewest) }
   if vehicles > @post_count() { fail :too_many_vehicles(vehicles, @post_count()) }
+}
+
+fn Region.check_penalty(self, penalty: u32) fails Problem {
+  claim succeeds == allows(@input(), penalty)
+  claim if fails Problem(problem) {
+    problem is :penalty_too_large(_, _) and problem.is_true(@input(), Request { penalty })
+  }
+
+  if @matrix.total_calls == 0 { return }
+
+  largest = Int.max_value() / @matrix.total_calls - Int(no_route)
+  if penalty > largest { fail :penalty_too_large(penalty, largest) }
 }
 
 fn Region.check_known(self, posts: [Int]) fails Problem {

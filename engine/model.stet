@@ -1,6 +1,8 @@
 // What the package's answers mean, in terms of just what the caller gave. The claims are written in
 // these words. None of it runs, and it uses none of the code that it judges.
 
+import ./lateness { Lateness }
+
 // What was given to `Region.new`.
 pub spec data Input { times: List<List<u16>>, calls: List<u32> }
 
@@ -41,6 +43,7 @@ pub spec fn Input.weighted(self, amount: fn(Int) -> Int) -> Int {
   @areas().sum(area => Int(@calls.get(area) else 0) * amount(area))
 }
 
+// The cost with no penalty, which is the travel cost.
 pub spec fn Input.cost(self, posts: [Int]) -> Int {
   opaque
 
@@ -53,7 +56,20 @@ pub spec fn Input.cost(self, posts: [Int]) -> Int {
 pub spec fn is_late(time: Int, reach: u16) -> Bool { time > reach or time == unreached }
 
 pub spec fn Input.late_calls(self, posts: [Int], reach: u16) -> Int {
+  opaque
+
+  claim result >= 0
+
   @weighted(area => Int(is_late(@time_from(posts, area), reach)))
+}
+
+// This is what the search lowers.
+pub spec fn Input.cost_with(self, late: Lateness, posts: [Int]) -> Int {
+  opaque
+
+  claim result >= 0
+
+  @cost(posts) + Int(late.penalty) * @late_calls(posts, late.reach)
 }
 
 // The area is in the post's district: it has a route, and is the lowest of the nearest posts.

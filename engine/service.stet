@@ -8,6 +8,7 @@ import masks
 import parallel
 import cpu/simd512
 import ./cover { Contenders, Cover, Horizons, Nearest, tiles_touched }
+import ./lateness { Lateness }
 import ./matrix { Matrix }
 import ./model { Input, differ_by, is_late, is_rising }
 import ./proofs/adding
@@ -20,7 +21,7 @@ import ./tiling { Tiling }
 const run_size = 10
 
 pub data Service {
-  // This is what the search lowers.
+  // The travel cost, plus the penalty for each late call. This is what the search lowers.
   cost: Int,
 
   // The sum, over all areas, of calls times travel time.
@@ -45,10 +46,16 @@ pub data Service {
 pub data District { post: Int, calls: Int = 0, weighted_time: Int = 0, late_calls: Int = 0 }
 
 // Every part of the service is what the caller's times and calls say for these posts.
-pub spec fn Service.is_true(self, input: Input, posts: [Int], reach: u16) -> Bool {
+pub spec fn Service.is_true_with(
+  self,
+  input: Input,
+  posts: [Int],
+  reach: u16,
+  penalty: u32,
+) -> Bool {
   opaque
 
-  @cost == input.cost(posts)
+  @cost == input.cost_with(Lateness { reach, penalty }, posts)
     and @travel_cost == input.cost(posts)
     and @late_calls == input.late_calls(posts, reach)
     and @total_calls == input.calls.sum()
@@ -56,6 +63,11 @@ pub spec fn Service.is_true(self, input: Input, posts: [Int], reach: u16) -> Boo
     and @out_of_reach == input.areas().filter(area => is_late(input.time_from(posts, area), reach))
     and @districts.map(district => district.post) == posts
     and every district in @districts { district.is_true(input, posts, reach) }
+}
+
+// The same with no penalty, for callers' own claims.
+pub spec fn Service.is_true(self, input: Input, posts: [Int], reach: u16) -> Bool {
+  @is_true_with(input, posts, reach, 0)
 }
 
 pub spec fn District.is_true(self, input: Input, posts: [Int], reach: u16) -> Bool {
@@ -68,8 +80,8 @@ pub spec fn District.is_true(self, input: Input, posts: [Int], reach: u16) -> Bo
     })
 }
 
-// How one strip's service differs from what the set of posts before gave it. The cost and the
-// districts are amounts to add, and a post may have several.
+// How one strip's service differs from what the set of posts before gave it. The travel cost and
+// the districts are amounts to add, and a post may have several.
 data Update { cost: Int = 0, tiles: List<TileTimes> = [], districts: List<District> = [] }
 
 // A tile's new times, by its place in the strip.
@@ -81,18 +93,18 @@ data Served { cover: Cover = Cover {}, cost: Int = 0 }
 // The sum of some updates. There's a district for each post.
 data Totals { cost: Int = 0, calls_in_reach: Int = 0, districts: List<District> }
 
-pub fn describe(matrix: Matrix, posts: [Int], reach: u16) -> Service {
+pub fn describe(matrix: Matrix, posts: [Int], reach: u16, penalty: u32) -> Service {
   proved require is_rising(posts)
-  claim result.is_true(matrix.input, posts, reach)
+  claim result.is_true_with(matrix.input, posts, reach, penalty)
 
-  var services = describe_each(matrix, [posts.list()], reach)
+  var services = describe_each(matrix, [posts.list()], reach, penalty)
   services.remove(0)
 }
 
-pub fn describe_each(matrix: Matrix, sets: [List<Int>], reach: u16) -> List<Service> {
+pub fn describe_each(matrix: Matrix, sets: [List<Int>], reach: u16, penalty: u32) -> List<Service> {
   proved require every posts in sets { is_rising(posts) }
   claim result.size == sets.size
-  claim every at, found in result { found.is_true(matrix.input, sets[at], reach) }
+  claim every at, found in result { found.is_true_with(matrix.input, sets[at], reach, penalty) }
 
   moved =
     List.filled_by(sets.size, at => if at == 0 { [] } else { differences(sets[at - 1], sets[at]) })
@@ -101,7 +113,15 @@ pub fn describe_each(matrix: Matrix, sets: [List<Int>], reach: u16) -> List<Serv
   })
 
   runs = parallel.filled_by(sets.size.ceil_div(run_size), run => {
-    services_from(run * run_size, min((run + 1) * run_size, sets.size), matrix, sets, strips, reach)
+    services_from(
+      run * run_size,
+      min((run + 1) * run_size, sets.size),
+      matrix,
+      sets,
+      strips,
+      reach,
+      penalty,
+    )
   })
 
   var services = List<Service>()
@@ -395,9 +415,10 @@ fn services_from(
   sets: [List<Int>],
   strips: [List<Update>],
   reach: u16,
+  penalty: u32,
 ) -> List<Service> {
   proved require first <= end <= sets.size, are_updates(strips, matrix, sets, reach)
-  claim result.size == end - first and are_true(result, matrix.input, sets, first, reach)
+  claim result.size == end - first and are_true(result, matrix.input, sets, first, reach, penalty)
 
   var totals = Totals { districts: List.filled_by(matrix.post_count, post => District { post }) }
   for number in 0..first {
@@ -420,17 +441,18 @@ fn services_from(
       proof_only(sets),
       proof_only(reach),
     )
+    late_calls = matrix.total_calls - totals.calls_in_reach
     found = Service {
-      cost: totals.cost,
+      cost: totals.cost + Int(penalty) * late_calls,
       travel_cost: totals.cost,
-      late_calls: matrix.total_calls - totals.calls_in_reach,
+      late_calls,
       total_calls: matrix.total_calls,
       districts: sets[number].map(post => totals.districts[post]),
       out_of_reach: areas_over(times, last_in_reach(reach)),
       times: if number == end - 1 { times.take() } else { copy times },
     }
 
-    proof parts_make_a_service(found, totals, matrix, sets, number, reach)
+    proof parts_make_a_service(found, totals, matrix, sets, number, reach, penalty)
     services.push(found)
   }
 

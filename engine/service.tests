@@ -2,21 +2,22 @@ import /tests/plain { Town }
 import /tests/towns { Demand, Recipe, Terrain }
 
 // The sets have nothing to do with each other, and there are more than one thread's run of them.
-fn expect_plain(town: Town, seed: u32, reach: u16) {
+fn expect_plain(town: Town, seed: u32, reach: u16, penalty: u16) {
   matrix = Matrix.new(town.times, town.calls)
   sets = List.filled_by(run_size + 3, at => {
     towns.some_posts(town, seed ^ u32(at / 2), (Int(seed) + at) % 5).sorted()
   })
 
-  expect describe_each(matrix, sets, reach) == sets.map(posts => town.service(posts, reach))
+  expect describe_each(matrix, sets, reach, penalty)
+    == sets.map(posts => town.service(posts, reach, penalty))
 }
 
-test "each service of a series is the plain version's" (recipe: Recipe, reach: u16) {
-  expect_plain(recipe.town(), recipe.seed, reach)
+test "each service of a series is the plain version's" (recipe: Recipe, reach: u16, penalty: u16) {
+  expect_plain(recipe.town(), recipe.seed, reach, penalty)
 }
 
 test "services are right in a town of several strips" {
-  expect_plain(towns.generate(1, each(Terrain.all), Demand.few, 9, 2500), 1, 300)
+  expect_plain(towns.generate(1, each(Terrain.all), Demand.few, 9, 2500), 1, 300, 1000)
 }
 
 test "a post that wins one area leaves the rest of its tile's districts out of the update" {

@@ -18,7 +18,7 @@ pub fn Town.cost(self, posts: [Int]) -> Int {
   cost
 }
 
-pub fn Town.service(self, posts: [Int], reach: u16) -> Service {
+pub fn Town.service(self, posts: [Int], reach: u16, penalty: u32 = 0) -> Service {
   times = List.filled_by(@calls.size, area => @time(posts, area))
   var districts = posts.sorted().map(post => District { post }), out_of_reach = List<Int>()
   for area, time in times {
@@ -30,10 +30,11 @@ pub fn Town.service(self, posts: [Int], reach: u16) -> Service {
     }
   }
 
+  late_calls = out_of_reach.sum(area => Int(@calls[area]))
   Service {
-    cost: @cost(posts),
+    cost: @cost(posts) + Int(penalty) * late_calls,
     travel_cost: @cost(posts),
-    late_calls: out_of_reach.sum(area => Int(@calls[area])),
+    late_calls,
     total_calls: @calls.sum(count => Int(count)),
     times,
     districts,

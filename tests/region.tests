@@ -41,6 +41,7 @@ test "the most calls fit in a cost, and one more is refused" {
   calls.push(u32(standby.max_total_calls - 32_768 * 0xffff_ffff))
   times = [List.filled(calls.size, no_route)]
   expect Region.new(times, calls).assess([0], 0).cost == standby.max_total_calls * 65_535
+  expect Region.new(times, calls).assess([0], 0, 1) fails :penalty_too_large(1, 0)
 
   calls[32_768] += 1
   expect Region.new(times, calls) fails :too_many_calls
@@ -60,6 +61,8 @@ test "each refusal says what's wrong" {
     == "post 7 is required, but isn't among the starting posts"
   expect "{Problem.too_few_vehicles(2, 3)}" == "2 vehicles can't fill 3 required posts"
   expect "{Problem.too_many_vehicles(6, 5)}" == "6 vehicles don't fit in 5 posts"
+  expect "{Problem.penalty_too_large(2000, 1999)}"
+    == "penalty 2,000 is over this region's largest, 1,999"
 }
 
 test "a refusal's nouns agree with a count of one" {

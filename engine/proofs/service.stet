@@ -623,9 +623,10 @@ spec fn are_true(
   sets: [List<Int>],
   first: Int,
   reach: u16,
+  penalty: u32,
 ) -> Bool {
   0 <= first <= sets.size - services.size
-    and every at, found in services { found.is_true(input, sets[first + at], reach) }
+    and every at, found in services { found.is_true_with(input, sets[first + at], reach, penalty) }
 }
 
 proof fn the_rest_are_late(input: Input, posts: [Int], reach: u16) {
@@ -651,15 +652,17 @@ proof fn parts_make_a_service(
   sets: [List<Int>],
   number: Size,
   reach: u16,
+  penalty: u32,
 ) {
-  require number < sets.size, totals.is_true(matrix, sets, number, reach), found.cost == totals.cost
+  require number < sets.size, totals.is_true(matrix, sets, number, reach)
+  require found.cost == totals.cost + Int(penalty) * found.late_calls
   require found.travel_cost == totals.cost, found.total_calls == matrix.total_calls
   require found.late_calls == matrix.total_calls - totals.calls_in_reach
   require found.districts.size == sets[number].size
   require every at, post in sets[number] { totals.districts.get(post) == found.districts[at] }
   require are_times(found.times, matrix.input, sets[number])
   require found.out_of_reach == over_before(found.times, last_in_reach(reach), found.times.size)
-  claim found.is_true(matrix.input, sets[number], reach)
+  claim found.is_true_with(matrix.input, sets[number], reach, penalty)
 
   prove totals.amount(:cost) == matrix.input.cost(sets[number])
   prove totals.amount(:calls_in_reach)
