@@ -1,6 +1,7 @@
 // A change in the open posts, as it's handed to the code that scores it.
 
 import ./cover { Depth }
+import ./lateness { Lateness }
 import ./lineup { Lineup }
 import ./matrix { Matrix }
 import ./model { is_rising }
@@ -18,6 +19,7 @@ pub data Job {
   rows: [Size?],
   row_count: Size,
   depth: Depth,
+  late: Lateness,
 }
 
 pub spec fn Move.posts(self) -> List<Int> { [@opened, @closed else @opened] }
@@ -26,11 +28,16 @@ pub spec fn Job.before(self) -> Lineup {
   Lineup {
     posts: if @move is some(move) and move.closed is some(post) { @posts + [post] } else { @posts },
     rows: @rows,
+    late: @late,
   }
 }
 
 pub spec fn Job.after(self) -> Lineup {
-  Lineup { posts: if @move is some(move) { @posts + [move.opened] } else { @posts }, rows: @rows }
+  Lineup {
+    posts: if @move is some(move) { @posts + [move.opened] } else { @posts },
+    rows: @rows,
+    late: @late,
+  }
 }
 
 pub spec fn Job.is_sound(self) -> Bool {

@@ -4,15 +4,15 @@
 part proofs/lineup
 
 import ./cover { Cover, Depth, Nearest, first_is_nearest }
+import ./lateness { Lateness }
 import ./matrix { Matrix }
 import ./model { Input }
 import ./shares { column_time, cover_amount, lane_amount, lane_time, owns, row_of, share }
-import ./shift { under }
 import ./tally { Cell, gains_row }
 import ./tiles { no_route, tile_size }
 
-// The open posts, and the tally's row for each post that could close.
-pub spec data Lineup { posts: List<Int>, rows: List<Size?> }
+// The open posts, the tally's row for each post that could close, and what a late call costs.
+pub spec data Lineup { posts: List<Int>, rows: List<Size?>, late: Lateness }
 
 // No two posts share a row. None has one if only the gains are kept.
 pub spec fn Lineup.is_sound(self, depth: Depth) -> Bool {
@@ -40,11 +40,11 @@ pub spec fn Lineup.level(self, input: Input, row: Int, area: Int) -> u16 {
 // What each of an area's calls adds to a cell.
 pub spec fn Lineup.share(self, matrix: Matrix, cell: Cell, area: Int) -> Int {
   time = column_time(matrix, cell.column, area)
-  gain = under(matrix.input.time_from(@posts, area), time)
+  gain = @late.under(matrix.input.time_from(@posts, area), time)
   if cell.row == gains_row {
     gain
   } else {
-    under(@level(matrix.input, cell.row, area), time) - gain
+    @late.under(@level(matrix.input, cell.row, area), time) - gain
   }
 }
 
@@ -79,9 +79,11 @@ pub spec fn is_horizon(served: Cover, rows: [Size?], horizon: u16) -> Bool {
   }
 }
 
-// Apart from the `moved` posts, the two have the same posts in the same rows.
+// Apart from the `moved` posts, the two have the same posts in the same rows, and the same costs.
 pub spec fn Lineup.differs_by(self, other: Lineup, moved: [Int]) -> Bool {
-  (every post in @posts {
-    moved.has(post) or (other.posts.has(post) and row_of(@rows, post) == row_of(other.rows, post))
-  }) and (every post in other.posts { moved.has(post) or @posts.has(post) })
+  @late == other.late
+    and (every post in @posts {
+      moved.has(post) or (other.posts.has(post) and row_of(@rows, post) == row_of(other.rows, post))
+    })
+    and (every post in other.posts { moved.has(post) or @posts.has(post) })
 }

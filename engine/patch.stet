@@ -3,13 +3,15 @@
 part proofs/patch
 
 import cpu/simd512
+import ./lateness { Lateness }
 import ./matrix { Matrix, quads_per_section, section_size }
+import ./proofs/adding
 import ./quad { quad_size }
 import ./queue { Booking, Queue, Subtotals, change_of, is_marked }
 import ./shares { column_time, column_times }
-import ./shift { Shift, Shifts, plain_change, under }
+import ./shift { Shift, Shifts, plain_change }
 import ./tally { Cell, Changes, Column, QuadChange, RowChange, amount_for }
-import ./tiles { Times, all_lanes, differing, tile_size }
+import ./tiles { Calls, Times, all_lanes, differing, tile_size }
 
 pub type Patch {
   // The place of each row of the tally, if it has been reached, and the row in each place.
@@ -77,24 +79,32 @@ pub fn Patch.start(edit self, row_count: Size, matrix: ProofOnly<Matrix>) {
 pub data Transfer { lanes: u64, from: Times, to: Times, credit: Size?, debit: Size? = none }
 
 // What that adds to a row for each call in a lane, for a post that's this far away.
-pub spec fn Transfer.share(self, lane: Int, row: Int, time: u16) -> Int {
+pub spec fn Transfer.share(self, late: Lateness, lane: Int, row: Int, time: u16) -> Int {
   credit = @credit else return 0
   if not has_bit(@lanes, lane) { return 0 }
-  Booking { credit, debit: @debit }.at(row, under(@to[lane], time) - under(@from[lane], time))
+  Booking { credit, debit: @debit }.at(
+    row,
+    late.under(@to[lane], time) - late.under(@from[lane], time),
+  )
 }
 
-pub spec fn Transfer.amount(self, matrix: Matrix, tile: Int, cell: Cell) -> Int {
+pub spec fn Transfer.amount(self, matrix: Matrix, late: Lateness, tile: Int, cell: Cell) -> Int {
   all_lanes().sum(lane => {
-    matrix.tiling.calls_at(tile, lane)
-      * @share(lane, cell.row, column_time(matrix, cell.column, matrix.tiling.area(tile, lane)))
+    matrix.tiling.calls_at(tile, lane) * @share(
+      late,
+      lane,
+      cell.row,
+      column_time(matrix, cell.column, matrix.tiling.area(tile, lane)),
+    )
   })
 }
 
-pub simd fn Patch.add(edit self, matrix: Matrix, tile: Size, transfer: Transfer) {
+pub simd fn Patch.add(edit self, matrix: Matrix, late: Lateness, tile: Size, transfer: Transfer) {
   proved require @is_valid(matrix), tile < matrix.tile_count()
   claim @is_valid(matrix)
   claim every cell: Cell {
-    @amount(matrix, cell) == (old self).amount(matrix, cell) + transfer.amount(matrix, tile, cell)
+    @amount(matrix, cell)
+      == (old self).amount(matrix, cell) + transfer.amount(matrix, late, tile, cell)
   }
 
   simd512.enable()
@@ -104,18 +114,48 @@ pub simd fn Patch.add(edit self, matrix: Matrix, tile: Size, transfer: Transfer)
     calls = tiles.only(moving, matrix.tiling.calls[tile], 0)
     booking = Booking { credit, debit: transfer.debit }
     prove every cell: Cell {
-      transfer.amount(matrix, tile, cell) == booking.at(
-        cell.row,
-        plain_change(calls, transfer.from, transfer.to, column_times(matrix, cell.column, tile)),
-      )
+      times = column_times(matrix, cell.column, tile)
+      transfer.amount(matrix, late, tile, cell)
+        == booking.at(cell.row, plain_change(calls, transfer.from, transfer.to, times))
+          + booking.at(cell.row, penalty_change(late, calls, transfer, times))
     } by {
-      transfer_is_a_shift(transfer, booking, calls, matrix, tile, cell)
+      transfer_is_a_shift(transfer, booking, calls, matrix, late, tile, cell)
     }
 
     @add_shifts(matrix, tile, Shifts.new(calls, transfer.from, transfer.to), booking)
+    if late.penalty != 0 { @add_penalties(matrix, late, tile, calls, transfer, booking) }
   } else {
-    prove every cell: Cell { transfer.amount(matrix, tile, cell) == 0 }
+    prove every cell: Cell { transfer.amount(matrix, late, tile, cell) == 0 }
   }
+}
+
+// The penalties are one more shift, of the levels that cross the edge of the reach.
+simd fn Patch.add_penalties(
+  edit self,
+  matrix: Matrix,
+  late: Lateness,
+  tile: Size,
+  calls: Calls,
+  transfer: Transfer,
+  booking: Booking,
+) {
+  proved require @is_valid(matrix), tile < matrix.tile_count()
+  claim @is_valid(matrix)
+  claim every cell: Cell {
+    times = column_times(matrix, cell.column, tile)
+    @amount(matrix, cell)
+      == (old self).amount(matrix, cell)
+        + booking.at(cell.row, penalty_change(late, calls, transfer, times))
+  }
+
+  simd512.enable()
+  (from, to) = (late.at_edge(transfer.from), late.at_edge(transfer.to))
+  crossing = tiles.only(differing(from, to), calls, 0)
+  prove every times: Times {
+    plain_change(crossing, from, to, times) == plain_change(calls, from, to, times)
+  }
+
+  @add_shifts(matrix, tile, Shifts.new(crossing, from, to, late.penalty), booking)
 }
 
 // The booking has rows of the tally.

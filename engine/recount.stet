@@ -5,11 +5,11 @@ part proofs/recount
 
 import masks
 import ./cover { Cover }
+import ./lateness { Lateness }
 import ./matrix { Matrix }
 import ./patch { Patch, Transfer }
 import ./proofs/adding
 import ./shares { cover_amount, lane_amount, lane_time, owns, row_of, share }
-import ./shift { under }
 import ./tally { Cell, gains_row }
 import ./tiles { Times, all_lanes, both, differing, either, tile_size, without }
 
@@ -18,6 +18,7 @@ pub inline fn add_tile(
   edit changes: Patch,
   matrix: Matrix,
   rows: [Size?],
+  late: Lateness,
   tile: Size,
   served: Cover,
 ) {
@@ -25,10 +26,10 @@ pub inline fn add_tile(
   claim changes.is_valid(matrix)
   claim every cell: Cell {
     changes.amount(matrix, cell)
-      == (old changes).amount(matrix, cell) + cover_amount(matrix, rows, tile, served, cell)
+      == (old changes).amount(matrix, cell) + cover_amount(matrix, rows, late, tile, served, cell)
   }
 
-  spec (start, count) = (changes, Count { matrix, rows, tile, served })
+  spec (start, count) = (changes, Count { matrix, rows, late, tile, served })
   gains = Transfer {
     lanes: u64.max_value(),
     from: [0; tile_size],
@@ -36,20 +37,20 @@ pub inline fn add_tile(
     credit: gains_row,
   }
 
-  changes.add(matrix, tile, gains)
+  changes.add(matrix, late, tile, gains)
   var left = differing(served.first, served.second)
   proof gains_leave_refunds(count, gains, left)
   while left != 0 {
     decreases left
     invariant every cell: Cell {
       changes.amount(matrix, cell) + count.owed(left, cell)
-        == start.amount(matrix, cell) + cover_amount(matrix, rows, tile, served, cell)
+        == start.amount(matrix, cell) + cover_amount(matrix, rows, late, tile, served, cell)
     }
 
     spec earlier = left
     (post, lanes) = served.take_district(edit left)
     refunds = Transfer { lanes, from: served.first, to: served.second, credit: rows[post] }
-    changes.add(matrix, tile, refunds)
+    changes.add(matrix, late, tile, refunds)
     proof district_is_refunded(count, refunds, earlier, left)
   }
 }
@@ -62,6 +63,7 @@ pub inline fn change_tile(
   edit changes: Patch,
   matrix: Matrix,
   rows: [Size?],
+  late: Lateness,
   tile: Size,
   before: Cover,
   after: Cover,
@@ -71,11 +73,11 @@ pub inline fn change_tile(
   claim every cell: Cell {
     changes.amount(matrix, cell)
       == (old changes).amount(matrix, cell)
-        + cover_amount(matrix, rows, tile, after, cell)
-        - cover_amount(matrix, rows, tile, before, cell)
+        + cover_amount(matrix, rows, late, tile, after, cell)
+        - cover_amount(matrix, rows, late, tile, before, cell)
   }
 
-  spec (start, recount) = (changes, Recount { matrix, rows, tile, before, after })
+  spec (start, recount) = (changes, Recount { matrix, rows, late, tile, before, after })
   contrast = Contrast.new(before, after)
   var arriving = contrast.changed, leaving = contrast.moved
   proof all_is_owed(recount, contrast)
@@ -91,8 +93,8 @@ pub inline fn change_tile(
     row = rows[post]
     staying = staying_lanes(before, rows, lanes, contrast.moved, row)
     (firsts, rest) = arrival(contrast, before, after, lanes, staying, row)
-    changes.add(matrix, tile, firsts)
-    changes.add(matrix, tile, rest)
+    changes.add(matrix, late, tile, firsts)
+    changes.add(matrix, late, tile, rest)
     leaving = without(leaving, staying)
     proof district_arrives(recount, contrast, lanes, staying, row, earlier, (arriving, leaving))
   }
@@ -105,8 +107,8 @@ pub inline fn change_tile(
     spec earlier = leaving
     (post, lanes) = before.take_district(edit leaving)
     (firsts, rest) = departure(contrast, before, after, lanes, rows[post])
-    changes.add(matrix, tile, firsts)
-    changes.add(matrix, tile, rest)
+    changes.add(matrix, late, tile, firsts)
+    changes.add(matrix, late, tile, rest)
     proof district_leaves(recount, contrast, lanes, rows[post], earlier, leaving)
   }
 }

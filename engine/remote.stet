@@ -8,11 +8,11 @@ part proofs/remote
 import masks
 import ./cover { Cover, Nearest }
 import ./job { Job, Move }
+import ./lateness { Lateness }
 import ./lineup { cover_gives_amounts }
 import ./matrix { Matrix, Route, are_routes, has_every_route }
 import ./model { Input, differ_by }
 import ./shares { column_time, cover_amount, lane_amount }
-import ./shift { under }
 import ./tally { Cell, Tally, gains_row }
 import ./tiles { Sign, all_lanes, no_route, signed, tile_size }
 
@@ -50,7 +50,7 @@ pub fn RemoteAreas.new(matrix: Matrix, job: Job, edit totals: Tally) -> RemoteAr
   var covers = List<Cover>()
   for tile in 0..matrix.tiling.remote_tiles {
     served = cover_of(matrix, is_open, tile, proof_only(job.posts))
-    count_tile(matrix, job.rows, tile, served, edit totals)
+    count_tile(matrix, job.rows, job.late, tile, served, edit totals)
     proof cover_gives_amounts(job.after(), served, matrix, tile, :two_nearest)
     covers.push(served)
   }
@@ -79,19 +79,26 @@ fn cover_of(matrix: Matrix, is_open: [Bool], tile: Size, posts: ProofOnly<List<I
   served
 }
 
-fn count_tile(matrix: Matrix, rows: [Size?], tile: Size, served: Cover, edit totals: Tally) {
+fn count_tile(
+  matrix: Matrix,
+  rows: [Size?],
+  late: Lateness,
+  tile: Size,
+  served: Cover,
+  edit totals: Tally,
+) {
   proved require tile < matrix.tiling.remote_tiles, is_ordered(served, matrix, tile)
   claim totals.is_shaped_like(old totals)
   claim every cell: Cell {
     totals.amount(cell)
-      == (old totals).amount(cell) + cover_amount(matrix, rows, tile, served, cell)
+      == (old totals).amount(cell) + cover_amount(matrix, rows, late, tile, served, cell)
   }
 
   spec start = totals
   for lane in 0..tile_size {
     invariant totals.is_shaped_like(start)
 
-    count(matrix, rows, tile, served, lane, 1, edit totals)
+    count(matrix, rows, late, tile, served, lane, 1, edit totals)
   }
 }
 
@@ -125,6 +132,7 @@ pub simd fn RemoteAreas.update(
     recount(
       matrix,
       job.rows,
+      job.late,
       @is_open,
       tile,
       touched,
@@ -147,6 +155,7 @@ inline fn lanes_touched(matrix: Matrix, move: Move, tile: Size, served: Cover) -
 inline fn recount(
   matrix: Matrix,
   rows: [Size?],
+  late: Lateness,
   is_open: [Bool],
   tile: Size,
   touched: u64,
@@ -158,8 +167,8 @@ inline fn recount(
   proved require is_current(served, matrix, posts, tile, touched), is_ordered(served, matrix, tile)
   claim is_current(served, matrix, posts, tile, 0) and totals.is_shaped_like(old totals)
   claim every cell: Cell {
-    totals.amount(cell) - cover_amount(matrix, rows, tile, served, cell)
-      == (old totals).amount(cell) - cover_amount(matrix, rows, tile, old served, cell)
+    totals.amount(cell) - cover_amount(matrix, rows, late, tile, served, cell)
+      == (old totals).amount(cell) - cover_amount(matrix, rows, late, tile, old served, cell)
   }
 
   var left = touched
@@ -168,10 +177,10 @@ inline fn recount(
 
     spec earlier = served
     lane = tiles.take_lane(edit left)
-    count(matrix, rows, tile, served, lane, -1, edit totals)
+    count(matrix, rows, late, tile, served, lane, -1, edit totals)
     find_nearest(edit served, matrix, is_open, tile, lane, posts)
-    count(matrix, rows, tile, served, lane, 1, edit totals)
-    proof one_lane_changes(matrix, rows, tile, earlier, served, lane)
+    count(matrix, rows, late, tile, served, lane, 1, edit totals)
+    proof one_lane_changes(matrix, rows, late, tile, earlier, served, lane)
   }
 }
 
@@ -223,6 +232,7 @@ inline fn next_open(routes: [Route], is_open: [Bool], start: Size) -> Size {
 fn count(
   matrix: Matrix,
   rows: [Size?],
+  late: Lateness,
   tile: Size,
   served: Cover,
   lane: masks.Lane64,
@@ -234,7 +244,7 @@ fn count(
   claim every cell: Cell {
     totals.amount(cell)
       == (old totals).amount(cell)
-        + signed(sign, lane_amount(matrix, rows, tile, served, cell, lane))
+        + signed(sign, lane_amount(matrix, rows, late, tile, served, cell, lane))
   }
 
   calls = sign * Int(matrix.tiling.calls[tile][lane])
@@ -248,15 +258,16 @@ fn count(
 
   routes = matrix.routes[tile][lane]
   (first, second) = (served.first[lane], served.second[lane])
-  add_stretch(edit totals, gains_row, routes, calls, 0, first, proof_only(times))
+  add_stretch(edit totals, late, gains_row, routes, calls, 0, first, proof_only(times))
   if first < second and rows[served.nearest[lane]] is some(row) {
-    add_stretch(edit totals, row, routes, calls, first, second, proof_only(times))
+    add_stretch(edit totals, late, row, routes, calls, first, second, proof_only(times))
   }
 }
 
 // Adds how far each post's time is under `high`, counting no further down than `low`.
 fn add_stretch(
   edit totals: Tally,
+  late: Lateness,
   row: Int,
   routes: [Route],
   calls: Int,
@@ -267,16 +278,16 @@ fn add_stretch(
   proved require are_routes(routes, times), low <= high
   claim totals.is_shaped_like(old totals)
   claim every cell: Cell {
-    stretch = under(high, time_in(times, cell)) - under(low, time_in(times, cell))
+    stretch = late.under(high, time_in(times, cell)) - late.under(low, time_in(times, cell))
     totals.amount(cell)
       == (old totals).amount(cell) + if cell.row == row { calls * stretch } else { 0 }
   }
 
   spec start = totals
-  totals.add_to_total(row, calls * Int(high - low))
+  totals.add_to_total(row, calls * late.cost_between(low, high))
   for done, route in routes {
     invariant every cell: Cell {
-      stretch = under(high, time_in(times, cell)) - under(low, time_in(times, cell))
+      stretch = late.under(high, time_in(times, cell)) - late.under(low, time_in(times, cell))
       totals.amount(cell)
         == start.amount(cell)
           + if cell.row == row and not is_to_come(routes, done, cell) { calls * stretch } else { 0 }
@@ -284,6 +295,6 @@ fn add_stretch(
 
     if route.time >= high { return }
     proof listed_once(routes, times, done)
-    totals.add_to_seat(row, route.seat, calls * Int(high - max(route.time, low)))
+    totals.add_to_seat(row, route.seat, calls * late.cost_between(max(route.time, low), high))
   }
 }

@@ -5,6 +5,7 @@ part proofs/scores
 import ./cover { Depth }
 import ./crew { Crew, Threads, crew_amount }
 import ./job { Job, Move }
+import ./lateness { Lateness }
 import ./lineup { Lineup, far_posts_change_nothing }
 import ./matrix { Matrix }
 import ./model { is_rising }
@@ -23,11 +24,12 @@ pub type Scores {
   pub readonly rows: List<Size?>,
   pub readonly tally: Tally,
   pub readonly depth: Depth,
+  pub readonly late: Lateness,
   crew: Crew,
   remote: RemoteAreas,
 }
 
-pub spec fn Scores.lineup(self) -> Lineup { Lineup { posts: @posts, rows: @rows } }
+pub spec fn Scores.lineup(self) -> Lineup { Lineup { posts: @posts, rows: @rows, late: @late } }
 
 pub spec fn Scores.has_row(self, post: Int) -> Bool { row_of(@rows, post) is not none }
 
@@ -44,20 +46,24 @@ pub spec fn Scores.is_exact(self, matrix: Matrix) -> Bool {
 // `posts` are the open ones. At a depth of one post, only the gains are kept.
 pub fn Scores.new(
   matrix: Matrix,
+  late: Lateness,
   posts: [Int],
   required: Set<Int>,
   depth: Depth,
   threads: Threads,
 ) -> Scores {
   proved require is_rising(posts), every post in posts { matrix.input.is_post(post) }
-  claim result.is_exact(matrix) and result.posts == posts and result.depth == depth
+  claim result.is_exact(matrix)
+    and result.posts == posts
+    and result.depth == depth
+    and result.late == late
   claim every post in posts {
     result.has_row(post) == (depth is :two_nearest and not required.has(post))
   }
 
   var rows = List<Size?>.filled(matrix.post_count, none), totals = Tally.new(matrix.post_count)
   for done, post in posts {
-    invariant is_laid_out(Lineup { posts, rows }, matrix, totals, depth)
+    invariant is_laid_out(Lineup { posts, rows, late }, matrix, totals, depth)
     invariant every at, other in posts {
       (row_of(rows, other) is not none)
         == (at < done and depth is :two_nearest and not required.has(other))
@@ -66,18 +72,18 @@ pub fn Scores.new(
     if depth is :two_nearest and not required.has(post) { rows[post] = totals.add_row() }
   }
 
-  first = Job { posts, move: none, rows, row_count: totals.row_count(), depth }
+  first = Job { posts, move: none, rows, row_count: totals.row_count(), depth, late }
   areas = RemoteAreas.new(matrix, first, edit totals)
   team = Crew.new(matrix, first, threads, edit totals)
   proof parts_make_the_whole(matrix, first)
-  Scores { posts, rows, tally: totals, depth, crew: team, remote: areas }
+  Scores { posts, rows, tally: totals, depth, late, crew: team, remote: areas }
 }
 
 // Catches up after one post has opened, and perhaps another has closed.
 pub fn Scores.update(edit self, matrix: Matrix, opened: Int, closed: Int?) {
   proved require @is_exact(matrix), matrix.input.is_post(opened), not @posts.has(opened)
   proved require if closed is some(post) { @posts.has(post) and @has_row(post) }
-  claim @is_exact(matrix) and @depth == old @depth
+  claim @is_exact(matrix) and @depth == old @depth and @late == old @late
   claim @posts.size == old @posts.size + Int(closed is none)
   claim @posts == matrix.input.swapped(old @posts, closed else opened, opened)
   claim every post in @posts {
@@ -94,7 +100,15 @@ pub fn Scores.update(edit self, matrix: Matrix, opened: Int, closed: Int?) {
   }
 
   move = Move { opened, closed }
-  change = Job { posts: @posts, move, rows: @rows, row_count: @tally.row_count(), depth: @depth }
+  change = Job {
+    posts: @posts,
+    move,
+    rows: @rows,
+    row_count: @tally.row_count(),
+    depth: @depth,
+    late: @late,
+  }
+
   spec (from, to) = (change.before(), change.after())
   prove before.differs_by(from, [])
   prove from.is_sound(@depth)

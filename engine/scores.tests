@@ -1,8 +1,13 @@
 import /tests/plain { Town }
-import /tests/towns { Demand, Recipe, Terrain }
+import /tests/towns { Demand, Recipe, Terms, Terrain }
 
 // The first `required` of the starting posts never close.
-data Setup { required: Few = 0, depth: Depth = :two_nearest, threads: Threads = 1 }
+data Setup {
+  required: Few = 0,
+  depth: Depth = :two_nearest,
+  threads: Threads = 1,
+  late: Lateness = Lateness { reach: 0 },
+}
 
 data Choice { open: u8, close: u8? }
 type Moves = List<Choice> where it.size <= 5
@@ -11,16 +16,18 @@ type Few = Int where 0 <= it <= 4
 // Compares the running totals with the plain cost of every opening, and of every swap of the
 // `optional` posts. Just those have rows.
 fn expect_exact(matrix: Matrix, scores: Scores, town: Town, posts: [Int], optional: [Int]) {
-  cost = town.cost(posts)
+  (reach, penalty) = (scores.late.reach, scores.late.penalty)
+  cost = town.cost(posts, reach, penalty)
   expect scores.tally.cost() == cost
   expect town.all_posts().filter(post => scores.rows[post] is not none) == optional
   for open in town.all_posts() {
     gain = scores.tally.gain(matrix.seats[open])
-    expect gain == cost - town.cost(posts + [open])
+    expect gain == cost - town.cost(posts + [open], reach, penalty)
     for close in optional {
       row = scores.rows[close] else panic("an optional post has a row")
       saving = scores.tally.saving(row, matrix.seats[open])
-      expect saving == cost - town.cost(posts.filter(post => post != close) + [open])
+      expect saving
+        == cost - town.cost(posts.filter(post => post != close) + [open], reach, penalty)
     }
   }
 }
@@ -30,7 +37,7 @@ fn expect_exact_through(town: Town, start: [Int], setup: Setup, moves: [Choice])
   required = Set.of(start.first_items(setup.required))
   has_rows = setup.depth is :two_nearest
   var posts = start.sorted(), optional = posts.filter(post => not required.has(post))
-  var scores = Scores.new(matrix, posts, required, setup.depth, setup.threads)
+  var scores = Scores.new(matrix, setup.late, posts, required, setup.depth, setup.threads)
   expect_exact(matrix, scores, town, posts, optional.filter(_ => has_rows))
   for move in moves {
     spare = town.all_posts().filter(post => not posts.has(post))
@@ -54,10 +61,12 @@ test "every swap's saving stays exact through any moves, good or bad" (
   count: Few,
   setup: Setup,
   moves: Moves,
+  terms: Terms,
 ) {
   town = recipe.town()
   start = towns.some_posts(town, recipe.seed, setup.required + count)
-  expect_exact_through(town, start, setup, moves)
+  (reach, penalty) = terms.in_town(town)
+  expect_exact_through(town, start, Setup { ..setup, late: Lateness { reach, penalty } }, moves)
 }
 
 test "savings stay exact with several tiles of remote areas, and several strips" {
@@ -68,14 +77,15 @@ test "savings stay exact with several tiles of remote areas, and several strips"
     Choice { open: 2, close: 0 },
     Choice { open: 4, close: 1 },
   ]
-  setup = Setup { required: each(0, 1, 2), depth: each(Depth.all), threads: 3 }
+  late = Lateness { reach: 500, penalty: each(0, 0xffff_ffff) }
+  setup = Setup { required: each(0, 1, 2), depth: each(Depth.all), threads: 3, late }
   expect_exact_through(town, [0, 5], setup, moves)
 }
 
 test "closing a post at just the horizon is noticed" {
   town = Town { times: [[10], [20], [30]], calls: [1] }
   matrix = Matrix.new(town.times, town.calls)
-  var scores = Scores.new(matrix, [0, 1], Set(), :two_nearest, 1)
+  var scores = Scores.new(matrix, Lateness { reach: 0 }, [0, 1], Set(), :two_nearest, 1)
   scores.update(matrix, 2, 1)
   expect_exact(matrix, scores, town, [0, 2], [0, 2])
 }
@@ -84,7 +94,9 @@ test "closing a post at just the horizon is noticed" {
 // area whose nearest post is required ignores the others, until an optional one is nearer still.
 test "savings stay exact for every order of four posts' times, with ties and missing routes" {
   levels = [0, 1, 65_534, 65_535]
-  setup = Setup { required: each(0, 1), depth: each(Depth.all) }
+  (reach, penalty) = each((0, 0), (0, 7), (1, 7), (65_534, 7), (65_535, 7))
+  late = Lateness { reach: u16(reach), penalty: u32(penalty) }
+  setup = Setup { required: each(0, 1), depth: each(Depth.all), late }
   for number in 0..256 {
     times = List.filled_by(4, post => [u16(levels[(number >> (2 * post)) & 3])].list())
     moves = [

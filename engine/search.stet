@@ -5,6 +5,7 @@ import ./crew { Threads }
 import ./descent {
   Step, are_best, filled, grown, is_descent, is_most_useful, is_settled, posts_after,
 }
+import ./lateness { Lateness }
 import ./matrix { Matrix }
 import ./model { same_posts }
 import ./roster { Roster, Swap }
@@ -35,7 +36,8 @@ pub fn Search.new(matrix: Matrix, take roster: Roster, depth: Depth, threads: Th
   claim identical(result.roster, old roster) and result.scores.depth == depth
   claim result.is_scored(matrix, result.roster.requested)
 
-  scores = Scores.new(matrix, roster.posts(), roster.required, depth, threads)
+  scores =
+    Scores.new(matrix, Lateness { reach: 0 }, roster.posts(), roster.required, depth, threads)
   Search { roster, scores }
 }
 

@@ -1,8 +1,8 @@
 // What each area should add to each cell of the tally. None of this runs.
 
 import ./cover { Cover, Nearest }
+import ./lateness { Lateness }
 import ./matrix { Matrix }
-import ./shift { under }
 import ./tally { Cell, Column, gains_row }
 import ./tiles { Times, all_lanes, tile_size }
 
@@ -37,33 +37,35 @@ pub spec fn owns(rows: [Size?], post: Int, row: Int) -> Bool {
 }
 
 // What one call adds to a row, for a post that's this far away. See the top of tally.stet.
-pub spec fn share(found: Nearest, rows: [Size?], row: Int, time: u16) -> Int {
-  gain = under(found.first, time)
-  refund = under(found.second, time) - gain
+pub spec fn share(found: Nearest, rows: [Size?], late: Lateness, row: Int, time: u16) -> Int {
+  gain = late.under(found.first, time)
+  refund = late.under(found.second, time) - gain
   (if row == gains_row { gain } else { 0 }) + (if owns(rows, found.post, row) { refund } else { 0 })
 }
 
 pub spec fn lane_amount(
   matrix: Matrix,
   rows: [Size?],
+  late: Lateness,
   tile: Int,
   served: Cover,
   cell: Cell,
   lane: Int,
 ) -> Int {
   matrix.tiling.calls_at(tile, lane)
-    * share(served.at(lane), rows, cell.row, lane_time(matrix, cell, tile, lane))
+    * share(served.at(lane), rows, late, cell.row, lane_time(matrix, cell, tile, lane))
 }
 
 // What a tile adds to a cell, going by its cover.
 pub spec fn cover_amount(
   matrix: Matrix,
   rows: [Size?],
+  late: Lateness,
   tile: Int,
   served: Cover,
   cell: Cell,
 ) -> Int {
   opaque
 
-  all_lanes().sum(lane => lane_amount(matrix, rows, tile, served, cell, lane))
+  all_lanes().sum(lane => lane_amount(matrix, rows, late, tile, served, cell, lane))
 }

@@ -27,7 +27,7 @@ pub type Shift {
   high: Signed,
   calls: Signed,
   at_high: i32,
-  scale: i32,
+  scale: Int,
 
   // Nothing changes for a post that's this far from every area.
   pub readonly ceiling: u16,
@@ -54,7 +54,7 @@ const base = 1 << digit_bits
 
 // Shifts that together move some levels. Nearly always there's just one, but a busy tile has one
 // for each digit of its calls.
-pub type Shifts { from: Times, to: Times, left: Calls, scale: Int = 1 }
+pub type Shifts { from: Times, to: Times, left: Calls, scale: Int }
 
 // The change for a post from all the shifts that are still to come.
 pub spec fn Shifts.change(self, times: Times) -> Int {
@@ -63,10 +63,13 @@ pub spec fn Shifts.change(self, times: Times) -> Int {
 
 pub spec fn Shifts.calls_left(self) -> Int { @left.sum() }
 
-pub inline fn Shifts.new(calls: Calls, from: Times, to: Times) -> Shifts {
-  claim every times: Times { result.change(times) == plain_change(calls, from, to, times) }
+// Each call counts `scale` times.
+pub inline fn Shifts.new(calls: Calls, from: Times, to: Times, scale: u32 = 1) -> Shifts {
+  claim every times: Times {
+    result.change(times) == Int(scale) * plain_change(calls, from, to, times)
+  }
 
-  Shifts { from, to, left: calls }
+  Shifts { from, to, left: calls, scale }
 }
 
 pub inline fn Shifts.next(edit self) -> Shift? {
@@ -178,7 +181,7 @@ inline fn Shift.new(calls: Signed, low: Times, high: Times, scale: Int, ceiling:
     high: top,
     calls,
     at_high,
-    scale: i32(scale),
+    scale,
     ceiling,
     total: Int(at_high -% dot(calls, bottom)) * scale,
   }
@@ -251,7 +254,7 @@ pub inline fn Shift.changes(self, sums: Sums) -> [Int; quad_size] {
   }
 
   prove every post in 0..quad_size { totals[post] == wrapped(@at_high - share_of(sums, post)) }
-  for post in 0..quad_size { changes[post] = Int(totals[post]) * Int(@scale) }
+  for post in 0..quad_size { changes[post] = Int(totals[post]) * @scale }
   changes
 }
 

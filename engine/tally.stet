@@ -7,6 +7,8 @@
 //   loss    closing the nearest post costs    second - first
 //   refund  doing both wins back, of that,    second - max(time, first),  if that's positive
 //
+// With a late penalty, each of those times that's out of reach counts as that much longer.
+//
 // A swap saves gain - loss + refund. Only a post that's nearer than `second` has a gain or a
 // refund, so most posts are never looked at. The totals are exact, and can be added in any order.
 

@@ -148,9 +148,9 @@ inline fn score_tile(
     after.add(u32(move.opened), matrix.times(move.opened, tile))
     proof adding_completes(common, after, matrix, job.posts, move.opened, tile, depth, other)
     proof cover_gives_amounts(job.before(), before, matrix, tile, depth)
-    recount.change_tile(edit changes, matrix, job.rows, tile, before, after)
+    recount.change_tile(edit changes, matrix, job.rows, job.late, tile, before, after)
   } else {
-    recount.add_tile(edit changes, matrix, job.rows, tile, after)
+    recount.add_tile(edit changes, matrix, job.rows, job.late, tile, after)
   }
 
   horizon = horizon_of(after, job.rows)

@@ -12,9 +12,14 @@ fn Town.time(self, posts: [Int], area: Int) -> u16 {
   time
 }
 
-pub fn Town.cost(self, posts: [Int]) -> Int {
+pub fn Town.cost(self, posts: [Int], reach: u16 = 0, penalty: u32 = 0) -> Int {
   var cost = 0
-  for area, calls in @calls { cost += Int(calls) * Int(@time(posts, area)) }
+  for area, calls in @calls {
+    time = @time(posts, area)
+    cost += Int(calls) * Int(time)
+    if time == 65_535 or time > reach { cost += Int(calls) * Int(penalty) }
+  }
+
   cost
 }
 

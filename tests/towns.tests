@@ -59,3 +59,33 @@ pub fn some_posts(town: Town, seed: u32, count: Size) -> List<Int> {
   posts.truncate(count)
   posts
 }
+
+// A reach and a penalty, to suit any town.
+pub data Terms { reach: Reach, penalty: Penalty }
+
+// A reach that's `near` one of the town's times is that time, or 1 less.
+pub type Reach = exactly(u16) | near(pick: u16, is_under: Bool)
+pub type Penalty = zero | small(u8) | large(u32) | largest
+
+pub fn Terms.in_town(self, town: Town) -> (u16, u32) {
+  times = town.times.flatten()
+  reach = match @reach {
+    :exactly(time) => time
+    :near(pick, _) if times.is_empty() => pick
+    :near(pick, is_under) => times[Int(pick) % times.size].saturating_sub(u16(is_under))
+  }
+
+  penalty: u32 = match @penalty {
+    :zero => 0
+    :small(amount) => amount
+    :large(amount) => min(amount, largest_penalty(town))
+    :largest => largest_penalty(town)
+  }
+
+  (reach, penalty)
+}
+
+pub fn largest_penalty(town: Town) -> u32 {
+  calls = max(town.calls.sum(count => Int(count)), 1)
+  u32(min(Int.max_value() / calls - 65_535, 0xffff_ffff))
+}

@@ -31,10 +31,11 @@ pub proof fn cover_gives_amounts(
   }
 
   claim every cell: Cell {
-    cover_amount(matrix, lineup.rows, tile, served, cell) == lineup.tile_amount(matrix, tile, cell)
+    cover_amount(matrix, lineup.rows, lineup.late, tile, served, cell)
+      == lineup.tile_amount(matrix, tile, cell)
   } by {
     prove every lane in 0..tile_size {
-      lane_amount(matrix, lineup.rows, tile, served, cell, lane)
+      lane_amount(matrix, lineup.rows, lineup.late, tile, served, cell, lane)
         == matrix.tiling.calls_at(tile, lane)
           * lineup.share(matrix, cell, matrix.tiling.area(tile, lane))
     } by {

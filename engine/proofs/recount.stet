@@ -3,13 +3,17 @@
 
 part of recount
 
-spec data Count { matrix: Matrix, rows: List<Size?>, tile: Int, served: Cover }
+spec data Count { matrix: Matrix, rows: List<Size?>, late: Lateness, tile: Int, served: Cover }
 
 spec fn Count.owed_at(self, left: u64, cell: Cell, lane: Int) -> Int {
   (found, time) = (@served.at(lane), lane_time(@matrix, cell, @tile, lane))
   is_owed = has_bit(left, lane) and owns(@rows, found.post, cell.row)
   @matrix.tiling.calls_at(@tile, lane)
-    * (if is_owed { under(found.second, time) - under(found.first, time) } else { 0 })
+    * (if is_owed {
+      @late.under(found.second, time) - @late.under(found.first, time)
+    } else {
+      0
+    })
 }
 
 spec fn Count.owed(self, left: u64, cell: Cell) -> Int {
@@ -20,9 +24,16 @@ spec fn Count.owed(self, left: u64, cell: Cell) -> Int {
   all_lanes().sum(lane => @owed_at(left, cell, lane))
 }
 
-spec fn paid_at(transfer: Transfer, matrix: Matrix, tile: Int, cell: Cell, lane: Int) -> Int {
+spec fn paid_at(
+  transfer: Transfer,
+  matrix: Matrix,
+  late: Lateness,
+  tile: Int,
+  cell: Cell,
+  lane: Int,
+) -> Int {
   matrix.tiling.calls_at(tile, lane)
-    * transfer.share(lane, cell.row, lane_time(matrix, cell, tile, lane))
+    * transfer.share(late, lane, cell.row, lane_time(matrix, cell, tile, lane))
 }
 
 proof fn gains_leave_refunds(count: Count, gains: Transfer, left: u64) {
@@ -40,13 +51,13 @@ proof fn gains_leave_refunds(count: Count, gains: Transfer, left: u64) {
   }
 
   claim every cell: Cell {
-    cover_amount(matrix, count.rows, tile, served, cell)
-      == gains.amount(matrix, tile, cell) + count.owed(left, cell)
+    cover_amount(matrix, count.rows, count.late, tile, served, cell)
+      == gains.amount(matrix, count.late, tile, cell) + count.owed(left, cell)
   } by {
     adding.by_parts(
       all_lanes(),
-      lane => lane_amount(matrix, count.rows, tile, served, cell, lane),
-      lane => paid_at(gains, matrix, tile, cell, lane),
+      lane => lane_amount(matrix, count.rows, count.late, tile, served, cell, lane),
+      lane => paid_at(gains, matrix, count.late, tile, cell, lane),
       lane => count.owed_at(left, cell, lane),
     )
   }
@@ -73,18 +84,25 @@ proof fn district_is_refunded(count: Count, refunds: Transfer, earlier: u64, lef
     are_in_row(count.served, count.rows, refunds.lanes, refunds.credit)
   claim every cell: Cell {
     count.owed(earlier, cell)
-      == refunds.amount(count.matrix, count.tile, cell) + count.owed(left, cell)
+      == refunds.amount(count.matrix, count.late, count.tile, cell) + count.owed(left, cell)
   } by {
     adding.by_parts(
       all_lanes(),
       lane => count.owed_at(earlier, cell, lane),
-      lane => paid_at(refunds, count.matrix, count.tile, cell, lane),
+      lane => paid_at(refunds, count.matrix, count.late, count.tile, cell, lane),
       lane => count.owed_at(left, cell, lane),
     )
   }
 }
 
-spec data Recount { matrix: Matrix, rows: List<Size?>, tile: Int, before: Cover, after: Cover }
+spec data Recount {
+  matrix: Matrix,
+  rows: List<Size?>,
+  late: Lateness,
+  tile: Int,
+  before: Cover,
+  after: Cover,
+}
 
 spec fn Contrast.is_between(self, before: Cover, after: Cover) -> Bool {
   every lane in 0..tile_size {
@@ -102,17 +120,17 @@ spec fn Recount.stays(self, lane: Int) -> Bool {
 
 // These three are for one call, and a post that's `time` away.
 spec fn Recount.change(self, lane: Int, row: Int, time: u16) -> Int {
-  share(@after.at(lane), @rows, row, time) - share(@before.at(lane), @rows, row, time)
+  share(@after.at(lane), @rows, @late, row, time) - share(@before.at(lane), @rows, @late, row, time)
 }
 
 // The part of the change that's made as an area leaves its old row.
 spec fn Recount.on_leaving(self, lane: Int, row: Int, time: u16) -> Int {
   if @stays(lane) { return 0 }
   earlier = @before.at(lane)
-  between = under(max(earlier.first, @after.at(lane).first), time)
-  (if row == gains_row { between - under(earlier.first, time) } else { 0 })
+  between = @late.under(max(earlier.first, @after.at(lane).first), time)
+  (if row == gains_row { between - @late.under(earlier.first, time) } else { 0 })
     - (if owns(@rows, earlier.post, row) {
-      under(earlier.second, time) - under(earlier.first, time)
+      @late.under(earlier.second, time) - @late.under(earlier.first, time)
     } else {
       0
     })
@@ -141,8 +159,8 @@ spec fn Recount.owed(self, left: (u64, u64), cell: Cell) -> Int {
 }
 
 spec fn Recount.whole(self, cell: Cell) -> Int {
-  cover_amount(@matrix, @rows, @tile, @after, cell)
-    - cover_amount(@matrix, @rows, @tile, @before, cell)
+  cover_amount(@matrix, @rows, @late, @tile, @after, cell)
+    - cover_amount(@matrix, @rows, @late, @tile, @before, cell)
 }
 
 spec fn Recount.is_on_track(self, start: Patch, now: Patch, arriving: u64, leaving: u64) -> Bool {
@@ -153,7 +171,7 @@ spec fn Recount.is_on_track(self, start: Patch, now: Patch, arriving: u64, leavi
 }
 
 proof fn all_is_owed(recount: Recount, contrast: Contrast) {
-  spec (matrix, rows, tile) = (recount.matrix, recount.rows, recount.tile)
+  spec (matrix, rows, late, tile) = (recount.matrix, recount.rows, recount.late, recount.tile)
   spec left = (contrast.changed, contrast.moved)
 
   require contrast.is_between(recount.before, recount.after)
@@ -161,8 +179,8 @@ proof fn all_is_owed(recount: Recount, contrast: Contrast) {
   claim every cell: Cell { recount.owed(left, cell) == recount.whole(cell) } by {
     adding.by_parts(
       all_lanes(),
-      lane => lane_amount(matrix, rows, tile, recount.after, cell, lane),
-      lane => lane_amount(matrix, rows, tile, recount.before, cell, lane),
+      lane => lane_amount(matrix, rows, late, tile, recount.after, cell, lane),
+      lane => lane_amount(matrix, rows, late, tile, recount.before, cell, lane),
       lane => recount.owed_at(left, cell, lane),
     )
   }
@@ -177,8 +195,8 @@ spec fn Recount.is_paid(
 ) -> Bool {
   every cell: Cell {
     @owed(earlier, cell)
-      == pair.0.amount(@matrix, @tile, cell)
-        + pair.1.amount(@matrix, @tile, cell)
+      == pair.0.amount(@matrix, @late, @tile, cell)
+        + pair.1.amount(@matrix, @late, @tile, cell)
         + @owed(left, cell)
   }
 }
@@ -193,8 +211,8 @@ spec fn Recount.is_paid_for(
 ) -> Bool {
   (row, time) = (cell.row, lane_time(@matrix, cell, @tile, lane))
   @owed_for(earlier, lane, row, time)
-    == pair.0.share(lane, row, time)
-      + pair.1.share(lane, row, time)
+    == pair.0.share(@late, lane, row, time)
+      + pair.1.share(@late, lane, row, time)
       + @owed_for(left, lane, row, time)
 }
 
@@ -210,32 +228,34 @@ proof fn lanes_are_paid(
 
   claim recount.is_paid(pair, earlier, left)
 
-  (matrix, tile) = (recount.matrix, recount.tile)
+  (matrix, late, tile) = (recount.matrix, recount.late, recount.tile)
   prove every cell: Cell {
     recount.owed(earlier, cell)
-      == pair.0.amount(matrix, tile, cell)
-        + pair.1.amount(matrix, tile, cell)
+      == pair.0.amount(matrix, late, tile, cell)
+        + pair.1.amount(matrix, late, tile, cell)
         + recount.owed(left, cell)
   } by {
     // It holds of each lane, and so of their sum.
     prove every lane in 0..tile_size {
       recount.owed_at(earlier, cell, lane)
-        == paid_at(pair.0, matrix, tile, cell, lane)
-          + paid_at(pair.1, matrix, tile, cell, lane)
+        == paid_at(pair.0, matrix, late, tile, cell, lane)
+          + paid_at(pair.1, matrix, late, tile, cell, lane)
           + recount.owed_at(left, cell, lane)
     }
 
     adding.by_parts(
       all_lanes(),
       lane => recount.owed_at(earlier, cell, lane),
-      lane => paid_at(pair.0, matrix, tile, cell, lane) + paid_at(pair.1, matrix, tile, cell, lane),
+      lane => paid_at(pair.0, matrix, late, tile, cell, lane)
+        + paid_at(pair.1, matrix, late, tile, cell, lane),
       lane => recount.owed_at(left, cell, lane),
     )
     adding.by_parts(
       all_lanes(),
-      lane => paid_at(pair.0, matrix, tile, cell, lane) + paid_at(pair.1, matrix, tile, cell, lane),
-      lane => paid_at(pair.0, matrix, tile, cell, lane),
-      lane => paid_at(pair.1, matrix, tile, cell, lane),
+      lane => paid_at(pair.0, matrix, late, tile, cell, lane)
+        + paid_at(pair.1, matrix, late, tile, cell, lane),
+      lane => paid_at(pair.0, matrix, late, tile, cell, lane),
+      lane => paid_at(pair.1, matrix, late, tile, cell, lane),
     )
   }
 }

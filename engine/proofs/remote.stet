@@ -64,6 +64,7 @@ pub proof fn order_is_ignored(areas: RemoteAreas, matrix: Matrix, posts: [Int], 
 proof fn one_lane_changes(
   matrix: Matrix,
   rows: [Size?],
+  late: Lateness,
   tile: Int,
   before: Cover,
   after: Cover,
@@ -71,16 +72,16 @@ proof fn one_lane_changes(
 ) {
   require every other in 0..tile_size { other == lane or after.at(other) == before.at(other) }
   claim every cell: Cell {
-    cover_amount(matrix, rows, tile, after, cell)
-        - lane_amount(matrix, rows, tile, after, cell, lane)
-      == cover_amount(matrix, rows, tile, before, cell)
-        - lane_amount(matrix, rows, tile, before, cell, lane)
+    cover_amount(matrix, rows, late, tile, after, cell)
+        - lane_amount(matrix, rows, late, tile, after, cell, lane)
+      == cover_amount(matrix, rows, late, tile, before, cell)
+        - lane_amount(matrix, rows, late, tile, before, cell, lane)
   } by {
     sum_differs_at(
       all_lanes(),
       lane,
-      other => lane_amount(matrix, rows, tile, after, cell, other),
-      other => lane_amount(matrix, rows, tile, before, cell, other),
+      other => lane_amount(matrix, rows, late, tile, after, cell, other),
+      other => lane_amount(matrix, rows, late, tile, before, cell, other),
     )
   }
 }
