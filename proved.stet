@@ -20,13 +20,16 @@ pub proof fn no_move_improves_a_plan(
   require at < plan.posts.size,
     not options.required.has(plan.posts[at]),
     moved == plan.posts.with_item_at(at, post)
-  claim if region.assess(moved, options.reach) returns other { other.cost >= plan.service.cost }
+  claim if region.assess(moved, options.reach, options.penalty) returns other {
+    other.cost >= plan.service.cost
+  }
 
   if region.are_distinct(moved) {
     input = region.input()
-    prove input.saving(plan.posts, plan.posts[at], post) <= 0
+    prove input.saving(options.late(), plan.posts, plan.posts[at], post) <= 0
     model.more_posts_cost_no_more(
       input,
+      options.late(),
       moved.sorted(),
       input.swapped(plan.posts, plan.posts[at], post),
     )
@@ -47,25 +50,32 @@ pub proof fn every_step_lowers_the_cost(
   spec before = posts_after(input, start, plan.steps[..at])
   spec after = posts_after(input, start, plan.steps[..at + 1])
 
-  claim input.cost(after) < input.cost(before)
-    and input.cost(before) - input.cost(after) == step.saving
+  claim input.cost_with(options.late(), after) < input.cost_with(options.late(), before)
+    and input.cost_with(options.late(), before) - input.cost_with(options.late(), after)
+      == step.saving
   claim before.has(step.close) and not options.required.has(step.close)
   claim input.is_post(step.open) and not before.has(step.open)
 
-  descent.each_step_is_best(input, start, options.required, plan.steps, at)
+  descent.each_step_is_best(input, options.late(), start, options.required, plan.steps, at)
 }
 
 // The savings of the steps are just what `improve` took off the starting cost, and it never adds
 // any.
 pub proof fn improving_never_hurts(region: Region, start: [Int], options: Options) {
   claim if region.improve(start, options) returns plan
-      and region.assess(start, options.reach) returns before {
+      and region.assess(start, options.reach, options.penalty) returns before {
     plan.service.cost <= before.cost
       and plan.service.cost == before.cost - plan.steps.sum(step => step.saving)
   }
 
   if region.improve(start, options) returns plan {
-    descent.savings_add_up(region.input(), start.sorted(), options.required, plan.steps)
+    descent.savings_add_up(
+      region.input(),
+      options.late(),
+      start.sorted(),
+      options.required,
+      plan.steps,
+    )
   }
 }
 
@@ -82,9 +92,9 @@ pub proof fn another_vehicle_never_hurts(
   }
 
   if region.plan_each(fewest, most, options) returns plans and at + 1 < plans.size {
-    (input, start) = (region.input(), grown(region.input(), plans[at].posts))
-    descent.growing_costs_no_more(input, plans[at].posts)
-    descent.savings_add_up(input, start, options.required, plans[at + 1].steps)
+    (input, start) = (region.input(), grown(region.input(), options.late(), plans[at].posts))
+    descent.growing_costs_no_more(input, options.late(), plans[at].posts)
+    descent.savings_add_up(input, options.late(), start, options.required, plans[at + 1].steps)
   }
 }
 
@@ -93,10 +103,11 @@ pub proof fn no_area_is_wrongly_called_in_reach(
   region: Region,
   posts: [Int],
   reach: u16,
+  penalty: u32,
   area: Size,
 ) {
   require area < region.input().calls.size
-  claim if region.assess(posts, reach) returns service {
+  claim if region.assess(posts, reach, penalty) returns service {
     service.out_of_reach.has(area)
       or any post in posts { region.input().time(post, area) <= min(reach, 65_534) }
   } by {
@@ -105,7 +116,7 @@ pub proof fn no_area_is_wrongly_called_in_reach(
 }
 
 spec fn differ_only_in_threads(a: Options, b: Options) -> Bool {
-  a.reach == b.reach and a.required == b.required
+  a.reach == b.reach and a.penalty == b.penalty and a.required == b.required
 }
 
 pub proof fn threads_never_change_a_plan(region: Region, vehicles: Int, a: Options, b: Options) {
@@ -115,7 +126,13 @@ pub proof fn threads_never_change_a_plan(region: Region, vehicles: Int, a: Optio
   }
 
   if region.plan(vehicles, a) returns one and region.plan(vehicles, b) returns other {
-    plan_is_unique(region.input(), filled(region.input(), a.required, vehicles), a, one, other)
+    plan_is_unique(
+      region.input(),
+      filled(region.input(), a.late(), a.required, vehicles),
+      a,
+      one,
+      other,
+    )
   }
 }
 
@@ -153,9 +170,9 @@ pub proof fn threads_never_change_a_series(
     input = region.input()
     prove every at in 0..one.size { one[at] == other[at] } by {
       start = if at == 0 {
-        filled(input, a.required, fewest)
+        filled(input, a.late(), a.required, fewest)
       } else {
-        grown(input, one[at - 1].posts)
+        grown(input, a.late(), one[at - 1].posts)
       }
 
       plan_is_unique(input, start, a, one[at], other[at])
@@ -167,5 +184,14 @@ proof fn plan_is_unique(input: Input, start: [Int], options: Options, a: Plan, b
   require a.is_reached_from(start, input, options), b.is_reached_from(start, input, options)
   claim a == b
 
-  descent.descent_is_unique(input, start, options.required, a.steps, a.posts, b.steps, b.posts)
+  descent.descent_is_unique(
+    input,
+    options.late(),
+    start,
+    options.required,
+    a.steps,
+    a.posts,
+    b.steps,
+    b.posts,
+  )
 }

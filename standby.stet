@@ -9,13 +9,13 @@ pub module
 must terminate
 
 import ./engine/descent { filled, grown, is_descent }
+import ./engine/lateness
 import ./engine/matrix { Matrix }
 import ./engine/model
 import ./engine/roster { Roster }
 import ./engine/search { Search }
 import ./engine/service
 import ./engine/tiles
-import ./engine/lateness
 
 pub type Service = service.Service
 pub type District = service.District
@@ -102,7 +102,7 @@ pub spec fn allows(input: Input, penalty: Int) -> Bool {
 }
 
 pub data Options {
-  // An area is in reach if its travel time is at most this. It doesn't affect the choice of posts.
+  // An area is in reach if its travel time is at most this. The calls of any other are late.
   reach: u16,
 
   // Posts that have to be open.
@@ -111,6 +111,16 @@ pub data Options {
   // The search splits the areas into this many shares at most, which the machine's cores work
   // through. It changes only the speed.
   threads: Int where it >= 1 = 16,
+
+  // Each late call adds this to the cost, in the unit of the times. With none, the reach doesn't
+  // affect the choice of posts.
+  penalty: u32 = 0,
+}
+
+pub fn Options.late(self) -> Lateness {
+  claim result.reach == @reach and result.penalty == @penalty
+
+  Lateness { reach: @reach, penalty: @penalty }
 }
 
 pub data Plan {
@@ -124,8 +134,8 @@ pub data Plan {
 
 // The plan is where the best swaps lead from the start, and its service is the true one.
 pub spec fn Plan.is_reached_from(self, start: [Int], input: Input, options: Options) -> Bool {
-  is_descent(input, start, options.required, @steps, @posts)
-    and @service.is_true(input, @posts, options.reach)
+  is_descent(input, options.late(), start, options.required, @steps, @posts)
+    and @service.is_true_with(input, @posts, options.reach, options.penalty)
 }
 
 // Travel times and expected calls, prepared once for any number of searches.
@@ -183,29 +193,50 @@ pub fn Region.assess(self, posts: [Int], reach: u16, penalty: u32 = 0) -> Servic
 // Chooses a post for each vehicle. It opens the required posts, adds the most useful one until
 // there are enough, and then swaps until no single swap lowers the cost.
 pub fn Region.plan(self, vehicles: Int, options: Options) -> Plan fails Problem {
-  claim succeeds == @can_staff(vehicles, options.required)
+  spec posts_fit = @can_staff(vehicles, options.required)
+
+  claim succeeds == (posts_fit and allows(@input(), options.penalty))
+  claim if fails :penalty_too_large(_, _) { posts_fit }
   claim if fails Problem(problem) {
-    problem.is_true(@input(), Request { required: options.required, counts: [vehicles] })
+    problem.is_true(@input(), Request {
+      required: options.required,
+      counts: [vehicles],
+      penalty: options.penalty,
+    })
   }
 
   claim if succeeds { @is_staffed(result.posts, vehicles, options.required) }
   claim if succeeds {
-    result.is_reached_from(filled(@input(), options.required, vehicles), @input(), options)
+    result.is_reached_from(
+      filled(@input(), options.late(), options.required, vehicles),
+      @input(),
+      options,
+    )
   }
 
   @check_request(vehicles, options.required)
-  @finish(Search.fill(@matrix, options.required, vehicles, options.threads), options)
+  @check_penalty(options.penalty)
+  @finish(
+    Search.fill(@matrix, options.late(), options.required, vehicles, options.threads),
+    options,
+  )
 }
 
 // Returns a plan for each number of vehicles from `fewest` to `most`, in that order. Each starts
 // from the one before, so it never costs more than that one, and may differ from what `plan` gives.
 pub fn Region.plan_each(self, fewest: Int, most: Int, options: Options) -> List<Plan>
     fails Problem {
-  spec first = filled(@input(), options.required, fewest)
+  spec first = filled(@input(), options.late(), options.required, fewest)
+  spec posts_fit = @can_staff(fewest, options.required) and @can_staff(most, options.required)
 
-  claim succeeds == (@can_staff(fewest, options.required) and @can_staff(most, options.required))
+  claim succeeds == (posts_fit and allows(@input(), options.penalty))
+  claim if fails :penalty_too_large(_, _) { posts_fit }
   claim if fails Problem(problem) {
-    problem.is_true(@input(), Request { required: options.required, counts: [fewest, most] })
+    problem.is_true(@input(), Request {
+      required: options.required,
+      counts: [fewest, most],
+      penalty: options.penalty,
+    })
   }
 
   claim if succeeds { result.size == max(most - fewest + 1, 0) }
@@ -215,27 +246,29 @@ pub fn Region.plan_each(self, fewest: Int, most: Int, options: Options) -> List<
 
   claim if succeeds {
     every at, plan in result {
-      start = if at == 0 { first } else { grown(@input(), result[at - 1].posts) }
+      start = if at == 0 { first } else { grown(@input(), options.late(), result[at - 1].posts) }
       plan.is_reached_from(start, @input(), options)
     }
   }
 
   @check_request(fewest, options.required)
   @check_request(most, options.required)
+  @check_penalty(options.penalty)
   if most < fewest { return [] }
 
-  var search = Search.fill(@matrix, options.required, fewest, options.threads)
+  var search = Search.fill(@matrix, options.late(), options.required, fewest, options.threads)
   var steps: List<List<Step>> = [search.settle(@matrix)]
   var sets: List<List<Int>> = [search.posts()]
   for vehicles in fewest..most {
-    invariant search.is_ready(@matrix, options.required) and search.posts().size == vehicles
+    invariant search.is_ready(@matrix, options.late(), options.required)
+      and search.posts().size == vehicles
     invariant sets.size == vehicles - fewest + 1
       and steps.size == sets.size
       and sets.last() == search.posts()
     invariant every at, posts in sets { @is_staffed(posts, fewest + at, options.required) }
     invariant every at, posts in sets {
-      start = if at == 0 { first } else { grown(@input(), sets[at - 1]) }
-      is_descent(@input(), start, options.required, steps[at], posts)
+      start = if at == 0 { first } else { grown(@input(), options.late(), sets[at - 1]) }
+      is_descent(@input(), options.late(), start, options.required, steps[at], posts)
     }
 
     search.grow(@matrix)
@@ -243,14 +276,14 @@ pub fn Region.plan_each(self, fewest: Int, most: Int, options: Options) -> List<
     sets.push(search.posts())
   }
 
-  services = service.describe_each(@matrix, sets, options.reach, 0)
+  services = service.describe_each(@matrix, sets, options.reach, options.penalty)
   var plans = List<Plan>()
   for at, described in take services {
     invariant plans.size == at
     invariant every earlier, plan in plans {
       plan.posts == sets[earlier]
         and plan.steps == steps[earlier]
-        and plan.service.is_true(@input(), plan.posts, options.reach)
+        and plan.service.is_true_with(@input(), plan.posts, options.reach, options.penalty)
     }
 
     plans.push(Plan { posts: sets[at], service: described, steps: steps[at] })
@@ -261,9 +294,16 @@ pub fn Region.plan_each(self, fewest: Int, most: Int, options: Options) -> List<
 
 // Swaps posts, starting from these, until no single swap lowers the cost.
 pub fn Region.improve(self, start: [Int], options: Options) -> Plan fails Problem {
-  claim succeeds == (@are_distinct(start) and every post in options.required { start.has(post) })
+  spec posts_fit = @are_distinct(start) and every post in options.required { start.has(post) }
+
+  claim succeeds == (posts_fit and allows(@input(), options.penalty))
+  claim if fails :penalty_too_large(_, _) { posts_fit }
   claim if fails Problem(problem) {
-    problem.is_true(@input(), Request { posts: start, required: options.required })
+    problem.is_true(@input(), Request {
+      posts: start,
+      required: options.required,
+      penalty: options.penalty,
+    })
   }
 
   claim if succeeds { @is_staffed(result.posts, start.size, options.required) }
@@ -275,8 +315,9 @@ pub fn Region.improve(self, start: [Int], options: Options) -> Plan fails Proble
     fail :required_post_missing(post)
   }
 
+  @check_penalty(options.penalty)
   roster = Roster.new(@post_count(), options.required, open)
-  search = Search.new(@matrix, roster, :two_nearest, options.threads)
+  search = Search.new(@matrix, options.late(), roster, :two_nearest, options.threads)
   proof model.same_posts(search.posts(), start.sorted())
   @finish(search, options)
 }
@@ -302,13 +343,13 @@ pub spec fn Region.is_staffed(self, posts: [Int], vehicles: Int, required: [Int]
 }
 
 fn Region.finish(self, take search: Search, options: Options) -> Plan {
-  proved require search.is_ready(@matrix, options.required)
+  proved require search.is_ready(@matrix, options.late(), options.required)
   claim @is_staffed(result.posts, (old search).posts().size, options.required)
   claim result.is_reached_from((old search).posts(), @input(), options)
 
   steps = search.settle(@matrix)
   posts = search.posts()
-  Plan { posts, service: service.describe(@matrix, posts, options.reach, 0), steps }
+  Plan { posts, service: service.describe(@matrix, posts, options.reach, options.penalty), steps }
 }
 
 fn Region.check_request(self, vehicles: Int, required: [Int]) fails Problem {

@@ -3,26 +3,27 @@
 
 part proofs/descent
 
+import ./lateness { Lateness }
 import ./model { Input }
 
 // A swap that the search accepted, and how much it lowered the cost.
 pub data Step { close: Int, open: Int, saving: Int }
 
 // No single swap of a post that isn't required lowers the cost.
-pub spec fn is_settled(input: Input, posts: [Int], required: [Int]) -> Bool {
+pub spec fn is_settled(input: Input, late: Lateness, posts: [Int], required: [Int]) -> Bool {
   every close in posts {
     required.has(close)
-      or every open in 0..input.times.size { input.saving(posts, close, open) <= 0 }
+      or every open in 0..input.times.size { input.saving(late, posts, close, open) <= 0 }
   }
 }
 
 // The swap is allowed, and lowers the cost by just what it says.
-pub spec fn Step.helps(self, input: Input, posts: [Int], required: [Int]) -> Bool {
+pub spec fn Step.helps(self, input: Input, late: Lateness, posts: [Int], required: [Int]) -> Bool {
   posts.has(@close)
     and not required.has(@close)
     and input.can_open(posts, @open)
     and @saving > 0
-    and @saving == input.saving(posts, @close, @open)
+    and @saving == input.saving(late, posts, @close, @open)
 }
 
 // It saves more than the other swap would, or as much with posts that are no higher.
@@ -31,12 +32,19 @@ pub spec fn Step.beats(self, close: Int, open: Int, saving: Int) -> Bool {
     or (saving == @saving and (@close < close or (@close == close and @open <= open)))
 }
 
-pub spec fn Step.is_best(self, input: Input, posts: [Int], required: [Int]) -> Bool {
+pub spec fn Step.is_best(
+  self,
+  input: Input,
+  late: Lateness,
+  posts: [Int],
+  required: [Int],
+) -> Bool {
   opaque
 
-  @helps(input, posts, required) and every close in posts {
-    required.has(close)
-      or every open in 0..input.times.size { @beats(close, open, input.saving(posts, close, open)) }
+  @helps(input, late, posts, required) and every close in posts {
+    required.has(close) or every open in 0..input.times.size {
+      @beats(close, open, input.saving(late, posts, close, open))
+    }
   }
 }
 
@@ -45,16 +53,23 @@ pub spec fn posts_after(input: Input, start: [Int], steps: [Step]) -> List<Int> 
   input.swapped(posts_after(input, start, steps[..steps.size - 1]), last.close, last.open)
 }
 
-pub spec fn are_best(input: Input, start: [Int], required: [Int], steps: [Step]) -> Bool {
+pub spec fn are_best(
+  input: Input,
+  late: Lateness,
+  start: [Int],
+  required: [Int],
+  steps: [Step],
+) -> Bool {
   last = steps.last() else return true
   earlier = steps[..steps.size - 1]
-  are_best(input, start, required, earlier)
-    and last.is_best(input, posts_after(input, start, earlier), required)
+  are_best(input, late, start, required, earlier)
+    and last.is_best(input, late, posts_after(input, start, earlier), required)
 }
 
 // The steps lead from the start to the end, each is the best swap there is, and then none helps.
 pub spec fn is_descent(
   input: Input,
+  late: Lateness,
   start: [Int],
   required: [Int],
   steps: [Step],
@@ -63,31 +78,35 @@ pub spec fn is_descent(
   opaque
 
   end == posts_after(input, start, steps)
-    and are_best(input, start, required, steps)
-    and is_settled(input, end, required)
+    and are_best(input, late, start, required, steps)
+    and is_settled(input, late, end, required)
 }
 
 // Opening the post lowers the cost most, and it's the lowest that does.
-pub spec fn is_most_useful(input: Input, posts: [Int], post: Int) -> Bool {
+pub spec fn is_most_useful(input: Input, late: Lateness, posts: [Int], post: Int) -> Bool {
   input.can_open(posts, post) and every other in 0..input.times.size {
-    (gain, rival) = (input.gain(posts, post), input.gain(posts, other))
+    (gain, rival) = (input.gain(late, posts, post), input.gain(late, posts, other))
     posts.has(other) or rival < gain or (rival == gain and post <= other)
   }
 }
 
 // The posts with the most useful one added.
-pub spec fn grown(input: Input, posts: [Int]) -> List<Int> {
+pub spec fn grown(input: Input, late: Lateness, posts: [Int]) -> List<Int> {
   opaque
 
-  best =
-    input.candidates().first_where(post => is_most_useful(input, posts, post)) else return posts
+  best = input.candidates().first_where(post => is_most_useful(input, late, posts, post))
+    else return posts
   input.added(posts, best)
 }
 
 // The required posts, grown until there's one for each vehicle.
-pub spec fn filled(input: Input, required: [Int], vehicles: Int) -> List<Int> {
+pub spec fn filled(input: Input, late: Lateness, required: [Int], vehicles: Int) -> List<Int> {
   decreases vehicles
 
   fewest = input.candidates().filter(post => required.has(post))
-  if vehicles <= fewest.size { fewest } else { grown(input, filled(input, required, vehicles - 1)) }
+  if vehicles <= fewest.size {
+    fewest
+  } else {
+    grown(input, late, filled(input, late, required, vehicles - 1))
+  }
 }

@@ -108,22 +108,25 @@ pub spec fn Input.swapped(self, posts: [Int], close: Int, open: Int) -> List<Int
 pub spec fn Input.added(self, posts: [Int], open: Int) -> List<Int> { @swapped(posts, open, open) }
 
 // How much a swap lowers the cost.
-pub spec fn Input.saving(self, posts: [Int], close: Int, open: Int) -> Int {
-  @cost(posts) - @cost(@swapped(posts, close, open))
+pub spec fn Input.saving(self, late: Lateness, posts: [Int], close: Int, open: Int) -> Int {
+  @cost_with(late, posts) - @cost_with(late, @swapped(posts, close, open))
 }
 
 // How much opening one more post lowers the cost.
-pub spec fn Input.gain(self, posts: [Int], open: Int) -> Int {
-  @cost(posts) - @cost(@added(posts, open))
+pub spec fn Input.gain(self, late: Lateness, posts: [Int], open: Int) -> Int {
+  @cost_with(late, posts) - @cost_with(late, @added(posts, open))
 }
 
 pub spec fn Input.can_open(self, posts: [Int], post: Int) -> Bool {
   @is_post(post) and not posts.has(post)
 }
 
-pub proof fn more_posts_cost_no_more(input: Input, fewer: [Int], more: [Int]) {
+pub proof fn more_posts_cost_no_more(input: Input, late: Lateness, fewer: [Int], more: [Int]) {
   require every post in fewer { more.has(post) }
-  claim input.cost(more) <= input.cost(fewer)
+  claim input.cost_with(late, more) <= input.cost_with(late, fewer)
+
+  prove input.cost(more) <= input.cost(fewer)
+  prove input.late_calls(more, late.reach) <= input.late_calls(fewer, late.reach)
 }
 
 pub proof fn same_posts(a: [Int], b: [Int]) {

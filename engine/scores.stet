@@ -8,7 +8,7 @@ import ./job { Job, Move }
 import ./lateness { Lateness }
 import ./lineup { Lineup, far_posts_change_nothing }
 import ./matrix { Matrix }
-import ./model { is_rising }
+import ./model { Input, is_late, is_rising }
 import ./proofs/adding
 import ./remote { RemoteAreas, remote_amount }
 import ./shares { owns, row_of }

@@ -18,47 +18,59 @@ pub type Search { roster: Roster, scores: Scores }
 pub fn Search.posts(self) -> [Int] { @scores.posts }
 
 // The scores are exact for the roster's posts, and have a row for each that could close.
-spec fn Search.is_scored(self, matrix: Matrix, required: [Int]) -> Bool {
+spec fn Search.is_scored(self, matrix: Matrix, late: Lateness, required: [Int]) -> Bool {
   @roster.is_for(matrix.post_count, required)
     and @roster.is_listed(@scores.posts)
     and @scores.is_exact(matrix)
+    and @scores.late == late
     and every post in @scores.posts {
       @scores.has_row(post) == (@scores.depth is :two_nearest and not required.has(post))
     }
 }
 
-pub spec fn Search.is_ready(self, matrix: Matrix, required: [Int]) -> Bool {
-  @is_scored(matrix, required) and @scores.depth is :two_nearest
+pub spec fn Search.is_ready(self, matrix: Matrix, late: Lateness, required: [Int]) -> Bool {
+  @is_scored(matrix, late, required) and @scores.depth is :two_nearest
 }
 
-pub fn Search.new(matrix: Matrix, take roster: Roster, depth: Depth, threads: Threads) -> Search {
+pub fn Search.new(
+  matrix: Matrix,
+  late: Lateness,
+  take roster: Roster,
+  depth: Depth,
+  threads: Threads,
+) -> Search {
   proved require roster.post_count == matrix.post_count
   claim identical(result.roster, old roster) and result.scores.depth == depth
-  claim result.is_scored(matrix, result.roster.requested)
+  claim result.is_scored(matrix, late, result.roster.requested)
 
-  scores =
-    Scores.new(matrix, Lateness { reach: 0 }, roster.posts(), roster.required, depth, threads)
+  scores = Scores.new(matrix, late, roster.posts(), roster.required, depth, threads)
   Search { roster, scores }
 }
 
 // Opens the most useful post until there's one for each vehicle. Nothing closes meanwhile, so this
 // totals only the gains, which is far less work.
-pub fn Search.fill(matrix: Matrix, required: [Int], vehicles: Int, threads: Threads) -> Search {
+pub fn Search.fill(
+  matrix: Matrix,
+  late: Lateness,
+  required: [Int],
+  vehicles: Int,
+  threads: Threads,
+) -> Search {
   proved require every post in required { matrix.input.is_post(post) }
   proved require Set.of(required).size <= vehicles <= matrix.post_count
-  claim result.is_ready(matrix, required) and result.posts().size == vehicles
-  claim result.posts() == filled(matrix.input, required, vehicles)
+  claim result.is_ready(matrix, late, required) and result.posts().size == vehicles
+  claim result.posts() == filled(matrix.input, late, required, vehicles)
 
   var roster = Roster.new(matrix.post_count, required, Set.of(required))
   fewest = roster.open.size
   proof same_posts(roster.posts(), matrix.input.candidates().filter(post => required.has(post)))
-  prove roster.is_listed(filled(matrix.input, required, fewest))
+  prove roster.is_listed(filled(matrix.input, late, required, fewest))
   if fewest < vehicles {
-    var filling = Search.new(matrix, roster, :nearest, threads)
-    proof same_posts(filling.posts(), filled(matrix.input, required, fewest))
+    var filling = Search.new(matrix, late, roster, :nearest, threads)
+    proof same_posts(filling.posts(), filled(matrix.input, late, required, fewest))
     for count in fewest..vehicles {
-      invariant filling.is_scored(matrix, required) and filling.posts().size == count
-      invariant filling.posts() == filled(matrix.input, required, count)
+      invariant filling.is_scored(matrix, late, required) and filling.posts().size == count
+      invariant filling.posts() == filled(matrix.input, late, required, count)
 
       filling.grow(matrix)
     }
@@ -66,29 +78,32 @@ pub fn Search.fill(matrix: Matrix, required: [Int], vehicles: Int, threads: Thre
     roster = filling.roster
   }
 
-  search = Search.new(matrix, roster, :two_nearest, threads)
-  proof same_posts(search.posts(), filled(matrix.input, required, vehicles))
+  search = Search.new(matrix, late, roster, :two_nearest, threads)
+  proof same_posts(search.posts(), filled(matrix.input, late, required, vehicles))
   search
 }
 
 // Opens the post that lowers the cost most. If none lowers it, that's the lowest closed post.
 pub fn Search.grow(edit self, matrix: Matrix) {
+  spec late = old @scores.late
   spec required = old @roster.requested
 
-  proved require @is_scored(matrix, required), @posts().size < matrix.post_count
-  claim @is_scored(matrix, required) and @scores.depth == old @scores.depth
-  claim @posts() == grown(matrix.input, (old self).posts())
+  proved require @is_scored(matrix, late, required), @posts().size < matrix.post_count
+  claim @is_scored(matrix, late, required) and @scores.depth == old @scores.depth
+  claim @posts() == grown(matrix.input, late, (old self).posts())
     and @posts().size == (old self).posts().size + 1
 
   post = @best_opening(matrix)
-  proof descent.only_one_is_most_useful(matrix.input, @posts(), post)
+  proof descent.only_one_is_most_useful(matrix.input, late, @posts(), post)
   @roster.add(post)
   @scores.update(matrix, post, none)
 }
 
 fn Search.best_opening(self, matrix: Matrix) -> Int {
-  proved require @is_scored(matrix, @roster.requested), @posts().size < matrix.post_count
-  claim is_most_useful(matrix.input, @posts(), result)
+  spec late = @scores.late
+
+  proved require @is_scored(matrix, late, @roster.requested), @posts().size < matrix.post_count
+  claim is_most_useful(matrix.input, late, @posts(), result)
 
   var best = 0, most = -1
   for post, seat in matrix.seats {
@@ -96,9 +111,9 @@ fn Search.best_opening(self, matrix: Matrix) -> Int {
       or (most >= 0
         and best < post
         and matrix.input.can_open(@posts(), best)
-        and most == matrix.input.gain(@posts(), best))
+        and most == matrix.input.gain(late, @posts(), best))
     invariant every other in 0..post {
-      rival = matrix.input.gain(@posts(), other)
+      rival = matrix.input.gain(late, @posts(), other)
       @posts().has(other) or (most >= 0 and (rival < most or (rival == most and best <= other)))
     }
 
@@ -117,21 +132,22 @@ fn Search.best_opening(self, matrix: Matrix) -> Int {
 
 // Makes the best swap until none lowers the cost, and returns those that it made.
 pub fn Search.settle(edit self, matrix: Matrix) -> List<Step> {
+  spec late = old @scores.late
   spec required = old @roster.requested
   spec start = (old self).posts()
 
-  proved require @is_ready(matrix, required)
-  claim @is_ready(matrix, required) and @posts().size == start.size
-  claim is_descent(matrix.input, start, required, result, @posts())
+  proved require @is_ready(matrix, late, required)
+  claim @is_ready(matrix, late, required) and @posts().size == start.size
+  claim is_descent(matrix.input, late, start, required, result, @posts())
 
   var steps = List<Step>()
   while @best_step(matrix) is some(step) {
-    decreases matrix.input.cost(@posts())
+    decreases matrix.input.cost_with(late, @posts())
 
     // Every swap so far was the best one for the posts at the time.
-    invariant @is_ready(matrix, required)
+    invariant @is_ready(matrix, late, required)
       and @posts() == posts_after(matrix.input, start, steps)
-      and are_best(matrix.input, start, required, steps)
+      and are_best(matrix.input, late, start, required, steps)
 
     @make(matrix, step)
     steps.push(step)
@@ -141,10 +157,12 @@ pub fn Search.settle(edit self, matrix: Matrix) -> List<Step> {
 }
 
 fn Search.make(edit self, matrix: Matrix, step: Step) {
+  spec late = old @scores.late
   spec required = old @roster.requested
 
-  proved require @is_ready(matrix, required), step.helps(matrix.input, @posts(), required)
-  claim @is_ready(matrix, required) and @posts().size == (old self).posts().size
+  proved require @is_ready(matrix, late, required),
+    step.helps(matrix.input, late, @posts(), required)
+  claim @is_ready(matrix, late, required) and @posts().size == (old self).posts().size
   claim @posts() == matrix.input.swapped((old self).posts(), step.close, step.open)
 
   @roster.swap(Swap { close: step.close, open: step.open })
@@ -153,24 +171,25 @@ fn Search.make(edit self, matrix: Matrix, step: Step) {
 
 // The swap that saves the most, if any saves something.
 fn Search.best_step(self, matrix: Matrix) -> Step? {
+  spec late = @scores.late
   spec required = @roster.requested
 
-  proved require @is_ready(matrix, required)
+  proved require @is_ready(matrix, late, required)
   claim if result is some(step) {
-    step.is_best(matrix.input, @posts(), required)
+    step.is_best(matrix.input, late, @posts(), required)
   } else {
-    is_settled(matrix.input, @posts(), required)
+    is_settled(matrix.input, late, @posts(), required)
   }
 
   var best: Step? = none
   for done, close in @scores.posts {
     invariant if best is some(step) {
-      step.helps(matrix.input, @posts(), required) and @posts()[..done].has(step.close)
+      step.helps(matrix.input, late, @posts(), required) and @posts()[..done].has(step.close)
     }
 
     invariant every earlier in @posts()[..done] {
       required.has(earlier) or every open in 0..matrix.post_count {
-        saving = matrix.input.saving(@posts(), earlier, open)
+        saving = matrix.input.saving(late, @posts(), earlier, open)
         if best is some(step) { step.beats(earlier, open, saving) } else { saving <= 0 }
       }
     }
@@ -190,19 +209,19 @@ fn best_replacement(matrix: Matrix, scores: Scores, close: Int, to_beat: Int) ->
     scores.has_row(close)
       and matrix.input.can_open(scores.posts, offer.post)
       and offer.saving > to_beat
-      and offer.saving == matrix.input.saving(scores.posts, close, offer.post)
+      and offer.saving == matrix.input.saving(scores.late, scores.posts, close, offer.post)
   }
 
   claim if scores.has_row(close) {
     every open in 0..matrix.post_count {
-      beats(result, to_beat, open, matrix.input.saving(scores.posts, close, open))
+      beats(result, to_beat, open, matrix.input.saving(scores.late, scores.posts, close, open))
     }
   }
 
   row = try scores.rows[close]
   prove every seat: Size {
     (post, saved) = (matrix.posts.get(seat) else -1, scores.tally.saved(row, seat))
-    saved == matrix.input.saving(scores.posts, close, post)
+    saved == matrix.input.saving(scores.late, scores.posts, close, post)
       and (matrix.input.can_open(scores.posts, post) or saved <= 0)
   } by {
     saving_is_true(scores, matrix, close, row, seat)

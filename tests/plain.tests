@@ -55,17 +55,17 @@ pub fn swapped(posts: [Int], close: Int, open: Int) -> List<Int> {
 pub fn Town.improve(self, start: [Int], options: Options) -> Plan {
   var posts = start.sorted(), steps = List<Step>()
   loop {
-    cost = @cost(posts)
+    cost = @cost(posts, options.reach, options.penalty)
     var best = Step { close: 0, open: 0, saving: 0 }
     for close in posts.filter(post => not options.required.has(post)) {
       for open in @all_posts().filter(post => not posts.has(post)) {
-        saving = cost - @cost(swapped(posts, close, open))
+        saving = cost - @cost(swapped(posts, close, open), options.reach, options.penalty)
         if saving > best.saving { best = Step { close, open, saving } }
       }
     }
 
     if best.saving == 0 {
-      return Plan { posts, service: @service(posts, options.reach), steps }
+      return Plan { posts, service: @service(posts, options.reach, options.penalty), steps }
     }
 
     posts = swapped(posts, best.close, best.open)
@@ -74,11 +74,14 @@ pub fn Town.improve(self, start: [Int], options: Options) -> Plan {
 }
 
 // Adds the post that gives the lowest cost, until there are enough.
-pub fn Town.fill(self, start: [Int], vehicles: Int) -> List<Int> {
+pub fn Town.fill(self, start: [Int], vehicles: Int, options: Options) -> List<Int> {
   var posts = copy start
   while posts.size < vehicles {
     spare = @all_posts().filter(post => not posts.has(post))
-    posts.push(spare.min_by(post => @cost(posts + [post])) else panic("a post is spare"))
+    posts.push(
+      spare.min_by(post => @cost(posts + [post], options.reach, options.penalty))
+        else panic("a post is spare")
+    )
   }
 
   posts

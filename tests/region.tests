@@ -1,5 +1,5 @@
 import standby { District, Problem, Region, Service, no_route }
-import ./towns { Recipe }
+import ./towns { Recipe, Terms }
 
 fn valley() -> Region {
   Region.new([[60, 300, 481, no_route], [500, 300, 490, no_route], [0, 0, 0, 0]], [2, 10, 0, 1])
@@ -47,10 +47,12 @@ test "the most calls fit in a cost, and one more is refused" {
   expect Region.new(times, calls) fails :too_many_calls
 }
 
-test "an assessment agrees with the plain version" (recipe: Recipe, count: u8, reach: u16) {
+test "an assessment agrees with the plain version" (recipe: Recipe, count: u8, terms: Terms) {
   town = recipe.town()
   posts = towns.some_posts(town, recipe.seed, count)
-  expect Region.new(town.times, town.calls).assess(posts, reach) == town.service(posts, reach)
+  (reach, penalty) = terms.in_town(town)
+  expect Region.new(town.times, town.calls).assess(posts, reach, penalty)
+    == town.service(posts, reach, penalty)
 }
 
 test "each refusal says what's wrong" {

@@ -1,6 +1,6 @@
 import standby { Options, Plan, Region, Step }
 import ./plain { Town }
-import ./towns { Demand, Recipe, Terrain }
+import ./towns { Demand, Recipe, Terms, Terrain }
 
 type Few = Int where 0 <= it <= 6
 
@@ -50,17 +50,20 @@ test "the largest costs don't overflow" {
 fn expect_promises(town: Town, plan: Plan, vehicles: Int, options: Options) {
   expect plan.posts.size == vehicles and Set.of(plan.posts).size == vehicles
   expect options.required.all(post => plan.posts.has(post))
-  expect plan.service == town.service(plan.posts, options.reach)
+  expect plan.service == town.service(plan.posts, options.reach, options.penalty)
   for close in plan.posts.filter(post => not options.required.has(post)) {
     for open in town.all_posts() {
-      expect town.cost(plain.swapped(plan.posts, close, open)) >= plan.service.cost
+      expect town.cost(plain.swapped(plan.posts, close, open), options.reach, options.penalty)
+        >= plan.service.cost
     }
   }
 
   var posts = plan.posts
   for step in reverse plan.steps {
     earlier = plain.swapped(posts, step.open, step.close)
-    expect step.saving > 0 and town.cost(earlier) == town.cost(posts) + step.saving
+    expect step.saving > 0
+      and town.cost(earlier, options.reach, options.penalty)
+        == town.cost(posts, options.reach, options.penalty) + step.saving
     posts = earlier
   }
 }
@@ -69,12 +72,13 @@ test "improving makes the plain version's swaps, on any number of threads" (
   recipe: Recipe,
   count: Few,
   required: Few,
-  reach: u16,
+  terms: Terms,
 ) {
   town = recipe.town()
   region = Region.new(town.times, town.calls)
   start = towns.some_posts(town, recipe.seed, count)
-  options = Options { reach, required: start.first_items(required / 2) }
+  (reach, penalty) = terms.in_town(town)
+  options = Options { reach, penalty, required: start.first_items(required / 2) }
   expected = town.improve(start, options)
   for threads in [1, 2, 3, Int.max_value()] {
     expect region.improve(start, Options { ..options, threads }) == expected
@@ -111,17 +115,19 @@ test "a request that no plan could meet is refused" {
   expect road().plan_each(2, 6, options) fails :too_many_vehicles(6, 5)
 }
 
-test "plans are the plain version's" (recipe: Recipe, count: Few, required: Few, reach: u16) {
+test "plans are the plain version's" (recipe: Recipe, count: Few, required: Few, terms: Terms) {
   town = recipe.town()
   region = Region.new(town.times, town.calls)
   most = min(count, town.times.size)
+  (reach, penalty) = terms.in_town(town)
   options = Options {
     reach,
+    penalty,
     required: towns.some_posts(town, recipe.seed, min(required / 2, most)),
   }
 
   plan = region.plan(most, options)
-  expect plan == town.improve(town.fill(options.required, most), options)
+  expect plan == town.improve(town.fill(options.required, most, options), options)
   expect_promises(town, plan, most, options)
 
   plans = region.plan_each(options.required.size, most, options)
@@ -129,15 +135,21 @@ test "plans are the plain version's" (recipe: Recipe, count: Few, required: Few,
   expect plans == region.plan_each(options.required.size, most, Options { ..options, threads: 1 })
   var posts = options.required
   for at, row in plans {
-    expect row == town.improve(town.fill(posts, options.required.size + at), options)
-    expect row.service.cost <= town.cost(posts)
+    expect row == town.improve(town.fill(posts, options.required.size + at, options), options)
+    expect row.service.cost <= town.cost(posts, options.reach, options.penalty)
     posts = row.posts
   }
 }
 
-test "the promises hold when many posts are open" (seed: u32, terrain: Terrain, demand: Demand) {
+test "the promises hold when many posts are open" (
+  seed: u32,
+  terrain: Terrain,
+  demand: Demand,
+  terms: Terms,
+) {
   town = towns.generate(seed, terrain, demand, 36, 130)
-  options = Options { reach: 200, required: [35] }
+  (reach, penalty) = terms.in_town(town)
+  options = Options { reach, penalty, required: [35] }
   plans = Region.new(town.times, town.calls).plan_each(1, 36, options)
   for vehicles in [20, 36] {
     expect_promises(town, plans[vehicles - 1], vehicles, options)
@@ -148,14 +160,14 @@ test "plans are the plain version's, swap for swap, for up to 34 vehicles" {
   set_time_limit(120s)
   town = towns.generate(11, each(Terrain.all), each(Demand.few, Demand.mixed), 40, 70)
   region = Region.new(town.times, town.calls)
-  options = Options { reach: 200, required: [39, 4] }
+  options = Options { reach: 200, required: [39, 4], penalty: each(0, 5000) }
   var posts = options.required
   for at, plan in region.plan_each(2, 34, options) {
-    expect plan == town.improve(town.fill(posts, 2 + at), options)
+    expect plan == town.improve(town.fill(posts, 2 + at, options), options)
     posts = plan.posts
   }
 
-  expect region.plan(15, options) == town.improve(town.fill(options.required, 15), options)
+  expect region.plan(15, options) == town.improve(town.fill(options.required, 15, options), options)
 
   // A poor start takes many more swaps than a filled one.
   start = options.required + List.filled_by(18, at => 10 + at)
@@ -168,8 +180,8 @@ test "plans are the plain version's in a town of many posts, or of many areas" {
   (posts, areas) = each((140, 130), (1030, 9), (12, 2200))
   town = towns.generate(5, each(Terrain.all), each(Demand.few, Demand.mixed), posts, areas)
   region = Region.new(town.times, town.calls)
-  options = Options { reach: 300, required: [7] }
-  expect region.plan(4, options) == town.improve(town.fill([7], 4), options)
+  options = Options { reach: 300, required: [7], penalty: each(0, 5000) }
+  expect region.plan(4, options) == town.improve(town.fill([7], 4, options), options)
 
   expected = town.improve([0, 1, 2, 7], options)
   for threads in [1, 3, 16] {
@@ -195,6 +207,24 @@ test "no sum overflows with the most calls, whatever the times and moves" {
   }
 
   for vehicles, plan in region.plan_each(0, 2, options) {
+    expect_promises(town, plan, vehicles, options)
+  }
+}
+
+test "no sum overflows with the largest penalty, whatever the times and moves" {
+  var town =
+    towns.generate(2, each(Terrain.extremes, :backwoods, :islands), each(Demand.all), 5, 300)
+
+  // With these, one move can make every call late, or none.
+  for time in [65_535, 301, 300, 0] { town.times.push(List.filled(300, u16(time))) }
+  region = Region.new(town.times, town.calls)
+  options = Options { reach: 300, penalty: towns.largest_penalty(town), threads: each(1, 16) }
+  starts: List<List<Int>> = [[5], [6], [7, 5], [6, 5], [0, 6], [8, 1]]
+  for start in starts {
+    expect region.improve(start, options) == town.improve(start, options)
+  }
+
+  for vehicles, plan in region.plan_each(0, 3, options) {
     expect_promises(town, plan, vehicles, options)
   }
 }

@@ -37,3 +37,22 @@ pub proof fn by_areas(
   require every area in input.areas() { whole(area) == one(area) + other(area) }
   claim input.weighted(whole) == input.weighted(one) + input.weighted(other)
 }
+
+pub proof fn with_scaled_part(
+  input: Input,
+  whole: fn(Int) -> Int,
+  one: fn(Int) -> Int,
+  scale: Int,
+  other: fn(Int) -> Int,
+) {
+  require every area in input.areas() { whole(area) == one(area) + scale * other(area) }
+  claim input.weighted(whole) == input.weighted(one) + scale * input.weighted(other)
+
+  by_areas(input, whole, one, area => scale * other(area))
+  sum_scaled(
+    input.areas(),
+    scale,
+    area => Int(input.calls.get(area) else 0) * other(area),
+    area => Int(input.calls.get(area) else 0) * (scale * other(area)),
+  )
+}

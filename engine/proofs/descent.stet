@@ -2,67 +2,76 @@
 
 part of descent
 
-pub proof fn only_one_is_most_useful(input: Input, posts: [Int], post: Int) {
-  require is_most_useful(input, posts, post)
-  claim grown(input, posts) == input.added(posts, post)
+pub proof fn only_one_is_most_useful(input: Input, late: Lateness, posts: [Int], post: Int) {
+  require is_most_useful(input, late, posts, post)
+  claim grown(input, late, posts) == input.added(posts, post)
 
   prove input.candidates().has(post)
 }
 
 pub proof fn each_step_is_best(
   input: Input,
+  late: Lateness,
   start: [Int],
   required: [Int],
   steps: [Step],
   at: Int,
 ) {
-  require are_best(input, start, required, steps), 0 <= at < steps.size
+  require are_best(input, late, start, required, steps), 0 <= at < steps.size
   decreases steps.size
-  claim steps[at].is_best(input, posts_after(input, start, steps[..at]), required)
+  claim steps[at].is_best(input, late, posts_after(input, start, steps[..at]), required)
 
   if at < steps.size - 1 {
-    each_step_is_best(input, start, required, steps[..steps.size - 1], at)
+    each_step_is_best(input, late, start, required, steps[..steps.size - 1], at)
   }
 }
 
-pub proof fn savings_add_up(input: Input, start: [Int], required: [Int], steps: [Step]) {
-  require are_best(input, start, required, steps)
-  claim input.cost(posts_after(input, start, steps))
-    == input.cost(start) - steps.sum(step => step.saving)
-  claim input.cost(posts_after(input, start, steps)) <= input.cost(start)
+pub proof fn savings_add_up(
+  input: Input,
+  late: Lateness,
+  start: [Int],
+  required: [Int],
+  steps: [Step],
+) {
+  require are_best(input, late, start, required, steps)
+  claim input.cost_with(late, posts_after(input, start, steps))
+    == input.cost_with(late, start) - steps.sum(step => step.saving)
+  claim input.cost_with(late, posts_after(input, start, steps)) <= input.cost_with(late, start)
 
   if not steps.is_empty() {
-    savings_add_up(input, start, required, steps[..steps.size - 1])
+    savings_add_up(input, late, start, required, steps[..steps.size - 1])
   }
 }
 
-pub proof fn growing_costs_no_more(input: Input, posts: [Int]) {
+pub proof fn growing_costs_no_more(input: Input, late: Lateness, posts: [Int]) {
   require every post in posts { input.is_post(post) }
-  claim input.cost(grown(input, posts)) <= input.cost(posts)
+  claim input.cost_with(late, grown(input, late, posts)) <= input.cost_with(late, posts)
 }
 
 proof fn best_steps_agree(
   input: Input,
+  late: Lateness,
   start: [Int],
   required: [Int],
   a: [Step],
   b: [Step],
   count: Int,
 ) {
-  require are_best(input, start, required, a), are_best(input, start, required, b)
+  require are_best(input, late, start, required, a), are_best(input, late, start, required, b)
   require 0 <= count <= min(a.size, b.size)
   decreases count
   claim a[..count] == b[..count]
 
   if count > 0 {
-    best_steps_agree(input, start, required, a, b, count - 1)
-    each_step_is_best(input, start, required, a, count - 1)
-    each_step_is_best(input, start, required, b, count - 1)
+    best_steps_agree(input, late, start, required, a, b, count - 1)
+    each_step_is_best(input, late, start, required, a, count - 1)
+    each_step_is_best(input, late, start, required, b, count - 1)
   }
 }
 
 pub proof fn descent_is_unique(
   input: Input,
+  late: Lateness,
   start: [Int],
   required: [Int],
   a: [Step],
@@ -70,11 +79,12 @@ pub proof fn descent_is_unique(
   b: [Step],
   b_end: [Int],
 ) {
-  require is_descent(input, start, required, a, a_end), is_descent(input, start, required, b, b_end)
+  require is_descent(input, late, start, required, a, a_end),
+    is_descent(input, late, start, required, b, b_end)
   claim a == b and a_end == b_end
 
-  best_steps_agree(input, start, required, a, b, min(a.size, b.size))
-  if a.size < b.size { each_step_is_best(input, start, required, b, a.size) }
+  best_steps_agree(input, late, start, required, a, b, min(a.size, b.size))
+  if a.size < b.size { each_step_is_best(input, late, start, required, b, a.size) }
 
-  if b.size < a.size { each_step_is_best(input, start, required, a, b.size) }
+  if b.size < a.size { each_step_is_best(input, late, start, required, a, b.size) }
 }

@@ -71,6 +71,23 @@ proof fn cell_is_true(scores: Scores, matrix: Matrix, cell: Cell) {
   )
 }
 
+spec fn call_cost(input: Input, late: Lateness, posts: [Int], area: Int) -> Int {
+  time = input.time_from(posts, area)
+  Int(time) + if is_late(time, late.reach) { Int(late.penalty) } else { 0 }
+}
+
+proof fn cost_is_by_calls(input: Input, late: Lateness, posts: [Int]) {
+  claim input.cost_with(late, posts) == input.weighted(area => call_cost(input, late, posts, area))
+
+  adding.with_scaled_part(
+    input,
+    area => call_cost(input, late, posts, area),
+    area => input.time_from(posts, area),
+    late.penalty,
+    area => Int(is_late(input.time_from(posts, area), late.reach)),
+  )
+}
+
 // A swap saves gain - loss + refund. With no row, nothing closes, and it saves the gain.
 proof fn area_saves(open: Lineup, matrix: Matrix, close: Int, row: Int, seat: Size, area: Int) {
   spec post = matrix.posts.get(seat) else -1
@@ -80,8 +97,8 @@ proof fn area_saves(open: Lineup, matrix: Matrix, close: Int, row: Int, seat: Si
     matrix.input.is_post(other) and owns(open.rows, other, row) == (other == close)
   }
 
-  claim matrix.input.time_from(open.posts, area)
-      - matrix.input.time_from(matrix.input.swapped(open.posts, close, post), area)
+  claim call_cost(matrix.input, open.late, open.posts, area)
+      - call_cost(matrix.input, open.late, matrix.input.swapped(open.posts, close, post), area)
     == saved_at(open, matrix, row, seat, area)
 }
 
@@ -95,7 +112,7 @@ proof fn row_saves(scores: Scores, matrix: Matrix, close: Int, row: Int, seat: S
   require scores.is_exact(matrix), row != gains_row
   require every other in scores.posts { owns(scores.rows, other, row) == (other == close) }
   claim scores.tally.saved(row, seat)
-    == matrix.input.saving(scores.posts, close, matrix.posts.get(seat) else -1)
+    == matrix.input.saving(scores.late, scores.posts, close, matrix.posts.get(seat) else -1)
 
   (input, open) = (matrix.input, scores.lineup())
   after = input.swapped(scores.posts, close, matrix.posts.get(seat) else -1)
@@ -104,12 +121,14 @@ proof fn row_saves(scores: Scores, matrix: Matrix, close: Int, row: Int, seat: S
     Cell { row, column: :total },
     Cell { row, column: :seat(seat) },
   )
+  cost_is_by_calls(input, open.late, open.posts)
+  cost_is_by_calls(input, open.late, after)
   cell_is_true(scores, matrix, gain)
   cell_is_true(scores, matrix, loss)
   cell_is_true(scores, matrix, refund)
   prove every area in input.areas() {
-    input.time_from(open.posts, area)
-      == input.time_from(after, area) + saved_at(open, matrix, row, seat, area)
+    call_cost(input, open.late, open.posts, area)
+      == call_cost(input, open.late, after, area) + saved_at(open, matrix, row, seat, area)
   } by {
     area_saves(open, matrix, close, row, seat, area)
   }
@@ -128,13 +147,14 @@ pub proof fn saving_is_true(scores: Scores, matrix: Matrix, close: Int, row: Siz
 
   require scores.is_exact(matrix), scores.posts.has(close), row_of(scores.rows, close) == row
 
-  claim scores.tally.saved(row, seat) == matrix.input.saving(scores.posts, close, post)
+  claim scores.tally.saved(row, seat) == matrix.input.saving(scores.late, scores.posts, close, post)
   claim matrix.input.can_open(scores.posts, post) or scores.tally.saved(row, seat) <= 0
 
   row_saves(scores, matrix, close, row, seat)
   if not matrix.input.can_open(scores.posts, post) {
     model.more_posts_cost_no_more(
       matrix.input,
+      scores.late,
       matrix.input.swapped(scores.posts, close, post),
       scores.posts,
     )
@@ -144,9 +164,14 @@ pub proof fn saving_is_true(scores: Scores, matrix: Matrix, close: Int, row: Siz
 pub proof fn gain_is_true(scores: Scores, matrix: Matrix, post: Int) {
   require scores.is_exact(matrix), matrix.input.can_open(scores.posts, post)
   claim scores.tally.amount(Cell { row: gains_row, column: :seat(matrix.seats[post]) })
-    == matrix.input.gain(scores.posts, post)
-  claim matrix.input.gain(scores.posts, post) >= 0
+    == matrix.input.gain(scores.late, scores.posts, post)
+  claim matrix.input.gain(scores.late, scores.posts, post) >= 0
 
   row_saves(scores, matrix, post, -1, matrix.seats[post])
-  model.more_posts_cost_no_more(matrix.input, scores.posts, matrix.input.added(scores.posts, post))
+  model.more_posts_cost_no_more(
+    matrix.input,
+    scores.late,
+    scores.posts,
+    matrix.input.added(scores.posts, post),
+  )
 }
