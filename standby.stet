@@ -35,6 +35,9 @@ pub const max_total_calls: Int = Int.max_value() / Int(no_route)
 
 claim max_total_calls * 65_535 <= Int.max_value() < (max_total_calls + 1) * 65_535
 
+// A target is in hundredths of a percent.
+const every_call = 10_000
+
 pub type Problem =
   | wrong_row_size(post: Int, size: Int, areas: Int)
   | too_many_calls
@@ -44,6 +47,7 @@ pub type Problem =
   | too_few_vehicles(vehicles: Int, required: Int)
   | too_many_vehicles(vehicles: Int, posts: Int)
   | penalty_too_large(penalty: Int, largest: Int)
+  | target_out_of_range(Int)
 
 Problem is Shown {
   fn text(self) -> Text {
@@ -62,6 +66,8 @@ Problem is Shown {
       }
       :penalty_too_large(penalty, largest) =>
         "penalty {penalty.with_commas()} is over this region's largest, {largest.with_commas()}"
+      :target_out_of_range(target) =>
+        "target {target.with_commas()} isn't from 0 to {every_call.with_commas()}"
     }
   }
 }
@@ -72,6 +78,7 @@ pub spec data Request {
   required: List<Int> = [],
   counts: List<Int> = [],
   penalty: u32 = 0,
+  target: Int = 0,
 }
 
 // The input or the request really has this problem, with just these numbers.
@@ -93,6 +100,7 @@ pub spec fn Problem.is_true(self, input: Input, asked: Request) -> Bool {
       and penalty > largest
       and allows(input, largest)
       and not allows(input, largest + 1)
+    :target_out_of_range(target) => target == asked.target and not 0 <= target <= 10_000
   }
 }
 
@@ -216,10 +224,8 @@ pub fn Region.plan(self, vehicles: Int, options: Options) -> Plan fails Problem 
 
   @check_request(vehicles, options.required)
   @check_penalty(options.penalty)
-  @finish(
-    Search.fill(@matrix, options.late(), options.required, vehicles, options.threads),
-    options,
-  )
+  var search = Search.fill(@matrix, options.late(), options.required, vehicles, options.threads)
+  @finish(edit search, options)
 }
 
 // Returns a plan for each number of vehicles from `fewest` to `most`, in that order. Each starts
@@ -292,6 +298,49 @@ pub fn Region.plan_each(self, fewest: Int, most: Int, options: Options) -> List<
   plans
 }
 
+// Returns the first plan that `plan_each` would give to have `target` hundredths of a percent of
+// the calls in reach, or none if no plan of that table does. That's no proof that fewer vehicles
+// couldn't meet the target, and a later plan of the table may miss it.
+pub fn Region.smallest_fleet(self, fewest: Int, most: Int, options: Options, target: Int) -> Plan?
+    fails Problem {
+  spec posts_fit = @can_staff(fewest, options.required) and @can_staff(most, options.required)
+  spec has_table = posts_fit and allows(@input(), options.penalty)
+
+  claim succeeds == (has_table and 0 <= target <= 10_000)
+  claim if fails :penalty_too_large(_, _) { posts_fit }
+  claim if fails :target_out_of_range(_) { has_table }
+  claim if fails Problem(problem) {
+    problem.is_true(@input(), Request {
+      required: options.required,
+      counts: [fewest, most],
+      penalty: options.penalty,
+      target,
+    })
+  }
+
+  claim if succeeds and @plan_each(fewest, most, options) returns plans {
+    result == plans.first_where(plan => @input().meets(plan.posts, options.reach, target))
+  }
+
+  @check_request(fewest, options.required)
+  @check_request(most, options.required)
+  @check_penalty(options.penalty)
+  if not 0 <= target <= every_call { fail :target_out_of_range(target) }
+  if most < fewest { return none }
+
+  // The rest of the table is never made, so a generous `most` costs nothing once the target is met.
+  var search = Search.fill(@matrix, options.late(), options.required, fewest, options.threads)
+  for vehicles in fewest..most + 1 {
+    if vehicles > fewest { search.grow(@matrix) }
+
+    plan = @finish(edit search, options)
+    (total, late) = (plan.service.total_calls, plan.service.late_calls)
+    if (total - late) * every_call >= target * total { return plan }
+  }
+
+  none
+}
+
 // Swaps posts, starting from these, until no single swap lowers the cost.
 pub fn Region.improve(self, start: [Int], options: Options) -> Plan fails Problem {
   spec posts_fit = @are_distinct(start) and every post in options.required { start.has(post) }
@@ -317,9 +366,9 @@ pub fn Region.improve(self, start: [Int], options: Options) -> Plan fails Proble
 
   @check_penalty(options.penalty)
   roster = Roster.new(@post_count(), options.required, open)
-  search = Search.new(@matrix, options.late(), roster, :two_nearest, options.threads)
+  var search = Search.new(@matrix, options.late(), roster, :two_nearest, options.threads)
   proof model.same_posts(search.posts(), start.sorted())
-  @finish(search, options)
+  @finish(edit search, options)
 }
 
 // The posts are real, and none is repeated.
@@ -342,10 +391,12 @@ pub spec fn Region.is_staffed(self, posts: [Int], vehicles: Int, required: [Int]
     and (every post in required { posts.has(post) })
 }
 
-fn Region.finish(self, take search: Search, options: Options) -> Plan {
+fn Region.finish(self, edit search: Search, options: Options) -> Plan {
   proved require search.is_ready(@matrix, options.late(), options.required)
   claim @is_staffed(result.posts, (old search).posts().size, options.required)
   claim result.is_reached_from((old search).posts(), @input(), options)
+  claim search.is_ready(@matrix, options.late(), options.required)
+    and search.posts() == result.posts
 
   steps = search.settle(@matrix)
   posts = search.posts()

@@ -63,6 +63,11 @@ pub spec fn Input.late_calls(self, posts: [Int], reach: u16) -> Int {
   @weighted(area => Int(is_late(@time_from(posts, area), reach)))
 }
 
+// The target is the share of calls to have in reach, in hundredths of a percent.
+pub spec fn Input.meets(self, posts: [Int], reach: u16, target: Int) -> Bool {
+  (@calls.sum() - @late_calls(posts, reach)) * 10_000 >= target * @calls.sum()
+}
+
 // This is what the search lowers.
 pub spec fn Input.cost_with(self, late: Lateness, posts: [Int]) -> Int {
   opaque

@@ -65,6 +65,9 @@ test "each refusal says what's wrong" {
   expect "{Problem.too_many_vehicles(6, 5)}" == "6 vehicles don't fit in 5 posts"
   expect "{Problem.penalty_too_large(2000, 1999)}"
     == "penalty 2,000 is over this region's largest, 1,999"
+  expect "{Problem.target_out_of_range(10_001)}" == "target 10,001 isn't from 0 to 10,000"
+  expect "{Problem.target_out_of_range(Int.min_value())}"
+    == "target -9,223,372,036,854,775,808 isn't from 0 to 10,000"
 }
 
 test "a refusal's nouns agree with a count of one" {

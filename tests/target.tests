@@ -1,6 +1,10 @@
 // Late calls, their penalty, and the smallest fleet that meets a target.
 
 import standby { District, Options, Region, Step, no_route }
+import ./towns { Recipe, Terms }
+
+type Few = Int where 0 <= it <= 6
+type Target = Int where 0 <= it <= 10_000
 
 fn town_a() -> Region {
   Region.new(
@@ -76,6 +80,10 @@ test "the largest penalty fits in a cost, and one more is refused" {
     2_147_418_114,
     2_147_418_113,
   )
+  expect region.smallest_fleet(1, 1, over, each(0, 10_001)) fails :penalty_too_large(
+    2_147_418_114,
+    2_147_418_113,
+  )
   expect region.improve([0], over) fails :penalty_too_large(2_147_418_114, 2_147_418_113)
 }
 
@@ -93,9 +101,84 @@ test "a problem with the posts or vehicles comes before one with the penalty" {
   options = Options { reach: 480, required: [0], penalty: 0xffff_ffff }
   expect region.plan(0, options) fails :too_few_vehicles(0, 1)
   expect region.plan_each(1, 2, options) fails :too_many_vehicles(2, 1)
+  expect region.smallest_fleet(1, 2, options, 0) fails :too_many_vehicles(2, 1)
   expect region.improve([], options) fails :required_post_missing(0)
 }
 
 test "a region with no calls allows any penalty" {
   expect Region.new([[no_route]], [0]).assess([0], 480, 0xffff_ffff).cost == 0
+}
+
+test "the smallest fleet is the first to meet the target, and a penalty can make it smaller" {
+  options = Options { reach: 480, required: [1] }
+  expect town_a().smallest_fleet(1, 4, options, 9285)?.posts == [1]
+  expect town_a().smallest_fleet(1, 4, options, 9286)?.posts == [0, 1, 2, 3]
+  expect town_a().smallest_fleet(1, 4, Options { ..options, penalty: 2000 }, 9286)?.posts == [1, 3]
+}
+
+test "there's no smallest fleet if no plan meets the target, or the range runs backward" {
+  options = Options { reach: 480, required: [1] }
+  expect town_a().smallest_fleet(1, 3, options, 9286) is none
+  expect town_a().smallest_fleet(3, 2, options, 0) is none
+}
+
+test "a target that's out of range is refused, unless the table is" {
+  (options, target) = (Options { reach: 480, required: [1] }, each(-1, 10_001))
+  expect town_a().smallest_fleet(1, 4, options, target) fails :target_out_of_range(named)
+    and named == target
+  expect town_a().smallest_fleet(3, 2, options, target) fails :target_out_of_range(_)
+  expect town_a().smallest_fleet(1, 5, options, each(0, target)) fails :too_many_vehicles(5, 4)
+}
+
+test "one more vehicle can miss the target" {
+  region = Region.new([[400, 400, 400], [10, 900, 900], [900, 10, 900]], [10, 10, 1])
+  options = Options { reach: 480 }
+  plans = region.plan_each(1, 3, options)
+  expect plans.map(plan => plan.posts) == [[0], [1, 2], [0, 1, 2]]
+  expect plans.map(plan => plan.service.late_calls) == [0, 1, 0]
+  expect region.smallest_fleet(1, 3, options, 10_000)?.posts == [0]
+  expect region.smallest_fleet(2, 3, options, 10_000)?.posts == [0, 1, 2]
+}
+
+test "with no calls, every plan meets any target" {
+  region = Region.new([[no_route]], [0])
+  expect region.smallest_fleet(0, 1, Options { reach: 0 }, 10_000)?.posts == []
+}
+
+test "one late call in the most that a region can have misses a target of them all" {
+  var calls = List.filled(32_768, u32(0xffff_ffff))
+  calls.extend([u32(standby.max_total_calls - 32_768 * 0xffff_ffff - 1), 1])
+  region = Region.new([List.filled(32_769, u16(0)) + [1]], calls)
+  expect region.smallest_fleet(0, 1, Options { reach: 0 }, 10_000) is none
+  expect region.smallest_fleet(0, 1, Options { reach: 0 }, 9999)?.posts == [0]
+}
+
+test "the smallest fleet is the table's first plan to meet the target, swaps included" (
+  recipe: Recipe,
+  terms: Terms,
+  from: Few,
+  to: Few,
+  required: Few,
+  any_target: Target,
+) {
+  town = recipe.town()
+  region = Region.new(town.times, town.calls)
+  (reach, penalty) = terms.in_town(town)
+  (fewest, most) = (min(from / 2, town.times.size), min(to, town.times.size))
+  options = Options {
+    reach,
+    penalty,
+    required: towns.some_posts(town, recipe.seed, min(required / 3, min(fewest, most))),
+  }
+
+  plans = region.plan_each(fewest, most, options)
+
+  // These targets are on both sides of what each plan achieves.
+  total = town.calls.sum(count => Int(count))
+  shares = plans.map(plan => (total - plan.service.late_calls) * 10_000 / max(total, 1))
+  for target in shares + shares.map(share => min(share + 1, 10_000)) + [any_target] {
+    expect region.smallest_fleet(fewest, most, options, target) == plans.first_where(plan => {
+      (total - town.service(plan.posts, reach).late_calls) * 10_000 >= target * total
+    })
+  }
 }
