@@ -1,6 +1,6 @@
 // Times the package on two made-up cities, and checks some of its plans by brute force.
 //
-//     bench [POSTS AREAS VEHICLES THREADS]
+//     bench [POSTS AREAS VEHICLES THREADS [PENALTY]]
 //
 // The plans go to standard output, and the timings to standard error.
 
@@ -13,17 +13,18 @@ type Usage {}
 data WrongPlan { vehicles: Int }
 
 Usage is Shown {
-  fn text(self) -> Text { "usage: bench [POSTS AREAS VEHICLES THREADS]" }
+  fn text(self) -> Text { "usage: bench [POSTS AREAS VEHICLES THREADS [PENALTY]]" }
 }
 
 fn main() {
-  (posts, areas, vehicles, threads) = match Env.args().map(arg => arg.to_int() else -1) {
-    [] => (1000, 100_000, 60, 16)
-    [a, b, c, d] if min(min(a, b), min(c, d)) > 0 => (a, b, c, d)
+  (posts, areas, vehicles, threads, penalty) = match Env.args().map(arg => arg.to_int() else -1) {
+    [] => (1000, 100_000, 60, 16, 0)
+    [a, b, c, d] if min(min(a, b), min(c, d)) > 0 => (a, b, c, d, 0)
+    [a, b, c, d, e] if min(min(a, b), min(c, d)) > 0 and u32.of(e) is not none => (a, b, c, d, e)
     else => fail Usage {}
   }
 
-  options = Options { reach: 8 * 60, required: [0], threads }
+  options = Options { reach: 8 * 60, required: [0], threads, penalty: u32(penalty) }
   town = City.new(posts, areas)
   plan_and_check(Hour { times: town.times, calls: town.calls }, vehicles, options)
   plan_and_check(Metropolis.new(posts, areas).at_hour(8), vehicles, options)
@@ -43,7 +44,7 @@ fn plan_and_check(town: Hour, vehicles: Int, options: Options) {
   }
 
   for plan in [plans[vehicles / 10], plans[vehicles - 1], single] {
-    if not is_settled(town, plan) { fail WrongPlan { vehicles: plan.posts.size } }
+    if not is_settled(town, plan, options) { fail WrongPlan { vehicles: plan.posts.size } }
   }
 
   report(edit start, "check three plans by brute force")
@@ -56,14 +57,14 @@ fn report(edit start: MonotonicTime, job: LogLine) {
 }
 
 // The plan's times and cost are right, post 0 is open, and no swap of another post helps.
-fn is_settled(town: Hour, plan: Plan) -> Bool {
+fn is_settled(town: Hour, plan: Plan, options: Options) -> Bool {
   times = nearest_times(town, plan.posts)
   if plan.service.times != times or plan.posts[0] != 0 { return false }
-  if plan.service.cost != cost_of_nearer(times, times, town.calls) { return false }
+  if plan.service.cost != cost_of_nearer(times, times, town.calls, options) { return false }
 
   lower_counts = parallel.map(plan.posts[1..], close => {
     rest = nearest_times(town, plan.posts.filter(post => post != close))
-    town.times.count(row => cost_of_nearer(rest, row, town.calls) < plan.service.cost)
+    town.times.count(row => cost_of_nearer(rest, row, town.calls, options) < plan.service.cost)
   })
 
   lower_counts.sum() == 0
@@ -78,10 +79,15 @@ fn nearest_times(town: Hour, posts: [Int]) -> List<u16> {
   times
 }
 
-simd fn cost_of_nearer(a: [u16], b: [u16], calls: [u32]) -> Int {
+simd fn cost_of_nearer(a: [u16], b: [u16], calls: [u32], options: Options) -> Int {
   require a.size == calls.size, b.size == calls.size
 
-  var cost = 0
-  for area, count in calls { cost += Int(count) * Int(min(a[area], b[area])) }
-  cost
+  var cost = 0, late_calls = 0
+  for area, count in calls {
+    time = min(a[area], b[area])
+    cost += Int(count) * Int(time)
+    late_calls += if time > options.reach { count } else { 0 }
+  }
+
+  cost + Int(options.penalty) * late_calls
 }

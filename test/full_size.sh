@@ -21,3 +21,12 @@ done
 stet build bench/main.stet --no-avx512 -o "$work/narrow"
 "$work/narrow" 300 100000 20 16 > "$work/found"
 cmp "$work/expected" "$work/found"
+
+# The same goes for a modest penalty, and for the largest.
+for penalty in 2000 4294967295; do
+  STET_CORES=1 "$work/bench" 300 100000 20 1 "$penalty" > "$work/expected"
+  STET_CORES=4 "$work/bench" 300 100000 20 1000 "$penalty" > "$work/found"
+  cmp "$work/expected" "$work/found"
+  "$work/narrow" 300 100000 20 16 "$penalty" > "$work/found"
+  cmp "$work/expected" "$work/found"
+done
