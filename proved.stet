@@ -2,7 +2,7 @@
 
 import ./engine/descent { filled, grown, posts_after }
 import ./engine/model { Input }
-import ./standby { Options, Plan, Region, Service }
+import ./standby { Options, Plan, Region, Service, plan_is_unique, tables_agree }
 
 // Whichever vehicle is moved from a post that isn't required, `assess` gives no lower a cost. Every
 // plan that's returned meets the first two `require` lines.
@@ -115,6 +115,44 @@ pub proof fn no_area_is_wrongly_called_in_reach(
   }
 }
 
+// The smallest fleet meets the target by its own counts. No plan of the table with fewer vehicles
+// does, and with no smallest fleet, no plan of it does at all.
+pub proof fn no_earlier_plan_meets_the_target(
+  region: Region,
+  fewest: Int,
+  most: Int,
+  options: Options,
+  target: Int,
+) {
+  claim if region.smallest_fleet(fewest, most, options, target) returns found
+      and region.plan_each(fewest, most, options) returns plans {
+    (if found is some(fleet) { plans.has(fleet) and is_on_target(fleet.service, target) })
+      and every plan in plans {
+        not is_on_target(plan.service, target)
+          or (found is some(fleet) and fleet.posts.size <= plan.posts.size)
+      }
+  }
+}
+
+spec fn is_on_target(service: Service, target: Int) -> Bool {
+  service.late_calls * 10_000 <= (10_000 - target) * service.total_calls
+}
+
+// A penalty changes nothing in a service but its cost, which rises by just that for each late call.
+pub proof fn a_penalty_changes_only_the_cost(
+  region: Region,
+  posts: [Int],
+  reach: u16,
+  penalty: u32,
+) {
+  claim if region.assess(posts, reach) returns plain
+      and region.assess(posts, reach, penalty) returns strict {
+    plain.cost == plain.travel_cost
+      and strict.cost == plain.cost + Int(penalty) * plain.late_calls
+      and Service { ..strict, cost: plain.cost } == plain
+  }
+}
+
 spec fn differ_only_in_threads(a: Options, b: Options) -> Bool {
   a.reach == b.reach and a.penalty == b.penalty and a.required == b.required
 }
@@ -167,31 +205,6 @@ pub proof fn threads_never_change_a_series(
 
   if region.plan_each(fewest, most, a) returns one
       and region.plan_each(fewest, most, b) returns other {
-    input = region.input()
-    prove every at in 0..one.size { one[at] == other[at] } by {
-      start = if at == 0 {
-        filled(input, a.late(), a.required, fewest)
-      } else {
-        grown(input, a.late(), one[at - 1].posts)
-      }
-
-      plan_is_unique(input, start, a, one[at], other[at])
-    }
+    tables_agree(region.input(), fewest, a, one, other)
   }
-}
-
-proof fn plan_is_unique(input: Input, start: [Int], options: Options, a: Plan, b: Plan) {
-  require a.is_reached_from(start, input, options), b.is_reached_from(start, input, options)
-  claim a == b
-
-  descent.descent_is_unique(
-    input,
-    options.late(),
-    start,
-    options.required,
-    a.steps,
-    a.posts,
-    b.steps,
-    b.posts,
-  )
 }

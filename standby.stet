@@ -1,5 +1,5 @@
 // Chooses the posts where free ambulances should wait, so that calls are reached soonest on
-// average.
+// average, and with a penalty, so that few are reached late.
 //
 // Posts and areas are numbered from 0, by their positions in what's given to `Region.new`.
 
@@ -125,6 +125,7 @@ pub data Options {
   penalty: u32 = 0,
 }
 
+// What the cost depends on, besides the posts.
 pub fn Options.late(self) -> Lateness {
   claim result.reach == @reach and result.penalty == @penalty
 
@@ -144,6 +145,15 @@ pub data Plan {
 pub spec fn Plan.is_reached_from(self, start: [Int], input: Input, options: Options) -> Bool {
   is_descent(input, options.late(), start, options.required, @steps, @posts)
     and @service.is_true_with(input, @posts, options.reach, options.penalty)
+}
+
+// The first plan is for `fewest` vehicles, and each other one starts from the one before.
+pub spec fn is_table(plans: [Plan], input: Input, fewest: Int, options: Options) -> Bool {
+  first = filled(input, options.late(), options.required, fewest)
+  every at, plan in plans {
+    start = if at == 0 { first } else { grown(input, options.late(), plans[at - 1].posts) }
+    plan.is_reached_from(start, input, options)
+  }
 }
 
 // Travel times and expected calls, prepared once for any number of searches.
@@ -250,12 +260,7 @@ pub fn Region.plan_each(self, fewest: Int, most: Int, options: Options) -> List<
     every at, plan in result { @is_staffed(plan.posts, fewest + at, options.required) }
   }
 
-  claim if succeeds {
-    every at, plan in result {
-      start = if at == 0 { first } else { grown(@input(), options.late(), result[at - 1].posts) }
-      plan.is_reached_from(start, @input(), options)
-    }
-  }
+  claim if succeeds { is_table(result, @input(), fewest, options) }
 
   @check_request(fewest, options.required)
   @check_request(most, options.required)
@@ -330,12 +335,37 @@ pub fn Region.smallest_fleet(self, fewest: Int, most: Int, options: Options, tar
 
   // The rest of the table is never made, so a generous `most` costs nothing once the target is met.
   var search = Search.fill(@matrix, options.late(), options.required, fewest, options.threads)
+  spec var made: List<Plan> = []
   for vehicles in fewest..most + 1 {
+    invariant search.is_ready(@matrix, options.late(), options.required)
+      and search.posts().size == max(vehicles - 1, fewest)
+    invariant made.size == vehicles - fewest and is_table(made, @input(), fewest, options)
+    invariant search.posts()
+      == if made.last() is some(last) {
+        last.posts
+      } else {
+        filled(@input(), options.late(), options.required, fewest)
+      }
+
+    invariant every earlier in made { not @input().meets(earlier.posts, options.reach, target) }
+
     if vehicles > fewest { search.grow(@matrix) }
 
     plan = @finish(edit search, options)
+    spec made = made + [plan]
+    prove is_table(made, @input(), fewest, options)
     (total, late) = (plan.service.total_calls, plan.service.late_calls)
-    if (total - late) * every_call >= target * total { return plan }
+    if (total - late) * every_call >= target * total {
+      proof if @plan_each(fewest, most, options) returns plans {
+        tables_agree(@input(), fewest, options, made, plans)
+      }
+
+      return plan
+    }
+  }
+
+  proof if @plan_each(fewest, most, options) returns plans {
+    tables_agree(@input(), fewest, options, made, plans)
   }
 
   none
@@ -453,4 +483,40 @@ fn Region.distinct(self, posts: [Int]) -> Set<Int> fails Problem {
   }
 
   seen
+}
+
+internal proof fn plan_is_unique(input: Input, start: [Int], options: Options, a: Plan, b: Plan) {
+  require a.is_reached_from(start, input, options), b.is_reached_from(start, input, options)
+  claim a == b
+
+  descent.descent_is_unique(
+    input,
+    options.late(),
+    start,
+    options.required,
+    a.steps,
+    a.posts,
+    b.steps,
+    b.posts,
+  )
+}
+
+// A table that stops early has the same plans as one that goes on.
+internal proof fn tables_agree(
+  input: Input,
+  fewest: Int,
+  options: Options,
+  short: [Plan],
+  long: [Plan],
+) {
+  require is_table(short, input, fewest, options),
+    is_table(long, input, fewest, options),
+    short.size <= long.size
+  claim every at in 0..short.size { short[at] == long[at] }
+
+  first = filled(input, options.late(), options.required, fewest)
+  prove every at in 0..short.size { short[at] == long[at] } by {
+    start = if at == 0 { first } else { grown(input, options.late(), short[at - 1].posts) }
+    plan_is_unique(input, start, options, short[at], long[at])
+  }
 }

@@ -46,6 +46,8 @@ pub proof fn savings_add_up(
 pub proof fn growing_costs_no_more(input: Input, late: Lateness, posts: [Int]) {
   require every post in posts { input.is_post(post) }
   claim input.cost_with(late, grown(input, late, posts)) <= input.cost_with(late, posts)
+
+  model.more_posts_cost_no_more(input, late, posts, grown(input, late, posts))
 }
 
 proof fn best_steps_agree(

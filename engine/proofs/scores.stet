@@ -135,6 +135,18 @@ proof fn row_saves(scores: Scores, matrix: Matrix, close: Int, row: Int, seat: S
 
   adding.by_areas(
     input,
+    area => call_cost(input, open.late, open.posts, area),
+    area => call_cost(input, open.late, after, area),
+    area => saved_at(open, matrix, row, seat, area),
+  )
+  adding.by_areas(
+    input,
+    area => open.share(matrix, gain, area) + open.share(matrix, refund, area),
+    area => open.share(matrix, gain, area),
+    area => open.share(matrix, refund, area),
+  )
+  adding.by_areas(
+    input,
     area => open.share(matrix, gain, area) + open.share(matrix, refund, area),
     area => open.share(matrix, loss, area),
     area => saved_at(open, matrix, row, seat, area),

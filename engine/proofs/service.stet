@@ -672,11 +672,35 @@ proof fn parts_make_a_service(
   prove every at, district in found.districts {
     district.post == sets[number][at] and district.is_true(matrix.input, sets[number], reach)
   } by {
-    post = sets[number][at]
-    prove totals.amount(:calls(post)) == true_total(matrix.input, sets, number, reach, :calls(post))
-    prove totals.amount(:late_calls(post))
-      == true_total(matrix.input, sets, number, reach, :late_calls(post))
-    prove totals.amount(:weighted_time(post))
-      == true_total(matrix.input, sets, number, reach, :weighted_time(post))
+    district_is_true(totals, matrix, sets, number, reach, sets[number][at])
   }
+}
+
+proof fn district_is_true(
+  totals: Totals,
+  matrix: Matrix,
+  sets: [List<Int>],
+  number: Size,
+  reach: u16,
+  post: Int,
+) {
+  require number < sets.size,
+    totals.is_true(matrix, sets, number, reach),
+    0 <= post < totals.districts.size
+  claim totals.districts[post].is_true(matrix.input, sets[number], reach)
+
+  (input, posts, district) = (matrix.input, sets[number], totals.districts[post])
+  prove totals.amount(:calls(post)) == true_total(input, sets, number, reach, :calls(post))
+  prove district.calls == input.weighted(area => Int(input.serves(posts, post, area)))
+  prove totals.amount(:weighted_time(post))
+    == true_total(input, sets, number, reach, :weighted_time(post))
+  prove district.weighted_time == input.weighted(area => {
+    if input.serves(posts, post, area) { input.time(post, area) } else { 0 }
+  })
+
+  prove totals.amount(:late_calls(post))
+    == true_total(input, sets, number, reach, :late_calls(post))
+  prove district.late_calls == input.weighted(area => {
+    Int(input.serves(posts, post, area) and is_late(input.time(post, area), reach))
+  })
 }
