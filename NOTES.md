@@ -5,6 +5,9 @@
   README says that bad input fails with a `Problem`, so the refusals of a penalty and a target are two
   more cases of it, and a `match` with no `else` needs arms for them. The alternative is a second set
   of calls that take a penalty, with their own type of failure.
+- **Should the penalty protect an area that no post has in reach?** It can't, since the area's calls
+  are late with a route or without. So a swap may still cut that area off, at any penalty. The
+  alternative is a second penalty, for having no route.
 
 ## Rules that must always hold
 These hold at every penalty.

@@ -2,9 +2,10 @@
 
 A Stet package that chooses where free ambulances should wait. Give it the travel times from each
 candidate post to each area, and the calls that each area expects. For any number of vehicles, it
-picks posts, and swaps them until no single swap lowers the *cost*, which is the sum over all areas
-of calls times the travel time from the nearest open post. That's a local optimum: changing several
-posts at once may do better.
+picks posts, and swaps them until no single swap lowers the *cost*. That's the *travel cost*, which is
+the sum over all areas of calls times the travel time from the nearest open post, plus any penalty
+that you set for each late call. A plan is a local optimum: changing several posts at once may do
+better.
 
 ## Using it
 Add it to your project with `stet add PATH/TO/THIS/FOLDER ems/standby`.
@@ -38,19 +39,71 @@ fn main() {
 | `Region.new(times, calls)` | Prepares the data once, in a copy of about 1.2 bytes for each time, or 2.2 if many routes are missing or neighboring areas have unrelated times. |
 | `region.plan(vehicles, options)` | Adds the most useful post until there are enough, and then swaps. Each call starts afresh, so one for more vehicles can, rarely, cost more. |
 | `region.plan_each(fewest, most, options)` | Makes a plan for each number of vehicles. Each starts from the one before, so it may differ from `plan`'s. |
+| `region.smallest_fleet(fewest, most, options, target)` | Returns the first plan of `plan_each`'s table that meets a target, or none. |
 | `region.improve(posts, options)` | Swaps, starting from your own posts. |
-| `region.assess(posts, reach)` | Returns the `Service` that some posts give, with no search. |
+| `region.assess(posts, reach, penalty)` | Returns the `Service` that some posts give, with no search. The penalty is 0 if left out. |
 
 - A `Plan` has the `posts`, the swaps that were made (`steps`), and a `service`. That has the `cost`,
-  each area's time, each post's calls and weighted time (`districts`), and the areas `out_of_reach`.
-- `Options` has the `reach`, the `required` posts, and `threads`, which caps how many the search uses.
-  It has to be 1 or more, or making the `Options` panics. Preparing a region and working out its
-  services use every core, whatever `threads` is.
+  the `travel_cost`, the `late_calls` and `total_calls`, each area's time, each post's calls, weighted
+  time and late calls (`districts`), and the areas `out_of_reach`. Only `cost` has penalties in it.
+- `Options` has the `reach`, the `penalty`, the `required` posts, and `threads`, which caps how many
+  the search uses. It has to be 1 or more, or making the `Options` panics. Preparing a region and
+  working out its services use every core, whatever `threads` is.
 - Times are whole numbers up to 65,534, or `no_route`, which costs as much as 65,535. Calls are whole
   numbers too, so scale fractions up, as in calls per hundred years.
 - Bad input fails with a `Problem`, such as fewer vehicles than required posts.
 
 `stet build demo/main.stet -o tmp/demo && tmp/demo` prints plans and a map for a made-up city.
+
+## Planning for a response-time target
+A call is *late* if its area is out of reach. Each late call adds the `penalty` to the cost, in the
+unit of the times, so one with no route costs 65,535 plus the penalty. With the default of 0, the
+reach doesn't affect the choice of posts. One region serves any reach and penalty. With the one above:
+
+```stet
+for penalty in [0, 2000] {
+  options = Options { reach: 480, required: [1], penalty: u32(penalty) }
+
+  // A target is in hundredths of a percent, so this asks for 95% of calls in reach.
+  if region.smallest_fleet(1, 4, options, 9500) is some(plan) {
+    Console.print("{plan.posts}, with {plan.service.late_calls} late calls")
+  }
+}
+```
+```text
+[0, 1, 2, 3], with 0 late calls
+[1, 3], with 0 late calls
+```
+
+**The smallest fleet is the first in the table, and is no proof that fewer vehicles couldn't do it.**
+Another penalty or another `fewest` may find a smaller one. The table's next plan can also miss the
+target, since one more vehicle may save travel and leave more calls late.
+
+**Choosing a penalty.** It's how much travel you'd add, over all calls, to have one more call in time.
+Start at about ten times the reach, and try a few, since each table is quick. A larger one costs more
+travel, and doesn't always leave fewer calls late. bench/target.stet gives these for a city of 1,000
+posts and 100,000 areas, with a reach of 480 s, on four cores of a shared Xeon:
+
+| Penalty | `plan_each` from 3 to 80 | Late, with 20 vehicles | Their mean time | Fleet for 95% |
+|-:|-:|-:|-:|-:|
+| 0 | 33 ms | 14.1% | 329 s | 61 |
+| 300 | 29 ms | 13.0% | 331 s | 48 |
+| 1,000 | 31 ms | 11.1% | 344 s | 41 |
+| 5,000 | 41 ms | 9.7% | 369 s | 35 |
+| 30,000 | 37 ms | 9.9% | 366 s | 34 |
+| 1,000,000 | 28 ms | 10.2% | 370 s | 36 |
+| 4,294,967,295 | 30 ms | 10.2% | 370 s | 36 |
+
+- The penalty only keeps an area from being cut off if some post has it in reach. Otherwise its calls
+  pay the penalty in every plan, with a route or without.
+- A request is refused if the total calls times (65,535 plus the penalty) is over 2^63 - 1. That takes
+  over two billion calls, and the refusal gives the largest penalty that the region allows.
+- `smallest_fleet` stops at its answer. If there's none, it takes up to about three times as long as
+  the table: 1.4 s in that city, from 0 to 1,000 vehicles.
+- In code from before there were penalties, a `match` that lists every `Problem` needs arms for
+  `penalty_too_large` and `target_out_of_range`. A whole `Service` or `District` is printed and compared
+  with its new fields. In claims, `Input.saving`, `Input.gain` and `District.is_true` take one more
+  argument.
 
 ## How it works, and how fast
 Each area's two nearest open posts say what any swap would gain and lose there
@@ -63,6 +116,7 @@ redo only the areas that it touched (engine/crew.stet and engine/worker.stet).
 - A time is stored as an offset from the tile's shortest, mostly in one byte (engine/quad.stet).
 - The search leaves out areas with no calls, and scores the few that most posts have no route to one
   at a time (engine/remote.stet).
+- A penalty takes one more pass, over the areas whose times cross the reach (engine/lateness.stet).
 - Services are worked out after the search, each from the one before (engine/service.stet).
 
 `stet build bench/day.stet -o tmp/day && tmp/day > /dev/null` times a day's rebuild for a large city:
@@ -79,12 +133,13 @@ redo only the areas that it touched (engine/crew.stet and engine/worker.stet).
 Other shared Xeons have taken up to three times as long. The peak is 420 MB, of which 200 MB is the
 caller's input. A search also keeps at least 8 bytes for each pair of a vehicle and a post, which
 matters only with thousands of both. Random times, with no geography to exploit, are far slower to
-search: about 1.5 s for the plans from 1 to 30, and a minute for all 1,000.
+search: about 1.5 s for the plans from 1 to 30, and a minute for all 1,000. On the slower machine that
+timed the penalties, 3 to 80 took about 6 s with no penalty, and 6 to 9 s with one.
 
 ## What's proved, checked and tested
 **Proved,** for every call that doesn't panic, from the times and calls that you gave to the answer
 that you get. That includes the packing, the vector code, the threads and every shortcut. The proofs
-take it that Stet's parallel loops give a plain loop's result.
+take it that Stet's parallel loops give a plain loop's result. All of it holds at every penalty.
 - Each plan has exactly as many posts as were asked for, they're all different, real candidates, and
   the required ones are among them.
 - Each of its `steps` is a legal swap, is the best that there was, and strictly lowers the cost by
@@ -92,12 +147,17 @@ take it that Stet's parallel loops give a plain loop's result.
 - The search stops only when no single swap of a post that isn't required lowers the cost.
 - Each post that's added to a plan is the most useful one. Ties go as NOTES.md says.
 - `threads` changes nothing in a plan: not its posts, its steps or its service.
-- The cost, times, districts and areas out of reach are the true ones, in a plan and from `assess`.
+- The travel cost, times, districts, areas out of reach and counts of late and total calls are the true
+  ones, in a plan and from `assess`. The cost is the travel cost plus the penalty for each late call.
+- The smallest fleet is just the plan that `plan_each` gives, steps included. It meets the target, and
+  no earlier plan of that table does. If it's none, no plan of the table does.
 - `improve` never raises the cost, and nor does one more vehicle in a call of `plan_each`.
 - A region is refused just when a row has the wrong size, or its calls are over `max_total_calls`. A
   request is refused just when it names an unknown post, has fewer vehicles than required posts or
-  more than there are posts, or gives posts that repeat or leave out a required one.
-- A refusal's `Problem` is one that the call really has, with the true posts and counts in it.
+  more than there are posts, gives posts that repeat or leave out a required one, has too large a
+  penalty for the region, or has a target that isn't from 0 to 10,000.
+- A refusal's `Problem` is one that the call really has, with the true numbers in it. It's only about
+  the penalty if the posts and vehicles are fine, and only about the target if all else is.
 - Every loop ends, so no call hangs. Only the cost limits how many swaps a search takes. `stet add`
   counts two loops that may not end, since it doesn't read the claims that prove it.
 
@@ -110,12 +170,12 @@ call once. The code that chooses them (engine/locality.stet and engine/clusters.
 If it got that wrong, `Region.new` would panic, which is the package's one call of `panic`.
 
 **Only tested:**
-- That nothing panics. About 175 guards on indexes, sums and conversions stay in the code, so a slip
-  there would panic, and wouldn't give a wrong answer. The tests try the largest costs, sizes on both
-  sides of the engine's blocks, and towns with no calls or no routes.
+- That nothing panics. About 190 guards on indexes, sums and conversions stay in the code, so a slip
+  there would panic, and wouldn't give a wrong answer. The tests try the largest costs and penalties,
+  sizes on both sides of the engine's blocks, and towns with no calls or no routes.
 - How a `Problem` is worded.
 - That the built program does what the source says. Generated towns are compared, swap for swap, with
   a brute-force version (tests/plain.tests), for up to 34 vehicles, and test/optimized.sh does that
   again on real vector instructions. test/full_size.sh checks plans for two cities of 100,000 areas by
   brute force (bench/main.stet), and compares them on 1 to 4 cores, with `threads` from 1 to 1,000,
-  and without AVX-512.
+  and without AVX-512. Each of those is done with penalties and without.
