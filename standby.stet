@@ -353,7 +353,6 @@ pub fn Region.smallest_fleet(self, fewest: Int, most: Int, options: Options, tar
 
     plan = @finish(edit search, options)
     spec made = made + [plan]
-    prove is_table(made, @input(), fewest, options)
     (total, late) = (plan.service.total_calls, plan.service.late_calls)
     if (total - late) * every_call >= target * total {
       proof if @plan_each(fewest, most, options) returns plans {

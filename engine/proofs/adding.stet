@@ -48,7 +48,6 @@ pub proof fn with_scaled_part(
   require every area in input.areas() { whole(area) == one(area) + scale * other(area) }
   claim input.weighted(whole) == input.weighted(one) + scale * input.weighted(other)
 
-  by_areas(input, whole, one, area => scale * other(area))
   sum_scaled(
     input.areas(),
     scale,

@@ -82,12 +82,6 @@ proof fn cost_splits(late: Lateness, calls: Calls, transfer: Transfer, times: Ti
     lane => shift.lane_change(calls, transfer.from, transfer.to, times, lane),
     lane => penalty * shift.lane_change(calls, from, to, times, lane),
   )
-  sum_scaled(
-    all_lanes(),
-    penalty,
-    lane => shift.lane_change(calls, from, to, times, lane),
-    lane => penalty * shift.lane_change(calls, from, to, times, lane),
-  )
 }
 
 // Whatever has left the row has been added to the list.

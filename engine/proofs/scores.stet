@@ -126,6 +126,8 @@ proof fn row_saves(scores: Scores, matrix: Matrix, close: Int, row: Int, seat: S
   cell_is_true(scores, matrix, gain)
   cell_is_true(scores, matrix, loss)
   cell_is_true(scores, matrix, refund)
+
+  // It holds of each area, and so of their sum.
   prove every area in input.areas() {
     call_cost(input, open.late, open.posts, area)
       == call_cost(input, open.late, after, area) + saved_at(open, matrix, row, seat, area)
@@ -138,12 +140,6 @@ proof fn row_saves(scores: Scores, matrix: Matrix, close: Int, row: Int, seat: S
     area => call_cost(input, open.late, open.posts, area),
     area => call_cost(input, open.late, after, area),
     area => saved_at(open, matrix, row, seat, area),
-  )
-  adding.by_areas(
-    input,
-    area => open.share(matrix, gain, area) + open.share(matrix, refund, area),
-    area => open.share(matrix, gain, area),
-    area => open.share(matrix, refund, area),
   )
   adding.by_areas(
     input,

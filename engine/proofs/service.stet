@@ -632,17 +632,6 @@ spec fn are_true(
 proof fn the_rest_are_late(input: Input, posts: [Int], reach: u16) {
   claim input.late_calls(posts, reach)
     == input.calls.sum() - input.weighted(area => term(input, posts, reach, :calls_in_reach, area))
-
-  prove every end in 0..input.calls.size + 1 {
-    input.calls[..end].sum() == range_list(0, end).sum(area => Int(input.calls.get(area) else 0))
-  }
-
-  adding.by_areas(
-    input,
-    _ => 1,
-    area => Int(is_late(input.time_from(posts, area), reach)),
-    area => term(input, posts, reach, :calls_in_reach, area),
-  )
 }
 
 proof fn parts_make_a_service(
@@ -694,9 +683,6 @@ proof fn district_is_true(
   prove district.calls == input.weighted(area => Int(input.serves(posts, post, area)))
   prove totals.amount(:weighted_time(post))
     == true_total(input, sets, number, reach, :weighted_time(post))
-  prove district.weighted_time == input.weighted(area => {
-    if input.serves(posts, post, area) { input.time(post, area) } else { 0 }
-  })
 
   prove totals.amount(:late_calls(post))
     == true_total(input, sets, number, reach, :late_calls(post))
