@@ -1,20 +1,20 @@
 # Notes
 
 ## Open questions about the spec
-- **Does "an old program still builds" cover one that lists every `Problem`?** Here it doesn't. The
-  README says that bad input fails with a `Problem`, so the refusals of a penalty and a target are two
-  more cases of it, and a `match` with no `else` needs arms for them. The alternative is a second set
-  of calls that take a penalty, with their own type of failure.
-- **Should the penalty protect an area that no post has in reach?** It can't, since the area's calls
-  are late with a route or without. So a swap may still cut that area off, at any penalty. The
-  alternative is a second penalty, for having no route.
+- **What should happen when a required post is unavailable?** Here the request is refused, since any
+  plan would break rule 1 or rule 9. The caller has to stop requiring the post. The alternative is to
+  let a post's being unavailable cancel its being required, which would be an exception to rule 1.
+- **Should a range stop at the number of available posts?** Here a table or a smallest fleet is refused
+  if either end is over that number, as it would be in a region without those posts. So a caller whose
+  `most` is the number of posts has to lower it. The alternative is a table that's shorter than asked.
 
 ## Rules that must always hold
-These hold at every penalty.
+These hold at every penalty, and whichever posts are unavailable.
 1. Every post that I require is in the plan.
 2. I get exactly as many posts as I asked for, and they're all different, real candidates.
 3. Every swap that the search accepts strictly lowers the cost.
-4. The search finishes, and then no single swap of a post that isn't required can lower the cost.
+4. The search finishes, and then no single swap of a post that isn't required, for one that's
+   available, can lower the cost.
 5. I get the same plan on any number of threads.
 6. The times, the cost, the districts and the areas out of reach are the true ones for the posts that
    I was given.
@@ -22,6 +22,7 @@ These hold at every penalty.
    calls is the true one.
 8. The smallest fleet really meets my target, and no earlier plan of its table does. "None" means
    that no plan of it does.
+9. No plan sends a vehicle to a post that its request lists as unavailable, or leaves one there.
 
 ## Other rules
 - Of swaps that save the same, the one that closes the lowest post wins, and then the one that opens
@@ -32,9 +33,15 @@ These hold at every penalty.
   is in reach. One with no route never is. An area with no calls can be out of reach like any other.
 - Only the penalty keeps an area from being cut off. With none, a swap will leave an area with 1 call
   with no route, to save 100 seconds on each of 1,000 calls elsewhere.
-- Fewer vehicles than required posts are refused, and so are more vehicles than posts.
+- Fewer vehicles than required posts are refused, and so are more vehicles than available posts,
+  in `improve` too. That refusal counts only the available posts.
+- A post that's both required and unavailable is refused, and so is an unavailable one that doesn't
+  exist. An unknown post is reported first, then such a clash, and then the number of vehicles.
+- `improve` first takes out all of its posts that are unavailable, and adds the most useful post once
+  for each. Those moves aren't among its steps, and can raise the cost.
 - Zero vehicles is a valid request if no post is required, and leaves every area out of reach.
-- A post that's required twice counts once. One that's repeated in `improve` or `assess` is refused.
+- A post that's required twice, or unavailable twice, counts once. One that's repeated in the posts
+  given to `improve` or `assess` is refused.
 - `plan_each` refuses the whole range if either end can't be met. A range that runs backward gives no
   plans, unless it's refused. No plan in it costs more than the one before.
 - A region whose calls add up to more than `max_total_calls`, about 1.4e14, is refused, since its
