@@ -227,7 +227,7 @@ fn best_replacement(matrix: Matrix, scores: Scores, close: Int, to_beat: Int) ->
     saving_is_true(scores, matrix, close, row, seat)
   }
 
-  best = scores.tally.best_replacement(row, matrix.posts, to_beat)
+  best = scores.tally.best_replacement(row, matrix.posts, Set(), to_beat)
 
   best
 }

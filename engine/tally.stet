@@ -258,28 +258,44 @@ pub spec fn beats(best: Offer?, to_beat: Int, post: Int, saving: Int) -> Bool {
   saving < offer.saving or (saving == offer.saving and offer.post <= post)
 }
 
-pub spec fn Tally.makes(self, best: Offer?, row: Int, posts: [Int], to_beat: Int) -> Bool {
+pub spec fn Tally.makes(
+  self,
+  best: Offer?,
+  row: Int,
+  posts: [Int],
+  unavailable: Set<Int>,
+  to_beat: Int,
+) -> Bool {
   require posts.size == @seat_count
 
   offer = best else return true
   offer.saving > to_beat
+    and not unavailable.has(offer.post)
     and any seat, post in posts { post == offer.post and @saved(row, seat) == offer.saving }
 }
 
-// The lowest post that saves the most in place of a row's, if that's over `to_beat`. `posts` has
-// the post in each seat.
-pub simd fn Tally.best_replacement(self, row: Int, posts: [Int], to_beat: Int) -> Offer? {
+// The lowest available post that saves the most in place of a row's, if that's over `to_beat`.
+// `posts` has the post in each seat.
+pub simd fn Tally.best_replacement(
+  self,
+  row: Int,
+  posts: [Int],
+  unavailable: Set<Int>,
+  to_beat: Int,
+) -> Offer? {
   proved require to_beat >= 0 and posts.size == @seat_count
   proved require every seat: Size { seat < posts.size or @saved(row, seat) <= 0 }
-  claim @makes(result, row, posts, to_beat)
+  claim @makes(result, row, posts, unavailable, to_beat)
 
   // No peak hides a better one.
-  claim every seat, post in posts { beats(result, to_beat, post, @saved(row, seat)) }
+  claim every seat, post in posts {
+    unavailable.has(post) or beats(result, to_beat, post, @saved(row, seat))
+  }
 
   simd512.enable()
   var best: Offer? = none
   for group in 0..@rows[row].peaks.size {
-    invariant @makes(best, row, posts, to_beat)
+    invariant @makes(best, row, posts, unavailable, to_beat)
 
     var hopeful = @hopeful_bands(row, group)
     while hopeful != 0 {
@@ -288,11 +304,17 @@ pub simd fn Tally.best_replacement(self, row: Int, posts: [Int], to_beat: Int) -
         band = seat / band_size
         is_left = band / band_size > group
           or (band / band_size == group and has_bit(hopeful, band % band_size))
-        is_left or beats(best, to_beat, post, @saved(row, seat))
+        is_left or unavailable.has(post) or beats(best, to_beat, post, @saved(row, seat))
       }
 
-      best =
-        @best_in_band(row, posts, to_beat, group * band_size + tiles.take_bit(edit hopeful), best)
+      best = @best_in_band(
+        row,
+        posts,
+        unavailable,
+        to_beat,
+        group * band_size + tiles.take_bit(edit hopeful),
+        best,
+      )
     }
   }
 
@@ -317,16 +339,21 @@ inline fn Tally.best_in_band(
   self,
   row: Int,
   posts: [Int],
+  unavailable: Set<Int>,
   to_beat: Int,
   band: Int,
   so_far: Offer?,
 ) -> Offer? {
-  proved require to_beat >= 0 and posts.size == @seat_count and @makes(so_far, row, posts, to_beat)
+  proved require to_beat >= 0
+    and posts.size == @seat_count
+    and @makes(so_far, row, posts, unavailable, to_beat)
   proved require every seat: Size { seat < posts.size or @saved(row, seat) <= 0 }
-  claim @makes(result, row, posts, to_beat)
+  claim @makes(result, row, posts, unavailable, to_beat)
   claim if so_far is some(offer) { beats(result, to_beat, offer.post, offer.saving) }
   claim every seat, post in posts {
-    seat / band_size != band or beats(result, to_beat, post, @saved(row, seat))
+    seat / band_size != band
+      or unavailable.has(post)
+      or beats(result, to_beat, post, @saved(row, seat))
   }
 
   savings = @savings(row, band)
@@ -334,17 +361,20 @@ inline fn Tally.best_in_band(
 
   if top <= to_beat or top < (so_far?.saving else 0) { return so_far }
 
+  // The top saving may be an unavailable post's, so a lower one can still be the best.
   var best = so_far
   members = posts.chunk_up_to(band, band_size)
   for at, post in members {
-    invariant @makes(best, row, posts, to_beat) and (best?.saving else 0) <= top
+    invariant @makes(best, row, posts, unavailable, to_beat)
+    invariant if so_far is some(offer) { beats(best, to_beat, offer.post, offer.saving) }
     invariant every done in 0..at {
-      savings[done] != top or beats(best, to_beat, members[done], top)
+      unavailable.has(members[done]) or beats(best, to_beat, members[done], savings[done])
     }
 
-    if savings[at] != top { continue }
-    if best is some(offer) and offer.saving == top and offer.post < post { continue }
-    best = Offer { post, saving: top }
+    saving = savings[at]
+    if saving <= to_beat or saving < (best?.saving else 0) { continue }
+    if best is some(offer) and offer.saving == saving and offer.post < post { continue }
+    if not unavailable.has(post) { best = Offer { post, saving } }
   }
 
   best
