@@ -56,7 +56,7 @@ pub proof fn every_step_lowers_the_cost(
   claim before.has(step.close) and not options.required.has(step.close)
   claim input.is_post(step.open) and not before.has(step.open)
 
-  descent.each_step_is_best(input, options.late(), start, options.required, plan.steps, at)
+  descent.each_step_is_best(input, options.late(), start, options.limits(), plan.steps, at)
 }
 
 // The savings of the steps are just what `improve` took off the starting cost, and it never adds
@@ -73,7 +73,7 @@ pub proof fn improving_never_hurts(region: Region, start: [Int], options: Option
       region.input(),
       options.late(),
       start.sorted(),
-      options.required,
+      options.limits(),
       plan.steps,
     )
   }
@@ -92,9 +92,10 @@ pub proof fn another_vehicle_never_hurts(
   }
 
   if region.plan_each(fewest, most, options) returns plans and at + 1 < plans.size {
-    (input, start) = (region.input(), grown(region.input(), options.late(), plans[at].posts))
-    descent.growing_costs_no_more(input, options.late(), plans[at].posts)
-    descent.savings_add_up(input, options.late(), start, options.required, plans[at + 1].steps)
+    (input, start) =
+      (region.input(), grown(region.input(), options.late(), options.limits(), plans[at].posts))
+    descent.growing_costs_no_more(input, options.late(), options.limits(), plans[at].posts)
+    descent.savings_add_up(input, options.late(), start, options.limits(), plans[at + 1].steps)
   }
 }
 
@@ -166,7 +167,7 @@ pub proof fn threads_never_change_a_plan(region: Region, vehicles: Int, a: Optio
   if region.plan(vehicles, a) returns one and region.plan(vehicles, b) returns other {
     plan_is_unique(
       region.input(),
-      filled(region.input(), a.late(), a.required, vehicles),
+      filled(region.input(), a.late(), a.limits(), vehicles),
       a,
       one,
       other,

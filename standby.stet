@@ -10,6 +10,7 @@ must terminate
 
 import ./engine/descent { filled, grown, is_descent }
 import ./engine/lateness
+import ./engine/limits
 import ./engine/matrix { Matrix }
 import ./engine/model
 import ./engine/roster { Roster }
@@ -24,6 +25,7 @@ pub type Step = descent.Step
 // Only claims use these.
 pub type Input = model.Input
 pub type Lateness = lateness.Lateness
+pub type Limits = limits.Limits
 
 // The time to give where a post can't reach an area. The cost counts it as a trip of 65,535.
 pub const no_route: u16 = tiles.no_route
@@ -132,6 +134,9 @@ pub fn Options.late(self) -> Lateness {
   Lateness { reach: @reach, penalty: @penalty }
 }
 
+// Which posts the search can't close, and which it can't open.
+pub fn Options.limits(self) -> Limits { Limits { required: @required } }
+
 pub data Plan {
   // Where the vehicles should wait, in rising order.
   posts: List<Int>,
@@ -143,15 +148,20 @@ pub data Plan {
 
 // The plan is where the best swaps lead from the start, and its service is the true one.
 pub spec fn Plan.is_reached_from(self, start: [Int], input: Input, options: Options) -> Bool {
-  is_descent(input, options.late(), start, options.required, @steps, @posts)
+  is_descent(input, options.late(), start, options.limits(), @steps, @posts)
     and @service.is_true_with(input, @posts, options.reach, options.penalty)
 }
 
 // The first plan is for `fewest` vehicles, and each other one starts from the one before.
 pub spec fn is_table(plans: [Plan], input: Input, fewest: Int, options: Options) -> Bool {
-  first = filled(input, options.late(), options.required, fewest)
+  first = filled(input, options.late(), options.limits(), fewest)
   every at, plan in plans {
-    start = if at == 0 { first } else { grown(input, options.late(), plans[at - 1].posts) }
+    start = if at == 0 {
+      first
+    } else {
+      grown(input, options.late(), options.limits(), plans[at - 1].posts)
+    }
+
     plan.is_reached_from(start, input, options)
   }
 }
@@ -226,7 +236,7 @@ pub fn Region.plan(self, vehicles: Int, options: Options) -> Plan fails Problem 
   claim if succeeds { @is_staffed(result.posts, vehicles, options.required) }
   claim if succeeds {
     result.is_reached_from(
-      filled(@input(), options.late(), options.required, vehicles),
+      filled(@input(), options.late(), options.limits(), vehicles),
       @input(),
       options,
     )
@@ -234,7 +244,7 @@ pub fn Region.plan(self, vehicles: Int, options: Options) -> Plan fails Problem 
 
   @check_request(vehicles, options.required)
   @check_penalty(options.penalty)
-  var search = Search.fill(@matrix, options.late(), options.required, vehicles, options.threads)
+  var search = Search.fill(@matrix, options.late(), options.limits(), vehicles, options.threads)
   @finish(edit search, options)
 }
 
@@ -242,7 +252,7 @@ pub fn Region.plan(self, vehicles: Int, options: Options) -> Plan fails Problem 
 // from the one before, so it never costs more than that one, and may differ from what `plan` gives.
 pub fn Region.plan_each(self, fewest: Int, most: Int, options: Options) -> List<Plan>
     fails Problem {
-  spec first = filled(@input(), options.late(), options.required, fewest)
+  spec first = filled(@input(), options.late(), options.limits(), fewest)
   spec posts_fit = @can_staff(fewest, options.required) and @can_staff(most, options.required)
 
   claim succeeds == (posts_fit and allows(@input(), options.penalty))
@@ -267,19 +277,24 @@ pub fn Region.plan_each(self, fewest: Int, most: Int, options: Options) -> List<
   @check_penalty(options.penalty)
   if most < fewest { return [] }
 
-  var search = Search.fill(@matrix, options.late(), options.required, fewest, options.threads)
+  var search = Search.fill(@matrix, options.late(), options.limits(), fewest, options.threads)
   var steps: List<List<Step>> = [search.settle(@matrix)]
   var sets: List<List<Int>> = [search.posts()]
   for vehicles in fewest..most {
-    invariant search.is_ready(@matrix, options.late(), options.required)
+    invariant search.is_ready(@matrix, options.late(), options.limits())
       and search.posts().size == vehicles
     invariant sets.size == vehicles - fewest + 1
       and steps.size == sets.size
       and sets.last() == search.posts()
     invariant every at, posts in sets { @is_staffed(posts, fewest + at, options.required) }
     invariant every at, posts in sets {
-      start = if at == 0 { first } else { grown(@input(), options.late(), sets[at - 1]) }
-      is_descent(@input(), options.late(), start, options.required, steps[at], posts)
+      start = if at == 0 {
+        first
+      } else {
+        grown(@input(), options.late(), options.limits(), sets[at - 1])
+      }
+
+      is_descent(@input(), options.late(), start, options.limits(), steps[at], posts)
     }
 
     search.grow(@matrix)
@@ -334,17 +349,17 @@ pub fn Region.smallest_fleet(self, fewest: Int, most: Int, options: Options, tar
   if most < fewest { return none }
 
   // The rest of the table is never made, so a generous `most` costs nothing once the target is met.
-  var search = Search.fill(@matrix, options.late(), options.required, fewest, options.threads)
+  var search = Search.fill(@matrix, options.late(), options.limits(), fewest, options.threads)
   spec var made: List<Plan> = []
   for vehicles in fewest..most + 1 {
-    invariant search.is_ready(@matrix, options.late(), options.required)
+    invariant search.is_ready(@matrix, options.late(), options.limits())
       and search.posts().size == max(vehicles - 1, fewest)
     invariant made.size == vehicles - fewest and is_table(made, @input(), fewest, options)
     invariant search.posts()
       == if made.last() is some(last) {
         last.posts
       } else {
-        filled(@input(), options.late(), options.required, fewest)
+        filled(@input(), options.late(), options.limits(), fewest)
       }
 
     invariant every earlier in made { not @input().meets(earlier.posts, options.reach, target) }
@@ -394,7 +409,7 @@ pub fn Region.improve(self, start: [Int], options: Options) -> Plan fails Proble
   }
 
   @check_penalty(options.penalty)
-  roster = Roster.new(@post_count(), options.required, open)
+  roster = Roster.new(@post_count(), options.limits(), open)
   var search = Search.new(@matrix, options.late(), roster, :two_nearest, options.threads)
   proof model.same_posts(search.posts(), start.sorted())
   @finish(edit search, options)
@@ -421,10 +436,10 @@ pub spec fn Region.is_staffed(self, posts: [Int], vehicles: Int, required: [Int]
 }
 
 fn Region.finish(self, edit search: Search, options: Options) -> Plan {
-  proved require search.is_ready(@matrix, options.late(), options.required)
+  proved require search.is_ready(@matrix, options.late(), options.limits())
   claim @is_staffed(result.posts, (old search).posts().size, options.required)
   claim result.is_reached_from((old search).posts(), @input(), options)
-  claim search.is_ready(@matrix, options.late(), options.required)
+  claim search.is_ready(@matrix, options.late(), options.limits())
     and search.posts() == result.posts
 
   steps = search.settle(@matrix)
@@ -492,7 +507,7 @@ internal proof fn plan_is_unique(input: Input, start: [Int], options: Options, a
     input,
     options.late(),
     start,
-    options.required,
+    options.limits(),
     a.steps,
     a.posts,
     b.steps,
@@ -513,9 +528,14 @@ internal proof fn tables_agree(
     short.size <= long.size
   claim every at in 0..short.size { short[at] == long[at] }
 
-  first = filled(input, options.late(), options.required, fewest)
+  first = filled(input, options.late(), options.limits(), fewest)
   prove every at in 0..short.size { short[at] == long[at] } by {
-    start = if at == 0 { first } else { grown(input, options.late(), short[at - 1].posts) }
+    start = if at == 0 {
+      first
+    } else {
+      grown(input, options.late(), options.limits(), short[at - 1].posts)
+    }
+
     plan_is_unique(input, start, options, short[at], long[at])
   }
 }

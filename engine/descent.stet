@@ -4,24 +4,27 @@
 part proofs/descent
 
 import ./lateness { Lateness }
+import ./limits { Limits }
 import ./model { Input }
 
 // A swap that the search accepted, and how much it lowered the cost.
 pub data Step { close: Int, open: Int, saving: Int }
 
-// No single swap of a post that isn't required lowers the cost.
-pub spec fn is_settled(input: Input, late: Lateness, posts: [Int], required: [Int]) -> Bool {
+// No single swap of a post that isn't required, for one that's available, lowers the cost.
+pub spec fn is_settled(input: Input, late: Lateness, posts: [Int], limits: Limits) -> Bool {
   every close in posts {
-    required.has(close)
-      or every open in 0..input.times.size { input.saving(late, posts, close, open) <= 0 }
+    limits.required.has(close) or every open in 0..input.times.size {
+      limits.unavailable.has(open) or input.saving(late, posts, close, open) <= 0
+    }
   }
 }
 
 // The swap is allowed, and lowers the cost by just what it says.
-pub spec fn Step.helps(self, input: Input, late: Lateness, posts: [Int], required: [Int]) -> Bool {
+pub spec fn Step.helps(self, input: Input, late: Lateness, posts: [Int], limits: Limits) -> Bool {
   posts.has(@close)
-    and not required.has(@close)
+    and not limits.required.has(@close)
     and input.can_open(posts, @open)
+    and not limits.unavailable.has(@open)
     and @saving > 0
     and @saving == input.saving(late, posts, @close, @open)
 }
@@ -32,18 +35,12 @@ pub spec fn Step.beats(self, close: Int, open: Int, saving: Int) -> Bool {
     or (saving == @saving and (@close < close or (@close == close and @open <= open)))
 }
 
-pub spec fn Step.is_best(
-  self,
-  input: Input,
-  late: Lateness,
-  posts: [Int],
-  required: [Int],
-) -> Bool {
+pub spec fn Step.is_best(self, input: Input, late: Lateness, posts: [Int], limits: Limits) -> Bool {
   opaque
 
-  @helps(input, late, posts, required) and every close in posts {
-    required.has(close) or every open in 0..input.times.size {
-      @beats(close, open, input.saving(late, posts, close, open))
+  @helps(input, late, posts, limits) and every close in posts {
+    limits.required.has(close) or every open in 0..input.times.size {
+      limits.unavailable.has(open) or @beats(close, open, input.saving(late, posts, close, open))
     }
   }
 }
@@ -57,13 +54,13 @@ pub spec fn are_best(
   input: Input,
   late: Lateness,
   start: [Int],
-  required: [Int],
+  limits: Limits,
   steps: [Step],
 ) -> Bool {
   last = steps.last() else return true
   earlier = steps[..steps.size - 1]
-  are_best(input, late, start, required, earlier)
-    and last.is_best(input, late, posts_after(input, start, earlier), required)
+  are_best(input, late, start, limits, earlier)
+    and last.is_best(input, late, posts_after(input, start, earlier), limits)
 }
 
 // The steps lead from the start to the end, each is the best swap there is, and then none helps.
@@ -71,42 +68,53 @@ pub spec fn is_descent(
   input: Input,
   late: Lateness,
   start: [Int],
-  required: [Int],
+  limits: Limits,
   steps: [Step],
   end: [Int],
 ) -> Bool {
   opaque
 
   end == posts_after(input, start, steps)
-    and are_best(input, late, start, required, steps)
-    and is_settled(input, late, end, required)
+    and are_best(input, late, start, limits, steps)
+    and is_settled(input, late, end, limits)
 }
 
-// Opening the post lowers the cost most, and it's the lowest that does.
-pub spec fn is_most_useful(input: Input, late: Lateness, posts: [Int], post: Int) -> Bool {
-  input.can_open(posts, post) and every other in 0..input.times.size {
-    (gain, rival) = (input.gain(late, posts, post), input.gain(late, posts, other))
-    posts.has(other) or rival < gain or (rival == gain and post <= other)
-  }
+// Of the available posts, opening this one lowers the cost most, and it's the lowest that does.
+pub spec fn is_most_useful(
+  input: Input,
+  late: Lateness,
+  limits: Limits,
+  posts: [Int],
+  post: Int,
+) -> Bool {
+  input.can_open(posts, post)
+    and not limits.unavailable.has(post)
+    and every other in 0..input.times.size {
+      (gain, rival) = (input.gain(late, posts, post), input.gain(late, posts, other))
+      posts.has(other)
+        or limits.unavailable.has(other)
+        or rival < gain
+        or (rival == gain and post <= other)
+    }
 }
 
 // The posts with the most useful one added.
-pub spec fn grown(input: Input, late: Lateness, posts: [Int]) -> List<Int> {
+pub spec fn grown(input: Input, late: Lateness, limits: Limits, posts: [Int]) -> List<Int> {
   opaque
 
-  best = input.candidates().first_where(post => is_most_useful(input, late, posts, post))
+  best = input.candidates().first_where(post => is_most_useful(input, late, limits, posts, post))
     else return posts
   input.added(posts, best)
 }
 
 // The required posts, grown until there's one for each vehicle.
-pub spec fn filled(input: Input, late: Lateness, required: [Int], vehicles: Int) -> List<Int> {
+pub spec fn filled(input: Input, late: Lateness, limits: Limits, vehicles: Int) -> List<Int> {
   decreases vehicles
 
-  fewest = input.candidates().filter(post => required.has(post))
+  fewest = input.candidates().filter(post => limits.required.has(post))
   if vehicles <= fewest.size {
     fewest
   } else {
-    grown(input, late, filled(input, late, required, vehicles - 1))
+    grown(input, late, limits, filled(input, late, limits, vehicles - 1))
   }
 }

@@ -89,6 +89,11 @@ pub spec fn Input.serves(self, posts: [Int], post: Int, area: Int) -> Bool {
 
 pub spec fn Input.is_post(self, post: Int) -> Bool { 0 <= post < @times.size }
 
+// How many posts are left without these, if they're real ones.
+pub spec fn Input.available_count(self, unavailable: [Int]) -> Int {
+  @times.size - Set.of(unavailable).size
+}
+
 pub spec fn Input.candidates(self) -> List<Int> {
   claim every post in 0..@times.size { result.has(post) } by { prove result[post] == post }
 

@@ -1,25 +1,29 @@
 // Which posts are open. Every change to that goes through this module, so however the search
-// misjudges a swap, it can't close a required post or change the number of posts.
+// misjudges a swap, it can't close a required post, open an unavailable one or change the number of
+// posts.
 
+import ./limits { Limits }
 import ./model { is_rising }
 
 pub type Roster {
   pub readonly post_count: Size,
   pub readonly required: Set<Int>,
+  pub readonly unavailable: Set<Int>,
   pub readonly open: Set<Int>,
 
-  // The required posts, as the caller listed them.
-  pub readonly requested: ProofOnly<List<Int>>,
+  // The required and unavailable posts, as the caller listed them.
+  pub readonly requested: ProofOnly<Limits>,
 }
-  claim every post: Int { @required.has(post) == @requested.has(post) }
-  claim every post in @open { 0 <= post < @post_count }
+  claim every post: Int { @required.has(post) == @requested.required.has(post) }
+  claim every post: Int { @unavailable.has(post) == @requested.unavailable.has(post) }
+  claim every post in @open { 0 <= post < @post_count and not @unavailable.has(post) }
   claim every post in @required { @open.has(post) }
 
 // An exchange of one open post for a closed one.
 pub data Swap { close: Int, open: Int }
 
-pub spec fn Roster.is_for(self, post_count: Int, required: [Int]) -> Bool {
-  @post_count == post_count and @requested == required
+pub spec fn Roster.is_for(self, post_count: Int, limits: Limits) -> Bool {
+  @post_count == post_count and @requested == limits
 }
 
 // These are just the open posts, in rising order.
@@ -30,16 +34,24 @@ pub spec fn Roster.is_listed(self, posts: [Int]) -> Bool {
     and (every post in @open { posts.has(post) })
 }
 
-pub fn Roster.new(post_count: Size, required: [Int], take open: Set<Int>) -> Roster {
-  proved require every post in open { 0 <= post < post_count }
-  proved require every post in required { open.has(post) }
+pub fn Roster.new(post_count: Size, limits: Limits, take open: Set<Int>) -> Roster {
+  proved require every post in open { 0 <= post < post_count and not limits.unavailable.has(post) }
+  proved require every post in limits.required { open.has(post) }
   claim result.post_count == post_count and identical(result.open, old open)
-  claim result.required == Set.of(required) and result.requested == required
+  claim result.required == Set.of(limits.required) and result.requested == limits
 
-  Roster { post_count, required: Set.of(required), open, requested: proof_only(required) }
+  Roster {
+    post_count,
+    required: Set.of(limits.required),
+    unavailable: Set.of(limits.unavailable),
+    open,
+    requested: proof_only(limits),
+  }
 }
 
-pub fn Roster.can_open(self, post: Int) -> Bool { 0 <= post < @post_count and not @open.has(post) }
+pub fn Roster.can_open(self, post: Int) -> Bool {
+  0 <= post < @post_count and not @open.has(post) and not @unavailable.has(post)
+}
 
 pub fn Roster.can_close(self, post: Int) -> Bool { @open.has(post) and not @required.has(post) }
 

@@ -6,6 +6,7 @@ import ./descent {
   Step, are_best, filled, grown, is_descent, is_most_useful, is_settled, posts_after,
 }
 import ./lateness { Lateness }
+import ./limits { Limits }
 import ./matrix { Matrix }
 import ./model { same_posts }
 import ./roster { Roster, Swap }
@@ -18,18 +19,18 @@ pub type Search { roster: Roster, scores: Scores }
 pub fn Search.posts(self) -> [Int] { @scores.posts }
 
 // The scores are exact for the roster's posts, and have a row for each that could close.
-spec fn Search.is_scored(self, matrix: Matrix, late: Lateness, required: [Int]) -> Bool {
-  @roster.is_for(matrix.post_count, required)
+spec fn Search.is_scored(self, matrix: Matrix, late: Lateness, limits: Limits) -> Bool {
+  @roster.is_for(matrix.post_count, limits)
     and @roster.is_listed(@scores.posts)
     and @scores.is_exact(matrix)
     and @scores.late == late
     and every post in @scores.posts {
-      @scores.has_row(post) == (@scores.depth is :two_nearest and not required.has(post))
+      @scores.has_row(post) == (@scores.depth is :two_nearest and not limits.required.has(post))
     }
 }
 
-pub spec fn Search.is_ready(self, matrix: Matrix, late: Lateness, required: [Int]) -> Bool {
-  @is_scored(matrix, late, required) and @scores.depth is :two_nearest
+pub spec fn Search.is_ready(self, matrix: Matrix, late: Lateness, limits: Limits) -> Bool {
+  @is_scored(matrix, late, limits) and @scores.depth is :two_nearest
 }
 
 pub fn Search.new(
@@ -52,25 +53,33 @@ pub fn Search.new(
 pub fn Search.fill(
   matrix: Matrix,
   late: Lateness,
-  required: [Int],
+  limits: Limits,
   vehicles: Int,
   threads: Threads,
 ) -> Search {
-  proved require every post in required { matrix.input.is_post(post) }
-  proved require Set.of(required).size <= vehicles <= matrix.post_count
-  claim result.is_ready(matrix, late, required) and result.posts().size == vehicles
-  claim result.posts() == filled(matrix.input, late, required, vehicles)
+  proved require every post in limits.required {
+    matrix.input.is_post(post) and not limits.unavailable.has(post)
+  }
 
-  var roster = Roster.new(matrix.post_count, required, Set.of(required))
+  proved require Set.of(limits.required).size
+    <= vehicles
+    <= matrix.input.available_count(limits.unavailable)
+  claim result.is_ready(matrix, late, limits) and result.posts().size == vehicles
+  claim result.posts() == filled(matrix.input, late, limits, vehicles)
+
+  var roster = Roster.new(matrix.post_count, limits, Set.of(limits.required))
   fewest = roster.open.size
-  proof same_posts(roster.posts(), matrix.input.candidates().filter(post => required.has(post)))
-  prove roster.is_listed(filled(matrix.input, late, required, fewest))
+  proof same_posts(
+    roster.posts(),
+    matrix.input.candidates().filter(post => limits.required.has(post)),
+  )
+  prove roster.is_listed(filled(matrix.input, late, limits, fewest))
   if fewest < vehicles {
     var filling = Search.new(matrix, late, roster, :nearest, threads)
-    proof same_posts(filling.posts(), filled(matrix.input, late, required, fewest))
+    proof same_posts(filling.posts(), filled(matrix.input, late, limits, fewest))
     for count in fewest..vehicles {
-      invariant filling.is_scored(matrix, late, required) and filling.posts().size == count
-      invariant filling.posts() == filled(matrix.input, late, required, count)
+      invariant filling.is_scored(matrix, late, limits) and filling.posts().size == count
+      invariant filling.posts() == filled(matrix.input, late, limits, count)
 
       filling.grow(matrix)
     }
@@ -79,31 +88,35 @@ pub fn Search.fill(
   }
 
   search = Search.new(matrix, late, roster, :two_nearest, threads)
-  proof same_posts(search.posts(), filled(matrix.input, late, required, vehicles))
+  proof same_posts(search.posts(), filled(matrix.input, late, limits, vehicles))
   search
 }
 
-// Opens the post that lowers the cost most. If none lowers it, that's the lowest closed post.
+// Opens the available post that lowers the cost most. If none lowers it, that's the lowest closed
+// one.
 pub fn Search.grow(edit self, matrix: Matrix) {
   spec late = old @scores.late
-  spec required = old @roster.requested
+  spec limits = old @roster.requested
 
-  proved require @is_scored(matrix, late, required), @posts().size < matrix.post_count
-  claim @is_scored(matrix, late, required) and @scores.depth == old @scores.depth
-  claim @posts() == grown(matrix.input, late, (old self).posts())
+  proved require @is_scored(matrix, late, limits),
+    @posts().size < matrix.input.available_count(limits.unavailable)
+  claim @is_scored(matrix, late, limits) and @scores.depth == old @scores.depth
+  claim @posts() == grown(matrix.input, late, limits, (old self).posts())
     and @posts().size == (old self).posts().size + 1
 
   post = @best_opening(matrix)
-  proof descent.only_one_is_most_useful(matrix.input, late, @posts(), post)
+  proof descent.only_one_is_most_useful(matrix.input, late, limits, @posts(), post)
   @roster.add(post)
   @scores.update(matrix, post, none)
 }
 
 fn Search.best_opening(self, matrix: Matrix) -> Int {
   spec late = @scores.late
+  spec limits = @roster.requested
 
-  proved require @is_scored(matrix, late, @roster.requested), @posts().size < matrix.post_count
-  claim is_most_useful(matrix.input, late, @posts(), result)
+  proved require @is_scored(matrix, late, limits),
+    @posts().size < matrix.input.available_count(limits.unavailable)
+  claim is_most_useful(matrix.input, late, limits, @posts(), result)
 
   var best = 0, most = -1
   for post, seat in matrix.seats {
@@ -111,10 +124,13 @@ fn Search.best_opening(self, matrix: Matrix) -> Int {
       or (most >= 0
         and best < post
         and matrix.input.can_open(@posts(), best)
+        and not limits.unavailable.has(best)
         and most == matrix.input.gain(late, @posts(), best))
     invariant every other in 0..post {
       rival = matrix.input.gain(late, @posts(), other)
-      @posts().has(other) or (most >= 0 and (rival < most or (rival == most and best <= other)))
+      @posts().has(other)
+        or limits.unavailable.has(other)
+        or (most >= 0 and (rival < most or (rival == most and best <= other)))
     }
 
     gain = @scores.tally.gain(seat)
@@ -122,9 +138,13 @@ fn Search.best_opening(self, matrix: Matrix) -> Int {
     if gain > most and @roster.can_open(post) { (best, most) = (post, gain) }
   }
 
-  // There are fewer open posts than candidates, so some post was closed.
+  // There are fewer open posts than available ones, so one of those was closed.
   proof if most == -1 {
-    pigeonhole(range_list(0, matrix.post_count), post => post, @posts())
+    pigeonhole(
+      range_list(0, matrix.post_count),
+      post => post,
+      @posts() + Set.of(limits.unavailable).keys(),
+    )
   }
 
   best
@@ -133,21 +153,21 @@ fn Search.best_opening(self, matrix: Matrix) -> Int {
 // Makes the best swap until none lowers the cost, and returns those that it made.
 pub fn Search.settle(edit self, matrix: Matrix) -> List<Step> {
   spec late = old @scores.late
-  spec required = old @roster.requested
+  spec limits = old @roster.requested
   spec start = (old self).posts()
 
-  proved require @is_ready(matrix, late, required)
-  claim @is_ready(matrix, late, required) and @posts().size == start.size
-  claim is_descent(matrix.input, late, start, required, result, @posts())
+  proved require @is_ready(matrix, late, limits)
+  claim @is_ready(matrix, late, limits) and @posts().size == start.size
+  claim is_descent(matrix.input, late, start, limits, result, @posts())
 
   var steps = List<Step>()
   while @best_step(matrix) is some(step) {
     decreases matrix.input.cost_with(late, @posts())
 
     // Every swap so far was the best one for the posts at the time.
-    invariant @is_ready(matrix, late, required)
+    invariant @is_ready(matrix, late, limits)
       and @posts() == posts_after(matrix.input, start, steps)
-      and are_best(matrix.input, late, start, required, steps)
+      and are_best(matrix.input, late, start, limits, steps)
 
     @make(matrix, step)
     steps.push(step)
@@ -158,11 +178,10 @@ pub fn Search.settle(edit self, matrix: Matrix) -> List<Step> {
 
 fn Search.make(edit self, matrix: Matrix, step: Step) {
   spec late = old @scores.late
-  spec required = old @roster.requested
+  spec limits = old @roster.requested
 
-  proved require @is_ready(matrix, late, required),
-    step.helps(matrix.input, late, @posts(), required)
-  claim @is_ready(matrix, late, required) and @posts().size == (old self).posts().size
+  proved require @is_ready(matrix, late, limits), step.helps(matrix.input, late, @posts(), limits)
+  claim @is_ready(matrix, late, limits) and @posts().size == (old self).posts().size
   claim @posts() == matrix.input.swapped((old self).posts(), step.close, step.open)
 
   @roster.swap(Swap { close: step.close, open: step.open })
@@ -172,29 +191,31 @@ fn Search.make(edit self, matrix: Matrix, step: Step) {
 // The swap that saves the most, if any saves something.
 fn Search.best_step(self, matrix: Matrix) -> Step? {
   spec late = @scores.late
-  spec required = @roster.requested
+  spec limits = @roster.requested
 
-  proved require @is_ready(matrix, late, required)
+  proved require @is_ready(matrix, late, limits)
   claim if result is some(step) {
-    step.is_best(matrix.input, late, @posts(), required)
+    step.is_best(matrix.input, late, @posts(), limits)
   } else {
-    is_settled(matrix.input, late, @posts(), required)
+    is_settled(matrix.input, late, @posts(), limits)
   }
 
   var best: Step? = none
   for done, close in @scores.posts {
     invariant if best is some(step) {
-      step.helps(matrix.input, late, @posts(), required) and @posts()[..done].has(step.close)
+      step.helps(matrix.input, late, @posts(), limits) and @posts()[..done].has(step.close)
     }
 
     invariant every earlier in @posts()[..done] {
-      required.has(earlier) or every open in 0..matrix.post_count {
+      limits.required.has(earlier) or every open in 0..matrix.post_count {
         saving = matrix.input.saving(late, @posts(), earlier, open)
-        if best is some(step) { step.beats(earlier, open, saving) } else { saving <= 0 }
+        limits.unavailable.has(open)
+          or if best is some(step) { step.beats(earlier, open, saving) } else { saving <= 0 }
       }
     }
 
-    if best_replacement(matrix, @scores, close, best?.saving else 0) is some(offer) {
+    if best_replacement(matrix, @scores, close, @roster.unavailable, best?.saving else 0)
+        is some(offer) {
       best = Step { close, open: offer.post, saving: offer.saving }
     }
   }
@@ -202,19 +223,28 @@ fn Search.best_step(self, matrix: Matrix) -> Step? {
   best
 }
 
-// The best post to open in place of one, if that could close, and the swap saves over `to_beat`.
-fn best_replacement(matrix: Matrix, scores: Scores, close: Int, to_beat: Int) -> Offer? {
+// The best available post to open in place of one, if that could close, and the swap saves over
+// `to_beat`.
+fn best_replacement(
+  matrix: Matrix,
+  scores: Scores,
+  close: Int,
+  unavailable: Set<Int>,
+  to_beat: Int,
+) -> Offer? {
   proved require scores.is_exact(matrix), scores.posts.has(close), to_beat >= 0
   claim if result is some(offer) {
     scores.has_row(close)
       and matrix.input.can_open(scores.posts, offer.post)
+      and not unavailable.has(offer.post)
       and offer.saving > to_beat
       and offer.saving == matrix.input.saving(scores.late, scores.posts, close, offer.post)
   }
 
   claim if scores.has_row(close) {
     every open in 0..matrix.post_count {
-      beats(result, to_beat, open, matrix.input.saving(scores.late, scores.posts, close, open))
+      unavailable.has(open)
+        or beats(result, to_beat, open, matrix.input.saving(scores.late, scores.posts, close, open))
     }
   }
 
@@ -227,7 +257,7 @@ fn best_replacement(matrix: Matrix, scores: Scores, close: Int, to_beat: Int) ->
     saving_is_true(scores, matrix, close, row, seat)
   }
 
-  best = scores.tally.best_replacement(row, matrix.posts, Set(), to_beat)
+  best = scores.tally.best_replacement(row, matrix.posts, unavailable, to_beat)
 
   best
 }
