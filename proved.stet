@@ -155,7 +155,10 @@ pub proof fn a_penalty_changes_only_the_cost(
 }
 
 spec fn differ_only_in_threads(a: Options, b: Options) -> Bool {
-  a.reach == b.reach and a.penalty == b.penalty and a.required == b.required
+  a.reach == b.reach
+    and a.penalty == b.penalty
+    and a.required == b.required
+    and a.unavailable == b.unavailable
 }
 
 pub proof fn threads_never_change_a_plan(region: Region, vehicles: Int, a: Options, b: Options) {
@@ -167,7 +170,7 @@ pub proof fn threads_never_change_a_plan(region: Region, vehicles: Int, a: Optio
   if region.plan(vehicles, a) returns one and region.plan(vehicles, b) returns other {
     plan_is_unique(
       region.input(),
-      filled(region.input(), a.late(), a.limits(), vehicles),
+      filled(region.input(), a.late(), a.limits(), a.required, vehicles),
       a,
       one,
       other,

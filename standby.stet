@@ -13,7 +13,6 @@ import ./engine/lateness
 import ./engine/limits
 import ./engine/matrix { Matrix }
 import ./engine/model
-import ./engine/roster { Roster }
 import ./engine/search { Search }
 import ./engine/service
 import ./engine/tiles
@@ -50,6 +49,7 @@ pub type Problem =
   | too_many_vehicles(vehicles: Int, posts: Int)
   | penalty_too_large(penalty: Int, largest: Int)
   | target_out_of_range(Int)
+  | required_post_unavailable(Int)
 
 Problem is Shown {
   fn text(self) -> Text {
@@ -70,6 +70,7 @@ Problem is Shown {
         "penalty {penalty.with_commas()} is over this region's largest, {largest.with_commas()}"
       :target_out_of_range(target) =>
         "target {target.with_commas()} isn't from 0 to {every_call.with_commas()}"
+      :required_post_unavailable(post) => "post {post} is required, but is unavailable"
     }
   }
 }
@@ -78,6 +79,7 @@ Problem is Shown {
 pub spec data Request {
   posts: List<Int> = [],
   required: List<Int> = [],
+  unavailable: List<Int> = [],
   counts: List<Int> = [],
   penalty: u32 = 0,
   target: Int = 0,
@@ -89,20 +91,28 @@ pub spec fn Problem.is_true(self, input: Input, asked: Request) -> Bool {
     :wrong_row_size(post, size, areas) =>
       input.times.get(post)?.size == size and areas == input.calls.size and size != areas
     :too_many_calls => input.calls.sum() > max_total_calls
-    :unknown_post(post) =>
-      (asked.posts.has(post) or asked.required.has(post)) and not input.is_post(post)
+    :unknown_post(post) => (asked.posts.has(post)
+        or asked.required.has(post)
+        or asked.unavailable.has(post))
+      and not input.is_post(post)
     :repeated_post(post) => asked.posts.count(other => other == post) > 1
     :required_post_missing(post) =>
       asked.required.has(post) and not asked.posts.has(post) and asked.counts.is_empty()
     :too_few_vehicles(vehicles, required) =>
       asked.counts.has(vehicles) and required == Set.of(asked.required).size and vehicles < required
-    :too_many_vehicles(vehicles, posts) =>
-      asked.counts.has(vehicles) and posts == input.times.size and vehicles > posts
+    :too_many_vehicles(vehicles, posts) => (if asked.counts.is_empty() {
+      vehicles == asked.posts.size
+    } else {
+      asked.counts.has(vehicles)
+    })
+      and posts == input.available_count(asked.unavailable)
+      and vehicles > posts
     :penalty_too_large(penalty, largest) => penalty == asked.penalty
       and penalty > largest
       and allows(input, largest)
       and not allows(input, largest + 1)
     :target_out_of_range(target) => target == asked.target and not 0 <= target <= 10_000
+    :required_post_unavailable(post) => asked.required.has(post) and asked.unavailable.has(post)
   }
 }
 
@@ -125,6 +135,9 @@ pub data Options {
   // Each late call adds this to the cost, in the unit of the times. With none, the reach doesn't
   // affect the choice of posts.
   penalty: u32 = 0,
+
+  // Posts that can't be used for this request. None of them can be required too.
+  unavailable: List<Int> = [],
 }
 
 // What the cost depends on, besides the posts.
@@ -135,7 +148,11 @@ pub fn Options.late(self) -> Lateness {
 }
 
 // Which posts the search can't close, and which it can't open.
-pub fn Options.limits(self) -> Limits { Limits { required: @required } }
+pub fn Options.limits(self) -> Limits {
+  claim result.required == @required and result.unavailable == @unavailable
+
+  Limits { required: @required, unavailable: @unavailable }
+}
 
 pub data Plan {
   // Where the vehicles should wait, in rising order.
@@ -154,7 +171,7 @@ pub spec fn Plan.is_reached_from(self, start: [Int], input: Input, options: Opti
 
 // The first plan is for `fewest` vehicles, and each other one starts from the one before.
 pub spec fn is_table(plans: [Plan], input: Input, fewest: Int, options: Options) -> Bool {
-  first = filled(input, options.late(), options.limits(), fewest)
+  first = filled(input, options.late(), options.limits(), options.required, fewest)
   every at, plan in plans {
     start = if at == 0 {
       first
@@ -221,30 +238,38 @@ pub fn Region.assess(self, posts: [Int], reach: u16, penalty: u32 = 0) -> Servic
 // Chooses a post for each vehicle. It opens the required posts, adds the most useful one until
 // there are enough, and then swaps until no single swap lowers the cost.
 pub fn Region.plan(self, vehicles: Int, options: Options) -> Plan fails Problem {
-  spec posts_fit = @can_staff(vehicles, options.required)
+  spec posts_fit = @can_staff(vehicles, options)
 
   claim succeeds == (posts_fit and allows(@input(), options.penalty))
   claim if fails :penalty_too_large(_, _) { posts_fit }
   claim if fails Problem(problem) {
     problem.is_true(@input(), Request {
       required: options.required,
+      unavailable: options.unavailable,
       counts: [vehicles],
       penalty: options.penalty,
     })
   }
 
-  claim if succeeds { @is_staffed(result.posts, vehicles, options.required) }
+  claim if succeeds { @is_staffed(result.posts, vehicles, options) }
   claim if succeeds {
     result.is_reached_from(
-      filled(@input(), options.late(), options.limits(), vehicles),
+      filled(@input(), options.late(), options.limits(), options.required, vehicles),
       @input(),
       options,
     )
   }
 
-  @check_request(vehicles, options.required)
+  @check_request(vehicles, options)
   @check_penalty(options.penalty)
-  var search = Search.fill(@matrix, options.late(), options.limits(), vehicles, options.threads)
+  var search = Search.fill(
+    @matrix,
+    options.late(),
+    options.limits(),
+    options.required,
+    vehicles,
+    options.threads,
+  )
   @finish(edit search, options)
 }
 
@@ -252,14 +277,15 @@ pub fn Region.plan(self, vehicles: Int, options: Options) -> Plan fails Problem 
 // from the one before, so it never costs more than that one, and may differ from what `plan` gives.
 pub fn Region.plan_each(self, fewest: Int, most: Int, options: Options) -> List<Plan>
     fails Problem {
-  spec first = filled(@input(), options.late(), options.limits(), fewest)
-  spec posts_fit = @can_staff(fewest, options.required) and @can_staff(most, options.required)
+  spec first = filled(@input(), options.late(), options.limits(), options.required, fewest)
+  spec posts_fit = @can_staff(fewest, options) and @can_staff(most, options)
 
   claim succeeds == (posts_fit and allows(@input(), options.penalty))
   claim if fails :penalty_too_large(_, _) { posts_fit }
   claim if fails Problem(problem) {
     problem.is_true(@input(), Request {
       required: options.required,
+      unavailable: options.unavailable,
       counts: [fewest, most],
       penalty: options.penalty,
     })
@@ -267,17 +293,24 @@ pub fn Region.plan_each(self, fewest: Int, most: Int, options: Options) -> List<
 
   claim if succeeds { result.size == max(most - fewest + 1, 0) }
   claim if succeeds {
-    every at, plan in result { @is_staffed(plan.posts, fewest + at, options.required) }
+    every at, plan in result { @is_staffed(plan.posts, fewest + at, options) }
   }
 
   claim if succeeds { is_table(result, @input(), fewest, options) }
 
-  @check_request(fewest, options.required)
-  @check_request(most, options.required)
+  @check_request(fewest, options)
+  @check_request(most, options)
   @check_penalty(options.penalty)
   if most < fewest { return [] }
 
-  var search = Search.fill(@matrix, options.late(), options.limits(), fewest, options.threads)
+  var search = Search.fill(
+    @matrix,
+    options.late(),
+    options.limits(),
+    options.required,
+    fewest,
+    options.threads,
+  )
   var steps: List<List<Step>> = [search.settle(@matrix)]
   var sets: List<List<Int>> = [search.posts()]
   for vehicles in fewest..most {
@@ -286,7 +319,7 @@ pub fn Region.plan_each(self, fewest: Int, most: Int, options: Options) -> List<
     invariant sets.size == vehicles - fewest + 1
       and steps.size == sets.size
       and sets.last() == search.posts()
-    invariant every at, posts in sets { @is_staffed(posts, fewest + at, options.required) }
+    invariant every at, posts in sets { @is_staffed(posts, fewest + at, options) }
     invariant every at, posts in sets {
       start = if at == 0 {
         first
@@ -323,7 +356,7 @@ pub fn Region.plan_each(self, fewest: Int, most: Int, options: Options) -> List<
 // couldn't meet the target, and a later plan of the table may miss it.
 pub fn Region.smallest_fleet(self, fewest: Int, most: Int, options: Options, target: Int) -> Plan?
     fails Problem {
-  spec posts_fit = @can_staff(fewest, options.required) and @can_staff(most, options.required)
+  spec posts_fit = @can_staff(fewest, options) and @can_staff(most, options)
   spec has_table = posts_fit and allows(@input(), options.penalty)
 
   claim succeeds == (has_table and 0 <= target <= 10_000)
@@ -332,6 +365,7 @@ pub fn Region.smallest_fleet(self, fewest: Int, most: Int, options: Options, tar
   claim if fails Problem(problem) {
     problem.is_true(@input(), Request {
       required: options.required,
+      unavailable: options.unavailable,
       counts: [fewest, most],
       penalty: options.penalty,
       target,
@@ -342,14 +376,21 @@ pub fn Region.smallest_fleet(self, fewest: Int, most: Int, options: Options, tar
     result == plans.first_where(plan => @input().meets(plan.posts, options.reach, target))
   }
 
-  @check_request(fewest, options.required)
-  @check_request(most, options.required)
+  @check_request(fewest, options)
+  @check_request(most, options)
   @check_penalty(options.penalty)
   if not 0 <= target <= every_call { fail :target_out_of_range(target) }
   if most < fewest { return none }
 
   // The rest of the table is never made, so a generous `most` costs nothing once the target is met.
-  var search = Search.fill(@matrix, options.late(), options.limits(), fewest, options.threads)
+  var search = Search.fill(
+    @matrix,
+    options.late(),
+    options.limits(),
+    options.required,
+    fewest,
+    options.threads,
+  )
   spec var made: List<Plan> = []
   for vehicles in fewest..most + 1 {
     invariant search.is_ready(@matrix, options.late(), options.limits())
@@ -359,7 +400,7 @@ pub fn Region.smallest_fleet(self, fewest: Int, most: Int, options: Options, tar
       == if made.last() is some(last) {
         last.posts
       } else {
-        filled(@input(), options.late(), options.limits(), fewest)
+        filled(@input(), options.late(), options.limits(), options.required, fewest)
       }
 
     invariant every earlier in made { not @input().meets(earlier.posts, options.reach, target) }
@@ -385,9 +426,14 @@ pub fn Region.smallest_fleet(self, fewest: Int, most: Int, options: Options, tar
   none
 }
 
-// Swaps posts, starting from these, until no single swap lowers the cost.
+// Swaps posts, starting from these, until no single swap lowers the cost. First it takes out any
+// that are unavailable, and adds the most useful post once for each. Those moves aren't steps.
 pub fn Region.improve(self, start: [Int], options: Options) -> Plan fails Problem {
-  spec posts_fit = @are_distinct(start) and every post in options.required { start.has(post) }
+  spec posts_fit = @are_distinct(start)
+    and @are_consistent(options)
+    and start.size <= @input().available_count(options.unavailable)
+    and every post in options.required { start.has(post) }
+  spec moved = filled(@input(), options.late(), options.limits(), start, start.size)
 
   claim succeeds == (posts_fit and allows(@input(), options.penalty))
   claim if fails :penalty_too_large(_, _) { posts_fit }
@@ -395,23 +441,24 @@ pub fn Region.improve(self, start: [Int], options: Options) -> Plan fails Proble
     problem.is_true(@input(), Request {
       posts: start,
       required: options.required,
+      unavailable: options.unavailable,
       penalty: options.penalty,
     })
   }
 
-  claim if succeeds { @is_staffed(result.posts, start.size, options.required) }
-  claim if succeeds { result.is_reached_from(start.sorted(), @input(), options) }
+  claim if succeeds { @is_staffed(result.posts, start.size, options) }
+  claim if succeeds { result.is_reached_from(moved, @input(), options) }
 
   open = @distinct(start)
-  @check_known(options.required)
+  @check_limits(options)
   if options.required.first_where(post => not open.has(post)) is some(post) {
     fail :required_post_missing(post)
   }
 
+  @check_room(start.size, options.unavailable)
   @check_penalty(options.penalty)
-  roster = Roster.new(@post_count(), options.limits(), open)
-  var search = Search.new(@matrix, options.late(), roster, :two_nearest, options.threads)
-  proof model.same_posts(search.posts(), start.sorted())
+  var search =
+    Search.fill(@matrix, options.late(), options.limits(), start, start.size, options.threads)
   @finish(edit search, options)
 }
 
@@ -421,23 +468,30 @@ pub spec fn Region.are_distinct(self, posts: [Int]) -> Bool {
     and (every at in 0..posts.size { not posts[..at].has(posts[at]) })
 }
 
-// The required posts are real, there's a vehicle for each of them, and a post for each vehicle.
-pub spec fn Region.can_staff(self, vehicles: Int, required: [Int]) -> Bool {
-  (every post in required { @input().is_post(post) })
-    and Set.of(required).size <= vehicles <= @input().times.size
+// The required and the unavailable posts are real, and no post is both.
+pub spec fn Region.are_consistent(self, options: Options) -> Bool {
+  (every post in options.required { @input().is_post(post) and not options.unavailable.has(post) })
+    and (every post in options.unavailable { @input().is_post(post) })
 }
 
-// There's one real post for each vehicle, none is repeated, and the required ones are among them.
-pub spec fn Region.is_staffed(self, posts: [Int], vehicles: Int, required: [Int]) -> Bool {
+// There's also a vehicle for each required post, and an available post for each vehicle.
+pub spec fn Region.can_staff(self, vehicles: Int, options: Options) -> Bool {
+  @are_consistent(options)
+    and Set.of(options.required).size <= vehicles <= @input().available_count(options.unavailable)
+}
+
+// There's one real, available post for each vehicle, none is repeated, and the required ones are
+// among them.
+pub spec fn Region.is_staffed(self, posts: [Int], vehicles: Int, options: Options) -> Bool {
   posts.size == vehicles
-    and (every post in posts { @input().is_post(post) })
+    and (every post in posts { @input().is_post(post) and not options.unavailable.has(post) })
     and model.is_rising(posts)
-    and (every post in required { posts.has(post) })
+    and (every post in options.required { posts.has(post) })
 }
 
 fn Region.finish(self, edit search: Search, options: Options) -> Plan {
   proved require search.is_ready(@matrix, options.late(), options.limits())
-  claim @is_staffed(result.posts, (old search).posts().size, options.required)
+  claim @is_staffed(result.posts, (old search).posts().size, options)
   claim result.is_reached_from((old search).posts(), @input(), options)
   claim search.is_ready(@matrix, options.late(), options.limits())
     and search.posts() == result.posts
@@ -447,16 +501,48 @@ fn Region.finish(self, edit search: Search, options: Options) -> Plan {
   Plan { posts, service: service.describe(@matrix, posts, options.reach, options.penalty), steps }
 }
 
-fn Region.check_request(self, vehicles: Int, required: [Int]) fails Problem {
-  claim succeeds == @can_staff(vehicles, required)
+fn Region.check_request(self, vehicles: Int, options: Options) fails Problem {
+  claim succeeds == @can_staff(vehicles, options)
   claim if fails Problem(problem) {
-    problem.is_true(@input(), Request { required, counts: [vehicles] })
+    problem.is_true(@input(), Request {
+      required: options.required,
+      unavailable: options.unavailable,
+      counts: [vehicles],
+    })
   }
 
-  @check_known(required)
-  fewest = Set.of(required).size
+  @check_limits(options)
+  fewest = Set.of(options.required).size
   if vehicles < fewest { fail :too_few_vehicles(vehicles, fewest) }
-  if vehicles > @post_count() { fail :too_many_vehicles(vehicles, @post_count()) }
+  @check_room(vehicles, options.unavailable)
+}
+
+fn Region.check_limits(self, options: Options) fails Problem {
+  claim succeeds == @are_consistent(options)
+  claim if fails Problem(problem) {
+    problem is :unknown_post(_) | :required_post_unavailable(_)
+      and problem.is_true(@input(), Request {
+        required: options.required,
+        unavailable: options.unavailable,
+      })
+  }
+
+  @check_known(options.required)
+  @check_known(options.unavailable)
+  unavailable = Set.of(options.unavailable)
+  if options.required.first_where(post => unavailable.has(post)) is some(post) {
+    fail :required_post_unavailable(post)
+  }
+}
+
+fn Region.check_room(self, vehicles: Int, unavailable: [Int]) fails Problem {
+  spec room = @input().available_count(unavailable)
+
+  claim succeeds == (vehicles <= room)
+  claim succeeds or (fails :too_many_vehicles(asked, posts) and asked == vehicles and posts == room)
+
+  available = @post_count() - Set.of(unavailable).size
+  if vehicles > available { fail :too_many_vehicles(vehicles, available) }
 }
 
 fn Region.check_penalty(self, penalty: u32) fails Problem {
@@ -528,7 +614,7 @@ internal proof fn tables_agree(
     short.size <= long.size
   claim every at in 0..short.size { short[at] == long[at] }
 
-  first = filled(input, options.late(), options.limits(), fewest)
+  first = filled(input, options.late(), options.limits(), options.required, fewest)
   prove every at in 0..short.size { short[at] == long[at] } by {
     start = if at == 0 {
       first

@@ -107,14 +107,20 @@ pub spec fn grown(input: Input, late: Lateness, limits: Limits, posts: [Int]) ->
   input.added(posts, best)
 }
 
-// The required posts, grown until there's one for each vehicle.
-pub spec fn filled(input: Input, late: Lateness, limits: Limits, vehicles: Int) -> List<Int> {
+// Those of some posts that are available, grown until there's one for each vehicle.
+pub spec fn filled(
+  input: Input,
+  late: Lateness,
+  limits: Limits,
+  start: [Int],
+  vehicles: Int,
+) -> List<Int> {
   decreases vehicles
 
-  fewest = input.candidates().filter(post => limits.required.has(post))
+  fewest = input.candidates().filter(post => start.has(post) and not limits.unavailable.has(post))
   if vehicles <= fewest.size {
     fewest
   } else {
-    grown(input, late, limits, filled(input, late, limits, vehicles - 1))
+    grown(input, late, limits, filled(input, late, limits, start, vehicles - 1))
   }
 }

@@ -48,38 +48,39 @@ pub fn Search.new(
   Search { roster, scores }
 }
 
-// Opens the most useful post until there's one for each vehicle. Nothing closes meanwhile, so this
-// totals only the gains, which is far less work.
+// Opens the available posts of `start`, and then the most useful post until there's one for each
+// vehicle. Nothing closes meanwhile, so this totals only the gains, which is far less work.
 pub fn Search.fill(
   matrix: Matrix,
   late: Lateness,
   limits: Limits,
+  start: [Int],
   vehicles: Int,
   threads: Threads,
 ) -> Search {
+  proved require every post in start { matrix.input.is_post(post) }
   proved require every post in limits.required {
-    matrix.input.is_post(post) and not limits.unavailable.has(post)
+    start.has(post) and not limits.unavailable.has(post)
   }
 
-  proved require Set.of(limits.required).size
-    <= vehicles
-    <= matrix.input.available_count(limits.unavailable)
+  proved require Set.of(start).size <= vehicles <= matrix.input.available_count(limits.unavailable)
   claim result.is_ready(matrix, late, limits) and result.posts().size == vehicles
-  claim result.posts() == filled(matrix.input, late, limits, vehicles)
+  claim result.posts() == filled(matrix.input, late, limits, start, vehicles)
 
-  var roster = Roster.new(matrix.post_count, limits, Set.of(limits.required))
+  kept = Set.of(start).difference(Set.of(limits.unavailable))
+  var roster = Roster.new(matrix.post_count, limits, kept)
   fewest = roster.open.size
   proof same_posts(
     roster.posts(),
-    matrix.input.candidates().filter(post => limits.required.has(post)),
+    matrix.input.candidates().filter(post => start.has(post) and not limits.unavailable.has(post)),
   )
-  prove roster.is_listed(filled(matrix.input, late, limits, fewest))
+  prove roster.is_listed(filled(matrix.input, late, limits, start, fewest))
   if fewest < vehicles {
     var filling = Search.new(matrix, late, roster, :nearest, threads)
-    proof same_posts(filling.posts(), filled(matrix.input, late, limits, fewest))
+    proof same_posts(filling.posts(), filled(matrix.input, late, limits, start, fewest))
     for count in fewest..vehicles {
       invariant filling.is_scored(matrix, late, limits) and filling.posts().size == count
-      invariant filling.posts() == filled(matrix.input, late, limits, count)
+      invariant filling.posts() == filled(matrix.input, late, limits, start, count)
 
       filling.grow(matrix)
     }
@@ -88,7 +89,7 @@ pub fn Search.fill(
   }
 
   search = Search.new(matrix, late, roster, :two_nearest, threads)
-  proof same_posts(search.posts(), filled(matrix.input, late, limits, vehicles))
+  proof same_posts(search.posts(), filled(matrix.input, late, limits, start, vehicles))
   search
 }
 

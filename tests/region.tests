@@ -61,6 +61,7 @@ test "each refusal says what's wrong" {
   expect "{Problem.repeated_post(7)}" == "post 7 is listed twice"
   expect "{Problem.required_post_missing(7)}"
     == "post 7 is required, but isn't among the starting posts"
+  expect "{Problem.required_post_unavailable(7)}" == "post 7 is required, but is unavailable"
   expect "{Problem.too_few_vehicles(2, 3)}" == "2 vehicles can't fill 3 required posts"
   expect "{Problem.too_many_vehicles(6, 5)}" == "6 vehicles don't fit in 5 posts"
   expect "{Problem.penalty_too_large(2000, 1999)}"

@@ -1,0 +1,111 @@
+// Posts that a request can't use.
+
+import standby { Options, Region, Step, no_route }
+
+fn town_a() -> Region {
+  Region.new(
+    [[60, 300, 700, 900], [320, 90, 400, 650], [720, 380, 80, 500], [no_route, 640, 490, 120]],
+    [30, 10, 25, 5],
+  )
+}
+
+fn without(unavailable: [Int]) -> Options { Options { reach: 480, unavailable } }
+
+test "a table leaves out a post, however often it's listed, and the next table has it back" {
+  region = town_a()
+  plans = region.plan_each(1, 3, without(List.filled(each(1, 2, 5), 1)))
+  expect plans.map(plan => plan.posts) == [[0], [0, 2], [0, 2, 3]]
+  expect plans.all(plan => plan.steps.is_empty())
+  expect plans.map(plan => plan.service.cost) == [26_800, 9300, 7400]
+
+  usual = region.plan_each(1, 3, Options { reach: 480 })
+  expect usual.map(plan => plan.posts) == [[1], [0, 2], [0, 1, 2]]
+  expect usual.map(plan => plan.service.cost) == [23_750, 9300, 7200]
+}
+
+test "a penalty doesn't bring in an unavailable post" {
+  options = Options { reach: 480, required: [1], penalty: 2000 }
+  plan = town_a().plan(2, Options { ..options, unavailable: [3] })
+  expect plan.posts == [1, 2] and plan.service.cost == 25_000
+  expect plan.service.travel_cost == 15_000 and plan.service.late_calls == 5
+
+  usual = town_a().plan(2, options)
+  expect usual.posts == [1, 3] and usual.service.cost == 21_100
+}
+
+test "the next best swap is made if the best one's post is unavailable" {
+  plan = town_a().improve([3], without([1]))
+  expect plan.steps == [Step { close: 3, open: 0, saving: 1_958_500 }]
+  expect plan.posts == [0] and plan.service.cost == 26_800
+}
+
+test "vehicles at unavailable posts move first, and only the swaps after that are listed" {
+  one = town_a().improve([2, 3], without([2]))
+  expect one.steps == [Step { close: 3, open: 1, saving: 1700 }]
+  expect one.posts == [0, 1] and one.service.cost == 15_950
+
+  both = town_a().improve([0, 2], without([0, 2]))
+  expect both.posts == [1, 3] and both.service.cost == 21_100 and both.steps == []
+}
+
+test "the smallest fleet uses only available posts" {
+  options = Options { reach: 480, penalty: 2000 }
+  expect town_a().smallest_fleet(1, 3, Options { ..options, unavailable: [0] }, 10_000)?.posts
+    == [1, 3]
+  expect town_a().smallest_fleet(1, 3, Options { ..options, unavailable: [3] }, 10_000) is none
+}
+
+test "a tie goes to the lowest available post" {
+  region = Region.new([[100], [100], [100], [900]], [1])
+  expect region.plan(1, without([0])).posts == [1]
+  expect region.plan(3, without([0])).posts == [1, 2, 3]
+  expect region.improve([3], without([0])).steps == [Step { close: 3, open: 1, saving: 800 }]
+}
+
+test "an unavailable post that doesn't exist is refused" {
+  expect town_a().plan(1, without([4])) fails :unknown_post(4)
+  expect town_a().plan_each(3, 2, without([-1])) fails :unknown_post(-1)
+  expect town_a().smallest_fleet(3, 2, without([4]), -1) fails :unknown_post(4)
+  expect town_a().improve([0], without([0, 4])) fails :unknown_post(4)
+}
+
+test "a post that's both required and unavailable is refused" {
+  options = Options { reach: 480, required: [0, 1], unavailable: [1] }
+  expect town_a().plan(2, options) fails :required_post_unavailable(1)
+  expect town_a().plan_each(3, each(2, 3), options) fails :required_post_unavailable(1)
+  expect town_a().smallest_fleet(2, 3, options, 0) fails :required_post_unavailable(1)
+  expect town_a().improve([0, each(1, 2)], options) fails :required_post_unavailable(1)
+}
+
+test "more vehicles than available posts are refused" {
+  options = without([1, 1])
+  expect town_a().plan(4, options) fails :too_many_vehicles(4, 3)
+  expect town_a().plan_each(1, 4, options) fails :too_many_vehicles(4, 3)
+  expect town_a().plan_each(4, 1, options) fails :too_many_vehicles(4, 3)
+  expect town_a().smallest_fleet(1, 4, options, 0) fails :too_many_vehicles(4, 3)
+  expect town_a().improve([0, 1, 2, 3], options) fails :too_many_vehicles(4, 3)
+}
+
+test "with every post unavailable, there's only a plan for no vehicles" {
+  options = without([3, 2, 1, 0])
+  expect town_a().plan(0, options).service.out_of_reach == [0, 1, 2, 3]
+  expect town_a().improve([], options).posts == []
+  expect town_a().plan(1, options) fails :too_many_vehicles(1, 0)
+  expect town_a().improve([2], options) fails :too_many_vehicles(1, 0)
+}
+
+test "an unknown post is reported first, then a clash, then the vehicles, and then the penalty" {
+  region = Region.new([[1], [2]], [0xffff_ffff])
+  options = Options { reach: 480, required: [0], penalty: 0xffff_ffff }
+  expect region.plan(2, Options { ..options, unavailable: [0, 2] }) fails :unknown_post(2)
+  expect region.plan(2, Options { ..options, unavailable: [0] }) fails :required_post_unavailable(0)
+
+  crowded = Options { ..options, unavailable: [1] }
+  expect region.plan(2, crowded) fails :too_many_vehicles(2, 1)
+  expect region.improve([0, 1], crowded) fails :too_many_vehicles(2, 1)
+  expect region.plan(1, crowded) fails :penalty_too_large(_, _)
+}
+
+test "a repeated starting post is refused, even if it's unavailable" {
+  expect town_a().improve([1, 1], without([1])) fails :repeated_post(1)
+}
