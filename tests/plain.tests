@@ -51,14 +51,20 @@ pub fn swapped(posts: [Int], close: Int, open: Int) -> List<Int> {
   (posts.filter(post => post != close) + [open]).sorted()
 }
 
-// Works out the whole cost of every swap, and makes the best, until none helps.
+fn Town.spare(self, posts: [Int], options: Options) -> List<Int> {
+  @all_posts().filter(post => not posts.has(post) and not options.unavailable.has(post))
+}
+
+// Replaces the unavailable posts. Then it works out the whole cost of every swap, and makes the
+// best, until none helps.
 pub fn Town.improve(self, start: [Int], options: Options) -> Plan {
-  var posts = start.sorted(), steps = List<Step>()
+  kept = start.filter(post => not options.unavailable.has(post))
+  var posts = @fill(kept, start.size, options).sorted(), steps = List<Step>()
   loop {
     cost = @cost(posts, options.reach, options.penalty)
     var best = Step { close: 0, open: 0, saving: 0 }
     for close in posts.filter(post => not options.required.has(post)) {
-      for open in @all_posts().filter(post => not posts.has(post)) {
+      for open in @spare(posts, options) {
         saving = cost - @cost(swapped(posts, close, open), options.reach, options.penalty)
         if saving > best.saving { best = Step { close, open, saving } }
       }
@@ -77,7 +83,7 @@ pub fn Town.improve(self, start: [Int], options: Options) -> Plan {
 pub fn Town.fill(self, start: [Int], vehicles: Int, options: Options) -> List<Int> {
   var posts = copy start
   while posts.size < vehicles {
-    spare = @all_posts().filter(post => not posts.has(post))
+    spare = @spare(posts, options)
     posts.push(
       spare.min_by(post => @cost(posts + [post], options.reach, options.penalty))
         else panic("a post is spare")

@@ -1,6 +1,10 @@
 // Posts that a request can't use.
 
 import standby { Options, Region, Step, no_route }
+import ./plain { Town }
+import ./towns { Demand, Recipe, Terms, Terrain }
+
+type Few = Int where 0 <= it <= 5
 
 fn town_a() -> Region {
   Region.new(
@@ -108,4 +112,65 @@ test "an unknown post is reported first, then a clash, then the vehicles, and th
 
 test "a repeated starting post is refused, even if it's unavailable" {
   expect town_a().improve([1, 1], without([1])) fails :repeated_post(1)
+}
+
+// Leaves out the posts that a plan would choose, and then any others, as far as there's room.
+fn closing(town: Town, seed: u32, vehicles: Int, count: Int, options: Options) -> Options {
+  wanted = Region.new(town.times, town.calls).plan(vehicles, options).posts
+  unavailable = (wanted + towns.some_posts(town, seed, town.times.size).reversed()).filter(
+    post => not options.required.has(post)
+  )
+  Options {
+    ..options,
+    unavailable: unavailable.first_items(min(count, town.times.size - vehicles)),
+  }
+}
+
+test "with posts left out, every answer is the plain version's, on any number of threads" (
+  recipe: Recipe,
+  terms: Terms,
+  count: Few,
+  required: Few,
+  left_out: u8,
+  is_parallel: Bool,
+) {
+  town = recipe.town()
+  region = Region.new(town.times, town.calls)
+  own = towns.some_posts(town, recipe.seed, count)
+  (reach, penalty) = terms.in_town(town)
+  threads = if is_parallel { 16 } else { 1 }
+  usual = Options { reach, penalty, threads, required: own.first_items(required / 2) }
+  options = closing(town, recipe.seed, own.size, Int(left_out) % 70, usual)
+
+  plan = region.plan(own.size, options)
+  expect plan == town.improve(town.fill(options.required, own.size, options), options)
+  for start in [own, region.plan(own.size, usual).posts] {
+    expect region.improve(start, options) == town.improve(start, options)
+  }
+
+  var posts = options.required
+  for at, row in region.plan_each(options.required.size, own.size, options) {
+    expect row == town.improve(town.fill(posts, options.required.size + at, options), options)
+    expect not row.posts.any(post => options.unavailable.has(post))
+    posts = row.posts
+  }
+}
+
+// These sizes go past one band of posts, one section and one group of peaks.
+test "a table is that of a region made without those posts, but for their numbers" {
+  set_time_limit(120s)
+  (posts, areas) = each((40, 70), (140, 70), (1030, 9))
+  town = towns.generate(5, each(Terrain.all), Demand.mixed, posts, areas)
+  usual = Options { reach: 300, penalty: each(0, 5000) }
+  options = closing(town, 5, 20, each(3, posts), usual)
+  left = town.all_posts().filter(post => not options.unavailable.has(post))
+  smaller = Region.new(left.map(post => town.times[post]), town.calls)
+
+  plans = Region.new(town.times, town.calls).plan_each(0, 20, options)
+  for at, other in smaller.plan_each(0, 20, usual) {
+    expect plans[at].posts == other.posts.map(post => left[post])
+    expect plans[at].service.cost == other.service.cost
+    expect plans[at].steps
+      == other.steps.map(step => Step { ..step, close: left[step.close], open: left[step.open] })
+  }
 }
