@@ -39,7 +39,12 @@ fn plan_and_check(town: Hour, vehicles: Int, options: Options) {
   plans = region.plan_each(1, vehicles, options)
   report(edit start, "plan for 1 to {vehicles}, in {plans.sum(plan => plan.steps.size)} swaps")
 
-  for plan in plans + [single] {
+  // Half of the single plan's vehicles have to move.
+  flood = Options { ..options, unavailable: single.posts.last_items(vehicles / 2) }
+  moved = region.improve(single.posts, flood)
+  report(edit start, "improve without {vehicles / 2} of its posts, in {moved.steps.size} swaps")
+
+  for plan in plans + [single, moved] {
     Console.print("{plan.posts} {plan.service.cost} {plan.service.out_of_reach.size} {plan.steps}")
   }
 
@@ -47,7 +52,8 @@ fn plan_and_check(town: Hour, vehicles: Int, options: Options) {
     if not is_settled(town, plan, options) { fail WrongPlan { vehicles: plan.posts.size } }
   }
 
-  report(edit start, "check three plans by brute force")
+  if not is_settled(town, moved, flood) { fail WrongPlan { vehicles } }
+  report(edit start, "check four plans by brute force")
 }
 
 fn report(edit start: MonotonicTime, job: LogLine) {
@@ -56,15 +62,22 @@ fn report(edit start: MonotonicTime, job: LogLine) {
   start = now
 }
 
-// The plan's times and cost are right, post 0 is open, and no swap of another post helps.
+// The plan's times and cost are right, post 0 is open and no unavailable one is, and no swap of
+// another post for an available one helps.
 fn is_settled(town: Hour, plan: Plan, options: Options) -> Bool {
+  if plan.posts.any(post => options.unavailable.has(post)) { return false }
+
   times = nearest_times(town, plan.posts)
   if plan.service.times != times or plan.posts[0] != 0 { return false }
   if plan.service.cost != cost_of_nearer(times, times, town.calls, options) { return false }
 
+  available =
+    List.filled_by(town.times.size, post => post).filter(post => not options.unavailable.has(post))
   lower_counts = parallel.map(plan.posts[1..], close => {
     rest = nearest_times(town, plan.posts.filter(post => post != close))
-    town.times.count(row => cost_of_nearer(rest, row, town.calls, options) < plan.service.cost)
+    available.count(
+      open => cost_of_nearer(rest, town.times[open], town.calls, options) < plan.service.cost
+    )
   })
 
   lower_counts.sum() == 0

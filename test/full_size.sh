@@ -9,7 +9,7 @@ trap 'rm -rf "$work"' EXIT
 stet build bench/main.stet -o "$work/bench"
 
 STET_CORES=1 "$work/bench" 300 100000 20 1 > "$work/expected"
-test "$(wc -l < "$work/expected")" -eq 42
+test "$(wc -l < "$work/expected")" -eq 44
 
 for pair in 1:16 2:16 4:16 2:2 4:3 3:7 4:1000; do
   cores=${pair%:*} threads=${pair#*:}
