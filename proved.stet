@@ -4,8 +4,8 @@ import ./engine/descent { filled, grown, posts_after }
 import ./engine/model { Input }
 import ./standby { Options, Plan, Region, Service, plan_is_unique, tables_agree }
 
-// Whichever vehicle is moved from a post that isn't required, `assess` gives no lower a cost. Every
-// plan that's returned meets the first two `require` lines.
+// Whichever vehicle is moved from a post that isn't required to one that's available, `assess`
+// gives no lower a cost. Every plan that's returned meets the first two `require` lines.
 pub proof fn no_move_improves_a_plan(
   region: Region,
   plan: Plan,
@@ -19,6 +19,7 @@ pub proof fn no_move_improves_a_plan(
   require model.is_rising(plan.posts)
   require at < plan.posts.size,
     not options.required.has(plan.posts[at]),
+    not options.unavailable.has(post),
     moved == plan.posts.with_item_at(at, post)
   claim if region.assess(moved, options.reach, options.penalty) returns other {
     other.cost >= plan.service.cost
@@ -54,14 +55,56 @@ pub proof fn every_step_lowers_the_cost(
     and input.cost_with(options.late(), before) - input.cost_with(options.late(), after)
       == step.saving
   claim before.has(step.close) and not options.required.has(step.close)
-  claim input.is_post(step.open) and not before.has(step.open)
+  claim input.is_post(step.open)
+    and not before.has(step.open)
+    and not options.unavailable.has(step.open)
 
   descent.each_step_is_best(input, options.late(), start, options.limits(), plan.steps, at)
 }
 
-// The savings of the steps are just what `improve` took off the starting cost, and it never adds
-// any.
+// No call's answer has a vehicle at an unavailable post.
+pub proof fn no_vehicle_waits_at_an_unavailable_post(
+  region: Region,
+  start: [Int],
+  fewest: Int,
+  most: Int,
+  options: Options,
+  target: Int,
+  post: Int,
+) {
+  require options.unavailable.has(post)
+  claim if region.plan(most, options) returns plan { not plan.posts.has(post) }
+  claim if region.improve(start, options) returns plan { not plan.posts.has(post) }
+  claim if region.plan_each(fewest, most, options) returns plans {
+    every plan in plans { not plan.posts.has(post) }
+  }
+
+  claim if region.smallest_fleet(fewest, most, options, target) returns some(plan) {
+    not plan.posts.has(post)
+  }
+}
+
+// If no vehicle is at an unavailable post, `improve` moves none but by the steps that it lists.
+pub proof fn only_steps_move_a_usable_start(region: Region, start: [Int], options: Options) {
+  require every post in start { not options.unavailable.has(post) }
+  claim if region.improve(start, options) returns plan {
+    plan.is_reached_from(start.sorted(), region.input(), options)
+  }
+
+  if region.are_distinct(start) {
+    model.same_posts(
+      start.sorted(),
+      region.input()
+        .candidates()
+        .filter(post => start.has(post) and not options.unavailable.has(post)),
+    )
+  }
+}
+
+// If no vehicle is at an unavailable post, the savings of the steps are just what `improve` took
+// off the starting cost, and it never adds any.
 pub proof fn improving_never_hurts(region: Region, start: [Int], options: Options) {
+  require every post in start { not options.unavailable.has(post) }
   claim if region.improve(start, options) returns plan
       and region.assess(start, options.reach, options.penalty) returns before {
     plan.service.cost <= before.cost
@@ -69,6 +112,7 @@ pub proof fn improving_never_hurts(region: Region, start: [Int], options: Option
   }
 
   if region.improve(start, options) returns plan {
+    only_steps_move_a_usable_start(region, start, options)
     descent.savings_add_up(
       region.input(),
       options.late(),
@@ -190,7 +234,8 @@ pub proof fn threads_never_change_an_improvement(
   }
 
   if region.improve(start, a) returns one and region.improve(start, b) returns other {
-    plan_is_unique(region.input(), start.sorted(), a, one, other)
+    moved = filled(region.input(), a.late(), a.limits(), start, start.size)
+    plan_is_unique(region.input(), moved, a, one, other)
   }
 }
 

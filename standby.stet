@@ -372,6 +372,7 @@ pub fn Region.smallest_fleet(self, fewest: Int, most: Int, options: Options, tar
     })
   }
 
+  claim if succeeds and result is some(plan) { @is_staffed(plan.posts, plan.posts.size, options) }
   claim if succeeds and @plan_each(fewest, most, options) returns plans {
     result == plans.first_where(plan => @input().meets(plan.posts, options.reach, target))
   }
@@ -538,10 +539,13 @@ fn Region.check_limits(self, options: Options) fails Problem {
 fn Region.check_room(self, vehicles: Int, unavailable: [Int]) fails Problem {
   spec room = @input().available_count(unavailable)
 
+  proved require every post in unavailable { @input().is_post(post) }
   claim succeeds == (vehicles <= room)
   claim succeeds or (fails :too_many_vehicles(asked, posts) and asked == vehicles and posts == room)
 
-  available = @post_count() - Set.of(unavailable).size
+  left_out = Set.of(unavailable)
+  proof model.each_post_is_left_out_once(@input(), unavailable, left_out.keys())
+  available = @post_count() - left_out.size
   if vehicles > available { fail :too_many_vehicles(vehicles, available) }
 }
 

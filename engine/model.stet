@@ -89,9 +89,9 @@ pub spec fn Input.serves(self, posts: [Int], post: Int, area: Int) -> Bool {
 
 pub spec fn Input.is_post(self, post: Int) -> Bool { 0 <= post < @times.size }
 
-// How many posts are left without these, if they're real ones.
+// How many posts are left without these.
 pub spec fn Input.available_count(self, unavailable: [Int]) -> Int {
-  @times.size - Set.of(unavailable).size
+  @candidates().count(post => not unavailable.has(post))
 }
 
 pub spec fn Input.candidates(self) -> List<Int> {
@@ -137,6 +137,18 @@ pub proof fn more_posts_cost_no_more(input: Input, late: Lateness, fewer: [Int],
 
   prove input.cost(more) <= input.cost(fewer)
   prove input.late_calls(more, late.reach) <= input.late_calls(fewer, late.reach)
+}
+
+// `distinct` has each unavailable post once.
+pub proof fn each_post_is_left_out_once(input: Input, unavailable: [Int], distinct: [Int]) {
+  require distinct.all_distinct(post => post),
+    every post in distinct { unavailable.has(post) },
+    every post in unavailable { input.is_post(post) and distinct.has(post) }
+  claim input.available_count(unavailable) == input.times.size - distinct.size
+
+  left_out = input.candidates().filter(post => unavailable.has(post))
+  pigeonhole(distinct, post => post, left_out)
+  pigeonhole(left_out, post => post, distinct)
 }
 
 pub proof fn same_posts(a: [Int], b: [Int]) {

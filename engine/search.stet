@@ -63,11 +63,17 @@ pub fn Search.fill(
     start.has(post) and not limits.unavailable.has(post)
   }
 
-  proved require Set.of(start).size <= vehicles <= matrix.input.available_count(limits.unavailable)
+  // A post that's repeated in `start` needs only one vehicle.
+  proved require start.size <= vehicles or Set.of(start).size <= vehicles
+  proved require vehicles <= matrix.input.available_count(limits.unavailable)
   claim result.is_ready(matrix, late, limits) and result.posts().size == vehicles
   claim result.posts() == filled(matrix.input, late, limits, start, vehicles)
 
   kept = Set.of(start).difference(Set.of(limits.unavailable))
+  prove every post: Int {
+    kept.has(post) == (start.has(post) and not limits.unavailable.has(post))
+  }
+
   var roster = Roster.new(matrix.post_count, limits, kept)
   fewest = roster.open.size
   proof same_posts(
@@ -142,9 +148,9 @@ fn Search.best_opening(self, matrix: Matrix) -> Int {
   // There are fewer open posts than available ones, so one of those was closed.
   proof if most == -1 {
     pigeonhole(
-      range_list(0, matrix.post_count),
+      matrix.input.candidates().filter(post => not limits.unavailable.has(post)),
       post => post,
-      @posts() + Set.of(limits.unavailable).keys(),
+      @posts(),
     )
   }
 
@@ -185,8 +191,19 @@ fn Search.make(edit self, matrix: Matrix, step: Step) {
   claim @is_ready(matrix, late, limits) and @posts().size == (old self).posts().size
   claim @posts() == matrix.input.swapped((old self).posts(), step.close, step.open)
 
+  // Every required post is open already, so the new one gets a row.
+  prove not limits.required.has(step.open)
+  spec before = @scores.posts
   @roster.swap(Swap { close: step.close, open: step.open })
+  prove every post in @roster.open {
+    post == step.open or (before.has(post) and post != step.close)
+  }
+
+  prove @roster.is_for(matrix.post_count, limits)
   @scores.update(matrix, step.open, step.close)
+  prove every post in @posts() { @scores.has_row(post) == not limits.required.has(post) }
+  prove every post in @posts() { @roster.open.has(post) }
+  prove every post in @roster.open { @posts().has(post) }
 }
 
 // The swap that saves the most, if any saves something.
