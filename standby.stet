@@ -332,6 +332,9 @@ pub fn Region.plan_each(self, fewest: Int, most: Int, options: Options) -> List<
 
     search.grow(@matrix)
     steps.push(search.settle(@matrix))
+
+    // Without this step, the invariant takes a long search.
+    prove @is_staffed(search.posts(), vehicles + 1, options)
     sets.push(search.posts())
   }
 

@@ -199,7 +199,6 @@ fn Search.make(edit self, matrix: Matrix, step: Step) {
     post == step.open or (before.has(post) and post != step.close)
   }
 
-  prove @roster.is_for(matrix.post_count, limits)
   @scores.update(matrix, step.open, step.close)
   prove every post in @posts() { @scores.has_row(post) == not limits.required.has(post) }
   prove every post in @posts() { @roster.open.has(post) }

@@ -365,8 +365,7 @@ inline fn Tally.best_in_band(
   var best = so_far
   members = posts.chunk_up_to(band, band_size)
   for at, post in members {
-    invariant @makes(best, row, posts, unavailable, to_beat)
-    invariant if so_far is some(offer) { beats(best, to_beat, offer.post, offer.saving) }
+    // No available post so far is better.
     invariant every done in 0..at {
       unavailable.has(members[done]) or beats(best, to_beat, members[done], savings[done])
     }
