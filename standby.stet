@@ -91,22 +91,16 @@ pub spec fn Problem.is_true(self, input: Input, asked: Request) -> Bool {
     :wrong_row_size(post, size, areas) =>
       input.times.get(post)?.size == size and areas == input.calls.size and size != areas
     :too_many_calls => input.calls.sum() > max_total_calls
-    :unknown_post(post) => (asked.posts.has(post)
-        or asked.required.has(post)
-        or asked.unavailable.has(post))
-      and not input.is_post(post)
+    :unknown_post(post) => not input.is_post(post)
+      and (asked.posts.has(post) or asked.required.has(post) or asked.unavailable.has(post))
     :repeated_post(post) => asked.posts.count(other => other == post) > 1
     :required_post_missing(post) =>
       asked.required.has(post) and not asked.posts.has(post) and asked.counts.is_empty()
     :too_few_vehicles(vehicles, required) =>
       asked.counts.has(vehicles) and required == Set.of(asked.required).size and vehicles < required
-    :too_many_vehicles(vehicles, posts) => (if asked.counts.is_empty() {
-      vehicles == asked.posts.size
-    } else {
-      asked.counts.has(vehicles)
-    })
+    :too_many_vehicles(vehicles, posts) => vehicles > posts
       and posts == input.available_count(asked.unavailable)
-      and vehicles > posts
+      and (asked.counts.has(vehicles) or (asked.counts.is_empty() and vehicles == asked.posts.size))
     :penalty_too_large(penalty, largest) => penalty == asked.penalty
       and penalty > largest
       and allows(input, largest)
@@ -334,7 +328,7 @@ pub fn Region.plan_each(self, fewest: Int, most: Int, options: Options) -> List<
     steps.push(search.settle(@matrix))
 
     // Without this step, the invariant takes a long search.
-    prove @is_staffed(search.posts(), vehicles + 1, options)
+    proof a_search_is_staffed(self, search, options)
     sets.push(search.posts())
   }
 
@@ -590,6 +584,11 @@ fn Region.distinct(self, posts: [Int]) -> Set<Int> fails Problem {
   }
 
   seen
+}
+
+proof fn a_search_is_staffed(region: Region, search: Search, options: Options) {
+  require search.is_ready(region.matrix, options.late(), options.limits())
+  claim region.is_staffed(search.posts(), search.posts().size, options)
 }
 
 internal proof fn plan_is_unique(input: Input, start: [Int], options: Options, a: Plan, b: Plan) {
