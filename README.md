@@ -40,15 +40,15 @@ fn main() {
 | `region.plan(vehicles, options)` | Adds the most useful post until there are enough, and then swaps. Each call starts afresh, so one for more vehicles can, rarely, cost more. |
 | `region.plan_each(fewest, most, options)` | Makes a plan for each number of vehicles. Each starts from the one before, so it may differ from `plan`'s. |
 | `region.smallest_fleet(fewest, most, options, target)` | Returns the first plan of `plan_each`'s table that meets a target, or none. |
-| `region.improve(posts, options)` | Swaps, starting from your own posts. |
+| `region.improve(posts, options)` | Swaps, starting from your own posts, after moving any vehicles off unavailable ones. |
 | `region.assess(posts, reach, penalty)` | Returns the `Service` that some posts give, with no search. The penalty is 0 if left out. |
 
 - A `Plan` has the `posts`, the swaps that were made (`steps`), and a `service`. That has the `cost`,
   the `travel_cost`, the `late_calls` and `total_calls`, each area's time, each post's calls, weighted
   time and late calls (`districts`), and the areas `out_of_reach`. Only `cost` has penalties in it.
-- `Options` has the `reach`, the `penalty`, the `required` posts, and `threads`, which caps how many
-  the search uses. It has to be 1 or more, or making the `Options` panics. Preparing a region and
-  working out its services use every core, whatever `threads` is.
+- `Options` has the `reach`, the `penalty`, the `required` and `unavailable` posts, and `threads`,
+  which caps how many the search uses. It has to be 1 or more, or making the `Options` panics.
+  Preparing a region and working out its services use every core, whatever `threads` is.
 - Times are whole numbers up to 65,534, or `no_route`, which costs as much as 65,535. Calls are whole
   numbers too, so scale fractions up, as in calls per hundred years.
 - Bad input fails with a `Problem`, such as fewer vehicles than required posts.
@@ -94,8 +94,8 @@ posts and 100,000 areas, with a reach of 480 s, on four cores of a shared Xeon:
 | 1,000,000 | 28 ms | 10.2% | 370 s | 36 |
 | 4,294,967,295 | 30 ms | 10.2% | 370 s | 36 |
 
-- The penalty only keeps an area from being cut off if some post has it in reach. Otherwise its calls
-  pay the penalty in every plan, with a route or without.
+- The penalty only keeps an area from being cut off if some available post has it in reach. Otherwise
+  its calls pay the penalty in every plan, with a route or without.
 - A request is refused if the total calls times (65,535 plus the penalty) is over 2^63 - 1. That takes
   over two billion calls, and the refusal gives the largest penalty that the region allows.
 - `smallest_fleet` stops at its answer. If there's none, it takes up to about three times as long as
@@ -104,6 +104,52 @@ posts and 100,000 areas, with a reach of 480 s, on four cores of a shared Xeon:
   `penalty_too_large` and `target_out_of_range`. A whole `Service` or `District` is printed and compared
   with its new fields. In claims, `Input.saving`, `Input.gain` and `District.is_true` take one more
   argument.
+
+## Leaving out posts that can't be used
+List them as `unavailable` in the options of `plan`, `plan_each`, `smallest_fleet` or `improve`. That
+request never adds them or swaps them in. Every post keeps its number, and the region doesn't change.
+With the one above:
+
+```stet
+flooded = Options { reach: 480, unavailable: [2] }
+Console.print("{region.plan(3, flooded).posts}")
+
+// Post 0 takes the place of post 2, and then the swaps begin.
+moved = region.improve([2, 3], flooded)
+for step in moved.steps { Console.print("{step.close} to {step.open} saves {step.saving}") }
+Console.print("{moved.posts} cost {moved.service.cost}")
+```
+```text
+[0, 1, 3]
+3 to 1 saves 1700
+[0, 1] cost 15950
+```
+
+`improve` first takes out all of your posts that are unavailable, and adds the most useful post once
+for each. **Those moves aren't in `steps`,** so compare the plan's `posts` with yours to see every
+vehicle that has to move. The plan can then cost more than your posts did.
+
+- A post that's listed twice counts once. One that doesn't exist fails with `unknown_post`.
+- A post that's also required fails with `required_post_unavailable`, so take it out of `required`
+  while it's out of use. A `match` that lists every `Problem` needs an arm for that.
+- More vehicles than available posts fail with `too_many_vehicles`, which counts only those posts.
+  That goes for `improve`, and for both ends of a range, so you may have to lower `most`.
+- `assess` judges whichever posts you give it.
+- In claims, `Region.can_staff` and `Region.is_staffed` take the `Options`, where they used to take the
+  required posts.
+
+Leaving out a few posts takes about as long as leaving out none. Each vehicle that has to move adds
+work for `improve`, which takes about as long as a new plan if they all do. bench/unavailable.stet
+leaves out the posts that the plans would use first, in the city above, with none required:
+
+| Unavailable, of 1,000 | `plan_each` from 3 to 80 | `plan` for 60 | Fleet for 95% | `improve` the usual 60 |
+|-:|-:|-:|-:|-:|
+| 0 | 57 ms | 21 ms | 86 ms | 2.2 ms |
+| 1 | 60 ms | 24 ms | 82 ms | 2.7 ms |
+| 5 | 71 ms | 24 ms | 88 ms | 3.3 ms |
+| 60 | 77 ms | 25 ms | 83 ms | 24 ms |
+| 500 | 51 ms | 29 ms | 87 ms | 24 ms |
+| 920 | 97 ms | 24 ms | 134 ms | 29 ms |
 
 ## How it works, and how fast
 Each area's two nearest open posts say what any swap would gain and lose there
@@ -117,6 +163,7 @@ redo only the areas that it touched (engine/crew.stet and engine/worker.stet).
 - The search leaves out areas with no calls, and scores the few that most posts have no route to one
   at a time (engine/remote.stet).
 - A penalty takes one more pass, over the areas whose times cross the reach (engine/lateness.stet).
+- Unavailable posts are scored like any other, and passed over when the best is chosen.
 - Services are worked out after the search, each from the one before (engine/service.stet).
 
 `stet build bench/day.stet -o tmp/day && tmp/day > /dev/null` times a day's rebuild for a large city:
@@ -139,23 +186,29 @@ timed the penalties, 3 to 80 took about 6 s with no penalty, and 6 to 9 s with o
 ## What's proved, checked and tested
 **Proved,** for every call that doesn't panic, from the times and calls that you gave to the answer
 that you get. That includes the packing, the vector code, the threads and every shortcut. The proofs
-take it that Stet's parallel loops give a plain loop's result. All of it holds at every penalty.
+take it that Stet's parallel loops give a plain loop's result. All of it holds at every penalty,
+and whichever posts are unavailable.
 - Each plan has exactly as many posts as were asked for, they're all different, real candidates, and
   the required ones are among them.
+- No plan has an unavailable post, and none of its steps opens one.
 - Each of its `steps` is a legal swap, is the best that there was, and strictly lowers the cost by
   just its `saving`. The steps lead from the start to the plan's posts.
-- The search stops only when no single swap of a post that isn't required lowers the cost.
-- Each post that's added to a plan is the most useful one. Ties go as NOTES.md says.
+- The search stops only when no single swap of a post that isn't required, for an available one,
+  lowers the cost.
+- Each post that's added to a plan is the most useful available one. Ties go as NOTES.md says.
+- `improve` starts its steps from your available posts, with one added for each unavailable one.
 - `threads` changes nothing in a plan: not its posts, its steps or its service.
 - The travel cost, times, districts, areas out of reach and counts of late and total calls are the true
   ones, in a plan and from `assess`. The cost is the travel cost plus the penalty for each late call.
 - The smallest fleet is just the plan that `plan_each` gives, steps included. It meets the target, and
   no earlier plan of that table does. If it's none, no plan of the table does.
-- `improve` never raises the cost, and nor does one more vehicle in a call of `plan_each`.
+- `improve` never raises the cost if all your posts are available. One more vehicle in a call of
+  `plan_each` never does.
 - A region is refused just when a row has the wrong size, or its calls are over `max_total_calls`. A
-  request is refused just when it names an unknown post, has fewer vehicles than required posts or
-  more than there are posts, gives posts that repeat or leave out a required one, has too large a
-  penalty for the region, or has a target that isn't from 0 to 10,000.
+  request is refused just when it names an unknown post, requires an unavailable one, has fewer
+  vehicles than required posts or more than there are available posts, gives posts that repeat or leave
+  out a required one, has too large a penalty for the region, or has a target that isn't from 0 to
+  10,000.
 - A refusal's `Problem` is one that the call really has, with the true numbers in it. It's only about
   the penalty if the posts and vehicles are fine, and only about the target if all else is.
 - Every loop ends, so no call hangs. Only the cost limits how many swaps a search takes. `stet add`
@@ -173,9 +226,11 @@ If it got that wrong, `Region.new` would panic, which is the package's one call 
 - That nothing panics. About 190 guards on indexes, sums and conversions stay in the code, so a slip
   there would panic, and wouldn't give a wrong answer. The tests try the largest costs and penalties,
   sizes on both sides of the engine's blocks, and towns with no calls or no routes.
-- How a `Problem` is worded.
+- How a `Problem` is worded, and which of several with the posts and vehicles is reported.
+- That a table with posts left out is that of a region made without them, but for the posts' numbers.
 - That the built program does what the source says. Generated towns are compared, swap for swap, with
   a brute-force version (tests/plain.tests), for up to 34 vehicles, and test/optimized.sh does that
   again on real vector instructions. test/full_size.sh checks plans for two cities of 100,000 areas by
   brute force (bench/main.stet), and compares them on 1 to 4 cores, with `threads` from 1 to 1,000,
-  and without AVX-512. Each of those is done with penalties and without.
+  and without AVX-512. Each of those is done with penalties and without, and with unavailable posts
+  and without.
