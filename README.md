@@ -191,28 +191,32 @@ and whichever posts are unavailable.
 - Each plan has exactly as many posts as were asked for, they're all different, real candidates, and
   the required ones are among them.
 - No plan has an unavailable post, and none of its steps opens one.
-- Each of its `steps` is a legal swap, is the best that there was, and strictly lowers the cost by
-  just its `saving`. The steps lead from the start to the plan's posts.
-- The search stops only when no single swap of a post that isn't required, for an available one,
-  lowers the cost.
-- Each post that's added to a plan is the most useful available one. Ties go as NOTES.md says.
-- `improve` starts its steps from your available posts, with one added for each unavailable one.
+- Posts are added one at a time, and each is the available one that lowers the cost most. `plan`, and
+  a table's first plan, add to the required posts. A table's later plans add one to the plan before.
+  `improve` keeps your available posts, and adds one for each unavailable one.
+- After that, the posts change only by the swaps in `steps`. Each closes a post that isn't required and
+  opens an available one. It's the best such swap, and lowers the cost by exactly its `saving`, which
+  is over 0. Ties, in adding and in swapping, go to the lowest posts, as NOTES.md says.
+- The search stops only when no such swap lowers the cost. A cheaper plan may still exist.
 - `threads` changes nothing in a plan: not its posts, its steps or its service.
 - The travel cost, times, districts, areas out of reach and counts of late and total calls are the true
   ones, in a plan and from `assess`. The cost is the travel cost plus the penalty for each late call.
-- The smallest fleet is just the plan that `plan_each` gives, steps included. It meets the target, and
-  no earlier plan of that table does. If it's none, no plan of the table does.
+- The smallest fleet is the first plan of `plan_each`'s table that meets the target, steps included.
+  If it's none, no plan of that table meets it, though other posts might.
 - `improve` never raises the cost if all your posts are available. One more vehicle in a call of
   `plan_each` never does.
-- A region is refused just when a row has the wrong size, or its calls are over `max_total_calls`. A
-  request is refused just when it names an unknown post, requires an unavailable one, has fewer
-  vehicles than required posts or more than there are available posts, gives posts that repeat or leave
-  out a required one, has too large a penalty for the region, or has a target that isn't from 0 to
-  10,000.
-- A refusal's `Problem` is one that the call really has, with the true numbers in it. It's only about
-  the penalty if the posts and vehicles are fine, and only about the target if all else is.
-- Every loop ends, so no call hangs. Only the cost limits how many swaps a search takes. `stet add`
-  counts two loops that may not end, since it doesn't read the claims that prove it.
+- A region is refused if a row has the wrong size, or its calls add up to more than `max_total_calls`,
+  and for no other reason.
+- A request is refused in these cases, and no others:
+  - It names a post that doesn't exist, or requires one that's unavailable.
+  - It has fewer vehicles than required posts, or more vehicles than available posts. A range is
+    checked at both ends.
+  - The posts given to `assess` or `improve` repeat, or those given to `improve` lack a required one.
+  - Its penalty is too large for the region, or its target isn't from 0 to 10,000.
+- A refusal's `Problem` is one that the call really has, with the true numbers in it. If there are
+  several, one with the posts or vehicles is reported first, then the penalty, and then the target.
+- Every call ends, but nothing is proved about how long it takes. `stet add` still reports two loops
+  that may not end, since it doesn't read the claims that prove that they do.
 
 To see just what's claimed, read the claims in standby.stet and proved.stet. Their words are defined
 in engine/model.stet, engine/descent.stet and the top of engine/service.stet. The engine's other
@@ -226,8 +230,9 @@ If it got that wrong, `Region.new` would panic, which is the package's one call 
 - That nothing panics. About 190 guards on indexes, sums and conversions stay in the code, so a slip
   there would panic, and wouldn't give a wrong answer. The tests try the largest costs and penalties,
   sizes on both sides of the engine's blocks, and towns with no calls or no routes.
-- How a `Problem` is worded, and which of several with the posts and vehicles is reported.
-- That a table with posts left out is that of a region made without them, but for the posts' numbers.
+- How a `Problem` is worded, and which is reported if the posts and vehicles have more than one.
+- That listing posts as unavailable gives the same table as making a region without them, apart from
+  the posts' numbers.
 - That the built program does what the source says. Generated towns are compared, swap for swap, with
   a brute-force version (tests/plain.tests), for up to 34 vehicles, and test/optimized.sh does that
   again on real vector instructions. test/full_size.sh checks plans for two cities of 100,000 areas by
