@@ -36,3 +36,44 @@ Town A is README.md's region, and the reach is 480.
 5. **No penalty protects an area that no post has in reach.** With the calls 1,000 and 1, and the rows
    (200, 500) and (100, no route), one vehicle goes to post 1 even at the largest penalty, and cuts the
    second area off. The owner has already accepted this one.
+
+## 2027-01-08, at 4b35fc4: a second review, and no bug found
+**What I tried,** from a separate project, looking where the first review didn't:
+- Large fleets, and closures that change from shift to shift. In about 7,400 regions, with up to 399
+  vehicles, I improved each shift's posts for the next, three times, and made tables and smallest
+  fleets. Half had nearly all their calls in a few areas that few posts reach, often at the largest
+  penalty. All 222,000 plans matched a plain search of my own, swap for swap, and nothing panicked.
+- Sixteen callers at once on one region, with different options, by `parallel.map`, `cores.map`,
+  `cores.compute` and `cores.each`. Each got the answers that it got alone. Rebuilding a region and its
+  plans 4,000 times in one process peaked at 81 MB, against 75 MB for 1,000 times.
+- A wrapper built for Python (called from eight threads), Wasm and JavaScript. All three gave the same
+  25 tables. JavaScript took 44 s, where Wasm took 0.6.
+- `stet release` of the package, the demo, the wording of refusals at the smallest and largest Int, and
+  a caller's own claims. A true one about `plan` was proved, and a false one was refused.
+- Speed, on 20 kinds of region with 1,000 posts and 100,000 areas, such as one long road, times that are
+  capped or in whole minutes, and routes cut off at a limit. A table of 80 took at most 0.6 s, except
+  with scattered gaps or zeros in the times. The slowest, with 5% of routes missing at random, took
+  2.2 s. Some kinds also ran with up to 10,000 posts or 5,000 vehicles.
+
+**Two remarks on speed in README.md are off.** No answer is wrong, and I left README.md as it is.
+1. It says that a `smallest_fleet` of none takes "up to about three times as long as the table". In its
+   own example, bench/metropolis.stet's city at hour 12 from 0 to 1,000 vehicles, a target of 10,000
+   took four to five times as long: 1.25 s against 0.26 to 0.35. Its figure of 1.4 s holds.
+2. It says that preparing a region uses every core. Inside `tasks.isolated` it took 80 ms against 23,
+   and the table from 3 to 80 took 230 ms against 65. Stet runs parallel loops on one thread there, and
+   `stet doc CORES` says that it does in a server's request too, which is a likely place for these calls.
+
+**For the owner to decide,** besides the five above. These follow from documented rules, so they aren't
+bugs, but each could hurt a user. The reach is 480.
+1. **An area with no expected calls is never planned for, even by a spare vehicle.** Take the calls 5
+   and 0, and the rows (100, no route), (no route, no route) and (900, 100). At the largest penalty, two
+   vehicles go to [0, 1]. Post 1 reaches nothing, and the second area has no route, though [0, 2] costs
+   the same and has both areas 100 s away. Post 1 wins only as the lowest of a tie. Such areas can be
+   common, as over a quarter of the benchmark's city is, and README.md's warning about areas that the
+   penalty can't protect doesn't mention them.
+2. **The smallest fleet isn't a threshold: one more vehicle can miss the target.** Take the calls 6, 3
+   and 9, and the rows (700, 500, 300), (300, 500, 700) and (400, 400, 400), with no penalty. The table
+   from 1 to 3 starts with [2], which has no late call, and then [0, 1], which has 3 of 18 late. In the
+   benchmark's city, from 3 to 80, late calls rose at four steps, and at two with a penalty of 5,000,
+   each time by under 0.03% of all calls. With that penalty, `plan` also costs more for 72 vehicles than
+   for 71.
