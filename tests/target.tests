@@ -1,17 +1,10 @@
 // Late calls, their penalty, and the smallest fleet that meets a target.
 
 import standby { District, Options, Region, Step, no_route }
-import ./towns { Recipe, Terms }
+import ./towns { Recipe, Terms, town_a }
 
 type Few = Int where 0 <= it <= 6
 type Target = Int where 0 <= it <= 10_000
-
-fn town_a() -> Region {
-  Region.new(
-    [[60, 300, 700, 900], [320, 90, 400, 650], [720, 380, 80, 500], [no_route, 640, 490, 120]],
-    [30, 10, 25, 5],
-  )
-}
 
 test "calls past the reach are late, and those with no route are in no district" {
   (reach, cost, late_calls, in_district) =

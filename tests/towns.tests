@@ -1,7 +1,15 @@
-// Generated towns, of every kind that the fast code might treat differently.
+// README.md's town, and generated ones of every kind that the fast code might treat differently.
 
 import random { Rng }
+import standby { Region, no_route }
 import ./plain { Town }
+
+pub fn town_a() -> Region {
+  Region.new(
+    [[60, 300, 700, 900], [320, 90, 400, 650], [720, 380, 80, 500], [no_route, 640, 490, 120]],
+    [30, 10, 25, 5],
+  )
+}
 
 // `streets` has places on a map, `islands` cuts its long routes, and `backwoods` cuts most routes
 // to a few areas. The others have no geography.

@@ -1,17 +1,10 @@
 // Posts that a request can't use.
 
-import standby { Options, Region, Step, no_route }
+import standby { Options, Region, Step }
 import ./plain { Town }
-import ./towns { Demand, Recipe, Terms, Terrain }
+import ./towns { Demand, Recipe, Terms, Terrain, town_a }
 
 type Few = Int where 0 <= it <= 5
-
-fn town_a() -> Region {
-  Region.new(
-    [[60, 300, 700, 900], [320, 90, 400, 650], [720, 380, 80, 500], [no_route, 640, 490, 120]],
-    [30, 10, 25, 5],
-  )
-}
 
 fn without(unavailable: [Int]) -> Options { Options { reach: 480, unavailable } }
 
