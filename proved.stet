@@ -198,6 +198,20 @@ pub proof fn a_penalty_changes_only_the_cost(
   }
 }
 
+// Making `Options` never stops a caller's program, whatever numbers it has. So the laws here, which
+// take `Options` that are already made, hold for any numbers.
+pub fn any_numbers_make_options(
+  reach: u16,
+  required: [Int],
+  threads: Int,
+  penalty: u32,
+  unavailable: [Int],
+) -> Options {
+  claim never panics
+
+  Options { reach, required, threads, penalty, unavailable }
+}
+
 spec fn differ_only_in_threads(a: Options, b: Options) -> Bool {
   a.reach == b.reach
     and a.penalty == b.penalty

@@ -1,6 +1,6 @@
 // The cap on a search's threads.
 
-import standby { Options, Region, Step }
+import standby { Options, Plan, Problem, Region, Step }
 import ./towns { Demand, Terrain, town_a }
 
 fn capped(threads: Int) -> Options { Options { reach: 480, threads } }
@@ -34,4 +34,42 @@ test "a large region's table is the same with a cap of 0, 1 or 16" {
   plans = region.plan_each(1, 6, capped(0))
   expect plans.any(plan => not plan.steps.is_empty())
   for threads in [1, 16] { expect region.plan_each(1, 6, capped(threads)) == plans }
+}
+
+type Request =
+  | plan(vehicles: Int)
+  | table(fewest: Int, most: Int)
+  | fleet(fewest: Int, most: Int, target: Int)
+  | improve(start: List<Int>)
+
+type Outcome = plans(List<Plan>) | fleet(Plan?) | refusal(Problem)
+
+fn Request.outcome(self, region: Region, options: Options) -> Outcome {
+  {
+    match self {
+      :plan(vehicles) => Outcome.plans([region.plan(vehicles, options)])
+      :table(fewest, most) => :plans(region.plan_each(fewest, most, options))
+      :fleet(fewest, most, target) => :fleet(region.smallest_fleet(fewest, most, options, target))
+      :improve(start) => :plans([region.improve(start, options)])
+    }
+  } catch problem {
+    :refusal(problem)
+  }
+}
+
+// These are plain numbers, since generated `Options` would have only those that their type allows.
+test "any numbers get an answer or a refusal, and the same one with any cap" (
+  request: Request,
+  threads: Int,
+  reach: u16,
+  penalty: u32,
+  required: List<Int>,
+  unavailable: List<Int>,
+) {
+  // Most lists name a post that doesn't exist, so the request is also tried without them.
+  usual = Options { reach, penalty }
+  for options in [usual, Options { ..usual, required, unavailable }] {
+    expect request.outcome(town_a(), Options { ..options, threads })
+      == request.outcome(town_a(), options)
+  }
 }
