@@ -15,7 +15,8 @@ These hold at every penalty, and whichever posts are unavailable.
 3. Every swap that the search accepts strictly lowers the cost.
 4. The search finishes, and then no single swap of a post that isn't required, for one that's
    available, can lower the cost.
-5. I get the same plan on any number of threads.
+5. I get the same plan, or the same refusal, on any number of threads. No cap on them, however small or
+   large, stops my program.
 6. The times, the cost, the districts and the areas out of reach are the true ones for the posts that
    I was given.
 7. The cost is exactly the travel cost plus the penalty for each late call, and every count of late

@@ -47,7 +47,7 @@ fn main() {
   the `travel_cost`, the `late_calls` and `total_calls`, each area's time, each post's calls, weighted
   time and late calls (`districts`), and the areas `out_of_reach`. Only `cost` has penalties in it.
 - `Options` has the `reach`, the `penalty`, the `required` and `unavailable` posts, and `threads`,
-  which caps how many the search uses. It has to be 1 or more, or making the `Options` panics.
+  which caps how many the search uses. It's 16 by default, and any number below 1 means 1.
   Preparing a region and working out its services use every core, whatever `threads` is.
 - Times are whole numbers up to 65,534, or `no_route`, which costs as much as 65,535. Calls are whole
   numbers too, so scale fractions up, as in calls per hundred years.
@@ -198,7 +198,8 @@ and whichever posts are unavailable.
   opens an available one. It's the best such swap, and lowers the cost by exactly its `saving`, which
   is over 0. Ties, in adding and in swapping, go to the lowest posts, as NOTES.md says.
 - The search stops only when no such swap lowers the cost. A cheaper plan may still exist.
-- `threads` changes nothing in a plan: not its posts, its steps or its service.
+- Making `Options` never panics. `threads`, however small or large, changes nothing in a plan: not its
+  posts, its steps or its service. Nor does it change whether a request is refused.
 - The travel cost, times, districts, areas out of reach and counts of late and total calls are the true
   ones, in a plan and from `assess`. The cost is the travel cost plus the penalty for each late call.
 - The smallest fleet is the first plan of `plan_each`'s table that meets the target, steps included.
@@ -230,12 +231,13 @@ If it got that wrong, `Region.new` would panic, which is the package's one call 
 - That nothing panics. About 190 guards on indexes, sums and conversions stay in the code, so a slip
   there would panic, and wouldn't give a wrong answer. The tests try the largest costs and penalties,
   sizes on both sides of the engine's blocks, and towns with no calls or no routes.
-- How a `Problem` is worded, and which is reported if the posts and vehicles have more than one.
+- How a `Problem` is worded, and which is reported if the posts and vehicles have more than one. That
+  includes its being the same one with any `threads`.
 - That listing posts as unavailable gives the same table as making a region without them, apart from
   the posts' numbers.
 - That the built program does what the source says. Generated towns are compared, swap for swap, with
   a brute-force version (tests/plain.tests), for up to 34 vehicles, and test/optimized.sh does that
   again on real vector instructions. test/full_size.sh checks plans for two cities of 100,000 areas by
-  brute force (bench/main.stet), and compares them on 1 to 4 cores, with `threads` from 1 to 1,000,
-  and without AVX-512. Each of those is done with penalties and without, and with unavailable posts
-  and without.
+  brute force (bench/main.stet), and compares them on 1 to 4 cores, with `threads` from the smallest
+  integer to the largest, and without AVX-512. The brute force, and comparisons of each kind, are done
+  with penalties and without, and with unavailable posts and without.

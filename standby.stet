@@ -123,8 +123,8 @@ pub data Options {
   required: List<Int> = [],
 
   // The search splits the areas into this many shares at most, which the machine's cores work
-  // through. It changes only the speed.
-  threads: Int where it >= 1 = 16,
+  // through. It changes only the speed, and any number below 1 means 1.
+  threads: Int = 16,
 
   // Each late call adds this to the cost, in the unit of the times. With none, the reach doesn't
   // affect the choice of posts.

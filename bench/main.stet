@@ -17,10 +17,11 @@ Usage is Shown {
 }
 
 fn main() {
-  (posts, areas, vehicles, threads, penalty) = match Env.args().map(arg => arg.to_int() else -1) {
+  numbers = Env.args().map(arg => arg.to_int() else fail Usage {})
+  (posts, areas, vehicles, threads, penalty) = match numbers {
     [] => (1000, 100_000, 60, 16, 0)
-    [a, b, c, d] if min(min(a, b), min(c, d)) > 0 => (a, b, c, d, 0)
-    [a, b, c, d, e] if min(min(a, b), min(c, d)) > 0 and u32.of(e) is not none => (a, b, c, d, e)
+    [a, b, c, d] if min(min(a, b), c) > 0 => (a, b, c, d, 0)
+    [a, b, c, d, e] if min(min(a, b), c) > 0 and u32.of(e) is not none => (a, b, c, d, e)
     else => fail Usage {}
   }
 

@@ -56,7 +56,7 @@ pub fn Search.fill(
   limits: Limits,
   start: [Int],
   vehicles: Int,
-  threads: Threads,
+  thread_cap: Int,
 ) -> Search {
   proved require every post in start { matrix.input.is_post(post) }
   proved require every post in limits.required {
@@ -69,6 +69,8 @@ pub fn Search.fill(
   claim result.is_ready(matrix, late, limits) and result.posts().size == vehicles
   claim result.posts() == filled(matrix.input, late, limits, start, vehicles)
 
+  // Even a cap below 1 leaves the caller's own thread.
+  threads: Threads = max(thread_cap, 1)
   kept = Set.of(start).difference(Set.of(limits.unavailable))
   prove every post: Int {
     kept.has(post) == (start.has(post) and not limits.unavailable.has(post))

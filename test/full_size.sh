@@ -11,7 +11,7 @@ stet build bench/main.stet -o "$work/bench"
 STET_CORES=1 "$work/bench" 300 100000 20 1 > "$work/expected"
 test "$(wc -l < "$work/expected")" -eq 44
 
-for pair in 1:16 2:16 4:16 2:2 4:3 3:7 4:1000; do
+for pair in 1:16 2:16 4:16 2:2 4:3 3:7 4:1000 1:0 4:0 4:-9223372036854775808 4:9223372036854775807; do
   cores=${pair%:*} threads=${pair#*:}
   STET_CORES=$cores "$work/bench" 300 100000 20 "$threads" > "$work/found"
   cmp "$work/expected" "$work/found"
