@@ -63,7 +63,7 @@ test "each refusal says what's wrong" {
     == "post 7 is required, but isn't among the starting posts"
   expect "{Problem.required_post_unavailable(7)}" == "post 7 is required, but is unavailable"
   expect "{Problem.too_few_vehicles(2, 3)}" == "2 vehicles can't fill 3 required posts"
-  expect "{Problem.too_many_vehicles(6, 5)}" == "6 vehicles don't fit in 5 posts"
+  expect "{Problem.too_many_vehicles(6, 5)}" == "6 vehicles don't fit in 5 available posts"
   expect "{Problem.penalty_too_large(2000, 1999)}"
     == "penalty 2,000 is over this region's largest, 1,999"
   expect "{Problem.target_out_of_range(10_001)}" == "target 10,001 isn't from 0 to 10,000"
@@ -76,6 +76,6 @@ test "a refusal's nouns agree with a count of one" {
   expect "{Problem.wrong_row_size(0, 2, 1)}" == "post 0 has 2 times for 1 area"
   expect "{Problem.too_few_vehicles(1, 2)}" == "1 vehicle can't fill 2 required posts"
   expect "{Problem.too_few_vehicles(0, 1)}" == "0 vehicles can't fill 1 required post"
-  expect "{Problem.too_many_vehicles(1, 0)}" == "1 vehicle doesn't fit in 0 posts"
-  expect "{Problem.too_many_vehicles(2, 1)}" == "2 vehicles don't fit in 1 post"
+  expect "{Problem.too_many_vehicles(1, 0)}" == "1 vehicle doesn't fit in 0 available posts"
+  expect "{Problem.too_many_vehicles(2, 1)}" == "2 vehicles don't fit in 1 available post"
 }

@@ -25,6 +25,8 @@ test "a cap of 0 still gives a table, an improvement and a smallest fleet" {
 
 test "a cap of 0 still gives the refusal" {
   expect town_a().plan(5, capped(0)) fails :too_many_vehicles(5, 4)
+  expect town_a().plan(5, capped(0)) fails Problem(problem)
+    and "{problem}" == "5 vehicles don't fit in 4 available posts"
 }
 
 // These areas are enough for a search to make 16 shares of them.

@@ -1,6 +1,6 @@
 // Posts that a request can't use.
 
-import standby { Options, Region, Step }
+import standby { Options, Problem, Region, Step }
 import ./plain { Town }
 import ./towns { Demand, Recipe, Terms, Terrain, town_a }
 
@@ -81,6 +81,30 @@ test "more vehicles than available posts are refused" {
   expect town_a().plan_each(4, 1, options) fails :too_many_vehicles(4, 3)
   expect town_a().smallest_fleet(1, 4, options, 0) fails :too_many_vehicles(4, 3)
   expect town_a().improve([0, 1, 2, 3], options) fails :too_many_vehicles(4, 3)
+}
+
+fn refusal<T: Owned>(call: fn() -> T fails Problem) -> Text? {
+  _ = call() catch problem { return "{problem}" }
+  none
+}
+
+test "with one post flooded, each refusal says that it counts the available posts" {
+  (region, options) = (town_a(), without([2]))
+  words = "4 vehicles don't fit in 3 available posts"
+  expect refusal(() => region.plan(4, options)) == words
+  expect refusal(() => region.plan_each(1, 4, options)) == words
+  expect refusal(() => region.smallest_fleet(1, 4, options, 5000)) == words
+  expect refusal(() => region.improve([0, 1, 2, 3], options)) == words
+
+  fleet = region.smallest_fleet(1, 3, options, 5000)
+  expect fleet?.posts == [1] and fleet?.service.cost == 23_750
+}
+
+test "a refusal says that one post is available, or none" {
+  expect refusal(() => town_a().plan(2, without([0, 1, 2])))
+    == "2 vehicles don't fit in 1 available post"
+  expect refusal(() => town_a().plan(1, without([0, 1, 2, 3])))
+    == "1 vehicle doesn't fit in 0 available posts"
 }
 
 test "with every post unavailable, there's only a plan for no vehicles" {
