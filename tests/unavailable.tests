@@ -107,6 +107,30 @@ test "a refusal says that one post is available, or none" {
     == "1 vehicle doesn't fit in 0 available posts"
 }
 
+test "a refusal for too many vehicles gives a number that the caller can count in their request" (
+  is_flooded: List<Bool>,
+  repeats: Few,
+  extra: Few,
+) {
+  region = Region.new(is_flooded.map(_ => [60]), [1])
+  posts = List.filled_by(is_flooded.size, post => post)
+  flooded = posts.filter(post => is_flooded[post])
+  options = without(flooded + flooded.first_items(repeats))
+  room = is_flooded.count(is_out => not is_out)
+  expect refusal(() => region.plan(room, options)) is none
+
+  vehicles = room + 1 + extra
+  var refusals: List<Text?> = [
+    refusal(() => region.plan(vehicles, options)),
+    refusal(() => region.plan_each(0, vehicles, options)),
+    refusal(() => region.smallest_fleet(vehicles, 0, options, 0)),
+  ]
+
+  if room < posts.size { refusals.push(refusal(() => region.improve(posts, options))) }
+  ending = if room == 1 { " in 1 available post" } else { " in {room} available posts" }
+  for words in refusals { expect words is some(text) and text.ends_with(ending) }
+}
+
 test "with every post unavailable, there's only a plan for no vehicles" {
   options = without([3, 2, 1, 0])
   expect town_a().plan(0, options).service.out_of_reach == [0, 1, 2, 3]
