@@ -64,7 +64,7 @@ Problem is Shown {
         "{vehicles.with_noun("vehicle")} can't fill {required.with_noun("required post")}"
       :too_many_vehicles(vehicles, posts) => {
         verb = if vehicles == 1 { "doesn't" } else { "don't" }
-        "{vehicles.with_noun("vehicle")} {verb} fit in {posts.with_noun("post")}"
+        "{vehicles.with_noun("vehicle")} {verb} fit in {posts.with_noun("available post")}"
       }
       :penalty_too_large(penalty, largest) =>
         "penalty {penalty.with_commas()} is over this region's largest, {largest.with_commas()}"
