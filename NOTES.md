@@ -1,12 +1,7 @@
 # Notes
 
 ## Open questions about the spec
-- **What should happen when a required post is unavailable?** Here the request is refused, since any
-  plan would break rule 1 or rule 9. The caller has to stop requiring the post. The alternative is to
-  let a post's being unavailable cancel its being required, which would be an exception to rule 1.
-- **Should a range stop at the number of available posts?** Here a table or a smallest fleet is refused
-  if either end is over that number, as it would be in a region without those posts. So a caller whose
-  `most` is the number of posts has to lower it. The alternative is a table that's shorter than asked.
+None.
 
 ## Rules that must always hold
 These hold at every penalty, and whichever posts are unavailable.
@@ -35,7 +30,8 @@ These hold at every penalty, and whichever posts are unavailable.
 - Only the penalty keeps an area from being cut off. With none, a swap will leave an area with 1 call
   with no route, to save 100 seconds on each of 1,000 calls elsewhere.
 - Fewer vehicles than required posts are refused, and so are more vehicles than available posts,
-  in `improve` too. That refusal counts only the available posts.
+  in `improve` too. That refusal counts only the available posts, and calls them that even if no post
+  is unavailable.
 - A post that's both required and unavailable is refused, and so is an unavailable one that doesn't
   exist. An unknown post is reported first, then such a clash, and then the number of vehicles.
 - `improve` first takes out all of its posts that are unavailable, and adds the most useful post once
@@ -43,8 +39,8 @@ These hold at every penalty, and whichever posts are unavailable.
 - Zero vehicles is a valid request if no post is required, and leaves every area out of reach.
 - A post that's required twice, or unavailable twice, counts once. One that's repeated in the posts
   given to `improve` or `assess` is refused.
-- `plan_each` refuses the whole range if either end can't be met. A range that runs backward gives no
-  plans, unless it's refused. No plan in it costs more than the one before.
+- `plan_each` and `smallest_fleet` refuse the whole range if either end can't be met. A range that runs
+  backward gives no plans, unless it's refused. No plan in a table costs more than the one before.
 - A region whose calls add up to more than `max_total_calls`, about 1.4e14, is refused, since its
   cost might not fit in an integer. For the same reason, a request is refused if the total calls times
   (65,535 plus its penalty) is over 2^63 - 1, even if no call would be late.
