@@ -50,7 +50,8 @@ fn main() {
   which caps how many the search uses. It's 16 by default, and any number below 1 means 1.
   Preparing a region and working out its services use every core, whatever `threads` is.
 - Times are whole numbers up to 65,534, or `no_route`, which costs as much as 65,535. Calls are whole
-  numbers too, so scale fractions up, as in calls per hundred years.
+  numbers too, so scale fractions up, as in calls per hundred years. An area with 0 calls is never
+  planned for, so give each area that matters at least one.
 - Bad input fails with a `Problem`, such as fewer vehicles than required posts.
 
 `stet build demo/main.stet -o tmp/demo && tmp/demo` prints plans and a map for a made-up city.
@@ -94,8 +95,13 @@ posts and 100,000 areas, with a reach of 480 s, on four cores of a shared Xeon:
 | 1,000,000 | 28 ms | 10.2% | 370 s | 36 |
 | 4,294,967,295 | 30 ms | 10.2% | 370 s | 36 |
 
-- The penalty only keeps an area from being cut off if some available post has it in reach. Otherwise
-  its calls pay the penalty in every plan, with a route or without.
+- **No penalty keeps these two kinds of area from being cut off:**
+  - One that no available post has in reach. Its calls pay the penalty in every plan, with a route or
+    without.
+  - One with no expected calls, as counts from past records often have. It adds nothing to the cost or
+    to a target, so it's never planned for. Even a spare vehicle may go to a post that reaches nothing,
+    and leave that area with no route. **Scale the calls up, and give each area that matters at least
+    one,** so that 5 and 0 become 5,000 and 1. It's then weighed by its calls, like any other.
 - A request is refused if the total calls times (65,535 plus the penalty) is over 2^63 - 1. That takes
   over two billion calls, and the refusal gives the largest penalty that the region allows.
 - `smallest_fleet` stops at its answer. If there's none, it takes up to about three times as long as

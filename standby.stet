@@ -187,6 +187,9 @@ pub spec fn Region.input(self) -> Input { @matrix.input }
 
 // `times[post][area]` is a travel time, in seconds or any other one unit, and `calls[area]` is how
 // many calls are expected there. The region keeps its own copy of both.
+//
+// An area with no calls is never planned for, at any penalty. So scale the calls up, and give each
+// area that matters at least one.
 pub fn Region.new(times: [List<u16>], calls: [u32]) -> Region fails Problem {
   claim fails == (times.any(row => row.size != calls.size) or calls.sum() > max_total_calls)
   claim if succeeds { result.input() == Input { times, calls } }

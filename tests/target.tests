@@ -55,6 +55,16 @@ test "a large enough penalty keeps an area from being cut off" {
   expect plan.posts == [post] and plan.service.cost == cost
 }
 
+test "no penalty protects an area with no calls, but scaling them up and giving it one does" {
+  times: List<List<u16>> = [[100, no_route], [no_route, no_route], [900, 100]]
+  plan = Region.new(times, [5, 0]).plan(2, Options { reach: 480, penalty: 0xffff_ffff })
+  expect plan.posts == [0, 1] and plan.service.cost == 500 and plan.service.out_of_reach == [1]
+
+  scaled = Region.new(times, [5000, 1]).plan(2, Options { reach: 480 })
+  expect scaled.posts == [0, 2] and scaled.service.cost == 500_100
+  expect scaled.service.out_of_reach == []
+}
+
 fn unreachable_crowd() -> Region { Region.new([[no_route]], [0xffff_ffff]) }
 
 test "the largest penalty fits in a cost, and one more is refused" {
