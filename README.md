@@ -48,7 +48,9 @@ fn main() {
   time and late calls (`districts`), and the areas `out_of_reach`. Only `cost` has penalties in it.
 - `Options` has the `reach`, the `penalty`, the `required` and `unavailable` posts, and `threads`,
   which caps how many the search uses. It's 16 by default, and any number below 1 means 1.
-  Preparing a region and working out its services use every core, whatever `threads` is.
+  Preparing a region and working out its services ignore it, and use every core that they can get.
+  **In a server's request or an isolated task, each call gets only one core**
+  ([see below](#where-a-call-gets-only-one-core)).
 - Times are whole numbers up to 65,534, or `no_route`, which costs as much as 65,535. Calls are whole
   numbers too, so scale fractions up, as in calls per hundred years. An area with 0 calls is never
   planned for, so give each area that matters at least one.
@@ -188,6 +190,28 @@ caller's input. A search also keeps at least 8 bytes for each pair of a vehicle 
 matters only with thousands of both. Random times, with no geography to exploit, are far slower to
 search: about 1.5 s for the plans from 1 to 30, and a minute for all 1,000. On the slower machine that
 timed the penalties, 3 to 80 took about 6 s with no penalty, and 6 to 9 s with one.
+
+### Where a call gets only one core
+The package uses Stet's parallel loops, so the place that you call it from decides how many cores it
+gets. In these places, preparing a region, the search and its services all run on one, whatever
+`threads` is. The answers are the same.
+- **A server's request,** or its background work.
+- A `tasks.isolated` call, an item of `tasks.workers`, `cores.compute` or `stet test`.
+- Anywhere while no other core is idle, and in a build for JavaScript or Wasm.
+
+**Size a native program's calls in those places by the "1 core" column above.** The times in the tables
+of penalties and unavailable posts are for four cores, and are up to about three times as long on one.
+To time a benchmark that way, run it with `STET_CORES=1`. On the slower machine, the large city took:
+
+| On a machine with four cores | `Region.new` | `plan_each` from 3 to 80, with 3 posts required |
+|-|-:|-:|
+| Called from `main` | 25 ms | 30 to 35 ms |
+| In `tasks.isolated` | 55 to 65 ms | 70 to 80 ms |
+| In a server's request, timed by the client | 85 ms | 95 ms |
+
+By default, Stet's server also stops a request that computes for over 250 ms, as a long table or
+`smallest_fleet` can. `stet doc SERVER-DEFAULTS` says how to allow more, and `stet doc CORES` has the
+rule for cores.
 
 ## What's proved, checked and tested
 **Proved,** for every call that doesn't panic, from the times and calls that you gave to the answer
