@@ -106,8 +106,11 @@ posts and 100,000 areas, with a reach of 480 s, on four cores of a shared Xeon:
     one,** so that 5 and 0 become 5,000 and 1. It's then weighed by its calls, like any other.
 - A request is refused if the total calls times (65,535 plus the penalty) is over 2^63 - 1. That takes
   over two billion calls, and the refusal gives the largest penalty that the region allows.
-- `smallest_fleet` stops at its answer. If there's none, it takes up to about three times as long as
-  the table: 1.4 s in that city, from 0 to 1,000 vehicles.
+- `smallest_fleet` stops at its answer. If there's none, it takes about as long as the table plus an
+  `assess` of each of its plans, since it works out each service afresh. That's no fixed multiple of the
+  table's time. In that city, from 0 to 1,000 vehicles, it's five times as long: 1.3 s against 0.25, or
+  on one core 2.3 s against 0.5. From 3 to 80 it's under twice as long, and from 500 to 1,000 up to seven
+  times. More posts can make it more: ten times on one core, from 2,000 to 3,000 vehicles of 3,000 posts.
 - In code from before there were penalties, a `match` that lists every `Problem` needs arms for
   `penalty_too_large` and `target_out_of_range`. A whole `Service` or `District` is printed and compared
   with its new fields. In claims, `Input.saving`, `Input.gain` and `District.is_true` take one more
