@@ -107,10 +107,10 @@ posts and 100,000 areas, with a reach of 480 s, on four cores of a shared Xeon:
 - A request is refused if the total calls times (65,535 plus the penalty) is over 2^63 - 1. That takes
   over two billion calls, and the refusal gives the largest penalty that the region allows.
 - `smallest_fleet` stops at its answer. If there's none, it takes about as long as the table plus an
-  `assess` of each of its plans, since it works out each service afresh. That's no fixed multiple of the
-  table's time. In that city, from 0 to 1,000 vehicles, it's five times as long: 1.3 s against 0.25, or
-  on one core 2.3 s against 0.5. From 3 to 80 it's under twice as long, and from 500 to 1,000 up to seven
-  times. More posts can make it more: ten times on one core, from 2,000 to 3,000 vehicles of 3,000 posts.
+  `assess` of each of its plans, since it works out each service afresh. In that city, from 0 to 1,000
+  vehicles, that's about five times as long as the table: 1.3 s against 0.25, or on one core 2.3 s
+  against 0.5. The multiple isn't fixed. It's under two from 3 to 80, and up to seven from 500 to 1,000.
+  With 3,000 posts, from 2,000 to 3,000 vehicles, it was ten on one core.
 - In code from before there were penalties, a `match` that lists every `Problem` needs arms for
   `penalty_too_large` and `target_out_of_range`. A whole `Service` or `District` is printed and compared
   with its new fields. In claims, `Input.saving`, `Input.gain` and `District.is_true` take one more
@@ -204,7 +204,7 @@ gets. In these places, preparing a region, the search and its services all run o
 
 **Size a native program's calls in those places by the "1 core" column above.** The times in the tables
 of penalties and unavailable posts are for four cores, and are up to about three times as long on one.
-To time a benchmark that way, run it with `STET_CORES=1`. On the slower machine, the large city took:
+To time a benchmark that way, run it with `STET_CORES=1`. On a slower Xeon, the large city took:
 
 | On a machine with four cores | `Region.new` | `plan_each` from 3 to 80, with 3 posts required |
 |-|-:|-:|
@@ -261,7 +261,7 @@ call once. The code that chooses them (engine/locality.stet and engine/clusters.
 If it got that wrong, `Region.new` would panic, which is the package's one call of `panic`.
 
 **Only tested:**
-- That nothing panics. About 190 guards on indexes, sums and conversions stay in the code, so a slip
+- That no call panics. About 190 guards on indexes, sums and conversions stay in the code, so a slip
   there would panic, and wouldn't give a wrong answer. The tests try the largest costs and penalties,
   sizes on both sides of the engine's blocks, and towns with no calls or no routes.
 - How a `Problem` is worded, and which is reported if the posts and vehicles have more than one. That
