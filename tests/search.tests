@@ -95,6 +95,25 @@ test "there's a plan for every number of vehicles, from none to one at each post
   expect road().plan_each(3, 2, Options { reach: 60 }) == []
 }
 
+test "a table can beat a single plan" {
+  times: List<List<u16>> = [
+    [400, 200, 500, 900],
+    [600, 700, 100, 600],
+    [100, 200, 400, 900],
+    [100, 600, 400, 400],
+    [200, 800, 200, 300],
+  ]
+
+  (region, options) = (Region.new(times, [1, 1, 1, 1]), Options { reach: 480 })
+  single = region.plan(3, options)
+  expect single.posts == [0, 1, 3] and single.service.cost == 800 and single.steps == []
+  expect region.plan_each(3, 3, options) == [single]
+
+  plans = region.plan_each(1, 3, options)
+  expect plans.map(plan => plan.posts) == [[3], [2, 4], [1, 2, 4]]
+  expect plans.map(plan => plan.service.cost) == [1500, 800, 700]
+}
+
 test "every vehicle gets a post, even if it's no use there" {
   expect Region.new([[], [], []], []).plan(2, Options { reach: 0 }).posts == [0, 1]
   expect Region.new([[7], [0], [0]], [1]).plan(3, Options { reach: 0 }).posts == [0, 1, 2]

@@ -17,6 +17,17 @@ test "calls past the reach are late, and those with no route are in no district"
     == [District { post: 3, calls: 40, weighted_time: 19_250, late_calls: in_district }]
 }
 
+test "the longest time is still a route" {
+  region = Region.new([[65_534, no_route]], [2, 3])
+  service = region.assess([0], each(65_534, 65_535), 10)
+  expect service.cost == 327_703 and service.travel_cost == 327_673 and service.out_of_reach == [1]
+  expect service.districts == [District { post: 0, calls: 2, weighted_time: 131_068 }]
+
+  shorter = region.assess([0], 65_533, 10)
+  expect shorter.cost == 327_723 and shorter.out_of_reach == [0, 1]
+  expect shorter.districts[0].calls == 2 and shorter.districts[0].late_calls == 2
+}
+
 test "with no posts, every call is late" {
   service = town_a().assess([], 480, penalty: 1000)
   expect service.cost == 4_657_450 and service.late_calls == 70
@@ -53,6 +64,17 @@ test "a large enough penalty keeps an area from being cut off" {
     each((0, 0, 165_535), (34_865, 0, 200_400), (34_866, 1, 200_400), (0xffff_ffff, 1, 200_400))
   plan = region.plan(1, Options { reach: 480, penalty: u32(penalty) })
   expect plan.posts == [post] and plan.service.cost == cost
+}
+
+test "no penalty protects an area that no post has in reach" {
+  region = Region.new([[200, 500], [100, no_route]], [1000, 1])
+  options = Options { reach: 480, penalty: 0xffff_ffff }
+  plan = region.plan(1, options)
+  expect plan.posts == [1] and plan.service.cost == 4_295_132_830
+  expect plan.service.times[1] == no_route
+
+  wider = region.plan(1, Options { ..options, reach: 500 })
+  expect wider.posts == [0] and wider.service.cost == 200_500
 }
 
 test "no penalty protects an area with no calls, but scaling them up and giving it one does" {
@@ -123,6 +145,22 @@ test "there's no smallest fleet if no plan meets the target, or the range runs b
   options = Options { reach: 480, required: [1] }
   expect town_a().smallest_fleet(1, 3, options, 9286) is none
   expect town_a().smallest_fleet(3, 2, options, 0) is none
+}
+
+test "no smallest fleet is no proof that the target can't be met" {
+  region = Region.new(
+    [[900, 300, 200, 800], [400, 800, 700, 100], [700, 600, 100, 100], [300, 800, 200, 600]],
+    [1, 1, 1, 1],
+  )
+  options = Options { reach: 480, penalty: 4800 }
+  expect region.smallest_fleet(1, 2, options, 10_000) is none
+
+  plans = region.plan_each(1, 2, options)
+  expect plans.map(plan => plan.posts) == [[2], [2, 3]]
+  expect plans.map(plan => plan.service.cost) == [11_100, 5900]
+
+  better = region.assess([0, 1], 480, 4800)
+  expect better.cost == 1000 and better.late_calls == 0
 }
 
 test "a target that's out of range is refused, unless the table is" {

@@ -45,6 +45,17 @@ test "vehicles at unavailable posts move first, and only the swaps after that ar
   expect both.posts == [1, 3] and both.service.cost == 21_100 and both.steps == []
 }
 
+test "a step can close a post that the caller never had" {
+  region = Region.new(
+    [[100, 100, 200], [700, 600, 700], [400, 300, 100], [700, 100, 400], [100, 700, 200]],
+    [1, 1, 1],
+  )
+  plan = region.improve([0, 1], without([0]))
+  expect plan.posts == [3, 4] and plan.service.cost == 400
+  expect plan.steps
+    == [Step { close: 1, open: 4, saving: 300 }, Step { close: 2, open: 3, saving: 100 }]
+}
+
 test "the smallest fleet uses only available posts" {
   options = Options { reach: 480, penalty: 2000 }
   expect town_a().smallest_fleet(1, 3, Options { ..options, unavailable: [0] }, 10_000)?.posts
@@ -105,6 +116,27 @@ test "a refusal says that one post is available, or none" {
     == "2 vehicles don't fit in 1 available post"
   expect refusal(() => town_a().plan(1, without([0, 1, 2, 3])))
     == "1 vehicle doesn't fit in 0 available posts"
+}
+
+test "if both ends of a range are wrong, the first is reported" {
+  options = Options { reach: 480, required: [1] }
+  (fewest, most, words) = each(
+    (5, 0, "5 vehicles don't fit in 4 available posts"),
+    (0, 5, "0 vehicles can't fill 1 required post"),
+  )
+  expect refusal(() => town_a().plan_each(fewest, most, options)) == words
+  expect refusal(() => town_a().smallest_fleet(fewest, most, options, 0)) == words
+}
+
+test "a start with two things wrong is refused for the first" {
+  options = Options { reach: 480 }
+  expect refusal(() => town_a().improve([1, 1, 9], options)) == "there's no post 9"
+  expect refusal(() => town_a().improve([1, 1], Options { ..options, required: [9] }))
+    == "post 1 is listed twice"
+
+  crowded = Options { ..options, required: [1], unavailable: [2, 3] }
+  expect refusal(() => town_a().improve([0, 2, 3], crowded))
+    == "post 1 is required, but isn't among the starting posts"
 }
 
 test "a refusal for too many vehicles gives a number that the caller can count in their request" (
