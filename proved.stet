@@ -51,9 +51,8 @@ pub proof fn every_step_lowers_the_cost(
   spec before = posts_after(input, start, plan.steps[..at])
   spec after = posts_after(input, start, plan.steps[..at + 1])
 
-  claim input.cost_with(options.late(), after) < input.cost_with(options.late(), before)
-    and input.cost_with(options.late(), before) - input.cost_with(options.late(), after)
-      == step.saving
+  claim input.cost(options.late(), after) < input.cost(options.late(), before)
+    and input.cost(options.late(), before) - input.cost(options.late(), after) == step.saving
   claim before.has(step.close) and not options.required.has(step.close)
   claim input.is_post(step.open)
     and not before.has(step.open)

@@ -13,11 +13,10 @@ fn main() {
   // Post 0 is the hospital, and an area is in reach if it's within eight minutes.
   plans = region.plan_each(1, 12, Options { reach: 8 * 60, required: [0] })
 
-  calls = town.calls.sum(count => Int(count))
   Console.print("free  mean time  areas out of reach  posts")
   for plan in plans {
     free = "{plan.posts.size}".pad_start(4)
-    mean = "{plan.service.cost / calls} s".pad_start(9)
+    mean = "{plan.service.travel_cost / plan.service.total_calls} s".pad_start(9)
     missed = "{plan.service.out_of_reach.size}".pad_start(18)
     Console.print("{free}  {mean}  {missed}  {plan.posts}")
   }

@@ -56,13 +56,13 @@ pub spec fn Cover.is_true(self, matrix: Matrix, posts: [Int], tile: Int, depth: 
   }
 }
 
-// The tile's weighted travel time.
-pub inline fn Cover.cost(self, calls: Calls) -> Int {
+// The sum, over the tile's areas, of calls times travel time.
+pub inline fn Cover.travel_cost(self, calls: Calls) -> Int {
   claim result == all_lanes().sum(lane => Int(calls[lane]) * @first[lane])
 
-  var cost = 0
-  for lane in 0..tile_size { cost += Int(calls[lane]) * Int(@first[lane]) }
-  cost
+  var sum = 0
+  for lane in 0..tile_size { sum += Int(calls[lane]) * Int(@first[lane]) }
+  sum
 }
 
 // Returns one of the posts that are nearest to the lanes that are left, and takes out its lanes.

@@ -1,4 +1,4 @@
-// Which posts a search has to choose, in terms of the plain cost. These rules leave it no freedom,
+// Which posts a search has to choose, in terms of the cost. These rules leave it no freedom,
 // and say nothing of threads. None of them runs.
 
 part proofs/descent

@@ -43,8 +43,7 @@ pub spec fn Input.weighted(self, amount: fn(Int) -> Int) -> Int {
   @areas().sum(area => Int(@calls.get(area) else 0) * amount(area))
 }
 
-// The cost with no penalty, which is the travel cost.
-pub spec fn Input.cost(self, posts: [Int]) -> Int {
+pub spec fn Input.travel_cost(self, posts: [Int]) -> Int {
   opaque
 
   claim result >= 0
@@ -68,13 +67,13 @@ pub spec fn Input.meets(self, posts: [Int], reach: u16, target: Int) -> Bool {
   (@calls.sum() - @late_calls(posts, reach)) * 10_000 >= target * @calls.sum()
 }
 
-// This is what the search lowers.
-pub spec fn Input.cost_with(self, late: Lateness, posts: [Int]) -> Int {
+// The travel cost, plus the penalty for each late call. This is what the search lowers.
+pub spec fn Input.cost(self, late: Lateness, posts: [Int]) -> Int {
   opaque
 
   claim result >= 0
 
-  @cost(posts) + Int(late.penalty) * @late_calls(posts, late.reach)
+  @travel_cost(posts) + Int(late.penalty) * @late_calls(posts, late.reach)
 }
 
 // The area is in the post's district: it has a route, and is the lowest of the nearest posts.
@@ -119,12 +118,12 @@ pub spec fn Input.added(self, posts: [Int], open: Int) -> List<Int> { @swapped(p
 
 // How much a swap lowers the cost.
 pub spec fn Input.saving(self, late: Lateness, posts: [Int], close: Int, open: Int) -> Int {
-  @cost_with(late, posts) - @cost_with(late, @swapped(posts, close, open))
+  @cost(late, posts) - @cost(late, @swapped(posts, close, open))
 }
 
 // How much opening one more post lowers the cost.
 pub spec fn Input.gain(self, late: Lateness, posts: [Int], open: Int) -> Int {
-  @cost_with(late, posts) - @cost_with(late, @added(posts, open))
+  @cost(late, posts) - @cost(late, @added(posts, open))
 }
 
 pub spec fn Input.can_open(self, posts: [Int], post: Int) -> Bool {
@@ -133,9 +132,9 @@ pub spec fn Input.can_open(self, posts: [Int], post: Int) -> Bool {
 
 pub proof fn more_posts_cost_no_more(input: Input, late: Lateness, fewer: [Int], more: [Int]) {
   require every post in fewer { more.has(post) }
-  claim input.cost_with(late, more) <= input.cost_with(late, fewer)
+  claim input.cost(late, more) <= input.cost(late, fewer)
 
-  prove input.cost(more) <= input.cost(fewer)
+  prove input.travel_cost(more) <= input.travel_cost(fewer)
   prove input.late_calls(more, late.reach) <= input.late_calls(fewer, late.reach)
 }
 

@@ -171,7 +171,7 @@ pub fn Search.settle(edit self, matrix: Matrix) -> List<Step> {
 
   var steps = List<Step>()
   while @best_step(matrix) is some(step) {
-    decreases matrix.input.cost_with(late, @posts())
+    decreases matrix.input.cost(late, @posts())
 
     // Every swap so far was the best one for the posts at the time.
     invariant @is_ready(matrix, late, limits)

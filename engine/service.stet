@@ -55,8 +55,8 @@ pub spec fn Service.is_true_with(
 ) -> Bool {
   opaque
 
-  @cost == input.cost_with(Lateness { reach, penalty }, posts)
-    and @travel_cost == input.cost(posts)
+  @cost == input.cost(Lateness { reach, penalty }, posts)
+    and @travel_cost == input.travel_cost(posts)
     and @late_calls == input.late_calls(posts, reach)
     and @total_calls == input.calls.sum()
     and @times == input.areas().map(area => input.time_from(posts, area))
@@ -82,16 +82,16 @@ pub spec fn District.is_true(self, input: Input, posts: [Int], reach: u16) -> Bo
 
 // How one strip's service differs from what the set of posts before gave it. The travel cost and
 // the districts are amounts to add, and a post may have several.
-data Update { cost: Int = 0, tiles: List<TileTimes> = [], districts: List<District> = [] }
+data Update { travel_cost: Int = 0, tiles: List<TileTimes> = [], districts: List<District> = [] }
 
 // A tile's new times, by its place in the strip.
 data TileTimes { at: masks.Lane32, times: Times }
 
 // One tile's service from the latest set of posts.
-data Served { cover: Cover = Cover {}, cost: Int = 0 }
+data Served { cover: Cover = Cover {}, travel_cost: Int = 0 }
 
 // The sum of some updates. There's a district for each post.
-data Totals { cost: Int = 0, calls_in_reach: Int = 0, districts: List<District> }
+data Totals { travel_cost: Int = 0, calls_in_reach: Int = 0, districts: List<District> }
 
 pub fn describe(matrix: Matrix, posts: [Int], reach: u16, penalty: u32) -> Service {
   proved require is_rising(posts)
@@ -299,7 +299,7 @@ inline fn Served.change_to(
   reach: u16,
   edit update: Update,
 ) {
-  claim @cover == after and @has_its_cost(layout, tile) and update.tiles == old update.tiles
+  claim @cover == after and @has_its_travel_cost(layout, tile) and update.tiles == old update.tiles
   claim every total: Total {
     update.amount(total)
       == (old update).amount(total)
@@ -308,8 +308,8 @@ inline fn Served.change_to(
   }
 
   if layout.calls.get(tile) is some(calls) {
-    cost = after.cost(calls)
-    update.cost += cost - replace(edit @cost, cost)
+    travel_cost = after.travel_cost(calls)
+    update.travel_cost += travel_cost - replace(edit @travel_cost, travel_cost)
 
     // The other lanes would cancel out, and every update of a series is kept until its end.
     changed = changed_lanes(@cover, after)
@@ -388,15 +388,15 @@ inline fn district_of(
   }
 
   counts = tiles.only(lanes, calls, 0)
-  (sum, cost) = (total_of(counts), served.cost(counts))
+  (sum, weighted_time) = (total_of(counts), served.travel_cost(counts))
   over = masks.bitmask_x64(lane => served.first[lane] > last_in_reach(reach))
   late = total_of(tiles.only(over, counts, 0))
   prove covered(served, calls, lanes, reach, :calls(post)) == sum
-  prove covered(served, calls, lanes, reach, :weighted_time(post)) == cost
+  prove covered(served, calls, lanes, reach, :weighted_time(post)) == weighted_time
   prove covered(served, calls, lanes, reach, :late_calls(post)) == late
   prove covered(served, calls, lanes, reach, :calls_in_reach) == sum - late
 
-  District { post, calls: sign * sum, weighted_time: sign * cost, late_calls: sign * late }
+  District { post, calls: sign * sum, weighted_time: sign * weighted_time, late_calls: sign * late }
 }
 
 inline fn total_of(calls: Calls) -> Int {
@@ -443,8 +443,8 @@ fn services_from(
     )
     late_calls = matrix.total_calls - totals.calls_in_reach
     found = Service {
-      cost: totals.cost + Int(penalty) * late_calls,
-      travel_cost: totals.cost,
+      cost: totals.travel_cost + Int(penalty) * late_calls,
+      travel_cost: totals.travel_cost,
       late_calls,
       total_calls: matrix.total_calls,
       districts: sets[number].map(post => totals.districts[post]),
@@ -502,7 +502,7 @@ inline fn Totals.add(edit self, update: Update) {
       or @amount(total) == (old self).amount(total) + update.amount(total)
   }
 
-  @cost += update.cost
+  @travel_cost += update.travel_cost
   for change in update.districts {
     @districts[change.post].calls += change.calls
     @districts[change.post].weighted_time += change.weighted_time

@@ -12,7 +12,9 @@ fn Town.time(self, posts: [Int], area: Int) -> u16 {
   time
 }
 
-pub fn Town.cost(self, posts: [Int], reach: u16 = 0, penalty: u32 = 0) -> Int {
+fn Town.travel_cost(self, posts: [Int]) -> Int { @cost(posts, 0, penalty: 0) }
+
+pub fn Town.cost(self, posts: [Int], reach: u16, penalty: u32) -> Int {
   var cost = 0
   for area, calls in @calls {
     time = @time(posts, area)
@@ -37,8 +39,8 @@ pub fn Town.service(self, posts: [Int], reach: u16, penalty: u32 = 0) -> Service
 
   late_calls = out_of_reach.sum(area => Int(@calls[area]))
   Service {
-    cost: @cost(posts) + Int(penalty) * late_calls,
-    travel_cost: @cost(posts),
+    cost: @travel_cost(posts) + Int(penalty) * late_calls,
+    travel_cost: @travel_cost(posts),
     late_calls,
     total_calls: @calls.sum(count => Int(count)),
     times,

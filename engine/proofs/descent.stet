@@ -40,9 +40,9 @@ pub proof fn savings_add_up(
   steps: [Step],
 ) {
   require are_best(input, late, start, limits, steps)
-  claim input.cost_with(late, posts_after(input, start, steps))
-    == input.cost_with(late, start) - steps.sum(step => step.saving)
-  claim input.cost_with(late, posts_after(input, start, steps)) <= input.cost_with(late, start)
+  claim input.cost(late, posts_after(input, start, steps))
+    == input.cost(late, start) - steps.sum(step => step.saving)
+  claim input.cost(late, posts_after(input, start, steps)) <= input.cost(late, start)
 
   if not steps.is_empty() {
     savings_add_up(input, late, start, limits, steps[..steps.size - 1])
@@ -51,7 +51,7 @@ pub proof fn savings_add_up(
 
 pub proof fn growing_costs_no_more(input: Input, late: Lateness, limits: Limits, posts: [Int]) {
   require every post in posts { input.is_post(post) }
-  claim input.cost_with(late, grown(input, late, limits, posts)) <= input.cost_with(late, posts)
+  claim input.cost(late, grown(input, late, limits, posts)) <= input.cost(late, posts)
 
   model.more_posts_cost_no_more(input, late, posts, grown(input, late, limits, posts))
 }

@@ -77,7 +77,7 @@ spec fn call_cost(input: Input, late: Lateness, posts: [Int], area: Int) -> Int 
 }
 
 proof fn cost_is_by_calls(input: Input, late: Lateness, posts: [Int]) {
-  claim input.cost_with(late, posts) == input.weighted(area => call_cost(input, late, posts, area))
+  claim input.cost(late, posts) == input.weighted(area => call_cost(input, late, posts, area))
 
   adding.with_scaled_part(
     input,

@@ -3,11 +3,11 @@
 part of service
 
 // One of the numbers in a service that's a sum over areas.
-spec type Total = cost | calls_in_reach | calls(Int) | weighted_time(Int) | late_calls(Int)
+spec type Total = travel_cost | calls_in_reach | calls(Int) | weighted_time(Int) | late_calls(Int)
 
 spec fn Total.is_real(self, post_count: Int) -> Bool {
   match self {
-    :cost | :calls_in_reach => true
+    :travel_cost | :calls_in_reach => true
     :calls(post) | :weighted_time(post) | :late_calls(post) => 0 <= post < post_count
   }
 }
@@ -15,7 +15,7 @@ spec fn Total.is_real(self, post_count: Int) -> Bool {
 // What each of an area's calls adds to a total.
 spec fn term(input: Input, posts: [Int], reach: u16, total: Total, area: Int) -> Int {
   match total {
-    :cost => input.time_from(posts, area)
+    :travel_cost => input.time_from(posts, area)
     :calls_in_reach => Int(not is_late(input.time_from(posts, area), reach))
     :calls(post) => Int(input.serves(posts, post, area))
     :weighted_time(post) => if input.serves(posts, post, area) { input.time(post, area) } else { 0 }
@@ -109,18 +109,18 @@ spec fn District.amount(self, total: Total) -> Int {
 }
 
 spec fn listed(districts: [District], total: Total) -> Int {
-  claim total is not :cost or result == 0
+  claim total is not :travel_cost or result == 0
 
   districts.sum(district => district.amount(total))
 }
 
 spec fn Update.amount(self, total: Total) -> Int {
-  if total is :cost { @cost } else { listed(@districts, total) }
+  if total is :travel_cost { @travel_cost } else { listed(@districts, total) }
 }
 
 spec fn Totals.amount(self, total: Total) -> Int {
   match total {
-    :cost => @cost
+    :travel_cost => @travel_cost
     :calls_in_reach => @calls_in_reach
     :calls(post) => @districts.get(post)?.calls else 0
     :weighted_time(post) => @districts.get(post)?.weighted_time else 0
@@ -195,7 +195,11 @@ proof fn unchanged_lanes_cancel(
 
 spec fn Served.amount(self, layout: Tiling, tile: Int, reach: u16, total: Total) -> Int {
   calls = layout.calls.get(tile) else return 0
-  if total is :cost { @cost } else { covered(@cover, calls, u64.max_value(), reach, total) }
+  if total is :travel_cost {
+    @travel_cost
+  } else {
+    covered(@cover, calls, u64.max_value(), reach, total)
+  }
 }
 
 spec fn amount_at(
@@ -259,9 +263,9 @@ proof fn nothing_is_served(served: [Served], matrix: Matrix, strip: Int, reach: 
 
 // When a tile's service is current.
 
-spec fn Served.has_its_cost(self, layout: Tiling, tile: Int) -> Bool {
+spec fn Served.has_its_travel_cost(self, layout: Tiling, tile: Int) -> Bool {
   calls = layout.calls.get(tile) else return true
-  @cost == all_lanes().sum(lane => Int(calls[lane]) * @cover.first[lane])
+  @travel_cost == all_lanes().sum(lane => Int(calls[lane]) * @cover.first[lane])
 }
 
 spec fn is_served(found: Nearest, horizon: u16, input: Input, posts: [Int], area: Int) -> Bool {
@@ -273,7 +277,7 @@ spec fn is_served(found: Nearest, horizon: u16, input: Input, posts: [Int], area
 spec fn Served.is_current(self, horizon: u16, matrix: Matrix, tile: Int, posts: [Int]) -> Bool {
   opaque
 
-  @has_its_cost(matrix.tiling, tile) and every lane in 0..tile_size {
+  @has_its_travel_cost(matrix.tiling, tile) and every lane in 0..tile_size {
     is_served(@cover.at(lane), horizon, matrix.input, posts, matrix.tiling.area(tile, lane))
   }
 }
@@ -305,7 +309,7 @@ proof fn cover_is_current(
 ) {
   require served.cover.is_true(matrix, posts, tile, depth),
     served.cover.favors_lowest(matrix, posts, tile)
-  require served.has_its_cost(matrix.tiling, tile),
+  require served.has_its_travel_cost(matrix.tiling, tile),
     every lane in 0..tile_size { served.cover.first[lane] <= horizon }
   claim served.is_current(horizon, matrix, tile, posts)
   claim every lane in 0..tile_size {
@@ -330,7 +334,7 @@ proof fn amount_is_true(
   prove every lane in 0..tile_size {
     matrix.tiling.calls_at(tile, lane)
         * term(matrix.input, posts, reach, total, matrix.tiling.area(tile, lane))
-      == if total is :cost {
+      == if total is :travel_cost {
         Int(calls[lane]) * served.cover.first[lane]
       } else {
         covered_lane(served.cover, calls, u64.max_value(), reach, total, lane)
@@ -359,7 +363,7 @@ proof fn term_is_true(
 ) {
   require is_served(found, horizon, input, posts, area)
   claim term(input, posts, reach, total, area) == match total {
-    :cost => found.first
+    :travel_cost => found.first
     :calls_in_reach => Int(not is_late(found.first, reach))
     :late_calls(post) => Int(post == found.post and found.first != no_route and found.first > reach)
     :calls(post) => Int(post == found.post and found.first != no_route)
@@ -644,8 +648,8 @@ proof fn parts_make_a_service(
   penalty: u32,
 ) {
   require number < sets.size, totals.is_true(matrix, sets, number, reach)
-  require found.cost == totals.cost + Int(penalty) * found.late_calls
-  require found.travel_cost == totals.cost, found.total_calls == matrix.total_calls
+  require found.cost == totals.travel_cost + Int(penalty) * found.late_calls
+  require found.travel_cost == totals.travel_cost, found.total_calls == matrix.total_calls
   require found.late_calls == matrix.total_calls - totals.calls_in_reach
   require found.districts.size == sets[number].size
   require every at, post in sets[number] { totals.districts.get(post) == found.districts[at] }
@@ -653,7 +657,7 @@ proof fn parts_make_a_service(
   require found.out_of_reach == over_before(found.times, last_in_reach(reach), found.times.size)
   claim found.is_true_with(matrix.input, sets[number], reach, penalty)
 
-  prove totals.amount(:cost) == matrix.input.cost(sets[number])
+  prove totals.amount(:travel_cost) == matrix.input.travel_cost(sets[number])
   prove totals.amount(:calls_in_reach)
     == true_total(matrix.input, sets, number, reach, :calls_in_reach)
 
