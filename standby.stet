@@ -160,7 +160,7 @@ pub data Plan {
 // The plan is where the best swaps lead from the start, and its service is the true one.
 pub spec fn Plan.is_reached_from(self, start: [Int], input: Input, options: Options) -> Bool {
   is_descent(input, options.late(), start, options.limits(), @steps, @posts)
-    and @service.is_true_with(input, @posts, options.reach, options.penalty)
+    and @service.is_true(input, options.late(), @posts)
 }
 
 // The first plan is for `fewest` vehicles, and each other one starts from the one before.
@@ -221,7 +221,7 @@ pub fn Region.post_count(self) -> Size {
 pub fn Region.assess(self, posts: [Int], reach: u16, penalty: u32 = 0) -> Service fails Problem {
   claim succeeds == (@are_distinct(posts) and allows(@input(), penalty))
   claim if succeeds {
-    result.is_true_with(@input(), posts.sorted(), reach, penalty)
+    result.is_true(@input(), Lateness { reach, penalty }, posts.sorted())
   }
 
   claim if fails Problem(problem) { problem.is_true(@input(), Request { posts, penalty }) }
@@ -229,7 +229,7 @@ pub fn Region.assess(self, posts: [Int], reach: u16, penalty: u32 = 0) -> Servic
 
   _ = @distinct(posts)
   @check_penalty(penalty)
-  service.describe(@matrix, posts.sorted(), reach, penalty)
+  service.describe(@matrix, Lateness { reach, penalty }, posts.sorted())
 }
 
 // Chooses a post for each vehicle. It opens the required posts, adds the most useful one until
@@ -335,14 +335,14 @@ pub fn Region.plan_each(self, fewest: Int, most: Int, options: Options) -> List<
     sets.push(search.posts())
   }
 
-  services = service.describe_each(@matrix, sets, options.reach, options.penalty)
+  services = service.describe_each(@matrix, options.late(), sets)
   var plans = List<Plan>()
   for at, described in take services {
     invariant plans.size == at
     invariant every earlier, plan in plans {
       plan.posts == sets[earlier]
         and plan.steps == steps[earlier]
-        and plan.service.is_true_with(@input(), plan.posts, options.reach, options.penalty)
+        and plan.service.is_true(@input(), options.late(), plan.posts)
     }
 
     plans.push(Plan { posts: sets[at], service: described, steps: steps[at] })
@@ -499,7 +499,7 @@ fn Region.finish(self, edit search: Search, options: Options) -> Plan {
 
   steps = search.settle(@matrix)
   posts = search.posts()
-  Plan { posts, service: service.describe(@matrix, posts, options.reach, options.penalty), steps }
+  Plan { posts, service: service.describe(@matrix, options.late(), posts), steps }
 }
 
 fn Region.check_request(self, vehicles: Int, options: Options) fails Problem {

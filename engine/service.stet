@@ -46,28 +46,18 @@ pub data Service {
 pub data District { post: Int, calls: Int = 0, weighted_time: Int = 0, late_calls: Int = 0 }
 
 // Every part of the service is what the caller's times and calls say for these posts.
-pub spec fn Service.is_true_with(
-  self,
-  input: Input,
-  posts: [Int],
-  reach: u16,
-  penalty: u32,
-) -> Bool {
+pub spec fn Service.is_true(self, input: Input, late: Lateness, posts: [Int]) -> Bool {
   opaque
 
-  @cost == input.cost(Lateness { reach, penalty }, posts)
+  @cost == input.cost(late, posts)
     and @travel_cost == input.travel_cost(posts)
-    and @late_calls == input.late_calls(posts, reach)
+    and @late_calls == input.late_calls(posts, late.reach)
     and @total_calls == input.calls.sum()
     and @times == input.areas().map(area => input.time_from(posts, area))
-    and @out_of_reach == input.areas().filter(area => is_late(input.time_from(posts, area), reach))
+    and @out_of_reach
+      == input.areas().filter(area => is_late(input.time_from(posts, area), late.reach))
     and @districts.map(district => district.post) == posts
-    and every district in @districts { district.is_true(input, posts, reach) }
-}
-
-// The same with no penalty, for callers' own claims.
-pub spec fn Service.is_true(self, input: Input, posts: [Int], reach: u16) -> Bool {
-  @is_true_with(input, posts, reach, 0)
+    and every district in @districts { district.is_true(input, posts, late.reach) }
 }
 
 pub spec fn District.is_true(self, input: Input, posts: [Int], reach: u16) -> Bool {
@@ -93,35 +83,27 @@ data Served { cover: Cover = Cover {}, travel_cost: Int = 0 }
 // The sum of some updates. There's a district for each post.
 data Totals { travel_cost: Int = 0, calls_in_reach: Int = 0, districts: List<District> }
 
-pub fn describe(matrix: Matrix, posts: [Int], reach: u16, penalty: u32) -> Service {
+pub fn describe(matrix: Matrix, late: Lateness, posts: [Int]) -> Service {
   proved require is_rising(posts)
-  claim result.is_true_with(matrix.input, posts, reach, penalty)
+  claim result.is_true(matrix.input, late, posts)
 
-  var services = describe_each(matrix, [posts.list()], reach, penalty)
+  var services = describe_each(matrix, late, [posts.list()])
   services.remove(0)
 }
 
-pub fn describe_each(matrix: Matrix, sets: [List<Int>], reach: u16, penalty: u32) -> List<Service> {
+pub fn describe_each(matrix: Matrix, late: Lateness, sets: [List<Int>]) -> List<Service> {
   proved require every posts in sets { is_rising(posts) }
   claim result.size == sets.size
-  claim every at, found in result { found.is_true_with(matrix.input, sets[at], reach, penalty) }
+  claim every at, found in result { found.is_true(matrix.input, late, sets[at]) }
 
   moved =
     List.filled_by(sets.size, at => if at == 0 { [] } else { differences(sets[at - 1], sets[at]) })
   strips = parallel.filled_by(matrix.tiling.areas.size.ceil_div(strip_size), strip => {
-    updates_of(matrix, strip, sets, moved, reach)
+    updates_of(matrix, strip, sets, moved, late.reach)
   })
 
   runs = parallel.filled_by(sets.size.ceil_div(run_size), run => {
-    services_from(
-      run * run_size,
-      min((run + 1) * run_size, sets.size),
-      matrix,
-      sets,
-      strips,
-      reach,
-      penalty,
-    )
+    services_from(run * run_size, min((run + 1) * run_size, sets.size), matrix, late, sets, strips)
   })
 
   var services = List<Service>()
@@ -390,13 +372,18 @@ inline fn district_of(
   counts = tiles.only(lanes, calls, 0)
   (sum, weighted_time) = (total_of(counts), served.travel_cost(counts))
   over = masks.bitmask_x64(lane => served.first[lane] > last_in_reach(reach))
-  late = total_of(tiles.only(over, counts, 0))
+  late_calls = total_of(tiles.only(over, counts, 0))
   prove covered(served, calls, lanes, reach, :calls(post)) == sum
   prove covered(served, calls, lanes, reach, :weighted_time(post)) == weighted_time
-  prove covered(served, calls, lanes, reach, :late_calls(post)) == late
-  prove covered(served, calls, lanes, reach, :calls_in_reach) == sum - late
+  prove covered(served, calls, lanes, reach, :late_calls(post)) == late_calls
+  prove covered(served, calls, lanes, reach, :calls_in_reach) == sum - late_calls
 
-  District { post, calls: sign * sum, weighted_time: sign * weighted_time, late_calls: sign * late }
+  District {
+    post,
+    calls: sign * sum,
+    weighted_time: sign * weighted_time,
+    late_calls: sign * late_calls,
+  }
 }
 
 inline fn total_of(calls: Calls) -> Int {
@@ -412,17 +399,16 @@ fn services_from(
   first: Size,
   end: Size,
   matrix: Matrix,
+  late: Lateness,
   sets: [List<Int>],
   strips: [List<Update>],
-  reach: u16,
-  penalty: u32,
 ) -> List<Service> {
-  proved require first <= end <= sets.size, are_updates(strips, matrix, sets, reach)
-  claim result.size == end - first and are_true(result, matrix.input, sets, first, reach, penalty)
+  proved require first <= end <= sets.size, are_updates(strips, matrix, sets, late.reach)
+  claim result.size == end - first and are_true(result, matrix.input, late, sets, first)
 
   var totals = Totals { districts: List.filled_by(matrix.post_count, post => District { post }) }
   for number in 0..first {
-    totals.add_set(strips, number, proof_only(matrix), proof_only(sets), proof_only(reach))
+    totals.add_set(strips, number, proof_only(matrix), proof_only(sets), proof_only(late.reach))
   }
 
   var times = List.filled(matrix.tiling.area_count, u16(0)), services = List<Service>()
@@ -431,7 +417,7 @@ fn services_from(
       or (times.size == matrix.tiling.area_count
         and (number == first or are_times(times, matrix.input, sets[number - 1])))
 
-    totals.add_set(strips, number, proof_only(matrix), proof_only(sets), proof_only(reach))
+    totals.add_set(strips, number, proof_only(matrix), proof_only(sets), proof_only(late.reach))
     catch_up(
       edit times,
       matrix,
@@ -439,20 +425,20 @@ fn services_from(
       if number == first { 0 } else { number },
       number,
       proof_only(sets),
-      proof_only(reach),
+      proof_only(late.reach),
     )
     late_calls = matrix.total_calls - totals.calls_in_reach
     found = Service {
-      cost: totals.travel_cost + Int(penalty) * late_calls,
+      cost: totals.travel_cost + Int(late.penalty) * late_calls,
       travel_cost: totals.travel_cost,
       late_calls,
       total_calls: matrix.total_calls,
       districts: sets[number].map(post => totals.districts[post]),
-      out_of_reach: areas_over(times, last_in_reach(reach)),
+      out_of_reach: areas_over(times, last_in_reach(late.reach)),
       times: if number == end - 1 { times.take() } else { copy times },
     }
 
-    proof parts_make_a_service(found, totals, matrix, sets, number, reach, penalty)
+    proof parts_make_a_service(found, totals, matrix, late, sets, number)
     services.push(found)
   }
 

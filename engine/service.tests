@@ -8,7 +8,7 @@ fn expect_plain(town: Town, seed: u32, reach: u16, penalty: u16) {
     towns.some_posts(town, seed ^ u32(at / 2), (Int(seed) + at) % 5).sorted()
   })
 
-  expect describe_each(matrix, sets, reach, penalty)
+  expect describe_each(matrix, Lateness { reach, penalty }, sets)
     == sets.map(posts => town.service(posts, reach, penalty))
 }
 

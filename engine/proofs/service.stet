@@ -624,13 +624,12 @@ proof fn none_are_over(times: [u16], limit: u16, start: Size, from: Int, to: Int
 spec fn are_true(
   services: [Service],
   input: Input,
+  late: Lateness,
   sets: [List<Int>],
   first: Int,
-  reach: u16,
-  penalty: u32,
 ) -> Bool {
   0 <= first <= sets.size - services.size
-    and every at, found in services { found.is_true_with(input, sets[first + at], reach, penalty) }
+    and every at, found in services { found.is_true(input, late, sets[first + at]) }
 }
 
 proof fn the_rest_are_late(input: Input, posts: [Int], reach: u16) {
@@ -642,30 +641,30 @@ proof fn parts_make_a_service(
   found: Service,
   totals: Totals,
   matrix: Matrix,
+  late: Lateness,
   sets: [List<Int>],
   number: Size,
-  reach: u16,
-  penalty: u32,
 ) {
-  require number < sets.size, totals.is_true(matrix, sets, number, reach)
-  require found.cost == totals.travel_cost + Int(penalty) * found.late_calls
+  require number < sets.size, totals.is_true(matrix, sets, number, late.reach)
+  require found.cost == totals.travel_cost + Int(late.penalty) * found.late_calls
   require found.travel_cost == totals.travel_cost, found.total_calls == matrix.total_calls
   require found.late_calls == matrix.total_calls - totals.calls_in_reach
   require found.districts.size == sets[number].size
   require every at, post in sets[number] { totals.districts.get(post) == found.districts[at] }
   require are_times(found.times, matrix.input, sets[number])
-  require found.out_of_reach == over_before(found.times, last_in_reach(reach), found.times.size)
-  claim found.is_true_with(matrix.input, sets[number], reach, penalty)
+  require found.out_of_reach
+    == over_before(found.times, last_in_reach(late.reach), found.times.size)
+  claim found.is_true(matrix.input, late, sets[number])
 
   prove totals.amount(:travel_cost) == matrix.input.travel_cost(sets[number])
   prove totals.amount(:calls_in_reach)
-    == true_total(matrix.input, sets, number, reach, :calls_in_reach)
+    == true_total(matrix.input, sets, number, late.reach, :calls_in_reach)
 
-  the_rest_are_late(matrix.input, sets[number], reach)
+  the_rest_are_late(matrix.input, sets[number], late.reach)
   prove every at, district in found.districts {
-    district.post == sets[number][at] and district.is_true(matrix.input, sets[number], reach)
+    district.post == sets[number][at] and district.is_true(matrix.input, sets[number], late.reach)
   } by {
-    district_is_true(totals, matrix, sets, number, reach, sets[number][at])
+    district_is_true(totals, matrix, sets, number, late.reach, sets[number][at])
   }
 }
 
