@@ -175,7 +175,7 @@ redo only the areas that it touched (engine/crew.stet and engine/worker.stet).
   at a time (engine/remote.stet).
 - A penalty takes one more pass, over the areas whose times cross the reach (engine/lateness.stet).
 - Unavailable posts are scored like any other, and passed over when the best is chosen.
-- Services are worked out after the search, each from the one before (engine/service.stet).
+- Services are worked out after the search, each from the one before (engine/describer.stet).
 
 `stet build bench/day.stet -o tmp/day && tmp/day > /dev/null` times a day's rebuild for a large city:
 24 hours, each with its own times and calls for 1,000 posts and 100,000 areas.
@@ -253,7 +253,7 @@ and whichever posts are unavailable.
   that may not end, since it doesn't read the claims that prove that they do.
 
 To see just what's claimed, read the claims in standby.stet and proved.stet. Their words are defined
-in engine/model.stet, engine/descent.stet and the top of engine/service.stet. The engine's other
+in engine/model.stet, engine/descent.stet and engine/service.stet. The engine's other
 claims, and engine/proofs/, are only steps on the way.
 
 **Checked as each region is made:** that its tiles and seats hold every area, each post once and each

@@ -9,6 +9,7 @@ pub module
 must terminate
 
 import ./engine/descent { filled, grown, is_descent }
+import ./engine/describer
 import ./engine/lateness
 import ./engine/limits
 import ./engine/matrix { Matrix }
@@ -229,7 +230,7 @@ pub fn Region.assess(self, posts: [Int], reach: u16, penalty: u32 = 0) -> Servic
 
   _ = @distinct(posts)
   @check_penalty(penalty)
-  service.describe(@matrix, Lateness { reach, penalty }, posts.sorted())
+  describer.describe(@matrix, Lateness { reach, penalty }, posts.sorted())
 }
 
 // Chooses a post for each vehicle. It opens the required posts, adds the most useful one until
@@ -335,7 +336,7 @@ pub fn Region.plan_each(self, fewest: Int, most: Int, options: Options) -> List<
     sets.push(search.posts())
   }
 
-  services = service.describe_each(@matrix, options.late(), sets)
+  services = describer.describe_each(@matrix, options.late(), sets)
   var plans = List<Plan>()
   for at, described in take services {
     invariant plans.size == at
@@ -499,7 +500,7 @@ fn Region.finish(self, edit search: Search, options: Options) -> Plan {
 
   steps = search.settle(@matrix)
   posts = search.posts()
-  Plan { posts, service: service.describe(@matrix, options.late(), posts), steps }
+  Plan { posts, service: describer.describe(@matrix, options.late(), posts), steps }
 }
 
 fn Region.check_request(self, vehicles: Int, options: Options) fails Problem {

@@ -1,6 +1,6 @@
 // Why a series of updates adds up to each set's true service.
 
-part of service
+part of describer
 
 // One of the numbers in a service that's a sum over areas.
 spec type Total = travel_cost | calls_in_reach | calls(Int) | weighted_time(Int) | late_calls(Int)
@@ -98,12 +98,12 @@ proof fn strips_add_up(matrix: Matrix, sets: [List<Int>], number: Int, reach: u1
 
 // What the code's records hold of each total.
 
-spec fn District.amount(self, total: Total) -> Int {
+spec fn district_amount(district: District, total: Total) -> Int {
   match total {
-    :calls_in_reach => @calls - @late_calls
-    :calls(post) if post == @post => @calls
-    :weighted_time(post) if post == @post => @weighted_time
-    :late_calls(post) if post == @post => @late_calls
+    :calls_in_reach => district.calls - district.late_calls
+    :calls(post) if post == district.post => district.calls
+    :weighted_time(post) if post == district.post => district.weighted_time
+    :late_calls(post) if post == district.post => district.late_calls
     else => 0
   }
 }
@@ -111,7 +111,7 @@ spec fn District.amount(self, total: Total) -> Int {
 spec fn listed(districts: [District], total: Total) -> Int {
   claim total is not :travel_cost or result == 0
 
-  districts.sum(district => district.amount(total))
+  districts.sum(district => district_amount(district, total))
 }
 
 spec fn Update.amount(self, total: Total) -> Int {
