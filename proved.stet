@@ -58,7 +58,7 @@ pub proof fn every_step_lowers_the_cost(
     and not before.has(step.open)
     and not options.unavailable.has(step.open)
 
-  descent.each_step_is_best(input, options.late(), start, options.limits(), plan.steps, at)
+  descent.each_step_is_best(input, options.rules(), start, plan.steps, at)
 }
 
 // No call's answer has a vehicle at an unavailable post.
@@ -112,13 +112,7 @@ pub proof fn improving_never_hurts(region: Region, start: [Int], options: Option
 
   if region.improve(start, options) returns plan {
     only_steps_move_a_usable_start(region, start, options)
-    descent.savings_add_up(
-      region.input(),
-      options.late(),
-      start.sorted(),
-      options.limits(),
-      plan.steps,
-    )
+    descent.savings_add_up(region.input(), options.rules(), start.sorted(), plan.steps)
   }
 }
 
@@ -135,10 +129,9 @@ pub proof fn another_vehicle_never_hurts(
   }
 
   if region.plan_each(fewest, most, options) returns plans and at + 1 < plans.size {
-    (input, start) =
-      (region.input(), grown(region.input(), options.late(), options.limits(), plans[at].posts))
-    descent.growing_costs_no_more(input, options.late(), options.limits(), plans[at].posts)
-    descent.savings_add_up(input, options.late(), start, options.limits(), plans[at + 1].steps)
+    (input, start) = (region.input(), grown(region.input(), options.rules(), plans[at].posts))
+    descent.growing_costs_no_more(input, options.rules(), plans[at].posts)
+    descent.savings_add_up(input, options.rules(), start, plans[at + 1].steps)
   }
 }
 
@@ -227,7 +220,7 @@ pub proof fn threads_never_change_a_plan(region: Region, vehicles: Int, a: Optio
   if region.plan(vehicles, a) returns one and region.plan(vehicles, b) returns other {
     plan_is_unique(
       region.input(),
-      filled(region.input(), a.late(), a.limits(), a.required, vehicles),
+      filled(region.input(), a.rules(), a.required, vehicles),
       a,
       one,
       other,
@@ -247,7 +240,7 @@ pub proof fn threads_never_change_an_improvement(
   }
 
   if region.improve(start, a) returns one and region.improve(start, b) returns other {
-    moved = filled(region.input(), a.late(), a.limits(), start, start.size)
+    moved = filled(region.input(), a.rules(), start, start.size)
     plan_is_unique(region.input(), moved, a, one, other)
   }
 }

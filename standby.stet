@@ -11,9 +11,9 @@ must terminate
 import ./engine/descent { filled, grown, is_descent }
 import ./engine/describer
 import ./engine/lateness
-import ./engine/limits
 import ./engine/matrix { Matrix }
 import ./engine/model
+import ./engine/rules
 import ./engine/search { Search }
 import ./engine/service
 import ./engine/tiles
@@ -25,7 +25,7 @@ pub type Step = descent.Step
 // Only claims use these.
 pub type Input = model.Input
 pub type Lateness = lateness.Lateness
-pub type Limits = limits.Limits
+pub type Rules = rules.Rules
 
 // The time to give where a post can't reach an area. The cost counts it as a trip of 65,535.
 pub const no_route: u16 = tiles.no_route
@@ -142,11 +142,13 @@ pub fn Options.late(self) -> Lateness {
   Lateness { reach: @reach, penalty: @penalty }
 }
 
-// Which posts the search can't close, and which it can't open.
-pub fn Options.limits(self) -> Limits {
-  claim result.required == @required and result.unavailable == @unavailable
+// All of the options that can change a plan, which leaves out `threads`.
+pub fn Options.rules(self) -> Rules {
+  claim result.late == @late()
+    and result.required == @required
+    and result.unavailable == @unavailable
 
-  Limits { required: @required, unavailable: @unavailable }
+  Rules { late: @late(), required: @required, unavailable: @unavailable }
 }
 
 pub data Plan {
@@ -160,19 +162,15 @@ pub data Plan {
 
 // The plan is where the best swaps lead from the start, and its service is the true one.
 pub spec fn Plan.is_reached_from(self, start: [Int], input: Input, options: Options) -> Bool {
-  is_descent(input, options.late(), start, options.limits(), @steps, @posts)
+  is_descent(input, options.rules(), start, @steps, @posts)
     and @service.is_true(input, options.late(), @posts)
 }
 
 // The first plan is for `fewest` vehicles, and each other one starts from the one before.
 pub spec fn is_table(plans: [Plan], input: Input, fewest: Int, options: Options) -> Bool {
-  first = filled(input, options.late(), options.limits(), options.required, fewest)
+  first = filled(input, options.rules(), options.required, fewest)
   every at, plan in plans {
-    start = if at == 0 {
-      first
-    } else {
-      grown(input, options.late(), options.limits(), plans[at - 1].posts)
-    }
+    start = if at == 0 { first } else { grown(input, options.rules(), plans[at - 1].posts) }
 
     plan.is_reached_from(start, input, options)
   }
@@ -252,7 +250,7 @@ pub fn Region.plan(self, vehicles: Int, options: Options) -> Plan fails Problem 
   claim if succeeds { @is_staffed(result.posts, vehicles, options) }
   claim if succeeds {
     result.is_reached_from(
-      filled(@input(), options.late(), options.limits(), options.required, vehicles),
+      filled(@input(), options.rules(), options.required, vehicles),
       @input(),
       options,
     )
@@ -260,14 +258,7 @@ pub fn Region.plan(self, vehicles: Int, options: Options) -> Plan fails Problem 
 
   @check_request(vehicles, options)
   @check_penalty(options.penalty)
-  var search = Search.fill(
-    @matrix,
-    options.late(),
-    options.limits(),
-    options.required,
-    vehicles,
-    options.threads,
-  )
+  var search = Search.fill(@matrix, options.rules(), options.required, vehicles, options.threads)
   @finish(edit search, options)
 }
 
@@ -275,7 +266,7 @@ pub fn Region.plan(self, vehicles: Int, options: Options) -> Plan fails Problem 
 // from the one before, so it never costs more than that one, and may differ from what `plan` gives.
 pub fn Region.plan_each(self, fewest: Int, most: Int, options: Options) -> List<Plan>
     fails Problem {
-  spec first = filled(@input(), options.late(), options.limits(), options.required, fewest)
+  spec first = filled(@input(), options.rules(), options.required, fewest)
   spec posts_fit = @can_staff(fewest, options) and @can_staff(most, options)
 
   claim succeeds == (posts_fit and allows(@input(), options.penalty))
@@ -301,31 +292,19 @@ pub fn Region.plan_each(self, fewest: Int, most: Int, options: Options) -> List<
   @check_penalty(options.penalty)
   if most < fewest { return [] }
 
-  var search = Search.fill(
-    @matrix,
-    options.late(),
-    options.limits(),
-    options.required,
-    fewest,
-    options.threads,
-  )
+  var search = Search.fill(@matrix, options.rules(), options.required, fewest, options.threads)
   var steps: List<List<Step>> = [search.settle(@matrix)]
   var sets: List<List<Int>> = [search.posts()]
   for vehicles in fewest..most {
-    invariant search.is_ready(@matrix, options.late(), options.limits())
-      and search.posts().size == vehicles
+    invariant search.is_ready(@matrix, options.rules()) and search.posts().size == vehicles
     invariant sets.size == vehicles - fewest + 1
       and steps.size == sets.size
       and sets.last() == search.posts()
     invariant every at, posts in sets { @is_staffed(posts, fewest + at, options) }
     invariant every at, posts in sets {
-      start = if at == 0 {
-        first
-      } else {
-        grown(@input(), options.late(), options.limits(), sets[at - 1])
-      }
+      start = if at == 0 { first } else { grown(@input(), options.rules(), sets[at - 1]) }
 
-      is_descent(@input(), options.late(), start, options.limits(), steps[at], posts)
+      is_descent(@input(), options.rules(), start, steps[at], posts)
     }
 
     search.grow(@matrix)
@@ -385,24 +364,17 @@ pub fn Region.smallest_fleet(self, fewest: Int, most: Int, options: Options, tar
   if most < fewest { return none }
 
   // The rest of the table is never made, so a generous `most` costs nothing once the target is met.
-  var search = Search.fill(
-    @matrix,
-    options.late(),
-    options.limits(),
-    options.required,
-    fewest,
-    options.threads,
-  )
+  var search = Search.fill(@matrix, options.rules(), options.required, fewest, options.threads)
   spec var made: List<Plan> = []
   for vehicles in fewest..most + 1 {
-    invariant search.is_ready(@matrix, options.late(), options.limits())
+    invariant search.is_ready(@matrix, options.rules())
       and search.posts().size == max(vehicles - 1, fewest)
     invariant made.size == vehicles - fewest and is_table(made, @input(), fewest, options)
     invariant search.posts()
       == if made.last() is some(last) {
         last.posts
       } else {
-        filled(@input(), options.late(), options.limits(), options.required, fewest)
+        filled(@input(), options.rules(), options.required, fewest)
       }
 
     invariant every earlier in made { not @input().meets(earlier.posts, options.reach, target) }
@@ -435,7 +407,7 @@ pub fn Region.improve(self, start: [Int], options: Options) -> Plan fails Proble
     and @are_consistent(options)
     and start.size <= @input().available_count(options.unavailable)
     and every post in options.required { start.has(post) }
-  spec moved = filled(@input(), options.late(), options.limits(), start, start.size)
+  spec moved = filled(@input(), options.rules(), start, start.size)
 
   claim succeeds == (posts_fit and allows(@input(), options.penalty))
   claim if fails :penalty_too_large(_, _) { posts_fit }
@@ -459,8 +431,7 @@ pub fn Region.improve(self, start: [Int], options: Options) -> Plan fails Proble
 
   @check_room(start.size, options.unavailable)
   @check_penalty(options.penalty)
-  var search =
-    Search.fill(@matrix, options.late(), options.limits(), start, start.size, options.threads)
+  var search = Search.fill(@matrix, options.rules(), start, start.size, options.threads)
   @finish(edit search, options)
 }
 
@@ -492,11 +463,10 @@ pub spec fn Region.is_staffed(self, posts: [Int], vehicles: Int, options: Option
 }
 
 fn Region.finish(self, edit search: Search, options: Options) -> Plan {
-  proved require search.is_ready(@matrix, options.late(), options.limits())
+  proved require search.is_ready(@matrix, options.rules())
   claim @is_staffed(result.posts, (old search).posts().size, options)
   claim result.is_reached_from((old search).posts(), @input(), options)
-  claim search.is_ready(@matrix, options.late(), options.limits())
-    and search.posts() == result.posts
+  claim search.is_ready(@matrix, options.rules()) and search.posts() == result.posts
 
   steps = search.settle(@matrix)
   posts = search.posts()
@@ -591,7 +561,7 @@ fn Region.distinct(self, posts: [Int]) -> Set<Int> fails Problem {
 }
 
 proof fn a_search_is_staffed(region: Region, search: Search, options: Options) {
-  require search.is_ready(region.matrix, options.late(), options.limits())
+  require search.is_ready(region.matrix, options.rules())
   claim region.is_staffed(search.posts(), search.posts().size, options)
 }
 
@@ -599,16 +569,7 @@ internal proof fn plan_is_unique(input: Input, start: [Int], options: Options, a
   require a.is_reached_from(start, input, options), b.is_reached_from(start, input, options)
   claim a == b
 
-  descent.descent_is_unique(
-    input,
-    options.late(),
-    start,
-    options.limits(),
-    a.steps,
-    a.posts,
-    b.steps,
-    b.posts,
-  )
+  descent.descent_is_unique(input, options.rules(), start, a.steps, a.posts, b.steps, b.posts)
 }
 
 // A table that stops early has the same plans as one that goes on.
@@ -624,13 +585,9 @@ internal proof fn tables_agree(
     short.size <= long.size
   claim every at in 0..short.size { short[at] == long[at] }
 
-  first = filled(input, options.late(), options.limits(), options.required, fewest)
+  first = filled(input, options.rules(), options.required, fewest)
   prove every at in 0..short.size { short[at] == long[at] } by {
-    start = if at == 0 {
-      first
-    } else {
-      grown(input, options.late(), options.limits(), short[at - 1].posts)
-    }
+    start = if at == 0 { first } else { grown(input, options.rules(), short[at - 1].posts) }
 
     plan_is_unique(input, start, options, short[at], long[at])
   }

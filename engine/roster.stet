@@ -2,8 +2,8 @@
 // misjudges a swap, it can't close a required post, open an unavailable one or change the number of
 // posts.
 
-import ./limits { Limits }
 import ./model { is_rising }
+import ./rules { Rules }
 
 pub type Roster {
   pub readonly post_count: Size,
@@ -11,19 +11,19 @@ pub type Roster {
   pub readonly unavailable: Set<Int>,
   pub readonly open: Set<Int>,
 
-  // The required and unavailable posts, as the caller listed them.
-  pub readonly requested: ProofOnly<Limits>,
+  // These have the required and unavailable posts as the caller listed them.
+  pub readonly rules: ProofOnly<Rules>,
 }
-  claim every post: Int { @required.has(post) == @requested.required.has(post) }
-  claim every post: Int { @unavailable.has(post) == @requested.unavailable.has(post) }
+  claim every post: Int { @required.has(post) == @rules.required.has(post) }
+  claim every post: Int { @unavailable.has(post) == @rules.unavailable.has(post) }
   claim every post in @open { 0 <= post < @post_count and not @unavailable.has(post) }
   claim every post in @required { @open.has(post) }
 
 // An exchange of one open post for a closed one.
 pub data Swap { close: Int, open: Int }
 
-pub spec fn Roster.is_for(self, post_count: Int, limits: Limits) -> Bool {
-  @post_count == post_count and @requested == limits
+pub spec fn Roster.is_for(self, post_count: Int, rules: Rules) -> Bool {
+  @post_count == post_count and @rules == rules
 }
 
 // These are just the open posts, in rising order.
@@ -34,18 +34,18 @@ pub spec fn Roster.is_listed(self, posts: [Int]) -> Bool {
     and (every post in @open { posts.has(post) })
 }
 
-pub fn Roster.new(post_count: Size, limits: Limits, take open: Set<Int>) -> Roster {
-  proved require every post in open { 0 <= post < post_count and not limits.unavailable.has(post) }
-  proved require every post in limits.required { open.has(post) }
+pub fn Roster.new(post_count: Size, rules: Rules, take open: Set<Int>) -> Roster {
+  proved require every post in open { 0 <= post < post_count and not rules.unavailable.has(post) }
+  proved require every post in rules.required { open.has(post) }
   claim result.post_count == post_count and identical(result.open, old open)
-  claim result.required == Set.of(limits.required) and result.requested == limits
+  claim result.required == Set.of(rules.required) and result.rules == rules
 
   Roster {
     post_count,
-    required: Set.of(limits.required),
-    unavailable: Set.of(limits.unavailable),
+    required: Set.of(rules.required),
+    unavailable: Set.of(rules.unavailable),
     open,
-    requested: proof_only(limits),
+    rules: proof_only(rules),
   }
 }
 

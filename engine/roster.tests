@@ -1,9 +1,20 @@
+import ./lateness { Lateness }
+
+fn roster_of(
+  post_count: Size,
+  open: [Int],
+  required: [Int] = [],
+  unavailable: [Int] = [],
+) -> Roster {
+  Roster.new(post_count, Rules { late: Lateness { reach: 0 }, required, unavailable }, Set.of(open))
+}
+
 test "a post that's required twice is open once" {
-  expect Roster.new(5, Limits { required: [3, 1, 3] }, Set.of([3, 1])).posts() == [1, 3]
+  expect roster_of(5, [3, 1], required: [3, 1, 3]).posts() == [1, 3]
 }
 
 test "posts stay in rising order as they're added and swapped" {
-  var roster = Roster.new(5, Limits { required: [3] }, Set.of([3]))
+  var roster = roster_of(5, [3], required: [3])
   roster.add(4)
   roster.add(1)
   roster.swap(Swap { close: 4, open: 0 })
@@ -11,12 +22,12 @@ test "posts stay in rising order as they're added and swapped" {
 }
 
 test "only a closed candidate can open, and only an optional open post can close" {
-  roster = Roster.new(3, Limits { required: [0] }, Set.of([0, 1]))
+  roster = roster_of(3, [0, 1], required: [0])
   expect [-1, 0, 1, 2, 3].filter(post => roster.can_open(post)) == [2]
   expect [-1, 0, 1, 2, 3].filter(post => roster.can_close(post)) == [1]
 }
 
 test "an unavailable post can't open" {
-  roster = Roster.new(4, Limits { unavailable: [3, 1, 3] }, Set.of([0]))
+  roster = roster_of(4, [0], unavailable: [3, 1, 3])
   expect [0, 1, 2, 3].filter(post => roster.can_open(post)) == [2]
 }

@@ -5,11 +5,10 @@ import ./crew { Threads }
 import ./descent {
   Step, are_best, filled, grown, is_descent, is_most_useful, is_settled, posts_after,
 }
-import ./lateness { Lateness }
-import ./limits { Limits }
 import ./matrix { Matrix }
 import ./model { same_posts }
 import ./roster { Roster, Swap }
+import ./rules { Rules }
 import ./scores { Scores, gain_is_true, saving_is_true }
 import ./tally { Offer, beats }
 
@@ -19,32 +18,32 @@ pub type Search { roster: Roster, scores: Scores }
 pub fn Search.posts(self) -> [Int] { @scores.posts }
 
 // The scores are exact for the roster's posts, and have a row for each that could close.
-spec fn Search.is_scored(self, matrix: Matrix, late: Lateness, limits: Limits) -> Bool {
-  @roster.is_for(matrix.post_count, limits)
+spec fn Search.is_scored(self, matrix: Matrix, rules: Rules) -> Bool {
+  @roster.is_for(matrix.post_count, rules)
     and @roster.is_listed(@scores.posts)
     and @scores.is_exact(matrix)
-    and @scores.late == late
+    and @scores.late == rules.late
     and every post in @scores.posts {
-      @scores.has_row(post) == (@scores.depth is :two_nearest and not limits.required.has(post))
+      @scores.has_row(post) == (@scores.depth is :two_nearest and not rules.required.has(post))
     }
 }
 
-pub spec fn Search.is_ready(self, matrix: Matrix, late: Lateness, limits: Limits) -> Bool {
-  @is_scored(matrix, late, limits) and @scores.depth is :two_nearest
+pub spec fn Search.is_ready(self, matrix: Matrix, rules: Rules) -> Bool {
+  @is_scored(matrix, rules) and @scores.depth is :two_nearest
 }
 
 pub fn Search.new(
   matrix: Matrix,
-  late: Lateness,
+  rules: Rules,
   take roster: Roster,
   depth: Depth,
   threads: Threads,
 ) -> Search {
-  proved require roster.post_count == matrix.post_count
+  proved require roster.is_for(matrix.post_count, rules)
   claim identical(result.roster, old roster) and result.scores.depth == depth
-  claim result.is_scored(matrix, late, result.roster.requested)
+  claim result.is_scored(matrix, rules)
 
-  scores = Scores.new(matrix, late, roster.posts(), roster.required, depth, threads)
+  scores = Scores.new(matrix, rules.late, roster.posts(), roster.required, depth, threads)
   Search { roster, scores }
 }
 
@@ -52,43 +51,42 @@ pub fn Search.new(
 // vehicle. Nothing closes meanwhile, so this totals only the gains, which is far less work.
 pub fn Search.fill(
   matrix: Matrix,
-  late: Lateness,
-  limits: Limits,
+  rules: Rules,
   start: [Int],
   vehicles: Int,
   thread_cap: Int,
 ) -> Search {
   proved require every post in start { matrix.input.is_post(post) }
-  proved require every post in limits.required {
-    start.has(post) and not limits.unavailable.has(post)
+  proved require every post in rules.required {
+    start.has(post) and not rules.unavailable.has(post)
   }
 
   // A post that's repeated in `start` needs only one vehicle.
   proved require start.size <= vehicles or Set.of(start).size <= vehicles
-  proved require vehicles <= matrix.input.available_count(limits.unavailable)
-  claim result.is_ready(matrix, late, limits) and result.posts().size == vehicles
-  claim result.posts() == filled(matrix.input, late, limits, start, vehicles)
+  proved require vehicles <= matrix.input.available_count(rules.unavailable)
+  claim result.is_ready(matrix, rules) and result.posts().size == vehicles
+  claim result.posts() == filled(matrix.input, rules, start, vehicles)
 
   // Even a cap below 1 leaves the caller's own thread.
   threads: Threads = max(thread_cap, 1)
-  kept = Set.of(start).difference(Set.of(limits.unavailable))
+  kept = Set.of(start).difference(Set.of(rules.unavailable))
   prove every post: Int {
-    kept.has(post) == (start.has(post) and not limits.unavailable.has(post))
+    kept.has(post) == (start.has(post) and not rules.unavailable.has(post))
   }
 
-  var roster = Roster.new(matrix.post_count, limits, kept)
+  var roster = Roster.new(matrix.post_count, rules, kept)
   fewest = roster.open.size
   proof same_posts(
     roster.posts(),
-    matrix.input.candidates().filter(post => start.has(post) and not limits.unavailable.has(post)),
+    matrix.input.candidates().filter(post => start.has(post) and not rules.unavailable.has(post)),
   )
-  prove roster.is_listed(filled(matrix.input, late, limits, start, fewest))
+  prove roster.is_listed(filled(matrix.input, rules, start, fewest))
   if fewest < vehicles {
-    var filling = Search.new(matrix, late, roster, :nearest, threads)
-    proof same_posts(filling.posts(), filled(matrix.input, late, limits, start, fewest))
+    var filling = Search.new(matrix, rules, roster, :nearest, threads)
+    proof same_posts(filling.posts(), filled(matrix.input, rules, start, fewest))
     for count in fewest..vehicles {
-      invariant filling.is_scored(matrix, late, limits) and filling.posts().size == count
-      invariant filling.posts() == filled(matrix.input, late, limits, start, count)
+      invariant filling.is_scored(matrix, rules) and filling.posts().size == count
+      invariant filling.posts() == filled(matrix.input, rules, start, count)
 
       filling.grow(matrix)
     }
@@ -96,36 +94,34 @@ pub fn Search.fill(
     roster = filling.roster
   }
 
-  search = Search.new(matrix, late, roster, :two_nearest, threads)
-  proof same_posts(search.posts(), filled(matrix.input, late, limits, start, vehicles))
+  search = Search.new(matrix, rules, roster, :two_nearest, threads)
+  proof same_posts(search.posts(), filled(matrix.input, rules, start, vehicles))
   search
 }
 
 // Opens the available post that lowers the cost most. If none lowers it, that's the lowest closed
 // one.
 pub fn Search.grow(edit self, matrix: Matrix) {
-  spec late = old @scores.late
-  spec limits = old @roster.requested
+  spec rules = old @roster.rules
 
-  proved require @is_scored(matrix, late, limits),
-    @posts().size < matrix.input.available_count(limits.unavailable)
-  claim @is_scored(matrix, late, limits) and @scores.depth == old @scores.depth
-  claim @posts() == grown(matrix.input, late, limits, (old self).posts())
+  proved require @is_scored(matrix, rules),
+    @posts().size < matrix.input.available_count(rules.unavailable)
+  claim @is_scored(matrix, rules) and @scores.depth == old @scores.depth
+  claim @posts() == grown(matrix.input, rules, (old self).posts())
     and @posts().size == (old self).posts().size + 1
 
   post = @best_opening(matrix)
-  proof descent.only_one_is_most_useful(matrix.input, late, limits, @posts(), post)
+  proof descent.only_one_is_most_useful(matrix.input, rules, @posts(), post)
   @roster.add(post)
   @scores.update(matrix, post, none)
 }
 
 fn Search.best_opening(self, matrix: Matrix) -> Int {
-  spec late = @scores.late
-  spec limits = @roster.requested
+  spec rules = @roster.rules
 
-  proved require @is_scored(matrix, late, limits),
-    @posts().size < matrix.input.available_count(limits.unavailable)
-  claim is_most_useful(matrix.input, late, limits, @posts(), result)
+  proved require @is_scored(matrix, rules),
+    @posts().size < matrix.input.available_count(rules.unavailable)
+  claim is_most_useful(matrix.input, rules, @posts(), result)
 
   var best = 0, most = -1
   for post, seat in matrix.seats {
@@ -133,12 +129,12 @@ fn Search.best_opening(self, matrix: Matrix) -> Int {
       or (most >= 0
         and best < post
         and matrix.input.can_open(@posts(), best)
-        and not limits.unavailable.has(best)
-        and most == matrix.input.gain(late, @posts(), best))
+        and not rules.unavailable.has(best)
+        and most == matrix.input.gain(rules.late, @posts(), best))
     invariant every other in 0..post {
-      rival = matrix.input.gain(late, @posts(), other)
+      rival = matrix.input.gain(rules.late, @posts(), other)
       @posts().has(other)
-        or limits.unavailable.has(other)
+        or rules.unavailable.has(other)
         or (most >= 0 and (rival < most or (rival == most and best <= other)))
     }
 
@@ -150,7 +146,7 @@ fn Search.best_opening(self, matrix: Matrix) -> Int {
   // There are fewer open posts than available ones, so one of those was closed.
   proof if most == -1 {
     pigeonhole(
-      matrix.input.candidates().filter(post => not limits.unavailable.has(post)),
+      matrix.input.candidates().filter(post => not rules.unavailable.has(post)),
       post => post,
       @posts(),
     )
@@ -161,22 +157,21 @@ fn Search.best_opening(self, matrix: Matrix) -> Int {
 
 // Makes the best swap until none lowers the cost, and returns those that it made.
 pub fn Search.settle(edit self, matrix: Matrix) -> List<Step> {
-  spec late = old @scores.late
-  spec limits = old @roster.requested
+  spec rules = old @roster.rules
   spec start = (old self).posts()
 
-  proved require @is_ready(matrix, late, limits)
-  claim @is_ready(matrix, late, limits) and @posts().size == start.size
-  claim is_descent(matrix.input, late, start, limits, result, @posts())
+  proved require @is_ready(matrix, rules)
+  claim @is_ready(matrix, rules) and @posts().size == start.size
+  claim is_descent(matrix.input, rules, start, result, @posts())
 
   var steps = List<Step>()
   while @best_step(matrix) is some(step) {
-    decreases matrix.input.cost(late, @posts())
+    decreases matrix.input.cost(rules.late, @posts())
 
     // Every swap so far was the best one for the posts at the time.
-    invariant @is_ready(matrix, late, limits)
+    invariant @is_ready(matrix, rules)
       and @posts() == posts_after(matrix.input, start, steps)
-      and are_best(matrix.input, late, start, limits, steps)
+      and are_best(matrix.input, rules, start, steps)
 
     @make(matrix, step)
     steps.push(step)
@@ -186,15 +181,14 @@ pub fn Search.settle(edit self, matrix: Matrix) -> List<Step> {
 }
 
 fn Search.make(edit self, matrix: Matrix, step: Step) {
-  spec late = old @scores.late
-  spec limits = old @roster.requested
+  spec rules = old @roster.rules
 
-  proved require @is_ready(matrix, late, limits), step.helps(matrix.input, late, @posts(), limits)
-  claim @is_ready(matrix, late, limits) and @posts().size == (old self).posts().size
+  proved require @is_ready(matrix, rules), step.helps(matrix.input, rules, @posts())
+  claim @is_ready(matrix, rules) and @posts().size == (old self).posts().size
   claim @posts() == matrix.input.swapped((old self).posts(), step.close, step.open)
 
   // Every required post is open already, so the new one gets a row.
-  prove not limits.required.has(step.open)
+  prove not rules.required.has(step.open)
   spec before = @scores.posts
   @roster.swap(Swap { close: step.close, open: step.open })
   prove every post in @roster.open {
@@ -202,33 +196,32 @@ fn Search.make(edit self, matrix: Matrix, step: Step) {
   }
 
   @scores.update(matrix, step.open, step.close)
-  prove every post in @posts() { @scores.has_row(post) == not limits.required.has(post) }
+  prove every post in @posts() { @scores.has_row(post) == not rules.required.has(post) }
   prove every post in @posts() { @roster.open.has(post) }
   prove every post in @roster.open { @posts().has(post) }
 }
 
 // The swap that saves the most, if any saves something.
 fn Search.best_step(self, matrix: Matrix) -> Step? {
-  spec late = @scores.late
-  spec limits = @roster.requested
+  spec rules = @roster.rules
 
-  proved require @is_ready(matrix, late, limits)
+  proved require @is_ready(matrix, rules)
   claim if result is some(step) {
-    step.is_best(matrix.input, late, @posts(), limits)
+    step.is_best(matrix.input, rules, @posts())
   } else {
-    is_settled(matrix.input, late, @posts(), limits)
+    is_settled(matrix.input, rules, @posts())
   }
 
   var best: Step? = none
   for done, close in @scores.posts {
     invariant if best is some(step) {
-      step.helps(matrix.input, late, @posts(), limits) and @posts()[..done].has(step.close)
+      step.helps(matrix.input, rules, @posts()) and @posts()[..done].has(step.close)
     }
 
     invariant every earlier in @posts()[..done] {
-      limits.required.has(earlier) or every open in 0..matrix.post_count {
-        saving = matrix.input.saving(late, @posts(), earlier, open)
-        limits.unavailable.has(open)
+      rules.required.has(earlier) or every open in 0..matrix.post_count {
+        saving = matrix.input.saving(rules.late, @posts(), earlier, open)
+        rules.unavailable.has(open)
           or if best is some(step) { step.beats(earlier, open, saving) } else { saving <= 0 }
       }
     }

@@ -2,97 +2,73 @@
 
 part of descent
 
-pub proof fn only_one_is_most_useful(
-  input: Input,
-  late: Lateness,
-  limits: Limits,
-  posts: [Int],
-  post: Int,
-) {
-  require is_most_useful(input, late, limits, posts, post)
-  claim grown(input, late, limits, posts) == input.added(posts, post)
+pub proof fn only_one_is_most_useful(input: Input, rules: Rules, posts: [Int], post: Int) {
+  require is_most_useful(input, rules, posts, post)
+  claim grown(input, rules, posts) == input.added(posts, post)
 
   prove input.candidates().has(post)
 }
 
-pub proof fn each_step_is_best(
-  input: Input,
-  late: Lateness,
-  start: [Int],
-  limits: Limits,
-  steps: [Step],
-  at: Int,
-) {
-  require are_best(input, late, start, limits, steps), 0 <= at < steps.size
+pub proof fn each_step_is_best(input: Input, rules: Rules, start: [Int], steps: [Step], at: Int) {
+  require are_best(input, rules, start, steps), 0 <= at < steps.size
   decreases steps.size
-  claim steps[at].is_best(input, late, posts_after(input, start, steps[..at]), limits)
+  claim steps[at].is_best(input, rules, posts_after(input, start, steps[..at]))
 
   if at < steps.size - 1 {
-    each_step_is_best(input, late, start, limits, steps[..steps.size - 1], at)
+    each_step_is_best(input, rules, start, steps[..steps.size - 1], at)
   }
 }
 
-pub proof fn savings_add_up(
-  input: Input,
-  late: Lateness,
-  start: [Int],
-  limits: Limits,
-  steps: [Step],
-) {
-  require are_best(input, late, start, limits, steps)
-  claim input.cost(late, posts_after(input, start, steps))
-    == input.cost(late, start) - steps.sum(step => step.saving)
-  claim input.cost(late, posts_after(input, start, steps)) <= input.cost(late, start)
+pub proof fn savings_add_up(input: Input, rules: Rules, start: [Int], steps: [Step]) {
+  require are_best(input, rules, start, steps)
+  claim input.cost(rules.late, posts_after(input, start, steps))
+    == input.cost(rules.late, start) - steps.sum(step => step.saving)
+  claim input.cost(rules.late, posts_after(input, start, steps)) <= input.cost(rules.late, start)
 
-  if not steps.is_empty() {
-    savings_add_up(input, late, start, limits, steps[..steps.size - 1])
-  }
+  if not steps.is_empty() { savings_add_up(input, rules, start, steps[..steps.size - 1]) }
 }
 
-pub proof fn growing_costs_no_more(input: Input, late: Lateness, limits: Limits, posts: [Int]) {
+pub proof fn growing_costs_no_more(input: Input, rules: Rules, posts: [Int]) {
   require every post in posts { input.is_post(post) }
-  claim input.cost(late, grown(input, late, limits, posts)) <= input.cost(late, posts)
+  claim input.cost(rules.late, grown(input, rules, posts)) <= input.cost(rules.late, posts)
 
-  model.more_posts_cost_no_more(input, late, posts, grown(input, late, limits, posts))
+  model.more_posts_cost_no_more(input, rules.late, posts, grown(input, rules, posts))
 }
 
 proof fn best_steps_agree(
   input: Input,
-  late: Lateness,
+  rules: Rules,
   start: [Int],
-  limits: Limits,
   a: [Step],
   b: [Step],
   count: Int,
 ) {
-  require are_best(input, late, start, limits, a), are_best(input, late, start, limits, b)
+  require are_best(input, rules, start, a), are_best(input, rules, start, b)
   require 0 <= count <= min(a.size, b.size)
   decreases count
   claim a[..count] == b[..count]
 
   if count > 0 {
-    best_steps_agree(input, late, start, limits, a, b, count - 1)
-    each_step_is_best(input, late, start, limits, a, count - 1)
-    each_step_is_best(input, late, start, limits, b, count - 1)
+    best_steps_agree(input, rules, start, a, b, count - 1)
+    each_step_is_best(input, rules, start, a, count - 1)
+    each_step_is_best(input, rules, start, b, count - 1)
   }
 }
 
 pub proof fn descent_is_unique(
   input: Input,
-  late: Lateness,
+  rules: Rules,
   start: [Int],
-  limits: Limits,
   a: [Step],
   a_end: [Int],
   b: [Step],
   b_end: [Int],
 ) {
-  require is_descent(input, late, start, limits, a, a_end),
-    is_descent(input, late, start, limits, b, b_end)
+  require is_descent(input, rules, start, a, a_end), is_descent(input, rules, start, b, b_end)
   claim a == b and a_end == b_end
 
-  best_steps_agree(input, late, start, limits, a, b, min(a.size, b.size))
-  if a.size < b.size { each_step_is_best(input, late, start, limits, b, a.size) }
+  best_steps_agree(input, rules, start, a, b, min(a.size, b.size))
+  if a.size < b.size { each_step_is_best(input, rules, start, b, a.size) }
 
-  if b.size < a.size { each_step_is_best(input, late, start, limits, a, b.size) }
+  if b.size < a.size { each_step_is_best(input, rules, start, a, b.size) }
 }
