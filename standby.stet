@@ -8,6 +8,8 @@ pub module
 // Without this, a `decreases` is only advice, and a loop that never ends keeps every claim.
 must terminate
 
+part refusals, proofs/standby
+
 import ./engine/descent { filled, grown, is_descent }
 import ./engine/describer
 import ./engine/lateness
@@ -39,82 +41,6 @@ claim max_total_calls * 65_535 <= Int.max_value() < (max_total_calls + 1) * 65_5
 
 // A target is in hundredths of a percent.
 const every_call = 10_000
-
-pub type Problem =
-  | wrong_row_size(post: Int, size: Int, areas: Int)
-  | too_many_calls
-  | unknown_post(Int)
-  | repeated_post(Int)
-  | required_post_missing(Int)
-  | too_few_vehicles(vehicles: Int, required: Int)
-  | too_many_vehicles(vehicles: Int, posts: Int)
-  | penalty_too_large(penalty: Int, largest: Int)
-  | target_out_of_range(Int)
-  | required_post_unavailable(Int)
-
-Problem is Shown {
-  fn text(self) -> Text {
-    match self {
-      :wrong_row_size(post, size, areas) =>
-        "post {post} has {size.with_noun("time")} for {areas.with_noun("area")}"
-      :too_many_calls => "the calls add up to more than {max_total_calls}"
-      :unknown_post(post) => "there's no post {post}"
-      :repeated_post(post) => "post {post} is listed twice"
-      :required_post_missing(post) => "post {post} is required, but isn't among the starting posts"
-      :too_few_vehicles(vehicles, required) =>
-        "{vehicles.with_noun("vehicle")} can't fill {required.with_noun("required post")}"
-      :too_many_vehicles(vehicles, posts) => {
-        verb = if vehicles == 1 { "doesn't" } else { "don't" }
-        "{vehicles.with_noun("vehicle")} {verb} fit in {posts.with_noun("available post")}"
-      }
-      :penalty_too_large(penalty, largest) =>
-        "penalty {penalty.with_commas()} is over this region's largest, {largest.with_commas()}"
-      :target_out_of_range(target) =>
-        "target {target.with_commas()} isn't from 0 to {every_call.with_commas()}"
-      :required_post_unavailable(post) => "post {post} is required, but is unavailable"
-    }
-  }
-}
-
-// What a call was given. It has either `posts`, or `counts` of vehicles.
-pub spec data Request {
-  posts: List<Int> = [],
-  required: List<Int> = [],
-  unavailable: List<Int> = [],
-  counts: List<Int> = [],
-  penalty: u32 = 0,
-  target: Int = 0,
-}
-
-// The input or the request really has this problem, with just these numbers.
-pub spec fn Problem.is_true(self, input: Input, asked: Request) -> Bool {
-  match self {
-    :wrong_row_size(post, size, areas) =>
-      input.times.get(post)?.size == size and areas == input.calls.size and size != areas
-    :too_many_calls => input.calls.sum() > max_total_calls
-    :unknown_post(post) => not input.is_post(post)
-      and (asked.posts.has(post) or asked.required.has(post) or asked.unavailable.has(post))
-    :repeated_post(post) => asked.posts.count(other => other == post) > 1
-    :required_post_missing(post) =>
-      asked.required.has(post) and not asked.posts.has(post) and asked.counts.is_empty()
-    :too_few_vehicles(vehicles, required) =>
-      asked.counts.has(vehicles) and required == Set.of(asked.required).size and vehicles < required
-    :too_many_vehicles(vehicles, posts) => vehicles > posts
-      and posts == input.available_count(asked.unavailable)
-      and (asked.counts.has(vehicles) or (asked.counts.is_empty() and vehicles == asked.posts.size))
-    :penalty_too_large(penalty, largest) => penalty == asked.penalty
-      and penalty > largest
-      and allows(input, largest)
-      and not allows(input, largest + 1)
-    :target_out_of_range(target) => target == asked.target and not 0 <= target <= 10_000
-    :required_post_unavailable(post) => asked.required.has(post) and asked.unavailable.has(post)
-  }
-}
-
-// With this penalty, even the cost of having no routes at all fits in an Int.
-pub spec fn allows(input: Input, penalty: Int) -> Bool {
-  input.calls.sum() * (65_535 + penalty) <= 9_223_372_036_854_775_807
-}
 
 pub data Options {
   // An area is in reach if its travel time is at most this. The calls of any other are late.
@@ -471,124 +397,4 @@ fn Region.finish(self, edit search: Search, options: Options) -> Plan {
   steps = search.settle(@matrix)
   posts = search.posts()
   Plan { posts, service: describer.describe(@matrix, options.late(), posts), steps }
-}
-
-fn Region.check_request(self, vehicles: Int, options: Options) fails Problem {
-  claim succeeds == @can_staff(vehicles, options)
-  claim if fails Problem(problem) {
-    problem.is_true(@input(), Request {
-      required: options.required,
-      unavailable: options.unavailable,
-      counts: [vehicles],
-    })
-  }
-
-  @check_limits(options)
-  fewest = Set.of(options.required).size
-  if vehicles < fewest { fail :too_few_vehicles(vehicles, fewest) }
-  @check_room(vehicles, options.unavailable)
-}
-
-fn Region.check_limits(self, options: Options) fails Problem {
-  claim succeeds == @are_consistent(options)
-  claim if fails Problem(problem) {
-    problem is :unknown_post(_) | :required_post_unavailable(_)
-      and problem.is_true(@input(), Request {
-        required: options.required,
-        unavailable: options.unavailable,
-      })
-  }
-
-  @check_known(options.required)
-  @check_known(options.unavailable)
-  unavailable = Set.of(options.unavailable)
-  if options.required.first_where(post => unavailable.has(post)) is some(post) {
-    fail :required_post_unavailable(post)
-  }
-}
-
-fn Region.check_room(self, vehicles: Int, unavailable: [Int]) fails Problem {
-  spec room = @input().available_count(unavailable)
-
-  proved require every post in unavailable { @input().is_post(post) }
-  claim succeeds == (vehicles <= room)
-  claim succeeds or (fails :too_many_vehicles(asked, posts) and asked == vehicles and posts == room)
-
-  left_out = Set.of(unavailable)
-  proof model.each_post_is_left_out_once(@input(), unavailable, left_out.keys())
-  available = @post_count() - left_out.size
-  if vehicles > available { fail :too_many_vehicles(vehicles, available) }
-}
-
-fn Region.check_penalty(self, penalty: u32) fails Problem {
-  claim succeeds == allows(@input(), penalty)
-  claim if fails Problem(problem) {
-    problem is :penalty_too_large(_, _) and problem.is_true(@input(), Request { penalty })
-  }
-
-  if @matrix.total_calls == 0 { return }
-
-  largest = Int.max_value() / @matrix.total_calls - Int(no_route)
-  if penalty > largest { fail :penalty_too_large(penalty, largest) }
-}
-
-fn Region.check_known(self, posts: [Int]) fails Problem {
-  claim succeeds == every post in posts { @input().is_post(post) }
-  claim succeeds or (fails :unknown_post(post) and posts.has(post) and not @input().is_post(post))
-
-  for post in posts {
-    if not 0 <= post < @post_count() { fail :unknown_post(post) }
-  }
-}
-
-fn Region.distinct(self, posts: [Int]) -> Set<Int> fails Problem {
-  claim succeeds == @are_distinct(posts)
-  claim if succeeds { result.size == posts.size }
-  claim if fails Problem(problem) { problem.is_true(@input(), Request { posts }) }
-  claim if succeeds {
-    every post: Int { result.has(post) == posts.has(post) }
-  }
-
-  @check_known(posts)
-  var seen = Set<Int>()
-  for at, post in posts {
-    invariant every known: Int { seen.has(known) == posts[..at].has(known) }
-
-    if not seen.add(post) { fail :repeated_post(post) }
-  }
-
-  seen
-}
-
-proof fn a_search_is_staffed(region: Region, search: Search, options: Options) {
-  require search.is_ready(region.matrix, options.rules())
-  claim region.is_staffed(search.posts(), search.posts().size, options)
-}
-
-internal proof fn plan_is_unique(input: Input, start: [Int], options: Options, a: Plan, b: Plan) {
-  require a.is_reached_from(start, input, options), b.is_reached_from(start, input, options)
-  claim a == b
-
-  descent.descent_is_unique(input, options.rules(), start, a.steps, a.posts, b.steps, b.posts)
-}
-
-// A table that stops early has the same plans as one that goes on.
-internal proof fn tables_agree(
-  input: Input,
-  fewest: Int,
-  options: Options,
-  short: [Plan],
-  long: [Plan],
-) {
-  require is_table(short, input, fewest, options),
-    is_table(long, input, fewest, options),
-    short.size <= long.size
-  claim every at in 0..short.size { short[at] == long[at] }
-
-  first = filled(input, options.rules(), options.required, fewest)
-  prove every at in 0..short.size { short[at] == long[at] } by {
-    start = if at == 0 { first } else { grown(input, options.rules(), short[at - 1].posts) }
-
-    plan_is_unique(input, start, options, short[at], long[at])
-  }
 }
