@@ -78,7 +78,7 @@ pub spec fn allows(input: Input, penalty: Int) -> Bool {
   input.calls.sum() * (65_535 + penalty) <= 9_223_372_036_854_775_807
 }
 
-fn Region.check_request(self, vehicles: Int, options: Options) fails Problem {
+fn Region.check_staffing(self, vehicles: Int, options: Options) fails Problem {
   claim succeeds == @can_staff(vehicles, options)
   claim if fails Problem(problem) {
     problem.is_true(@input(), Request {
@@ -88,13 +88,33 @@ fn Region.check_request(self, vehicles: Int, options: Options) fails Problem {
     })
   }
 
-  @check_limits(options)
+  @check_consistent(options)
   fewest = Set.of(options.required).size
   if vehicles < fewest { fail :too_few_vehicles(vehicles, fewest) }
   @check_room(vehicles, options.unavailable)
 }
 
-fn Region.check_limits(self, options: Options) fails Problem {
+fn Region.check_start(self, start: [Int], options: Options) fails Problem {
+  claim succeeds == @can_start_from(start, options)
+  claim if fails Problem(problem) {
+    problem is not :penalty_too_large(_, _) and problem.is_true(@input(), Request {
+      posts: start,
+      required: options.required,
+      unavailable: options.unavailable,
+    })
+  }
+
+  @check_distinct(start)
+  @check_consistent(options)
+  open = Set.of(start)
+  if options.required.first_where(post => not open.has(post)) is some(post) {
+    fail :required_post_missing(post)
+  }
+
+  @check_room(start.size, options.unavailable)
+}
+
+fn Region.check_consistent(self, options: Options) fails Problem {
   claim succeeds == @are_consistent(options)
   claim if fails Problem(problem) {
     problem is :unknown_post(_) | :required_post_unavailable(_)
@@ -125,16 +145,17 @@ fn Region.check_room(self, vehicles: Int, unavailable: [Int]) fails Problem {
   if vehicles > available { fail :too_many_vehicles(vehicles, available) }
 }
 
-fn Region.check_penalty(self, penalty: u32) fails Problem {
-  claim succeeds == allows(@input(), penalty)
-  claim if fails Problem(problem) {
-    problem is :penalty_too_large(_, _) and problem.is_true(@input(), Request { penalty })
+fn Region.check_distinct(self, posts: [Int]) fails Problem {
+  claim succeeds == @are_distinct(posts)
+  claim if fails Problem(problem) { problem.is_true(@input(), Request { posts }) }
+
+  @check_known(posts)
+  var seen = Set<Int>()
+  for at, post in posts {
+    invariant every known: Int { seen.has(known) == posts[..at].has(known) }
+
+    if not seen.add(post) { fail :repeated_post(post) }
   }
-
-  if @matrix.total_calls == 0 { return }
-
-  largest = Int.max_value() / @matrix.total_calls - Int(no_route)
-  if penalty > largest { fail :penalty_too_large(penalty, largest) }
 }
 
 fn Region.check_known(self, posts: [Int]) fails Problem {
@@ -146,21 +167,14 @@ fn Region.check_known(self, posts: [Int]) fails Problem {
   }
 }
 
-fn Region.distinct(self, posts: [Int]) -> Set<Int> fails Problem {
-  claim succeeds == @are_distinct(posts)
-  claim if succeeds { result.size == posts.size }
-  claim if fails Problem(problem) { problem.is_true(@input(), Request { posts }) }
-  claim if succeeds {
-    every post: Int { result.has(post) == posts.has(post) }
+fn Region.check_penalty(self, penalty: u32) fails Problem {
+  claim succeeds == allows(@input(), penalty)
+  claim if fails Problem(problem) {
+    problem is :penalty_too_large(_, _) and problem.is_true(@input(), Request { penalty })
   }
 
-  @check_known(posts)
-  var seen = Set<Int>()
-  for at, post in posts {
-    invariant every known: Int { seen.has(known) == posts[..at].has(known) }
+  if @matrix.total_calls == 0 { return }
 
-    if not seen.add(post) { fail :repeated_post(post) }
-  }
-
-  seen
+  largest = Int.max_value() / @matrix.total_calls - Int(no_route)
+  if penalty > largest { fail :penalty_too_large(penalty, largest) }
 }

@@ -152,7 +152,7 @@ pub fn Region.assess(self, posts: [Int], reach: u16, penalty: u32 = 0) -> Servic
   claim if fails Problem(problem) { problem.is_true(@input(), Request { posts, penalty }) }
   claim if fails :penalty_too_large(_, _) { @are_distinct(posts) }
 
-  _ = @distinct(posts)
+  @check_distinct(posts)
   @check_penalty(penalty)
   describer.describe(@matrix, Lateness { reach, penalty }, posts.sorted())
 }
@@ -182,7 +182,7 @@ pub fn Region.plan(self, vehicles: Int, options: Options) -> Plan fails Problem 
     )
   }
 
-  @check_request(vehicles, options)
+  @check_staffing(vehicles, options)
   @check_penalty(options.penalty)
   var search = Search.fill(@matrix, options.rules(), options.required, vehicles, options.threads)
   @finish(edit search, options)
@@ -213,8 +213,8 @@ pub fn Region.plan_each(self, fewest: Int, most: Int, options: Options) -> List<
 
   claim if succeeds { is_table(result, @input(), fewest, options) }
 
-  @check_request(fewest, options)
-  @check_request(most, options)
+  @check_staffing(fewest, options)
+  @check_staffing(most, options)
   @check_penalty(options.penalty)
   if most < fewest { return [] }
 
@@ -283,8 +283,8 @@ pub fn Region.smallest_fleet(self, fewest: Int, most: Int, options: Options, tar
     result == plans.first_where(plan => @input().meets(plan.posts, options.reach, target))
   }
 
-  @check_request(fewest, options)
-  @check_request(most, options)
+  @check_staffing(fewest, options)
+  @check_staffing(most, options)
   @check_penalty(options.penalty)
   if not 0 <= target <= every_call { fail :target_out_of_range(target) }
   if most < fewest { return none }
@@ -329,10 +329,7 @@ pub fn Region.smallest_fleet(self, fewest: Int, most: Int, options: Options, tar
 // Swaps posts, starting from these, until no single swap lowers the cost. First it takes out any
 // that are unavailable, and adds the most useful post once for each. Those moves aren't steps.
 pub fn Region.improve(self, start: [Int], options: Options) -> Plan fails Problem {
-  spec posts_fit = @are_distinct(start)
-    and @are_consistent(options)
-    and start.size <= @input().available_count(options.unavailable)
-    and every post in options.required { start.has(post) }
+  spec posts_fit = @can_start_from(start, options)
   spec moved = filled(@input(), options.rules(), start, start.size)
 
   claim succeeds == (posts_fit and allows(@input(), options.penalty))
@@ -349,13 +346,7 @@ pub fn Region.improve(self, start: [Int], options: Options) -> Plan fails Proble
   claim if succeeds { @is_staffed(result.posts, start.size, options) }
   claim if succeeds { result.is_reached_from(moved, @input(), options) }
 
-  open = @distinct(start)
-  @check_limits(options)
-  if options.required.first_where(post => not open.has(post)) is some(post) {
-    fail :required_post_missing(post)
-  }
-
-  @check_room(start.size, options.unavailable)
+  @check_start(start, options)
   @check_penalty(options.penalty)
   var search = Search.fill(@matrix, options.rules(), start, start.size, options.threads)
   @finish(edit search, options)
@@ -377,6 +368,14 @@ pub spec fn Region.are_consistent(self, options: Options) -> Bool {
 pub spec fn Region.can_staff(self, vehicles: Int, options: Options) -> Bool {
   @are_consistent(options)
     and Set.of(options.required).size <= vehicles <= @input().available_count(options.unavailable)
+}
+
+// The posts are distinct and include the required ones, and there are as many available posts.
+pub spec fn Region.can_start_from(self, start: [Int], options: Options) -> Bool {
+  @are_distinct(start)
+    and @are_consistent(options)
+    and start.size <= @input().available_count(options.unavailable)
+    and every post in options.required { start.has(post) }
 }
 
 // There's one real, available post for each vehicle, none is repeated, and the required ones are
