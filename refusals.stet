@@ -48,6 +48,11 @@ pub spec data Request {
   target: Int = 0,
 }
 
+// A request for these counts of vehicles, with these options.
+pub spec fn Options.request(self, counts: [Int]) -> Request {
+  Request { required: @required, unavailable: @unavailable, counts, penalty: @penalty }
+}
+
 // The input or the request really has this problem, with just these numbers.
 pub spec fn Problem.is_true(self, input: Input, asked: Request) -> Bool {
   match self {
@@ -81,11 +86,8 @@ pub spec fn allows(input: Input, penalty: Int) -> Bool {
 fn Region.check_staffing(self, vehicles: Int, options: Options) fails Problem {
   claim succeeds == @can_staff(vehicles, options)
   claim if fails Problem(problem) {
-    problem.is_true(@input(), Request {
-      required: options.required,
-      unavailable: options.unavailable,
-      counts: [vehicles],
-    })
+    problem is not :penalty_too_large(_, _)
+      and problem.is_true(@input(), options.request([vehicles]))
   }
 
   @check_consistent(options)
@@ -97,11 +99,8 @@ fn Region.check_staffing(self, vehicles: Int, options: Options) fails Problem {
 fn Region.check_start(self, start: [Int], options: Options) fails Problem {
   claim succeeds == @can_start_from(start, options)
   claim if fails Problem(problem) {
-    problem is not :penalty_too_large(_, _) and problem.is_true(@input(), Request {
-      posts: start,
-      required: options.required,
-      unavailable: options.unavailable,
-    })
+    problem is not :penalty_too_large(_, _)
+      and problem.is_true(@input(), Request { ..options.request([]), posts: start })
   }
 
   @check_distinct(start)
@@ -118,10 +117,7 @@ fn Region.check_consistent(self, options: Options) fails Problem {
   claim succeeds == @are_consistent(options)
   claim if fails Problem(problem) {
     problem is :unknown_post(_) | :required_post_unavailable(_)
-      and problem.is_true(@input(), Request {
-        required: options.required,
-        unavailable: options.unavailable,
-      })
+      and problem.is_true(@input(), options.request([]))
   }
 
   @check_known(options.required)

@@ -92,12 +92,21 @@ pub spec fn Plan.is_reached_from(self, start: [Int], input: Input, options: Opti
     and @service.is_true(input, options.late(), @posts)
 }
 
-// The first plan is for `fewest` vehicles, and each other one starts from the one before.
-pub spec fn is_table(plans: [Plan], input: Input, fewest: Int, options: Options) -> Bool {
-  first = filled(input, options.rules(), options.required, fewest)
-  every at, plan in plans {
-    start = if at == 0 { first } else { grown(input, options.rules(), plans[at - 1].posts) }
+// A table's first plan starts from the required posts, filled up to `fewest`. Each other one starts
+// from the `previous` plan's posts, and one more.
+pub spec fn table_start(
+  input: Input,
+  fewest: Int,
+  options: Options,
+  previous: List<Int>?,
+) -> List<Int> {
+  posts = previous else return filled(input, options.rules(), options.required, fewest)
+  grown(input, options.rules(), posts)
+}
 
+pub spec fn is_table(plans: [Plan], input: Input, fewest: Int, options: Options) -> Bool {
+  every at, plan in plans {
+    start = table_start(input, fewest, options, plans.get(at - 1)?.posts)
     plan.is_reached_from(start, input, options)
   }
 }
@@ -161,30 +170,18 @@ pub fn Region.assess(self, posts: [Int], reach: u16, penalty: u32 = 0) -> Servic
 // there are enough, and then swaps until no single swap lowers the cost.
 pub fn Region.plan(self, vehicles: Int, options: Options) -> Plan fails Problem {
   spec posts_fit = @can_staff(vehicles, options)
+  spec start = filled(@input(), options.rules(), options.required, vehicles)
 
   claim succeeds == (posts_fit and allows(@input(), options.penalty))
   claim if fails :penalty_too_large(_, _) { posts_fit }
-  claim if fails Problem(problem) {
-    problem.is_true(@input(), Request {
-      required: options.required,
-      unavailable: options.unavailable,
-      counts: [vehicles],
-      penalty: options.penalty,
-    })
-  }
+  claim if fails Problem(problem) { problem.is_true(@input(), options.request([vehicles])) }
 
   claim if succeeds { @is_staffed(result.posts, vehicles, options) }
-  claim if succeeds {
-    result.is_reached_from(
-      filled(@input(), options.rules(), options.required, vehicles),
-      @input(),
-      options,
-    )
-  }
+  claim if succeeds { result.is_reached_from(start, @input(), options) }
 
   @check_staffing(vehicles, options)
   @check_penalty(options.penalty)
-  var search = Search.fill(@matrix, options.rules(), options.required, vehicles, options.threads)
+  var search = @search_from(options.required, vehicles, options)
   @finish(edit search, options)
 }
 
@@ -192,19 +189,11 @@ pub fn Region.plan(self, vehicles: Int, options: Options) -> Plan fails Problem 
 // from the one before, so it never costs more than that one, and may differ from what `plan` gives.
 pub fn Region.plan_each(self, fewest: Int, most: Int, options: Options) -> List<Plan>
     fails Problem {
-  spec first = filled(@input(), options.rules(), options.required, fewest)
   spec posts_fit = @can_staff(fewest, options) and @can_staff(most, options)
 
   claim succeeds == (posts_fit and allows(@input(), options.penalty))
   claim if fails :penalty_too_large(_, _) { posts_fit }
-  claim if fails Problem(problem) {
-    problem.is_true(@input(), Request {
-      required: options.required,
-      unavailable: options.unavailable,
-      counts: [fewest, most],
-      penalty: options.penalty,
-    })
-  }
+  claim if fails Problem(problem) { problem.is_true(@input(), options.request([fewest, most])) }
 
   claim if succeeds { result.size == max(most - fewest + 1, 0) }
   claim if succeeds {
@@ -218,7 +207,7 @@ pub fn Region.plan_each(self, fewest: Int, most: Int, options: Options) -> List<
   @check_penalty(options.penalty)
   if most < fewest { return [] }
 
-  var search = Search.fill(@matrix, options.rules(), options.required, fewest, options.threads)
+  var search = @search_from(options.required, fewest, options)
   var steps: List<List<Step>> = [search.settle(@matrix)]
   var sets: List<List<Int>> = [search.posts()]
   for vehicles in fewest..most {
@@ -228,8 +217,7 @@ pub fn Region.plan_each(self, fewest: Int, most: Int, options: Options) -> List<
       and sets.last() == search.posts()
     invariant every at, posts in sets { @is_staffed(posts, fewest + at, options) }
     invariant every at, posts in sets {
-      start = if at == 0 { first } else { grown(@input(), options.rules(), sets[at - 1]) }
-
+      start = table_start(@input(), fewest, options, sets.get(at - 1))
       is_descent(@input(), options.rules(), start, steps[at], posts)
     }
 
@@ -269,13 +257,7 @@ pub fn Region.smallest_fleet(self, fewest: Int, most: Int, options: Options, tar
   claim if fails :penalty_too_large(_, _) { posts_fit }
   claim if fails :target_out_of_range(_) { has_table }
   claim if fails Problem(problem) {
-    problem.is_true(@input(), Request {
-      required: options.required,
-      unavailable: options.unavailable,
-      counts: [fewest, most],
-      penalty: options.penalty,
-      target,
-    })
+    problem.is_true(@input(), Request { ..options.request([fewest, most]), target })
   }
 
   claim if succeeds and result is some(plan) { @is_staffed(plan.posts, plan.posts.size, options) }
@@ -290,33 +272,28 @@ pub fn Region.smallest_fleet(self, fewest: Int, most: Int, options: Options, tar
   if most < fewest { return none }
 
   // The rest of the table is never made, so a generous `most` costs nothing once the target is met.
-  var search = Search.fill(@matrix, options.rules(), options.required, fewest, options.threads)
+  var search = @search_from(options.required, fewest, options)
   spec var made: List<Plan> = []
   for vehicles in fewest..most + 1 {
     invariant search.is_ready(@matrix, options.rules())
-      and search.posts().size == max(vehicles - 1, fewest)
+      and search.posts().size == min(vehicles, most)
     invariant made.size == vehicles - fewest and is_table(made, @input(), fewest, options)
-    invariant search.posts()
-      == if made.last() is some(last) {
-        last.posts
-      } else {
-        filled(@input(), options.rules(), options.required, fewest)
-      }
-
+    invariant vehicles > most
+      or search.posts() == table_start(@input(), fewest, options, made.last()?.posts)
     invariant every earlier in made { not @input().meets(earlier.posts, options.reach, target) }
-
-    if vehicles > fewest { search.grow(@matrix) }
 
     plan = @finish(edit search, options)
     spec made = made + [plan]
-    (total, late) = (plan.service.total_calls, plan.service.late_calls)
-    if (total - late) * every_call >= target * total {
+    total = plan.service.total_calls
+    if (total - plan.service.late_calls) * every_call >= target * total {
       proof if @plan_each(fewest, most, options) returns plans {
         tables_agree(@input(), fewest, options, made, plans)
       }
 
       return plan
     }
+
+    if vehicles < most { search.grow(@matrix) }
   }
 
   proof if @plan_each(fewest, most, options) returns plans {
@@ -335,12 +312,7 @@ pub fn Region.improve(self, start: [Int], options: Options) -> Plan fails Proble
   claim succeeds == (posts_fit and allows(@input(), options.penalty))
   claim if fails :penalty_too_large(_, _) { posts_fit }
   claim if fails Problem(problem) {
-    problem.is_true(@input(), Request {
-      posts: start,
-      required: options.required,
-      unavailable: options.unavailable,
-      penalty: options.penalty,
-    })
+    problem.is_true(@input(), Request { ..options.request([]), posts: start })
   }
 
   claim if succeeds { @is_staffed(result.posts, start.size, options) }
@@ -348,7 +320,7 @@ pub fn Region.improve(self, start: [Int], options: Options) -> Plan fails Proble
 
   @check_start(start, options)
   @check_penalty(options.penalty)
-  var search = Search.fill(@matrix, options.rules(), start, start.size, options.threads)
+  var search = @search_from(start, start.size, options)
   @finish(edit search, options)
 }
 
@@ -387,6 +359,12 @@ pub spec fn Region.is_staffed(self, posts: [Int], vehicles: Int, options: Option
     and (every post in options.required { posts.has(post) })
 }
 
+// Opens the available posts of `start`, and adds more until there's one for each vehicle.
+inline fn Region.search_from(self, start: [Int], vehicles: Int, options: Options) -> Search {
+  Search.fill(@matrix, options.rules(), start, vehicles, options.threads)
+}
+
+// Makes the search's swaps, and works out the service of the posts that it ends with.
 fn Region.finish(self, edit search: Search, options: Options) -> Plan {
   proved require search.is_ready(@matrix, options.rules())
   claim @is_staffed(result.posts, (old search).posts().size, options)

@@ -27,10 +27,8 @@ internal proof fn tables_agree(
     short.size <= long.size
   claim every at in 0..short.size { short[at] == long[at] }
 
-  first = filled(input, options.rules(), options.required, fewest)
   prove every at in 0..short.size { short[at] == long[at] } by {
-    start = if at == 0 { first } else { grown(input, options.rules(), short[at - 1].posts) }
-
+    start = table_start(input, fewest, options, short.get(at - 1)?.posts)
     plan_is_unique(input, start, options, short[at], long[at])
   }
 }
