@@ -88,8 +88,8 @@ simd fn Crew.tiles_near(self, matrix: Matrix, move: Move) -> List<Int> {
   var found = List<Int>()
   for strip, horizons in @horizons {
     var near = tiles.either(
-      tiles_touched(matrix, move.opened, strip, horizons),
-      tiles_touched(matrix, move.closed else move.opened, strip, horizons),
+      tiles_touched(matrix, move.open, strip, horizons),
+      tiles_touched(matrix, move.close else move.open, strip, horizons),
     )
     spec var from = 0
     while near != 0 {

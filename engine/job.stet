@@ -7,7 +7,8 @@ import ./matrix { Matrix }
 import ./model { is_rising }
 import ./tally { Cell }
 
-pub data Move { opened: Int, closed: Int? }
+// A post opens, and in a swap another closes. A `Step` is a swap with its saving, for the caller.
+pub data Move { close: Int?, open: Int }
 
 // With no move, the tiles are being counted for the first time.
 pub data Job {
@@ -22,11 +23,11 @@ pub data Job {
   late: Lateness,
 }
 
-pub spec fn Move.posts(self) -> List<Int> { [@opened, @closed else @opened] }
+pub spec fn Move.posts(self) -> List<Int> { [@open, @close else @open] }
 
 pub spec fn Job.before(self) -> Lineup {
   Lineup {
-    posts: if @move is some(move) and move.closed is some(post) { @posts + [post] } else { @posts },
+    posts: if @move is some(move) and move.close is some(post) { @posts + [post] } else { @posts },
     rows: @rows,
     late: @late,
   }
@@ -34,7 +35,7 @@ pub spec fn Job.before(self) -> Lineup {
 
 pub spec fn Job.after(self) -> Lineup {
   Lineup {
-    posts: if @move is some(move) { @posts + [move.opened] } else { @posts },
+    posts: if @move is some(move) { @posts + [move.open] } else { @posts },
     rows: @rows,
     late: @late,
   }
@@ -45,7 +46,7 @@ pub spec fn Job.is_sound(self) -> Bool {
     and @before().is_sound(@depth)
     and @after().is_sound(@depth)
     and if @move is some(move) {
-      move.closed != move.opened and every post in move.posts() { not @posts.has(post) }
+      move.close != move.open and every post in move.posts() { not @posts.has(post) }
     }
 }
 

@@ -118,8 +118,8 @@ pub simd fn RemoteAreas.update(
   }
 
   spec (start, before, after) = (totals, job.before().posts, job.after().posts)
-  @is_open[matrix.seats[move.opened]] = true
-  if move.closed is some(post) { @is_open[matrix.seats[post]] = false }
+  @is_open[matrix.seats[move.open]] = true
+  if move.close is some(post) { @is_open[matrix.seats[post]] = false }
   prove are_open(@is_open, matrix, after)
   for tile in 0..matrix.tiling.remote_tiles {
     invariant every other, served in @covers {
@@ -147,8 +147,8 @@ pub simd fn RemoteAreas.update(
 inline fn lanes_touched(matrix: Matrix, move: Move, tile: Size, served: Cover) -> u64 {
   claim are_beyond(matrix, move.posts(), tile, served, result)
 
-  one = matrix.times(move.opened, tile)
-  other = matrix.times(move.closed else move.opened, tile)
+  one = matrix.times(move.open, tile)
+  other = matrix.times(move.close else move.open, tile)
   masks.bitmask_x64(lane => min(one[lane], other[lane]) <= min(served.second[lane], no_route - 1))
 }
 

@@ -19,9 +19,6 @@ pub type Roster {
   claim every post in @open { 0 <= post < @post_count and not @unavailable.has(post) }
   claim every post in @required { @open.has(post) }
 
-// An exchange of one open post for a closed one.
-pub data Swap { close: Int, open: Int }
-
 pub spec fn Roster.is_for(self, post_count: Int, rules: Rules) -> Bool {
   @post_count == post_count and @rules == rules
 }
@@ -67,17 +64,17 @@ pub fn Roster.add(edit self, post: Int) {
   _ = @open.add(post)
 }
 
-pub fn Roster.swap(edit self, swap: Swap) {
-  proved require @can_close(swap.close), @can_open(swap.open)
+pub fn Roster.swap(edit self, close: Int, open: Int) {
+  proved require @can_close(close), @can_open(open)
   claim @open.size == old @open.size
   claim every post: Int {
-    @open.has(post) == (post == swap.open or ((old @open).has(post) and post != swap.close))
+    @open.has(post) == (post == open or ((old @open).has(post) and post != close))
   }
 
   claim identical(self, Roster { ..old self, open: @open })
 
-  _ = @open.swap_remove(swap.close)
-  _ = @open.add(swap.open)
+  _ = @open.swap_remove(close)
+  _ = @open.add(open)
 }
 
 // The open posts, in rising order.

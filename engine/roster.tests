@@ -17,7 +17,7 @@ test "posts stay in rising order as they're added and swapped" {
   var roster = roster_of(5, [3], required: [3])
   roster.add(4)
   roster.add(1)
-  roster.swap(Swap { close: 4, open: 0 })
+  roster.swap(close: 4, open: 0)
   expect roster.posts() == [0, 1, 3]
 }
 

@@ -79,27 +79,27 @@ pub fn Scores.new(
   Scores { posts, rows, tally: totals, depth, late, crew: team, remote: areas }
 }
 
-// Catches up after one post has opened, and perhaps another has closed.
-pub fn Scores.update(edit self, matrix: Matrix, opened: Int, closed: Int?) {
-  proved require @is_exact(matrix), matrix.input.is_post(opened), not @posts.has(opened)
-  proved require if closed is some(post) { @posts.has(post) and @has_row(post) }
+// Catches up with a move.
+pub fn Scores.update(edit self, matrix: Matrix, move: Move) {
+  proved require @is_exact(matrix), matrix.input.is_post(move.open), not @posts.has(move.open)
+  proved require if move.close is some(post) { @posts.has(post) and @has_row(post) }
   claim @is_exact(matrix) and @depth == old @depth and @late == old @late
-  claim @posts.size == old @posts.size + Int(closed is none)
-  claim @posts == matrix.input.swapped(old @posts, closed else opened, opened)
+  claim @posts.size == old @posts.size + Int(move.close is none)
+  claim @posts == matrix.input.swapped(old @posts, move.close else move.open, move.open)
   claim every post in @posts {
-    @has_row(post) == if post == opened { @depth is :two_nearest } else { (old self).has_row(post) }
+    @has_row(post)
+      == if post == move.open { @depth is :two_nearest } else { (old self).has_row(post) }
   }
 
   spec (before, start) = (@lineup(), @tally)
   prove is_laid_out(before, matrix, @tally, @depth)
-  remove(edit @posts, closed)
-  @rows[opened] = match (closed, @depth) {
+  remove(edit @posts, move.close)
+  @rows[move.open] = match (move.close, @depth) {
     (some(post), _) => @rows[post]
     (none, :two_nearest) => @tally.add_row()
     (none, :nearest) => none
   }
 
-  move = Move { opened, closed }
   change = Job {
     posts: @posts,
     move,
@@ -118,29 +118,31 @@ pub fn Scores.update(edit self, matrix: Matrix, opened: Int, closed: Int?) {
   @remote.update(matrix, change, move, edit @tally)
   proof parts_make_the_whole(matrix, change)
 
-  insert(edit @posts, opened)
-  if closed is some(post) { @rows[post] = none }
+  insert(edit @posts, move.open)
+  if move.close is some(post) { @rows[post] = none }
   prove to.differs_by(@lineup(), [])
   proof order_is_ignored(@crew, @remote, matrix, to, @lineup(), @depth)
   prove is_laid_out(@lineup(), matrix, @tally, @depth)
-  proof model.same_posts(@posts, matrix.input.swapped(before.posts, closed else opened, opened))
+  proof model.same_posts(
+    @posts,
+    matrix.input.swapped(before.posts, move.close else move.open, move.open),
+  )
 }
 
-fn remove(edit posts: List<Int>, closed: Int?) {
-  proved require is_rising(posts), if closed is some(post) { posts.has(post) }
-  claim posts.size == old posts.size - Int(closed is not none)
-  claim is_rising(posts) and every post: Int {
-    posts.has(post) == ((old posts).has(post) and post != closed)
-  }
+fn remove(edit posts: List<Int>, close: Int?) {
+  proved require is_rising(posts), if close is some(post) { posts.has(post) }
+  claim posts.size == old posts.size - Int(close is not none)
+  claim is_rising(posts)
+    and every post: Int { posts.has(post) == ((old posts).has(post) and post != close) }
 
-  if closed is some(post) and posts.find(post) is some(at) { _ = posts.remove(at) }
+  if close is some(post) and posts.find(post) is some(at) { _ = posts.remove(at) }
 }
 
-fn insert(edit posts: List<Int>, opened: Int) {
-  proved require is_rising(posts), not posts.has(opened)
+fn insert(edit posts: List<Int>, open: Int) {
+  proved require is_rising(posts), not posts.has(open)
   claim posts.size == old posts.size + 1
   claim is_rising(posts)
-    and every post: Int { posts.has(post) == ((old posts).has(post) or post == opened) }
+    and every post: Int { posts.has(post) == ((old posts).has(post) or post == open) }
 
-  posts.insert(posts.partition_point(post => post < opened), opened)
+  posts.insert(posts.partition_point(post => post < open), open)
 }

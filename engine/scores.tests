@@ -9,6 +9,7 @@ data Setup {
   late: Lateness = Lateness { reach: 0 },
 }
 
+// Picks a move, by places among the posts that could open and close.
 data Choice { open: u8, close: u8? }
 type Moves = List<Choice> where it.size <= 5
 type Few = Int where 0 <= it <= 4
@@ -39,19 +40,19 @@ fn expect_exact_through(town: Town, start: [Int], setup: Setup, moves: [Choice])
   var posts = start.sorted(), optional = posts.filter(post => not required.has(post))
   var scores = Scores.new(matrix, setup.late, posts, required, setup.depth, setup.threads)
   expect_exact(matrix, scores, town, posts, optional.filter(_ => has_rows))
-  for move in moves {
+  for choice in moves {
     spare = town.all_posts().filter(post => not posts.has(post))
     if spare.is_empty() { break }
 
-    opened = spare[Int(move.open) % spare.size]
-    var closed: Int? = none
-    if has_rows and move.close is some(at) and not optional.is_empty() {
-      closed = optional[Int(at) % optional.size]
+    open = spare[Int(choice.open) % spare.size]
+    var close: Int? = none
+    if has_rows and choice.close is some(at) and not optional.is_empty() {
+      close = optional[Int(at) % optional.size]
     }
 
-    posts = (posts.filter(post => post != closed) + [opened]).sorted()
+    posts = (posts.filter(post => post != close) + [open]).sorted()
     optional = posts.filter(post => not required.has(post))
-    scores.update(matrix, opened, closed)
+    scores.update(matrix, Move { close, open })
     expect_exact(matrix, scores, town, posts, optional.filter(_ => has_rows))
   }
 }
@@ -86,7 +87,7 @@ test "closing a post at just the horizon is noticed" {
   town = Town { times: [[10], [20], [30]], calls: [1] }
   matrix = Matrix.new(town.times, town.calls)
   var scores = Scores.new(matrix, Lateness { reach: 0 }, [0, 1], Set(), :two_nearest, 1)
-  scores.update(matrix, 2, 1)
+  scores.update(matrix, Move { close: 1, open: 2 })
   expect_exact(matrix, scores, town, [0, 2], [0, 2])
 }
 

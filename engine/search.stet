@@ -5,9 +5,10 @@ import ./crew { Threads }
 import ./descent {
   Step, are_best, filled, grown, is_descent, is_most_useful, is_settled, posts_after,
 }
+import ./job { Move }
 import ./matrix { Matrix }
 import ./model { same_posts }
-import ./roster { Roster, Swap }
+import ./roster { Roster }
 import ./rules { Rules }
 import ./scores { Scores, gain_is_true, saving_is_true }
 import ./tally { Offer, beats }
@@ -113,7 +114,7 @@ pub fn Search.grow(edit self, matrix: Matrix) {
   post = @best_opening(matrix)
   proof descent.only_one_is_most_useful(matrix.input, rules, @posts(), post)
   @roster.add(post)
-  @scores.update(matrix, post, none)
+  @scores.update(matrix, Move { close: none, open: post })
 }
 
 fn Search.best_opening(self, matrix: Matrix) -> Int {
@@ -190,12 +191,12 @@ fn Search.make(edit self, matrix: Matrix, step: Step) {
   // Every required post is open already, so the new one gets a row.
   prove not rules.required.has(step.open)
   spec before = @scores.posts
-  @roster.swap(Swap { close: step.close, open: step.open })
+  @roster.swap(step.close, step.open)
   prove every post in @roster.open {
     post == step.open or (before.has(post) and post != step.close)
   }
 
-  @scores.update(matrix, step.open, step.close)
+  @scores.update(matrix, Move { close: step.close, open: step.open })
   prove every post in @posts() { @scores.has_row(post) == not rules.required.has(post) }
   prove every post in @posts() { @roster.open.has(post) }
   prove every post in @roster.open { @posts().has(post) }

@@ -143,10 +143,10 @@ inline fn score_tile(
   spec common = after
   if job.move is some(move) {
     var before = copy after
-    if move.closed is some(post) { before.add(u32(post), matrix.times(post, tile)) }
+    if move.close is some(post) { before.add(u32(post), matrix.times(post, tile)) }
 
-    after.add(u32(move.opened), matrix.times(move.opened, tile))
-    proof adding_completes(common, after, matrix, job.posts, move.opened, tile, depth, other)
+    after.add(u32(move.open), matrix.times(move.open, tile))
+    proof adding_completes(common, after, matrix, job.posts, move.open, tile, depth, other)
     proof cover_gives_amounts(job.before(), before, matrix, tile, depth)
     recount.change_tile(edit changes, matrix, job.rows, job.late, tile, before, after)
   } else {
@@ -160,16 +160,16 @@ inline fn score_tile(
 }
 
 inline fn each_moved(move: Move?, visit: fn(Int)) {
-  some(Move { opened, closed }) = move else return
-  visit(opened)
-  if closed is some(post) { visit(post) }
+  some(Move { close, open }) = move else return
+  visit(open)
+  if close is some(post) { visit(post) }
 }
 
 // Whichever post of a swap is open, it reaches the whole tile within this time.
 spec fn is_reach(matrix: Matrix, move: Move?, tile: Int, time: u16) -> Bool {
-  some(Move { opened, closed: some(closed) }) = move else return time == no_route
+  some(Move { close: some(close), open }) = move else return time == no_route
   every lane in 0..tile_size {
-    max(matrix.given(opened, tile)[lane], matrix.given(closed, tile)[lane]) <= time
+    max(matrix.given(open, tile)[lane], matrix.given(close, tile)[lane]) <= time
   }
 }
 
@@ -180,9 +180,9 @@ inline fn reach_of(matrix: Matrix, move: Move?, strip: Int) -> Horizons {
   }
 
   var reach = [no_route; strip_size]
-  if move is some(Move { opened, closed: some(closed) }) {
+  if move is some(Move { close: some(close), open }) {
     (one, other) =
-      (matrix.strip_bounds(opened, strip).longest, matrix.strip_bounds(closed, strip).longest)
+      (matrix.strip_bounds(open, strip).longest, matrix.strip_bounds(close, strip).longest)
     for at in 0..strip_size { reach[at] = max(one[at], other[at]) }
   }
 
