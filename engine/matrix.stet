@@ -228,8 +228,7 @@ pub inline fn Matrix.times(self, post: Int, tile: Size) -> Times {
   claim result == @given(post, tile)
 
   seat = @seats[post]
-  times = @quads[seat / quad_size].times(seat % quad_size, tile)
-  times
+  @quads[seat / quad_size].times(seat % quad_size, tile)
 }
 
 // A post's times to some tiles of a strip are prefetched in two rounds, since the first fetches

@@ -17,7 +17,7 @@ import ./tiles { no_route }
 import ./tiling
 
 pub type Scores {
-  // The open posts, in rising order.
+  // The open posts that the tally is exact for, in rising order.
   pub readonly posts: List<Int>,
 
   // The tally's row for each post that could close.

@@ -19,14 +19,14 @@ type Few = Int where 0 <= it <= 4
 fn expect_exact(matrix: Matrix, scores: Scores, town: Town, posts: [Int], optional: [Int]) {
   (reach, penalty) = (scores.late.reach, scores.late.penalty)
   cost = town.cost(posts, reach, penalty)
-  expect scores.tally.cost() == cost
+  expect scores.tally.cost_for_tests() == cost
   expect town.all_posts().filter(post => scores.rows[post] is not none) == optional
   for open in town.all_posts() {
     gain = scores.tally.gain(matrix.seats[open])
     expect gain == cost - town.cost(posts + [open], reach, penalty)
     for close in optional {
       row = scores.rows[close] else panic("an optional post has a row")
-      saving = scores.tally.saving(row, matrix.seats[open])
+      saving = scores.tally.saving_for_tests(row, matrix.seats[open])
       expect saving
         == cost - town.cost(posts.filter(post => post != close) + [open], reach, penalty)
     }

@@ -13,6 +13,10 @@ import ./rules { Rules }
 import ./scores { Scores, gain_is_true, saving_is_true }
 import ./tally { Offer, beats }
 
+// Both parts know the open posts, for different jobs. The roster decides which are open, and has
+// them as a set, to test a post at once. It's there before any scores, and outlasts those that
+// `fill` throws away. The scores list the posts that their tally is exact for, in the order that
+// settles ties, and catch up after each change to the roster.
 pub type Search { roster: Roster, scores: Scores }
 
 // The open posts, in rising order.
@@ -263,14 +267,12 @@ fn best_replacement(
 
   row = try scores.rows[close]
   prove every seat: Size {
-    (post, saved) = (matrix.posts.get(seat) else -1, scores.tally.saved(row, seat))
-    saved == matrix.input.saving(scores.late, scores.posts, close, post)
-      and (matrix.input.can_open(scores.posts, post) or saved <= 0)
+    (post, saving) = (matrix.posts.get(seat) else -1, scores.tally.saving(row, seat))
+    saving == matrix.input.saving(scores.late, scores.posts, close, post)
+      and (matrix.input.can_open(scores.posts, post) or saving <= 0)
   } by {
     saving_is_true(scores, matrix, close, row, seat)
   }
 
-  best = scores.tally.best_replacement(row, matrix.posts, unavailable, to_beat)
-
-  best
+  scores.tally.best_replacement(row, matrix.posts, unavailable, to_beat)
 }

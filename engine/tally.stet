@@ -66,7 +66,7 @@ pub spec fn Tally.amount(self, cell: Cell) -> Int {
 }
 
 // What the tally says that a swap of a row's post for the one in a seat saves.
-pub spec fn Tally.saved(self, row: Int, seat: Size) -> Int {
+pub spec fn Tally.saving(self, row: Int, seat: Size) -> Int {
   gain = @amount(Cell { row: gains_row, column: :seat(seat) })
   gain - @amount(Cell { row, column: :total }) + @amount(Cell { row, column: :seat(seat) })
 }
@@ -221,26 +221,16 @@ inline fn Row.add_to_seat(edit self, seat: Size, amount: Int) {
   peak = max(peak, total)
 }
 
-pub fn Tally.cost(self) -> Int {
-  claim result == @amount(Cell { row: gains_row, column: :total })
-
-  @rows[gains_row].total
-}
-
 pub fn Tally.gain(self, seat: Size) -> Int {
   claim result == @amount(Cell { row: gains_row, column: :seat(seat) })
 
   @rows[gains_row].bands[seat / band_size][seat % band_size]
 }
 
-// What a swap of a row's post for the one in a seat saves.
-pub fn Tally.saving(self, row: Int, seat: Size) -> Int {
-  @savings(row, seat / band_size)[seat % band_size]
-}
-
-inline fn Tally.savings(self, row: Int, band: Int) -> Amounts {
+// Works out `saving` for each seat of a band.
+inline fn Tally.band_savings(self, row: Int, band: Int) -> Amounts {
   claim 0 <= band < @seat_count.ceil_div(band_size)
-  claim every at in 0..band_size { result[at] == @saved(row, band * band_size + at) }
+  claim every at in 0..band_size { result[at] == @saving(row, band * band_size + at) }
 
   // A refund is at most the loss, so in this order no sum leaves the range of a cost.
   var savings = copy @rows[row].bands[band]
@@ -271,7 +261,7 @@ pub spec fn Tally.makes(
   offer = best else return true
   offer.saving > to_beat
     and not unavailable.has(offer.post)
-    and any seat, post in posts { post == offer.post and @saved(row, seat) == offer.saving }
+    and any seat, post in posts { post == offer.post and @saving(row, seat) == offer.saving }
 }
 
 // The lowest available post that saves the most in place of a row's, if that's over `to_beat`.
@@ -284,12 +274,12 @@ pub simd fn Tally.best_replacement(
   to_beat: Int,
 ) -> Offer? {
   proved require to_beat >= 0 and posts.size == @seat_count
-  proved require every seat: Size { seat < posts.size or @saved(row, seat) <= 0 }
+  proved require every seat: Size { seat < posts.size or @saving(row, seat) <= 0 }
   claim @makes(result, row, posts, unavailable, to_beat)
 
   // No peak hides a better one.
   claim every seat, post in posts {
-    unavailable.has(post) or beats(result, to_beat, post, @saved(row, seat))
+    unavailable.has(post) or beats(result, to_beat, post, @saving(row, seat))
   }
 
   simd512.enable()
@@ -304,7 +294,7 @@ pub simd fn Tally.best_replacement(
         band = seat / band_size
         is_left = band / band_size > group
           or (band / band_size == group and has_bit(hopeful, band % band_size))
-        is_left or unavailable.has(post) or beats(best, to_beat, post, @saved(row, seat))
+        is_left or unavailable.has(post) or beats(best, to_beat, post, @saving(row, seat))
       }
 
       best = @best_in_band(
@@ -325,7 +315,7 @@ pub simd fn Tally.best_replacement(
 inline fn Tally.hopeful_bands(self, row: Int, group: Size) -> u32 {
   claim every seat in 0..@seat_count {
     band = seat / band_size
-    band / band_size != group or has_bit(result, band % band_size) or @saved(row, seat) <= 0
+    band / band_size != group or has_bit(result, band % band_size) or @saving(row, seat) <= 0
   }
 
   (refunds, gains) = (@rows[row].peaks[group], @rows[gains_row].peaks[group])
@@ -347,16 +337,16 @@ inline fn Tally.best_in_band(
   proved require to_beat >= 0
     and posts.size == @seat_count
     and @makes(so_far, row, posts, unavailable, to_beat)
-  proved require every seat: Size { seat < posts.size or @saved(row, seat) <= 0 }
+  proved require every seat: Size { seat < posts.size or @saving(row, seat) <= 0 }
   claim @makes(result, row, posts, unavailable, to_beat)
   claim if so_far is some(offer) { beats(result, to_beat, offer.post, offer.saving) }
   claim every seat, post in posts {
     seat / band_size != band
       or unavailable.has(post)
-      or beats(result, to_beat, post, @saved(row, seat))
+      or beats(result, to_beat, post, @saving(row, seat))
   }
 
-  savings = @savings(row, band)
+  savings = @band_savings(row, band)
   top = highest(savings)
 
   if top <= to_beat or top < (so_far?.saving else 0) { return so_far }
@@ -387,4 +377,15 @@ inline fn highest(amounts: Amounts) -> Int {
   var most = 0
   for amount in amounts { most = max(most, amount) }
   most
+}
+
+// Only tests call these two, since they can't run `amount` or `saving`.
+pub fn Tally.cost_for_tests(self) -> Int {
+  claim result == @amount(Cell { row: gains_row, column: :total })
+
+  @rows[gains_row].total
+}
+
+pub fn Tally.saving_for_tests(self, row: Int, seat: Size) -> Int {
+  @band_savings(row, seat / band_size)[seat % band_size]
 }

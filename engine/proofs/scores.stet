@@ -111,7 +111,7 @@ spec fn saved_at(open: Lineup, matrix: Matrix, row: Int, seat: Size, area: Int) 
 proof fn row_saves(scores: Scores, matrix: Matrix, close: Int, row: Int, seat: Size) {
   require scores.is_exact(matrix), row != gains_row
   require every other in scores.posts { owns(scores.rows, other, row) == (other == close) }
-  claim scores.tally.saved(row, seat)
+  claim scores.tally.saving(row, seat)
     == matrix.input.saving(scores.late, scores.posts, close, matrix.posts.get(seat) else -1)
 
   (input, open) = (matrix.input, scores.lineup())
@@ -155,8 +155,9 @@ pub proof fn saving_is_true(scores: Scores, matrix: Matrix, close: Int, row: Siz
 
   require scores.is_exact(matrix), scores.posts.has(close), row_of(scores.rows, close) == row
 
-  claim scores.tally.saved(row, seat) == matrix.input.saving(scores.late, scores.posts, close, post)
-  claim matrix.input.can_open(scores.posts, post) or scores.tally.saved(row, seat) <= 0
+  claim scores.tally.saving(row, seat)
+    == matrix.input.saving(scores.late, scores.posts, close, post)
+  claim matrix.input.can_open(scores.posts, post) or scores.tally.saving(row, seat) <= 0
 
   row_saves(scores, matrix, close, row, seat)
   if not matrix.input.can_open(scores.posts, post) {
