@@ -18,7 +18,7 @@ import ./engine/model
 import ./engine/rules
 import ./engine/search { Search }
 import ./engine/service
-import ./engine/tiles
+import ./engine/vectors
 
 pub type Service = service.Service
 pub type District = service.District
@@ -29,8 +29,8 @@ pub type Input = model.Input
 pub type Lateness = lateness.Lateness
 pub type Rules = rules.Rules
 
-// The time to give where a post can't reach an area. The cost counts it as a trip of 65,535.
-pub const no_route: u16 = tiles.no_route
+// The time to give where a post has no route to an area. The cost counts it as a trip of 65,535.
+pub const no_route: u16 = vectors.no_route
 
 claim no_route == 65_535
 

@@ -6,7 +6,8 @@ import masks
 import cpu/simd512
 import ./matrix { Matrix }
 import ./model { Input, is_rising }
-import ./tiles { Calls, Times, all_lanes, no_route, strip_size, tile_size }
+import ./sizes { strip_size, tile_size }
+import ./vectors { Calls, Times, all_lanes, no_route }
 
 // How many posts to find for each area. With just the nearest, `second` means nothing.
 pub type Depth = nearest | two_nearest

@@ -10,8 +10,9 @@ import ./lineup { Lineup, far_posts_change_nothing }
 import ./matrix { Matrix }
 import ./model { is_rising }
 import ./proofs/adding
+import ./sizes { strip_size }
 import ./tally { Cell, Tally }
-import ./tiles { strip_size }
+import ./vectors
 import ./worker { Worker }
 
 pub type Threads = Int where it >= 1
@@ -87,7 +88,7 @@ simd fn Crew.tiles_near(self, matrix: Matrix, move: Move) -> List<Int> {
   simd512.enable()
   var found = List<Int>()
   for strip, horizons in @horizons {
-    var near = tiles.either(
+    var near = vectors.either(
       tiles_touched(matrix, move.open, strip, horizons),
       tiles_touched(matrix, move.close else move.open, strip, horizons),
     )
@@ -103,7 +104,7 @@ simd fn Crew.tiles_near(self, matrix: Matrix, move: Move) -> List<Int> {
           or @is_far(matrix, move, other)
       }
 
-      at = tiles.take_lane(edit near)
+      at = vectors.take_lane(edit near)
       tile = strip * strip_size + at
       if matrix.tiling.remote_tiles <= tile < matrix.tile_count() { found.push(tile) }
       spec from = at + 1

@@ -13,10 +13,9 @@ import ./matrix { Matrix }
 import ./model { Input, differ_by, is_late, is_rising }
 import ./proofs/adding
 import ./service { District, Service }
-import ./tiles {
-  Calls, Sign, Times, all_lanes, last_in_reach, no_route, signed, strip_size, tile_size,
-}
+import ./sizes { strip_size, tile_size }
 import ./tiling { Tiling }
+import ./vectors { Calls, Sign, Times, all_lanes, last_in_reach, no_route, signed }
 
 // One thread puts together this many services in a row, each from the one before.
 const run_size = 10
@@ -203,12 +202,12 @@ inline fn advance(
       }
     }
 
-    at = tiles.take_bit(edit left)
+    at = vectors.take_bit(edit left)
     tile = strip * strip_size + at
     after = contenders.cover(matrix, at)
     spec before = served
     served[at].change_to(after, matrix.tiling, tile, reach, edit update)
-    horizons[at] = tiles.longest(after.first)
+    horizons[at] = vectors.longest(after.first)
     proof cover_is_current(served[at], horizons[at], matrix, tile, posts, contenders.depth)
     prove every total: Total {
       update.amount(total)
@@ -256,7 +255,7 @@ inline fn Served.change_to(
 
 inline fn changed_lanes(before: Cover, after: Cover) -> u64 {
   moved = masks.bitmask_x64(lane => before.nearest[lane] != after.nearest[lane])
-  tiles.either(moved, tiles.differing(before.first, after.first))
+  vectors.either(moved, vectors.differing(before.first, after.first))
 }
 
 inline fn add_districts(
@@ -273,7 +272,7 @@ inline fn add_districts(
   }
 
   spec start = districts
-  var left = tiles.both(wanted, masks.bitmask_x64(lane => served.first[lane] != no_route))
+  var left = vectors.both(wanted, masks.bitmask_x64(lane => served.first[lane] != no_route))
 
   while left != 0 {
     decreases left
@@ -320,10 +319,10 @@ inline fn district_of(
     district_amount(result, total) == signed(sign, covered(served, calls, lanes, reach, total))
   }
 
-  counts = tiles.only(lanes, calls, 0)
+  counts = vectors.only(lanes, calls, 0)
   (sum, weighted_time) = (total_of(counts), served.travel_cost(counts))
   over = masks.bitmask_x64(lane => served.first[lane] > last_in_reach(reach))
-  late_calls = total_of(tiles.only(over, counts, 0))
+  late_calls = total_of(vectors.only(over, counts, 0))
   prove covered(served, calls, lanes, reach, :calls(post)) == sum
   prove covered(served, calls, lanes, reach, :weighted_time(post)) == weighted_time
   prove covered(served, calls, lanes, reach, :late_calls(post)) == late_calls
@@ -568,7 +567,7 @@ simd fn areas_over(times: [u16], limit: u16) -> List<Int> {
         has_bit(over, at) == (at >= from and times[start + at] > limit)
       }
 
-      lane = tiles.take_lane(edit over)
+      lane = vectors.take_lane(edit over)
       proof none_are_over(times, limit, start, from, lane)
       areas.push(start + lane)
       spec from = lane + 1

@@ -3,7 +3,8 @@
 // A longer time never costs less, so the nearest posts are the same at any penalty.
 
 import ./shift { under }
-import ./tiles { Times, last_in_reach, tile_size }
+import ./sizes { tile_size }
+import ./vectors { Times, last_in_reach }
 
 // A call is late if its time is over the reach, or it has no route.
 pub data Lateness { reach: u16, penalty: u32 = 0 }

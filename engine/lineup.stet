@@ -8,8 +8,9 @@ import ./lateness { Lateness }
 import ./matrix { Matrix }
 import ./model { Input }
 import ./shares { column_time, cover_amount, lane_amount, lane_time, owns, row_of, share }
+import ./sizes { tile_size }
 import ./tally { Cell, gains_row }
-import ./tiles { no_route, tile_size }
+import ./vectors { no_route }
 
 // The open posts, the tally's row for each post that could close, and what a late call costs.
 pub spec data Lineup { posts: List<Int>, rows: List<Size?>, late: Lateness }

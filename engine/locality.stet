@@ -10,10 +10,9 @@
 import parallel
 import cpu/simd512
 import ./clusters
-import ./quad { quad_size }
-import ./tally { band_size }
-import ./tiles { Areas, Calls, no_route, tile_size }
+import ./sizes { band_size, quad_size, tile_size }
 import ./tiling { Tiling }
+import ./vectors { Areas, Calls, no_route }
 
 // A usual area should have routes from about this many anchors. More would leave more tiles part
 // full, and each costs a pass over its row.

@@ -1,7 +1,4 @@
 // Travel times and call counts, laid out for vector code.
-//
-// Each post has a seat, and neighbors are seated together. One comparison rules out the quads of a
-// whole section that are too far from a tile to matter.
 
 part proofs/matrix
 
@@ -9,12 +6,10 @@ import masks
 import parallel
 import ./locality
 import ./model { Input }
-import ./quad { Bounds, Quad, quad_size }
-import ./tiles { Times, gathered, no_route, strip_size, tile_size }
+import ./quad { Bounds, Quad }
+import ./sizes { quad_size, quads_per_section, section_size, strip_size, tile_size }
 import ./tiling { Tiling }
-
-pub const quads_per_section = 32
-pub const section_size = quads_per_section * quad_size
+import ./vectors { Times, gathered, no_route }
 
 // The shortest time to a tile from each quad of a section.
 pub type QuadTimes = [u16; quads_per_section]
@@ -236,15 +231,15 @@ pub inline fn Matrix.times(self, post: Int, tile: Size) -> Times {
 pub inline fn Matrix.start_prefetch(self, post: Int, strip: Size, wanted: u32) {
   members = @quads[@seats[post] / quad_size]
   member = @seats[post] % quad_size
-  tiles.each_bit(wanted, at => members.prefetch_line(member, strip * strip_size + at))
+  vectors.each_bit(wanted, at => members.prefetch_line(member, strip * strip_size + at))
   wide = wanted & members.bounds[strip][member].wide_tiles()
-  tiles.each_bit(wide, at => members.prefetch_label(strip * strip_size + at))
+  vectors.each_bit(wide, at => members.prefetch_label(strip * strip_size + at))
 }
 
 pub inline fn Matrix.finish_prefetch(self, post: Int, strip: Size, wanted: u32) {
   members = @quads[@seats[post] / quad_size]
   wide = wanted & @strip_bounds(post, strip).wide_tiles()
-  tiles.each_bit(wide, at => members.prefetch_layers(strip * strip_size + at))
+  vectors.each_bit(wide, at => members.prefetch_layers(strip * strip_size + at))
 }
 
 pub inline fn Matrix.strip_bounds(self, post: Int, strip: Int) -> read Bounds {

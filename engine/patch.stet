@@ -4,14 +4,14 @@ part proofs/patch
 
 import cpu/simd512
 import ./lateness { Lateness }
-import ./matrix { Matrix, quads_per_section, section_size }
+import ./matrix { Matrix }
 import ./proofs/adding
-import ./quad { quad_size }
 import ./queue { Booking, Queue, Subtotals, change_of, is_marked }
 import ./shares { column_time, column_times }
 import ./shift { Shift, Shifts, plain_change }
+import ./sizes { quad_size, quads_per_section, section_size, tile_size }
 import ./tally { Cell, Changes, Column, QuadChange, RowChange, amount_for }
-import ./tiles { Calls, Times, all_lanes, differing, tile_size }
+import ./vectors { Calls, Times, all_lanes, differing }
 
 pub type Patch {
   // The place of each row of the tally, if it has been reached, and the row in each place.
@@ -111,7 +111,7 @@ pub simd fn Patch.add(edit self, matrix: Matrix, late: Lateness, tile: Size, tra
   moving = transfer.lanes & differing(transfer.from, transfer.to)
 
   if moving != 0 and transfer.credit is some(credit) {
-    calls = tiles.only(moving, matrix.tiling.calls[tile], 0)
+    calls = vectors.only(moving, matrix.tiling.calls[tile], 0)
     booking = Booking { credit, debit: transfer.debit }
     prove every cell: Cell {
       times = column_times(matrix, cell.column, tile)
@@ -150,7 +150,7 @@ simd fn Patch.add_penalties(
 
   simd512.enable()
   (from, to) = (late.at_edge(transfer.from), late.at_edge(transfer.to))
-  crossing = tiles.only(differing(from, to), calls, 0)
+  crossing = vectors.only(differing(from, to), calls, 0)
   prove every times: Times {
     plain_change(crossing, from, to, times) == plain_change(calls, from, to, times)
   }
@@ -329,7 +329,7 @@ inline fn hand_over(edit row: Subtotals, edit reached: [u32], number: Size, edit
           or row.amount(:seat(seat)) == 0
       }
 
-      quad = section * quads_per_section + tiles.take_bit(edit left)
+      quad = section * quads_per_section + vectors.take_bit(edit left)
       move_quad(edit row, quad, edit changes.quads)
     }
   }

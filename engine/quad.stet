@@ -7,10 +7,10 @@ part proofs/quad
 
 import masks
 import cpu/simd512
-import ./tiles { Areas, Times, gathered, no_route, strip_size, tile_size }
+import ./sizes { quad_size, strip_size, tile_size }
+import ./vectors { Areas, Times, gathered, no_route }
 
-// Posts are packed and scored four at a time.
-pub const quad_size = 4
+// A post's place in its quad.
 pub type Member = Int where 0 <= it < quad_size
 
 // A post's times to the nearest and furthest areas of each tile in a strip. Spare tiles have no
@@ -434,7 +434,7 @@ pub inline fn Quad.shortest(self, tile: Size) -> [u16; quad_size] { @labels[tile
 pub inline fn Quad.offsets(self, tile: Size) -> [Times; quad_size] {
   claim tile < @given.size
   claim every post in 0..quad_size {
-    tiles.raised(result[post], @shortest(tile)[post]) == @given[tile][post]
+    vectors.raised(result[post], @shortest(tile)[post]) == @given[tile][post]
   }
 
   var offsets: [Times; quad_size] = [[0; tile_size]; quad_size]

@@ -6,12 +6,12 @@ part proofs/queue
 
 import masks
 import cpu/simd512
-import ./matrix { Matrix, quad_has_times, quads_per_section, section_size }
-import ./quad { quad_size }
+import ./matrix { Matrix, quad_has_times }
 import ./shares { column_times }
 import ./shift { Shift, Sums, no_change_past_ceiling }
+import ./sizes { quad_size, quads_per_section, section_size }
 import ./tally { Column }
-import ./tiles { Sign, signed }
+import ./vectors { Sign, signed }
 
 const lookahead = 16
 const queue_size = 1024
@@ -185,7 +185,7 @@ inline fn push_blocks(
       }
     }
 
-    quad = section * quads_per_section + tiles.take_bit(edit left)
+    quad = section * quads_per_section + vectors.take_bit(edit left)
     matrix.quads[quad].prefetch_label(tile)
     blocks.push(QueuedBlock { quad, tile })
   }

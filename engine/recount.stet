@@ -10,8 +10,9 @@ import ./matrix { Matrix }
 import ./patch { Patch, Transfer }
 import ./proofs/adding
 import ./shares { cover_amount, lane_amount, lane_time, owns, row_of, share }
+import ./sizes { tile_size }
 import ./tally { Cell, gains_row }
-import ./tiles { Times, all_lanes, both, differing, either, tile_size, without }
+import ./vectors { Times, all_lanes, both, differing, either, without }
 
 // Counts a tile for the first time. `rows` has the tally's row for each post that could close.
 pub inline fn add_tile(

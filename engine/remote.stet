@@ -13,8 +13,9 @@ import ./lineup { cover_gives_amounts }
 import ./matrix { Matrix, Route, are_routes, has_every_route }
 import ./model { Input, differ_by }
 import ./shares { column_time, cover_amount, lane_amount }
+import ./sizes { tile_size }
 import ./tally { Cell, Tally, gains_row }
-import ./tiles { Sign, all_lanes, no_route, signed, tile_size }
+import ./vectors { Sign, all_lanes, no_route, signed }
 
 pub type RemoteAreas {
   // By seat.
@@ -176,7 +177,7 @@ inline fn recount(
     decreases left
 
     spec earlier = served
-    lane = tiles.take_lane(edit left)
+    lane = vectors.take_lane(edit left)
     count(matrix, rows, late, tile, served, lane, -1, edit totals)
     find_nearest(edit served, matrix, is_open, tile, lane, posts)
     count(matrix, rows, late, tile, served, lane, 1, edit totals)

@@ -13,8 +13,8 @@ import ./proofs/adding
 import ./remote { RemoteAreas, remote_amount }
 import ./shares { owns, row_of }
 import ./tally { Cell, Tally, gains_row }
-import ./tiles { no_route }
 import ./tiling
+import ./vectors { no_route }
 
 pub type Scores {
   // The open posts that the tally is exact for, in rising order.

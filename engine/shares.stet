@@ -3,8 +3,9 @@
 import ./cover { Cover, Nearest }
 import ./lateness { Lateness }
 import ./matrix { Matrix }
+import ./sizes { tile_size }
 import ./tally { Cell, Column, gains_row }
-import ./tiles { Times, all_lanes, tile_size }
+import ./vectors { Times, all_lanes }
 
 // A row's total is what it would have for a post that's no time away.
 pub spec fn column_time(matrix: Matrix, column: Column, area: Int) -> u16 {

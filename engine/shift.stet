@@ -5,8 +5,9 @@ part proofs/shift
 
 import masks
 import ./proofs/adding
-import ./quad { Member, quad_size }
-import ./tiles { Calls, Times, all_lanes, no_route, tile_size }
+import ./quad { Member }
+import ./sizes { quad_size, tile_size }
+import ./vectors { Calls, Times, all_lanes, no_route }
 
 pub spec fn under(level: Int, time: Int) -> Int { max(level - time, 0) }
 
@@ -97,8 +98,8 @@ pub inline fn Shifts.next(edit self) -> Shift? {
   for lane in 0..tile_size { low[lane] = min(@from[lane], @to[lane]) }
   for lane in 0..tile_size { high[lane] = max(@from[lane], @to[lane]) }
 
-  floor = tiles.least(tiles.only(active, low, no_route))
-  ceiling = tiles.longest(tiles.only(active, high, 0))
+  floor = vectors.least(vectors.only(active, low, no_route))
+  ceiling = vectors.longest(vectors.only(active, high, 0))
   busiest = most_calls(@left)
   is_last =
     busiest <= 0x7fff and Int(busiest) * tile_size * (Int(ceiling) - Int(floor)) <= 0x7fff_ffff
@@ -214,7 +215,7 @@ inline fn dot(a: Signed, b: Signed) -> i32 {
 pub inline fn Shift.sums(self, offsets: [Times; quad_size], shortest: [u16; quad_size]) -> Sums {
   // Though the sums wrap, the change that they stand for is exact.
   claim every post in 0..quad_size {
-    @change_in(result, post) == @change(tiles.raised(offsets[post], shortest[post]))
+    @change_in(result, post) == @change(vectors.raised(offsets[post], shortest[post]))
   }
 
   var sums: [Sums; quad_size] = [[0; 16]; quad_size]
@@ -229,9 +230,9 @@ pub inline fn Shift.sums(self, offsets: [Times; quad_size], shortest: [u16; quad
 
   merged = merge(sums)
   prove every post in 0..quad_size {
-    @change_in(merged, post) == @change(tiles.raised(offsets[post], shortest[post]))
+    @change_in(merged, post) == @change(vectors.raised(offsets[post], shortest[post]))
   } by {
-    times = tiles.raised(offsets[post], shortest[post])
+    times = vectors.raised(offsets[post], shortest[post])
     change_is_exact(self, times, @levels(offsets[post], shortest[post]), share_of(merged, post))
   }
 

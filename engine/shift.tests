@@ -7,7 +7,7 @@ fn expect_exact(lanes: u64, from: Times, to: Times, calls: Calls, times: Times) 
   }
 
   var found = 0
-  var shifts = Shifts.new(tiles.only(lanes, calls, 0), from, to)
+  var shifts = Shifts.new(vectors.only(lanes, calls, 0), from, to)
   while shifts.next() is some(shift) {
     part = shift.changes(shift.sums([times; 4], [0; 4]))[0]
     found += part

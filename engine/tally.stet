@@ -14,12 +14,8 @@
 
 import masks
 import cpu/simd512
-import ./quad { quad_size }
-import ./tiles
-
-// Seats are totaled in bands of this many.
-pub const band_size = 32
-const quads_per_band = band_size / quad_size
+import ./sizes { band_size, quad_size, quads_per_band }
+import ./vectors
 
 // An amount for each seat of a band.
 type Amounts = [Int; band_size]
@@ -302,7 +298,7 @@ pub simd fn Tally.best_replacement(
         posts,
         unavailable,
         to_beat,
-        group * band_size + tiles.take_bit(edit hopeful),
+        group * band_size + vectors.take_bit(edit hopeful),
         best,
       )
     }

@@ -3,7 +3,8 @@
 
 part proofs/tiling
 
-import ./tiles { Areas, Calls, all_lanes, tile_size }
+import ./sizes { tile_size }
+import ./vectors { Areas, Calls, all_lanes }
 
 // A tile's spare lanes repeat one of its areas, and have no calls.
 pub data Tiling {

@@ -12,8 +12,9 @@ import ./matrix { Matrix }
 import ./patch { Patch }
 import ./recount
 import ./shares { row_of }
+import ./sizes { strip_size, tile_size }
 import ./tally { Cell, Changes }
-import ./tiles { no_route, strip_size, tile_size }
+import ./vectors { no_route }
 
 pub type Worker {
   // What the last run changed, and the horizon of each of its tiles.
@@ -200,8 +201,8 @@ inline fn horizon_of(cover: Cover, rows: [Size?]) -> u16 {
     }
 
     (post, lanes) = cover.take_district(edit left)
-    if rows.get(post) is some(some(_)) { at_risk = tiles.either(at_risk, lanes) }
+    if rows.get(post) is some(some(_)) { at_risk = vectors.either(at_risk, lanes) }
   }
 
-  max(tiles.longest(cover.first), tiles.longest(tiles.only(at_risk, cover.second, 0)))
+  max(vectors.longest(cover.first), vectors.longest(vectors.only(at_risk, cover.second, 0)))
 }

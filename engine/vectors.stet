@@ -1,11 +1,7 @@
-// Areas are grouped into tiles, and each area is one lane of its tile.
+// Vectors with an item for each lane of a tile, masks with a bit for each, and operations on them.
 
 import masks
-
-pub const tile_size = 64
-
-// Tiles are grouped into strips, so that one vector can hold a number for each.
-pub const strip_size = 32
+import ./sizes { tile_size }
 
 // This is also the longest time, so a post with no route is never nearer than another.
 pub const no_route: u16 = 0xffff
