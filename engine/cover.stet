@@ -32,8 +32,8 @@ pub spec fn Cover.at(self, lane: Int) -> Nearest {
   Nearest { first: @first[lane], second: @second[lane], post: @nearest[lane] }
 }
 
-// The times come from two different open posts, and no other that's within the limit is nearer.
-pub spec fn Nearest.holds_within(self, input: Input, posts: [Int], area: Int, limit: u16) -> Bool {
+// The times come from two different open posts, and no other that's within the cutoff is nearer.
+pub spec fn Nearest.holds_within(self, input: Input, posts: [Int], area: Int, cutoff: u16) -> Bool {
   opaque
 
   @first <= @second
@@ -42,7 +42,7 @@ pub spec fn Nearest.holds_within(self, input: Input, posts: [Int], area: Int, li
       or any post in posts { post != @post and input.time(post, area) == @second })
     and every post in posts {
       time = input.time(post, area)
-      time > limit or time >= if post == @post { @first } else { @second }
+      time > cutoff or time >= if post == @post { @first } else { @second }
     }
 }
 
@@ -99,6 +99,14 @@ pub inline fn tiles_touched(matrix: Matrix, post: Int, strip: Size, horizons: Ho
   masks.bitmask_x32(at => bounds.shortest[at] <= min(horizons[at], no_route - 1))
 }
 
+// For each tile of a strip, a time that one more open post is known to take at most, to any area.
+// That post is added to the cover later. With no such post, it's no_route.
+pub type Backstops = [u16; strip_size]
+
+// For each tile of a strip, a time that enough open posts take at most, to any area. A post that's
+// further away is left out of the cover.
+type Cutoffs = [u16; strip_size]
+
 // The open posts that may be among the nearest in some tiles of one strip.
 pub type Contenders {
   pub readonly depth: Depth,
@@ -107,8 +115,8 @@ pub type Contenders {
 
   // What `find` was last given, and the times past which it left posts out.
   pub readonly open: ProofOnly<List<Int>> = proof_only([]),
-  pub readonly other: ProofOnly<Horizons> = proof_only([no_route; strip_size]),
-  limits: ProofOnly<Horizons> = proof_only([no_route; strip_size]),
+  pub readonly backstops: ProofOnly<Backstops> = proof_only([no_route; strip_size]),
+  cutoffs: ProofOnly<Cutoffs> = proof_only([no_route; strip_size]),
 }
 
 type Contender { post: u32, tiles: u32 }
@@ -116,16 +124,15 @@ type Contender { post: u32, tiles: u32 }
 pub fn Contenders.new(depth: Depth) -> Contenders { Contenders { depth } }
 
 // Gets ready to cover the `wanted` tiles of a strip with `posts`, which are in rising order.
-// `other` has times within which one more open post is known to reach each whole tile.
 pub simd fn Contenders.find(
   edit self,
   matrix: Matrix,
   posts: [Int],
   strip: Size,
   wanted: u32,
-  other: Horizons = [no_route; strip_size],
+  backstops: Backstops = [no_route; strip_size],
 ) {
-  claim @depth == old @depth and @strip == strip and @open == posts and @other == other
+  claim @depth == old @depth and @strip == strip and @open == posts and @backstops == backstops
   claim every at in 0..strip_size {
     if is_rising(posts)
         and has_bit(wanted, at)
@@ -135,10 +142,10 @@ pub simd fn Contenders.find(
   }
 
   simd512.enable()
-  limits = limits_of(matrix, posts, strip, @depth, other)
-  list_contenders(matrix, posts, strip, wanted, limits, edit @posts)
+  cutoffs = cutoffs_of(matrix, posts, strip, @depth, backstops)
+  list_contenders(matrix, posts, strip, wanted, cutoffs, edit @posts)
   @strip = strip
-  (@open, @other, @limits) = (proof_only(posts), proof_only(other), proof_only(limits))
+  (@open, @backstops, @cutoffs) = (proof_only(posts), proof_only(backstops), proof_only(cutoffs))
   for contender in @posts {
     matrix.start_prefetch(contender.post, strip, contender.tiles)
   }
@@ -148,23 +155,22 @@ pub simd fn Contenders.find(
   }
 }
 
-// For each tile of a strip, a time within which enough posts reach all of it.
-inline fn limits_of(
+inline fn cutoffs_of(
   matrix: Matrix,
   posts: [Int],
   strip: Size,
   depth: Depth,
-  other: Horizons,
-) -> Horizons {
-  claim are_enough(matrix, posts, strip, depth, other, result)
+  backstops: Backstops,
+) -> Cutoffs {
+  claim are_enough(matrix, posts, strip, depth, backstops, result)
 
-  // Some post reaches a whole tile in the first of these times, and another in the second.
-  var first = copy other, second = [no_route; strip_size]
+  // Some post is within the first of these times of a whole tile, and another within the second.
+  var first = copy backstops, second = [no_route; strip_size]
   for done, post in posts {
-    invariant are_enough(matrix, posts[..done], strip, :nearest, other, first)
+    invariant are_enough(matrix, posts[..done], strip, :nearest, backstops, first)
 
     // Two different posts are within `second`.
-    invariant are_enough(matrix, posts[..done], strip, :two_nearest, other, second)
+    invariant are_enough(matrix, posts[..done], strip, :two_nearest, backstops, second)
 
     longest = copy matrix.strip_bounds(post, strip).longest
     for at in 0..strip_size { second[at] = min(second[at], max(first[at], longest[at])) }
@@ -179,7 +185,7 @@ inline fn list_contenders(
   posts: [Int],
   strip: Size,
   wanted: u32,
-  limits: Horizons,
+  cutoffs: Cutoffs,
   edit found: List<Contender>,
 ) {
   claim are_among(found, posts)
@@ -187,7 +193,7 @@ inline fn list_contenders(
     tile = strip * strip_size + at
     if has_bit(wanted, at) and tile < matrix.tiling.areas.size {
       every post in posts {
-        is_listed(found, post, at) or matrix.is_beyond(post, tile, limits[at])
+        is_listed(found, post, at) or matrix.is_beyond(post, tile, cutoffs[at])
       }
     }
   }
@@ -199,12 +205,12 @@ inline fn list_contenders(
       tile = strip * strip_size + at
       if has_bit(wanted, at) and tile < matrix.tiling.areas.size {
         every earlier in posts[..done] {
-          is_listed(found, earlier, at) or matrix.is_beyond(earlier, tile, limits[at])
+          is_listed(found, earlier, at) or matrix.is_beyond(earlier, tile, cutoffs[at])
         }
       }
     }
 
-    touched = tiles_touched(matrix, post, strip, limits)
+    touched = tiles_touched(matrix, post, strip, cutoffs)
     near = wanted & touched
 
     if near != 0 { found.push(Contender { post: u32(post), tiles: near }) }
@@ -216,8 +222,8 @@ pub inline fn Contenders.cover(self, matrix: Matrix, at: masks.Lane32) -> Cover 
   spec tile = @strip * strip_size + at
 
   proved require @is_ready(matrix, at)
-  claim result.lacks_only(matrix, @open, tile, @depth, @other[at])
-  claim if @other[at] == no_route {
+  claim result.lacks_only(matrix, @open, tile, @depth, @backstops[at])
+  claim if @backstops[at] == no_route {
     result.is_true(matrix, @open, tile, @depth) and result.favors_lowest(matrix, @open, tile)
   }
 

@@ -66,9 +66,9 @@ pub spec fn Matrix.given(self, post: Int, tile: Int) -> Times {
 }
 
 // The post has no route to any area of the tile that takes this time or less.
-pub spec fn Matrix.is_beyond(self, post: Int, tile: Int, limit: u16) -> Bool {
+pub spec fn Matrix.is_beyond(self, post: Int, tile: Int, cutoff: u16) -> Bool {
   every lane in 0..tile_size {
-    @input.time(post, @tiling.area(tile, lane)) > min(limit, no_route - 1)
+    @input.time(post, @tiling.area(tile, lane)) > min(cutoff, no_route - 1)
   }
 }
 

@@ -1,4 +1,4 @@
-// What one thread's tiles add to the tally. It holds only the rows that they reach.
+// What one thread's tiles add to the tally. It holds only the rows that they change.
 
 part proofs/patch
 
@@ -14,7 +14,7 @@ import ./tally { Cell, Changes, Column, QuadChange, RowChange, amount_for }
 import ./vectors { Calls, Times, all_lanes, differing }
 
 pub type Patch {
-  // The place of each row of the tally, if it has been reached, and the row in each place.
+  // The place of each row of the tally, if it has one yet, and the row in each place.
   places: List<Size?> = [],
   numbers: List<Size> = [],
 
@@ -22,7 +22,7 @@ pub type Patch {
   rows: List<Subtotals> = [],
 
   // By place and section, a bit for each quad that may have an amount.
-  reached: List<List<u32>> = [],
+  marked: List<List<u32>> = [],
   queue: Queue,
 
   // Scratch space, with a mask for each section.
@@ -42,9 +42,9 @@ pub spec fn Patch.is_valid(self, matrix: Matrix) -> Bool {
 
   @queue.is_valid(matrix)
     and @numbers.size <= @rows.size
-    and @rows.size == @reached.size
+    and @rows.size == @marked.size
     and @near.size == matrix.section_count()
-    and (every marks in @reached { marks.size == @near.size })
+    and (every marks in @marked { marks.size == @near.size })
     and (every place, number in @numbers { number < @places.size and @places[number] == place })
     and (every number, found in @places {
       if found is some(place) { @numbers.get(place) == number }
@@ -210,8 +210,8 @@ inline fn Patch.enqueue(edit self, matrix: Matrix, tile: Size, next: Shift, book
 
   spec before = self
   @queue.push(matrix, next, tile, booking, edit @near)
-  mark(edit @reached[booking.credit], @near)
-  if booking.debit is some(place) { mark(edit @reached[place], @near) }
+  mark(edit @marked[booking.credit], @near)
+  if booking.debit is some(place) { mark(edit @marked[place], @near) }
   if @queue.is_full() { @queue.run(matrix, edit @rows) }
 
   prove every place: Size {
@@ -223,13 +223,13 @@ inline fn Patch.enqueue(edit self, matrix: Matrix, tile: Size, next: Shift, book
   }
 }
 
-inline fn mark(edit reached: [u32], near: [u32]) {
-  require reached.size == near.size
+inline fn mark(edit marked: [u32], near: [u32]) {
+  require marked.size == near.size
   claim every seat: Size {
-    is_marked(reached, seat) == (is_marked(old reached, seat) or is_marked(near, seat))
+    is_marked(marked, seat) == (is_marked(old marked, seat) or is_marked(near, seat))
   }
 
-  for section in 0..near.size { reached[section] |= near[section] }
+  for section in 0..near.size { marked[section] |= near[section] }
 }
 
 inline fn Patch.place_of(edit self, number: Size, matrix: ProofOnly<Matrix>) -> Size {
@@ -249,7 +249,7 @@ inline fn Patch.place_of(edit self, number: Size, matrix: ProofOnly<Matrix>) -> 
 
 fn Patch.add_spare_row(edit self) {
   @rows.push(Subtotals { quads: List.filled(@near.size * quads_per_section, [0; quad_size]) })
-  @reached.push(List.filled(@near.size, u32(0)))
+  @marked.push(List.filled(@near.size, u32(0)))
 }
 
 // Moves all that the patch holds into a list, which is short and in one piece, since another core
@@ -265,9 +265,9 @@ pub simd fn Patch.finish(edit self, matrix: Matrix, edit changes: Changes) {
   changes.rows.clear()
   changes.quads.clear()
   for place, number in @numbers {
-    invariant @rows.size == before.rows.size and @reached.size == @rows.size
-    invariant every other, marks in @reached {
-      marks.size == @near.size and (other < place or marks == before.reached[other])
+    invariant @rows.size == before.rows.size and @marked.size == @rows.size
+    invariant every other, marks in @marked {
+      marks.size == @near.size and (other < place or marks == before.marked[other])
     }
 
     invariant every other, row in @rows {
@@ -285,7 +285,7 @@ pub simd fn Patch.finish(edit self, matrix: Matrix, edit changes: Changes) {
         }
     }
 
-    hand_over(edit @rows[place], edit @reached[place], number, edit changes)
+    hand_over(edit @rows[place], edit @marked[place], number, edit changes)
   }
 
   for done, number in @numbers {
@@ -300,8 +300,8 @@ pub simd fn Patch.finish(edit self, matrix: Matrix, edit changes: Changes) {
   @numbers.clear()
 }
 
-inline fn hand_over(edit row: Subtotals, edit reached: [u32], number: Size, edit changes: Changes) {
-  proved require every seat: Size { is_marked(reached, seat) or row.amount(:seat(seat)) == 0 }
+inline fn hand_over(edit row: Subtotals, edit marked: [u32], number: Size, edit changes: Changes) {
+  proved require every seat: Size { is_marked(marked, seat) or row.amount(:seat(seat)) == 0 }
   proved require every change in changes.rows { change.end <= changes.quads.size }
   claim every change in changes.rows { change.end <= changes.quads.size }
   claim every column: Column { row.amount(column) == 0 }
@@ -313,17 +313,17 @@ inline fn hand_over(edit row: Subtotals, edit reached: [u32], number: Size, edit
 
   spec (before, earlier) = (row, changes)
   start = changes.quads.size
-  for section, marks in reached {
+  for section, marks in marked {
     invariant is_moved(before, row, earlier.quads, changes.quads)
     invariant every seat: Size {
-      (seat / section_size >= section and is_marked(reached, seat)) or row.amount(:seat(seat)) == 0
+      (seat / section_size >= section and is_marked(marked, seat)) or row.amount(:seat(seat)) == 0
     }
 
     var left = marks
     while left != 0 {
       decreases left
       invariant every seat: Size {
-        (seat / section_size > section and is_marked(reached, seat))
+        (seat / section_size > section and is_marked(marked, seat))
           or (seat / section_size == section
             and has_bit(left, seat / quad_size % quads_per_section))
           or row.amount(:seat(seat)) == 0
@@ -334,7 +334,7 @@ inline fn hand_over(edit row: Subtotals, edit reached: [u32], number: Size, edit
     }
   }
 
-  reached.fill(0)
+  marked.fill(0)
   prove every seat: Size {
     amount_for(changes.quads[start..], seat) == before.amount(:seat(seat))
   }

@@ -5,7 +5,7 @@
 
 import masks
 import cpu/simd512
-import ./cover { Contenders, Cover, Depth, Horizons, adding_completes }
+import ./cover { Backstops, Contenders, Cover, Depth, adding_completes }
 import ./job { Job, Move }
 import ./lineup { cover_gives_amounts, cover_gives_horizon, is_horizon }
 import ./matrix { Matrix }
@@ -114,7 +114,7 @@ inline fn Worker.find_contenders(edit self, matrix: Matrix, job: Job, first: Siz
   strip = first / strip_size
   matrix.prefetch_tile(first)
   each_moved(job.move, post => matrix.start_prefetch(post, strip, wanted))
-  @contenders.find(matrix, job.posts, strip, wanted, reach_of(matrix, job.move, strip))
+  @contenders.find(matrix, job.posts, strip, wanted, backstops_of(matrix, job.move, strip))
   each_moved(job.move, post => matrix.finish_prefetch(post, strip, wanted))
 }
 
@@ -127,11 +127,11 @@ inline fn score_tile(
   edit changes: Patch,
 ) -> u16 {
   spec depth = job.depth
-  spec other = contenders.other[tile % strip_size]
+  spec backstop = contenders.backstops[tile % strip_size]
 
   proved require changes.is_valid(matrix), job.is_sound(), tile < matrix.tile_count()
   proved require contenders.is_ready(matrix, tile % strip_size),
-    is_reach(matrix, job.move, tile, other)
+    is_backstop(matrix, job.move, tile, backstop)
   proved require contenders.strip == tile / strip_size, contenders.open == job.posts
   proved require contenders.depth == depth
   claim changes.is_valid(matrix) and job.after().is_within(matrix, tile, result)
@@ -147,7 +147,7 @@ inline fn score_tile(
     if move.close is some(post) { before.add(u32(post), matrix.times(post, tile)) }
 
     after.add(u32(move.open), matrix.times(move.open, tile))
-    proof adding_completes(common, after, matrix, job.posts, move.open, tile, depth, other)
+    proof adding_completes(common, after, matrix, job.posts, move.open, tile, depth, backstop)
     proof cover_gives_amounts(job.before(), before, matrix, tile, depth)
     recount.change_tile(edit changes, matrix, job.rows, job.late, tile, before, after)
   } else {
@@ -166,28 +166,28 @@ inline fn each_moved(move: Move?, visit: fn(Int)) {
   if close is some(post) { visit(post) }
 }
 
-// Whichever post of a swap is open, it reaches the whole tile within this time.
-spec fn is_reach(matrix: Matrix, move: Move?, tile: Int, time: u16) -> Bool {
+// Whichever post of a swap is open, it takes at most this time to any area of the tile.
+spec fn is_backstop(matrix: Matrix, move: Move?, tile: Int, time: u16) -> Bool {
   some(Move { close: some(close), open }) = move else return time == no_route
   every lane in 0..tile_size {
     max(matrix.given(open, tile)[lane], matrix.given(close, tile)[lane]) <= time
   }
 }
 
-inline fn reach_of(matrix: Matrix, move: Move?, strip: Int) -> Horizons {
+inline fn backstops_of(matrix: Matrix, move: Move?, strip: Int) -> Backstops {
   claim every at in 0..strip_size {
     tile = strip * strip_size + at
-    tile >= matrix.tiling.areas.size or is_reach(matrix, move, tile, result[at])
+    tile >= matrix.tiling.areas.size or is_backstop(matrix, move, tile, result[at])
   }
 
-  var reach = [no_route; strip_size]
+  var backstops = [no_route; strip_size]
   if move is some(Move { close: some(close), open }) {
     (one, other) =
       (matrix.strip_bounds(open, strip).longest, matrix.strip_bounds(close, strip).longest)
-    for at in 0..strip_size { reach[at] = max(one[at], other[at]) }
+    for at in 0..strip_size { backstops[at] = max(one[at], other[at]) }
   }
 
-  reach
+  backstops
 }
 
 inline fn horizon_of(cover: Cover, rows: [Size?]) -> u16 {

@@ -14,26 +14,26 @@ pub spec fn Cover.is_added(self, before: Cover, post: Int, times: Times) -> Bool
   every lane in 0..tile_size { @at(lane) == before.at(lane).plus(post, times[lane]) }
 }
 
-// No post matters past this time, once another that's within `other` has been added.
-spec fn Nearest.reach(self, depth: Depth, other: u16) -> u16 {
-  if depth is :nearest { min(@first, other) } else { min(@second, max(@first, other)) }
+// No post matters past this time, once one that's within the backstop has been added.
+spec fn Nearest.cutoff(self, depth: Depth, backstop: u16) -> u16 {
+  if depth is :nearest { min(@first, backstop) } else { min(@second, max(@first, backstop)) }
 }
 
-// The cover will be true once it has one more post, which reaches the whole tile within `other`.
+// The cover will be true once it has one more post that's within the backstop of every area.
 pub spec fn Cover.lacks_only(
   self,
   matrix: Matrix,
   posts: [Int],
   tile: Int,
   depth: Depth,
-  other: u16,
+  backstop: u16,
 ) -> Bool {
   every lane in 0..tile_size {
     @at(lane).holds_within(
       matrix.input,
       posts,
       matrix.tiling.area(tile, lane),
-      @at(lane).reach(depth, other),
+      @at(lane).cutoff(depth, backstop),
     )
   }
 }
@@ -57,11 +57,11 @@ pub proof fn adding_completes(
   post: Int,
   tile: Int,
   depth: Depth,
-  other: u16,
+  backstop: u16,
 ) {
-  require before.lacks_only(matrix, posts, tile, depth, other), not posts.has(post)
+  require before.lacks_only(matrix, posts, tile, depth, backstop), not posts.has(post)
   require after.is_added(before, post, matrix.given(post, tile))
-  require every lane in 0..tile_size { matrix.given(post, tile)[lane] <= other }
+  require every lane in 0..tile_size { matrix.given(post, tile)[lane] <= backstop }
   claim after.is_true(matrix, posts + [post], tile, depth)
 }
 
@@ -85,21 +85,21 @@ pub proof fn first_is_nearest(found: Nearest, input: Input, posts: [Int], area: 
   claim found.first == input.time_from(posts, area)
 }
 
-// With the one that's `other` away, there are as many posts within the limit as the depth needs.
+// With the backstop's post, there are as many posts within the cutoff as the depth needs.
 spec fn is_enough(
   input: Input,
   posts: [Int],
   area: Int,
   depth: Depth,
-  other: u16,
-  limit: u16,
+  backstop: u16,
+  cutoff: u16,
 ) -> Bool {
   opaque
 
-  needed = (if depth is :nearest { 1 } else { 2 }) - Int(other <= limit)
-  limit == no_route or needed == 0 or any later in 0..posts.size {
-    input.time(posts[later], area) <= limit
-      and (needed == 1 or any at in 0..later { input.time(posts[at], area) <= limit })
+  needed = (if depth is :nearest { 1 } else { 2 }) - Int(backstop <= cutoff)
+  cutoff == no_route or needed == 0 or any later in 0..posts.size {
+    input.time(posts[later], area) <= cutoff
+      and (needed == 1 or any at in 0..later { input.time(posts[at], area) <= cutoff })
   }
 }
 
@@ -108,8 +108,8 @@ spec fn are_enough(
   posts: [Int],
   strip: Int,
   depth: Depth,
-  other: Horizons,
-  limits: Horizons,
+  backstops: Backstops,
+  cutoffs: Cutoffs,
 ) -> Bool {
   every at in 0..strip_size {
     tile = strip * strip_size + at
@@ -120,8 +120,8 @@ spec fn are_enough(
           posts,
           matrix.tiling.area(tile, lane),
           depth,
-          other[at],
-          limits[at],
+          backstops[at],
+          cutoffs[at],
         )
     }
   }
@@ -146,9 +146,9 @@ pub spec fn Contenders.is_ready(self, matrix: Matrix, at: masks.Lane32) -> Bool 
   tile < matrix.tiling.areas.size
     and is_rising(@open)
     and are_among(@posts, @open)
-    and are_enough(matrix, @open, @strip, @depth, @other, @limits)
+    and are_enough(matrix, @open, @strip, @depth, @backstops, @cutoffs)
     and every post in @open {
-      is_listed(@posts, post, at) or matrix.is_beyond(post, tile, @limits[at])
+      is_listed(@posts, post, at) or matrix.is_beyond(post, tile, @cutoffs[at])
     }
 }
 
@@ -161,15 +161,15 @@ proof fn contenders_suffice(
   at: masks.Lane32,
 ) {
   spec tile = contenders.strip * strip_size + at
-  spec (open, depth, other) = (contenders.open, contenders.depth, contenders.other[at])
+  spec (open, depth, backstop) = (contenders.open, contenders.depth, contenders.backstops[at])
 
   require contenders.is_ready(matrix, at)
   require every post in added { open.has(post) }
   require every post in open { added.has(post) or not is_listed(contenders.posts, post, at) }
   require cover.is_true(matrix, added, tile, :two_nearest), cover.favors_lowest(matrix, added, tile)
 
-  claim cover.lacks_only(matrix, open, tile, depth, other)
-  claim if other == no_route {
+  claim cover.lacks_only(matrix, open, tile, depth, backstop)
+  claim if backstop == no_route {
     cover.is_true(matrix, open, tile, depth) and cover.favors_lowest(matrix, open, tile)
   }
 }

@@ -9,8 +9,8 @@ spec fn Patch.held(self, matrix: Matrix, place: Size, column: Column) -> Int {
 
 spec fn Patch.may_have(self, place: Size, column: Column) -> Bool {
   place < @numbers.size
-    and place < @reached.size
-    and if column is :seat(seat) { is_marked(@reached[place], seat) } else { true }
+    and place < @marked.size
+    and if column is :seat(seat) { is_marked(@marked[place], seat) } else { true }
 }
 
 spec fn penalty_change(late: Lateness, calls: Calls, transfer: Transfer, times: Times) -> Int {

@@ -1,5 +1,5 @@
 // Why a tile's transfers add up to the change in its shares. Each loop keeps track of what's still
-// owed for the lanes that it hasn't reached.
+// owed for the lanes that it hasn't come to.
 
 part of recount
 
