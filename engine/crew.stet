@@ -23,9 +23,9 @@ const tiles_per_run = 12
 pub type Crew { workers: List<Worker> = [], horizons: List<Horizons>, threads: Threads }
 
 // The workers have nothing left over, and each tile's horizon holds for these posts.
-pub spec fn Crew.is_true(self, matrix: Matrix, open: Lineup, depth: Depth) -> Bool {
+pub spec fn Crew.is_true(self, matrix: Matrix, lineup: Lineup, depth: Depth) -> Bool {
   @is_idle(matrix, depth) and every tile in matrix.tiling.remote_tiles..matrix.tile_count() {
-    holds(@horizons, matrix, open, tile)
+    holds(@horizons, matrix, lineup, tile)
   }
 }
 
@@ -34,11 +34,11 @@ pub spec fn crew_amount(matrix: Matrix, job: Job, cell: Cell) -> Int {
 }
 
 // Adds the tiles to a tally.
-pub fn Crew.new(matrix: Matrix, job: Job, threads: Threads, edit totals: Tally) -> Crew {
+pub fn Crew.new(matrix: Matrix, job: Job, threads: Threads, edit tally: Tally) -> Crew {
   proved require job.is_sound()
-  claim result.is_true(matrix, job.after(), job.depth) and totals.is_shaped_like(old totals)
+  claim result.is_true(matrix, job.after(), job.depth) and tally.is_shaped_like(old tally)
   claim every cell: Cell {
-    totals.amount(cell) == (old totals).amount(cell) + crew_amount(matrix, job, cell)
+    tally.amount(cell) == (old tally).amount(cell) + crew_amount(matrix, job, cell)
   }
 
   horizons = List.filled(matrix.tile_count().ceil_div(strip_size), [u16(0); strip_size])
@@ -46,16 +46,16 @@ pub fn Crew.new(matrix: Matrix, job: Job, threads: Threads, edit totals: Tally) 
   first = matrix.tiling.remote_tiles
   all = List.filled_by(matrix.tile_count() - first, at => first + at)
   prove every tile in first..matrix.tile_count() { all[tile - first] == tile }
-  crew.rescore(matrix, job, all, edit totals)
+  crew.rescore(matrix, job, all, edit tally)
   crew
 }
 
 // Catches up with the job's move.
-pub fn Crew.update(edit self, matrix: Matrix, job: Job, move: Move, edit totals: Tally) {
+pub fn Crew.update(edit self, matrix: Matrix, job: Job, move: Move, edit tally: Tally) {
   proved require job.move == move, job.is_sound(), @is_true(matrix, job.before(), job.depth)
-  claim @is_true(matrix, job.after(), job.depth) and totals.is_shaped_like(old totals)
+  claim @is_true(matrix, job.after(), job.depth) and tally.is_shaped_like(old tally)
   claim every cell: Cell {
-    totals.amount(cell) == (old totals).amount(cell) + crew_amount(matrix, job, cell)
+    tally.amount(cell) == (old tally).amount(cell) + crew_amount(matrix, job, cell)
   }
 
   touched = @tiles_near(matrix, move)
@@ -79,7 +79,7 @@ pub fn Crew.update(edit self, matrix: Matrix, job: Job, move: Move, edit totals:
     )
   }
 
-  @rescore(matrix, job, touched, edit totals)
+  @rescore(matrix, job, touched, edit tally)
 }
 
 simd fn Crew.tiles_near(self, matrix: Matrix, move: Move) -> List<Int> {
@@ -115,16 +115,16 @@ simd fn Crew.tiles_near(self, matrix: Matrix, move: Move) -> List<Int> {
 }
 
 // Each worker gets a run of the tiles and a patch of its own, so they share nothing that changes.
-fn Crew.rescore(edit self, matrix: Matrix, job: Job, touched: [Int], edit totals: Tally) {
+fn Crew.rescore(edit self, matrix: Matrix, job: Job, touched: [Int], edit tally: Tally) {
   proved require @is_idle(matrix, job.depth),
     job.is_sound(),
     every tile in touched { is_own(matrix, tile) }
-  claim @is_idle(matrix, job.depth) and totals.is_shaped_like(old totals)
+  claim @is_idle(matrix, job.depth) and tally.is_shaped_like(old tally)
   claim are_renewed(old @horizons, @horizons, matrix, job.after(), touched)
 
   // However the tiles are split, the total is the same.
   claim every cell: Cell {
-    totals.amount(cell) == (old totals).amount(cell) + job.amount(matrix, touched, cell)
+    tally.amount(cell) == (old tally).amount(cell) + job.amount(matrix, touched, cell)
   }
 
   if touched.is_empty() { return }
@@ -138,39 +138,39 @@ fn Crew.rescore(edit self, matrix: Matrix, job: Job, touched: [Int], edit totals
   }
 
   score_runs(edit @workers[..runs.size], matrix, job, runs)
-  spec (start, earlier) = (totals, @horizons)
+  spec (start, earlier) = (tally, @horizons)
   for number, run in runs {
-    invariant totals.is_shaped_like(start)
+    invariant tally.is_shaped_like(start)
       and are_renewed(earlier, @horizons, matrix, job.after(), touched[..cuts[number]])
     invariant every cell: Cell {
-      totals.amount(cell) == start.amount(cell) + job.amount(matrix, touched[..cuts[number]], cell)
+      tally.amount(cell) == start.amount(cell) + job.amount(matrix, touched[..cuts[number]], cell)
     }
 
-    member = @workers[number]
-    prove member.has_scored(matrix, job, run)
-    renew(edit @horizons, run, member.horizons, proof_only(matrix), proof_only(job.after()))
-    totals.apply(member.changes)
+    worker = @workers[number]
+    prove worker.has_scored(matrix, job, run)
+    renew(edit @horizons, run, worker.horizons, proof_only(matrix), proof_only(job.after()))
+    tally.apply(worker.changes)
   }
 }
 
 fn score_runs(edit workers: [Worker], matrix: Matrix, job: Job, runs: [[Int]]) {
   proved require workers.size == runs.size, job.is_sound()
-  proved require every member in workers { member.is_idle(matrix, job.depth) }
+  proved require every worker in workers { worker.is_idle(matrix, job.depth) }
   proved require every run in runs {
     every tile in run { is_own(matrix, tile) }
   }
 
-  claim every number, member in workers {
-    member.is_idle(matrix, job.depth) and member.has_scored(matrix, job, runs[number])
+  claim every number, worker in workers {
+    worker.is_idle(matrix, job.depth) and worker.has_scored(matrix, job, runs[number])
   }
 
-  workers.parallel_each((number, edit member) => {
+  workers.parallel_each((number, edit worker) => {
     invariant every other in 0..workers.size {
       workers[other].is_idle(matrix, job.depth)
         and (other >= number or workers[other].has_scored(matrix, job, runs[other]))
     }
 
-    member.score(matrix, job, runs[number])
+    worker.score(matrix, job, runs[number])
   })
 }
 
@@ -179,11 +179,11 @@ inline fn renew(
   run: [Int],
   found: [u16],
   matrix: ProofOnly<Matrix>,
-  open: ProofOnly<Lineup>,
+  lineup: ProofOnly<Lineup>,
 ) {
   proved require found.size == run.size,
-    every at, tile in run { open.is_within(matrix, tile, found[at]) }
-  claim are_renewed(old horizons, horizons, matrix, open, run)
+    every at, tile in run { lineup.is_within(matrix, tile, found[at]) }
+  claim are_renewed(old horizons, horizons, matrix, lineup, run)
 
   for at, tile in run { horizons[tile / strip_size][tile % strip_size] = found[at] }
 }

@@ -7,7 +7,7 @@ part proofs/describer
 import masks
 import parallel
 import cpu/simd512
-import ./cover { Contenders, Cover, Horizons, Nearest, tiles_touched }
+import ./cover { Contenders, Cover, Depth, Horizons, Nearest, tiles_touched }
 import ./lateness { Lateness }
 import ./matrix { Matrix }
 import ./model { Input, differ_by, is_late, is_rising }
@@ -226,20 +226,20 @@ inline fn advance(
 inline fn Served.change_to(
   edit self,
   after: Cover,
-  layout: Tiling,
+  tiling: Tiling,
   tile: Int,
   reach: u16,
   edit update: Update,
 ) {
-  claim @cover == after and @has_its_travel_cost(layout, tile) and update.tiles == old update.tiles
+  claim @cover == after and @has_its_travel_cost(tiling, tile) and update.tiles == old update.tiles
   claim every total: Total {
     update.amount(total)
       == (old update).amount(total)
-        + @amount(layout, tile, reach, total)
-        - (old self).amount(layout, tile, reach, total)
+        + @amount(tiling, tile, reach, total)
+        - (old self).amount(tiling, tile, reach, total)
   }
 
-  if layout.calls.get(tile) is some(calls) {
+  if tiling.calls.get(tile) is some(calls) {
     travel_cost = after.travel_cost(calls)
     update.travel_cost += travel_cost - replace(edit @travel_cost, travel_cost)
 
@@ -260,7 +260,7 @@ inline fn changed_lanes(before: Cover, after: Cover) -> u64 {
 
 inline fn add_districts(
   edit districts: List<District>,
-  served: Cover,
+  cover: Cover,
   calls: Calls,
   wanted: u64,
   reach: u16,
@@ -268,43 +268,43 @@ inline fn add_districts(
 ) {
   claim every total: Total {
     listed(districts, total)
-      == listed(old districts, total) + signed(sign, covered(served, calls, wanted, reach, total))
+      == listed(old districts, total) + signed(sign, covered(cover, calls, wanted, reach, total))
   }
 
   spec start = districts
-  var left = vectors.both(wanted, masks.bitmask_x64(lane => served.first[lane] != no_route))
+  var left = vectors.both(wanted, masks.bitmask_x64(lane => cover.first[lane] != no_route))
 
   while left != 0 {
     decreases left
     invariant every lane in 0..tile_size {
-      not has_bit(left, lane) or served.first[lane] != no_route
+      not has_bit(left, lane) or cover.first[lane] != no_route
     }
 
     invariant every total: Total {
       listed(districts, total)
         == listed(start, total) + signed(
           sign,
-          covered(served, calls, wanted, reach, total) - covered(served, calls, left, reach, total),
+          covered(cover, calls, wanted, reach, total) - covered(cover, calls, left, reach, total),
         )
     }
 
     spec before = left
-    (post, lanes) = served.take_district(edit left)
+    (post, lanes) = cover.take_district(edit left)
     prove every total: Total {
-      covered(served, calls, before, reach, total)
-        == covered(served, calls, lanes, reach, total) + covered(served, calls, left, reach, total)
+      covered(cover, calls, before, reach, total)
+        == covered(cover, calls, lanes, reach, total) + covered(cover, calls, left, reach, total)
     } by {
-      covered_splits(served, calls, before, lanes, left, reach, total)
+      covered_splits(cover, calls, before, lanes, left, reach, total)
     }
 
-    districts.push(district_of(served, calls, post, lanes, reach, sign))
+    districts.push(district_of(cover, calls, post, lanes, reach, sign))
   }
 
-  prove every total: Total { covered(served, calls, 0, reach, total) == 0 }
+  prove every total: Total { covered(cover, calls, 0, reach, total) == 0 }
 }
 
 inline fn district_of(
-  served: Cover,
+  cover: Cover,
   calls: Calls,
   post: Int,
   lanes: u64,
@@ -312,21 +312,21 @@ inline fn district_of(
   sign: Sign,
 ) -> District {
   proved require every lane in 0..tile_size {
-    not has_bit(lanes, lane) or (served.nearest[lane] == post and served.first[lane] != no_route)
+    not has_bit(lanes, lane) or (cover.nearest[lane] == post and cover.first[lane] != no_route)
   }
 
   claim every total: Total {
-    district_amount(result, total) == signed(sign, covered(served, calls, lanes, reach, total))
+    district_amount(result, total) == signed(sign, covered(cover, calls, lanes, reach, total))
   }
 
   counts = vectors.only(lanes, calls, 0)
-  (sum, weighted_time) = (total_of(counts), served.travel_cost(counts))
-  over = masks.bitmask_x64(lane => served.first[lane] > last_in_reach(reach))
+  (sum, weighted_time) = (total_of(counts), cover.travel_cost(counts))
+  over = masks.bitmask_x64(lane => cover.first[lane] > last_in_reach(reach))
   late_calls = total_of(vectors.only(over, counts, 0))
-  prove covered(served, calls, lanes, reach, :calls(post)) == sum
-  prove covered(served, calls, lanes, reach, :weighted_time(post)) == weighted_time
-  prove covered(served, calls, lanes, reach, :late_calls(post)) == late_calls
-  prove covered(served, calls, lanes, reach, :calls_in_reach) == sum - late_calls
+  prove covered(cover, calls, lanes, reach, :calls(post)) == sum
+  prove covered(cover, calls, lanes, reach, :weighted_time(post)) == weighted_time
+  prove covered(cover, calls, lanes, reach, :late_calls(post)) == late_calls
+  prove covered(cover, calls, lanes, reach, :calls_in_reach) == sum - late_calls
 
   District {
     post,

@@ -73,10 +73,10 @@ pub spec fn Lineup.is_within(self, matrix: Matrix, tile: Int, horizon: u16) -> B
 }
 
 // An area's second time only matters if its nearest post could close.
-pub spec fn is_horizon(served: Cover, rows: [Size?], horizon: u16) -> Bool {
+pub spec fn is_horizon(cover: Cover, rows: [Size?], horizon: u16) -> Bool {
   every lane in 0..tile_size {
-    served.first[lane] <= horizon
-      and (row_of(rows, served.nearest[lane]) is none or served.second[lane] <= horizon)
+    cover.first[lane] <= horizon
+      and (row_of(rows, cover.nearest[lane]) is none or cover.second[lane] <= horizon)
   }
 }
 

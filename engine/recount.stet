@@ -16,42 +16,42 @@ import ./vectors { Times, all_lanes, both, differing, either, without }
 
 // Counts a tile for the first time. `rows` has the tally's row for each post that could close.
 pub inline fn add_tile(
-  edit changes: Patch,
+  edit patch: Patch,
   matrix: Matrix,
   rows: [Size?],
   late: Lateness,
   tile: Size,
-  served: Cover,
+  cover: Cover,
 ) {
-  proved require changes.is_valid(matrix), tile < matrix.tile_count()
-  claim changes.is_valid(matrix)
+  proved require patch.is_valid(matrix), tile < matrix.tile_count()
+  claim patch.is_valid(matrix)
   claim every cell: Cell {
-    changes.amount(matrix, cell)
-      == (old changes).amount(matrix, cell) + cover_amount(matrix, rows, late, tile, served, cell)
+    patch.amount(matrix, cell)
+      == (old patch).amount(matrix, cell) + cover_amount(matrix, rows, late, tile, cover, cell)
   }
 
-  spec (start, count) = (changes, Count { matrix, rows, late, tile, served })
+  spec (start, count) = (patch, Count { matrix, rows, late, tile, cover })
   gains = Transfer {
     lanes: u64.max_value(),
     from: [0; tile_size],
-    to: served.first,
+    to: cover.first,
     credit: gains_row,
   }
 
-  changes.add(matrix, late, tile, gains)
-  var left = differing(served.first, served.second)
+  patch.add(matrix, late, tile, gains)
+  var left = differing(cover.first, cover.second)
   proof gains_leave_refunds(count, gains, left)
   while left != 0 {
     decreases left
     invariant every cell: Cell {
-      changes.amount(matrix, cell) + count.owed(left, cell)
-        == start.amount(matrix, cell) + cover_amount(matrix, rows, late, tile, served, cell)
+      patch.amount(matrix, cell) + count.owed(left, cell)
+        == start.amount(matrix, cell) + cover_amount(matrix, rows, late, tile, cover, cell)
     }
 
     spec earlier = left
-    (post, lanes) = served.take_district(edit left)
-    refunds = Transfer { lanes, from: served.first, to: served.second, credit: rows[post] }
-    changes.add(matrix, late, tile, refunds)
+    (post, lanes) = cover.take_district(edit left)
+    refunds = Transfer { lanes, from: cover.first, to: cover.second, credit: rows[post] }
+    patch.add(matrix, late, tile, refunds)
     proof district_is_refunded(count, refunds, earlier, left)
   }
 }
@@ -61,7 +61,7 @@ pub inline fn add_tile(
 // An area either stays in its row or leaves it for another. A post takes over the row of the one
 // that it replaces, often with most of its areas.
 pub inline fn change_tile(
-  edit changes: Patch,
+  edit patch: Patch,
   matrix: Matrix,
   rows: [Size?],
   late: Lateness,
@@ -69,22 +69,22 @@ pub inline fn change_tile(
   before: Cover,
   after: Cover,
 ) {
-  proved require changes.is_valid(matrix), tile < matrix.tile_count()
-  claim changes.is_valid(matrix)
+  proved require patch.is_valid(matrix), tile < matrix.tile_count()
+  claim patch.is_valid(matrix)
   claim every cell: Cell {
-    changes.amount(matrix, cell)
-      == (old changes).amount(matrix, cell)
+    patch.amount(matrix, cell)
+      == (old patch).amount(matrix, cell)
         + cover_amount(matrix, rows, late, tile, after, cell)
         - cover_amount(matrix, rows, late, tile, before, cell)
   }
 
-  spec (start, recount) = (changes, Recount { matrix, rows, late, tile, before, after })
+  spec (start, recount) = (patch, Recount { matrix, rows, late, tile, before, after })
   contrast = Contrast.new(before, after)
   var arriving = contrast.changed, leaving = contrast.moved
   proof all_is_owed(recount, contrast)
   while arriving != 0 {
     decreases arriving
-    invariant changes.is_valid(matrix) and recount.is_on_track(start, changes, arriving, leaving)
+    invariant patch.is_valid(matrix) and recount.is_on_track(start, patch, arriving, leaving)
     invariant every lane in 0..tile_size {
       not has_bit(leaving, lane) or has_bit(arriving, lane) or not recount.stays(lane)
     }
@@ -94,22 +94,22 @@ pub inline fn change_tile(
     row = rows[post]
     staying = staying_lanes(before, rows, lanes, contrast.moved, row)
     (firsts, rest) = arrival(contrast, before, after, lanes, staying, row)
-    changes.add(matrix, late, tile, firsts)
-    changes.add(matrix, late, tile, rest)
+    patch.add(matrix, late, tile, firsts)
+    patch.add(matrix, late, tile, rest)
     leaving = without(leaving, staying)
     proof district_arrives(recount, contrast, lanes, staying, row, earlier, (arriving, leaving))
   }
 
   while leaving != 0 {
     decreases leaving
-    invariant changes.is_valid(matrix) and recount.is_on_track(start, changes, 0, leaving)
+    invariant patch.is_valid(matrix) and recount.is_on_track(start, patch, 0, leaving)
     invariant every lane in 0..tile_size { not has_bit(leaving, lane) or not recount.stays(lane) }
 
     spec earlier = leaving
     (post, lanes) = before.take_district(edit leaving)
     (firsts, rest) = departure(contrast, before, after, lanes, rows[post])
-    changes.add(matrix, late, tile, firsts)
-    changes.add(matrix, late, tile, rest)
+    patch.add(matrix, late, tile, firsts)
+    patch.add(matrix, late, tile, rest)
     proof district_leaves(recount, contrast, lanes, rows[post], earlier, leaving)
   }
 }

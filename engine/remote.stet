@@ -31,7 +31,7 @@ pub spec fn RemoteAreas.is_true(self, matrix: Matrix, posts: [Int]) -> Bool {
 
   are_open(@is_open, matrix, posts)
     and @covers.size == matrix.tiling.remote_tiles
-    and every tile, served in @covers { is_current(served, matrix, posts, tile, 0) }
+    and every tile, cover in @covers { is_current(cover, matrix, posts, tile, 0) }
 }
 
 pub spec fn remote_amount(matrix: Matrix, job: Job, tile_count: Int, cell: Cell) -> Int {
@@ -39,21 +39,21 @@ pub spec fn remote_amount(matrix: Matrix, job: Job, tile_count: Int, cell: Cell)
 }
 
 // Adds the areas to a tally.
-pub fn RemoteAreas.new(matrix: Matrix, job: Job, edit totals: Tally) -> RemoteAreas {
+pub fn RemoteAreas.new(matrix: Matrix, job: Job, edit tally: Tally) -> RemoteAreas {
   proved require job.move is none, job.is_sound()
-  claim result.is_true(matrix, job.posts) and totals.is_shaped_like(old totals)
+  claim result.is_true(matrix, job.posts) and tally.is_shaped_like(old tally)
   claim every cell: Cell {
-    totals.amount(cell)
-      == (old totals).amount(cell) + remote_amount(matrix, job, matrix.tiling.remote_tiles, cell)
+    tally.amount(cell)
+      == (old tally).amount(cell) + remote_amount(matrix, job, matrix.tiling.remote_tiles, cell)
   }
 
   is_open = open_seats(matrix, job.posts)
   var covers = List<Cover>()
   for tile in 0..matrix.tiling.remote_tiles {
-    served = cover_of(matrix, is_open, tile, proof_only(job.posts))
-    count_tile(matrix, job.rows, job.late, tile, served, edit totals)
-    proof cover_gives_amounts(job.after(), served, matrix, tile, :two_nearest)
-    covers.push(served)
+    cover = cover_of(matrix, is_open, tile, proof_only(job.posts))
+    count_tile(matrix, job.rows, job.late, tile, cover, edit tally)
+    proof cover_gives_amounts(job.after(), cover, matrix, tile, :two_nearest)
+    covers.push(cover)
   }
 
   RemoteAreas { is_open, covers }
@@ -72,12 +72,10 @@ fn cover_of(matrix: Matrix, is_open: [Bool], tile: Size, posts: ProofOnly<List<I
   proved require are_open(is_open, matrix, posts), tile < matrix.tiling.remote_tiles
   claim is_current(result, matrix, posts, tile, 0)
 
-  var served = Cover {}
-  for lane in 0..tile_size {
-    find_nearest(edit served, matrix, is_open, tile, lane, posts)
-  }
+  var cover = Cover {}
+  for lane in 0..tile_size { find_nearest(edit cover, matrix, is_open, tile, lane, posts) }
 
-  served
+  cover
 }
 
 fn count_tile(
@@ -85,46 +83,40 @@ fn count_tile(
   rows: [Size?],
   late: Lateness,
   tile: Size,
-  served: Cover,
-  edit totals: Tally,
+  cover: Cover,
+  edit tally: Tally,
 ) {
-  proved require tile < matrix.tiling.remote_tiles, is_ordered(served, matrix, tile)
-  claim totals.is_shaped_like(old totals)
+  proved require tile < matrix.tiling.remote_tiles, is_ordered(cover, matrix, tile)
+  claim tally.is_shaped_like(old tally)
   claim every cell: Cell {
-    totals.amount(cell)
-      == (old totals).amount(cell) + cover_amount(matrix, rows, late, tile, served, cell)
+    tally.amount(cell)
+      == (old tally).amount(cell) + cover_amount(matrix, rows, late, tile, cover, cell)
   }
 
-  spec start = totals
+  spec start = tally
   for lane in 0..tile_size {
-    invariant totals.is_shaped_like(start)
+    invariant tally.is_shaped_like(start)
 
-    count(matrix, rows, late, tile, served, lane, 1, edit totals)
+    count(matrix, rows, late, tile, cover, lane, 1, edit tally)
   }
 }
 
 // Catches up with the job's move.
-pub simd fn RemoteAreas.update(
-  edit self,
-  matrix: Matrix,
-  job: Job,
-  move: Move,
-  edit totals: Tally,
-) {
+pub simd fn RemoteAreas.update(edit self, matrix: Matrix, job: Job, move: Move, edit tally: Tally) {
   proved require job.move == move, job.is_sound(), @is_true(matrix, job.before().posts)
-  claim @is_true(matrix, job.after().posts) and totals.is_shaped_like(old totals)
+  claim @is_true(matrix, job.after().posts) and tally.is_shaped_like(old tally)
   claim every cell: Cell {
-    totals.amount(cell)
-      == (old totals).amount(cell) + remote_amount(matrix, job, matrix.tiling.remote_tiles, cell)
+    tally.amount(cell)
+      == (old tally).amount(cell) + remote_amount(matrix, job, matrix.tiling.remote_tiles, cell)
   }
 
-  spec (start, before, after) = (totals, job.before().posts, job.after().posts)
+  spec (start, before, after) = (tally, job.before().posts, job.after().posts)
   @is_open[matrix.seats[move.open]] = true
   if move.close is some(post) { @is_open[matrix.seats[post]] = false }
   prove are_open(@is_open, matrix, after)
   for tile in 0..matrix.tiling.remote_tiles {
-    invariant every other, served in @covers {
-      is_current(served, matrix, if other < tile { after } else { before }, other, 0)
+    invariant every other, cover in @covers {
+      is_current(cover, matrix, if other < tile { after } else { before }, other, 0)
     }
 
     touched = lanes_touched(matrix, move, tile, @covers[tile])
@@ -138,19 +130,19 @@ pub simd fn RemoteAreas.update(
       tile,
       touched,
       edit @covers[tile],
-      edit totals,
+      edit tally,
       proof_only(after),
     )
     proof cover_gives_amounts(job.after(), @covers[tile], matrix, tile, :two_nearest)
   }
 }
 
-inline fn lanes_touched(matrix: Matrix, move: Move, tile: Size, served: Cover) -> u64 {
-  claim are_beyond(matrix, move.posts(), tile, served, result)
+inline fn lanes_touched(matrix: Matrix, move: Move, tile: Size, cover: Cover) -> u64 {
+  claim are_beyond(matrix, move.posts(), tile, cover, result)
 
   one = matrix.times(move.open, tile)
   other = matrix.times(move.close else move.open, tile)
-  masks.bitmask_x64(lane => min(one[lane], other[lane]) <= min(served.second[lane], no_route - 1))
+  masks.bitmask_x64(lane => min(one[lane], other[lane]) <= min(cover.second[lane], no_route - 1))
 }
 
 inline fn recount(
@@ -160,34 +152,34 @@ inline fn recount(
   is_open: [Bool],
   tile: Size,
   touched: u64,
-  edit served: Cover,
-  edit totals: Tally,
+  edit cover: Cover,
+  edit tally: Tally,
   posts: ProofOnly<List<Int>>,
 ) {
   proved require are_open(is_open, matrix, posts), tile < matrix.tiling.remote_tiles
-  proved require is_current(served, matrix, posts, tile, touched), is_ordered(served, matrix, tile)
-  claim is_current(served, matrix, posts, tile, 0) and totals.is_shaped_like(old totals)
+  proved require is_current(cover, matrix, posts, tile, touched), is_ordered(cover, matrix, tile)
+  claim is_current(cover, matrix, posts, tile, 0) and tally.is_shaped_like(old tally)
   claim every cell: Cell {
-    totals.amount(cell) - cover_amount(matrix, rows, late, tile, served, cell)
-      == (old totals).amount(cell) - cover_amount(matrix, rows, late, tile, old served, cell)
+    tally.amount(cell) - cover_amount(matrix, rows, late, tile, cover, cell)
+      == (old tally).amount(cell) - cover_amount(matrix, rows, late, tile, old cover, cell)
   }
 
   var left = touched
   while left != 0 {
     decreases left
 
-    spec earlier = served
+    spec earlier = cover
     lane = vectors.take_lane(edit left)
-    count(matrix, rows, late, tile, served, lane, -1, edit totals)
-    find_nearest(edit served, matrix, is_open, tile, lane, posts)
-    count(matrix, rows, late, tile, served, lane, 1, edit totals)
-    proof one_lane_changes(matrix, rows, late, tile, earlier, served, lane)
+    count(matrix, rows, late, tile, cover, lane, -1, edit tally)
+    find_nearest(edit cover, matrix, is_open, tile, lane, posts)
+    count(matrix, rows, late, tile, cover, lane, 1, edit tally)
+    proof one_lane_changes(matrix, rows, late, tile, earlier, cover, lane)
   }
 }
 
 // Either of two equally near posts may count as the nearest, since neither has a loss here.
 fn find_nearest(
-  edit served: Cover,
+  edit cover: Cover,
   matrix: Matrix,
   is_open: [Bool],
   tile: Size,
@@ -195,18 +187,18 @@ fn find_nearest(
   posts: ProofOnly<List<Int>>,
 ) {
   proved require are_open(is_open, matrix, posts), tile < matrix.tiling.remote_tiles
-  claim is_found(served.at(lane), matrix, posts, tile, lane)
-  claim every other in 0..tile_size { other == lane or served.at(other) == (old served).at(other) }
+  claim is_found(cover.at(lane), matrix, posts, tile, lane)
+  claim every other in 0..tile_size { other == lane or cover.at(other) == (old cover).at(other) }
 
   routes = matrix.routes[tile][lane]
   first = next_open(routes, is_open, 0)
   second = next_open(routes, is_open, first + 1)
-  served.first[lane] = routes.get(first)?.time else no_route
-  served.second[lane] = routes.get(second)?.time else no_route
-  if routes.get(first) is some(route) { served.nearest[lane] = u32(matrix.posts[route.seat]) }
+  cover.first[lane] = routes.get(first)?.time else no_route
+  cover.second[lane] = routes.get(second)?.time else no_route
+  if routes.get(first) is some(route) { cover.nearest[lane] = u32(matrix.posts[route.seat]) }
   proof if matrix.tiling.calls_at(tile, lane) != 0 {
     routes_give_nearest(
-      served.at(lane),
+      cover.at(lane),
       routes,
       is_open,
       first,
@@ -235,17 +227,17 @@ fn count(
   rows: [Size?],
   late: Lateness,
   tile: Size,
-  served: Cover,
+  cover: Cover,
   lane: masks.Lane64,
   sign: Sign,
-  edit totals: Tally,
+  edit tally: Tally,
 ) {
-  proved require tile < matrix.tiling.remote_tiles, is_ordered(served, matrix, tile)
-  claim totals.is_shaped_like(old totals)
+  proved require tile < matrix.tiling.remote_tiles, is_ordered(cover, matrix, tile)
+  claim tally.is_shaped_like(old tally)
   claim every cell: Cell {
-    totals.amount(cell)
-      == (old totals).amount(cell)
-        + signed(sign, lane_amount(matrix, rows, late, tile, served, cell, lane))
+    tally.amount(cell)
+      == (old tally).amount(cell)
+        + signed(sign, lane_amount(matrix, rows, late, tile, cover, cell, lane))
   }
 
   calls = sign * Int(matrix.tiling.calls[tile][lane])
@@ -258,16 +250,16 @@ fn count(
   }
 
   routes = matrix.routes[tile][lane]
-  (first, second) = (served.first[lane], served.second[lane])
-  add_stretch(edit totals, late, gains_row, routes, calls, 0, first, proof_only(times))
-  if first < second and rows[served.nearest[lane]] is some(row) {
-    add_stretch(edit totals, late, row, routes, calls, first, second, proof_only(times))
+  (first, second) = (cover.first[lane], cover.second[lane])
+  add_stretch(edit tally, late, gains_row, routes, calls, 0, first, proof_only(times))
+  if first < second and rows[cover.nearest[lane]] is some(row) {
+    add_stretch(edit tally, late, row, routes, calls, first, second, proof_only(times))
   }
 }
 
 // Adds how far each post's time is under `high`, counting no further down than `low`.
 fn add_stretch(
-  edit totals: Tally,
+  edit tally: Tally,
   late: Lateness,
   row: Int,
   routes: [Route],
@@ -277,25 +269,25 @@ fn add_stretch(
   times: ProofOnly<List<u16>>,
 ) {
   proved require are_routes(routes, times), low <= high
-  claim totals.is_shaped_like(old totals)
+  claim tally.is_shaped_like(old tally)
   claim every cell: Cell {
     stretch = late.under(high, time_in(times, cell)) - late.under(low, time_in(times, cell))
-    totals.amount(cell)
-      == (old totals).amount(cell) + if cell.row == row { calls * stretch } else { 0 }
+    tally.amount(cell)
+      == (old tally).amount(cell) + if cell.row == row { calls * stretch } else { 0 }
   }
 
-  spec start = totals
-  totals.add_to_total(row, calls * late.cost_between(low, high))
+  spec start = tally
+  tally.add_to_total(row, calls * late.cost_between(low, high))
   for done, route in routes {
     invariant every cell: Cell {
       stretch = late.under(high, time_in(times, cell)) - late.under(low, time_in(times, cell))
-      totals.amount(cell)
+      tally.amount(cell)
         == start.amount(cell)
           + if cell.row == row and not is_to_come(routes, done, cell) { calls * stretch } else { 0 }
     }
 
     if route.time >= high { return }
     proof listed_once(routes, times, done)
-    totals.add_to_seat(row, route.seat, calls * late.cost_between(max(route.time, low), high))
+    tally.add_to_seat(row, route.seat, calls * late.cost_between(max(route.time, low), high))
   }
 }

@@ -3,14 +3,14 @@
 part proofs/scores
 
 import ./cover { Depth }
-import ./crew { Crew, Threads, crew_amount }
+import ./crew { Crew, Threads, crew_amount, crew_ignores_order }
 import ./job { Job, Move }
 import ./lateness { Lateness }
 import ./lineup { Lineup, far_posts_change_nothing }
 import ./matrix { Matrix }
 import ./model { Input, is_late, is_rising }
 import ./proofs/adding
-import ./remote { RemoteAreas, remote_amount }
+import ./remote { RemoteAreas, remote_amount, remote_ignores_order }
 import ./shares { owns, row_of }
 import ./tally { Cell, Tally, gains_row }
 import ./tiling
@@ -61,22 +61,22 @@ pub fn Scores.new(
     result.has_row(post) == (depth is :two_nearest and not required.has(post))
   }
 
-  var rows = List<Size?>.filled(matrix.post_count, none), totals = Tally.new(matrix.post_count)
+  var rows = List<Size?>.filled(matrix.post_count, none), tally = Tally.new(matrix.post_count)
   for done, post in posts {
-    invariant is_laid_out(Lineup { posts, rows, late }, matrix, totals, depth)
+    invariant is_laid_out(Lineup { posts, rows, late }, matrix, tally, depth)
     invariant every at, other in posts {
       (row_of(rows, other) is not none)
         == (at < done and depth is :two_nearest and not required.has(other))
     }
 
-    if depth is :two_nearest and not required.has(post) { rows[post] = totals.add_row() }
+    if depth is :two_nearest and not required.has(post) { rows[post] = tally.add_row() }
   }
 
-  first = Job { posts, move: none, rows, row_count: totals.row_count(), depth, late }
-  areas = RemoteAreas.new(matrix, first, edit totals)
-  team = Crew.new(matrix, first, threads, edit totals)
-  proof parts_make_the_whole(matrix, first)
-  Scores { posts, rows, tally: totals, depth, late, crew: team, remote: areas }
+  job = Job { posts, move: none, rows, row_count: tally.row_count(), depth, late }
+  remote = RemoteAreas.new(matrix, job, edit tally)
+  crew = Crew.new(matrix, job, threads, edit tally)
+  proof parts_make_the_whole(matrix, job)
+  Scores { posts, rows, tally, depth, late, crew, remote }
 }
 
 // Catches up with a move.
@@ -100,7 +100,7 @@ pub fn Scores.update(edit self, matrix: Matrix, move: Move) {
     (none, :nearest) => none
   }
 
-  change = Job {
+  job = Job {
     posts: @posts,
     move,
     rows: @rows,
@@ -109,14 +109,14 @@ pub fn Scores.update(edit self, matrix: Matrix, move: Move) {
     late: @late,
   }
 
-  spec (from, to) = (change.before(), change.after())
+  spec (from, to) = (job.before(), job.after())
   prove before.differs_by(from, [])
   prove from.is_sound(@depth)
   prove to.is_sound(@depth)
   proof order_is_ignored(@crew, @remote, matrix, before, from, @depth)
-  @crew.update(matrix, change, move, edit @tally)
-  @remote.update(matrix, change, move, edit @tally)
-  proof parts_make_the_whole(matrix, change)
+  @crew.update(matrix, job, move, edit @tally)
+  @remote.update(matrix, job, move, edit @tally)
+  proof parts_make_the_whole(matrix, job)
 
   insert(edit @posts, move.open)
   if move.close is some(post) { @rows[post] = none }

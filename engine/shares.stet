@@ -49,12 +49,12 @@ pub spec fn lane_amount(
   rows: [Size?],
   late: Lateness,
   tile: Int,
-  served: Cover,
+  cover: Cover,
   cell: Cell,
   lane: Int,
 ) -> Int {
   matrix.tiling.calls_at(tile, lane)
-    * share(served.at(lane), rows, late, cell.row, lane_time(matrix, cell, tile, lane))
+    * share(cover.at(lane), rows, late, cell.row, lane_time(matrix, cell, tile, lane))
 }
 
 // What a tile adds to a cell, going by its cover.
@@ -63,10 +63,10 @@ pub spec fn cover_amount(
   rows: [Size?],
   late: Lateness,
   tile: Int,
-  served: Cover,
+  cover: Cover,
   cell: Cell,
 ) -> Int {
   opaque
 
-  all_lanes().sum(lane => lane_amount(matrix, rows, late, tile, served, cell, lane))
+  all_lanes().sum(lane => lane_amount(matrix, rows, late, tile, cover, cell, lane))
 }

@@ -124,20 +124,19 @@ inline fn score_tile(
   job: Job,
   tile: Size,
   contenders: Contenders,
-  edit changes: Patch,
+  edit patch: Patch,
 ) -> u16 {
   spec depth = job.depth
   spec backstop = contenders.backstops[tile % strip_size]
 
-  proved require changes.is_valid(matrix), job.is_sound(), tile < matrix.tile_count()
+  proved require patch.is_valid(matrix), job.is_sound(), tile < matrix.tile_count()
   proved require contenders.is_ready(matrix, tile % strip_size),
     is_backstop(matrix, job.move, tile, backstop)
   proved require contenders.strip == tile / strip_size, contenders.open == job.posts
   proved require contenders.depth == depth
-  claim changes.is_valid(matrix) and job.after().is_within(matrix, tile, result)
+  claim patch.is_valid(matrix) and job.after().is_within(matrix, tile, result)
   claim every cell: Cell {
-    changes.amount(matrix, cell)
-      == (old changes).amount(matrix, cell) + job.change(matrix, tile, cell)
+    patch.amount(matrix, cell) == (old patch).amount(matrix, cell) + job.change(matrix, tile, cell)
   }
 
   var after = contenders.cover(matrix, tile % strip_size)
@@ -149,9 +148,9 @@ inline fn score_tile(
     after.add(u32(move.open), matrix.times(move.open, tile))
     proof adding_completes(common, after, matrix, job.posts, move.open, tile, depth, backstop)
     proof cover_gives_amounts(job.before(), before, matrix, tile, depth)
-    recount.change_tile(edit changes, matrix, job.rows, job.late, tile, before, after)
+    recount.change_tile(edit patch, matrix, job.rows, job.late, tile, before, after)
   } else {
-    recount.add_tile(edit changes, matrix, job.rows, job.late, tile, after)
+    recount.add_tile(edit patch, matrix, job.rows, job.late, tile, after)
   }
 
   horizon = horizon_of(after, job.rows)

@@ -4,12 +4,12 @@ part of crew
 
 spec fn Crew.is_idle(self, matrix: Matrix, depth: Depth) -> Bool {
   @horizons.size == matrix.tile_count().ceil_div(strip_size)
-    and every member in @workers { member.is_idle(matrix, depth) }
+    and every worker in @workers { worker.is_idle(matrix, depth) }
 }
 
-spec fn holds(horizons: [Horizons], matrix: Matrix, open: Lineup, tile: Int) -> Bool {
+spec fn holds(horizons: [Horizons], matrix: Matrix, lineup: Lineup, tile: Int) -> Bool {
   0 <= tile < horizons.size * strip_size
-    and open.is_within(matrix, tile, horizons[tile / strip_size][tile % strip_size])
+    and lineup.is_within(matrix, tile, horizons[tile / strip_size][tile % strip_size])
 }
 
 spec fn is_own(matrix: Matrix, tile: Int) -> Bool {
@@ -36,29 +36,29 @@ spec fn are_renewed(
   before: [Horizons],
   after: [Horizons],
   matrix: Matrix,
-  open: Lineup,
+  lineup: Lineup,
   done: [Int],
 ) -> Bool {
   after.size == before.size and every tile in 0..matrix.tile_count() {
-    if done.has(tile) or holds(before, matrix, open, tile) { holds(after, matrix, open, tile) }
+    if done.has(tile) or holds(before, matrix, lineup, tile) { holds(after, matrix, lineup, tile) }
   }
 }
 
-pub proof fn order_is_ignored(
+pub proof fn crew_ignores_order(
   crew: Crew,
   matrix: Matrix,
-  open: Lineup,
+  lineup: Lineup,
   reordered: Lineup,
   depth: Depth,
 ) {
-  require crew.is_true(matrix, open, depth), open.differs_by(reordered, [])
+  require crew.is_true(matrix, lineup, depth), lineup.differs_by(reordered, [])
   claim crew.is_true(matrix, reordered, depth)
 
   prove every tile in matrix.tiling.remote_tiles..matrix.tile_count() {
     holds(crew.horizons, matrix, reordered, tile)
   } by {
     far_posts_change_nothing(
-      open,
+      lineup,
       reordered,
       [],
       matrix,

@@ -129,34 +129,34 @@ spec fn Totals.amount(self, total: Total) -> Int {
 }
 
 spec fn covered_lane(
-  served: Cover,
+  cover: Cover,
   calls: Calls,
   lanes: u64,
   reach: u16,
   total: Total,
   lane: Int,
 ) -> Int {
-  if not has_bit(lanes, lane) or served.first[lane] == no_route { return 0 }
-  if total == :calls(served.nearest[lane]) { return calls[lane] }
-  if is_late(served.first[lane], reach) {
-    if total == :late_calls(served.nearest[lane]) { return calls[lane] }
+  if not has_bit(lanes, lane) or cover.first[lane] == no_route { return 0 }
+  if total == :calls(cover.nearest[lane]) { return calls[lane] }
+  if is_late(cover.first[lane], reach) {
+    if total == :late_calls(cover.nearest[lane]) { return calls[lane] }
   } else if total is :calls_in_reach {
     return calls[lane]
   }
 
-  if total == :weighted_time(served.nearest[lane]) {
-    Int(calls[lane]) * served.first[lane]
+  if total == :weighted_time(cover.nearest[lane]) {
+    Int(calls[lane]) * cover.first[lane]
   } else {
     0
   }
 }
 
-spec fn covered(served: Cover, calls: Calls, lanes: u64, reach: u16, total: Total) -> Int {
-  all_lanes().sum(lane => covered_lane(served, calls, lanes, reach, total, lane))
+spec fn covered(cover: Cover, calls: Calls, lanes: u64, reach: u16, total: Total) -> Int {
+  all_lanes().sum(lane => covered_lane(cover, calls, lanes, reach, total, lane))
 }
 
 proof fn covered_splits(
-  served: Cover,
+  cover: Cover,
   calls: Calls,
   both: u64,
   one: u64,
@@ -168,8 +168,8 @@ proof fn covered_splits(
     Int(has_bit(both, lane)) == Int(has_bit(one, lane)) + Int(has_bit(other, lane))
   }
 
-  claim covered(served, calls, both, reach, total)
-    == covered(served, calls, one, reach, total) + covered(served, calls, other, reach, total)
+  claim covered(cover, calls, both, reach, total)
+    == covered(cover, calls, one, reach, total) + covered(cover, calls, other, reach, total)
 }
 
 proof fn unchanged_lanes_cancel(
@@ -193,8 +193,8 @@ proof fn unchanged_lanes_cancel(
   }
 }
 
-spec fn Served.amount(self, layout: Tiling, tile: Int, reach: u16, total: Total) -> Int {
-  calls = layout.calls.get(tile) else return 0
+spec fn Served.amount(self, tiling: Tiling, tile: Int, reach: u16, total: Total) -> Int {
+  calls = tiling.calls.get(tile) else return 0
   if total is :travel_cost {
     @travel_cost
   } else {
@@ -204,7 +204,7 @@ spec fn Served.amount(self, layout: Tiling, tile: Int, reach: u16, total: Total)
 
 spec fn amount_at(
   served: [Served],
-  layout: Tiling,
+  tiling: Tiling,
   strip: Int,
   tile: Int,
   reach: u16,
@@ -213,23 +213,23 @@ spec fn amount_at(
   opaque
 
   found = served.get(tile - strip * strip_size) else return 0
-  found.amount(layout, tile, reach, total)
+  found.amount(tiling, tile, reach, total)
 }
 
 spec fn tiles_of(strip: Int) -> List<Int> {
   range_list(strip * strip_size, (strip + 1) * strip_size)
 }
 
-spec fn amount_in(served: [Served], layout: Tiling, strip: Int, reach: u16, total: Total) -> Int {
+spec fn amount_in(served: [Served], tiling: Tiling, strip: Int, reach: u16, total: Total) -> Int {
   opaque
 
-  tiles_of(strip).sum(tile => amount_at(served, layout, strip, tile, reach, total))
+  tiles_of(strip).sum(tile => amount_at(served, tiling, strip, tile, reach, total))
 }
 
 proof fn one_tile_changes(
   before: [Served],
   after: [Served],
-  layout: Tiling,
+  tiling: Tiling,
   strip: Int,
   at: masks.Lane32,
   reach: u16,
@@ -240,15 +240,15 @@ proof fn one_tile_changes(
   require before.size == strip_size, after.size == strip_size
   require every other in 0..strip_size { other == at or before[other] == after[other] }
 
-  claim amount_in(after, layout, strip, reach, total)
-      - amount_in(before, layout, strip, reach, total)
-    == after[at].amount(layout, tile, reach, total) - before[at].amount(layout, tile, reach, total)
+  claim amount_in(after, tiling, strip, reach, total)
+      - amount_in(before, tiling, strip, reach, total)
+    == after[at].amount(tiling, tile, reach, total) - before[at].amount(tiling, tile, reach, total)
 
   sum_differs_at(
     tiles_of(strip),
     at,
-    other => amount_at(after, layout, strip, other, reach, total),
-    other => amount_at(before, layout, strip, other, reach, total),
+    other => amount_at(after, tiling, strip, other, reach, total),
+    other => amount_at(before, tiling, strip, other, reach, total),
   )
 }
 
@@ -263,8 +263,8 @@ proof fn nothing_is_served(served: [Served], matrix: Matrix, strip: Int, reach: 
 
 // When a tile's service is current.
 
-spec fn Served.has_its_travel_cost(self, layout: Tiling, tile: Int) -> Bool {
-  calls = layout.calls.get(tile) else return true
+spec fn Served.has_its_travel_cost(self, tiling: Tiling, tile: Int) -> Bool {
+  calls = tiling.calls.get(tile) else return true
   @travel_cost == all_lanes().sum(lane => Int(calls[lane]) * @cover.first[lane])
 }
 
@@ -305,7 +305,7 @@ proof fn cover_is_current(
   matrix: Matrix,
   tile: Int,
   posts: [Int],
-  depth: cover.Depth,
+  depth: Depth,
 ) {
   require served.cover.is_true(matrix, posts, tile, depth),
     served.cover.favors_lowest(matrix, posts, tile)

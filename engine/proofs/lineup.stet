@@ -19,7 +19,7 @@ proof fn nearest_gives_level(
 
 pub proof fn cover_gives_amounts(
   lineup: Lineup,
-  served: Cover,
+  cover: Cover,
   matrix: Matrix,
   tile: Int,
   depth: Depth,
@@ -27,22 +27,22 @@ pub proof fn cover_gives_amounts(
   require lineup.is_sound(depth)
   require every lane in 0..tile_size {
     matrix.tiling.calls_at(tile, lane) == 0
-      or served.at(lane).is_true(matrix.input, lineup.posts, matrix.tiling.area(tile, lane), depth)
+      or cover.at(lane).is_true(matrix.input, lineup.posts, matrix.tiling.area(tile, lane), depth)
   }
 
   claim every cell: Cell {
-    cover_amount(matrix, lineup.rows, lineup.late, tile, served, cell)
+    cover_amount(matrix, lineup.rows, lineup.late, tile, cover, cell)
       == lineup.tile_amount(matrix, tile, cell)
   } by {
     prove every lane in 0..tile_size {
-      lane_amount(matrix, lineup.rows, lineup.late, tile, served, cell, lane)
+      lane_amount(matrix, lineup.rows, lineup.late, tile, cover, cell, lane)
         == matrix.tiling.calls_at(tile, lane)
           * lineup.share(matrix, cell, matrix.tiling.area(tile, lane))
     } by {
       if matrix.tiling.calls_at(tile, lane) != 0 {
         nearest_gives_level(
           lineup,
-          served.at(lane),
+          cover.at(lane),
           matrix.input,
           cell.row,
           matrix.tiling.area(tile, lane),
@@ -55,14 +55,14 @@ pub proof fn cover_gives_amounts(
 
 pub proof fn cover_gives_horizon(
   lineup: Lineup,
-  served: Cover,
+  cover: Cover,
   matrix: Matrix,
   tile: Int,
   depth: Depth,
   horizon: u16,
 ) {
-  require lineup.is_sound(depth), served.is_true(matrix, lineup.posts, tile, depth)
-  require is_horizon(served, lineup.rows, horizon)
+  require lineup.is_sound(depth), cover.is_true(matrix, lineup.posts, tile, depth)
+  require is_horizon(cover, lineup.rows, horizon)
   claim lineup.is_within(matrix, tile, horizon)
 }
 

@@ -3,10 +3,10 @@
 
 part of recount
 
-spec data Count { matrix: Matrix, rows: List<Size?>, late: Lateness, tile: Int, served: Cover }
+spec data Count { matrix: Matrix, rows: List<Size?>, late: Lateness, tile: Int, cover: Cover }
 
 spec fn Count.owed_at(self, left: u64, cell: Cell, lane: Int) -> Int {
-  (found, time) = (@served.at(lane), lane_time(@matrix, cell, @tile, lane))
+  (found, time) = (@cover.at(lane), lane_time(@matrix, cell, @tile, lane))
   is_owed = has_bit(left, lane) and owns(@rows, found.post, cell.row)
   @matrix.tiling.calls_at(@tile, lane)
     * (if is_owed {
@@ -37,26 +37,22 @@ spec fn paid_at(
 }
 
 proof fn gains_leave_refunds(count: Count, gains: Transfer, left: u64) {
-  spec (matrix, tile, served) = (count.matrix, count.tile, count.served)
+  spec (matrix, tile, cover) = (count.matrix, count.tile, count.cover)
 
-  require gains == Transfer {
-    lanes: u64.max_value(),
-    from: [0; tile_size],
-    to: served.first,
-    credit: gains_row,
-  }
+  require gains
+    == Transfer { lanes: u64.max_value(), from: [0; tile_size], to: cover.first, credit: gains_row }
 
   require every lane in 0..tile_size {
-    has_bit(left, lane) == (served.first[lane] != served.second[lane])
+    has_bit(left, lane) == (cover.first[lane] != cover.second[lane])
   }
 
   claim every cell: Cell {
-    cover_amount(matrix, count.rows, count.late, tile, served, cell)
+    cover_amount(matrix, count.rows, count.late, tile, cover, cell)
       == gains.amount(matrix, count.late, tile, cell) + count.owed(left, cell)
   } by {
     adding.by_parts(
       all_lanes(),
-      lane => lane_amount(matrix, count.rows, count.late, tile, served, cell, lane),
+      lane => lane_amount(matrix, count.rows, count.late, tile, cover, cell, lane),
       lane => paid_at(gains, matrix, count.late, tile, cell, lane),
       lane => count.owed_at(left, cell, lane),
     )
@@ -70,18 +66,16 @@ spec fn splits(whole: u64, part: u64, rest: u64) -> Bool {
 }
 
 // The lanes' nearest posts all have this row.
-spec fn are_in_row(served: Cover, rows: [Size?], lanes: u64, row: Size?) -> Bool {
+spec fn are_in_row(cover: Cover, rows: [Size?], lanes: u64, row: Size?) -> Bool {
   every lane in 0..tile_size {
-    not has_bit(lanes, lane) or row_of(rows, served.nearest[lane]) == row
+    not has_bit(lanes, lane) or row_of(rows, cover.nearest[lane]) == row
   }
 }
 
 proof fn district_is_refunded(count: Count, refunds: Transfer, earlier: u64, left: u64) {
-  require refunds.from == count.served.first,
-    refunds.to == count.served.second,
-    refunds.debit is none
+  require refunds.from == count.cover.first, refunds.to == count.cover.second, refunds.debit is none
   require splits(earlier, refunds.lanes, left),
-    are_in_row(count.served, count.rows, refunds.lanes, refunds.credit)
+    are_in_row(count.cover, count.rows, refunds.lanes, refunds.credit)
   claim every cell: Cell {
     count.owed(earlier, cell)
       == refunds.amount(count.matrix, count.late, count.tile, cell) + count.owed(left, cell)

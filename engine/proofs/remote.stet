@@ -13,29 +13,29 @@ spec fn is_found(found: Nearest, matrix: Matrix, posts: [Int], tile: Int, lane: 
 }
 
 // All of a tile's lanes have their nearest posts, but for the `stale` ones.
-spec fn is_current(served: Cover, matrix: Matrix, posts: [Int], tile: Int, stale: u64) -> Bool {
+spec fn is_current(cover: Cover, matrix: Matrix, posts: [Int], tile: Int, stale: u64) -> Bool {
   every lane in 0..tile_size {
-    has_bit(stale, lane) or is_found(served.at(lane), matrix, posts, tile, lane)
+    has_bit(stale, lane) or is_found(cover.at(lane), matrix, posts, tile, lane)
   }
 }
 
-spec fn is_ordered(served: Cover, matrix: Matrix, tile: Int) -> Bool {
+spec fn is_ordered(cover: Cover, matrix: Matrix, tile: Int) -> Bool {
   every lane in 0..tile_size {
-    matrix.tiling.calls_at(tile, lane) == 0 or served.at(lane).first <= served.at(lane).second
+    matrix.tiling.calls_at(tile, lane) == 0 or cover.at(lane).first <= cover.at(lane).second
   }
 }
 
-spec fn are_beyond(matrix: Matrix, moved: [Int], tile: Int, served: Cover, touched: u64) -> Bool {
+spec fn are_beyond(matrix: Matrix, moved: [Int], tile: Int, cover: Cover, touched: u64) -> Bool {
   every lane in 0..tile_size {
     has_bit(touched, lane) or every post in moved {
       matrix.input.time(post, matrix.tiling.area(tile, lane))
-        > min(served.second[lane], no_route - 1)
+        > min(cover.second[lane], no_route - 1)
     }
   }
 }
 
 proof fn untouched_stay_found(
-  served: Cover,
+  cover: Cover,
   matrix: Matrix,
   before: [Int],
   after: [Int],
@@ -43,21 +43,26 @@ proof fn untouched_stay_found(
   tile: Int,
   touched: u64,
 ) {
-  require is_current(served, matrix, before, tile, 0), differ_by(before, after, moved)
-  require are_beyond(matrix, moved, tile, served, touched)
-  claim is_ordered(served, matrix, tile) and is_current(served, matrix, after, tile, touched)
+  require is_current(cover, matrix, before, tile, 0), differ_by(before, after, moved)
+  require are_beyond(matrix, moved, tile, cover, touched)
+  claim is_ordered(cover, matrix, tile) and is_current(cover, matrix, after, tile, touched)
 
   prove every lane in 0..tile_size {
-    has_bit(touched, lane) or is_found(served.at(lane), matrix, after, tile, lane)
+    has_bit(touched, lane) or is_found(cover.at(lane), matrix, after, tile, lane)
   }
 }
 
-pub proof fn order_is_ignored(areas: RemoteAreas, matrix: Matrix, posts: [Int], reordered: [Int]) {
-  require areas.is_true(matrix, posts), differ_by(posts, reordered, [])
-  claim areas.is_true(matrix, reordered)
+pub proof fn remote_ignores_order(
+  remote: RemoteAreas,
+  matrix: Matrix,
+  posts: [Int],
+  reordered: [Int],
+) {
+  require remote.is_true(matrix, posts), differ_by(posts, reordered, [])
+  claim remote.is_true(matrix, reordered)
 
-  prove every tile, served in areas.covers { is_current(served, matrix, reordered, tile, 0) } by {
-    untouched_stay_found(served, matrix, posts, reordered, [], tile, 0)
+  prove every tile, cover in remote.covers { is_current(cover, matrix, reordered, tile, 0) } by {
+    untouched_stay_found(cover, matrix, posts, reordered, [], tile, 0)
   }
 }
 

@@ -2,59 +2,58 @@
 
 part of scores
 
-spec fn is_laid_out(open: Lineup, matrix: Matrix, totals: Tally, depth: Depth) -> Bool {
-  is_rising(open.posts)
-    and open.is_sound(depth)
-    and open.rows.size == matrix.post_count
-    and totals.seat_count == matrix.post_count
-    and every post in open.posts {
-      matrix.input.is_post(post) and (row_of(open.rows, post) else 0) < totals.row_count()
+spec fn is_laid_out(lineup: Lineup, matrix: Matrix, tally: Tally, depth: Depth) -> Bool {
+  is_rising(lineup.posts)
+    and lineup.is_sound(depth)
+    and lineup.rows.size == matrix.post_count
+    and tally.seat_count == matrix.post_count
+    and every post in lineup.posts {
+      matrix.input.is_post(post) and (row_of(lineup.rows, post) else 0) < tally.row_count()
     }
 }
 
-spec fn whole_amount(open: Lineup, matrix: Matrix, cell: Cell) -> Int {
+spec fn whole_amount(lineup: Lineup, matrix: Matrix, cell: Cell) -> Int {
   opaque
 
-  range_list(0, matrix.tile_count()).sum(tile => open.tile_amount(matrix, tile, cell))
+  range_list(0, matrix.tile_count()).sum(tile => lineup.tile_amount(matrix, tile, cell))
 }
 
-proof fn parts_make_the_whole(matrix: Matrix, change: Job) {
+proof fn parts_make_the_whole(matrix: Matrix, job: Job) {
   claim every cell: Cell {
-    remote_amount(matrix, change, matrix.tiling.remote_tiles, cell)
-        + crew_amount(matrix, change, cell)
-      == whole_amount(change.after(), matrix, cell)
-        - if change.move is none { 0 } else { whole_amount(change.before(), matrix, cell) }
+    remote_amount(matrix, job, matrix.tiling.remote_tiles, cell) + crew_amount(matrix, job, cell)
+      == whole_amount(job.after(), matrix, cell)
+        - if job.move is none { 0 } else { whole_amount(job.before(), matrix, cell) }
   } by {
-    prove remote_amount(matrix, change, matrix.tiling.remote_tiles, cell)
-        + crew_amount(matrix, change, cell)
-      == change.amount(matrix, range_list(0, matrix.tile_count()), cell)
+    prove remote_amount(matrix, job, matrix.tiling.remote_tiles, cell)
+        + crew_amount(matrix, job, cell)
+      == job.amount(matrix, range_list(0, matrix.tile_count()), cell)
   }
 }
 
 proof fn order_is_ignored(
-  team: Crew,
-  areas: RemoteAreas,
+  crew: Crew,
+  remote: RemoteAreas,
   matrix: Matrix,
-  open: Lineup,
+  lineup: Lineup,
   reordered: Lineup,
   depth: Depth,
 ) {
-  require team.is_true(matrix, open, depth),
-    areas.is_true(matrix, open.posts),
-    open.differs_by(reordered, [])
-  claim team.is_true(matrix, reordered, depth) and areas.is_true(matrix, reordered.posts)
+  require crew.is_true(matrix, lineup, depth),
+    remote.is_true(matrix, lineup.posts),
+    lineup.differs_by(reordered, [])
+  claim crew.is_true(matrix, reordered, depth) and remote.is_true(matrix, reordered.posts)
   claim every cell: Cell {
-    whole_amount(open, matrix, cell) == whole_amount(reordered, matrix, cell)
+    whole_amount(lineup, matrix, cell) == whole_amount(reordered, matrix, cell)
   } by {
     prove every tile in 0..matrix.tile_count() {
-      open.tile_amount(matrix, tile, cell) == reordered.tile_amount(matrix, tile, cell)
+      lineup.tile_amount(matrix, tile, cell) == reordered.tile_amount(matrix, tile, cell)
     } by {
-      far_posts_change_nothing(open, reordered, [], matrix, tile, no_route)
+      far_posts_change_nothing(lineup, reordered, [], matrix, tile, no_route)
     }
   }
 
-  crew.order_is_ignored(team, matrix, open, reordered, depth)
-  remote.order_is_ignored(areas, matrix, open.posts, reordered.posts)
+  crew_ignores_order(crew, matrix, lineup, reordered, depth)
+  remote_ignores_order(remote, matrix, lineup.posts, reordered.posts)
 }
 
 proof fn cell_is_true(scores: Scores, matrix: Matrix, cell: Cell) {
@@ -89,23 +88,23 @@ proof fn cost_is_by_calls(input: Input, late: Lateness, posts: [Int]) {
 }
 
 // A swap saves gain - loss + refund. With no row, nothing closes, and it saves the gain.
-proof fn area_saves(open: Lineup, matrix: Matrix, close: Int, row: Int, seat: Size, area: Int) {
+proof fn area_saves(lineup: Lineup, matrix: Matrix, close: Int, row: Int, seat: Size, area: Int) {
   spec post = matrix.posts.get(seat) else -1
 
   require row != gains_row
-  require every other in open.posts {
-    matrix.input.is_post(other) and owns(open.rows, other, row) == (other == close)
+  require every other in lineup.posts {
+    matrix.input.is_post(other) and owns(lineup.rows, other, row) == (other == close)
   }
 
-  claim call_cost(matrix.input, open.late, open.posts, area)
-      - call_cost(matrix.input, open.late, matrix.input.swapped(open.posts, close, post), area)
-    == saved_at(open, matrix, row, seat, area)
+  claim call_cost(matrix.input, lineup.late, lineup.posts, area)
+      - call_cost(matrix.input, lineup.late, matrix.input.swapped(lineup.posts, close, post), area)
+    == saved_at(lineup, matrix, row, seat, area)
 }
 
-spec fn saved_at(open: Lineup, matrix: Matrix, row: Int, seat: Size, area: Int) -> Int {
-  open.share(matrix, Cell { row: gains_row, column: :seat(seat) }, area)
-    - open.share(matrix, Cell { row, column: :total }, area)
-    + open.share(matrix, Cell { row, column: :seat(seat) }, area)
+spec fn saved_at(lineup: Lineup, matrix: Matrix, row: Int, seat: Size, area: Int) -> Int {
+  lineup.share(matrix, Cell { row: gains_row, column: :seat(seat) }, area)
+    - lineup.share(matrix, Cell { row, column: :total }, area)
+    + lineup.share(matrix, Cell { row, column: :seat(seat) }, area)
 }
 
 proof fn row_saves(scores: Scores, matrix: Matrix, close: Int, row: Int, seat: Size) {
@@ -114,38 +113,38 @@ proof fn row_saves(scores: Scores, matrix: Matrix, close: Int, row: Int, seat: S
   claim scores.tally.saving(row, seat)
     == matrix.input.saving(scores.late, scores.posts, close, matrix.posts.get(seat) else -1)
 
-  (input, open) = (matrix.input, scores.lineup())
+  (input, lineup) = (matrix.input, scores.lineup())
   after = input.swapped(scores.posts, close, matrix.posts.get(seat) else -1)
   (gain, loss, refund) = (
     Cell { row: gains_row, column: :seat(seat) },
     Cell { row, column: :total },
     Cell { row, column: :seat(seat) },
   )
-  cost_is_by_calls(input, open.late, open.posts)
-  cost_is_by_calls(input, open.late, after)
+  cost_is_by_calls(input, lineup.late, lineup.posts)
+  cost_is_by_calls(input, lineup.late, after)
   cell_is_true(scores, matrix, gain)
   cell_is_true(scores, matrix, loss)
   cell_is_true(scores, matrix, refund)
 
   // It holds of each area, and so of their sum.
   prove every area in input.areas() {
-    call_cost(input, open.late, open.posts, area)
-      == call_cost(input, open.late, after, area) + saved_at(open, matrix, row, seat, area)
+    call_cost(input, lineup.late, lineup.posts, area)
+      == call_cost(input, lineup.late, after, area) + saved_at(lineup, matrix, row, seat, area)
   } by {
-    area_saves(open, matrix, close, row, seat, area)
+    area_saves(lineup, matrix, close, row, seat, area)
   }
 
   adding.by_areas(
     input,
-    area => call_cost(input, open.late, open.posts, area),
-    area => call_cost(input, open.late, after, area),
-    area => saved_at(open, matrix, row, seat, area),
+    area => call_cost(input, lineup.late, lineup.posts, area),
+    area => call_cost(input, lineup.late, after, area),
+    area => saved_at(lineup, matrix, row, seat, area),
   )
   adding.by_areas(
     input,
-    area => open.share(matrix, gain, area) + open.share(matrix, refund, area),
-    area => open.share(matrix, loss, area),
-    area => saved_at(open, matrix, row, seat, area),
+    area => lineup.share(matrix, gain, area) + lineup.share(matrix, refund, area),
+    area => lineup.share(matrix, loss, area),
+    area => saved_at(lineup, matrix, row, seat, area),
   )
 }
 
