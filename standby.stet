@@ -49,8 +49,8 @@ pub data Options {
   // Posts that have to be open.
   required: List<Int> = [],
 
-  // The search splits the areas into this many shares at most, which the machine's cores work
-  // through. It changes only the speed, and any number below 1 means 1.
+  // The most threads that the search uses. It cuts its work into at most this many runs, which the
+  // machine's cores work through. It changes only the speed, and any number below 1 means 1.
   threads: Int = 16,
 
   // Each late call adds this to the cost, in the unit of the times. With none, the reach doesn't

@@ -1,22 +1,22 @@
-// Arranges points so that each run of them is a compact cluster, as the leaves of a k-d tree are.
+// Arranges points in compact clusters, as the leaves of a k-d tree are.
 
 // A split's axis is chosen from about this many points.
 const sample_size = 48
 
-// Returns the position of each point once. Every `run` of them in a row are close together.
-pub fn arrange<n>(points: [[u16; n]], run: Int) -> List<Int> {
-  require run > 0
+// Returns the position of each point once. Each `cluster_size` in a row are close together.
+pub fn arrange<n>(points: [[u16; n]], cluster_size: Int) -> List<Int> {
+  require cluster_size > 0
 
   var order = List.filled_by(points.size, at => at)
   var scratch = Scratch { keys: List.filled(points.size, u16(0)), order: copy order }
 
-  // Each round halves the number of runs in every part.
+  // Each round halves the number of clusters in every part.
   var parts: List<(Size, Size)> = [(0, points.size)]
-  for _ in 0..u64(points.size / run).bit_width() {
+  for _ in 0..u64(points.size / cluster_size).bit_width() {
     for (start, end) in parts.take() {
-      if end - start <= run { continue }
+      if end - start <= cluster_size { continue }
 
-      half = (end - start).ceil_div(run) / 2 * run
+      half = (end - start).ceil_div(cluster_size) / 2 * cluster_size
       axis = widest_axis(points, order[start..end])
       move_lowest_first(points, edit order[start..end], axis, half, edit scratch)
       parts.push((start, start + half))

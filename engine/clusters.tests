@@ -1,7 +1,7 @@
-type Run = Int where 1 <= it <= 5
+type ClusterSize = Int where 1 <= it <= 5
 
-test "every point is listed once" (points: List<[u16; 2]>, run: Run) {
-  expect arrange(points, run).sorted() == List.filled_by(points.size, at => at)
+test "every point is listed once" (points: List<[u16; 2]>, cluster_size: ClusterSize) {
+  expect arrange(points, cluster_size).sorted() == List.filled_by(points.size, at => at)
 }
 
 test "points that are all alike stay in order" {
@@ -11,7 +11,7 @@ test "points that are all alike stay in order" {
 
 test "a shuffled grid is cut into squares" {
   points = List.filled_by(256, at => [u16(at * 37 % 16), u16(at * 37 % 256 / 16)])
-  for run in arrange(points, 16).chunks(16) {
-    expect Set.of(run.map(at => (points[at][0] / 4, points[at][1] / 4))).size == 1
+  for cluster in arrange(points, 16).chunks(16) {
+    expect Set.of(cluster.map(at => (points[at][0] / 4, points[at][1] / 4))).size == 1
   }
 }

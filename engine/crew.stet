@@ -1,5 +1,5 @@
-// Shares out the tiles that a move touches among threads, and adds up what they find. It has all
-// the tiles with calls, but for the remote ones.
+// Cuts the tiles that a move touches into runs, for threads to score, and adds up what they find.
+// It has all the tiles with calls, but for the remote ones.
 
 part proofs/crew
 

@@ -18,7 +18,7 @@ import ./tiling { Tiling }
 import ./vectors { Calls, Sign, Times, all_lanes, last_in_reach, no_route, signed }
 
 // One thread puts together this many services in a row, each from the one before.
-const run_size = 10
+const batch_size = 10
 
 // How one strip's service differs from what the set of posts before gave it. The travel cost and
 // the districts are amounts to add, and a post may have several.
@@ -52,15 +52,22 @@ pub fn describe_each(matrix: Matrix, late: Lateness, sets: [List<Int>]) -> List<
     updates_of(matrix, strip, sets, moved, late.reach)
   })
 
-  runs = parallel.filled_by(sets.size.ceil_div(run_size), run => {
-    services_from(run * run_size, min((run + 1) * run_size, sets.size), matrix, late, sets, strips)
+  batches = parallel.filled_by(sets.size.ceil_div(batch_size), batch => {
+    services_from(
+      batch * batch_size,
+      min((batch + 1) * batch_size, sets.size),
+      matrix,
+      late,
+      sets,
+      strips,
+    )
   })
 
   var services = List<Service>()
-  for number, run in take runs {
-    invariant services.size == min(number * run_size, sets.size)
+  for number, batch in take batches {
+    invariant services.size == min(number * batch_size, sets.size)
 
-    services.append(run)
+    services.append(batch)
   }
 
   services

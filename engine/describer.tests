@@ -1,10 +1,10 @@
 import /tests/plain { Town }
 import /tests/towns { Demand, Recipe, Terrain }
 
-// The sets have nothing to do with each other, and there are more than one thread's run of them.
+// The sets have nothing to do with each other, and there are more than one thread's batch of them.
 fn expect_plain(town: Town, seed: u32, reach: u16, penalty: u16) {
   matrix = Matrix.new(town.times, town.calls)
-  sets = List.filled_by(run_size + 3, at => {
+  sets = List.filled_by(batch_size + 3, at => {
     towns.some_posts(town, seed ^ u32(at / 2), (Int(seed) + at) % 5).sorted()
   })
 

@@ -40,7 +40,7 @@ const batch_size = 4096
 type Kind = remote | busy | quiet
 
 // Remote areas are scored one at a time, unless they're more than one area in this many.
-const remote_share = 16
+const remote_rarity = 16
 
 data Group { areas: List<Int> = [], positions: List<Position> = [] }
 
@@ -57,11 +57,13 @@ pub fn tile_areas(times: [List<u16>], calls: [u32]) -> Tiling {
     groups_of(anchors, axes, start, numbers)
   })
 
-  cells = max(count, 1)
-  remote = List.filled_by(cells, cell => batches.flat_map(batch => batch[cell].areas)).flatten()
-  are_few = remote.size <= calls.size / remote_share
-  groups = parallel.filled_by(Kind.all.size * cells, group => {
-    if are_few and group < cells { [] } else { tiles_of(batches, group) }
+  groups_per_kind = max(count, 1)
+  remote = List
+    .filled_by(groups_per_kind, anchor => batches.flat_map(batch => batch[anchor].areas))
+    .flatten()
+  are_few = remote.size <= calls.size / remote_rarity
+  groups = parallel.filled_by(Kind.all.size * groups_per_kind, group => {
+    if are_few and group < groups_per_kind { [] } else { tiles_of(batches, group) }
   })
 
   apart = if are_few { remote.chunks(tile_size).map(members => tile_of(members)) } else { [] }
@@ -69,7 +71,7 @@ pub fn tile_areas(times: [List<u16>], calls: [u32]) -> Tiling {
   areas.reserve_exact(groups.sum(group => group.size))
   for group in groups { areas.extend(group) }
 
-  quiet = groups[Int(Kind.quiet) * cells..].sum(group => group.size)
+  quiet = groups[Int(Kind.quiet) * groups_per_kind..].sum(group => group.size)
   Tiling {
     area_count: calls.size,
     calls: parallel.map(areas[..areas.size - quiet], tile => calls_of(tile, calls)),
@@ -134,14 +136,14 @@ fn axes_around(anchors: [[u16]], home: Int) -> List<Int> {
 
 // Sorts the areas from `start` on into a group for each kind and anchor.
 fn groups_of(anchors: [[u16]], axes: [List<Int>], start: Size, numbers: [u16]) -> List<Group> {
-  cells = max(anchors.size, 1)
-  var groups = List.filled(Kind.all.size * cells, Group {})
+  groups_per_kind = max(anchors.size, 1)
+  var groups = List.filled(Kind.all.size * groups_per_kind, Group {})
   for at, number in numbers { groups[number].areas.push(start + at) }
   for number, edit group in groups {
     group.positions = List.filled(group.areas.size, [u16(0); axis_count])
     if anchors.is_empty() { continue }
 
-    for axis, anchor in axes[number % cells] {
+    for axis, anchor in axes[number % groups_per_kind] {
       row = anchors[anchor]
       for at, area in group.areas { group.positions[at][axis] = row[area] }
     }

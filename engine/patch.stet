@@ -212,7 +212,7 @@ inline fn Patch.enqueue(edit self, matrix: Matrix, tile: Size, next: Shift, book
   @queue.push(matrix, next, tile, booking, edit @near)
   mark(edit @marked[booking.credit], @near)
   if booking.debit is some(place) { mark(edit @marked[place], @near) }
-  if @queue.is_full() { @queue.run(matrix, edit @rows) }
+  if @queue.is_full() { @queue.drain(matrix, edit @rows) }
 
   prove every place: Size {
     every column: Column {
@@ -261,7 +261,7 @@ pub simd fn Patch.finish(edit self, matrix: Matrix, edit changes: Changes) {
 
   simd512.enable()
   spec before = self
-  @queue.run(matrix, edit @rows)
+  @queue.drain(matrix, edit @rows)
   changes.rows.clear()
   changes.quads.clear()
   for place, number in @numbers {

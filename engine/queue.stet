@@ -192,7 +192,7 @@ inline fn push_blocks(
 }
 
 // Does the work that's queued. Most of a search's time is spent here.
-pub simd fn Queue.run(edit self, matrix: Matrix, edit rows: [Subtotals]) {
+pub simd fn Queue.drain(edit self, matrix: Matrix, edit rows: [Subtotals]) {
   proved require @is_valid(matrix)
   claim @is_empty()
   claim every place, row in rows {

@@ -1,4 +1,5 @@
-// What each area should add to each cell of the tally. None of this runs.
+// A call's *share* is what it should add to a cell of the tally, going by its tile's cover. None of
+// this runs.
 
 import ./cover { Cover, Nearest }
 import ./lateness { Lateness }

@@ -233,7 +233,7 @@ pub inline fn Shift.sums(self, offsets: [Times; quad_size], shortest: [u16; quad
     @change_in(merged, post) == @change(vectors.raised(offsets[post], shortest[post]))
   } by {
     times = vectors.raised(offsets[post], shortest[post])
-    change_is_exact(self, times, @levels(offsets[post], shortest[post]), share_of(merged, post))
+    change_is_exact(self, times, @levels(offsets[post], shortest[post]), sum_for(merged, post))
   }
 
   merged
@@ -241,7 +241,7 @@ pub inline fn Shift.sums(self, offsets: [Times; quad_size], shortest: [u16; quad
 
 // The change for one post that some sums stand for.
 pub spec fn Shift.change_in(self, sums: Sums, post: Member) -> Int {
-  @scale * wrapped(@at_high - share_of(sums, post))
+  @scale * wrapped(@at_high - sum_for(sums, post))
 }
 
 // The change for each of those posts.
@@ -254,7 +254,7 @@ pub inline fn Shift.changes(self, sums: Sums) -> [Int; quad_size] {
     totals[post] = @at_high -% (halves[post] +% halves[post + 4])
   }
 
-  prove every post in 0..quad_size { totals[post] == wrapped(@at_high - share_of(sums, post)) }
+  prove every post in 0..quad_size { totals[post] == wrapped(@at_high - sum_for(sums, post)) }
   for post in 0..quad_size { changes[post] = Int(totals[post]) * @scale }
   changes
 }
@@ -299,7 +299,7 @@ inline fn partial_sums(calls: Signed, levels: Signed) -> Sums {
 // Adding up all four posts' sums together takes far fewer shuffles than adding up each.
 inline fn merge(sums: [Sums; quad_size]) -> Sums {
   claim every post in 0..quad_size {
-    wrapped(share_of(result, post)) == wrapped(sum_of(sums[post]))
+    wrapped(sum_for(result, post)) == wrapped(sum_of(sums[post]))
   }
 
   interleave<2>(interleave<1>(sums[0], sums[1]), interleave<1>(sums[2], sums[3]))

@@ -29,7 +29,7 @@ test "a cap of 0 still gives the refusal" {
     and "{problem}" == "5 vehicles don't fit in 4 available posts"
 }
 
-// These areas are enough for a search to make 16 shares of them.
+// These areas are enough for a search to make 16 runs of them.
 test "a large region's table is the same with a cap of 0, 1 or 16" {
   town = towns.generate(3, Terrain.streets, Demand.busy, 12, 10_000)
   region = Region.new(town.times, town.calls)

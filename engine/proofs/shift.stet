@@ -32,12 +32,12 @@ spec fn fits(calls: Signed, low: Signed, high: Signed) -> Bool {
 }
 
 // After `merge`, every fourth sum is one post's.
-spec fn share_of(sums: Sums, post: Member) -> Int {
+spec fn sum_for(sums: Sums, post: Member) -> Int {
   Int(sums[post]) + sums[post + 4] + sums[post + 8] + sums[post + 12]
 }
 
 spec fn sum_of(sums: Sums) -> Int {
-  share_of(sums, 0) + share_of(sums, 1) + share_of(sums, 2) + share_of(sums, 3)
+  sum_for(sums, 0) + sum_for(sums, 1) + sum_for(sums, 2) + sum_for(sums, 3)
 }
 
 // What partial sum number `k` gets from some halves of a tile.
