@@ -1,5 +1,5 @@
 import /tests/plain { Town }
-import /tests/towns { Demand, Recipe, Terms, Terrain }
+import /tests/towns { Demand, Few, Recipe, Terms, Terrain }
 
 // The first `required` of the starting posts never close.
 data Setup {
@@ -12,7 +12,6 @@ data Setup {
 // Picks a move, by places among the posts that could open and close.
 data Choice { open: u8, close: u8? }
 type Moves = List<Choice> where it.size <= 5
-type Few = Int where 0 <= it <= 4
 
 // Compares the running totals with the plain cost of every opening, and of every swap of the
 // `optional` posts. Just those have rows.

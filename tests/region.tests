@@ -37,14 +37,11 @@ test "a row of the wrong size is refused" {
 }
 
 test "the most calls fit in a cost, and one more is refused" {
-  var calls = List.filled(32_768, u32(0xffff_ffff))
-  calls.push(u32(standby.max_total_calls - 32_768 * 0xffff_ffff))
+  calls = towns.packed_calls(standby.max_total_calls)
   times = [List.filled(calls.size, no_route)]
   expect Region.new(times, calls).assess([0], 0).cost == standby.max_total_calls * 65_535
   expect Region.new(times, calls).assess([0], 0, 1) fails :penalty_too_large(1, 0)
-
-  calls[32_768] += 1
-  expect Region.new(times, calls) fails :too_many_calls
+  expect Region.new(times, towns.packed_calls(standby.max_total_calls + 1)) fails :too_many_calls
 }
 
 test "an assessment agrees with the plain version" (recipe: Recipe, count: u8, terms: Terms) {

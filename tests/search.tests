@@ -1,8 +1,6 @@
 import standby { Options, Plan, Region, Step }
 import ./plain { Town }
-import ./towns { Demand, Recipe, Terms, Terrain }
-
-type Few = Int where 0 <= it <= 6
+import ./towns { Demand, Few, Recipe, Terms, Terrain }
 
 // Five posts and five areas, a minute apart along one road. Both ends are busy.
 fn road() -> Region {
@@ -38,8 +36,7 @@ test "a bad start is refused" {
 }
 
 test "the largest costs don't overflow" {
-  var calls = List.filled(32_768, u32(0xffff_ffff))
-  calls.push(u32(standby.max_total_calls - 32_768 * 0xffff_ffff))
+  calls = towns.packed_calls(standby.max_total_calls)
   region = Region.new([65_535, 1, 0].map(time => List.filled(calls.size, u16(time))), calls)
   (start, time) = each((0, 65_535), (1, 1))
   plan = region.improve([start], Options { reach: 0 })
@@ -212,12 +209,12 @@ test "plans are the plain version's in a town of many posts, or of many areas" {
 
 test "no sum overflows with the most calls, whatever the times and moves" {
   set_time_limit(120s)
-  var town = towns.generate(2, each(Terrain.extremes, :backwoods, :islands), Demand.few, 5, 32_769)
-  town.calls.fill(0xffff_ffff)
-  town.calls[0] = u32(standby.max_total_calls - 32_768 * 0xffff_ffff)
+  calls = towns.packed_calls(standby.max_total_calls).reversed()
+  terrain = each(Terrain.extremes, :backwoods, :islands)
+  var town = Town { ..towns.generate(2, terrain, Demand.few, 5, calls.size), calls }
 
   // With these, one move can gain or lose the whole of the largest cost.
-  for time in [65_535, 65_534, 0] { town.times.push(List.filled(32_769, u16(time))) }
+  for time in [65_535, 65_534, 0] { town.times.push(List.filled(calls.size, u16(time))) }
   region = Region.new(town.times, town.calls)
   options = Options { reach: 300, threads: each(1, 16) }
   starts: List<List<Int>> = [[5], [6, 5], [0, 6], [7, 1]]

@@ -1,9 +1,8 @@
 // Late calls, their penalty, and the smallest fleet that meets a target.
 
 import standby { District, Options, Region, Step, no_route }
-import ./towns { Recipe, Terms, town_a }
+import ./towns { Few, Recipe, Terms, town_a }
 
-type Few = Int where 0 <= it <= 6
 type Target = Int where 0 <= it <= 10_000
 
 test "calls past the reach are late, and those with no route are in no district" {
@@ -187,9 +186,8 @@ test "with no calls, every plan meets any target" {
 }
 
 test "one late call in the most that a region can have misses a target of them all" {
-  var calls = List.filled(32_768, u32(0xffff_ffff))
-  calls.extend([u32(standby.max_total_calls - 32_768 * 0xffff_ffff - 1), 1])
-  region = Region.new([List.filled(32_769, u16(0)) + [1]], calls)
+  in_reach = towns.packed_calls(standby.max_total_calls - 1)
+  region = Region.new([List.filled(in_reach.size, u16(0)) + [1]], in_reach + [1])
   expect region.smallest_fleet(0, 1, Options { reach: 0 }, 10_000) is none
   expect region.smallest_fleet(0, 1, Options { reach: 0 }, 9999)?.posts == [0]
 }

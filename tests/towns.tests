@@ -11,10 +11,19 @@ pub fn town_a() -> Region {
   )
 }
 
+// This many calls, in as few areas as can hold them. Only the last area isn't full.
+pub fn packed_calls(total: Int) -> List<u32> {
+  full = u32.max_value()
+  List.filled(total / full, full) + [u32(total % full)]
+}
+
 // `streets` has places on a map, `islands` cuts its long routes, and `backwoods` cuts most routes
 // to a few areas. The others have no geography.
 pub type Terrain = streets | islands | backwoods | noise | ties | extremes
 pub type Demand = few | busy | huge | mixed
+
+// A count of posts or vehicles. It's small because the plain version tries every swap of each.
+pub type Few = Int where 0 <= it <= 6
 
 // The sizes go past two bands of posts and three tiles of areas.
 pub data Recipe {

@@ -2,9 +2,7 @@
 
 import standby { Options, Problem, Region, Step }
 import ./plain { Town }
-import ./towns { Demand, Recipe, Terms, Terrain, town_a }
-
-type Few = Int where 0 <= it <= 5
+import ./towns { Demand, Few, Recipe, Terms, Terrain, town_a }
 
 fn without(unavailable: [Int]) -> Options { Options { reach: 480, unavailable } }
 
