@@ -65,8 +65,7 @@ test "every swap's saving stays exact through any moves, good or bad" (
 ) {
   town = recipe.town()
   start = towns.some_posts(town, recipe.seed, setup.required + count)
-  (reach, penalty) = terms.in_town(town)
-  expect_exact_through(town, start, Setup { ..setup, late: Lateness { reach, penalty } }, moves)
+  expect_exact_through(town, start, Setup { ..setup, late: terms.options(town).late() }, moves)
 }
 
 test "savings stay exact with several tiles of remote areas, and several strips" {

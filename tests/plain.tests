@@ -57,6 +57,22 @@ fn Town.spare(self, posts: [Int], options: Options) -> List<Int> {
   @all_posts().filter(post => not posts.has(post) and not options.unavailable.has(post))
 }
 
+pub fn Town.plan(self, vehicles: Int, options: Options) -> Plan {
+  @improve(@fill(options.required, vehicles, options), options)
+}
+
+// Each plan starts from the one before.
+pub fn Town.plan_each(self, fewest: Int, most: Int, options: Options) -> List<Plan> {
+  var plans = List<Plan>(), posts = options.required
+  for vehicles in fewest..=most {
+    plan = @improve(@fill(posts, vehicles, options), options)
+    posts = plan.posts
+    plans.push(plan)
+  }
+
+  plans
+}
+
 // Replaces the unavailable posts. Then it works out the whole cost of every swap, and makes the
 // best, until none helps.
 pub fn Town.improve(self, start: [Int], options: Options) -> Plan {
@@ -82,7 +98,7 @@ pub fn Town.improve(self, start: [Int], options: Options) -> Plan {
 }
 
 // Adds the post that gives the lowest cost, until there are enough.
-pub fn Town.fill(self, start: [Int], vehicles: Int, options: Options) -> List<Int> {
+fn Town.fill(self, start: [Int], vehicles: Int, options: Options) -> List<Int> {
   var posts = copy start
   while posts.size < vehicles {
     spare = @spare(posts, options)

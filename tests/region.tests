@@ -45,11 +45,10 @@ test "the most calls fit in a cost, and one more is refused" {
 }
 
 test "an assessment agrees with the plain version" (recipe: Recipe, count: u8, terms: Terms) {
-  town = recipe.town()
+  (town, region, options) = towns.set_up(recipe, terms)
   posts = towns.some_posts(town, recipe.seed, count)
-  (reach, penalty) = terms.in_town(town)
-  expect Region.new(town.times, town.calls).assess(posts, reach, penalty)
-    == town.service(posts, reach, penalty)
+  expect region.assess(posts, options.reach, options.penalty)
+    == town.service(posts, options.reach, options.penalty)
 }
 
 test "each refusal says what's wrong" {

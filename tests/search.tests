@@ -71,11 +71,9 @@ test "improving makes the plain version's swaps, on any number of threads" (
   required: Few,
   terms: Terms,
 ) {
-  town = recipe.town()
-  region = Region.new(town.times, town.calls)
+  (town, region, drawn) = towns.set_up(recipe, terms)
   start = towns.some_posts(town, recipe.seed, count)
-  (reach, penalty) = terms.in_town(town)
-  options = Options { reach, penalty, required: start.first_items(required / 2) }
+  options = Options { ..drawn, required: start.first_items(required / 2) }
   expected = town.improve(start, options)
   for threads in [1, 2, 3, Int.max_value()] {
     expect region.improve(start, Options { ..options, threads }) == expected
@@ -132,28 +130,24 @@ test "a request that no plan could meet is refused" {
 }
 
 test "plans are the plain version's" (recipe: Recipe, count: Few, required: Few, terms: Terms) {
-  town = recipe.town()
-  region = Region.new(town.times, town.calls)
+  (town, region, drawn) = towns.set_up(recipe, terms)
   most = min(count, town.times.size)
-  (reach, penalty) = terms.in_town(town)
   options = Options {
-    reach,
-    penalty,
+    ..drawn,
     required: towns.some_posts(town, recipe.seed, min(required / 2, most)),
   }
 
   plan = region.plan(most, options)
-  expect plan == town.improve(town.fill(options.required, most, options), options)
+  expect plan == town.plan(most, options)
   expect_promises(town, plan, most, options)
 
   plans = region.plan_each(options.required.size, most, options)
   expect plans.size == most - options.required.size + 1
   expect plans == region.plan_each(options.required.size, most, Options { ..options, threads: 1 })
-  var posts = options.required
+  expect plans == town.plan_each(options.required.size, most, options)
   for at, row in plans {
-    expect row == town.improve(town.fill(posts, options.required.size + at, options), options)
-    expect row.service.cost <= town.cost(posts, options.reach, options.penalty)
-    posts = row.posts
+    before = plans.get(at - 1)?.posts else options.required
+    expect row.service.cost <= town.cost(before, options.reach, options.penalty)
   }
 }
 
@@ -164,9 +158,8 @@ test "the promises hold when many posts are open" (
   terms: Terms,
 ) {
   town = towns.generate(seed, terrain, demand, 36, 130)
-  (reach, penalty) = terms.in_town(town)
-  options = Options { reach, penalty, required: [35] }
-  plans = Region.new(town.times, town.calls).plan_each(1, 36, options)
+  options = Options { ..terms.options(town), required: [35] }
+  plans = towns.region_of(town).plan_each(1, 36, options)
   for vehicles in [20, 36] {
     expect_promises(town, plans[vehicles - 1], vehicles, options)
   }
@@ -175,15 +168,10 @@ test "the promises hold when many posts are open" (
 test "plans are the plain version's, swap for swap, for up to 34 vehicles" {
   set_time_limit(120s)
   town = towns.generate(11, each(Terrain.all), each(Demand.few, Demand.mixed), 40, 70)
-  region = Region.new(town.times, town.calls)
+  region = towns.region_of(town)
   options = Options { reach: 200, required: [39, 4], penalty: each(0, 5000) }
-  var posts = options.required
-  for at, plan in region.plan_each(2, 34, options) {
-    expect plan == town.improve(town.fill(posts, 2 + at, options), options)
-    posts = plan.posts
-  }
-
-  expect region.plan(15, options) == town.improve(town.fill(options.required, 15, options), options)
+  expect region.plan_each(2, 34, options) == town.plan_each(2, 34, options)
+  expect region.plan(15, options) == town.plan(15, options)
 
   // A poor start takes many more swaps than a filled one.
   start = options.required + List.filled_by(18, at => 10 + at)
@@ -195,9 +183,9 @@ test "plans are the plain version's in a town of many posts, or of many areas" {
   set_time_limit(120s)
   (posts, areas) = each((140, 130), (1030, 9), (12, 2200))
   town = towns.generate(5, each(Terrain.all), each(Demand.few, Demand.mixed), posts, areas)
-  region = Region.new(town.times, town.calls)
+  region = towns.region_of(town)
   options = Options { reach: 300, required: [7], penalty: each(0, 5000) }
-  expect region.plan(4, options) == town.improve(town.fill([7], 4, options), options)
+  expect region.plan(4, options) == town.plan(4, options)
 
   expected = town.improve([0, 1, 2, 7], options)
   for threads in [1, 3, 16] {
@@ -215,7 +203,7 @@ test "no sum overflows with the most calls, whatever the times and moves" {
 
   // With these, one move can gain or lose the whole of the largest cost.
   for time in [65_535, 65_534, 0] { town.times.push(List.filled(calls.size, u16(time))) }
-  region = Region.new(town.times, town.calls)
+  region = towns.region_of(town)
   options = Options { reach: 300, threads: each(1, 16) }
   starts: List<List<Int>> = [[5], [6, 5], [0, 6], [7, 1]]
   for start in starts {
@@ -233,7 +221,7 @@ test "no sum overflows with the largest penalty, whatever the times and moves" {
 
   // With these, one move can make every call late, or none.
   for time in [65_535, 301, 300, 0] { town.times.push(List.filled(300, u16(time))) }
-  region = Region.new(town.times, town.calls)
+  region = towns.region_of(town)
   options = Options { reach: 300, penalty: towns.largest_penalty(town), threads: each(1, 16) }
   starts: List<List<Int>> = [[5], [6], [7, 5], [6, 5], [0, 6], [8, 1]]
   for start in starts {
@@ -254,7 +242,7 @@ test "no size at the edge of a block panics" {
     terrain = Terrain.all[(posts + at) % Terrain.all.size]
     town = towns.generate(7, terrain, Demand.all[at % Demand.all.size], posts, areas)
     (vehicles, options) = (min(posts, 2), Options { reach: 300 })
-    plans = Region.new(town.times, town.calls).plan_each(0, vehicles, options)
+    plans = towns.region_of(town).plan_each(0, vehicles, options)
     expect_promises(town, plans[vehicles], vehicles, options)
   }
 }
@@ -266,7 +254,7 @@ test "a town with no calls, no routes or all its times alike has a plan for ever
   }
 
   options = Options { reach: 7 }
-  for vehicles, plan in Region.new(town.times, town.calls).plan_each(0, 34, options) {
+  for vehicles, plan in towns.region_of(town).plan_each(0, 34, options) {
     posts = town.all_posts().first_items(vehicles)
     expect plan == Plan { posts, service: town.service(posts, 7), steps: [] }
   }

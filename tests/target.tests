@@ -200,13 +200,10 @@ test "the smallest fleet is the table's first plan to meet the target, swaps inc
   required: Few,
   any_target: Target,
 ) {
-  town = recipe.town()
-  region = Region.new(town.times, town.calls)
-  (reach, penalty) = terms.in_town(town)
+  (town, region, drawn) = towns.set_up(recipe, terms)
   (fewest, most) = (min(from / 2, town.times.size), min(to, town.times.size))
   options = Options {
-    reach,
-    penalty,
+    ..drawn,
     required: towns.some_posts(town, recipe.seed, min(required / 3, min(fewest, most))),
   }
 
@@ -217,7 +214,7 @@ test "the smallest fleet is the table's first plan to meet the target, swaps inc
   shares = plans.map(plan => (total - plan.service.late_calls) * 10_000 / max(total, 1))
   for target in shares + shares.map(share => min(share + 1, 10_000)) + [any_target] {
     expect region.smallest_fleet(fewest, most, options, target) == plans.first_where(plan => {
-      (total - town.service(plan.posts, reach).late_calls) * 10_000 >= target * total
+      (total - town.service(plan.posts, options.reach).late_calls) * 10_000 >= target * total
     })
   }
 }

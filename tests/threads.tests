@@ -32,7 +32,7 @@ test "a cap of 0 still gives the refusal" {
 // These areas are enough for a search to make 16 runs of them.
 test "a large region's table is the same with a cap of 0, 1 or 16" {
   town = towns.generate(3, Terrain.streets, Demand.busy, 12, 10_000)
-  region = Region.new(town.times, town.calls)
+  region = towns.region_of(town)
   plans = region.plan_each(1, 6, capped(0))
   expect plans.any(plan => not plan.steps.is_empty())
   for threads in [1, 16] { expect region.plan_each(1, 6, capped(threads)) == plans }

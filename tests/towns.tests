@@ -1,7 +1,7 @@
 // README.md's town, and generated ones of every kind that the fast code might treat differently.
 
 import random { Rng }
-import standby { Region, no_route }
+import standby { Options, Region, no_route }
 import ./plain { Town }
 
 pub fn town_a() -> Region {
@@ -10,6 +10,8 @@ pub fn town_a() -> Region {
     [30, 10, 25, 5],
   )
 }
+
+pub fn region_of(town: Town) -> Region { Region.new(town.times, town.calls) }
 
 // This many calls, in as few areas as can hold them. Only the last area isn't full.
 pub fn packed_calls(total: Int) -> List<u32> {
@@ -84,7 +86,7 @@ pub data Terms { reach: Reach, penalty: Penalty }
 pub type Reach = exactly(u16) | near(pick: u16, is_under: Bool)
 pub type Penalty = zero | small(u8) | large(u32) | largest
 
-pub fn Terms.in_town(self, town: Town) -> (u16, u32) {
+pub fn Terms.options(self, town: Town) -> Options {
   times = town.times.flatten()
   reach = match @reach {
     :exactly(time) => time
@@ -99,7 +101,13 @@ pub fn Terms.in_town(self, town: Town) -> (u16, u32) {
     :largest => largest_penalty(town)
   }
 
-  (reach, penalty)
+  Options { reach, penalty }
+}
+
+// What a drawn test starts from. The options have just the reach and the penalty.
+pub fn set_up(recipe: Recipe, terms: Terms) -> (Town, Region, Options) {
+  town = recipe.town()
+  (town, region_of(town), terms.options(town))
 }
 
 pub fn largest_penalty(town: Town) -> u32 {

@@ -187,7 +187,7 @@ test "a repeated starting post is refused, even if it's unavailable" {
 
 // Leaves out the posts that a plan would choose, and then any others, as far as there's room.
 fn closing(town: Town, seed: u32, vehicles: Int, count: Int, options: Options) -> Options {
-  wanted = Region.new(town.times, town.calls).plan(vehicles, options).posts
+  wanted = towns.region_of(town).plan(vehicles, options).posts
   unavailable = (wanted + towns.some_posts(town, seed, town.times.size).reversed()).filter(
     post => not options.required.has(post)
   )
@@ -205,25 +205,22 @@ test "with posts left out, every answer is the plain version's, on any number of
   left_out: u8,
   is_parallel: Bool,
 ) {
-  town = recipe.town()
-  region = Region.new(town.times, town.calls)
+  (town, region, drawn) = towns.set_up(recipe, terms)
   own = towns.some_posts(town, recipe.seed, count)
-  (reach, penalty) = terms.in_town(town)
   threads = if is_parallel { 16 } else { 1 }
-  usual = Options { reach, penalty, threads, required: own.first_items(required / 2) }
+  usual = Options { ..drawn, threads, required: own.first_items(required / 2) }
   options = closing(town, recipe.seed, own.size, Int(left_out) % 70, usual)
 
   plan = region.plan(own.size, options)
-  expect plan == town.improve(town.fill(options.required, own.size, options), options)
+  expect plan == town.plan(own.size, options)
   for start in [own, region.plan(own.size, usual).posts] {
     expect region.improve(start, options) == town.improve(start, options)
   }
 
-  var posts = options.required
-  for at, row in region.plan_each(options.required.size, own.size, options) {
-    expect row == town.improve(town.fill(posts, options.required.size + at, options), options)
+  plans = region.plan_each(options.required.size, own.size, options)
+  expect plans == town.plan_each(options.required.size, own.size, options)
+  for row in plans {
     expect not row.posts.any(post => options.unavailable.has(post))
-    posts = row.posts
   }
 }
 
@@ -237,7 +234,7 @@ test "a table is that of a region made without those posts, but for their number
   left = town.all_posts().filter(post => not options.unavailable.has(post))
   smaller = Region.new(left.map(post => town.times[post]), town.calls)
 
-  plans = Region.new(town.times, town.calls).plan_each(0, 20, options)
+  plans = towns.region_of(town).plan_each(0, 20, options)
   for at, other in smaller.plan_each(0, 20, usual) {
     expect plans[at].posts == other.posts.map(post => left[post])
     expect plans[at].service.cost == other.service.cost
