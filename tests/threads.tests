@@ -1,6 +1,7 @@
 // The cap on a search's threads.
 
-import standby { Options, Plan, Problem, Region, Step }
+import standby { Options, Step }
+import ./requests { Request }
 import ./towns { Demand, Terrain, town_a }
 
 fn capped(threads: Int) -> Options { Options { reach: 480, threads } }
@@ -25,8 +26,8 @@ test "a cap of 0 still gives a table, an improvement and a smallest fleet" {
 
 test "a cap of 0 still gives the refusal" {
   expect town_a().plan(5, capped(0)) fails :too_many_vehicles(5, 4)
-  expect town_a().plan(5, capped(0)) fails Problem(problem)
-    and "{problem}" == "5 vehicles don't fit in 4 available posts"
+  expect Request.plan(5).outcome(town_a(), capped(0)).words()
+    == "5 vehicles don't fit in 4 available posts"
 }
 
 // These areas are enough for a search to make 16 runs of them.
@@ -36,27 +37,6 @@ test "a large region's table is the same with a cap of 0, 1 or 16" {
   plans = region.plan_each(1, 6, capped(0))
   expect plans.any(plan => not plan.steps.is_empty())
   for threads in [1, 16] { expect region.plan_each(1, 6, capped(threads)) == plans }
-}
-
-type Request =
-  | plan(vehicles: Int)
-  | table(fewest: Int, most: Int)
-  | fleet(fewest: Int, most: Int, target: Int)
-  | improve(start: List<Int>)
-
-type Outcome = plans(List<Plan>) | fleet(Plan?) | refusal(Problem)
-
-fn Request.outcome(self, region: Region, options: Options) -> Outcome {
-  {
-    match self {
-      :plan(vehicles) => Outcome.plans([region.plan(vehicles, options)])
-      :table(fewest, most) => :plans(region.plan_each(fewest, most, options))
-      :fleet(fewest, most, target) => :fleet(region.smallest_fleet(fewest, most, options, target))
-      :improve(start) => :plans([region.improve(start, options)])
-    }
-  } catch problem {
-    :refusal(problem)
-  }
 }
 
 // These are plain numbers, since generated `Options` would have only those that their type allows.

@@ -1,7 +1,8 @@
 // Posts that a request can't use.
 
-import standby { Options, Problem, Region, Step }
+import standby { Options, Region, Step }
 import ./plain { Town }
+import ./requests { Request }
 import ./towns { Demand, Few, Recipe, Terms, Terrain, town_a }
 
 fn without(unavailable: [Int]) -> Options { Options { reach: 480, unavailable } }
@@ -92,27 +93,20 @@ test "more vehicles than available posts are refused" {
   expect town_a().improve([0, 1, 2, 3], options) fails :too_many_vehicles(4, 3)
 }
 
-fn refusal<T: Owned>(call: fn() -> T fails Problem) -> Text? {
-  _ = call() catch problem { return "{problem}" }
-  none
-}
-
 test "with one post flooded, each refusal says that it counts the available posts" {
   (region, options) = (town_a(), without([2]))
-  words = "4 vehicles don't fit in 3 available posts"
-  expect refusal(() => region.plan(4, options)) == words
-  expect refusal(() => region.plan_each(1, 4, options)) == words
-  expect refusal(() => region.smallest_fleet(1, 4, options, 5000)) == words
-  expect refusal(() => region.improve([0, 1, 2, 3], options)) == words
+  for request in [Request.plan(4), :table(1, 4), :fleet(1, 4, 5000), :improve([0, 1, 2, 3])] {
+    expect request.outcome(region, options).words() == "4 vehicles don't fit in 3 available posts"
+  }
 
   fleet = region.smallest_fleet(1, 3, options, 5000)
   expect fleet?.posts == [1] and fleet?.service.cost == 23_750
 }
 
 test "a refusal says that one post is available, or none" {
-  expect refusal(() => town_a().plan(2, without([0, 1, 2])))
+  expect Request.plan(2).outcome(town_a(), without([0, 1, 2])).words()
     == "2 vehicles don't fit in 1 available post"
-  expect refusal(() => town_a().plan(1, without([0, 1, 2, 3])))
+  expect Request.plan(1).outcome(town_a(), without([0, 1, 2, 3])).words()
     == "1 vehicle doesn't fit in 0 available posts"
 }
 
@@ -122,18 +116,19 @@ test "if both ends of a range are wrong, the first is reported" {
     (5, 0, "5 vehicles don't fit in 4 available posts"),
     (0, 5, "0 vehicles can't fill 1 required post"),
   )
-  expect refusal(() => town_a().plan_each(fewest, most, options)) == words
-  expect refusal(() => town_a().smallest_fleet(fewest, most, options, 0)) == words
+  for request in [Request.table(fewest, most), :fleet(fewest, most, 0)] {
+    expect request.outcome(town_a(), options).words() == words
+  }
 }
 
 test "a start with two things wrong is refused for the first" {
   options = Options { reach: 480 }
-  expect refusal(() => town_a().improve([1, 1, 9], options)) == "there's no post 9"
-  expect refusal(() => town_a().improve([1, 1], Options { ..options, required: [9] }))
+  expect Request.improve([1, 1, 9]).outcome(town_a(), options).words() == "there's no post 9"
+  expect Request.improve([1, 1]).outcome(town_a(), Options { ..options, required: [9] }).words()
     == "post 1 is listed twice"
 
   crowded = Options { ..options, required: [1], unavailable: [2, 3] }
-  expect refusal(() => town_a().improve([0, 2, 3], crowded))
+  expect Request.improve([0, 2, 3]).outcome(town_a(), crowded).words()
     == "post 1 is required, but isn't among the starting posts"
 }
 
@@ -147,18 +142,15 @@ test "a refusal for too many vehicles gives a number that the caller can count i
   flooded = posts.filter(post => is_flooded[post])
   options = without(flooded + flooded.first_items(repeats))
   room = is_flooded.count(is_out => not is_out)
-  expect refusal(() => region.plan(room, options)) is none
+  expect Request.plan(room).outcome(region, options).words() is none
 
   vehicles = room + 1 + extra
-  var refusals: List<Text?> = [
-    refusal(() => region.plan(vehicles, options)),
-    refusal(() => region.plan_each(0, vehicles, options)),
-    refusal(() => region.smallest_fleet(vehicles, 0, options, 0)),
-  ]
-
-  if room < posts.size { refusals.push(refusal(() => region.improve(posts, options))) }
+  var requests: List<Request> = [:plan(vehicles), :table(0, vehicles), :fleet(vehicles, 0, 0)]
+  if room < posts.size { requests.push(:improve(posts)) }
   ending = if room == 1 { " in 1 available post" } else { " in {room} available posts" }
-  for words in refusals { expect words is some(text) and text.ends_with(ending) }
+  for request in requests {
+    expect request.outcome(region, options).words() is some(text) and text.ends_with(ending)
+  }
 }
 
 test "with every post unavailable, there's only a plan for no vehicles" {
