@@ -5,7 +5,8 @@
 // A digest of every answer goes to standard output, and the timings to standard error.
 
 import standby { Options, Plan, Region, Service }
-import ./metropolis { Hour, Metropolis }
+import ./metropolis { Metropolis, Town }
+import ./stopwatch { Stopwatch }
 
 const fewest = 3
 const most = 80
@@ -17,16 +18,6 @@ Usage is Shown {
   fn text(self) -> Text { "usage: day [POSTS AREAS HOURS], with 80 posts or more" }
 }
 
-// The time that each kind of call has taken so far.
-type Stopwatch { totals: Map<Text, Duration> = Map() }
-
-fn Stopwatch.time<T: Owned, E>(edit self, job: Str, call: fn() -> T fails E) -> T fails E {
-  start = Clock.monotonic()
-  answer = call()
-  @totals.get_or_insert(job, 0s) += Clock.monotonic() - start
-  answer
-}
-
 fn main() {
   (posts, areas, hours) = match Env.args().map(arg => arg.to_int() else -1) {
     [] => (1000, 100_000, 24)
@@ -35,17 +26,16 @@ fn main() {
   }
 
   city = Metropolis.new(posts, areas)
-  var watch = Stopwatch {}, earlier = List<List<Int>>()
+  var watch = Stopwatch.new(), earlier = List<List<Int>>()
   for hour in 0..hours { earlier = rebuild(edit watch, city.at_hour(hour), earlier) }
 
-  for job, total in watch.totals { Log.line("{job}: {total.ms()} ms") }
-  Log.line("in all: {watch.totals.values().sum(total => total.micros()) / 1000} ms")
+  watch.report()
 }
 
 // Makes one hour's tables, and returns the posts that the next hour starts from.
-fn rebuild(edit watch: Stopwatch, hour: Hour, earlier: [List<Int>]) -> List<List<Int>> {
+fn rebuild(edit watch: Stopwatch, town: Town, earlier: [List<Int>]) -> List<List<Int>> {
   options = Options { reach: 8 * 60, required: [0, 1, 2] }
-  region = watch.time("Region.new", () => Region.new(hour.times, hour.calls))
+  region = watch.time("Region.new", () => Region.new(town.times, town.calls))
   plans = watch.time("plan_each", () => region.plan_each(fewest, most, options))
   for plan in plans { print_plan(plan) }
 

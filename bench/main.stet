@@ -7,7 +7,8 @@
 import parallel
 import standby { Options, Plan, Region }
 import /demo/city { City }
-import ./metropolis { Hour, Metropolis }
+import ./metropolis { Metropolis, Town }
+import ./stopwatch { Stopwatch }
 
 type Usage {}
 data WrongPlan { vehicles: Int }
@@ -26,46 +27,42 @@ fn main() {
   }
 
   options = Options { reach: 8 * 60, required: [0], threads, penalty: u32(penalty) }
-  town = City.new(posts, areas)
-  plan_and_check(Hour { times: town.times, calls: town.calls }, vehicles, options)
+  city = City.new(posts, areas)
+  plan_and_check(Town { times: city.times, calls: city.calls }, vehicles, options)
   plan_and_check(Metropolis.new(posts, areas).at_hour(8), vehicles, options)
 }
 
-fn plan_and_check(town: Hour, vehicles: Int, options: Options) {
-  var start = Clock.monotonic()
-  region = Region.new(town.times, town.calls)
-  report(edit start, "prepare {town.times.size} posts and {town.calls.size} areas")
-  single = region.plan(vehicles, options)
-  report(edit start, "plan for {vehicles} vehicles, in {single.steps.size} swaps")
-  plans = region.plan_each(1, vehicles, options)
-  report(edit start, "plan for 1 to {vehicles}, in {plans.sum(plan => plan.steps.size)} swaps")
+fn plan_and_check(town: Town, vehicles: Int, options: Options) {
+  var watch = Stopwatch.new()
+  region = watch.time("Region.new", () => Region.new(town.times, town.calls))
+  single = watch.time("plan", () => region.plan(vehicles, options))
+  plans = watch.time("plan_each", () => region.plan_each(1, vehicles, options))
 
   // Half of the single plan's vehicles have to move.
   flood = Options { ..options, unavailable: single.posts.last_items(vehicles / 2) }
-  moved = region.improve(single.posts, flood)
-  report(edit start, "improve without {vehicles / 2} of its posts, in {moved.steps.size} swaps")
+  moved = watch.time("improve", () => region.improve(single.posts, flood))
 
   for plan in plans + [single, moved] {
     Console.print("{plan.posts} {plan.service.cost} {plan.service.out_of_reach.size} {plan.steps}")
   }
 
-  for plan in [plans[vehicles / 10], plans[vehicles - 1], single] {
-    if not is_settled(town, plan, options) { fail WrongPlan { vehicles: plan.posts.size } }
-  }
+  watch.time("brute force", () => {
+    for plan in [plans[vehicles / 10], plans[vehicles - 1], single] {
+      if not is_settled(town, plan, options) { fail WrongPlan { vehicles: plan.posts.size } }
+    }
 
-  if not is_settled(town, moved, flood) { fail WrongPlan { vehicles } }
-  report(edit start, "check four plans by brute force")
-}
+    if not is_settled(town, moved, flood) { fail WrongPlan { vehicles } }
+  })
 
-fn report(edit start: MonotonicTime, job: LogLine) {
-  now = Clock.monotonic()
-  Log.line("{job}: {(now - start).ms()} ms")
-  start = now
+  Log.line("{town.times.size} posts, {town.calls.size} areas and {vehicles} vehicles")
+  in_table = plans.sum(plan => plan.steps.size)
+  Log.line("swaps: plan {single.steps.size}, plan_each {in_table}, improve {moved.steps.size}")
+  watch.report()
 }
 
 // The plan's times and cost are right, post 0 is open and no unavailable one is, and no swap of
 // another post for an available one helps.
-fn is_settled(town: Hour, plan: Plan, options: Options) -> Bool {
+fn is_settled(town: Town, plan: Plan, options: Options) -> Bool {
   if plan.posts.any(post => options.unavailable.has(post)) { return false }
 
   times = nearest_times(town, plan.posts)
@@ -84,7 +81,7 @@ fn is_settled(town: Hour, plan: Plan, options: Options) -> Bool {
   lower_counts.sum() == 0
 }
 
-fn nearest_times(town: Hour, posts: [Int]) -> List<u16> {
+fn nearest_times(town: Town, posts: [Int]) -> List<u16> {
   var times = List.filled(town.calls.size, standby.no_route)
   for post in posts {
     for area, time in town.times[post] { times[area] = min(times[area], time) }

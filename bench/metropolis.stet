@@ -23,7 +23,8 @@ data Area { place: Place, usual_calls: Size, is_cut_off: Bool }
 
 pub type Metropolis { posts: List<Place>, areas: List<Area> }
 
-pub data Hour { times: List<List<u16>>, calls: List<u32> }
+// What `Region.new` takes.
+pub data Town { times: List<List<u16>>, calls: List<u32> }
 
 pub fn Metropolis.new(post_count: Size, area_count: Size) -> Metropolis {
   var rng = random.new(999)
@@ -65,7 +66,7 @@ fn usual_calls(edit rng: Rng) -> Size {
   }
 }
 
-pub fn Metropolis.at_hour(self, hour: Int) -> Hour {
+pub fn Metropolis.at_hour(self, hour: Int) -> Town {
   var rng = random.new(hour)
 
   // Each center has its own jams and its own share of the calls, which change by the hour.
@@ -90,7 +91,7 @@ pub fn Metropolis.at_hour(self, hour: Int) -> Hour {
     })
   })
 
-  Hour { times, calls }
+  Town { times, calls }
 }
 
 fn meters(from: Place, to: Place) -> Int {

@@ -2,17 +2,18 @@
 
 import standby { Options, Region }
 import ./metropolis { Metropolis }
+import ./stopwatch { Stopwatch }
 
 const penalties: List<u32> = [0, 300, 1000, 5000, 30_000, 1_000_000, 0xffff_ffff]
 
 fn main() {
-  hour = Metropolis.new(1000, 100_000).at_hour(12)
-  region = Region.new(hour.times, hour.calls)
+  town = Metropolis.new(1000, 100_000).at_hour(12)
+  region = Region.new(town.times, town.calls)
+  var watch = Stopwatch.new()
   for penalty in penalties {
     options = Options { reach: 8 * 60, required: [0, 1, 2], penalty }
-    start = Clock.monotonic()
-    plans = region.plan_each(3, 80, options)
-    Console.print("penalty {penalty}: {plans.size} plans in {(Clock.monotonic() - start).ms()} ms")
+    plans = watch.time("plan_each, penalty {penalty}", () => region.plan_each(3, 80, options))
+    Console.print("penalty {penalty}")
 
     sample = plans[20 - 3].service
     late = 100.0 * F64(sample.late_calls) / F64(sample.total_calls)
@@ -22,4 +23,6 @@ fn main() {
       Console.print("  95% of calls in reach: {plan.posts.size} vehicles")
     }
   }
+
+  watch.report()
 }
