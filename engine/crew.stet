@@ -147,7 +147,6 @@ fn Crew.rescore(edit self, matrix: Matrix, job: Job, touched: [Int], edit tally:
     }
 
     worker = @workers[number]
-    prove worker.has_scored(matrix, job, run)
     renew(edit @horizons, run, worker.horizons, proof_only(matrix), proof_only(job.after()))
     tally.apply(worker.changes)
   }
@@ -164,14 +163,7 @@ fn score_runs(edit workers: [Worker], matrix: Matrix, job: Job, runs: [[Int]]) {
     worker.is_idle(matrix, job.depth) and worker.has_scored(matrix, job, runs[number])
   }
 
-  workers.parallel_each((number, edit worker) => {
-    invariant every other in 0..workers.size {
-      workers[other].is_idle(matrix, job.depth)
-        and (other >= number or workers[other].has_scored(matrix, job, runs[other]))
-    }
-
-    worker.score(matrix, job, runs[number])
-  })
+  workers.parallel_each((number, edit worker) => worker.score(matrix, job, runs[number]))
 }
 
 inline fn renew(

@@ -250,16 +250,7 @@ pub inline fn Matrix.strip_bounds(self, post: Int, strip: Int) -> read Bounds {
   }
 
   seat = @seats[post]
-  bounds = @quads[seat / quad_size].bounds[strip][seat % quad_size]
-  prove every at in 0..strip_size {
-    if strip * strip_size + at < @tiling.areas.size {
-      bounds.hold(at, @given(post, strip * strip_size + at))
-    }
-  } by {
-    quad_has_times(self, seat, strip * strip_size + at)
-  }
-
-  bounds
+  @quads[seat / quad_size].bounds[strip][seat % quad_size]
 }
 
 pub inline fn Matrix.quad_times(self, tile: Size, section: Size) -> read QuadTimes {

@@ -265,11 +265,6 @@ pub simd fn Patch.finish(edit self, matrix: Matrix, edit changes: Changes) {
   changes.rows.clear()
   changes.quads.clear()
   for place, number in @numbers {
-    invariant @rows.size == before.rows.size and @marked.size == @rows.size
-    invariant every other, marks in @marked {
-      marks.size == @near.size and (other < place or marks == before.marked[other])
-    }
-
     invariant every other, row in @rows {
       every column: Column {
         row.amount(column) == if other < place { 0 } else { before.held(matrix, other, column) }

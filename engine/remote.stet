@@ -115,6 +115,7 @@ pub simd fn RemoteAreas.update(edit self, matrix: Matrix, job: Job, move: Move, 
   if move.close is some(post) { @is_open[matrix.seats[post]] = false }
   prove are_open(@is_open, matrix, after)
   for tile in 0..matrix.tiling.remote_tiles {
+    // The tiles so far have caught up with the move, and the rest haven't.
     invariant every other, cover in @covers {
       is_current(cover, matrix, if other < tile { after } else { before }, other, 0)
     }

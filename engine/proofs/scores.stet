@@ -120,6 +120,8 @@ proof fn row_saves(scores: Scores, matrix: Matrix, close: Int, row: Int, seat: S
     Cell { row, column: :total },
     Cell { row, column: :seat(seat) },
   )
+
+  // The costs before and after, and the three cells, are all sums over the areas.
   cost_is_by_calls(input, lineup.late, lineup.posts)
   cost_is_by_calls(input, lineup.late, after)
   cell_is_true(scores, matrix, gain)
@@ -131,6 +133,7 @@ proof fn row_saves(scores: Scores, matrix: Matrix, close: Int, row: Int, seat: S
     call_cost(input, lineup.late, lineup.posts, area)
       == call_cost(input, lineup.late, after, area) + saved_at(lineup, matrix, row, seat, area)
   } by {
+    // This is the idea at the top of tally.stet.
     area_saves(lineup, matrix, close, row, seat, area)
   }
 
