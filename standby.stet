@@ -8,6 +8,7 @@ pub module
 // Without this, a `decreases` is only advice, and a loop that never ends keeps every claim.
 must terminate
 
+// refusals.stet has `Problem`, and the checks that each call begins with.
 part refusals, proofs/standby
 
 import ./engine/descent { filled, grown, is_descent }
